@@ -1,0 +1,34 @@
+// What a count of trees will be like in a later year, and whether a buyer will take it then.
+import ./farm { Choice, Count, Order, Year }
+
+// A chance of survival is a whole number of billionths, so that forecasts are exact and repeatable.
+pub const certain = 1_000_000_000
+pub type Survival = Int where 0 <= it <= certain
+
+pub type Years = Int where 0 <= it < 9999
+
+pub fn height_after(count: Count, years: Years) -> farm.Feet { count.height + count.growth * years }
+
+// Losses compound. Each year rounds down, so that the forecast never errs on the hopeful side.
+pub fn survival_after(count: Count, years: Years) -> Survival {
+  var survival: Survival = certain
+  for _ in 0..years {
+    survival = survival * (10_000 - count.loss_percent.units) / 10_000
+  }
+
+  survival
+}
+
+fn fits(count: Count, years: Years, choice: Choice) -> Bool {
+  choice.species == count.species
+    and choice.grades.has(count.grade)
+    and choice.min_height <= height_after(count, years) <= choice.max_height
+}
+
+// Returns the position of the order's best choice that the trees will fit in the order's year, or
+// none if the buyer won't take them.
+pub fn best_choice(order: Order, count: Count, this_year: Year) -> Size? {
+  require order.year >= this_year
+
+  order.accepts.find_where(choice => fits(count, order.year - this_year, choice))
+}

@@ -1,0 +1,64 @@
+// Mistakes in a farm's records. A misspelled name is refused rather than matched with nothing,
+// since it could release trees that were meant for a contract or for a cut-your-own field.
+import ./farm { Farm, Name, Order }
+
+pub type Kind = species | field | customer | order
+
+pub type Problem =
+  | listed_twice(kind: Kind, name: Text)
+  | not_listed(kind: Kind, name: Text)
+  | year_has_passed(order: Text)
+  | accepts_nothing(order: Text)
+  | choice_has_no_grades(order: Text)
+  | heights_reversed(order: Text)
+
+pub Problem is Shown {
+  fn text(self) -> Text {
+    match self {
+      :listed_twice(kind, name) => "{kind.name} \"{name}\" is listed twice"
+      :not_listed(kind, name) => "{kind.name} \"{name}\" isn't one that the farm lists"
+      :year_has_passed(order) => "order \"{order}\" is for a year that has passed"
+      :accepts_nothing(order) => "order \"{order}\" accepts no trees"
+      :choice_has_no_grades(order) => "order \"{order}\" has a choice with no grades"
+      :heights_reversed(order) => "order \"{order}\" has a min_height above its max_height"
+    }
+  }
+}
+
+// Fails with the first Problem in the farm or the requests.
+pub fn check(farm: Farm, requests: [Order]) {
+  orders = farm.contracts + requests
+  species = distinct_names(:species, farm.species)
+  fields = distinct_names(:field, farm.fields.map(field => field.name))
+  customers = distinct_names(:customer, farm.customers.map(customer => customer.name))
+  _ = distinct_names(:order, orders.map(order => order.id))
+
+  for count in farm.counts {
+    check_listed(:field, count.field, fields)
+    check_listed(:species, count.species, species)
+  }
+
+  for order in orders {
+    check_listed(:customer, order.customer, customers)
+    if order.year < farm.year { fail Problem.year_has_passed(order.id) }
+    if order.accepts.is_empty() { fail Problem.accepts_nothing(order.id) }
+    for choice in order.accepts {
+      check_listed(:species, choice.species, species)
+      if choice.grades.is_empty() { fail Problem.choice_has_no_grades(order.id) }
+      if choice.min_height > choice.max_height { fail Problem.heights_reversed(order.id) }
+    }
+  }
+}
+
+fn distinct_names(kind: Kind, names: [Name]) -> Set<Text> {
+  var seen = Set<Text>()
+  for name in names {
+    if not seen.add(name) { fail Problem.listed_twice(kind, name) }
+  }
+
+  seen
+}
+
+fn check_listed(kind: Kind, name: Str, listed: Set<Text>) {
+  if not listed.has(name) { fail Problem.not_listed(kind, name) }
+}

@@ -1,0 +1,52 @@
+import ./farm { Choice, Count, Customer, Field }
+import ./samples { choice, count, farm_with, order }
+
+fn fir_order(id: Name) -> Order { order(id, 2027, 5, [choice("fir", 6, 6)]) }
+
+test "sound records pass, and so does a farm with no trees" {
+  check(farm_with([count("fir", 6, 10)], [fir_order("a")]), [fir_order("b")])
+  check(farm_with([]), [])
+}
+
+test "a name can't be listed twice" {
+  farm = farm_with([], [fir_order("a")])
+  expect check(farm, [fir_order("a")]) fails Problem.listed_twice(:order, "a")
+  expect check(Farm { ..farm, species: ["fir", "fir"] }, []) fails Problem.listed_twice(
+    :species,
+    "fir",
+  )
+  expect check(
+    Farm { ..farm, fields: farm.fields + [Field { name: "roadside" }] },
+    [],
+  ) fails Problem.listed_twice(:field, "roadside")
+
+  customers = farm.customers + [Customer { name: "loyal", standing: 9 }]
+  expect check(Farm { ..farm, customers }, []) fails Problem.listed_twice(:customer, "loyal")
+}
+
+test "a misspelled name is refused" {
+  expect check(
+    farm_with([Count { ..count("fir", 6, 1), field: "Roadside" }]),
+    [],
+  ) fails Problem.not_listed(:field, "Roadside")
+  expect check(farm_with([count("fur", 6, 1)]), []) fails Problem.not_listed(:species, "fur")
+  expect check(
+    farm_with([], [order("a", 2030, 1, [choice("fur", 6, 7)])]),
+    [],
+  ) fails Problem.not_listed(:species, "fur")
+  expect check(farm_with([]), [
+    Order { ..fir_order("a"), customer: "stranger" },
+  ]) fails Problem.not_listed(:customer, "stranger")
+}
+
+test "an order that no tree could ever fill is refused" {
+  farm = farm_with([])
+  expect check(farm, [Order { ..fir_order("a"), year: 2026 }]) fails Problem.year_has_passed("a")
+  expect check(farm, [order("a", 2027, 1, [])]) fails Problem.accepts_nothing("a")
+  expect check(farm, [
+    order("a", 2027, 1, [Choice { ..choice("fir", 6, 7), grades: [] }]),
+  ]) fails Problem.choice_has_no_grades("a")
+  expect check(farm, [order("a", 2027, 1, [choice("fir", 7, 6)])]) fails Problem.heights_reversed(
+    "a"
+  )
+}
