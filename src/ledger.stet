@@ -1,0 +1,77 @@
+// Which trees are tagged for which order. Every change to a tag goes through the Ledger, so the
+// farm's rules hold however cleverly, or badly, the rest of the program chooses the trees.
+import ./farm { Count, Farm, Order, Trees }
+import ./growth { Survival, certain }
+
+// Trees from one count that are set aside for one order.
+pub data Tag {
+  count: Size,  // a position in the farm's counts
+  order: Size,  // a position in the ledger's orders
+  choice: Size,  // a position in the order's `accepts`, so 0 unless the trees are a substitute
+  survival: Survival,  // each tree's chance of lasting until the order's year
+  trees: Trees,
+}
+
+pub type Ledger {
+  pub readonly farm: Farm,
+  pub readonly orders: List<Order>,
+  // There's a tag, empty at first, for each order and each count that could go to it.
+  pub readonly tags: List<Tag>,
+  // For each count, the trees that have no tag.
+  pub readonly free: List<Trees>,
+  // For each order, how many of its tagged trees should survive, in billionths of a tree.
+  pub readonly cover: List<Int>,
+  // For each order that has been confirmed, the trees that it can count on. These never change.
+  pub readonly promised: List<Trees>,
+}
+
+pub fn Ledger.new(farm: Farm) -> Ledger {
+  free = farm.counts.map(count => count.trees)
+  Ledger { farm, orders: [], tags: [], free, cover: [], promised: [] }
+}
+
+// Adds an order, with an empty tag for each count that its buyer accepts and that's for sale.
+pub fn Ledger.add_order(edit self, order: Order) {
+  require order.year >= @farm.year
+
+  position = @orders.size
+  @orders.push(order)
+  @cover.push(0)
+  for at, count in @farm.counts {
+    choice = growth.best_choice(order, count, @farm.year) else continue
+    survival = growth.survival_after(count, order.year - @farm.year)
+    if survival == 0 or @farm.is_cut_your_own(count.field) { continue }
+    @tags.push(Tag { count: at, order: position, choice, survival, trees: 0 })
+  }
+}
+
+// The whole trees that should survive, of those tagged for an order.
+pub fn Ledger.expected(self, order: Size) -> Int { @cover[order] / certain }
+
+// Adds up to `most` trees to a tag, as far as its count has trees free.
+pub fn Ledger.tag_free(edit self, at: Size, most: Size) {
+  tag = @tags[at]
+  trees = min(most, @free[tag.count])
+  @tags[at].trees += trees
+  @free[tag.count] -= trees
+  @cover[tag.order] += trees * tag.survival
+}
+
+// Frees up to `most` of a tag's trees, but none that its order needs for a promise.
+pub fn Ledger.release(edit self, at: Size, most: Size) {
+  tag = @tags[at]
+  promised = if tag.order < @promised.size { @promised[tag.order] } else { 0 }
+  spare = (@cover[tag.order] - promised * certain) / tag.survival
+  trees = min(most, min(tag.trees, spare))
+  @tags[at].trees -= trees
+  @free[tag.count] += trees
+  @cover[tag.order] -= trees * tag.survival
+}
+
+// Promises each order that has no promise yet the trees that it can now expect. Its tags may still
+// move to other trees afterward, but they always cover the promise.
+pub fn Ledger.confirm(edit self) {
+  for order in @promised.size..@orders.size {
+    @promised.push(min(@orders[order].trees, @expected(order)))
+  }
+}

@@ -1,0 +1,52 @@
+import ./samples { choice, count, farm_with, order }
+
+// One contract for 90 firs next year. Tag 0 is for a count that loses 10%, and tag 1 loses none.
+fn one_contract() -> Ledger {
+  var ledger = Ledger.new(farm_with([count("fir", 6, 120, loss_percent: 10), count("fir", 7, 50)]))
+  ledger.add_order(order("a", 2028, 90, [choice("fir", 7, 8)]))
+  ledger
+}
+
+test "an order has tags only for trees that it accepts, that will survive and that are for sale" {
+  var ledger = Ledger.new(farm_with([
+    count("fir", 5, 10),
+    Count { ..count("fir", 6, 10), field: "roadside" },
+    count("fir", 6, 10, loss_percent: 100),
+    count("pine", 6, 10, loss_percent: 25),
+  ]))
+  ledger.add_order(order("a", 2028, 5, [choice("fir", 7, 8), choice("pine", 7, 8)]))
+  expect ledger.tags == [Tag { count: 3, order: 0, choice: 1, survival: 750_000_000, trees: 0 }]
+}
+
+test "a tree that has a tag can't get another" {
+  var ledger = one_contract()
+  ledger.add_order(order("b", 2027, 50, [choice("fir", 7, 7)]))
+  ledger.tag_free(1, 30)
+  ledger.tag_free(2, 50)
+  expect ledger.tags.map(tag => tag.trees) == [0, 30, 20]
+  expect ledger.free == [120, 0]
+}
+
+test "a promise is for whole trees, and no more than were ordered" {
+  var short = one_contract(), ample = one_contract()
+  short.tag_free(0, 11)
+  short.confirm()
+  expect short.promised == [9]
+
+  ample.tag_free(0, 120)
+  ample.confirm()
+  expect ample.promised == [90]
+}
+
+test "trees that cover a promise are only released once others have taken their place" {
+  var ledger = one_contract()
+  ledger.tag_free(0, 100)
+  ledger.confirm()
+  ledger.release(0, 100)
+  expect ledger.free == [20, 50]
+
+  ledger.tag_free(1, 45)
+  ledger.release(0, 100)
+  expect ledger.free == [70, 5]
+  expect ledger.expected(0) == 90
+}
