@@ -1,0 +1,90 @@
+import ./farm { Count }
+import ./samples { choice, count, farm_with, order }
+
+// Each of the plan's tags, as (order, position of the count, trees).
+fn Plan.tagged(self) -> List<(Text, Int, Int)> {
+  @tags.map(tag => (Text(@orders[tag.order].id), Int(tag.count), Int(tag.trees)))
+}
+
+test "a short tree isn't sold today if a contract needs it tall later" {
+  farm = farm_with([count("fir", 6, 100)], [order("later", 2029, 70, [choice("fir", 8, 9)])])
+  result = plan(farm, [order("now", 2027, 100, [choice("fir", 6, 7)], customer: "loyal")])
+  expect result.expected == [70, 30]
+  expect result.shortage(0) == 0 and result.shortage(1) == 70
+}
+
+test "a reserve includes the trees that will be lost on the way" {
+  contract = order("later", 2029, 81, [choice("fir", 8, 9)])
+  result = plan(farm_with([count("fir", 6, 150, loss_percent: 10)], [contract]), [])
+  expect result.tagged() == [("later", 0, 100)]
+  expect result.unassigned == [50]
+}
+
+test "a contract that's short keeps all that helps it, and no tree that doesn't" {
+  contract = order("later", 2028, 50, [choice("fir", 7, 7)])
+  farm = farm_with([count("fir", 6, 11, loss_percent: 50)], [contract])
+  result = plan(farm, [order("now", 2027, 10, [choice("fir", 6, 6)])])
+  expect result.expected == [5, 1]
+}
+
+test "chances of survival add up over small counts" {
+  counts = List.filled(10, count("fir", 6, 1, loss_percent: 10))
+  expect plan(farm_with(counts, [order("a", 2028, 20, [choice("fir", 7, 7)])]), []).expected == [9]
+}
+
+test "a cut-your-own field is left alone, even for a contract that's short" {
+  counts = [Count { ..count("fir", 7, 100), field: "roadside" }, count("fir", 7, 10)]
+  farm = farm_with(counts, [order("signed", 2027, 50, [choice("fir", 7, 7)])])
+  result = plan(farm, [order("now", 2027, 50, [choice("fir", 7, 7)])])
+  expect result.expected == [10, 0]
+  expect result.unassigned == [100, 0]
+}
+
+test "contracts are served by year, and then by standing" {
+  any_fir = [choice("fir", 1, 20)]
+  farm = farm_with(
+    [count("fir", 6, 100)],
+    [
+      order("a", 2030, 60, any_fir, customer: "loyal"),
+      order("b", 2028, 60, any_fir, customer: "newcomer"),
+      order("c", 2028, 60, any_fir, customer: "regular"),
+    ],
+  )
+  expect plan(farm, []).expected == [0, 40, 60]
+}
+
+test "the better standing gets the first choice, and the other takes substitutes in order" {
+  accepts = [choice("fir", 7, 7), choice("spruce", 7, 7), choice("pine", 7, 7)]
+  farm = farm_with([count("pine", 7, 100), count("spruce", 7, 10), count("fir", 7, 60)])
+  result = plan(farm, [
+    order("new", 2027, 50, accepts, customer: "newcomer"),
+    order("old", 2027, 50, accepts, customer: "loyal"),
+  ])
+  expect result.tagged() == [("new", 0, 30), ("new", 1, 10), ("new", 2, 10), ("old", 2, 50)]
+}
+
+test "within a choice, the lowest grade goes first, and the tallest are cut now" {
+  farm = farm_with(
+    [count("fir", 6, 10), count("fir", 7, 10), count("fir", 8, 10)]
+      + [Count { ..count("fir", 7, 2), grade: :no_1 }],
+    [order("later", 2028, 3, [choice("fir", 7, 9)])],
+  )
+  result = plan(farm, [order("now", 2027, 4, [choice("fir", 6, 8)])])
+  expect result.tagged() == [("later", 0, 1), ("later", 3, 2), ("now", 2, 4)]
+}
+
+test "an empty farm, an empty count and an order for no trees" {
+  expect plan(farm_with([]), []).tags.is_empty()
+  expect plan(farm_with([count("fir", 7, 0)]), [
+    order("a", 2027, 5, [choice("fir", 7, 7)]),
+  ]).expected == [0]
+  expect plan(farm_with([count("fir", 7, 5)]), [order("a", 2027, 0, [choice("fir", 7, 7)])]).tags
+    .is_empty()
+}
+
+test "a mistake in the records is refused" {
+  expect plan(farm_with([count("fur", 7, 5)]), []) fails problems.Problem.not_listed(
+    :species,
+    "fur",
+  )
+}

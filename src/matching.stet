@@ -1,0 +1,55 @@
+// Finds trees for one order at a time.
+import ./growth { certain }
+import ./ledger { Ledger, Tag }
+
+pub type Matcher {
+  // For each order, the positions of its tags, in the order that it would like to fill them.
+  options: List<List<Size>>,
+  // For each order, the last of its choices that it may now be given.
+  last_choice: List<Size>,
+}
+
+// Make a new Matcher after adding an order to the ledger.
+pub fn Matcher.new(ledger: Ledger) -> Matcher {
+  var options = List.filled(ledger.orders.size, List<Size>())
+  for at, tag in ledger.tags { options[tag.order].push(at) }
+  for edit tags in options { tags.sort_by(at => preference(ledger, ledger.tags[at])) }
+  Matcher { options, last_choice: List.filled(ledger.orders.size, 0) }
+}
+
+// Lower is better. Within one of the buyer's choices, use the trees that are likeliest to survive,
+// since fewer are needed, and then the lowest grade. Cut the tallest now and reserve the shortest,
+// which leaves the most to sell in the years between.
+fn preference(ledger: Ledger, tag: Tag) -> (Int, Int, Int, Int) {
+  count = ledger.farm.counts[tag.count]
+  is_cut_now = ledger.orders[tag.order].year == ledger.farm.year
+  height = if is_cut_now { -count.height.units } else { count.height.units }
+  (tag.choice, -tag.survival, -Int(count.grade), height)
+}
+
+// Lets these orders be given any of their choices up to `last_choice`, where 0 is the first.
+pub fn Matcher.allow(edit self, orders: [Size], last_choice: Size) {
+  for order in orders { @last_choice[order] = last_choice }
+}
+
+// Tags trees for an order until it can expect `target` of them, or there are no more.
+pub fn Matcher.fill(self, edit ledger: Ledger, order: Size, target: Int) {
+  for at in @options[order] {
+    tag = ledger.tags[at]
+    missing = target * certain - ledger.cover[order]
+    if missing <= 0 or tag.choice > @last_choice[order] { break }
+    ledger.tag_free(at, missing.ceil_div(tag.survival))
+  }
+
+  @trim(edit ledger, order, ledger.expected(order))
+}
+
+// Frees every tree that the order doesn't need in order to expect `kept`, its least liked first.
+pub fn Matcher.trim(self, edit ledger: Ledger, order: Size, kept: Int) {
+  for at in reverse @options[order] {
+    tag = ledger.tags[at]
+    if tag.trees > 0 {
+      ledger.release(at, (ledger.cover[order] - kept * certain) / tag.survival)
+    }
+  }
+}
