@@ -14,8 +14,6 @@ pub data Plan {
 
 pub fn Plan.shortage(self, order: Size) -> Int { @orders[order].trees - @expected[order] }
 
-pub fn Plan.is_contract(self, order: Size) -> Bool { order < @farm.contracts.size }
-
 // Reserves trees for the farm's signed contracts, and then divides the rest among the requests.
 // Fails with a problems.Problem if the records have a mistake. A shortage isn't a failure.
 pub fn plan(farm: Farm, requests: [Order]) -> Plan {

@@ -1,0 +1,105 @@
+// A plan as the grower uses it: a tagging list for each field, and a forecast of shortages.
+import json { Json }
+import ./farm { Grade, Height, Name, Trees, Year }
+import ./harvest { Plan }
+
+pub data Report {
+  year: Year,
+  tagging_lists: List<TaggingList>,
+  requests: List<Outcome>,
+  forecast: List<YearForecast>,  // each year that has a contract, the earliest first
+}
+
+pub data TaggingList { field: Name, cut_your_own: Bool, counts: List<TaggedCount> }
+
+// The height is the one that the crew will measure this year.
+pub data TaggedCount {
+  species: Name,
+  height: Height,
+  grade: Grade,
+  tags: List<TagLine>,
+  untagged: Trees,
+}
+
+pub data TagLine { order: Name, customer: Name, cut_in: Year, trees: Trees, is_substitute: Bool }
+
+pub data YearForecast { year: Year, short: Int, contracts: List<Outcome> }
+
+// For a later year, `tagged` is more than `expected` by the trees that will be lost.
+pub data Outcome {
+  order: Name,
+  customer: Name,
+  year: Year,
+  ordered: Trees,
+  tagged: Int,
+  expected: Trees,
+  short: Int,
+}
+
+pub Report is Json
+
+pub fn Report.new(plan: Plan) -> Report {
+  all = outcomes(plan)
+  contracts = plan.farm.contracts.size
+  Report {
+    year: plan.farm.year,
+    tagging_lists: tagging_lists(plan),
+    requests: copy all[contracts..],
+    forecast: forecast(all[..contracts]),
+  }
+}
+
+fn tagging_lists(plan: Plan) -> List<TaggingList> {
+  var lines = List.filled(plan.farm.counts.size, List<TagLine>())
+  for tag in plan.tags.sorted_by(tag => plan.orders[tag.order].year) {
+    order = plan.orders[tag.order]
+    lines[tag.count].push(TagLine {
+      order: order.id,
+      customer: order.customer,
+      cut_in: order.year,
+      trees: tag.trees,
+      is_substitute: tag.choice > 0,
+    })
+  }
+
+  var by_field = Map<Text, List<TaggedCount>>()
+  for at, count in plan.farm.counts {
+    by_field.get_or_insert(count.field, []).push(TaggedCount {
+      species: count.species,
+      height: count.height,
+      grade: count.grade,
+      tags: lines[at],
+      untagged: plan.unassigned[at],
+    })
+  }
+
+  plan.farm.fields.map(field => TaggingList {
+    field: field.name,
+    cut_your_own: field.cut_your_own,
+    counts: by_field.get(field.name) else [],
+  })
+}
+
+fn outcomes(plan: Plan) -> List<Outcome> {
+  var tagged = List.filled(plan.orders.size, 0)
+  for tag in plan.tags { tagged[tag.order] += tag.trees }
+
+  List.filled_by(plan.orders.size, at => Outcome {
+    order: plan.orders[at].id,
+    customer: plan.orders[at].customer,
+    year: plan.orders[at].year,
+    ordered: plan.orders[at].trees,
+    tagged: tagged[at],
+    expected: plan.expected[at],
+    short: plan.shortage(at),
+  })
+}
+
+fn forecast(contracts: [Outcome]) -> List<YearForecast> {
+  by_year = contracts.sorted_by(contract => contract.year).group_by(contract => contract.year)
+  by_year.map((year, due) => YearForecast {
+    year,
+    short: due.sum(contract => contract.short),
+    contracts: due,
+  })
+}
