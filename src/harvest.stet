@@ -21,8 +21,8 @@ pub fn plan(farm: Farm, requests: [Order]) -> Plan {
 
   // The contracts get their promises before the ledger has heard of any request.
   var ledger = Ledger.new(farm)
-  serve(edit ledger, farm.contracts)
-  serve(edit ledger, requests)
+  serve(edit ledger, farm.contracts, :signed)
+  serve(edit ledger, requests, :uncommitted)
 
   Plan {
     farm,
@@ -33,8 +33,8 @@ pub fn plan(farm: Farm, requests: [Order]) -> Plan {
   }
 }
 
-fn serve(edit ledger: Ledger, orders: [Order]) {
+fn serve(edit ledger: Ledger, orders: [Order], commitment: sharing.Commitment) {
   for order in orders { ledger.add_order(order) }
-  sharing.serve_new_orders(edit ledger)
+  sharing.serve_new_orders(edit ledger, commitment)
   ledger.confirm()
 }

@@ -88,3 +88,55 @@ test "a mistake in the records is refused" {
     "fur",
   )
 }
+
+test "reserves move along a chain to make room for a sale" {
+  farm = farm_with(
+    [count("fir", 5, 10), count("fir", 6, 10), count("fir", 7, 10)],
+    [order("a", 2028, 10, [choice("fir", 6, 7)]), order("b", 2029, 10, [choice("fir", 8, 9)])],
+  )
+  result = plan(farm, [order("now", 2027, 10, [choice("fir", 5, 5)])])
+  expect result.tagged() == [("a", 1, 10), ("b", 2, 10), ("now", 0, 10)]
+}
+
+test "a reserve that moves to trees with heavier losses grows to match" {
+  farm = farm_with(
+    [count("fir", 6, 100, loss_percent: 10), count("fir", 5, each(100, 99), loss_percent: 15)],
+    [order("later", 2028, 85, [choice("fir", 6, 7)])],
+  )
+  result = plan(farm, [order("now", 2027, 100, [choice("fir", 6, 6)])])
+  expect result.tagged()
+    == if farm.counts[1].trees == 100 {
+      [("later", 1, 100), ("now", 0, 100)]
+    } else {
+      [("later", 0, 1), ("later", 1, 99), ("now", 0, 99)]
+    }
+}
+
+test "a contract takes a substitute to save another contract, but not to make a sale" {
+  counts = [count("fir", 7, 10), count("pine", 7, 10)]
+  flexible = order("flexible", 2028, 10, [choice("fir", 8, 8), choice("pine", 8, 8)])
+  firs_only = order("firs only", 2029, 10, [choice("fir", 9, 9)])
+  expect plan(farm_with(counts, [flexible, firs_only]), []).expected == [10, 10]
+
+  sale = order("sale", 2027, 10, [choice("fir", 7, 7)])
+  expect plan(farm_with(counts, [flexible]), [sale]).tagged() == [("flexible", 0, 10)]
+}
+
+test "a contract uses its own substitutes before an earlier one is moved to any" {
+  farm = farm_with(
+    [count("fir", 7, 10), count("pine", 7, 10), count("spruce", 7, 10)],
+    [
+      order("a", 2028, 10, [choice("fir", 8, 8), choice("pine", 8, 8)]),
+      order("b", 2029, 10, [choice("fir", 9, 9), choice("spruce", 9, 9)]),
+    ],
+  )
+  expect plan(farm, []).tagged() == [("a", 0, 10), ("b", 2, 10)]
+}
+
+test "a buyer takes a substitute to help an equal, but not a worse standing" {
+  farm = farm_with([count("fir", 7, 10), count("pine", 7, 10)])
+  flexible = order("flexible", 2027, 10, [choice("fir", 7, 7), choice("pine", 7, 7)])
+  firs_only = order("firs only", 2027, 10, [choice("fir", 7, 7)])
+  expect plan(farm, [flexible, firs_only]).expected == [10, 10]
+  expect plan(farm, [flexible, Order { ..firs_only, customer: "newcomer" }]).expected == [10, 0]
+}

@@ -1,10 +1,14 @@
 // Finds trees for one order at a time.
+part chains
+
 import ./growth { certain }
 import ./ledger { Ledger, Tag }
 
 pub type Matcher {
   // For each order, the positions of its tags, in the order that it would like to fill them.
   options: List<List<Size>>,
+  // For each count, the positions of its tags.
+  tags_of_count: List<List<Size>>,
   // For each order, the last of its choices that it may now be given.
   last_choice: List<Size>,
 }
@@ -12,9 +16,14 @@ pub type Matcher {
 // Make a new Matcher after adding an order to the ledger.
 pub fn Matcher.new(ledger: Ledger) -> Matcher {
   var options = List.filled(ledger.orders.size, List<Size>())
-  for at, tag in ledger.tags { options[tag.order].push(at) }
+  var tags_of_count = List.filled(ledger.free.size, List<Size>())
+  for at, tag in ledger.tags {
+    options[tag.order].push(at)
+    tags_of_count[tag.count].push(at)
+  }
+
   for edit tags in options { tags.sort_by(at => preference(ledger, ledger.tags[at])) }
-  Matcher { options, last_choice: List.filled(ledger.orders.size, 0) }
+  Matcher { options, tags_of_count, last_choice: List.filled(ledger.orders.size, 0) }
 }
 
 // Lower is better. Within one of the buyer's choices, use the trees that are likeliest to survive,
@@ -32,13 +41,23 @@ pub fn Matcher.allow(edit self, orders: [Size], last_choice: Size) {
   for order in orders { @last_choice[order] = last_choice }
 }
 
-// Tags trees for an order until it can expect `target` of them, or there are no more.
+// The last choice that a tag's trees may be replaced from. An order can always be moved to trees
+// that it likes as much.
+fn Matcher.last_choice_for(self, held: Tag) -> Size { max(held.choice, @last_choice[held.order]) }
+
+// Tags trees for an order until it can expect `target` of them, or no more can be found. Other
+// orders may be moved to make room, but none of them loses a tree.
 pub fn Matcher.fill(self, edit ledger: Ledger, order: Size, target: Int) {
   for at in @options[order] {
     tag = ledger.tags[at]
     missing = target * certain - ledger.cover[order]
     if missing <= 0 or tag.choice > @last_choice[order] { break }
     ledger.tag_free(at, missing.ceil_div(tag.survival))
+  }
+
+  while ledger.expected(order) < target {
+    chain = @find_chain(ledger, order) else break
+    @shift(edit ledger, chain, target * certain - ledger.cover[order])
   }
 
   @trim(edit ledger, order, ledger.expected(order))

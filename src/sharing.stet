@@ -3,17 +3,36 @@ import ./farm { Farm, Order }
 import ./ledger { Ledger }
 import ./matching { Matcher }
 
+pub type Commitment = signed | uncommitted
+
 // Finds trees for the orders that the ledger hasn't confirmed yet.
-pub fn serve_new_orders(edit ledger: Ledger) {
-  var matcher = Matcher.new(ledger)
+pub fn serve_new_orders(edit ledger: Ledger, commitment: Commitment) {
+  var matcher = Matcher.new(ledger), served = List<Size>()
   for tier in tiers(ledger) {
     // Everyone in a tier is offered their first choice before anyone is offered a substitute.
-    choices = tier.map(order => ledger.orders[order].accepts.size).max() else panic("an empty tier")
-    for choice in 0..choices {
+    for choice in 0..most_choices(ledger, tier) {
       matcher.allow(tier, choice)
-      for order in tier { matcher.fill(edit ledger, order, ledger.orders[order].trees) }
+      share(edit ledger, matcher, tier)
     }
+
+    // A contract is given a substitute sooner than let another go short. A request never costs an
+    // order with a higher priority its better choice.
+    served.extend(tier)
+    if commitment is :signed {
+      matcher.allow(served, most_choices(ledger, served) - 1)
+      share(edit ledger, matcher, tier)
+    }
+
+    matcher.allow(served, 0)
   }
+}
+
+fn share(edit ledger: Ledger, matcher: Matcher, tier: [Size]) {
+  for order in tier { matcher.fill(edit ledger, order, ledger.orders[order].trees) }
+}
+
+fn most_choices(ledger: Ledger, orders: [Size]) -> Size {
+  orders.map(order => ledger.orders[order].accepts.size).max() else panic("a tier has an order")
 }
 
 // Groups the unconfirmed orders that have equal priority, with the first to be served first.

@@ -1,0 +1,137 @@
+// Makes room for an order whose trees are all taken. An order that holds some of them moves to
+// other trees that it accepts, whose holder may move in turn, until one reaches free trees. This is
+// an augmenting path, except that a move to trees with other losses changes how many are needed.
+part of matching
+
+// One order's part in a chain. The first order in a chain gives nothing up.
+data Move {
+  takes: Size,  // the tag that gains trees
+  gives: Handover?,
+  least: Int,  // the trees that it has to take for the chain's first order to gain one
+}
+
+data Handover {
+  tag: Size,   // the tag that loses trees
+  to: Size,    // the position in the search of the move that takes them
+  slack: Int,  // the fraction of a tree that the order has to spare, and needn't replace
+}
+
+// A breadth-first search, so that as few orders as possible are disturbed.
+data Search {
+  moves: List<Move>,          // at most one into each count
+  is_reached: List<Bool>,     // for each count
+  options_tried: List<Size>,  // for each order
+}
+
+// Returns a chain that gains the order at least one tree, with the move to free trees first.
+fn Matcher.find_chain(self, ledger: Ledger, order: Size) -> List<Move>? {
+  var search = Search {
+    moves: [],
+    is_reached: List.filled(ledger.free.size, false),
+    options_tried: List.filled(ledger.orders.size, 0),
+  }
+
+  if @try_options(ledger, edit search, order, none) { return search.chain() }
+
+  var next: Size = 0
+  while next < search.moves.size {
+    move = search.moves[next]
+    for at in @tags_of_count[ledger.tags[move.takes].count] {
+      held = ledger.tags[at]
+      if held.trees < move.least or held.order == order { continue }
+
+      // An order can be in a chain twice, but may only spend its slack once.
+      is_new = search.options_tried[held.order] == 0
+      slack = if is_new { ledger.cover[held.order] % certain } else { 0 }
+      gives = Handover { tag: at, to: next, slack }
+      if @try_options(ledger, edit search, held.order, gives) { return search.chain() }
+    }
+
+    next += 1
+  }
+
+  none
+}
+
+// Adds a move to each new count that the order may take from. Stops, and returns true, at one that
+// has enough free trees.
+fn Matcher.try_options(
+  self,
+  ledger: Ledger,
+  edit search: Search,
+  order: Size,
+  gives: Handover?,
+) -> Bool {
+  last_choice = if gives is some(given) {
+    @last_choice_for(ledger.tags[given.tag])
+  } else {
+    @last_choice[order]
+  }
+
+  for at in @options[order][search.options_tried[order]..] {
+    tag = ledger.tags[at]
+    if tag.choice > last_choice { break }
+    search.options_tried[order] += 1
+    if search.is_reached[tag.count] { continue }
+
+    search.is_reached[tag.count] = true
+    least = if gives is some(given) {
+      given.replacements(ledger, search.moves[given.to].least, tag)
+    } else {
+      1
+    }
+
+    search.moves.push(Move { takes: at, gives, least })
+    if ledger.free[tag.count] >= least { return true }
+  }
+
+  false
+}
+
+// The trees that have to be added to `replacement` to make up for handing over `trees`.
+fn Handover.replacements(self, ledger: Ledger, trees: Int, replacement: Tag) -> Int {
+  (trees * ledger.tags[@tag].survival - @slack).ceil_div(replacement.survival)
+}
+
+// Follows the latest move back to the first order.
+fn Search.chain(self) -> List<Move> {
+  var chain: List<Move> = [@moves[@moves.size - 1]]
+  while chain[chain.size - 1].gives is some(given) { chain.push(@moves[given.to]) }
+  chain
+}
+
+// The most trees that a chain can bring to its first order.
+fn capacity(ledger: Ledger, chain: [Move]) -> Int {
+  var trees: Int = ledger.free[ledger.tags[chain[0].takes].count]
+  for move in chain {
+    given = move.gives else break
+    held = ledger.tags[given.tag]
+    trees =
+      min(held.trees, (trees * ledger.tags[move.takes].survival + given.slack) / held.survival)
+  }
+
+  trees
+}
+
+// Moves trees along a chain, to add up to `missing` billionths of a tree to its first order. Each
+// of the others can expect just as many trees afterward.
+fn Matcher.shift(self, edit ledger: Ledger, chain: [Move], missing: Int) {
+  first = chain.size - 1
+  wanted = missing.ceil_div(ledger.tags[chain[first].takes].survival)
+  var trees = List.filled(chain.size, min(wanted, capacity(ledger, chain)))
+  for at in reverse 0..first {
+    given = chain[at].gives else panic("only the first order gives nothing up")
+    trees[at] = given.replacements(ledger, trees[at + 1], ledger.tags[chain[at].takes])
+  }
+
+  moved = chain[..first].map(move => ledger.tags[move.takes].order)
+  expected = moved.map(order => ledger.expected(order))
+
+  // Each order takes its new trees first, or the ledger wouldn't let the old ones go.
+  for at, move in chain {
+    ledger.tag_free(move.takes, trees[at])
+    if move.gives is some(given) { ledger.release(given.tag, trees[at + 1]) }
+  }
+
+  for at, order in moved { @trim(edit ledger, order, expected[at]) }
+}
