@@ -23,15 +23,19 @@ data Search {
   options_tried: List<Size>,  // for each order
 }
 
-// Returns a chain that gains the order at least one tree, with the move to free trees first.
-fn Matcher.find_chain(self, ledger: Ledger, order: Size) -> List<Move>? {
+type Finding =
+  // It gains the order at least one tree, and starts with the move to free trees.
+  | chain(List<Move>)
+  | blocked(List<Size>)  // These orders, its own included, hold all the trees that it could reach.
+
+fn Matcher.find_chain(self, ledger: Ledger, order: Size) -> Finding {
   var search = Search {
     moves: [],
     is_reached: List.filled(ledger.free.size, false),
     options_tried: List.filled(ledger.orders.size, 0),
   }
 
-  if @try_options(ledger, edit search, order, none) { return search.chain() }
+  if @try_options(ledger, edit search, order, none) { return :chain(search.chain()) }
 
   var next: Size = 0
   while next < search.moves.size {
@@ -44,13 +48,18 @@ fn Matcher.find_chain(self, ledger: Ledger, order: Size) -> List<Move>? {
       is_new = search.options_tried[held.order] == 0
       slack = if is_new { ledger.cover[held.order] % certain } else { 0 }
       gives = Handover { tag: at, to: next, slack }
-      if @try_options(ledger, edit search, held.order, gives) { return search.chain() }
+      if @try_options(ledger, edit search, held.order, gives) { return :chain(search.chain()) }
     }
 
     next += 1
   }
 
-  none
+  var rivals: List<Size> = []
+  for other, tried in search.options_tried {
+    if tried > 0 or other == order { rivals.push(other) }
+  }
+
+  :blocked(rivals)
 }
 
 // Adds a move to each new count that the order may take from. Stops, and returns true, at one that

@@ -140,3 +140,47 @@ test "a buyer takes a substitute to help an equal, but not a worse standing" {
   expect plan(farm, [flexible, firs_only]).expected == [10, 10]
   expect plan(farm, [flexible, Order { ..firs_only, customer: "newcomer" }]).expected == [10, 0]
 }
+
+// What orders of these sizes get this year, if they have the same standing and want the same trees.
+fn shares_of(trees: Trees, sizes: [Trees]) -> List<Trees> {
+  requests =
+    List.filled_by(sizes.size, at => order("r{at}", 2027, sizes[at], [choice("fir", 7, 7)]))
+  plan(farm_with([count("fir", 7, trees)]), requests).expected
+}
+
+test "equals share in proportion to their orders, and an odd tree goes to the first listed" {
+  expect shares_of(100, [100, 300]) == [25, 75]
+  expect shares_of(217, [200, 100]) == [145, 72]
+  expect shares_of(10, [10, 10, 10]) == [4, 3, 3]
+  expect shares_of(1, [5, 0, 5]) == [1, 0, 0]
+  expect shares_of(1_000_000_000, [1_000_000_000, 1_000_000_000, 500_000_000])
+    == [400_000_000, 400_000_000, 200_000_000]
+}
+
+test "a shortage of one kind of tree doesn't hold back those who want another" {
+  farm = farm_with([count("fir", 7, 20), count("pine", 7, 150), count("spruce", 7, 500)])
+  requests = ["fir", "pine", "spruce"].flat_map(species => [
+    order("{species} 1", 2027, 100, [choice(species, 7, 7)]),
+    order("{species} 2", 2027, 100, [choice(species, 7, 7)]),
+  ])
+  expect plan(farm, requests).expected == [10, 10, 75, 75, 100, 100]
+}
+
+test "substitutes even out the shares, but a first choice comes before another's substitute" {
+  farm = farm_with([count("fir", 7, 100), count("pine", 7, 50)])
+  flexible = order("flexible", 2027, 100, [choice("fir", 7, 7), choice("pine", 7, 7)])
+  firs_only = order("firs only", 2027, 100, [choice("fir", 7, 7)])
+  pines_only = order("pines only", 2027, 50, [choice("pine", 7, 7)])
+  expect plan(farm, [flexible, firs_only]).expected == [75, 75]
+  expect plan(farm, [flexible, firs_only, pines_only]).expected == [50, 50, 50]
+}
+
+test "contracts of the same year and standing share a shortage" {
+  farm = farm_with(
+    [count("fir", 6, 200, loss_percent: 25)],
+    [order("a", 2028, 200, [choice("fir", 7, 7)]), order("b", 2028, 100, [choice("fir", 7, 7)])],
+  )
+
+  // 100 and 50 would take 134 + 67 trees, which is one too many.
+  expect plan(farm, []).expected == [99, 51]
+}

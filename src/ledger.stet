@@ -48,6 +48,8 @@ pub fn Ledger.add_order(edit self, order: Order) {
 // The whole trees that should survive, of those tagged for an order.
 pub fn Ledger.expected(self, order: Size) -> Int { @cover[order] / certain }
 
+pub fn Ledger.is_short(self, order: Size) -> Bool { @expected(order) < @orders[order].trees }
+
 // Adds up to `most` trees to a tag, as far as its count has trees free.
 pub fn Ledger.tag_free(edit self, at: Size, most: Size) {
   tag = @tags[at]

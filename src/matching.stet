@@ -46,8 +46,9 @@ pub fn Matcher.allow(edit self, orders: [Size], last_choice: Size) {
 fn Matcher.last_choice_for(self, held: Tag) -> Size { max(held.choice, @last_choice[held.order]) }
 
 // Tags trees for an order until it can expect `target` of them, or no more can be found. Other
-// orders may be moved to make room, but none of them loses a tree.
-pub fn Matcher.fill(self, edit ledger: Ledger, order: Size, target: Int) {
+// orders may be moved to make room, but none of them loses a tree. If the order ends up short,
+// this returns it along with the orders that it competes with, and otherwise an empty list.
+pub fn Matcher.fill(self, edit ledger: Ledger, order: Size, target: Int) -> List<Size> {
   for at in @options[order] {
     tag = ledger.tags[at]
     missing = target * certain - ledger.cover[order]
@@ -55,12 +56,16 @@ pub fn Matcher.fill(self, edit ledger: Ledger, order: Size, target: Int) {
     ledger.tag_free(at, missing.ceil_div(tag.survival))
   }
 
-  while ledger.expected(order) < target {
-    chain = @find_chain(ledger, order) else break
-    @shift(edit ledger, chain, target * certain - ledger.cover[order])
+  var rivals = List<Size>()
+  while ledger.expected(order) < target and rivals.is_empty() {
+    match @find_chain(ledger, order) {
+      :chain(chain) => @shift(edit ledger, chain, target * certain - ledger.cover[order])
+      :blocked(orders) => rivals = orders
+    }
   }
 
   @trim(edit ledger, order, ledger.expected(order))
+  rivals
 }
 
 // Frees every tree that the order doesn't need in order to expect `kept`, its least liked first.

@@ -2,6 +2,7 @@
 import ./farm { Farm, Order }
 import ./ledger { Ledger }
 import ./matching { Matcher }
+import ./proportion
 
 pub type Commitment = signed | uncommitted
 
@@ -12,7 +13,7 @@ pub fn serve_new_orders(edit ledger: Ledger, commitment: Commitment) {
     // Everyone in a tier is offered their first choice before anyone is offered a substitute.
     for choice in 0..most_choices(ledger, tier) {
       matcher.allow(tier, choice)
-      share(edit ledger, matcher, tier)
+      proportion.divide(edit ledger, matcher, tier)
     }
 
     // A contract is given a substitute sooner than let another go short. A request never costs an
@@ -20,15 +21,11 @@ pub fn serve_new_orders(edit ledger: Ledger, commitment: Commitment) {
     served.extend(tier)
     if commitment is :signed {
       matcher.allow(served, most_choices(ledger, served) - 1)
-      share(edit ledger, matcher, tier)
+      proportion.divide(edit ledger, matcher, tier)
     }
 
     matcher.allow(served, 0)
   }
-}
-
-fn share(edit ledger: Ledger, matcher: Matcher, tier: [Size]) {
-  for order in tier { matcher.fill(edit ledger, order, ledger.orders[order].trees) }
 }
 
 fn most_choices(ledger: Ledger, orders: [Size]) -> Size {
