@@ -184,3 +184,44 @@ test "contracts of the same year and standing share a shortage" {
   // 100 and 50 would take 134 + 67 trees, which is one too many.
   expect plan(farm, []).expected == [99, 51]
 }
+
+test "a contract keeps its first choice if giving it up wouldn't gain another a whole tree" {
+  farm = farm_with(
+    [count("fir", 7, 7, loss_percent: 90), count("pine", 7, 7)],
+    [
+      order("flexible", 2027, 5, [choice("fir", 7, 7), choice("pine", 7, 7)]),
+      order("hopeless", 2028, 7, [choice("fir", 8, 8)]),
+    ],
+  )
+  expect plan(farm, []).tagged() == [("flexible", 0, 5)]
+}
+
+test "a contract drops a substitute when a sale's moves leave enough of its first choice free" {
+  counts = [
+    count("fir", 6, 20, loss_percent: 90),
+    count("pine", 7, 9, loss_percent: 5),
+    count("pine", 6, 20, loss_percent: 10),
+  ]
+  contract = order("later", 2028, 10, [choice("fir", 7, 7), choice("pine", 7, 8)])
+  sale = order("now", 2027, each(1..=9), [choice("pine", 7, 7)])
+  result = plan(farm_with(counts, [contract]), [sale])
+  expect result.expected == [10, sale.trees]
+  expect result.unassigned[0] < 10  // Ten of these firs would replace a pine.
+}
+
+test "first-choice trees that one contract's improvement frees are offered to the others" {
+  fir = choice("fir", 1, 20)
+  pine = choice("pine", 1, 20)
+  counts = [count("fir", 6, 3, loss_percent: 35), count("pine", 6, 9, loss_percent: 35)]
+  result = plan(
+    farm_with(counts, [
+      order("a", 2030, 3, [fir]),
+      order("b", 2029, 4, [pine, fir]),
+      order("c", 2030, 10, [pine]),
+      order("d", 2029, 11, [fir, pine]),
+      order("e", 2027, 5, [fir, pine]),
+    ]),
+    [],
+  )
+  expect result.tagged() == [("b", 1, 5), ("e", 0, 3), ("e", 1, 2)]
+}

@@ -21,7 +21,7 @@ pub type Ledger {
   pub readonly free: List<Trees>,
   // For each order, how many of its tagged trees should survive, in billionths of a tree.
   pub readonly cover: List<Int>,
-  // For each order that has been confirmed, the trees that it can count on. These never change.
+  // For each order that has been confirmed, the trees that it can count on. These never fall.
   pub readonly promised: List<Trees>,
 }
 
@@ -70,10 +70,8 @@ pub fn Ledger.release(edit self, at: Size, most: Size) {
   @cover[tag.order] -= trees * tag.survival
 }
 
-// Promises each order that has no promise yet the trees that it can now expect. Its tags may still
-// move to other trees afterward, but they always cover the promise.
+// Promises each order the trees that it can now expect. Its tags may still move to other trees
+// afterward, but they always cover the promise.
 pub fn Ledger.confirm(edit self) {
-  for order in @promised.size..@orders.size {
-    @promised.push(min(@orders[order].trees, @expected(order)))
-  }
+  @promised = List.filled_by(@orders.size, order => min(@orders[order].trees, @expected(order)))
 }

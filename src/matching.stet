@@ -49,13 +49,7 @@ fn Matcher.last_choice_for(self, held: Tag) -> Size { max(held.choice, @last_cho
 // orders may be moved to make room, but none of them loses a tree. If the order ends up short,
 // this returns it along with the orders that it competes with, and otherwise an empty list.
 pub fn Matcher.fill(self, edit ledger: Ledger, order: Size, target: Int) -> List<Size> {
-  for at in @options[order] {
-    tag = ledger.tags[at]
-    missing = target * certain - ledger.cover[order]
-    if missing <= 0 or tag.choice > @last_choice[order] { break }
-    ledger.tag_free(at, missing.ceil_div(tag.survival))
-  }
-
+  @take_free(edit ledger, order, target * certain, @last_choice[order])
   var rivals = List<Size>()
   while ledger.expected(order) < target and rivals.is_empty() {
     match @find_chain(ledger, order) {
@@ -66,6 +60,45 @@ pub fn Matcher.fill(self, edit ledger: Ledger, order: Size, target: Int) -> List
 
   @trim(edit ledger, order, ledger.expected(order))
   rivals
+}
+
+// Uses free trees to make up an order's shortage, and in place of its least liked substitute.
+// Returns whether its tags changed. They only change for the better, so repeating this comes to an
+// end.
+pub fn Matcher.improve(self, edit ledger: Ledger, order: Size) -> Bool {
+  before = @trees_tagged(ledger, order)
+  wanted = ledger.orders[order]
+  @take_free(edit ledger, order, wanted.trees * certain, wanted.accepts.size - 1)
+  expected = ledger.expected(order)
+  @trim(edit ledger, order, expected)
+
+  if @options[order].last_where(at => ledger.tags[at].trees > 0) is some(at)
+      and ledger.tags[at].choice > 0 {
+    worst = ledger.tags[at]
+    @take_free(
+      edit ledger,
+      order,
+      ledger.cover[order] + worst.trees * worst.survival,
+      worst.choice - 1,
+    )
+    @trim(edit ledger, order, expected)
+  }
+
+  @trees_tagged(ledger, order) != before
+}
+
+fn Matcher.trees_tagged(self, ledger: Ledger, order: Size) -> List<Int> {
+  @options[order].map(at => Int(ledger.tags[at].trees))
+}
+
+// Tags free trees, the best liked first, until the order has this much cover.
+fn Matcher.take_free(self, edit ledger: Ledger, order: Size, cover: Int, last_choice: Size) {
+  for at in @options[order] {
+    tag = ledger.tags[at]
+    missing = cover - ledger.cover[order]
+    if missing <= 0 or tag.choice > last_choice { break }
+    ledger.tag_free(at, missing.ceil_div(tag.survival))
+  }
 }
 
 // Frees every tree that the order doesn't need in order to expect `kept`, its least liked first.

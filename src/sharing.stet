@@ -8,8 +8,9 @@ pub type Commitment = signed | uncommitted
 
 // Finds trees for the orders that the ledger hasn't confirmed yet.
 pub fn serve_new_orders(edit ledger: Ledger, commitment: Commitment) {
-  var matcher = Matcher.new(ledger), served = List<Size>()
-  for tier in tiers(ledger) {
+  var matcher = Matcher.new(ledger)
+  var served = tiers(ledger, 0, ledger.promised.size).flat_map(tier => tier)
+  for tier in tiers(ledger, ledger.promised.size, ledger.orders.size) {
     // Everyone in a tier is offered their first choice before anyone is offered a substitute.
     for choice in 0..most_choices(ledger, tier) {
       matcher.allow(tier, choice)
@@ -25,6 +26,19 @@ pub fn serve_new_orders(edit ledger: Ledger, commitment: Commitment) {
     }
 
     matcher.allow(served, 0)
+    offer_leftovers(edit ledger, matcher, served)
+  }
+}
+
+// An order frees any trees that don't add up to a whole survivor, and those may be the very trees
+// that an order served before it went without.
+fn offer_leftovers(edit ledger: Ledger, matcher: Matcher, orders: [Size]) {
+  var is_improving = true
+  while is_improving {
+    is_improving = false
+    for order in orders {
+      while matcher.improve(edit ledger, order) { is_improving = true }
+    }
   }
 }
 
@@ -32,10 +46,10 @@ fn most_choices(ledger: Ledger, orders: [Size]) -> Size {
   orders.map(order => ledger.orders[order].accepts.size).max() else panic("a tier has an order")
 }
 
-// Groups the unconfirmed orders that have equal priority, with the first to be served first.
-fn tiers(ledger: Ledger) -> List<List<Size>> {
+// Groups a range of the ledger's orders by their priority, with the first to be served first.
+fn tiers(ledger: Ledger, from: Size, to: Size) -> List<List<Size>> {
   var by_priority = Map<(Int, Int), List<Size>>()
-  for order in ledger.promised.size..ledger.orders.size {
+  for order in from..to {
     by_priority.get_or_insert(priority(ledger.farm, ledger.orders[order]), []).push(order)
   }
 

@@ -1,0 +1,219 @@
+// Checks plans for small random farms against the spec's words, without the library's own helpers.
+import random
+import ./farm { Choice, Count, Farm, Grade, Height, Loss, Order }
+import ./harvest { Plan, plan }
+import ./samples { farm_with }
+
+data Season { farm: Farm, requests: List<Order> }
+
+// There are few kinds of tree, so that most orders compete.
+fn random_season(edit rng: random.Rng, losses: [Loss], most_choices: Size) -> Season {
+  scale = [3, 12, 40][rng.below(3)]
+  counts = List.filled_by(2 + rng.below(9), _ => Count {
+    field: ["north", "south", "north", "south", "roadside"][rng.below(5)],
+    species: ["fir", "pine"][rng.below(2)],
+    height: Height(4 + rng.below(4)),
+    grade: Grade.all[rng.below(2)],
+    trees: rng.below(scale),
+    growth: Height.units(50 * rng.below(3)),
+    loss_percent: losses[rng.below(losses.size)],
+  })
+
+  var contracts = List<Order>(), requests = List<Order>()
+  for number in 0..2 + rng.below(6) {
+    is_signed = rng.below(2) == 0
+    order = Order {
+      id: "order {number}",
+      customer: ["loyal", "regular", "regular"][rng.below(3)],
+      year: if is_signed or rng.below(8) == 0 { 2027 + rng.below(4) } else { 2027 },
+      trees: rng.below(scale),
+      accepts: List.filled_by(1 + rng.below(most_choices), _ => random_choice(edit rng)),
+    }
+
+    if is_signed { contracts.push(order) } else { requests.push(order) }
+  }
+
+  Season { farm: farm_with(counts, contracts), requests }
+}
+
+fn random_choice(edit rng: random.Rng) -> Choice {
+  lowest = 4 + rng.below(4)
+  Choice {
+    species: ["fir", "pine"][rng.below(2)],
+    min_height: Height(lowest),
+    max_height: Height(lowest + 1 + rng.below(4)),
+    grades: if rng.below(4) == 0 { [Grade.all[rng.below(2)]] } else { [:premium, :no_1] },
+  }
+}
+
+// The first of the order's choices that the trees meet, if they're for sale.
+fn choice_met(order: Order, count: Count) -> Size? {
+  if count.field == "roadside" { return none }
+  var height = count.height.units
+  for _ in 2027..order.year { height += count.growth.units }
+  order.accepts.find_where(
+    choice => choice.species == count.species
+      and choice.grades.has(count.grade)
+      and choice.min_height.units <= height <= choice.max_height.units
+  )
+}
+
+// The survivors among some trees, in millionths. That's exact for three years of whole percentages.
+fn survivors(order: Order, count: Count, trees: Int) -> Int {
+  var left = trees * 1_000_000
+  for _ in 2027..order.year { left -= left * count.loss_percent.units / 10_000 }
+  left
+}
+
+fn check_rules(season: Season, result: Plan) {
+  counts = season.farm.counts
+  for at, count in counts {
+    tagged = result.tags.filter(tag => tag.count == at).sum(tag => tag.trees)
+    expect tagged + result.unassigned[at] == count.trees
+  }
+
+  expect result.orders == season.farm.contracts + season.requests
+  for at, order in result.orders {
+    tags = result.tags.filter(tag => tag.order == at)
+    cover = tags.sum(tag => survivors(order, counts[tag.count], tag.trees))
+    expect result.expected[at] == cover / 1_000_000 and result.expected[at] <= order.trees
+    for tag in tags {
+      expect choice_met(order, counts[tag.count]) == tag.choice
+
+      // Every tagged tree is needed.
+      expect cover - survivors(order, counts[tag.count], 1) < result.expected[at] * 1_000_000
+    }
+  }
+
+  for at, without_sales in plan(season.farm, []).expected {
+    expect result.expected[at] >= without_sales
+  }
+}
+
+// The survivors that an order could get from untagged trees, in its choices before `choice`.
+fn left_standing(result: Plan, order: Order, choice: Size) -> Int {
+  var total = 0
+  for at, count in result.farm.counts {
+    if choice_met(order, count) is some(met) and met < choice {
+      total += survivors(order, count, result.unassigned[at])
+    }
+  }
+
+  total / 1_000_000
+}
+
+fn check_nothing_is_wasted(result: Plan) {
+  for at, order in result.orders {
+    if result.expected[at] < order.trees {
+      expect left_standing(result, order, order.accepts.size) == 0
+    }
+  }
+
+  for tag in result.tags {
+    expect left_standing(result, result.orders[tag.order], tag.choice) == 0
+  }
+}
+
+test "every plan keeps the rules, and leaves no tree standing that a buyer would rather have" (
+  seed: u32,
+) {
+  var rng = random.new(seed)
+  for _ in 0..50 {
+    season = random_season(edit rng, [0, 5, 10, 10, 35, 90, 100], 3)
+    result = plan(season.farm, season.requests)
+    check_rules(season, result)
+    check_nothing_is_wasted(result)
+  }
+}
+
+// Hall's condition, for a farm without losses: no set of orders needs more trees than it accepts.
+fn can_deliver(counts: [Count], orders: [Order], amounts: [Int]) -> Bool {
+  takers = counts.map(count => {
+    var set = 0
+    for at, order in orders {
+      if choice_met(order, count) is not none { set |= 1 << at }
+    }
+
+    set
+  })
+
+  for set in 0..(1 << orders.size) {
+    var spare = 0
+    for at, count in counts {
+      if (takers[at] & set) != 0 { spare += count.trees }
+    }
+
+    for at, amount in amounts {
+      if ((1 << at) & set) != 0 { spare -= amount }
+    }
+
+    if spare < 0 { return false }
+  }
+
+  true
+}
+
+// The positions of the orders, in groups of equal priority.
+fn model_tiers(season: Season) -> List<List<Int>> {
+  var tiers = List<List<Int>>()
+  for is_signed in [true, false] {
+    for year in 2027..=2030 {
+      for customer in ["loyal", "regular"] {
+        var tier = List<Int>()
+        for at, order in season.farm.contracts + season.requests {
+          is_contract = at < season.farm.contracts.size
+          if is_contract == is_signed and order.year == year and order.customer == customer {
+            tier.push(at)
+          }
+        }
+
+        tiers.push(tier)
+      }
+    }
+  }
+
+  tiers
+}
+
+// Deals the trees out one at a time, in step, to each order that could still be given one.
+fn deal(season: Season) -> List<Int> {
+  orders = season.farm.contracts + season.requests
+  var amounts = List.filled(orders.size, 0)
+  for tier in model_tiers(season) {
+    rounds = tier.map(at => orders[at].trees).max() else continue
+    for round in 1..=rounds {
+      for at in tier {
+        is_due = (2 * amounts[at] + 1) * rounds <= 2 * orders[at].trees * round
+        if not is_due { continue }
+        amounts[at] += 1
+        if not can_deliver(season.farm.counts, orders, amounts) { amounts[at] -= 1 }
+      }
+    }
+  }
+
+  amounts
+}
+
+test "without losses or substitutes, the shares are those of dealing one tree at a time" (
+  seed: u32,
+) {
+  var rng = random.new(seed)
+  for _ in 0..20 {
+    season = random_season(edit rng, [0], 1)
+    expect plan(season.farm, season.requests).expected.map(trees => Int(trees)) == deal(season)
+  }
+}
+
+test "without losses, each tier of contracts gets as many trees as any plan could give it" (
+  seed: u32,
+) {
+  var rng = random.new(seed)
+  for _ in 0..20 {
+    season = Season { ..random_season(edit rng, [0], 3), requests: [] }
+    expected = plan(season.farm, []).expected
+    dealt = deal(season)
+    for tier in model_tiers(season) {
+      expect tier.sum(at => expected[at]) == tier.sum(at => dealt[at])
+    }
+  }
+}
