@@ -225,3 +225,21 @@ test "first-choice trees that one contract's improvement frees are offered to th
   )
   expect result.tagged() == [("b", 1, 5), ("e", 0, 3), ("e", 1, 2)]
 }
+
+test "the contract that waits longer gets the hardier trees, if it would be short otherwise" {
+  any_fir = [choice("fir", 1, 20)]
+  farm = farm_with(
+    [count("fir", 6, 100), count("fir", 6, 110, loss_percent: 20)],
+    [order("near", 2028, 80, any_fir), order("far", 2032, 100, any_fir)],
+  )
+  expect plan(farm, []).expected == [80, 100]  // Without a trade, the far one would expect 56.
+}
+
+test "frail trees are sold now and hardy ones reserved, if that leaves more to sell" {
+  any_fir = [choice("fir", 1, 20)]
+  farm = farm_with(
+    [count("fir", 6, 100), count("fir", 6, 200, loss_percent: 50)],
+    [order("near", 2028, 50, any_fir), order("far", 2029, 50, any_fir)],
+  )
+  expect plan(farm, [order("now", 2027, 500, any_fir)]).expected == [50, 50, 200]
+}

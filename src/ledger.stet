@@ -70,6 +70,34 @@ pub fn Ledger.release(edit self, at: Size, most: Size) {
   @cover[tag.order] -= trees * tag.survival
 }
 
+// Trees that go from one tag to another on the same count.
+pub data Transfer { from: Size, to: Size, trees: Trees }
+
+// Makes two transfers between two orders at once. If either order would lose by it, this changes
+// nothing and returns false.
+pub fn Ledger.swap(edit self, there: Transfer, back: Transfer) -> Bool {
+  require @can_transfer(there), @can_transfer(back)
+  require @tags[there.from].order == @tags[back.to].order,
+    @tags[there.to].order == @tags[back.from].order
+
+  sender_gain = back.trees * @tags[back.to].survival - there.trees * @tags[there.from].survival
+  receiver_gain = there.trees * @tags[there.to].survival - back.trees * @tags[back.from].survival
+  if sender_gain < 0 or receiver_gain < 0 { return false }
+
+  @cover[@tags[there.from].order] += sender_gain
+  @cover[@tags[there.to].order] += receiver_gain
+  @tags[there.from].trees -= there.trees
+  @tags[there.to].trees += there.trees
+  @tags[back.from].trees -= back.trees
+  @tags[back.to].trees += back.trees
+  true
+}
+
+pub fn Ledger.can_transfer(self, transfer: Transfer) -> Bool {
+  from = @tags[transfer.from]
+  from.count == @tags[transfer.to].count and transfer.trees <= from.trees
+}
+
 // Promises each order the trees that it can now expect. Its tags may still move to other trees
 // afterward, but they always cover the promise.
 pub fn Ledger.confirm(edit self) {

@@ -50,3 +50,17 @@ test "trees that cover a promise are only released once others have taken their 
   expect ledger.free == [70, 5]
   expect ledger.expected(0) == 90
 }
+
+test "two orders may swap trees only if neither loses by it" {
+  var ledger = one_contract()
+  ledger.add_order(order("b", 2027, 50, [choice("fir", 6, 7)]))
+  ledger.tag_free(0, 100)
+  ledger.tag_free(3, 50)
+  ledger.confirm()
+  there = Transfer { from: 0, to: 2, trees: 20 }
+  expect not ledger.swap(there, Transfer { from: 3, to: 1, trees: 17 })
+  expect not ledger.swap(there, Transfer { from: 3, to: 1, trees: 21 })
+  expect ledger.swap(there, Transfer { from: 3, to: 1, trees: 18 })
+  expect ledger.tags.map(tag => tag.trees) == [80, 18, 20, 32]
+  expect ledger.expected(0) == 90 and ledger.expected(1) == 52
+}

@@ -1,8 +1,8 @@
 // Finds trees for one order at a time.
-part chains
+part chains, trades
 
 import ./growth { certain }
-import ./ledger { Ledger, Tag }
+import ./ledger { Ledger, Tag, Transfer }
 
 pub type Matcher {
   // For each order, the positions of its tags, in the order that it would like to fill them.

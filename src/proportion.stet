@@ -18,10 +18,20 @@ data Portion {
 fn Portion.at_level(self, level: Int) -> Int { (@ordered * level + @top_level / 2) / @top_level }
 
 pub fn divide(edit ledger: Ledger, matcher: Matcher, orders: [Size]) {
+  var rivals = divide_once(edit ledger, matcher, orders)
+  while matcher.trade_for_hardier(edit ledger, rivals) {
+    before = orders.sum(order => ledger.expected(order))
+    rivals = divide_once(edit ledger, matcher, orders)
+    if orders.sum(order => ledger.expected(order)) == before { break }
+  }
+}
+
+// Returns the orders that are still short, and those that they compete with.
+fn divide_once(edit ledger: Ledger, matcher: Matcher, orders: [Size]) -> List<Size> {
   short = orders.filter(order => ledger.is_short(order))
 
   // With as many levels as the largest order has trees, no order gains two trees in one level.
-  top_level = short.map(order => ledger.orders[order].trees).max() else return
+  top_level = short.map(order => ledger.orders[order].trees).max() else return []
   portions = short.map(order => Portion {
     order,
     ordered: ledger.orders[order].trees,
@@ -34,7 +44,12 @@ pub fn divide(edit ledger: Ledger, matcher: Matcher, orders: [Size]) {
 
   // This fills the orders that have room. It also offers the others any last trees, which a search
   // on a rival's behalf can miss when it has to round for losses.
-  raise(edit ledger, matcher, portions, top_level)
+  var rivals = Set<Size>()
+  for portion in portions {
+    rivals.extend(matcher.fill(edit ledger, portion.order, portion.ordered))
+  }
+
+  rivals.keys()
 }
 
 // Fills orders whose fair levels are known to be from `low` to `high`.

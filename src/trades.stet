@@ -1,0 +1,54 @@
+// Losses compound, so hardy trees save the most in the hands of the order that waits longest. When
+// two orders hold them the other way around, a trade frees trees that no chain could.
+part of matching
+
+// Makes each trade that frees a tree, between one of these orders and an order for an earlier year.
+// Every order can expect just as many trees afterward. Returns whether there were any.
+pub fn Matcher.trade_for_hardier(self, edit ledger: Ledger, orders: [Size]) -> Bool {
+  var has_traded = false
+  for order in orders {
+    for frail in @options[order] {
+      for hardy in @options[order] {
+        if ledger.tags[frail].trees == 0
+            or ledger.tags[hardy].choice > @last_choice_for(ledger.tags[frail]) {
+          break
+        }
+
+        if ledger.tags[hardy].survival <= ledger.tags[frail].survival { continue }
+        for theirs in @tags_of_count[ledger.tags[hardy].count] {
+          if @try_trade(edit ledger, frail, hardy, theirs) { has_traded = true }
+        }
+      }
+    }
+  }
+
+  has_traded
+}
+
+// `frail` and `hardy` are one order's tags, and `theirs` is another order's on the hardy trees.
+fn Matcher.try_trade(self, edit ledger: Ledger, frail: Size, hardy: Size, theirs: Size) -> Bool {
+  ours = ledger.tags[frail]
+  held = ledger.tags[theirs]
+  if held.trees == 0 or ledger.orders[held.order].year >= ledger.orders[ours.order].year {
+    return false
+  }
+
+  replacement = @tags_of_count[ours.count].first_where(at => ledger.tags[at].order == held.order)
+    else return false
+  if ledger.tags[replacement].choice > @last_choice_for(held) { return false }
+
+  taken = min(held.trees, ours.trees * ours.survival / ledger.tags[hardy].survival)
+  no_longer_needed = taken * ledger.tags[hardy].survival / ours.survival
+  given = (taken * held.survival).ceil_div(ledger.tags[replacement].survival)
+  if given >= no_longer_needed { return false }
+
+  we_expect = ledger.expected(ours.order)
+  they_expect = ledger.expected(held.order)
+  is_swapped = ledger.swap(
+    Transfer { from: frail, to: replacement, trees: given },
+    Transfer { from: theirs, to: hardy, trees: taken },
+  )
+  @trim(edit ledger, ours.order, we_expect)
+  @trim(edit ledger, held.order, they_expect)
+  is_swapped
+}
