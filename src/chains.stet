@@ -40,7 +40,7 @@ fn Matcher.find_chain(self, ledger: Ledger, order: Size) -> Finding {
   var next: Size = 0
   while next < search.moves.size {
     move = search.moves[next]
-    for at in @tags_of_count[ledger.tags[move.takes].count] {
+    for at in @holders[ledger.tags[move.takes].count] {
       held = ledger.tags[at]
       if held.trees < move.least or held.order == order { continue }
 
@@ -124,7 +124,7 @@ fn capacity(ledger: Ledger, chain: [Move]) -> Int {
 
 // Moves trees along a chain, to add up to `missing` billionths of a tree to its first order. Each
 // of the others can expect just as many trees afterward.
-fn Matcher.shift(self, edit ledger: Ledger, chain: [Move], missing: Int) {
+fn Matcher.shift(edit self, edit ledger: Ledger, chain: [Move], missing: Int) {
   first = chain.size - 1
   wanted = missing.ceil_div(ledger.tags[chain[first].takes].survival)
   var trees = List.filled(chain.size, min(wanted, capacity(ledger, chain)))
@@ -139,7 +139,10 @@ fn Matcher.shift(self, edit ledger: Ledger, chain: [Move], missing: Int) {
   // Each order takes its new trees first, or the ledger wouldn't let the old ones go.
   for at, move in chain {
     ledger.tag_free(move.takes, trees[at])
-    if move.gives is some(given) { ledger.release(given.tag, trees[at + 1]) }
+    update_holders(edit @holders, ledger, move.takes)
+    given = move.gives else break
+    ledger.release(given.tag, trees[at + 1])
+    update_holders(edit @holders, ledger, given.tag)
   }
 
   for at, order in moved { @trim(edit ledger, order, expected[at]) }

@@ -7,8 +7,8 @@ import ./ledger { Ledger, Tag, Transfer }
 pub type Matcher {
   // For each order, the positions of its tags, in the order that it would like to fill them.
   options: List<List<Size>>,
-  // For each count, the positions of its tags.
-  tags_of_count: List<List<Size>>,
+  // For each count, the positions of its tags that aren't empty, which is a small part of them.
+  holders: List<List<Size>>,
   // For each order, the last of its choices that it may now be given.
   last_choice: List<Size>,
 }
@@ -16,14 +16,14 @@ pub type Matcher {
 // Make a new Matcher after adding an order to the ledger.
 pub fn Matcher.new(ledger: Ledger) -> Matcher {
   var options = List.filled(ledger.orders.size, List<Size>())
-  var tags_of_count = List.filled(ledger.free.size, List<Size>())
+  var holders = List.filled(ledger.free.size, List<Size>())
   for at, tag in ledger.tags {
     options[tag.order].push(at)
-    tags_of_count[tag.count].push(at)
+    if tag.trees > 0 { holders[tag.count].push(at) }
   }
 
   for edit tags in options { tags.sort_by(at => preference(ledger, ledger.tags[at])) }
-  Matcher { options, tags_of_count, last_choice: List.filled(ledger.orders.size, 0) }
+  Matcher { options, holders, last_choice: List.filled(ledger.orders.size, 0) }
 }
 
 // Lower is better. Within one of the buyer's choices, use the trees that are likeliest to survive,
@@ -48,7 +48,7 @@ fn Matcher.last_choice_for(self, held: Tag) -> Size { max(held.choice, @last_cho
 // Tags trees for an order until it can expect `target` of them, or no more can be found. Other
 // orders may be moved to make room, but none of them loses a tree. If the order ends up short,
 // this returns it along with the orders that it competes with, and otherwise an empty list.
-pub fn Matcher.fill(self, edit ledger: Ledger, order: Size, target: Int) -> List<Size> {
+pub fn Matcher.fill(edit self, edit ledger: Ledger, order: Size, target: Int) -> List<Size> {
   @take_free(edit ledger, order, target * certain, @last_choice[order])
   var rivals = List<Size>()
   while ledger.expected(order) < target and rivals.is_empty() {
@@ -65,7 +65,7 @@ pub fn Matcher.fill(self, edit ledger: Ledger, order: Size, target: Int) -> List
 // Uses free trees to make up an order's shortage, and in place of its least liked substitute.
 // Returns whether its tags changed. They only change for the better, so repeating this comes to an
 // end.
-pub fn Matcher.improve(self, edit ledger: Ledger, order: Size) -> Bool {
+pub fn Matcher.improve(edit self, edit ledger: Ledger, order: Size) -> Bool {
   before = @trees_tagged(ledger, order)
   wanted = ledger.orders[order]
   @take_free(edit ledger, order, wanted.trees * certain, wanted.accepts.size - 1)
@@ -92,21 +92,34 @@ fn Matcher.trees_tagged(self, ledger: Ledger, order: Size) -> List<Int> {
 }
 
 // Tags free trees, the best liked first, until the order has this much cover.
-fn Matcher.take_free(self, edit ledger: Ledger, order: Size, cover: Int, last_choice: Size) {
+fn Matcher.take_free(edit self, edit ledger: Ledger, order: Size, cover: Int, last_choice: Size) {
   for at in @options[order] {
     tag = ledger.tags[at]
     missing = cover - ledger.cover[order]
     if missing <= 0 or tag.choice > last_choice { break }
+    if ledger.free[tag.count] == 0 { continue }
     ledger.tag_free(at, missing.ceil_div(tag.survival))
+    update_holders(edit @holders, ledger, at)
   }
 }
 
 // Frees every tree that the order doesn't need in order to expect `kept`, its least liked first.
-pub fn Matcher.trim(self, edit ledger: Ledger, order: Size, kept: Int) {
+pub fn Matcher.trim(edit self, edit ledger: Ledger, order: Size, kept: Int) {
   for at in reverse @options[order] {
     tag = ledger.tags[at]
     if tag.trees > 0 {
       ledger.release(at, (ledger.cover[order] - kept * certain) / tag.survival)
+      update_holders(edit @holders, ledger, at)
     }
+  }
+}
+
+// Call this after changing a tag.
+fn update_holders(edit holders: List<List<Size>>, ledger: Ledger, at: Size) {
+  tag = ledger.tags[at]
+  if tag.trees > 0 {
+    _ = holders[tag.count].push_unique(at)
+  } else {
+    holders[tag.count].retain(other => other != at)
   }
 }

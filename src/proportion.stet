@@ -17,17 +17,17 @@ data Portion {
 // The order's share at a level, to the nearest tree.
 fn Portion.at_level(self, level: Int) -> Int { (@ordered * level + @top_level / 2) / @top_level }
 
-pub fn divide(edit ledger: Ledger, matcher: Matcher, orders: [Size]) {
-  var rivals = divide_once(edit ledger, matcher, orders)
+pub fn divide(edit ledger: Ledger, edit matcher: Matcher, orders: [Size]) {
+  var rivals = divide_once(edit ledger, edit matcher, orders)
   while matcher.trade_for_hardier(edit ledger, rivals) {
     before = orders.sum(order => ledger.expected(order))
-    rivals = divide_once(edit ledger, matcher, orders)
+    rivals = divide_once(edit ledger, edit matcher, orders)
     if orders.sum(order => ledger.expected(order)) == before { break }
   }
 }
 
 // Returns the orders that are still short, and those that they compete with.
-fn divide_once(edit ledger: Ledger, matcher: Matcher, orders: [Size]) -> List<Size> {
+fn divide_once(edit ledger: Ledger, edit matcher: Matcher, orders: [Size]) -> List<Size> {
   short = orders.filter(order => ledger.is_short(order))
 
   // With as many levels as the largest order has trees, no order gains two trees in one level.
@@ -39,8 +39,8 @@ fn divide_once(edit ledger: Ledger, matcher: Matcher, orders: [Size]) -> List<Si
     top_level,
   })
 
-  (crowded, _) = try_level(edit ledger, matcher, portions, top_level)
-  divide_between(edit ledger, matcher, crowded, 0, top_level)
+  (crowded, _) = try_level(edit ledger, edit matcher, portions, top_level)
+  divide_between(edit ledger, edit matcher, crowded, 0, top_level)
 
   // This fills the orders that have room. It also offers the others any last trees, which a search
   // on a rival's behalf can miss when it has to round for losses.
@@ -53,21 +53,27 @@ fn divide_once(edit ledger: Ledger, matcher: Matcher, orders: [Size]) -> List<Si
 }
 
 // Fills orders whose fair levels are known to be from `low` to `high`.
-fn divide_between(edit ledger: Ledger, matcher: Matcher, portions: [Portion], low: Int, high: Int) {
+fn divide_between(
+  edit ledger: Ledger,
+  edit matcher: Matcher,
+  portions: [Portion],
+  low: Int,
+  high: Int,
+) {
   if high - low <= 1 or portions.size <= 1 {
-    raise(edit ledger, matcher, portions, low)
-    raise(edit ledger, matcher, portions, high)  // An odd tree goes to the order listed first.
+    raise(edit ledger, edit matcher, portions, low)
+    raise(edit ledger, edit matcher, portions, high)  // An odd tree goes to the order listed first.
     return
   }
 
   // The crowded orders go first, or the others could take the only trees that they accept.
   middle = (low + high) / 2
-  (crowded, roomy) = try_level(edit ledger, matcher, portions, middle)
-  divide_between(edit ledger, matcher, crowded, low, middle)
-  divide_between(edit ledger, matcher, roomy, middle, high)
+  (crowded, roomy) = try_level(edit ledger, edit matcher, portions, middle)
+  divide_between(edit ledger, edit matcher, crowded, low, middle)
+  divide_between(edit ledger, edit matcher, roomy, middle, high)
 }
 
-fn raise(edit ledger: Ledger, matcher: Matcher, portions: [Portion], level: Int) {
+fn raise(edit ledger: Ledger, edit matcher: Matcher, portions: [Portion], level: Int) {
   for portion in portions {
     _ = matcher.fill(edit ledger, portion.order, portion.at_level(level))
   }
@@ -77,7 +83,7 @@ fn raise(edit ledger: Ledger, matcher: Matcher, portions: [Portion], level: Int)
 // finds out by filling them, and then frees those trees again.
 fn try_level(
   edit ledger: Ledger,
-  matcher: Matcher,
+  edit matcher: Matcher,
   portions: [Portion],
   level: Int,
 ) -> (List<Portion>, List<Portion>) {

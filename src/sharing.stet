@@ -14,7 +14,7 @@ pub fn serve_new_orders(edit ledger: Ledger, commitment: Commitment) {
     // Everyone in a tier is offered their first choice before anyone is offered a substitute.
     for choice in 0..most_choices(ledger, tier) {
       matcher.allow(tier, choice)
-      proportion.divide(edit ledger, matcher, tier)
+      proportion.divide(edit ledger, edit matcher, tier)
     }
 
     // A contract is given a substitute sooner than let another go short. A request never costs an
@@ -22,17 +22,17 @@ pub fn serve_new_orders(edit ledger: Ledger, commitment: Commitment) {
     served.extend(tier)
     if commitment is :signed {
       matcher.allow(served, most_choices(ledger, served) - 1)
-      proportion.divide(edit ledger, matcher, tier)
+      proportion.divide(edit ledger, edit matcher, tier)
     }
 
     matcher.allow(served, 0)
-    offer_leftovers(edit ledger, matcher, served)
+    offer_leftovers(edit ledger, edit matcher, served)
   }
 }
 
 // An order frees any trees that don't add up to a whole survivor, and those may be the very trees
 // that an order served before it went without.
-fn offer_leftovers(edit ledger: Ledger, matcher: Matcher, orders: [Size]) {
+fn offer_leftovers(edit ledger: Ledger, edit matcher: Matcher, orders: [Size]) {
   var is_improving = true
   while is_improving {
     is_improving = false

@@ -4,18 +4,19 @@ part of matching
 
 // Makes each trade that frees a tree, between one of these orders and an order for an earlier year.
 // Every order can expect just as many trees afterward. Returns whether there were any.
-pub fn Matcher.trade_for_hardier(self, edit ledger: Ledger, orders: [Size]) -> Bool {
+pub fn Matcher.trade_for_hardier(edit self, edit ledger: Ledger, orders: [Size]) -> Bool {
   var has_traded = false
   for order in orders {
-    for frail in @options[order] {
-      for hardy in @options[order] {
+    options = @options[order]
+    for frail in options {
+      for hardy in options {
         if ledger.tags[frail].trees == 0
             or ledger.tags[hardy].choice > @last_choice_for(ledger.tags[frail]) {
           break
         }
 
         if ledger.tags[hardy].survival <= ledger.tags[frail].survival { continue }
-        for theirs in @tags_of_count[ledger.tags[hardy].count] {
+        for theirs in copy @holders[ledger.tags[hardy].count] {
           if @try_trade(edit ledger, frail, hardy, theirs) { has_traded = true }
         }
       }
@@ -26,15 +27,19 @@ pub fn Matcher.trade_for_hardier(self, edit ledger: Ledger, orders: [Size]) -> B
 }
 
 // `frail` and `hardy` are one order's tags, and `theirs` is another order's on the hardy trees.
-fn Matcher.try_trade(self, edit ledger: Ledger, frail: Size, hardy: Size, theirs: Size) -> Bool {
+fn Matcher.try_trade(
+  edit self,
+  edit ledger: Ledger,
+  frail: Size,
+  hardy: Size,
+  theirs: Size,
+) -> Bool {
   ours = ledger.tags[frail]
   held = ledger.tags[theirs]
-  if held.trees == 0 or ledger.orders[held.order].year >= ledger.orders[ours.order].year {
-    return false
-  }
+  if ledger.orders[held.order].year >= ledger.orders[ours.order].year { return false }
 
-  replacement = @tags_of_count[ours.count].first_where(at => ledger.tags[at].order == held.order)
-    else return false
+  replacement =
+    @options[held.order].first_where(at => ledger.tags[at].count == ours.count) else return false
   if ledger.tags[replacement].choice > @last_choice_for(held) { return false }
 
   taken = min(held.trees, ours.trees * ours.survival / ledger.tags[hardy].survival)
@@ -48,6 +53,7 @@ fn Matcher.try_trade(self, edit ledger: Ledger, frail: Size, hardy: Size, theirs
     Transfer { from: frail, to: replacement, trees: given },
     Transfer { from: theirs, to: hardy, trees: taken },
   )
+  for at in [frail, replacement, theirs, hardy] { update_holders(edit @holders, ledger, at) }
   @trim(edit ledger, ours.order, we_expect)
   @trim(edit ledger, held.order, they_expect)
   is_swapped
