@@ -24,11 +24,10 @@ data Search {
 }
 
 type Finding =
-  // It gains the order at least one tree, and starts with the move to free trees.
-  | chain(List<Move>)
-  | blocked(List<Size>)  // These orders, its own included, hold all the trees that it could reach.
+  | chain(List<Move>)  // gains the order at least one tree, and starts with the move to free trees
+  | blocked(List<Size>)  // the order, and the others that it tried to move
 
-fn Matcher.find_chain(self, ledger: Ledger, order: Size) -> Finding {
+fn Matcher.find_chain(edit self, ledger: Ledger, order: Size) -> Finding {
   var search = Search {
     moves: [],
     is_reached: List.filled(ledger.free.size, false),
@@ -37,21 +36,29 @@ fn Matcher.find_chain(self, ledger: Ledger, order: Size) -> Finding {
 
   if @try_options(ledger, edit search, order, none) { return :chain(search.chain()) }
 
-  var next: Size = 0
-  while next < search.moves.size {
-    move = search.moves[next]
-    for at in @holders[ledger.tags[move.takes].count] {
+  var explored: Size = 0
+  while explored < search.moves.size {
+    position = explored
+    explored += 1
+    move = search.moves[position]
+    count = ledger.tags[move.takes].count
+    if move.least >= @dead_ends.fewest[count] { continue }
+
+    for at in @holders[count] {
       held = ledger.tags[at]
       if held.trees < move.least or held.order == order { continue }
 
       // An order can be in a chain twice, but may only spend its slack once.
       is_new = search.options_tried[held.order] == 0
       slack = if is_new { ledger.cover[held.order] % certain } else { 0 }
-      gives = Handover { tag: at, to: next, slack }
+      gives = Handover { tag: at, to: position, slack }
       if @try_options(ledger, edit search, held.order, gives) { return :chain(search.chain()) }
     }
+  }
 
-    next += 1
+  for move in search.moves {
+    edit fewest = @dead_ends.fewest[ledger.tags[move.takes].count]
+    fewest = min(fewest, move.least)
   }
 
   var rivals: List<Size> = []

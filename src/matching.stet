@@ -11,6 +11,16 @@ pub type Matcher {
   holders: List<List<Size>>,
   // For each order, the last of its choices that it may now be given.
   last_choice: List<Size>,
+  // What failed searches have learned, which saves most of the time on a crowded farm. It's only
+  // true until trees are freed or more choices are allowed, so the caller has to reset it then.
+  pub dead_ends: DeadEnds,
+}
+
+// For each count, the fewest trees that a search has failed to get from it.
+pub type DeadEnds { fewest: List<Int> }
+
+pub fn DeadEnds.new(ledger: Ledger) -> DeadEnds {
+  DeadEnds { fewest: List.filled(ledger.free.size, Int.max_value()) }
 }
 
 // Make a new Matcher after adding an order to the ledger.
@@ -23,7 +33,12 @@ pub fn Matcher.new(ledger: Ledger) -> Matcher {
   }
 
   for edit tags in options { tags.sort_by(at => preference(ledger, ledger.tags[at])) }
-  Matcher { options, holders, last_choice: List.filled(ledger.orders.size, 0) }
+  Matcher {
+    options,
+    holders,
+    last_choice: List.filled(ledger.orders.size, 0),
+    dead_ends: DeadEnds(ledger),
+  }
 }
 
 // Lower is better. Within one of the buyer's choices, use the trees that are likeliest to survive,
@@ -47,7 +62,7 @@ fn Matcher.last_choice_for(self, held: Tag) -> Size { max(held.choice, @last_cho
 
 // Tags trees for an order until it can expect `target` of them, or no more can be found. Other
 // orders may be moved to make room, but none of them loses a tree. If the order ends up short,
-// this returns it along with the orders that it competes with, and otherwise an empty list.
+// this returns it along with the rivals that its search met, and otherwise an empty list.
 pub fn Matcher.fill(edit self, edit ledger: Ledger, order: Size, target: Int) -> List<Size> {
   @take_free(edit ledger, order, target * certain, @last_choice[order])
   var rivals = List<Size>()

@@ -5,7 +5,7 @@
 // Raising it a tree at a time would be slow, so each order's level is found by bisection.
 import ./farm { Trees }
 import ./ledger { Ledger }
-import ./matching { Matcher }
+import ./matching { DeadEnds, Matcher }
 
 data Portion {
   order: Size,
@@ -39,11 +39,13 @@ fn divide_once(edit ledger: Ledger, edit matcher: Matcher, orders: [Size]) -> Li
     top_level,
   })
 
+  matcher.dead_ends = DeadEnds(ledger)
   (crowded, _) = try_level(edit ledger, edit matcher, portions, top_level)
   divide_between(edit ledger, edit matcher, crowded, 0, top_level)
 
   // This fills the orders that have room. It also offers the others any last trees, which a search
   // on a rival's behalf can miss when it has to round for losses.
+  matcher.dead_ends = DeadEnds(ledger)
   var rivals = Set<Size>()
   for portion in portions {
     rivals.extend(matcher.fill(edit ledger, portion.order, portion.ordered))
@@ -87,6 +89,7 @@ fn try_level(
   portions: [Portion],
   level: Int,
 ) -> (List<Portion>, List<Portion>) {
+  dead_ends = matcher.dead_ends
   var crowded = Set<Size>()
   for portion in portions {
     if crowded.has(portion.order) { continue }
@@ -96,6 +99,8 @@ fn try_level(
   for portion in portions {
     matcher.trim(edit ledger, portion.order, portion.already_has)
   }
+
+  matcher.dead_ends = dead_ends
 
   (
     portions.filter(portion => crowded.has(portion.order)),
