@@ -8,6 +8,7 @@ data Move {
   takes: Size,  // the tag that gains trees
   gives: Handover?,
   least: Int,  // the trees that it has to take for the chain's first order to gain one
+  cost: F64,   // in proportion to the trees that it takes for each one gained, before rounding
 }
 
 data Handover {
@@ -16,11 +17,14 @@ data Handover {
   slack: Int,  // the fraction of a tree that the order has to spare, and needn't replace
 }
 
-// A breadth-first search, so that as few orders as possible are disturbed.
+// The search tries the cheapest move first, since moving a reserve to trees with heavy losses could
+// use up many trees to gain one. Among equals it goes breadth first, to disturb the fewest orders.
 data Search {
-  moves: List<Move>,          // at most one into each count
-  is_reached: List<Bool>,     // for each count
-  options_tried: List<Size>,  // for each order
+  moves: List<Move>,
+  waiting: Heap<(F64, Size)>,  // the cost and position of each move that's yet to be followed
+  best_move: List<Size?>,      // for each count, the cheapest move into it
+  is_followed: List<Bool>,     // for each count, so that no chain passes through one twice
+  options_tried: List<Size>,   // for each order
 }
 
 type Finding =
@@ -30,20 +34,21 @@ type Finding =
 fn Matcher.find_chain(edit self, ledger: Ledger, order: Size) -> Finding {
   var search = Search {
     moves: [],
-    is_reached: List.filled(ledger.free.size, false),
+    waiting: Heap(),
+    best_move: List.filled(ledger.free.size, none),
+    is_followed: List.filled(ledger.free.size, false),
     options_tried: List.filled(ledger.orders.size, 0),
   }
 
-  if @try_options(ledger, edit search, order, none) { return :chain(search.chain()) }
-
-  var explored: Size = 0
-  while explored < search.moves.size {
-    position = explored
-    explored += 1
+  @try_options(ledger, edit search, order, none)
+  while search.waiting.pop((a, b) => a < b) is some((_, position)) {
     move = search.moves[position]
     count = ledger.tags[move.takes].count
-    if move.least >= @dead_ends.fewest[count] { continue }
+    if search.best_move[count] != position { continue }
+    if ledger.free[count] >= move.least { return :chain(search.chain(position)) }
 
+    search.is_followed[count] = true
+    if move.least >= @dead_ends.fewest[count] { continue }
     for at in @holders[count] {
       held = ledger.tags[at]
       if held.trees < move.least or held.order == order { continue }
@@ -51,57 +56,58 @@ fn Matcher.find_chain(edit self, ledger: Ledger, order: Size) -> Finding {
       // An order can be in a chain twice, but may only spend its slack once.
       is_new = search.options_tried[held.order] == 0
       slack = if is_new { ledger.cover[held.order] % certain } else { 0 }
-      gives = Handover { tag: at, to: position, slack }
-      if @try_options(ledger, edit search, held.order, gives) { return :chain(search.chain()) }
+      @try_options(ledger, edit search, held.order, Handover { tag: at, to: position, slack })
     }
   }
 
-  for move in search.moves {
-    edit fewest = @dead_ends.fewest[ledger.tags[move.takes].count]
-    fewest = min(fewest, move.least)
-  }
-
-  var rivals: List<Size> = []
-  for other, tried in search.options_tried {
-    if tried > 0 or other == order { rivals.push(other) }
-  }
-
-  :blocked(rivals)
+  @dead_ends.learn_from(search)
+  :blocked(search.orders_met(order))
 }
 
-// Adds a move to each new count that the order may take from. Stops, and returns true, at one that
-// has enough free trees.
-fn Matcher.try_options(
-  self,
-  ledger: Ledger,
-  edit search: Search,
-  order: Size,
-  gives: Handover?,
-) -> Bool {
-  last_choice = if gives is some(given) {
-    @last_choice_for(ledger.tags[given.tag])
-  } else {
-    @last_choice[order]
+// Adds a move to each count that the order may take from, unless a cheaper move leads there.
+fn Matcher.try_options(self, ledger: Ledger, edit search: Search, order: Size, gives: Handover?) {
+  var last_choice = @last_choice[order], cover_cost = 1.0
+  if gives is some(given) {
+    last_choice = @last_choice_for(ledger.tags[given.tag])
+    cover_cost = search.moves[given.to].cost * F64(ledger.tags[given.tag].survival)
   }
 
   for at in @options[order][search.options_tried[order]..] {
     tag = ledger.tags[at]
     if tag.choice > last_choice { break }
     search.options_tried[order] += 1
-    if search.is_reached[tag.count] { continue }
+    if search.is_followed[tag.count] { continue }
 
-    search.is_reached[tag.count] = true
+    cost = cover_cost / F64(tag.survival)
+    if search.best_move[tag.count] is some(best) and search.moves[best].cost <= cost { continue }
+
     least = if gives is some(given) {
       given.replacements(ledger, search.moves[given.to].least, tag)
     } else {
       1
     }
 
-    search.moves.push(Move { takes: at, gives, least })
-    if ledger.free[tag.count] >= least { return true }
+    search.best_move[tag.count] = search.moves.size
+    search.waiting.push((cost, search.moves.size), (a, b) => a < b)
+    search.moves.push(Move { takes: at, gives, least, cost })
+  }
+}
+
+fn DeadEnds.learn_from(edit self, failed: Search) {
+  for count, best in failed.best_move {
+    if best is some(position) {
+      @fewest[count] = min(@fewest[count], failed.moves[position].least)
+    }
+  }
+}
+
+fn Search.orders_met(self, first_order: Size) -> List<Size> {
+  var orders = List<Size>()
+  for order, tried in @options_tried {
+    if tried > 0 or order == first_order { orders.push(order) }
   }
 
-  false
+  orders
 }
 
 // The trees that have to be added to `replacement` to make up for handing over `trees`.
@@ -109,9 +115,9 @@ fn Handover.replacements(self, ledger: Ledger, trees: Int, replacement: Tag) -> 
   (trees * ledger.tags[@tag].survival - @slack).ceil_div(replacement.survival)
 }
 
-// Follows the latest move back to the first order.
-fn Search.chain(self) -> List<Move> {
-  var chain: List<Move> = [@moves[@moves.size - 1]]
+// Follows a move back to the first order.
+fn Search.chain(self, position: Size) -> List<Move> {
+  var chain: List<Move> = [@moves[position]]
   while chain[chain.size - 1].gives is some(given) { chain.push(@moves[given.to]) }
   chain
 }

@@ -243,3 +243,15 @@ test "frail trees are sold now and hardy ones reserved, if that leaves more to s
   )
   expect plan(farm, [order("now", 2027, 500, any_fir)]).expected == [50, 50, 200]
 }
+
+test "room is made by the move that wastes the fewest trees" {
+  farm = farm_with(
+    [count("fir", 7, 200), count("fir", 6, 100, loss_percent: 90)],
+    [order("later", 2028, 100, [choice("fir", 7, 8)])],
+  )
+  result = plan(farm, [
+    order("any fir", 2027, 100, [choice("fir", 6, 7)], customer: "loyal"),
+    order("tall only", 2027, 100, [choice("fir", 7, 7)]),
+  ])
+  expect result.tagged() == [("later", 0, 100), ("any fir", 1, 100), ("tall only", 0, 100)]
+}

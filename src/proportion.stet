@@ -7,6 +7,10 @@ import ./farm { Trees }
 import ./ledger { Ledger }
 import ./matching { DeadEnds, Matcher }
 
+// Nearly all that trading can free comes in the first few rounds. Without an end, a trade and a
+// chain that undoes it can take turns for hours, gaining a few trees each time.
+const trading_rounds = 8
+
 data Portion {
   order: Size,
   ordered: Trees,
@@ -19,7 +23,8 @@ fn Portion.at_level(self, level: Int) -> Int { (@ordered * level + @top_level / 
 
 pub fn divide(edit ledger: Ledger, edit matcher: Matcher, orders: [Size]) {
   var rivals = divide_once(edit ledger, edit matcher, orders)
-  while matcher.trade_for_hardier(edit ledger, rivals) {
+  for _ in 0..trading_rounds {
+    if not matcher.trade_for_hardier(edit ledger, rivals) { break }
     before = orders.sum(order => ledger.expected(order))
     rivals = divide_once(edit ledger, edit matcher, orders)
     if orders.sum(order => ledger.expected(order)) == before { break }
