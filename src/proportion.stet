@@ -7,9 +7,9 @@ import ./farm { Trees }
 import ./ledger { Ledger }
 import ./matching { DeadEnds, Matcher }
 
-// Nearly all that trading can free comes in the first few rounds. Without an end, a trade and a
-// chain that undoes it can take turns for hours, gaining a few trees each time.
-const trading_rounds = 8
+// Where losses differ, sharing again can find more trees, and nearly all come in the first few
+// rounds. Without an end, it could go on for hours, gaining a few trees each time.
+const most_rounds = 8
 
 data Portion {
   order: Size,
@@ -22,22 +22,47 @@ data Portion {
 fn Portion.at_level(self, level: Int) -> Int { (@ordered * level + @top_level / 2) / @top_level }
 
 pub fn divide(edit ledger: Ledger, edit matcher: Matcher, orders: [Size]) {
-  var rivals = divide_once(edit ledger, edit matcher, orders)
-  for _ in 0..trading_rounds {
+  var rivals = divide_without_trades(edit ledger, edit matcher, orders)
+  for _ in 0..most_rounds {
     if not matcher.trade_for_hardier(edit ledger, rivals) { break }
     before = orders.sum(order => ledger.expected(order))
-    rivals = divide_once(edit ledger, edit matcher, orders)
+    rivals = divide_without_trades(edit ledger, edit matcher, orders)
     if orders.sum(order => ledger.expected(order)) == before { break }
   }
 }
 
 // Returns the orders that are still short, and those that they compete with.
-fn divide_once(edit ledger: Ledger, edit matcher: Matcher, orders: [Size]) -> List<Size> {
-  short = orders.filter(order => ledger.is_short(order))
+fn divide_without_trades(edit ledger: Ledger, edit matcher: Matcher, orders: [Size]) -> List<Size> {
+  var open = orders.filter(order => ledger.is_short(order)), rivals = Set<Size>()
+  for _ in 0..most_rounds {
+    if open.is_empty() { break }
+    fill_evenly(edit ledger, edit matcher, open)
 
+    // Where losses differ, an order can seem crowded when it still has room. So each one is offered
+    // another tree, and those that get it share again.
+    matcher.dead_ends = DeadEnds(ledger)
+    var with_room = List<Size>()
+    for order in open {
+      if not ledger.is_short(order) { continue }
+      blocked = matcher.fill(edit ledger, order, ledger.expected(order) + 1)
+      if blocked.is_empty() and ledger.is_short(order) { with_room.push(order) }
+      rivals.extend(blocked)
+    }
+
+    open = with_room
+  }
+
+  for order in open {
+    rivals.extend(matcher.fill(edit ledger, order, ledger.orders[order].trees))
+  }
+
+  rivals.keys()
+}
+
+fn fill_evenly(edit ledger: Ledger, edit matcher: Matcher, orders: [Size]) {
   // With as many levels as the largest order has trees, no order gains two trees in one level.
-  top_level = short.map(order => ledger.orders[order].trees).max() else return []
-  portions = short.map(order => Portion {
+  top_level = orders.map(order => ledger.orders[order].trees).max() else return
+  portions = orders.map(order => Portion {
     order,
     ordered: ledger.orders[order].trees,
     already_has: ledger.expected(order),
@@ -45,18 +70,9 @@ fn divide_once(edit ledger: Ledger, edit matcher: Matcher, orders: [Size]) -> Li
   })
 
   matcher.dead_ends = DeadEnds(ledger)
-  (crowded, _) = try_level(edit ledger, edit matcher, portions, top_level)
+  (crowded, roomy) = try_level(edit ledger, edit matcher, portions, top_level)
   divide_between(edit ledger, edit matcher, crowded, 0, top_level)
-
-  // This fills the orders that have room. It also offers the others any last trees, which a search
-  // on a rival's behalf can miss when it has to round for losses.
-  matcher.dead_ends = DeadEnds(ledger)
-  var rivals = Set<Size>()
-  for portion in portions {
-    rivals.extend(matcher.fill(edit ledger, portion.order, portion.ordered))
-  }
-
-  rivals.keys()
+  raise(edit ledger, edit matcher, roomy, top_level)
 }
 
 // Fills orders whose fair levels are known to be from `low` to `high`.

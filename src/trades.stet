@@ -2,7 +2,7 @@
 // two orders hold them the other way around, a trade frees trees that no chain could.
 part of matching
 
-// Makes each trade that frees a tree, between one of these orders and an order for an earlier year.
+// Makes each trade that saves a tree, between one of these orders and an order for an earlier year.
 // Every order can expect just as many trees afterward. Returns whether there were any.
 pub fn Matcher.trade_for_hardier(edit self, edit ledger: Ledger, orders: [Size]) -> Bool {
   var has_traded = false
@@ -42,10 +42,12 @@ fn Matcher.try_trade(
     @options[held.order].first_where(at => ledger.tags[at].count == ours.count) else return false
   if ledger.tags[replacement].choice > @last_choice_for(held) { return false }
 
-  taken = min(held.trees, ours.trees * ours.survival / ledger.tags[hardy].survival)
-  no_longer_needed = taken * ledger.tags[hardy].survival / ours.survival
-  given = (taken * held.survival).ceil_div(ledger.tags[replacement].survival)
-  if given >= no_longer_needed { return false }
+  // Trade as many as possible. They come out even, and what we gain is freed for whoever needs it.
+  frail_for_them = ledger.tags[replacement].survival
+  taken = min(held.trees, ours.trees * frail_for_them / held.survival)
+  given = (taken * held.survival).ceil_div(frail_for_them)
+  gain = taken * ledger.tags[hardy].survival - given * ours.survival
+  if gain < ours.survival { return false }
 
   we_expect = ledger.expected(ours.order)
   they_expect = ledger.expected(held.order)
