@@ -152,10 +152,10 @@ fn Matcher.shift(edit self, edit ledger: Ledger, chain: [Move], missing: Int) {
   // Each order takes its new trees first, or the ledger wouldn't let the old ones go.
   for at, move in chain {
     ledger.tag_free(move.takes, trees[at])
-    update_holders(edit @holders, ledger, move.takes)
+    @note_change(ledger, move.takes)
     given = move.gives else break
     ledger.release(given.tag, trees[at + 1])
-    update_holders(edit @holders, ledger, given.tag)
+    @note_change(ledger, given.tag)
   }
 
   for at, order in moved { @trim(edit ledger, order, expected[at]) }

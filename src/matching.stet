@@ -108,33 +108,34 @@ fn Matcher.trees_tagged(self, ledger: Ledger, order: Size) -> List<Int> {
 
 // Tags free trees, the best liked first, until the order has this much cover.
 fn Matcher.take_free(edit self, edit ledger: Ledger, order: Size, cover: Int, last_choice: Size) {
-  for at in @options[order] {
+  for at in copy @options[order] {
     tag = ledger.tags[at]
     missing = cover - ledger.cover[order]
     if missing <= 0 or tag.choice > last_choice { break }
     if ledger.free[tag.count] == 0 { continue }
     ledger.tag_free(at, missing.ceil_div(tag.survival))
-    update_holders(edit @holders, ledger, at)
+    @note_change(ledger, at)
   }
 }
 
 // Frees every tree that the order doesn't need in order to expect `kept`, its least liked first.
 pub fn Matcher.trim(edit self, edit ledger: Ledger, order: Size, kept: Int) {
-  for at in reverse @options[order] {
+  for at in reverse copy @options[order] {
     tag = ledger.tags[at]
     if tag.trees > 0 {
       ledger.release(at, (ledger.cover[order] - kept * certain) / tag.survival)
-      update_holders(edit @holders, ledger, at)
+      @note_change(ledger, at)
     }
   }
 }
 
 // Call this after changing a tag.
-fn update_holders(edit holders: List<List<Size>>, ledger: Ledger, at: Size) {
+fn Matcher.note_change(edit self, ledger: Ledger, at: Size) {
   tag = ledger.tags[at]
+  @dead_ends.fewest[tag.count] = Int.max_value()  // A search has to meet the count's new holders.
   if tag.trees > 0 {
-    _ = holders[tag.count].push_unique(at)
+    _ = @holders[tag.count].push_unique(at)
   } else {
-    holders[tag.count].retain(other => other != at)
+    @holders[tag.count].retain(other => other != at)
   }
 }

@@ -217,3 +217,22 @@ test "without losses, each tier of contracts gets as many trees as any plan coul
     }
   }
 }
+
+fn with_twins(orders: [Order]) -> List<Order> {
+  orders.flat_map(order => [order, Order { ..order, id: "twin of {order.id}" }])
+}
+
+// Rounding for losses can cost a tree at each move, so the shares needn't be exactly equal.
+test "identical orders get nearly the same, however large the farm" (seed: u32) {
+  var rng = random.new(seed)
+  for _ in 0..20 {
+    var season = random_season(edit rng, [0, 3, 5, 12, 20], 3)
+    for edit count in season.farm.counts { count.trees *= 1000 }
+    for edit order in season.farm.contracts { order.trees *= 1000 }
+    for edit order in season.requests { order.trees *= 1000 }
+    farm = Farm { ..season.farm, contracts: with_twins(season.farm.contracts) }
+    for pair in plan(farm, with_twins(season.requests)).expected.chunks(2) {
+      expect (pair[0] - pair[1]).abs() <= 10
+    }
+  }
+}

@@ -55,7 +55,7 @@ fn Matcher.try_trade(
     Transfer { from: frail, to: replacement, trees: given },
     Transfer { from: theirs, to: hardy, trees: taken },
   )
-  for at in [frail, replacement, theirs, hardy] { update_holders(edit @holders, ledger, at) }
+  for at in [frail, replacement, theirs, hardy] { @note_change(ledger, at) }
   @trim(edit ledger, ours.order, we_expect)
   @trim(edit ledger, held.order, they_expect)
   is_swapped
