@@ -1,5 +1,6 @@
 // What a count of trees will be like in a later year, and whether a buyer will take it then.
 import ./farm { Choice, Count, Order, Year }
+import ./rules
 
 // A chance of survival is a whole number of billionths, so that forecasts are exact and repeatable.
 pub const certain = 1_000_000_000
@@ -11,8 +12,12 @@ pub fn height_after(count: Count, years: Years) -> farm.Feet { count.height + co
 
 // Losses compound. Each year rounds down, so that the forecast never errs on the hopeful side.
 pub fn survival_after(count: Count, years: Years) -> Survival {
+  claim result == rules.chance_of_lasting(count, years)
+
   var survival: Survival = certain
-  for _ in 0..years {
+  for year in 0..years {
+    invariant survival == rules.chance_of_lasting(count, year)
+
     survival = survival * (10_000 - count.loss_percent.units) / 10_000
   }
 
@@ -29,6 +34,7 @@ fn fits(count: Count, years: Years, choice: Choice) -> Bool {
 // none if the buyer won't take them.
 pub fn best_choice(order: Order, count: Count, this_year: Year) -> Size? {
   require order.year >= this_year
+  claim (result is not none) == rules.is_accepted(order, count, order.year - this_year)
 
   order.accepts.find_where(choice => fits(count, order.year - this_year, choice))
 }

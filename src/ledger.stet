@@ -2,6 +2,7 @@
 // farm's rules hold however cleverly, or badly, the rest of the program chooses the trees.
 import ./farm { Count, Farm, Order, Trees }
 import ./growth { Survival, certain }
+import ./rules
 
 // Trees from one count that are set aside for one order.
 pub data Tag {
@@ -24,6 +25,15 @@ pub type Ledger {
   // For each order that has been confirmed, the trees that it can count on. These never fall.
   pub readonly promised: List<Trees>,
 }
+  claim @free.size == @farm.counts.size, @cover.size == @orders.size, @promised.size <= @orders.size
+  claim every tag in @tags { rules.is_proper(tag, @farm, @orders) }
+  claim every count in 0..@free.size {
+    rules.trees_tagged(@tags, count) + @free[count] == @farm.counts[count].trees
+  }
+  claim every order in 0..@cover.size { @cover[order] == rules.survivors(@tags, order) }
+  claim every order in 0..@promised.size {
+    @promised[order] * certain <= @cover[order] and @promised[order] <= @orders[order].trees
+  }
 
 pub fn Ledger.new(farm: Farm) -> Ledger {
   free = farm.counts.map(count => count.trees)

@@ -1,0 +1,47 @@
+// The terms that the claims are written in. They follow the spec's words and share no code with the
+// planner, so that one slip can't change both. None of this is built into the program.
+import ./farm { Count, Farm, Order }
+import ./ledger { Tag }
+
+// Whether a buyer accepts these trees as they'll be after this many years.
+pub spec fn is_accepted(order: Order, count: Count, years: Int) -> Bool {
+  height = count.height.units + count.growth.units * years
+  any choice in order.accepts {
+    choice.species == count.species
+      and choice.grades.has(count.grade)
+      and choice.min_height.units <= height <= choice.max_height.units
+  }
+}
+
+pub spec fn is_for_sale(farm: Farm, count: Count) -> Bool {
+  every field in farm.fields {
+    if field.cut_your_own { field.name != count.field }
+  }
+}
+
+// A tree's chance, in billionths, of lasting this many years.
+pub spec fn chance_of_lasting(count: Count, years: Int) -> Int {
+  if years <= 0 { return 1_000_000_000 }
+  chance_of_lasting(count, years - 1) * (10_000 - count.loss_percent.units) / 10_000
+}
+
+// A tag is for real trees that are for sale, and that its buyer accepts in the order's year. It has
+// their true chance of lasting until then.
+pub spec fn is_proper(tag: Tag, farm: Farm, orders: [Order]) -> Bool {
+  if tag.count >= farm.counts.size or tag.order >= orders.size { return false }
+  count = farm.counts[tag.count]
+  years = orders[tag.order].year - farm.year
+  years >= 0
+    and is_for_sale(farm, count)
+    and is_accepted(orders[tag.order], count, years)
+    and tag.survival == chance_of_lasting(count, years)
+}
+
+pub spec fn trees_tagged(tags: [Tag], count: Int) -> Int {
+  tags.sum(tag => if tag.count == count { tag.trees } else { 0 })
+}
+
+// How many of an order's tagged trees should survive, in billionths.
+pub spec fn survivors(tags: [Tag], order: Int) -> Int {
+  tags.sum(tag => if tag.order == order { tag.trees * tag.survival } else { 0 })
+}
