@@ -2,6 +2,7 @@
 import ./farm { Farm, Order, Trees }
 import ./ledger { Ledger, Tag }
 import ./problems
+import ./rules
 import ./sharing
 
 pub data Plan {
@@ -17,12 +18,42 @@ pub fn Plan.shortage(self, order: Size) -> Int { @orders[order].trees - @expecte
 // Reserves trees for the farm's signed contracts, and then divides the rest among the requests.
 // Fails with a problems.Problem if the records have a mistake. A shortage isn't a failure.
 pub fn plan(farm: Farm, requests: [Order]) -> Plan {
-  problems.check(farm, requests)
+  claim if succeeds {
+    result.farm == farm
+      and result.orders == farm.contracts + requests
+      and result.expected.size == result.orders.size
+      and result.unassigned.size == farm.counts.size
+  }
 
-  // The contracts get their promises before the ledger has heard of any request.
-  var ledger = Ledger.new(farm)
-  serve(edit ledger, farm.contracts, :signed)
-  serve(edit ledger, requests, :uncommitted)
+  // No tree has two tags, and none goes missing.
+  claim if succeeds {
+    every at, count in farm.counts {
+      rules.trees_tagged(result.tags, at) + result.unassigned[at] == count.trees
+    }
+  }
+
+  // Buyers get only what they accept, and nothing from a cut-your-own field.
+  claim if succeeds {
+    every tag in result.tags { rules.is_proper(tag, farm, result.orders) }
+  }
+
+  // An order expects its tags' whole survivors, up to what it asked for.
+  claim if succeeds {
+    every at, order in result.orders {
+      result.expected[at] == min(order.trees, rules.survivors(result.tags, at) / 1_000_000_000)
+    }
+  }
+
+  // Each contract keeps what was reserved for it.
+  claim if succeeds {
+    every at in 0..farm.contracts.size { result.expected[at] >= reserve(farm).promised[at] }
+  }
+
+  claim if succeeds and requests.is_empty() { result.expected == reserve(farm).promised }
+
+  problems.check(farm, requests)
+  var ledger = reserve(farm)
+  if not requests.is_empty() { serve(edit ledger, requests, :uncommitted) }
 
   Plan {
     farm,
@@ -33,8 +64,42 @@ pub fn plan(farm: Farm, requests: [Order]) -> Plan {
   }
 }
 
+// No requests, whatever they are, leave a contract shorter than it would be with none.
+pub proof fn sales_never_deepen_a_shortage(farm: Farm, requests: [Order]) {
+  claim if try_plan(farm, requests) is some(with_sales) and try_plan(farm, []) is some(without) {
+    every contract in 0..farm.contracts.size {
+      with_sales.expected[contract] >= without.expected[contract]
+    }
+  }
+}
+
+// A claim can't call a function that fails, so the one above calls this.
+fn try_plan(farm: Farm, requests: [Order]) -> Plan? {
+  plan(farm, requests) catch _ { none }
+}
+
+// The contracts get their promises before the ledger has heard of any request.
+fn reserve(farm: Farm) -> Ledger {
+  var ledger = Ledger.new(farm)
+  serve(edit ledger, farm.contracts, :signed)
+  ledger
+}
+
 fn serve(edit ledger: Ledger, orders: [Order], commitment: sharing.Commitment) {
-  for order in orders { ledger.add_order(order) }
+  claim identical(ledger.farm, old ledger.farm), ledger.orders == old ledger.orders + orders
+  claim ledger.promised.size == ledger.orders.size
+  claim every at, order in ledger.orders {
+    ledger.promised[at] == min(order.trees, ledger.cover[at] / 1_000_000_000)
+  }
+
+  claim every at, before in old ledger.promised { ledger.promised[at] >= before }
+
+  for at, order in orders {
+    invariant ledger.orders == old ledger.orders + orders[..at]
+
+    ledger.add_order(order)
+  }
+
   sharing.serve_new_orders(edit ledger, commitment)
   ledger.confirm()
 }

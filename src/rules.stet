@@ -25,6 +25,21 @@ pub spec fn chance_of_lasting(count: Count, years: Int) -> Int {
   chance_of_lasting(count, years - 1) * (10_000 - count.loss_percent.units) / 10_000
 }
 
+// Rounding never makes that chance better than the exact one, which is (1 - loss) ^ years.
+pub proof fn chance_is_never_hopeful(count: Count, years: Int) {
+  require years >= 0
+  claim chance_of_lasting(count, years) * power(10_000, years)
+    <= 1_000_000_000 * power(10_000 - count.loss_percent.units, years)
+
+  if years > 0 { chance_is_never_hopeful(count, years - 1) }
+}
+
+spec fn power(base: Int, exponent: Int) -> Int {
+  claim if base >= 0 { result >= 0 }
+
+  if exponent <= 0 { 1 } else { power(base, exponent - 1) * base }
+}
+
 // A tag is for real trees that are for sale, and that its buyer accepts in the order's year. It has
 // their true chance of lasting until then.
 pub spec fn is_proper(tag: Tag, farm: Farm, orders: [Order]) -> Bool {
