@@ -1,0 +1,112 @@
+#!/usr/bin/env python3
+# Runs the built program on a very large farm and at the limits of its numbers, and checks what it
+# prints against the input, in exact fractions.
+import json
+import os
+import random
+import subprocess
+from collections import Counter
+from fractions import Fraction
+
+YEAR = 2027
+MOST_TREES = 1_000_000_000
+GRADES = ["premium", "no_1", "no_2"]
+
+
+def random_season(seed, counts, orders, species, most_in_count, most_in_order, losses):
+    rng = random.Random(seed)
+    names = [f"species {n}" for n in range(species)]
+    fields = [{"name": f"field {n}", "cut_your_own": n % 10 == 0} for n in range(counts // 30 + 3)]
+
+    def count():
+        return {
+            "field": rng.choice(fields)["name"], "species": rng.choice(names),
+            "height": rng.randint(2, 9), "grade": rng.choice(GRADES),
+            "trees": rng.randint(0, most_in_count), "growth": rng.choice([0.75, 1]),
+            "loss_percent": rng.choice(losses),
+        }
+
+    def choice():
+        lowest = rng.randint(5, 8)
+        return {
+            "species": rng.choice(names), "min_height": lowest,
+            "max_height": lowest + rng.randint(1, 3), "grades": GRADES[:rng.randint(1, 3)],
+        }
+
+    def order(name, year):
+        return {
+            "id": name, "customer": f"customer {rng.randint(1, 3)}", "year": year,
+            "trees": rng.randint(1, most_in_order),
+            "accepts": [choice() for _ in range(rng.randint(1, 3))],
+        }
+
+    farm = {
+        "year": YEAR, "species": names, "fields": fields,
+        "counts": [count() for _ in range(counts)],
+        "customers": [{"name": f"customer {n}", "standing": n} for n in (1, 2, 3)],
+        "contracts": [order(f"C-{n}", YEAR + rng.randint(0, 6)) for n in range(orders // 2)],
+    }
+    return farm, [order(f"R-{n}", YEAR) for n in range(orders // 2)]
+
+
+def run(farm, requests):
+    for name, value in ("farm", farm), ("requests", requests):
+        with open(name, "w") as file:
+            json.dump(value, file)
+    command = [os.environ["PROGRAM"], "farm", "requests", "--json"]
+    return json.loads(subprocess.check_output(command, timeout=120))
+
+
+def expected_trees(report):
+    contracts = [contract for year in report["forecast"] for contract in year["contracts"]]
+    return {outcome["order"]: outcome["expected"] for outcome in contracts + report["requests"]}
+
+
+def check(farm, requests):
+    report = run(farm, requests)
+    orders = {order["id"]: order for order in farm["contracts"] + requests}
+    survivors = Counter()
+    for field, listed in zip(farm["fields"], report["tagging_lists"], strict=True):
+        counts = [count for count in farm["counts"] if count["field"] == field["name"]]
+        for count, tagged in zip(counts, listed["counts"], strict=True):
+            assert sum(tag["trees"] for tag in tagged["tags"]) + tagged["untagged"] == count["trees"]
+            assert not (field["cut_your_own"] and tagged["tags"])
+            for tag in tagged["tags"]:
+                order = orders[tag["order"]]
+                years = order["year"] - YEAR
+                height = count["height"] + count["growth"] * years
+                assert tag["cut_in"] == order["year"]
+                assert any(
+                    choice["species"] == count["species"] and count["grade"] in choice["grades"]
+                    and choice["min_height"] <= height <= choice["max_height"]
+                    for choice in order["accepts"]
+                )
+                chance = Fraction(100 - count["loss_percent"], 100) ** years
+                survivors[order["id"]] += tag["trees"] * chance
+
+    expected = expected_trees(report)
+    for name, order in orders.items():
+        assert expected[name] <= min(order["trees"], survivors[name])
+    for name, without_sales in expected_trees(run(farm, [])).items():
+        assert expected[name] >= without_sales
+    return expected
+
+
+# About 1.5 million trees, and orders for more than that.
+farm, requests = random_season(1, 3000, 1000, 5, 1000, 3500, [2, 3, 5, 8, 12])
+assert sum(check(farm, requests).values()) > 900_000
+
+# Huge counts with wildly uneven losses, where a planner could creep along a few trees at a time.
+for seed in range(200):
+    check(*random_season(seed, 20, 24, 2, MOST_TREES, MOST_TREES, [0, 3, 5, 12, 30, 90]))
+
+# Every number at its limit.
+farm, requests = random_season(1, 30, 2, 1, 1, 1, [0])
+for count in farm["counts"]:
+    count.update(trees=MOST_TREES, height=1000, growth=0, grade="premium")
+farm["counts"][0].update(growth=1000)
+for order in farm["contracts"] + requests:
+    order.update(trees=MOST_TREES)
+    order["accepts"][0].update(min_height=0, max_height=1000)
+farm["contracts"][0].update(year=9999)
+assert check(farm, requests) == {"C-0": MOST_TREES, "R-0": MOST_TREES}
