@@ -19,3 +19,20 @@
 5. Nothing in a cut-your-own field is tagged for an order.
 6. The forecast never counts on more trees than should survive, and nobody is promised more than
    they ordered.
+
+## Other rules
+- A contract may be for this year. A request may be for a later year, and is served after this year's.
+- An order for a past year is refused, and so is one with no choices, no grades or reversed heights.
+- Names have to match exactly. A species, field or customer that isn't listed is refused, and so is
+  a name or an order's id that's used twice, or a JSON member that isn't known.
+- Growth is the same each year, and losses compound. This year's harvest has no losses.
+- An order's chances of survival are added up over all its tags, and then rounded down once. Trees
+  that don't add up to one more survivor aren't reserved, even for a contract that's short.
+- A buyer who accepts a grade isn't assumed to accept a better one.
+- An order may be filled in part.
+- A contract is moved to a substitute if that saves another contract. A request can move only an
+  order of its own priority to a substitute. Rounding for losses may shift an odd tree between choices.
+- Among equals, an odd tree goes to the order that's listed first.
+- Within one choice, the hardiest trees are used first, and then the lowest grade. After that, this
+  year's orders take the tallest, and later ones the shortest.
+- A tagging list gives heights as they are this year.
