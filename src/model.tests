@@ -232,7 +232,7 @@ test "identical orders get nearly the same, however large the farm" (seed: u32) 
     for edit order in season.requests { order.trees *= 1000 }
     farm = Farm { ..season.farm, contracts: with_twins(season.farm.contracts) }
     for pair in plan(farm, with_twins(season.requests)).expected.chunks(2) {
-      expect (pair[0] - pair[1]).abs() <= 10
+      expect (pair[0] - pair[1]).abs() <= 5
     }
   }
 }
