@@ -110,6 +110,7 @@ These are **proved** of every plan that `harvest.plan` returns:
 - No request creates or deepens a shortage. Every contract can expect at least as many trees as it
   could with no requests at all.
 - Buyers get only a species, height and grade that they accept, as the trees will be in their year.
+  A tag names the best of the buyer's choices that its trees meet.
 - Nothing in a cut-your-own field is tagged.
 - An order is forecast to get the whole survivors among its tagged trees, up to what it ordered. A
   tree's chance of surviving is never rounded up.

@@ -35,6 +35,9 @@ fn fits(count: Count, years: Years, choice: Choice) -> Bool {
 pub fn best_choice(order: Order, count: Count, this_year: Year) -> Size? {
   require order.year >= this_year
   claim (result is not none) == rules.is_accepted(order, count, order.year - this_year)
+  claim if result is some(position) {
+    rules.is_best_choice(order, count, order.year - this_year, position)
+  }
 
   order.accepts.find_where(choice => fits(count, order.year - this_year, choice))
 }

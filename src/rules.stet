@@ -1,16 +1,25 @@
 // The terms that the claims are written in. They follow the spec's words and share no code with the
 // planner, so that one slip can't change both. None of this is built into the program.
-import ./farm { Count, Farm, Order }
+import ./farm { Choice, Count, Farm, Order }
 import ./ledger { Tag }
 
-// Whether a buyer accepts these trees as they'll be after this many years.
-pub spec fn is_accepted(order: Order, count: Count, years: Int) -> Bool {
+// Whether these trees will be what a choice asks for after this many years.
+pub spec fn meets(count: Count, years: Int, choice: Choice) -> Bool {
   height = count.height.units + count.growth.units * years
-  any choice in order.accepts {
-    choice.species == count.species
-      and choice.grades.has(count.grade)
-      and choice.min_height.units <= height <= choice.max_height.units
-  }
+  choice.species == count.species
+    and choice.grades.has(count.grade)
+    and choice.min_height.units <= height <= choice.max_height.units
+}
+
+pub spec fn is_accepted(order: Order, count: Count, years: Int) -> Bool {
+  any choice in order.accepts { meets(count, years, choice) }
+}
+
+// Whether the trees meet the buyer's choice at this position, and none that the buyer likes better.
+pub spec fn is_best_choice(order: Order, count: Count, years: Int, position: Int) -> Bool {
+  0 <= position < order.accepts.size
+    and meets(count, years, order.accepts[position])
+    and every better in 0..position { not meets(count, years, order.accepts[better]) }
 }
 
 pub spec fn is_for_sale(farm: Farm, count: Count) -> Bool {
@@ -40,8 +49,8 @@ spec fn power(base: Int, exponent: Int) -> Int {
   if exponent <= 0 { 1 } else { power(base, exponent - 1) * base }
 }
 
-// A tag is for real trees that are for sale, and that its buyer accepts in the order's year. It has
-// their true chance of lasting until then.
+// A tag is for real trees that are for sale, and that its buyer accepts in the order's year. It
+// names the best choice that they meet, and has their true chance of lasting until then.
 pub spec fn is_proper(tag: Tag, farm: Farm, orders: [Order]) -> Bool {
   if tag.count >= farm.counts.size or tag.order >= orders.size { return false }
   count = farm.counts[tag.count]
@@ -49,6 +58,7 @@ pub spec fn is_proper(tag: Tag, farm: Farm, orders: [Order]) -> Bool {
   years >= 0
     and is_for_sale(farm, count)
     and is_accepted(orders[tag.order], count, years)
+    and is_best_choice(orders[tag.order], count, years, tag.choice)
     and tag.survival == chance_of_lasting(count, years)
 }
 
