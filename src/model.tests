@@ -1,69 +1,8 @@
 // Checks plans for small random farms against the spec's words, without the library's own helpers.
 import random
-import ./farm { Choice, Count, Farm, Grade, Height, Loss, Order }
+import ./farm { Count, Farm, Order }
 import ./harvest { Plan, plan }
-import ./samples { farm_with }
-
-data Season { farm: Farm, requests: List<Order> }
-
-// There are few kinds of tree, so that most orders compete.
-fn random_season(edit rng: random.Rng, losses: [Loss], most_choices: Size) -> Season {
-  scale = [3, 12, 40][rng.below(3)]
-  counts = List.filled_by(2 + rng.below(9), _ => Count {
-    field: ["north", "south", "north", "south", "roadside"][rng.below(5)],
-    species: ["fir", "pine"][rng.below(2)],
-    height: Height(4 + rng.below(4)),
-    grade: Grade.all[rng.below(2)],
-    trees: rng.below(scale),
-    growth: Height.units(50 * rng.below(3)),
-    loss_percent: losses[rng.below(losses.size)],
-  })
-
-  var contracts = List<Order>(), requests = List<Order>()
-  for number in 0..2 + rng.below(6) {
-    is_signed = rng.below(2) == 0
-    order = Order {
-      id: "order {number}",
-      customer: ["loyal", "regular", "regular"][rng.below(3)],
-      year: if is_signed or rng.below(8) == 0 { 2027 + rng.below(4) } else { 2027 },
-      trees: rng.below(scale),
-      accepts: List.filled_by(1 + rng.below(most_choices), _ => random_choice(edit rng)),
-    }
-
-    if is_signed { contracts.push(order) } else { requests.push(order) }
-  }
-
-  Season { farm: farm_with(counts, contracts), requests }
-}
-
-fn random_choice(edit rng: random.Rng) -> Choice {
-  lowest = 4 + rng.below(4)
-  Choice {
-    species: ["fir", "pine"][rng.below(2)],
-    min_height: Height(lowest),
-    max_height: Height(lowest + 1 + rng.below(4)),
-    grades: if rng.below(4) == 0 { [Grade.all[rng.below(2)]] } else { [:premium, :no_1] },
-  }
-}
-
-// The first of the order's choices that the trees meet, if they're for sale.
-fn choice_met(order: Order, count: Count) -> Size? {
-  if count.field == "roadside" { return none }
-  var height = count.height.units
-  for _ in 2027..order.year { height += count.growth.units }
-  order.accepts.find_where(
-    choice => choice.species == count.species
-      and choice.grades.has(count.grade)
-      and choice.min_height.units <= height <= choice.max_height.units
-  )
-}
-
-// The survivors among some trees, in millionths. That's exact for three years of whole percentages.
-fn survivors(order: Order, count: Count, trees: Int) -> Int {
-  var left = trees * 1_000_000
-  for _ in 2027..order.year { left -= left * count.loss_percent.units / 10_000 }
-  left
-}
+import ./seasons { Season, choice_met, random_season, survivors }
 
 fn check_rules(season: Season, result: Plan) {
   counts = season.farm.counts

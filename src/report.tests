@@ -1,5 +1,7 @@
+import random
 import ./farm { Count }
 import ./samples { choice, count, farm_with, order }
+import ./seasons { choice_met, random_season }
 
 fn sample_report() -> Report {
   farm = farm_with(
@@ -40,4 +42,84 @@ test "the forecast adds up the contracts' shortages by year, and leaves out the 
   }
 
   expect report.requests.map(request => request.short) == [5]
+}
+
+// The lines for one count, found by asking of each year and each order what the plan gives it.
+fn model_lines(plan: Plan, count: Size) -> List<TagLine> {
+  var lines = List<TagLine>()
+  for year in 2027..=2030 {
+    for at, order in plan.orders {
+      trees = plan.tags.filter(tag => tag.count == count and tag.order == at).sum(tag => tag.trees)
+      if order.year != year or trees == 0 { continue }
+      is_substitute = choice_met(order, plan.farm.counts[count]) != 0
+      lines.push(TagLine {
+        order: order.id,
+        customer: order.customer,
+        cut_in: year,
+        trees,
+        is_substitute,
+      })
+    }
+  }
+
+  lines
+}
+
+fn model_lists(plan: Plan) -> List<TaggingList> {
+  plan.farm.fields.map(field => {
+    var counts = List<TaggedCount>()
+    for at, count in plan.farm.counts {
+      if count.field != field.name { continue }
+      tags = model_lines(plan, at)
+      counts.push(TaggedCount {
+        species: count.species,
+        height: count.height,
+        grade: count.grade,
+        tags,
+        untagged: count.trees - tags.sum(line => line.trees),
+      })
+    }
+
+    TaggingList { field: field.name, cut_your_own: field.name == "roadside", counts }
+  })
+}
+
+// What an order comes to if the crew tags just what the lists say.
+fn model_outcome(plan: Plan, lists: [TaggingList], at: Size) -> Outcome {
+  order = plan.orders[at]
+  lines = lists.flat_map(list => list.counts).flat_map(count => count.tags)
+  Outcome {
+    order: order.id,
+    customer: order.customer,
+    year: order.year,
+    ordered: order.trees,
+    tagged: lines.filter(line => line.order == order.id).sum(line => line.trees),
+    expected: plan.expected[at],
+    short: order.trees - plan.expected[at],
+  }
+}
+
+fn model_report(plan: Plan) -> Report {
+  lists = model_lists(plan)
+  outcomes = List.filled_by(plan.orders.size, at => model_outcome(plan, lists, at))
+  signed = plan.farm.contracts.size
+  var years = List<YearForecast>()
+  for year in 2027..=2030 {
+    contracts = outcomes[..signed].filter(contract => contract.year == year)
+    short = contracts.sum(contract => contract.ordered - contract.expected)
+    if not contracts.is_empty() { years.push(YearForecast { year, short, contracts }) }
+  }
+
+  Report { year: 2027, tagging_lists: lists, requests: copy outcomes[signed..], forecast: years }
+}
+
+test "a report has each of the plan's trees once, in its field, for its order and year" (
+  seed: u32,
+) {
+  var rng = random.new(seed)
+  for _ in 0..10 {
+    season = random_season(edit rng, [0, 5, 10, 35], 3)
+    plan = harvest.plan(season.farm, season.requests)
+    expect Report(plan) == model_report(plan)
+  }
 }
