@@ -115,6 +115,13 @@ These are **proved** of every plan that `harvest.plan` returns:
 - An order is forecast to get the whole survivors among its tagged trees, up to what it ordered. A
   tree's chance of surviving is never rounded up.
 
+These are **proved** of the `Report` made from such a plan:
+
+- Each count is in its own field's tagging list and in no other. It has one line for each of its tags,
+  with that tag's order, customer, year and trees, marked as a substitute unless it's the first choice.
+- Each contract is in the forecast once, under its year, and each request is listed once. Their numbers
+  are the plan's, and a year's shortage is the sum of its contracts'.
+
 A plan that tagged nothing would keep those rules too, so the rest matters, and is **only tested**:
 
 - That sound records get a plan, in reasonable time, and that mistakes are refused.
@@ -122,7 +129,7 @@ A plan that tagged nothing would keep those rules too, so the rest matters, and 
   shares are compared with dealing out one tree at a time. Without losses, contracts are checked to
   get all that any plan could give them.
 - That no tree is tagged needlessly, or left standing when a buyer is short of it or has a substitute.
-- Reading the input, and turning a plan into tagging lists, a forecast and printed output.
+- Reading the input, the order of a count's lines, and printing a report as tables or JSON.
 
 **Checked at run time:** the ranges of the numbers that come in, and the planner's own arithmetic and
 indexes. An overflow or a bad index there would stop the program.

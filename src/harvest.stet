@@ -25,6 +25,9 @@ pub fn plan(farm: Farm, requests: [Order]) -> Plan {
       and result.unassigned.size == farm.counts.size
   }
 
+  // So a report, which goes by names, has each count in just one list and no two orders alike.
+  claim if succeeds { rules.are_names_clear(farm, result.orders) }
+
   // No tree has two tags, and none goes missing.
   claim if succeeds {
     every at, count in farm.counts {

@@ -1,6 +1,7 @@
 // Mistakes in a farm's records. A misspelled name is refused rather than matched with nothing,
 // since it could release trees that were meant for a contract or for a cut-your-own field.
 import ./farm { Farm, Name, Order }
+import ./rules
 
 pub type Kind = species | field | customer | order
 
@@ -27,6 +28,8 @@ pub Problem is Shown {
 
 // Fails with the first Problem in the farm or the requests.
 pub fn check(farm: Farm, requests: [Order]) {
+  claim if succeeds { rules.are_names_clear(farm, farm.contracts + requests) }
+
   orders = farm.contracts + requests
   species = distinct_names(:species, farm.species)
   fields = distinct_names(:field, farm.fields.map(field => field.name))
@@ -51,6 +54,18 @@ pub fn check(farm: Farm, requests: [Order]) {
 }
 
 fn distinct_names(kind: Kind, names: [Name]) -> Set<Text> {
+  claim if succeeds {
+    every name: Text {
+      result.has(name) == any listed in names { listed == name }
+    }
+  }
+
+  claim if succeeds {
+    every at in 0..names.size {
+      every other in 0..at { names[other] != names[at] }
+    }
+  }
+
   var seen = Set<Text>()
   for name in names {
     if not seen.add(name) { fail Problem.listed_twice(kind, name) }

@@ -2,6 +2,7 @@
 import json { Json }
 import ./farm { Grade, Height, Name, Trees, Year }
 import ./harvest { Plan }
+import ./report_rules
 
 pub data Report {
   year: Year,
@@ -39,6 +40,13 @@ pub data Outcome {
 pub Report is Json
 
 pub fn Report.new(plan: Plan) -> Report {
+  claim report_rules.shows_fields(result.tagging_lists, plan)
+
+  // `outcomes` claims that there's one for each order, with the plan's own numbers.
+  claim report_rules.is_forecast_of(result.forecast, outcomes(plan)[..plan.farm.contracts.size])
+  claim result.requests == outcomes(plan)[plan.farm.contracts.size..]
+  claim result.year == plan.farm.year
+
   all = outcomes(plan)
   contracts = plan.farm.contracts.size
   Report {
@@ -50,25 +58,24 @@ pub fn Report.new(plan: Plan) -> Report {
 }
 
 fn tagging_lists(plan: Plan) -> List<TaggingList> {
-  var lines = List.filled(plan.farm.counts.size, List<TagLine>())
-  for tag in plan.tags.sorted_by(tag => plan.orders[tag.order].year) {
-    order = plan.orders[tag.order]
-    lines[tag.count].push(TagLine {
-      order: order.id,
-      customer: order.customer,
-      cut_in: order.year,
-      trees: tag.trees,
-      is_substitute: tag.choice > 0,
-    })
-  }
+  claim report_rules.shows_fields(result, plan)
 
+  lines = lines_by_count(plan)
   var by_field = Map<Text, List<TaggedCount>>()
   for at, count in plan.farm.counts {
+    invariant every field: Text {
+      report_rules.shows_counts(
+        by_field.get(field) else [],
+        plan,
+        report_rules.counts_in(plan, field, at),
+      )
+    }
+
     by_field.get_or_insert(count.field, []).push(TaggedCount {
       species: count.species,
       height: count.height,
       grade: count.grade,
-      tags: lines[at],
+      tags: lines[at].sorted_by(line => line.cut_in),
       untagged: plan.unassigned[at],
     })
   }
@@ -80,7 +87,35 @@ fn tagging_lists(plan: Plan) -> List<TaggingList> {
   })
 }
 
+fn lines_by_count(plan: Plan) -> List<List<TagLine>> {
+  claim result.size == plan.farm.counts.size
+  claim every count, lines in result {
+    lines == report_rules.lines_for(plan.tags, plan.orders, count)
+  }
+
+  var lines = List.filled(plan.farm.counts.size, List<TagLine>())
+  for at, tag in plan.tags {
+    invariant every count, so_far in lines {
+      so_far == report_rules.lines_for(plan.tags[..at], plan.orders, count)
+    }
+
+    order = plan.orders[tag.order]
+    lines[tag.count].push(TagLine {
+      order: order.id,
+      customer: order.customer,
+      cut_in: order.year,
+      trees: tag.trees,
+      is_substitute: tag.choice > 0,
+    })
+  }
+
+  lines
+}
+
 fn outcomes(plan: Plan) -> List<Outcome> {
+  claim result.size == plan.orders.size
+  claim every at, outcome in result { report_rules.shows_order(outcome, plan, at) }
+
   var tagged = List.filled(plan.orders.size, 0)
   for tag in plan.tags { tagged[tag.order] += tag.trees }
 
@@ -96,10 +131,13 @@ fn outcomes(plan: Plan) -> List<Outcome> {
 }
 
 fn forecast(contracts: [Outcome]) -> List<YearForecast> {
-  by_year = contracts.sorted_by(contract => contract.year).group_by(contract => contract.year)
-  by_year.map((year, due) => YearForecast {
-    year,
-    short: due.sum(contract => contract.short),
-    contracts: due,
+  claim report_rules.is_forecast_of(result, contracts)
+
+  var years = contracts.map(contract => contract.year)
+  years.sort()
+  years.dedup()
+  years.map(year => {
+    due = contracts.filter(contract => contract.year == year)
+    YearForecast { year, short: due.sum(contract => contract.short), contracts: due }
   })
 }

@@ -70,3 +70,16 @@ pub spec fn trees_tagged(tags: [Tag], count: Int) -> Int {
 pub spec fn survivors(tags: [Tag], order: Int) -> Int {
   tags.sum(tag => if tag.order == order { tag.trees * tag.survival } else { 0 })
 }
+
+// Each count's field is exactly one of the farm's, and an id means just one order.
+pub spec fn are_names_clear(farm: Farm, orders: [Order]) -> Bool {
+  (every count in farm.counts {
+    any field in farm.fields { field.name == count.field }
+  })
+    and (every at, field in farm.fields {
+      every other in 0..at { farm.fields[other].name != field.name }
+    })
+    and every at, order in orders {
+      every other in 0..at { orders[other].id != order.id }
+    }
+}
