@@ -19,6 +19,9 @@
 5. Nothing in a cut-your-own field is tagged for an order.
 6. The forecast never counts on more trees than should survive, and nobody is promised more than
    they ordered.
+7. No order is short of a tree that it could have from untagged trees and those of later orders, by
+   contract or request, year and standing. The one exception is rule 3: a request never causes one
+   contract to give trees up to another.
 
 ## Other rules
 - A contract may be for this year. A request may be for a later year, and is served after this year's.

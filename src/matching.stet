@@ -65,16 +65,70 @@ fn Matcher.last_choice_for(self, held: Tag) -> Size { max(held.choice, @last_cho
 // this returns it along with the rivals that its search met, and otherwise an empty list.
 pub fn Matcher.fill(edit self, edit ledger: Ledger, order: Size, target: Int) -> List<Size> {
   @take_free(edit ledger, order, target * certain, @last_choice[order])
-  var rivals = List<Size>()
+  var rivals = List<Size>(), has_retried = false
   while ledger.expected(order) < target and rivals.is_empty() {
     match @find_chain(ledger, order) {
       :chain(chain) => @shift(edit ledger, chain, target * certain - ledger.cover[order])
-      :blocked(orders) => rivals = orders
+      :blocked(orders) => {
+        // Frail trees that don't add up to a survivor may be just what a rival could be moved to.
+        // Trying more than once could go on for minutes, gaining a few trees each time.
+        if not has_retried and @free_several(edit ledger, order) {
+          has_retried = true
+          @dead_ends = DeadEnds(ledger)
+        } else {
+          rivals = orders
+        }
+      }
     }
   }
 
   @trim(edit ledger, order, ledger.expected(order))
   rivals
+}
+
+// Frees the trees that an order doesn't need, and returns whether there was more than one. An odd
+// tree is so common that searching again for each would slow down a crowded farm.
+fn Matcher.free_several(edit self, edit ledger: Ledger, order: Size) -> Bool {
+  before = @trees_tagged(ledger, order).sum()
+  @trim(edit ledger, order, ledger.expected(order))
+  before - @trees_tagged(ledger, order).sum() > 1
+}
+
+// Brings an order up to `target` with free trees, and then with those of the `later` orders,
+// starting from the last. Together they must have enough. An order that loses trees looks for
+// others.
+pub fn Matcher.take_from_later(
+  edit self,
+  edit ledger: Ledger,
+  order: Size,
+  target: Int,
+  later: [Size],
+) {
+  had = later.map(other => ledger.expected(other))
+  @take_free(edit ledger, order, target * certain, ledger.orders[order].accepts.size - 1)
+  for other in reverse later { @take_from(edit ledger, order, target * certain, other) }
+  if ledger.expected(order) < target { panic("the later orders had enough trees") }
+
+  @trim(edit ledger, order, target)
+  for at, other in later {
+    if ledger.expected(other) >= had[at] { continue }
+    @dead_ends = DeadEnds(ledger)
+    _ = @fill(edit ledger, other, had[at])
+  }
+}
+
+// Moves another order's trees to this one, the best liked first, until it has this much cover.
+fn Matcher.take_from(edit self, edit ledger: Ledger, order: Size, cover: Int, other: Size) {
+  for at in copy @options[order] {
+    tag = ledger.tags[at]
+    missing = cover - ledger.cover[order]
+    if missing <= 0 { break }
+    theirs = @holders[tag.count].first_where(held => ledger.tags[held].order == other) else continue
+    trees = missing.ceil_div(tag.survival)
+    ledger.release(theirs, trees)
+    ledger.tag_free(at, trees)
+    for changed in [theirs, at] { @note_change(ledger, changed) }
+  }
 }
 
 // Uses free trees to make up an order's shortage, and in place of its least liked substitute.

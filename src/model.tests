@@ -2,7 +2,7 @@
 import random
 import ./farm { Count, Farm, Order }
 import ./harvest { Plan, plan }
-import ./seasons { Season, choice_met, random_season, survivors }
+import ./seasons { Season, choice_met, model_tiers, random_season, survivors }
 
 fn check_rules(season: Season, result: Plan) {
   counts = season.farm.counts
@@ -90,28 +90,6 @@ fn can_deliver(counts: [Count], orders: [Order], amounts: [Int]) -> Bool {
   }
 
   true
-}
-
-// The positions of the orders, in groups of equal priority.
-fn model_tiers(season: Season) -> List<List<Int>> {
-  var tiers = List<List<Int>>()
-  for is_signed in [true, false] {
-    for year in 2027..=2030 {
-      for customer in ["loyal", "regular"] {
-        var tier = List<Int>()
-        for at, order in season.farm.contracts + season.requests {
-          is_contract = at < season.farm.contracts.size
-          if is_contract == is_signed and order.year == year and order.customer == customer {
-            tier.push(at)
-          }
-        }
-
-        tiers.push(tier)
-      }
-    }
-  }
-
-  tiers
 }
 
 // Deals the trees out one at a time, in step, to each order that could still be given one.

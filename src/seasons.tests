@@ -6,10 +6,16 @@ import ./samples { farm_with }
 
 pub data Season { farm: Farm, requests: List<Order> }
 
-// There are few kinds of tree, so that most orders compete.
-pub fn random_season(edit rng: random.Rng, losses: [Loss], most_choices: Size) -> Season {
+// There are few kinds of tree, so that most orders compete. A larger `size` has more counts and
+// orders, which makes for longer chains of moves.
+pub fn random_season(
+  edit rng: random.Rng,
+  losses: [Loss],
+  most_choices: Size,
+  size: Size = 1,
+) -> Season {
   scale = [3, 12, 40][rng.below(3)]
-  counts = List.filled_by(2 + rng.below(9), _ => Count {
+  counts = List.filled_by(2 + rng.below(9 * size), _ => Count {
     field: ["north", "south", "north", "south", "roadside"][rng.below(5)],
     species: ["fir", "pine"][rng.below(2)],
     height: Height(4 + rng.below(4)),
@@ -20,11 +26,11 @@ pub fn random_season(edit rng: random.Rng, losses: [Loss], most_choices: Size) -
   })
 
   var contracts = List<Order>(), requests = List<Order>()
-  for number in 0..2 + rng.below(6) {
+  for number in 0..2 + rng.below(6 * size) {
     is_signed = rng.below(2) == 0
     order = Order {
       id: "order {number}",
-      customer: ["loyal", "regular", "regular"][rng.below(3)],
+      customer: ["loyal", "regular", "regular", "newcomer"][rng.below(4)],
       year: if is_signed or rng.below(8) == 0 { 2027 + rng.below(4) } else { 2027 },
       trees: rng.below(scale),
       accepts: List.filled_by(1 + rng.below(most_choices), _ => random_choice(edit rng)),
@@ -63,4 +69,26 @@ pub fn survivors(order: Order, count: Count, trees: Int) -> Int {
   var left = trees * 1_000_000
   for _ in 2027..order.year { left -= left * count.loss_percent.units / 10_000 }
   left
+}
+
+// The positions of the orders, in groups of equal priority, with the first to be served first.
+pub fn model_tiers(season: Season) -> List<List<Int>> {
+  var tiers = List<List<Int>>()
+  for is_signed in [true, false] {
+    for year in 2027..=2030 {
+      for customer in ["loyal", "regular", "newcomer"] {
+        var tier = List<Int>()
+        for at, order in season.farm.contracts + season.requests {
+          is_contract = at < season.farm.contracts.size
+          if is_contract == is_signed and order.year == year and order.customer == customer {
+            tier.push(at)
+          }
+        }
+
+        if not tier.is_empty() { tiers.push(tier) }
+      }
+    }
+  }
+
+  tiers
 }

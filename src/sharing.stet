@@ -1,16 +1,17 @@
 // Decides who is served first.
-import ./farm { Farm, Order }
 import ./ledger { Ledger }
 import ./matching { Matcher }
+import ./priority { Rank }
 import ./proportion
 
 pub type Commitment = signed | uncommitted
 
 // Finds trees for the orders that the ledger hasn't confirmed yet.
 pub fn serve_new_orders(edit ledger: Ledger, commitment: Commitment) {
+  ranks = priority.ranks(ledger)
   var matcher = Matcher.new(ledger)
-  var served = tiers(ledger, 0, ledger.promised.size).flat_map(tier => tier)
-  for tier in tiers(ledger, ledger.promised.size, ledger.orders.size) {
+  var served = tiers(ranks, 0, ledger.promised.size).flat_map(tier => tier)
+  for tier in tiers(ranks, ledger.promised.size, ledger.orders.size) {
     // Everyone in a tier is offered their first choice before anyone is offered a substitute.
     for choice in 0..most_choices(ledger, tier) {
       matcher.allow(tier, choice)
@@ -26,6 +27,19 @@ pub fn serve_new_orders(edit ledger: Ledger, commitment: Commitment) {
     }
 
     matcher.allow(served, 0)
+    offer_leftovers(edit ledger, edit matcher, served)
+  }
+
+  restore_priority(edit ledger, edit matcher, ranks, served)
+}
+
+// Where losses differ, making room for a later order can turn up trees that an earlier one couldn't
+// get. The earlier one then takes them. Each time it gains a tree and only later orders lose any,
+// so this comes to an end.
+fn restore_priority(edit ledger: Ledger, edit matcher: Matcher, ranks: [Rank], served: [Size]) {
+  while priority.first_passed_over(ledger, ranks) is some(passed) {
+    later = served.filter(other => priority.gives_way(ledger, ranks, other, passed.order))
+    matcher.take_from_later(edit ledger, passed.order, passed.due, later)
     offer_leftovers(edit ledger, edit matcher, served)
   }
 }
@@ -47,18 +61,8 @@ fn most_choices(ledger: Ledger, orders: [Size]) -> Size {
 }
 
 // Groups a range of the ledger's orders by their priority, with the first to be served first.
-fn tiers(ledger: Ledger, from: Size, to: Size) -> List<List<Size>> {
-  var by_priority = Map<(Int, Int), List<Size>>()
-  for order in from..to {
-    by_priority.get_or_insert(priority(ledger.farm, ledger.orders[order]), []).push(order)
-  }
-
-  by_priority.entry_list().sorted_by(entry => entry.key).map(entry => entry.value)
-}
-
-// Lower goes first. The year matters most, as there's more time to make up for a later shortage.
-fn priority(farm: Farm, order: Order) -> (Int, Int) {
-  customer = farm.customers.first_where(customer => customer.name == order.customer)
-    else panic("the customers' names were checked")
-  (order.year, customer.standing)
+fn tiers(ranks: [Rank], from: Size, to: Size) -> List<List<Size>> {
+  var by_rank = Map<Rank, List<Size>>()
+  for order in from..to { by_rank.get_or_insert(ranks[order], []).push(order) }
+  by_rank.entry_list().sorted_by(entry => entry.key).map(entry => entry.value)
 }

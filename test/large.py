@@ -62,25 +62,47 @@ def expected_trees(report):
     return {outcome["order"]: outcome["expected"] for outcome in contracts + report["requests"]}
 
 
+def accepts(order, count):
+    height = count["height"] + count["growth"] * (order["year"] - YEAR)
+    return any(
+        choice["species"] == count["species"] and count["grade"] in choice["grades"]
+        and choice["min_height"] <= height <= choice["max_height"]
+        for choice in order["accepts"]
+    )
+
+
+# What a contract would get if it also had every tree that it accepts and that no contract holds.
+# As in the plan, a tree's chance is rounded down to a billionth each year.
+def with_unsigned_trees(contract, for_sale, signed):
+    cover = 0
+    for count, tagged in for_sale:
+        if accepts(contract, count):
+            chance = 10**9
+            for _ in range(contract["year"] - YEAR):
+                chance = chance * (100 - count["loss_percent"]) // 100
+            others = [tag for tag in tagged["tags"] if tag["order"] != contract["id"]]
+            taken = sum(tag["trees"] for tag in others if tag["order"] in signed)
+            cover += (count["trees"] - taken) * chance
+    return cover // 10**9
+
+
 def check(farm, requests):
     report = run(farm, requests)
     orders = {order["id"]: order for order in farm["contracts"] + requests}
     survivors = Counter()
+    for_sale = []
     for field, listed in zip(farm["fields"], report["tagging_lists"], strict=True):
         counts = [count for count in farm["counts"] if count["field"] == field["name"]]
         for count, tagged in zip(counts, listed["counts"], strict=True):
             assert sum(tag["trees"] for tag in tagged["tags"]) + tagged["untagged"] == count["trees"]
             assert not (field["cut_your_own"] and tagged["tags"])
+            if not field["cut_your_own"]:
+                for_sale.append((count, tagged))
             for tag in tagged["tags"]:
                 order = orders[tag["order"]]
                 years = order["year"] - YEAR
-                height = count["height"] + count["growth"] * years
                 assert tag["cut_in"] == order["year"]
-                assert any(
-                    choice["species"] == count["species"] and count["grade"] in choice["grades"]
-                    and choice["min_height"] <= height <= choice["max_height"]
-                    for choice in order["accepts"]
-                )
+                assert accepts(order, count)
                 chance = Fraction(100 - count["loss_percent"], 100) ** years
                 survivors[order["id"]] += tag["trees"] * chance
 
@@ -89,6 +111,10 @@ def check(farm, requests):
         assert expected[name] <= min(order["trees"], survivors[name])
     for name, without_sales in expected_trees(run(farm, [])).items():
         assert expected[name] >= without_sales
+    signed = {contract["id"] for contract in farm["contracts"]}
+    for contract in farm["contracts"]:
+        if expected[contract["id"]] < contract["trees"]:
+            assert expected[contract["id"]] == with_unsigned_trees(contract, for_sale, signed)
     return expected
 
 

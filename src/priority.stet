@@ -1,0 +1,69 @@
+// Who comes before whom, and whether anyone has been passed over for an order that comes later.
+import ./farm { Farm, Order, Standing, Trees }
+import ./growth { certain }
+import ./ledger { Ledger, Tag }
+
+// Lower goes first: contracts, then the earlier year, and then the better standing. The year
+// matters more than the standing, as there's more time to make up for a later shortage.
+pub data Rank { is_request: Bool, year: Int, standing: Int }
+
+pub Rank is Ordered
+
+// An order that's short, although it could expect `due` trees if later orders gave way.
+pub data PassedOver { order: Size, due: Int }
+
+pub fn ranks(ledger: Ledger) -> List<Rank> {
+  List.filled_by(ledger.orders.size, at => Rank {
+    is_request: at >= ledger.farm.contracts.size,
+    year: ledger.orders[at].year,
+    standing: standing_of(ledger.farm, ledger.orders[at]),
+  })
+}
+
+fn standing_of(farm: Farm, order: Order) -> Standing {
+  customer = farm.customers.first_where(customer => customer.name == order.customer)
+    else panic("the customers' names were checked")
+  customer.standing
+}
+
+// An order that has been confirmed keeps its trees, whoever comes before it.
+pub fn gives_way(ledger: Ledger, ranks: [Rank], other: Size, order: Size) -> Bool {
+  other >= ledger.promised.size and ranks[other] > ranks[order]
+}
+
+// Of the orders that have been passed over, returns the one that comes first.
+pub fn first_passed_over(ledger: Ledger, ranks: [Rank]) -> PassedOver? {
+  held = ledger.tags.filter(tag => tag.trees > 0)
+  var first: PassedOver? = none
+  for order in 0..ledger.orders.size {
+    if not ledger.is_short(order) { continue }
+    if first is some(found) and ranks[found.order] <= ranks[order] { continue }
+    due = trees_due(ledger, order, within_reach(ledger, ranks, held, order))
+    if due > ledger.expected(order) { first = PassedOver { order, due } }
+  }
+
+  first
+}
+
+// For each count, the trees that are free or are tagged for an order that gives way to this one.
+fn within_reach(ledger: Ledger, ranks: [Rank], held: [Tag], order: Size) -> List<Int> {
+  var trees = ledger.free.map(free => Int(free))
+  for tag in held {
+    if gives_way(ledger, ranks, tag.order, order) { trees[tag.count] += tag.trees }
+  }
+
+  trees
+}
+
+// What an order could expect if it were also given these trees from each count.
+fn trees_due(ledger: Ledger, order: Size, extra: [Int]) -> Int {
+  wanted = ledger.orders[order]
+  var cover = i128(ledger.cover[order])
+  for at, count in ledger.farm.counts {
+    if extra[at] == 0 or growth.best_choice(wanted, count, ledger.farm.year) is none { continue }
+    if ledger.farm.is_cut_your_own(count.field) { continue }
+    cover += extra[at] * growth.survival_after(count, wanted.year - ledger.farm.year)
+  }
+
+  Int(min(cover / certain, i128(wanted.trees)))
+}

@@ -1,0 +1,85 @@
+// Checks who goes short on farms whose losses differ.
+import random
+import ./farm { Loss }
+import ./harvest { Plan, plan }
+import ./samples { choice, count, farm_with, order }
+import ./seasons { Season, choice_met, model_tiers, random_season, survivors }
+
+const uneven_losses: List<Loss> = [0, 5, 10, 35, 60, 90]
+
+// What an order would gain if it were also given the untagged trees and those of `others`.
+fn gain_from(result: Plan, at: Int, others: [Int]) -> Int {
+  wanted = result.orders[at]
+  var cover = 0
+  for position, stand in result.farm.counts {
+    if choice_met(wanted, stand) is none { continue }
+    tags = result.tags.filter(
+      tag => tag.count == position and (tag.order == at or others.has(tag.order))
+    )
+    cover += survivors(wanted, stand, result.unassigned[position] + tags.sum(tag => tag.trees))
+  }
+
+  min(wanted.trees, cover / 1_000_000) - result.expected[at]
+}
+
+// A contract keeps its trees once it's been promised them, so only requests give way if there are
+// any.
+fn check_nobody_is_passed_over(season: Season) {
+  result = plan(season.farm, season.requests)
+  tiers = model_tiers(season)
+  first_to_give = if season.requests.is_empty() { 0 } else { season.farm.contracts.size }
+  for place, tier in tiers {
+    later = tiers[place + 1..].flat_map(others => others).filter(other => other >= first_to_give)
+    for at in tier { expect gain_from(result, at, later) == 0 }
+  }
+}
+
+test "no request has trees that a short contract, an earlier year or a better standing could use" (
+  seed: u32,
+) {
+  var rng = random.new(seed)
+  for _ in 0..5 {
+    check_nobody_is_passed_over(random_season(edit rng, uneven_losses, 3, size: 3))
+  }
+}
+
+test "no contract is reserved trees that an earlier year or a better standing could use" (
+  seed: u32,
+) {
+  var rng = random.new(seed)
+  for _ in 0..5 {
+    check_nobody_is_passed_over(Season {
+      ..random_season(edit rng, uneven_losses, 3, size: 3),
+      requests: [],
+    })
+  }
+}
+
+test "frail trees that are no use to a contract don't keep it from hardy ones" {
+  any_pine = [choice("pine", 1, 20)]
+  farm = farm_with(
+    [count("pine", 6, 39), count("pine", 5, 41, loss_percent: 90)],
+    [order("now", 2027, 31, any_pine), order("later", 2029, 34, any_pine)],
+  )
+  expect plan(farm, []).expected == [31, 34]
+}
+
+// The near contract starts with the hardy tree, and is only moved off it to make room for the sale.
+test "a tree that turns up while room is made for a sale goes to a contract that's short" {
+  any_fir = [choice("fir", 1, 20)]
+  farm = farm_with(
+    [count("fir", 5, 6, loss_percent: 10), count("fir", 6, 1)],
+    [order("near", 2028, 5, any_fir), order("far", 2029, 9, any_fir)],
+  )
+  expect plan(farm, [order("sale", 2027, 2, [choice("fir", 6, 6)])]).expected == [5, 1, 0]
+}
+
+test "it goes to a request for an earlier year too" {
+  any_fir = [choice("fir", 1, 20)]
+  farm = farm_with([count("fir", 5, 6, loss_percent: 10), count("fir", 6, 1)])
+  expect plan(farm, [
+    order("near", 2028, 5, any_fir),
+    order("far", 2029, 9, any_fir),
+    order("farthest", 2030, 2, [choice("fir", 9, 9)]),
+  ]).expected == [5, 1, 0]
+}
