@@ -38,4 +38,6 @@
 - Among equals, an odd tree goes to the order that's listed first.
 - Within one choice, the hardiest trees are used first, and then the lowest grade. After that, this
   year's orders take the tallest, and later ones the shortest.
+- A run of moves that gains only a few trees each time is stopped after 100,000 of them. That takes
+  counts of over 100,000 trees, and can leave a buyer with a substitute that it needn't have had.
 - A tagging list gives heights as they are this year.

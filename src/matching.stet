@@ -4,6 +4,10 @@ part chains, trades
 import ./growth { certain }
 import ./ledger { Ledger, Tag, Transfer }
 
+// One step can free the few trees that the next one uses, and that can go on until a whole count
+// has changed hands. With millions of trees it would take minutes, so such loops stop here.
+pub const most_steps = 100_000
+
 pub type Matcher {
   // For each order, the positions of its tags, in the order that it would like to fill them.
   options: List<List<Size>>,
@@ -65,10 +69,14 @@ fn Matcher.last_choice_for(self, held: Tag) -> Size { max(held.choice, @last_cho
 // this returns it along with the rivals that its search met, and otherwise an empty list.
 pub fn Matcher.fill(edit self, edit ledger: Ledger, order: Size, target: Int) -> List<Size> {
   @take_free(edit ledger, order, target * certain, @last_choice[order])
-  var rivals = List<Size>(), has_retried = false
+  var rivals = List<Size>(), has_retried = false, chains_left = most_steps
   while ledger.expected(order) < target and rivals.is_empty() {
     match @find_chain(ledger, order) {
-      :chain(chain) => @shift(edit ledger, chain, target * certain - ledger.cover[order])
+      :chain(_) if chains_left == 0 => rivals = [order]
+      :chain(chain) => {
+        chains_left -= 1
+        @shift(edit ledger, chain, target * certain - ledger.cover[order])
+      }
       :blocked(orders) => {
         // Frail trees that don't add up to a survivor may be just what a rival could be moved to.
         // Trying more than once could go on for minutes, gaining a few trees each time.

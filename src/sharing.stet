@@ -47,12 +47,13 @@ fn restore_priority(edit ledger: Ledger, edit matcher: Matcher, ranks: [Rank], s
 // An order frees any trees that don't add up to a whole survivor, and those may be the very trees
 // that an order served before it went without.
 fn offer_leftovers(edit ledger: Ledger, edit matcher: Matcher, orders: [Size]) {
-  var is_improving = true
-  while is_improving {
-    is_improving = false
+  for _ in 0..matching.most_steps {
+    var is_improving = false
     for order in orders {
       while matcher.improve(edit ledger, order) { is_improving = true }
     }
+
+    if not is_improving { break }
   }
 }
 

@@ -49,12 +49,12 @@ def random_season(seed, counts, orders, species, most_in_count, most_in_order, l
     return farm, [order(f"R-{n}", YEAR) for n in range(orders // 2)]
 
 
-def run(farm, requests):
+def run(farm, requests, seconds):
     for name, value in ("farm", farm), ("requests", requests):
         with open(name, "w") as file:
             json.dump(value, file)
     command = [os.environ["PROGRAM"], "farm", "requests", "--json"]
-    return json.loads(subprocess.check_output(command, timeout=120))
+    return json.loads(subprocess.check_output(command, timeout=seconds))
 
 
 def expected_trees(report):
@@ -86,8 +86,8 @@ def with_unsigned_trees(contract, for_sale, signed):
     return cover // 10**9
 
 
-def check(farm, requests):
-    report = run(farm, requests)
+def check(farm, requests, seconds=120):
+    report = run(farm, requests, seconds)
     orders = {order["id"]: order for order in farm["contracts"] + requests}
     survivors = Counter()
     for_sale = []
@@ -109,7 +109,7 @@ def check(farm, requests):
     expected = expected_trees(report)
     for name, order in orders.items():
         assert expected[name] <= min(order["trees"], survivors[name])
-    for name, without_sales in expected_trees(run(farm, [])).items():
+    for name, without_sales in expected_trees(run(farm, [], seconds)).items():
         assert expected[name] >= without_sales
     signed = {contract["id"] for contract in farm["contracts"]}
     for contract in farm["contracts"]:
@@ -123,8 +123,9 @@ farm, requests = random_season(1, 3000, 1000, 5, 1000, 3500, [2, 3, 5, 8, 12])
 assert sum(check(farm, requests).values()) > 900_000
 
 # Huge counts with wildly uneven losses, where a planner could creep along a few trees at a time.
-for seed in range(200):
-    check(*random_season(seed, 20, 24, 2, MOST_TREES, MOST_TREES, [0, 3, 5, 12, 30, 90]))
+# It once did on the last five, for half a minute or more.
+for seed in [*range(200), 579, 1802, 4244, 6981, 9004]:
+    check(*random_season(seed, 20, 24, 2, MOST_TREES, MOST_TREES, [0, 3, 5, 12, 30, 90]), seconds=20)
 
 # Every number at its limit.
 farm, requests = random_season(1, 30, 2, 1, 1, 1, [0])
