@@ -109,6 +109,11 @@ These are **proved** of every plan that `harvest.plan` returns:
   numbers, and each tag is for one order, which has one year.
 - No request creates or deepens a shortage. Every contract can expect at least as many trees as it
   could with no requests at all.
+- Nobody is passed over. A short contract couldn't get one more tree from all the untagged trees and
+  all the requests' trees together. Nor could a short request, from the untagged ones and those of
+  requests with a later year or, in the same year, a worse standing. With no requests, the same holds
+  among the contracts. This is about trees that the order itself accepts, and not about what moving
+  other orders might free. The planner checks it on every call, and hands trees over until it holds.
 - Buyers get only a species, height and grade that they accept, as the trees will be in their year.
   A tag names the best of the buyer's choices that its trees meet.
 - Nothing in a cut-your-own field is tagged.
@@ -122,13 +127,13 @@ These are **proved** of the `Report` made from such a plan:
 - Each contract is in the forecast once, under its year, and each request is listed once. Their numbers
   are the plan's, and a year's shortage is the sum of its contracts'.
 
-A plan that tagged nothing would keep those rules too, so the rest matters, and is **only tested**:
+The rest is **only tested**:
 
 - That sound records get a plan, in reasonable time, and that mistakes are refused.
 - That orders are filled, in the right order and in fair shares. Without losses or substitutes, the
   shares are compared with dealing out one tree at a time. Without losses, contracts are checked to
   get all that any plan could give them.
-- That no tree is tagged needlessly, or left standing when a buyer is short of it or has a substitute.
+- That no tree is tagged needlessly, or left standing when a buyer has a substitute for it.
 - Reading the input, the order of a count's lines, and printing a report as tables or JSON.
 
 **Checked at run time:** the ranges of the numbers that come in, and the planner's own arithmetic and

@@ -47,6 +47,22 @@ pub fn plan(farm: Farm, requests: [Order]) -> Plan {
     }
   }
 
+  // No order is short of a tree that it could have from the untagged ones and those of later
+  // orders. If there are requests, a contract keeps what was reserved for it, so only requests give
+  // way.
+  claim if succeeds {
+    every at, expected in result.expected {
+      expected >= rules.could_expect(
+        farm,
+        result.orders,
+        result.tags,
+        result.unassigned,
+        if requests.is_empty() { 0 } else { farm.contracts.size },
+        at,
+      )
+    }
+  }
+
   // Each contract keeps what was reserved for it.
   claim if succeeds {
     every at in 0..farm.contracts.size { result.expected[at] >= reserve(farm).promised[at] }
@@ -57,6 +73,23 @@ pub fn plan(farm: Farm, requests: [Order]) -> Plan {
   problems.check(farm, requests)
   var ledger = reserve(farm)
   if not requests.is_empty() { serve(edit ledger, requests, :uncommitted) }
+  spec first_open = if requests.is_empty() { 0 } else { farm.contracts.size }
+  prove every at, promised in ledger.promised {
+    promised >= rules.could_expect(farm, ledger.orders, ledger.tags, ledger.free, first_open, at)
+  }
+
+  prove every at, promised in ledger.promised {
+    promised >= rules.could_expect(
+      farm,
+      ledger.orders,
+      ledger.tags.filter(tag => tag.trees > 0),
+      ledger.free,
+      first_open,
+      at,
+    )
+  } by {
+    rules.empty_tags_add_nothing(farm, ledger.orders, ledger.tags, ledger.free, first_open, at)
+  }
 
   Plan {
     farm,
@@ -96,6 +129,16 @@ fn serve(edit ledger: Ledger, orders: [Order], commitment: sharing.Commitment) {
   }
 
   claim every at, before in old ledger.promised { ledger.promised[at] >= before }
+  claim every at, promised in ledger.promised {
+    promised >= rules.could_expect(
+      ledger.farm,
+      ledger.orders,
+      ledger.tags,
+      ledger.free,
+      old ledger.promised.size,
+      at,
+    )
+  }
 
   for at, order in orders {
     invariant ledger.orders == old ledger.orders + orders[..at]

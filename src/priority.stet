@@ -2,6 +2,7 @@
 import ./farm { Farm, Order, Standing, Trees }
 import ./growth { certain }
 import ./ledger { Ledger, Tag }
+import ./rules
 
 // Lower goes first: contracts, then the earlier year, and then the better standing. The year
 // matters more than the standing, as there's more time to make up for a later shortage.
@@ -12,7 +13,23 @@ pub Rank is Ordered
 // An order that's short, although it could expect `due` trees if later orders gave way.
 pub data PassedOver { order: Size, due: Int }
 
+pub spec fn are_ranks_of(ranks: [Rank], farm: Farm, orders: [Order]) -> Bool {
+  ranks.size == orders.size and every at, rank in ranks {
+    rank.is_request == (at >= farm.contracts.size)
+      and rank.year == orders[at].year
+      and rank.standing == rules.standing_of(farm, orders[at])
+  }
+}
+
+pub spec fn is_served_in_turn(ledger: Ledger, order: Int) -> Bool {
+  rules.could_expect(
+    ledger.farm, ledger.orders, ledger.tags, ledger.free, ledger.promised.size, order,
+  ) <= rules.survivors(ledger.tags, order) / 1_000_000_000
+}
+
 pub fn ranks(ledger: Ledger) -> List<Rank> {
+  claim are_ranks_of(result, ledger.farm, ledger.orders)
+
   List.filled_by(ledger.orders.size, at => Rank {
     is_request: at >= ledger.farm.contracts.size,
     year: ledger.orders[at].year,
@@ -33,12 +50,27 @@ pub fn gives_way(ledger: Ledger, ranks: [Rank], other: Size, order: Size) -> Boo
 
 // Of the orders that have been passed over, returns the one that comes first.
 pub fn first_passed_over(ledger: Ledger, ranks: [Rank]) -> PassedOver? {
+  proved require are_ranks_of(ranks, ledger.farm, ledger.orders)
+  claim if result is none {
+    every order in 0..ledger.orders.size { is_served_in_turn(ledger, order) }
+  }
+
   held = ledger.tags.filter(tag => tag.trees > 0)
   var first: PassedOver? = none
   for order in 0..ledger.orders.size {
+    invariant if first is none {
+      every done in 0..order { is_served_in_turn(ledger, done) }
+    }
+
     if not ledger.is_short(order) { continue }
     if first is some(found) and ranks[found.order] <= ranks[order] { continue }
     due = trees_due(ledger, order, within_reach(ledger, ranks, held, order))
+    proof rules.empty_tags_add_nothing(
+      ledger.farm, ledger.orders, ledger.tags, ledger.free, ledger.promised.size, order,
+    )
+    prove due == rules.could_expect(
+      ledger.farm, ledger.orders, held, ledger.free, ledger.promised.size, order,
+    )
     if due > ledger.expected(order) { first = PassedOver { order, due } }
   }
 
@@ -47,6 +79,14 @@ pub fn first_passed_over(ledger: Ledger, ranks: [Rank]) -> PassedOver? {
 
 // For each count, the trees that are free or are tagged for an order that gives way to this one.
 fn within_reach(ledger: Ledger, ranks: [Rank], held: [Tag], order: Size) -> List<Int> {
+  proved require are_ranks_of(ranks, ledger.farm, ledger.orders)
+  claim result.size == ledger.free.size
+  claim every count, trees in result {
+    trees
+      == ledger.free[count]
+        + rules.held_by_later(ledger.farm, ledger.orders, held, ledger.promised.size, order, count)
+  }
+
   var trees = ledger.free.map(free => Int(free))
   for tag in held {
     if gives_way(ledger, ranks, tag.order, order) { trees[tag.count] += tag.trees }
@@ -57,6 +97,15 @@ fn within_reach(ledger: Ledger, ranks: [Rank], held: [Tag], order: Size) -> List
 
 // What an order could expect if it were also given these trees from each count.
 fn trees_due(ledger: Ledger, order: Size, extra: [Int]) -> Int {
+  claim result == min(
+    ledger.orders[order].trees,
+    (
+      ledger.cover[order] + range_list(0, ledger.farm.counts.size).sum(
+        count => (extra.get(count) else 0) * rules.worth(ledger.farm, ledger.orders[order], count)
+      )
+    ) / 1_000_000_000,
+  )
+
   wanted = ledger.orders[order]
   var cover = i128(ledger.cover[order])
   for at, count in ledger.farm.counts {

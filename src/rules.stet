@@ -1,6 +1,6 @@
 // The terms that the claims are written in. They follow the spec's words and share no code with the
 // planner, so that one slip can't change both. None of this is built into the program.
-import ./farm { Choice, Count, Farm, Order }
+import ./farm { Choice, Count, Farm, Order, Trees }
 import ./ledger { Tag }
 
 // Whether these trees will be what a choice asks for after this many years.
@@ -82,4 +82,88 @@ pub spec fn are_names_clear(farm: Farm, orders: [Order]) -> Bool {
     and every at, order in orders {
       every other in 0..at { orders[other].id != order.id }
     }
+}
+
+pub spec fn standing_of(farm: Farm, order: Order) -> Int {
+  customer = farm.customers.first_where(customer => customer.name == order.customer) else return 0
+  customer.standing
+}
+
+// Contracts come before requests. Within each, the earlier year does, and then the better standing.
+pub spec fn comes_before(farm: Farm, orders: [Order], first: Int, second: Int) -> Bool {
+  a = orders.get(first) else return false
+  b = orders.get(second) else return false
+  if (first < farm.contracts.size) != (second < farm.contracts.size) { return first < second }
+  if a.year != b.year { return a.year < b.year }
+  standing_of(farm, a) < standing_of(farm, b)
+}
+
+// The trees on a count that are tagged for orders that come after this one. Those before the
+// position `first_open` are left out.
+pub spec fn held_by_later(
+  farm: Farm,
+  orders: [Order],
+  tags: [Tag],
+  first_open: Int,
+  order: Int,
+  count: Int,
+) -> Int {
+  tags.sum(
+    tag => if tag.count == count
+        and tag.order >= first_open
+        and comes_before(farm, orders, order, tag.order) {
+      tag.trees
+    } else {
+      0
+    }
+  )
+}
+
+// What one of a count's trees is worth to an order, in billionths of a survivor.
+pub spec fn worth(farm: Farm, order: Order, at: Int) -> Int {
+  count = farm.counts.get(at) else return 0
+  years = order.year - farm.year
+  if is_for_sale(farm, count) and is_accepted(order, count, years) {
+    chance_of_lasting(count, years)
+  } else {
+    0
+  }
+}
+
+// What an order could expect if it had its own trees, all the untagged ones, and all those of later
+// orders.
+pub spec fn could_expect(
+  farm: Farm,
+  orders: [Order],
+  tags: [Tag],
+  untagged: [Trees],
+  first_open: Int,
+  at: Int,
+) -> Int {
+  order = orders.get(at) else return 0
+  extra = range_list(0, farm.counts.size).sum(
+    count => (
+      (untagged.get(count) else 0) + held_by_later(farm, orders, tags, first_open, at, count)
+    ) * worth(farm, order, count)
+  )
+  min(order.trees, (survivors(tags, at) + extra) / 1_000_000_000)
+}
+
+pub proof fn empty_tags_add_nothing(
+  farm: Farm,
+  orders: [Order],
+  tags: [Tag],
+  untagged: [Trees],
+  first_open: Int,
+  at: Int,
+) {
+  spec held = tags.filter(tag => tag.trees > 0)
+  claim survivors(held, at) == survivors(tags, at)
+  claim could_expect(farm, orders, held, untagged, first_open, at)
+    == could_expect(farm, orders, tags, untagged, first_open, at)
+
+  prove every count in 0..farm.counts.size {
+    held_by_later(farm, orders, held, first_open, at, count)
+      == held_by_later(farm, orders, tags, first_open, at, count)
+  }
 }

@@ -8,6 +8,8 @@ pub type Commitment = signed | uncommitted
 
 // Finds trees for the orders that the ledger hasn't confirmed yet.
 pub fn serve_new_orders(edit ledger: Ledger, commitment: Commitment) {
+  claim every order in 0..ledger.orders.size { priority.is_served_in_turn(ledger, order) }
+
   ranks = priority.ranks(ledger)
   var matcher = Matcher.new(ledger)
   var served = tiers(ranks, 0, ledger.promised.size).flat_map(tier => tier)
@@ -37,6 +39,9 @@ pub fn serve_new_orders(edit ledger: Ledger, commitment: Commitment) {
 // get. The earlier one then takes them. Each time it gains a tree and only later orders lose any,
 // so this comes to an end.
 fn restore_priority(edit ledger: Ledger, edit matcher: Matcher, ranks: [Rank], served: [Size]) {
+  proved require priority.are_ranks_of(ranks, ledger.farm, ledger.orders)
+  claim every order in 0..ledger.orders.size { priority.is_served_in_turn(ledger, order) }
+
   while priority.first_passed_over(ledger, ranks) is some(passed) {
     later = served.filter(other => priority.gives_way(ledger, ranks, other, passed.order))
     matcher.take_from_later(edit ledger, passed.order, passed.due, later)
