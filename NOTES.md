@@ -34,7 +34,9 @@
 - A buyer who accepts a grade isn't assumed to accept a better one.
 - An order may be filled in part.
 - A contract is moved to a substitute if that saves another contract. A request can move only an
-  order of its own priority to a substitute. Rounding for losses may shift an odd tree between choices.
+  order of its own priority to a substitute. Rounding for losses may shift an odd tree between choices
+  at each move, but requests never cost a contract more than one tree of its first choice in all.
+  Sooner than lose a second, it keeps a fraction of a survivor more than it needs.
 - Among equals, an odd tree goes to the order that's listed first.
 - Within one choice, the hardiest trees are used first, and then the lowest grade. After that, this
   year's orders take the tallest, and later ones the shortest.

@@ -109,6 +109,8 @@ These are **proved** of every plan that `harvest.plan` returns:
   numbers, and each tag is for one order, which has one year.
 - No request creates or deepens a shortage. Every contract can expect at least as many trees as it
   could with no requests at all.
+- Requests don't move a contract off its first choice. It can expect as many trees of that choice as
+  it could with no requests, less one at most.
 - Nobody is passed over. A short contract couldn't get one more tree from all the untagged trees and
   all the requests' trees together. Nor could a short request, from the untagged ones and those of
   requests with a later year or, in the same year, a worse standing. With no requests, the same holds

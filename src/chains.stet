@@ -55,7 +55,12 @@ fn Matcher.find_chain(edit self, ledger: Ledger, order: Size) -> Finding {
 
       // An order can be in a chain twice, but may only spend its slack once.
       is_new = search.options_tried[held.order] == 0
-      slack = if is_new { ledger.cover[held.order] % certain } else { 0 }
+      slack = if is_new {
+        min(ledger.cover[held.order] % certain, ledger.spare_cover(held))
+      } else {
+        0
+      }
+
       @try_options(ledger, edit search, held.order, Handover { tag: at, to: position, slack })
     }
   }

@@ -70,6 +70,19 @@ pub fn plan(farm: Farm, requests: [Order]) -> Plan {
 
   claim if succeeds and requests.is_empty() { result.expected == reserve(farm).promised }
 
+  // It keeps its first choice too, all but an odd tree.
+  claim if succeeds {
+    every at in 0..farm.contracts.size {
+      rules.first_choices(result.tags, at) >= rules.first_choices(reserve(farm).tags, at) - 1
+    }
+  }
+
+  claim if succeeds and requests.is_empty() {
+    every at in 0..farm.contracts.size {
+      rules.first_choices(result.tags, at) == rules.first_choices(reserve(farm).tags, at)
+    }
+  }
+
   problems.check(farm, requests)
   var ledger = reserve(farm)
   if not requests.is_empty() { serve(edit ledger, requests, :uncommitted) }
@@ -109,7 +122,17 @@ pub proof fn sales_never_deepen_a_shortage(farm: Farm, requests: [Order]) {
   }
 }
 
-// A claim can't call a function that fails, so the one above calls this.
+// No requests, whatever they are, move more than an odd tree of a contract to a substitute.
+pub proof fn sales_leave_first_choices_alone(farm: Farm, requests: [Order]) {
+  claim if try_plan(farm, requests) is some(with_sales) and try_plan(farm, []) is some(without) {
+    every contract in 0..farm.contracts.size {
+      rules.first_choices(with_sales.tags, contract)
+        >= rules.first_choices(without.tags, contract) - 1
+    }
+  }
+}
+
+// A claim can't call a function that fails, so those above call this.
 fn try_plan(farm: Farm, requests: [Order]) -> Plan? {
   plan(farm, requests) catch _ { none }
 }
@@ -129,6 +152,11 @@ fn serve(edit ledger: Ledger, orders: [Order], commitment: sharing.Commitment) {
   }
 
   claim every at, before in old ledger.promised { ledger.promised[at] >= before }
+  claim every at, before in old ledger.first_promised { ledger.first_promised[at] >= before }
+  claim every at, trees in ledger.first_promised {
+    trees >= ledger.first_cover[at] / 1_000_000_000 - 1
+  }
+
   claim every at, promised in ledger.promised {
     promised >= rules.could_expect(
       ledger.farm,

@@ -13,6 +13,11 @@ pub data Tag {
   trees: Trees,
 }
 
+// What some of a tag's trees add to its order's cover from its first choice.
+fn Tag.first_cover_of(self, trees: Int) -> Int {
+  if @choice == 0 { trees * @survival } else { 0 }
+}
+
 pub type Ledger {
   pub readonly farm: Farm,
   pub readonly orders: List<Order>,
@@ -24,6 +29,10 @@ pub type Ledger {
   pub readonly cover: List<Int>,
   // For each order that has been confirmed, the trees that it can count on. These never fall.
   pub readonly promised: List<Trees>,
+  // For each order, the part of its cover that's from its first choice.
+  pub readonly first_cover: List<Int>,
+  // For each order, the trees of its first choice that it can count on. These never fall either.
+  pub readonly first_promised: List<Int>,
 }
   claim @free.size == @farm.counts.size, @cover.size == @orders.size, @promised.size <= @orders.size
   claim every tag in @tags { rules.is_proper(tag, @farm, @orders) }
@@ -34,10 +43,24 @@ pub type Ledger {
   claim every order in 0..@promised.size {
     @promised[order] * certain <= @cover[order] and @promised[order] <= @orders[order].trees
   }
+  claim @first_cover.size == @orders.size, @first_promised.size == @orders.size
+  claim every order in 0..@orders.size {
+    @first_cover[order] == rules.first_choice_survivors(@tags, order)
+      and @first_promised[order] * certain <= @first_cover[order]
+  }
 
 pub fn Ledger.new(farm: Farm) -> Ledger {
   free = farm.counts.map(count => count.trees)
-  Ledger { farm, orders: [], tags: [], free, cover: [], promised: [] }
+  Ledger {
+    farm,
+    orders: [],
+    tags: [],
+    free,
+    cover: [],
+    promised: [],
+    first_cover: [],
+    first_promised: [],
+  }
 }
 
 // Adds an order, with an empty tag for each count that its buyer accepts and that's for sale.
@@ -47,6 +70,8 @@ pub fn Ledger.add_order(edit self, order: Order) {
   position = @orders.size
   @orders.push(order)
   @cover.push(0)
+  @first_cover.push(0)
+  @first_promised.push(0)
   for at, count in @farm.counts {
     choice = growth.best_choice(order, count, @farm.year) else continue
     survival = growth.survival_after(count, order.year - @farm.year)
@@ -67,35 +92,57 @@ pub fn Ledger.tag_free(edit self, at: Size, most: Size) {
   @tags[at].trees += trees
   @free[tag.count] -= trees
   @cover[tag.order] += trees * tag.survival
+  @first_cover[tag.order] += tag.first_cover_of(trees)
+}
+
+// The cover that a tag's order can do without, if it's taken from that tag and not replaced.
+pub fn Ledger.spare_cover(self, tag: Tag) -> Int {
+  promised = if tag.order < @promised.size { @promised[tag.order] } else { 0 }
+  spare = @cover[tag.order] - promised * certain
+  if tag.choice == 0 { min(spare, @spare_first_cover(tag.order)) } else { spare }
+}
+
+fn Ledger.spare_first_cover(self, order: Size) -> Int {
+  @first_cover[order] - @first_promised[order] * certain
 }
 
 // Frees up to `most` of a tag's trees, but none that its order needs for a promise.
 pub fn Ledger.release(edit self, at: Size, most: Size) {
   tag = @tags[at]
-  promised = if tag.order < @promised.size { @promised[tag.order] } else { 0 }
-  spare = (@cover[tag.order] - promised * certain) / tag.survival
-  trees = min(most, min(tag.trees, spare))
+  trees = min(most, min(tag.trees, @spare_cover(tag) / tag.survival))
   @tags[at].trees -= trees
   @free[tag.count] += trees
   @cover[tag.order] -= trees * tag.survival
+  @first_cover[tag.order] -= tag.first_cover_of(trees)
 }
 
 // Trees that go from one tag to another on the same count.
 pub data Transfer { from: Size, to: Size, trees: Trees }
 
-// Makes two transfers between two orders at once. If either order would lose by it, this changes
-// nothing and returns false.
+// Makes two transfers between two orders at once. If either order would lose by it, or be moved off
+// a first choice that it was promised, this changes nothing and returns false.
 pub fn Ledger.swap(edit self, there: Transfer, back: Transfer) -> Bool {
   require @can_transfer(there), @can_transfer(back)
   require @tags[there.from].order == @tags[back.to].order,
     @tags[there.to].order == @tags[back.from].order
 
+  sender = @tags[there.from].order
+  receiver = @tags[there.to].order
   sender_gain = back.trees * @tags[back.to].survival - there.trees * @tags[there.from].survival
   receiver_gain = there.trees * @tags[there.to].survival - back.trees * @tags[back.from].survival
   if sender_gain < 0 or receiver_gain < 0 { return false }
 
-  @cover[@tags[there.from].order] += sender_gain
-  @cover[@tags[there.to].order] += receiver_gain
+  sender_first_gain =
+    @tags[back.to].first_cover_of(back.trees) - @tags[there.from].first_cover_of(there.trees)
+  receiver_first_gain =
+    @tags[there.to].first_cover_of(there.trees) - @tags[back.from].first_cover_of(back.trees)
+  if sender_first_gain < 0 and @first_promised[sender] > 0 { return false }
+  if receiver_first_gain < 0 and @first_promised[receiver] > 0 { return false }
+
+  @cover[sender] += sender_gain
+  @cover[receiver] += receiver_gain
+  @first_cover[sender] += sender_first_gain
+  @first_cover[receiver] += receiver_first_gain
   @tags[there.from].trees -= there.trees
   @tags[there.to].trees += there.trees
   @tags[back.from].trees -= back.trees
@@ -112,4 +159,10 @@ pub fn Ledger.can_transfer(self, transfer: Transfer) -> Bool {
 // afterward, but they always cover the promise.
 pub fn Ledger.confirm(edit self) {
   @promised = List.filled_by(@orders.size, order => min(@orders[order].trees, @expected(order)))
+
+  // One tree is left out, since a move among substitutes can round up and make that one needless.
+  @first_promised = List.filled_by(
+    @orders.size,
+    order => max(@first_promised[order], @first_cover[order] / certain - 1),
+  )
 }

@@ -64,3 +64,31 @@ test "two orders may swap trees only if neither loses by it" {
   expect ledger.tags.map(tag => tag.trees) == [80, 18, 20, 32]
   expect ledger.expected(0) == 90 and ledger.expected(1) == 52
 }
+
+// A contract that has been promised 50 firs, with a tag for them and one for its substitute.
+fn flexible_contract() -> Ledger {
+  var ledger = Ledger.new(farm_with([count("fir", 7, 50), count("pine", 7, 100)]))
+  ledger.add_order(order("a", 2027, 50, [choice("fir", 7, 7), choice("pine", 7, 7)]))
+  ledger.tag_free(0, 50)
+  ledger.confirm()
+  ledger
+}
+
+test "substitutes can take the place of only one promised tree of a first choice" {
+  var ledger = flexible_contract()
+  ledger.tag_free(1, 50)
+  ledger.release(0, 50)
+  ledger.confirm()
+  ledger.release(0, 50)
+  expect ledger.tags[0].trees == 49
+}
+
+test "a swap can't move an order off a first choice that it was promised" {
+  var ledger = flexible_contract()
+  ledger.add_order(order("b", 2027, 50, [choice("fir", 7, 7), choice("pine", 7, 7)]))
+  ledger.tag_free(3, 50)
+  firs = Transfer { from: 0, to: 2, trees: 20 }
+  pines = Transfer { from: 3, to: 1, trees: 20 }
+  expect not ledger.swap(firs, pines)
+  expect not ledger.swap(pines, firs)
+}

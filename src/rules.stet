@@ -84,6 +84,16 @@ pub spec fn are_names_clear(farm: Farm, orders: [Order]) -> Bool {
     }
 }
 
+// The same, for just the trees that aren't substitutes.
+pub spec fn first_choice_survivors(tags: [Tag], order: Int) -> Int {
+  tags.sum(tag => if tag.order == order and tag.choice == 0 { tag.trees * tag.survival } else { 0 })
+}
+
+// The whole trees of its first choice that an order can expect.
+pub spec fn first_choices(tags: [Tag], order: Int) -> Int {
+  first_choice_survivors(tags, order) / 1_000_000_000
+}
+
 pub spec fn standing_of(farm: Farm, order: Order) -> Int {
   customer = farm.customers.first_where(customer => customer.name == order.customer) else return 0
   customer.standing

@@ -62,6 +62,26 @@ def expected_trees(report):
     return {outcome["order"]: outcome["expected"] for outcome in contracts + report["requests"]}
 
 
+# For each order, the survivors among its trees that the tagging lists don't mark as substitutes.
+def first_choices(farm, report):
+    cover = Counter()
+    for field, listed in zip(farm["fields"], report["tagging_lists"], strict=True):
+        counts = [count for count in farm["counts"] if count["field"] == field["name"]]
+        for count, tagged in zip(counts, listed["counts"], strict=True):
+            for tag in tagged["tags"]:
+                if not tag["is_substitute"]:
+                    cover[tag["order"]] += tag["trees"] * billionths(count, tag["cut_in"])
+    return Counter({name: total // 10**9 for name, total in cover.items()})
+
+
+# A tree's chance of lasting until a year. As in the plan, it's rounded down each year.
+def billionths(count, year):
+    chance = 10**9
+    for _ in range(year - YEAR):
+        chance = chance * (100 - count["loss_percent"]) // 100
+    return chance
+
+
 def accepts(order, count):
     height = count["height"] + count["growth"] * (order["year"] - YEAR)
     return any(
@@ -72,17 +92,13 @@ def accepts(order, count):
 
 
 # What a contract would get if it also had every tree that it accepts and that no contract holds.
-# As in the plan, a tree's chance is rounded down to a billionth each year.
 def with_unsigned_trees(contract, for_sale, signed):
     cover = 0
     for count, tagged in for_sale:
         if accepts(contract, count):
-            chance = 10**9
-            for _ in range(contract["year"] - YEAR):
-                chance = chance * (100 - count["loss_percent"]) // 100
             others = [tag for tag in tagged["tags"] if tag["order"] != contract["id"]]
             taken = sum(tag["trees"] for tag in others if tag["order"] in signed)
-            cover += (count["trees"] - taken) * chance
+            cover += (count["trees"] - taken) * billionths(count, contract["year"])
     return cover // 10**9
 
 
@@ -109,8 +125,12 @@ def check(farm, requests, seconds=120):
     expected = expected_trees(report)
     for name, order in orders.items():
         assert expected[name] <= min(order["trees"], survivors[name])
-    for name, without_sales in expected_trees(run(farm, [], seconds)).items():
+    reserved = run(farm, [], seconds)
+    for name, without_sales in expected_trees(reserved).items():
         assert expected[name] >= without_sales
+    firsts = first_choices(farm, report)
+    for name, without_sales in first_choices(farm, reserved).items():
+        assert firsts[name] >= without_sales - 1
     signed = {contract["id"] for contract in farm["contracts"]}
     for contract in farm["contracts"]:
         if expected[contract["id"]] < contract["trees"]:
@@ -121,6 +141,10 @@ def check(farm, requests, seconds=120):
 # About 1.5 million trees, and orders for more than that.
 farm, requests = random_season(1, 3000, 1000, 5, 1000, 3500, [2, 3, 5, 8, 12])
 assert sum(check(farm, requests).values()) > 900_000
+
+# Enough moves for their rounding to add up. On seed 19, it once cost a contract 12 first choices.
+for seed in range(1, 21):
+    check(*random_season(seed, 500, 200, 5, 1000, 3500, [2, 3, 5, 8, 12]))
 
 # Huge counts with wildly uneven losses, where a planner could creep along a few trees at a time.
 # It once did on the last five, for half a minute or more.

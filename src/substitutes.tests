@@ -1,0 +1,82 @@
+// Checks that later requests leave the choices of contracts and better standings alone.
+import random
+import ./farm { Loss }
+import ./harvest { Plan, plan }
+import ./seasons { Season, choice_met, model_tiers, random_season, survivors }
+
+// An order's survivors from its first `choices` choices, in millionths.
+fn survivors_within(result: Plan, id: Str, choices: Size) -> Int {
+  var total = 0
+  for tag in result.tags {
+    order = result.orders[tag.order]
+    count = result.farm.counts[tag.count]
+    if order.id == id and choice_met(order, count) is some(met) and met < choices {
+      total += survivors(order, count, tag.trees)
+    }
+  }
+
+  total
+}
+
+fn trees_within(result: Plan, id: Str, choices: Size) -> Int {
+  survivors_within(result, id, choices) / 1_000_000
+}
+
+// The plans without each tier of requests and those after it.
+fn plans_before_each_tier(season: Season) -> List<Plan> {
+  signed = season.farm.contracts.size
+  var plans = List<Plan>(), served = List<Int>()
+  for tier in model_tiers(season).filter(tier => tier[0] >= signed) {
+    plans.push(plan(season.farm, served.sorted().map(at => season.requests[at - signed])))
+    served.extend(tier)
+  }
+
+  plans
+}
+
+test "with equal losses, later requests cost nobody a tree of any choice" (seed: u32) {
+  var rng = random.new(seed)
+  for _ in 0..5 {
+    loss = Loss([0, 5, 35][rng.below(3)])
+    season = random_season(edit rng, [loss], 3, size: 2)
+    after = plan(season.farm, season.requests)
+    for before in plans_before_each_tier(season) {
+      for order in before.orders {
+        for choices in 1..=order.accepts.size {
+          expect survivors_within(after, order.id, choices)
+            >= survivors_within(before, order.id, choices)
+        }
+      }
+    }
+  }
+}
+
+// The position of the least liked choice that an order has trees from.
+fn worst_choice(result: Plan, id: Str) -> Int {
+  result.tags.filter(tag => result.orders[tag.order].id == id).map(tag => Int(tag.choice)).max()
+    else 0
+}
+
+test "where losses differ, later requests shift no more than an odd tree to a substitute" (
+  seed: u32,
+) {
+  var rng = random.new(seed)
+  for _ in 0..5 {
+    season = random_season(edit rng, [0, 3, 5, 12, 35], 3, size: 2)
+    after = plan(season.farm, season.requests)
+    for before in plans_before_each_tier(season) {
+      for order in before.orders {
+        for choices in 1..order.accepts.size {
+          expect trees_within(after, order.id, choices)
+            >= trees_within(before, order.id, choices) - 1
+        }
+
+        // An order only gets a worse choice than any that it had if that makes it less short.
+        had = trees_within(before, order.id, order.accepts.size)
+        has = trees_within(after, order.id, order.accepts.size)
+        expect has >= had
+        expect has > had or worst_choice(after, order.id) <= worst_choice(before, order.id)
+      }
+    }
+  }
+}
