@@ -60,9 +60,11 @@ They and losses may have two decimal places. A count or an order has at most a b
 
 When all the counts have the same losses, only rounding is lost. When losses differ, the plan is a
 good one but may not be the best, so it can forecast a shortage that a cleverer plan would shrink.
-On 300 random farms that lost 2% to 12% a year, the usual gap to the best plan for the contracts was
-2 trees, and the worst was under 1% of the harvest. Losses as extreme as 90% a year can also make
-equal orders' shares uneven.
+A test compares 600 random farms that lose 2% to 12% a year with a linear program. It asks how many
+more trees the orders of any one priority could get, while those ahead keep theirs. That's under 1
+tree on half of the farms, under 3 on nine in ten, and at worst about 100, or 1.6% of the harvest.
+Other farms can be somewhat worse. Losses as extreme as 50% a year can also make equal orders' shares
+uneven.
 
 A farm with 500 counts and 200 orders takes about 0.1 s. One with 3,000 counts and 1,000 orders that
 far outrun its trees takes about 8 s, or 30 s if every customer has a different standing.

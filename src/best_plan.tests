@@ -1,0 +1,109 @@
+// Compares plans with the best that's possible, found by a linear program that may split trees.
+import random
+import ./farm { Count, Loss, Order }
+import ./harvest { Plan, plan }
+import ./seasons { Season, choice_met, model_tiers, random_season, survivors }
+import ./simplex { Limit }
+
+// A count that an order accepts. The linear program's amounts are the survivors that come by each.
+data Route { order: Int, count: Int, survival: F64 }
+
+fn routes(counts: [Count], orders: [Order]) -> List<Route> {
+  var found = List<Route>()
+  for at, order in orders {
+    for position, count in counts {
+      if choice_met(order, count) is none { continue }
+      survival = F64(survivors(order, count, 1)) / 1e6
+      found.push(Route { order: at, count: position, survival })
+    }
+  }
+
+  found
+}
+
+// The greatest value that a plan could have, where `values` has that of a survivor for each order.
+fn best_value(counts: [Count], orders: [Order], values: [F64]) -> F64 {
+  all = routes(counts, orders)
+  stock = List.filled_by(counts.size, at => Limit {
+    weights: all.map(route => if route.count == at { 1.0 / route.survival } else { 0.0 }),
+    most: F64(counts[at].trees),
+  })
+
+  demand = List.filled_by(orders.size, at => Limit {
+    weights: all.map(route => if route.order == at { 1.0 } else { 0.0 }),
+    most: F64(orders[at].trees),
+  })
+
+  simplex.maximize(all.map(route => values[route.order]), stock + demand)
+}
+
+// At these losses, nothing could gain this many trees for one, so the orders ahead are kept full.
+const value_ahead = 100.0
+
+// The most trees that any one tier could gain, while those ahead of it keep what the plan gives
+// them.
+fn gap(season: Season, result: Plan) -> F64 {
+  var ahead = List<Order>(), widest = 0.0
+  for tier in model_tiers(season) {
+    orders = ahead + tier.map(at => result.orders[at])
+    values = ahead.map(_ => value_ahead) + tier.map(_ => 1.0)
+    kept = value_ahead * F64(ahead.sum(order => order.trees))
+    best = best_value(season.farm.counts, orders, values) - kept
+    planned = F64(tier.sum(at => result.expected[at]))
+    expect planned < best + 0.001  // Otherwise the plan is impossible, or the solver is wrong.
+
+    widest = max(widest, best - planned)
+    for at in tier {
+      ahead.push(Order { ..result.orders[at], trees: result.expected[at] })
+    }
+  }
+
+  widest
+}
+
+// Requests are only compared where nobody has substitutes. Otherwise the linear program would move
+// earlier orders to theirs, which a request mustn't do.
+type Orders = contracts_with_substitutes | contracts_and_requests
+
+// Counts and orders have hundreds of trees, so that a real loss stands out from rounding.
+fn full_season(edit rng: random.Rng, losses: [Loss], orders: Orders) -> Season {
+  has_substitutes = orders is :contracts_with_substitutes
+  var season = random_season(edit rng, losses, if has_substitutes { 3 } else { 1 }, size: 3)
+  for edit count in season.farm.counts { count.trees = 100 + rng.below(900) }
+  for edit order in season.farm.contracts { order.trees = 100 + rng.below(1900) }
+  for edit order in season.requests { order.trees = 100 + rng.below(1900) }
+  if has_substitutes {
+    season.farm.contracts.append(replace(edit season.requests, []))
+  }
+
+  season
+}
+
+test "with equal losses, each year and standing gets all it could, but for a tree an order" (
+  seed: u32,
+) {
+  var rng = random.new(seed)
+  for orders in Orders.all {
+    season = full_season(edit rng, [Loss([3, 12, 35][rng.below(3)])], orders)
+    result = plan(season.farm, season.requests)
+    expect gap(season, result) < F64(result.orders.size)
+  }
+}
+
+// README.md gives these figures. The farms are always the same ones, so the limits can be close.
+test "where losses differ, plans are close to the best" {
+  orders = each(Orders.all)
+  var rng = random.new(1), gaps = List<F64>(), worst_percent = 0.0
+  for _ in 0..300 {
+    season = full_season(edit rng, [2, 3, 5, 8, 12], orders)
+    result = plan(season.farm, season.requests)
+    trees = gap(season, result)
+    gaps.push(trees)
+    worst_percent = max(worst_percent, 100.0 * trees / F64(max(1, result.expected.sum())))
+  }
+
+  gaps.sort_by(trees => trees)
+  expect gaps[150] < 1.0 and gaps[270] < 3.0
+  expect gaps.sum() / 300.0 < if orders is :contracts_with_substitutes { 2.25 } else { 2.7 }
+  expect worst_percent < 1.6
+}
