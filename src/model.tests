@@ -4,8 +4,15 @@ import ./farm { Count, Farm, Order }
 import ./harvest { Plan, plan }
 import ./seasons { Season, choice_met, model_tiers, random_season, survivors }
 
+// An order's survivors from its first choice, in millionths.
+fn first_choice_cover(result: Plan, at: Size) -> Int {
+  firsts = result.tags.filter(tag => tag.order == at and tag.choice == 0)
+  firsts.sum(tag => survivors(result.orders[at], result.farm.counts[tag.count], tag.trees))
+}
+
 fn check_rules(season: Season, result: Plan) {
   counts = season.farm.counts
+  reserved = plan(season.farm, [])
   for at, count in counts {
     tagged = result.tags.filter(tag => tag.count == at).sum(tag => tag.trees)
     expect tagged + result.unassigned[at] == count.trees
@@ -19,14 +26,17 @@ fn check_rules(season: Season, result: Plan) {
     for tag in tags {
       expect choice_met(order, counts[tag.count]) == tag.choice
 
-      // Every tagged tree is needed.
-      expect cover - survivors(order, counts[tag.count], 1) < result.expected[at] * 1_000_000
+      // Every tagged tree is needed, for the order's number or to keep a contract's first choices.
+      one_tree = survivors(order, counts[tag.count], 1)
+      keeps_first_choices = at < reserved.orders.size
+        and tag.choice == 0
+        and (first_choice_cover(result, at) - one_tree) / 1_000_000
+          < first_choice_cover(reserved, at) / 1_000_000 - 1
+      expect cover - one_tree < result.expected[at] * 1_000_000 or keeps_first_choices
     }
   }
 
-  for at, without_sales in plan(season.farm, []).expected {
-    expect result.expected[at] >= without_sales
-  }
+  for at, without_sales in reserved.expected { expect result.expected[at] >= without_sales }
 }
 
 // The survivors that an order could get from untagged trees, in its choices before `choice`.
@@ -53,9 +63,7 @@ fn check_nothing_is_wasted(result: Plan) {
   }
 }
 
-test "every plan keeps the rules, and leaves no tree standing that a buyer would rather have" (
-  seed: u32,
-) {
+fn check_seasons(seed: u32) {
   var rng = random.new(seed)
   for _ in 0..50 {
     season = random_season(edit rng, [0, 5, 10, 10, 35, 90, 100], 3)
@@ -63,6 +71,18 @@ test "every plan keeps the rules, and leaves no tree standing that a buyer would
     check_rules(season, result)
     check_nothing_is_wasted(result)
   }
+}
+
+test "every plan keeps the rules, and leaves no tree standing that a buyer would rather have" (
+  seed: u32,
+) {
+  check_seasons(seed)
+}
+
+// One of this seed's farms is a rare one where a contract can't both keep its first choices and
+// free every tree that its number doesn't need.
+test "a contract keeps a spare tree sooner than lose a second first choice" {
+  check_seasons(4276007662)
 }
 
 // Hall's condition, for a farm without losses: no set of orders needs more trees than it accepts.
