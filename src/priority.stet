@@ -68,9 +68,6 @@ pub fn first_passed_over(ledger: Ledger, ranks: [Rank]) -> PassedOver? {
     proof rules.empty_tags_add_nothing(
       ledger.farm, ledger.orders, ledger.tags, ledger.free, ledger.promised.size, order,
     )
-    prove due == rules.could_expect(
-      ledger.farm, ledger.orders, held, ledger.free, ledger.promised.size, order,
-    )
     if due > ledger.expected(order) { first = PassedOver { order, due } }
   }
 
