@@ -160,7 +160,7 @@ fn with_twins(orders: [Order]) -> List<Order> {
 }
 
 // Rounding for losses can cost a tree at each move, so the shares needn't be exactly equal.
-test "identical orders get nearly the same, however large the farm" (seed: u32) {
+fn check_twins(seed: u32) {
   var rng = random.new(seed)
   for _ in 0..20 {
     var season = random_season(edit rng, [0, 3, 5, 12, 20], 3)
@@ -172,4 +172,13 @@ test "identical orders get nearly the same, however large the farm" (seed: u32) 
       expect (pair[0] - pair[1]).abs() <= 5
     }
   }
+}
+
+test "identical orders get nearly the same, however large the farm" (seed: u32) {
+  check_twins(seed)
+}
+
+// On one of this seed's farms, two identical orders were once 416 trees apart.
+test "shares stay even when a level that was reached can't be reached again" {
+  check_twins(3284189924)
 }

@@ -11,6 +11,9 @@ import ./matching { DeadEnds, Matcher }
 // rounds. Without an end, it could go on for hours, gaining a few trees each time.
 const most_rounds = 8
 
+// How often a level is looked for again, if it turns out to be too high.
+const most_retries = 2
+
 data Portion {
   order: Size,
   ordered: Trees,
@@ -20,6 +23,11 @@ data Portion {
 
 // The order's share at a level, to the nearest tree.
 fn Portion.at_level(self, level: Int) -> Int { (@ordered * level + @top_level / 2) / @top_level }
+
+// Whether the order has less than its share at a level, by more than rounding would explain.
+fn Portion.is_well_below(self, ledger: Ledger, level: Int) -> Bool {
+  ledger.expected(@order) < @at_level(level) - 3
+}
 
 pub fn divide(edit ledger: Ledger, edit matcher: Matcher, orders: [Size]) {
   var rivals = divide_without_trades(edit ledger, edit matcher, orders)
@@ -82,9 +90,25 @@ fn divide_between(
   portions: [Portion],
   low: Int,
   high: Int,
+  retries: Size = most_retries,
 ) {
   if high - low <= 1 or portions.size <= 1 {
     raise(edit ledger, edit matcher, portions, low)
+
+    // Where losses differ, trying a higher level can make wasteful moves that put `low` out of
+    // reach. The orders listed last would bear all of that, so the level is looked for again.
+    if retries > 0
+        and portions.size > 1
+        and portions.any(portion => portion.is_well_below(ledger, low)) {
+      for portion in portions {
+        matcher.trim(edit ledger, portion.order, portion.already_has)
+      }
+
+      matcher.dead_ends = DeadEnds(ledger)
+      divide_between(edit ledger, edit matcher, portions, 0, low, retries - 1)
+      return
+    }
+
     raise(edit ledger, edit matcher, portions, high)  // An odd tree goes to the order listed first.
     return
   }
@@ -92,8 +116,8 @@ fn divide_between(
   // The crowded orders go first, or the others could take the only trees that they accept.
   middle = (low + high) / 2
   (crowded, roomy) = try_level(edit ledger, edit matcher, portions, middle)
-  divide_between(edit ledger, edit matcher, crowded, low, middle)
-  divide_between(edit ledger, edit matcher, roomy, middle, high)
+  divide_between(edit ledger, edit matcher, crowded, low, middle, retries)
+  divide_between(edit ledger, edit matcher, roomy, middle, high, retries)
 }
 
 fn raise(edit ledger: Ledger, edit matcher: Matcher, portions: [Portion], level: Int) {
