@@ -6,6 +6,9 @@
   better standing.
 - **Is standing a strict order, or a weight?** It's taken as strict: a better standing is filled
   before a worse one gets any of the same trees.
+- **Should an order that already has a substitute get first claim on better trees that turn up later?**
+  It's taken as no. Moving other orders to make room for a request can open up trees that a contract
+  or a better standing would have preferred. The request keeps them, unless the other order is short.
 - **May a contract draw on a cut-your-own field?** It's taken as never, even if the contract is short.
 - **Does a tree's grade change as it grows?** It's taken as fixed, so a young tree should be counted
   at the grade that it's expected to make.

@@ -56,7 +56,7 @@ They and losses may have two decimal places. A count or an order has at most a b
 2. Orders with the same priority that compete for trees get the same fraction of what they ordered,
    apart from rounding. They all get their first choices before any gets a substitute.
 3. When an order's trees are taken, the orders that hold them are moved to others that they accept.
-   They lose no trees by it.
+   They lose no trees by it. If that turns up trees that an earlier order is short of, it gets them.
 
 When all the counts have the same losses, only rounding is lost. When losses differ, the plan is a
 good one but may not be the best, so it can forecast a shortage that a cleverer plan would shrink.
@@ -131,13 +131,20 @@ These are **proved** of the `Report` made from such a plan:
 - Each contract is in the forecast once, under its year, and each request is listed once. Their numbers
   are the plan's, and a year's shortage is the sum of its contracts'.
 
-The rest is **only tested**:
+The rest is **only tested**, mostly on random farms:
 
-- That sound records get a plan, in reasonable time, and that mistakes are refused.
-- That orders are filled, in the right order and in fair shares. Without losses or substitutes, the
-  shares are compared with dealing out one tree at a time. Without losses, contracts are checked to
-  get all that any plan could give them.
-- That no tree is tagged needlessly, or left standing when a buyer has a substitute for it.
+- That sound records get a plan, in reasonable time, and that mistakes are refused. The proofs say
+  nothing of a call that fails, stops or never ends.
+- That other orders are moved to make room. Without losses, contracts are checked to get all that any
+  plan could give them. With losses, each year and standing is compared with a linear program, though
+  requests are only compared that way where no order has substitutes.
+- That equals get fair shares. Without losses or substitutes, the shares are compared with dealing out
+  one tree at a time. With losses of up to 20%, identical orders are checked to be within five trees.
+- That a request doesn't move an earlier request to a substitute, or a contract from one substitute to
+  a worse one. With equal losses, not one tree moves. Where they differ, at most one does on small
+  farms, but nothing limits what rounding could add up to on a large one.
+- That no tree is tagged needlessly, or left standing when a buyer has a substitute for it. NOTES.md
+  gives one rare exception to each.
 - Reading the input, the order of a count's lines, and printing a report as tables or JSON.
 
 **Checked at run time:** the ranges of the numbers that come in, and the planner's own arithmetic and
