@@ -255,3 +255,10 @@ test "room is made by the move that wastes the fewest trees" {
   ])
   expect result.tagged() == [("later", 0, 100), ("any fir", 1, 100), ("tall only", 0, 100)]
 }
+
+// Each of these trees has ten chances in a billion of lasting two years.
+test "the largest order is planned on trees that almost all die" {
+  counts = [count("fir", 6, 1_000_000_000, loss_percent: 99.99)]
+  contract = order("later", 2029, 1_000_000_000, [choice("fir", 8, 8)])
+  expect plan(farm_with(counts, [contract]), []).expected == [10]
+}
