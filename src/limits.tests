@@ -1,0 +1,29 @@
+// Checks that any sound records get a plan, however extreme their numbers are.
+import random
+import ./farm { Loss, Trees }
+import ./harvest { plan }
+import ./seasons { random_season }
+
+const sizes: List<Trees> = [0, 1, 1000, 999_999_999, 1_000_000_000]
+const losses: List<Loss> = [0, 0.01, 50, 99, 99.99, 100]
+const waits: List<Int> = [0, 1, 2, 4, 29, 7972]
+
+test "farms at the limits of their numbers are planned, and no tree goes missing" (seed: u32) {
+  var rng = random.new(seed)
+  var season = random_season(edit rng, losses, 3)
+  for edit count in season.farm.counts {
+    count.trees = sizes[rng.below(sizes.size)]
+    count.growth = 0  // So that orders for distant years still accept them.
+  }
+
+  for edit order in season.farm.contracts {
+    order.trees = sizes[rng.below(sizes.size)]
+    order.year = 2027 + waits[rng.below(waits.size)]
+  }
+
+  for edit order in season.requests { order.trees = sizes[rng.below(sizes.size)] }
+
+  result = plan(season.farm, season.requests)
+  expect result.tags.sum(tag => Int(tag.trees)) + result.unassigned.sum(trees => Int(trees))
+    == season.farm.counts.sum(count => Int(count.trees))
+}
