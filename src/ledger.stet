@@ -18,6 +18,9 @@ fn Tag.first_cover_of(self, trees: Int) -> Int {
   if @choice == 0 { trees * @survival } else { 0 }
 }
 
+// A cap on the trees to move. It's far more than a count holds if few of them would survive.
+pub type Most = Int where it >= 0
+
 pub type Ledger {
   pub readonly farm: Farm,
   pub readonly orders: List<Order>,
@@ -86,7 +89,7 @@ pub fn Ledger.expected(self, order: Size) -> Int { @cover[order] / certain }
 pub fn Ledger.is_short(self, order: Size) -> Bool { @expected(order) < @orders[order].trees }
 
 // Adds up to `most` trees to a tag, as far as its count has trees free.
-pub fn Ledger.tag_free(edit self, at: Size, most: Size) {
+pub fn Ledger.tag_free(edit self, at: Size, most: Most) {
   tag = @tags[at]
   trees = min(most, @free[tag.count])
   @tags[at].trees += trees
@@ -107,7 +110,7 @@ fn Ledger.spare_first_cover(self, order: Size) -> Int {
 }
 
 // Frees up to `most` of a tag's trees, but none that its order needs for a promise.
-pub fn Ledger.release(edit self, at: Size, most: Size) {
+pub fn Ledger.release(edit self, at: Size, most: Most) {
   tag = @tags[at]
   trees = min(most, min(tag.trees, @spare_cover(tag) / tag.survival))
   @tags[at].trees -= trees
