@@ -262,3 +262,41 @@ test "the largest order is planned on trees that almost all die" {
   contract = order("later", 2029, 1_000_000_000, [choice("fir", 8, 8)])
   expect plan(farm_with(counts, [contract]), []).expected == [10]
 }
+
+test "two contracts swap trees if that spares one a substitute and the other doesn't mind" {
+  farm = farm_with(
+    [count("fir", 5, 627), count("fir", 6, 532), count("fir", 7, 366)],
+    [
+      order("easy", 2028, 952, [choice("fir", 6, 7)]),
+      order("picky", 2028, 792, [choice("fir", 6, 6), choice("fir", 7, 8)]),
+    ],
+  )
+  expect plan(farm, []).tagged()
+    == [("easy", 0, 301), ("easy", 1, 532), ("picky", 0, 326), ("picky", 2, 366)]
+}
+
+// "tall only" needs the trees that "flexible" starts with. "flexible" can still have firs, if "any
+// fir" takes the short ones.
+fn orders_with_room_for_all() -> (List<Count>, List<Order>) {
+  (
+    [count("fir", 6, 10), count("fir", 7, 10), count("fir", 8, 10), count("pine", 7, 10)],
+    [
+      order("any fir", 2027, 10, [choice("fir", 6, 7)], customer: "loyal"),
+      order("flexible", 2027, 10, [choice("fir", 7, 8), choice("pine", 7, 7)]),
+      order("tall only", 2027, 10, [choice("spruce", 8, 8), choice("fir", 8, 8)]),
+    ],
+  )
+}
+
+test "a request isn't given a substitute if moving another order would do" {
+  (counts, requests) = orders_with_room_for_all()
+  expect plan(farm_with(counts), requests).tagged()
+    == [("any fir", 0, 10), ("flexible", 1, 10), ("tall only", 2, 10)]
+}
+
+test "a contract isn't left with a substitute while its first choice is sold" {
+  (counts, contracts) = orders_with_room_for_all()
+  sale = order("sale", 2027, 10, [choice("fir", 7, 7)])
+  expect plan(farm_with(counts, contracts), [sale]).tagged()
+    == [("any fir", 0, 10), ("flexible", 1, 10), ("tall only", 2, 10)]
+}
