@@ -107,3 +107,68 @@ test "where losses differ, plans are close to the best" {
   expect gaps.sum() / 300.0 < if orders is :contracts_with_substitutes { 2.25 } else { 2.7 }
   expect worst_percent < 1.6
 }
+
+// An order for each choice that an order has trees from. It's for that many trees, of that choice
+// or a better one, so any plan that fills them all leaves the buyer as well off.
+fn holdings(result: Plan, at: Int) -> List<Order> {
+  order = result.orders[at]
+  List.filled_by(order.accepts.size, choice => choice).filter_map(choice => {
+    tags = result.tags.filter(tag => tag.order == at and tag.choice == choice)
+    trees = tags.sum(tag => survivors(order, result.farm.counts[tag.count], tag.trees)) / 1_000_000
+    if trees == 0 { return none }
+    Order { ..order, trees, accepts: copy order.accepts[..=choice] }
+  })
+}
+
+fn can_fill(counts: [Count], orders: [Order]) -> Bool {
+  best_value(counts, orders, orders.map(_ => 1.0)) > F64(orders.sum(order => order.trees)) - 0.001
+}
+
+// Whether an order could have better trees in place of this many of its substitutes, while the
+// `others` are still filled.
+fn could_do_better(result: Plan, at: Int, trees: Int, others: [Order]) -> Bool {
+  held = holdings(result, at)
+  for position, part in held {
+    if part.accepts.size == 1 or part.trees < trees { continue }
+    better = Order { ..part, trees, accepts: copy part.accepts[..part.accepts.size - 1] }
+    var wanted = held + [better]
+    wanted[position].trees -= trees
+    if can_fill(result.farm.counts, wanted + others) { return true }
+  }
+
+  false
+}
+
+// The orders that could do better by this many trees at no cost to another, where only those
+// contracts and requests that come no later than it count.
+fn with_needless_substitutes(season: Season, trees: Int) -> List<Int> {
+  result = plan(season.farm, season.requests)
+  var counted = List.filled_by(season.farm.contracts.size, at => at), found = List<Int>()
+  for tier in model_tiers(season) {
+    for at in tier { _ = counted.push_unique(at) }
+    for at in tier {
+      others = counted.filter(other => other != at).flat_map(other => holdings(result, other))
+      if could_do_better(result, at, trees, others) { found.push(at) }
+    }
+  }
+
+  found
+}
+
+test "without losses, nobody has a substitute that another plan would spare them" (seed: u32) {
+  var rng = random.new(seed)
+  for _ in 0..5 {
+    expect with_needless_substitutes(random_season(edit rng, [0], 3, size: 3), 1) == []
+  }
+}
+
+// README.md gives this figure.
+test "where losses differ, few farms have many needless substitutes" {
+  var rng = random.new(1), farms = 0
+  for _ in 0..300 {
+    season = full_season(edit rng, [2, 3, 5, 8, 12], :contracts_with_substitutes)
+    if not with_needless_substitutes(season, 10).is_empty() { farms += 1 }
+  }
+
+  expect farms < 25
+}
