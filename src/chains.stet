@@ -140,9 +140,8 @@ fn capacity(ledger: Ledger, chain: [Move]) -> Int {
   trees
 }
 
-// Moves trees along a chain, to add up to `missing` billionths of a tree to its first order. Each
-// of the others can expect just as many trees afterward.
-fn Matcher.shift(edit self, edit ledger: Ledger, chain: [Move], missing: Int) {
+// The trees that each move takes, to add up to `missing` billionths of a tree to the first order.
+fn amounts(ledger: Ledger, chain: [Move], missing: Int) -> List<Int> {
   first = chain.size - 1
   wanted = missing.ceil_div(ledger.tags[chain[first].takes].survival)
   var trees = List.filled(chain.size, min(wanted, capacity(ledger, chain)))
@@ -151,7 +150,13 @@ fn Matcher.shift(edit self, edit ledger: Ledger, chain: [Move], missing: Int) {
     trees[at] = given.replacements(ledger, trees[at + 1], ledger.tags[chain[at].takes])
   }
 
-  moved = chain[..first].map(move => ledger.tags[move.takes].order)
+  trees
+}
+
+// Moves these amounts of trees along a chain. Each order but the first can expect just as many
+// trees afterward.
+fn Matcher.shift(edit self, edit ledger: Ledger, chain: [Move], trees: [Int]) {
+  moved = chain[..chain.size - 1].map(move => ledger.tags[move.takes].order)
   expected = moved.map(order => ledger.expected(order))
 
   // Each order takes its new trees first, or the ledger wouldn't let the old ones go.

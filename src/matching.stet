@@ -1,5 +1,5 @@
 // Finds trees for one order at a time.
-part chains, trades
+part chains, trades, upgrades
 
 import ./growth { certain }
 import ./ledger { Ledger, Tag, Transfer }
@@ -75,7 +75,7 @@ pub fn Matcher.fill(edit self, edit ledger: Ledger, order: Size, target: Int) ->
       :chain(_) if chains_left == 0 => rivals = [order]
       :chain(chain) => {
         chains_left -= 1
-        @shift(edit ledger, chain, target * certain - ledger.cover[order])
+        @shift(edit ledger, chain, amounts(ledger, chain, target * certain - ledger.cover[order]))
       }
       :blocked(orders) => {
         // Frail trees that don't add up to a survivor may be just what a rival could be moved to.

@@ -13,7 +13,8 @@ pub fn serve_new_orders(edit ledger: Ledger, commitment: Commitment) {
   ranks = priority.ranks(ledger)
   var matcher = Matcher.new(ledger)
   var served = tiers(ranks, 0, ledger.promised.size).flat_map(tier => tier)
-  for tier in tiers(ranks, ledger.promised.size, ledger.orders.size) {
+  new_tiers = tiers(ranks, ledger.promised.size, ledger.orders.size)
+  for tier in new_tiers {
     // Everyone in a tier is offered their first choice before anyone is offered a substitute.
     for choice in 0..most_choices(ledger, tier) {
       matcher.allow(tier, choice)
@@ -29,10 +30,25 @@ pub fn serve_new_orders(edit ledger: Ledger, commitment: Commitment) {
     }
 
     matcher.allow(served, 0)
+    if commitment is :uncommitted { upgrade(edit ledger, edit matcher, tier) }
+    offer_leftovers(edit ledger, edit matcher, served)
+  }
+
+  // Any contract can move another to a substitute, so theirs aren't settled until all are served.
+  if commitment is :signed {
+    for tier in new_tiers { upgrade(edit ledger, edit matcher, tier) }
     offer_leftovers(edit ledger, edit matcher, served)
   }
 
   restore_priority(edit ledger, edit matcher, ranks, served)
+}
+
+// Takes back the substitutes that a tier needn't have, in favor of first choices before second
+// ones.
+fn upgrade(edit ledger: Ledger, edit matcher: Matcher, tier: [Size]) {
+  for choice in 0..most_choices(ledger, tier) - 1 {
+    for order in tier { matcher.upgrade(edit ledger, order, choice) }
+  }
 }
 
 // Where losses differ, making room for a later order can turn up trees that an earlier one couldn't

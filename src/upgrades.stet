@@ -1,0 +1,63 @@
+// A chain is chosen to waste few trees and to disturb few orders, so it can leave a buyer with a
+// substitute where a longer one wouldn't have. This takes such substitutes back.
+part of matching
+
+// Replaces an order's later choices with those up to `choice`, as far as other orders can be moved
+// to make room. No order loses a tree.
+pub fn Matcher.upgrade(edit self, edit ledger: Ledger, order: Size, choice: Size) {
+  unwanted =
+    @options[order].filter(at => ledger.tags[at].choice > choice and ledger.tags[at].trees > 0)
+  worst = unwanted.map(at => ledger.tags[at].choice).max() else return
+  expected = ledger.expected(order)
+
+  // They're freed first, so that other orders can be moved to them.
+  for at in unwanted {
+    ledger.release(at, ledger.tags[at].trees)
+    @note_change(ledger, at)
+  }
+
+  allowed = replace(edit @last_choice[order], choice)
+  @dead_ends = DeadEnds(ledger)
+  for _ in 0..most_steps {
+    if ledger.expected(order) >= expected { break }
+    :chain(chain) = @find_chain(ledger, order) else break
+    trees = @affordable_amounts(ledger, chain, expected * certain, worst) else break
+    @shift(edit ledger, chain, trees)
+  }
+
+  @last_choice[order] = allowed
+  @take_free(edit ledger, order, expected * certain, worst)
+  if ledger.expected(order) < expected { panic("enough trees were left to make up its number") }
+  @trim(edit ledger, order, expected)
+}
+
+// Where losses differ, a chain can use up more of its first order's substitutes than it replaces.
+// Returns amounts for it that leave the order enough free trees, in its choices up to `worst`, to
+// reach `cover`. Returns none if even one tree would be too many.
+fn Matcher.affordable_amounts(
+  self,
+  ledger: Ledger,
+  chain: [Move],
+  cover: Int,
+  worst: Size,
+) -> List<Int>? {
+  first = chain.size - 1
+  gaining = ledger.tags[chain[first].takes]
+  source = ledger.tags[chain[0].takes].count
+  var missing = cover - ledger.cover[gaining.order]
+  var spare = i128(-missing), source_survival = 0
+  for at in @options[gaining.order] {
+    tag = ledger.tags[at]
+    if tag.choice > worst { break }
+    spare += ledger.free[tag.count] * tag.survival
+    if tag.count == source { source_survival = tag.survival }
+  }
+
+  while missing > 0 {
+    trees = amounts(ledger, chain, missing)
+    if trees[0] * source_survival - trees[first] * gaining.survival <= spare { return trees }
+    missing = trees[first] / 2 * gaining.survival
+  }
+
+  none
+}
