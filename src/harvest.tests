@@ -300,3 +300,16 @@ test "a contract isn't left with a substitute while its first choice is sold" {
   expect plan(farm_with(counts, contracts), [sale]).tagged()
     == [("any fir", 0, 10), ("flexible", 1, 10), ("tall only", 2, 10)]
 }
+
+test "if one of two contracts has to take a substitute, it's the worse standing" {
+  fir_or_pine = [choice("fir", 8, 8), choice("pine", 8, 8)]
+  farm = farm_with(
+    [count("fir", 7, 100), count("pine", 7, 100)],
+    [
+      order("old", 2028, 50, fir_or_pine, customer: "loyal"),
+      order("new", 2028, 50, fir_or_pine, customer: "newcomer"),
+      order("firs only", 2029, 50, [choice("fir", 9, 9)]),
+    ],
+  )
+  expect plan(farm, []).tagged() == [("old", 0, 50), ("new", 1, 50), ("firs only", 0, 50)]
+}
