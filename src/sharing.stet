@@ -35,8 +35,14 @@ pub fn serve_new_orders(edit ledger: Ledger, commitment: Commitment) {
   }
 
   // Any contract can move another to a substitute, so theirs aren't settled until all are served.
-  if commitment is :signed {
-    for tier in new_tiers { upgrade(edit ledger, edit matcher, tier) }
+  // Each tier then takes its better choices back, from later tiers too, which keep their numbers.
+  if commitment is :signed and not served.is_empty() {
+    matcher.allow(served, most_choices(ledger, served) - 1)
+    for tier in new_tiers {
+      matcher.allow(tier, 0)
+      upgrade(edit ledger, edit matcher, tier)
+    }
+
     offer_leftovers(edit ledger, edit matcher, served)
   }
 
