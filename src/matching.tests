@@ -1,4 +1,6 @@
+import random
 import ./samples { choice, count, farm_with, order }
+import ./seasons { random_season }
 
 // "later" and "last" hold all the 5-foot trees. "last" would take 6-foot ones too, of which there
 // are three, once "movable" has moved off them.
@@ -32,4 +34,39 @@ test "an order that has trees to spare hands one over without replacing it" {
   matcher.allow([1], 1)
   matcher.take_from_later(edit ledger, 0, 2, [1, 2])
   expect List.filled_by(3, at => ledger.expected(at)) == [2, 1, 2]
+}
+
+// Trees are tagged at random, so that orders have too few, too many and the wrong ones.
+fn untidy_ledger(edit rng: random.Rng) -> Ledger {
+  season = random_season(edit rng, [0, 5, 35, 60, 90], 3, size: 2)
+  var ledger = Ledger.new(season.farm)
+  for wanted in season.farm.contracts + season.requests { ledger.add_order(wanted) }
+  for at in 0..ledger.tags.size { ledger.tag_free(at, rng.below(8)) }
+  ledger
+}
+
+fn all_expected(ledger: Ledger) -> List<Int> {
+  List.filled_by(ledger.orders.size, at => ledger.expected(at))
+}
+
+fn check_making_room(edit rng: random.Rng) {
+  var ledger = untidy_ledger(edit rng)
+  var matcher = Matcher.new(ledger)
+  for at in 0..ledger.orders.size {
+    before = all_expected(ledger)
+    matcher.dead_ends = DeadEnds(ledger)
+    matcher.allow([at], rng.below(3))
+    if rng.below(2) == 0 {
+      _ = matcher.fill(edit ledger, at, before[at] + rng.below(10))
+    } else {
+      matcher.upgrade(edit ledger, at, rng.below(2))
+    }
+
+    for other, trees in all_expected(ledger) { expect trees >= before[other] }
+  }
+}
+
+test "however the trees are tagged, making room for an order costs nobody a tree" (seed: u32) {
+  var rng = random.new(seed)
+  for _ in 0..50 { check_making_room(edit rng) }
 }
