@@ -115,9 +115,10 @@ fn Search.orders_met(self, first_order: Size) -> List<Size> {
   orders
 }
 
-// The trees that have to be added to `replacement` to make up for handing over `trees`.
+// The trees that have to be added to `replacement` to make up for handing over `trees`. That's
+// none if the order's slack covers them.
 fn Handover.replacements(self, ledger: Ledger, trees: Int, replacement: Tag) -> Int {
-  (trees * ledger.tags[@tag].survival - @slack).ceil_div(replacement.survival)
+  max(0, trees * ledger.tags[@tag].survival - @slack).ceil_div(replacement.survival)
 }
 
 // Follows a move back to the first order.
