@@ -83,3 +83,23 @@ test "it goes to a request for an earlier year too" {
     order("farthest", 2030, 2, [choice("fir", 9, 9)]),
   ]).expected == [5, 1, 0]
 }
+
+// As above, the short contract takes the tree that the first sale was given.
+test "a request that gives a tree up gets its next choice ahead of a worse standing" {
+  any_fir = [choice("fir", 1, 20)]
+  farm = farm_with(
+    [
+      count("fir", 5, 6, loss_percent: 10),
+      count("fir", 6, 1),
+      count("pine", 6, 1),
+      count("spruce", 6, 1),
+    ],
+    [order("near", 2028, 5, any_fir), order("far", 2029, 9, any_fir)],
+  )
+  result = plan(farm, [
+    order("sale", 2027, 1, [choice("fir", 6, 6), choice("pine", 6, 6), choice("spruce", 6, 6)]),
+    order("pine only", 2027, 1, [choice("pine", 6, 6)], customer: "newcomer"),
+  ])
+  expect result.expected == [5, 1, 1, 0]
+  expect result.unassigned[2..] == [0, 1]
+}
