@@ -57,9 +57,7 @@ fn worst_choice(result: Plan, id: Str) -> Int {
     else 0
 }
 
-test "where losses differ, later requests shift no more than an odd tree to a substitute" (
-  seed: u32,
-) {
+fn check_choices_are_kept(seed: u32) {
   var rng = random.new(seed)
   for _ in 0..5 {
     season = random_season(edit rng, [0, 3, 5, 12, 35], 3, size: 2)
@@ -79,4 +77,16 @@ test "where losses differ, later requests shift no more than an odd tree to a su
       }
     }
   }
+}
+
+test "where losses differ, later requests shift no more than an odd tree to a substitute" (
+  seed: u32,
+) {
+  check_choices_are_kept(seed)
+}
+
+// On one of this seed's farms, a contract takes a tree back from a request, whose next choice has
+// gone to a worse standing in the meantime.
+test "a request that gives a tree up loses no choice to a later one" {
+  check_choices_are_kept(2581780516)
 }
