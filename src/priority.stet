@@ -48,21 +48,22 @@ pub fn gives_way(ledger: Ledger, ranks: [Rank], other: Size, order: Size) -> Boo
   other >= ledger.promised.size and ranks[other] > ranks[order]
 }
 
-// Of the orders that have been passed over, returns the one that comes first.
-pub fn first_passed_over(ledger: Ledger, ranks: [Rank]) -> PassedOver? {
+// Of the orders that have been passed over, returns the one that comes first. Those that come after
+// `last` are left out, as their turn is yet to come.
+pub fn first_passed_over(ledger: Ledger, ranks: [Rank], last: Rank?) -> PassedOver? {
   proved require are_ranks_of(ranks, ledger.farm, ledger.orders)
-  claim if result is none {
+  claim if result is none and last is none {
     every order in 0..ledger.orders.size { is_served_in_turn(ledger, order) }
   }
 
   held = ledger.tags.filter(tag => tag.trees > 0)
   var first: PassedOver? = none
   for order in 0..ledger.orders.size {
-    invariant if first is none {
+    invariant if first is none and last is none {
       every done in 0..order { is_served_in_turn(ledger, done) }
     }
 
-    if not ledger.is_short(order) { continue }
+    if not ledger.is_short(order) or (last is some(rank) and ranks[order] > rank) { continue }
     if first is some(found) and ranks[found.order] <= ranks[order] { continue }
     due = trees_due(ledger, order, within_reach(ledger, ranks, held, order))
     proof rules.empty_tags_add_nothing(

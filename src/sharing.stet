@@ -32,6 +32,11 @@ pub fn serve_new_orders(edit ledger: Ledger, commitment: Commitment) {
     matcher.allow(served, 0)
     if commitment is :uncommitted { upgrade(edit ledger, edit matcher, tier) }
     offer_leftovers(edit ledger, edit matcher, served)
+
+    // A request that has to give trees back looks for others before any later one is served.
+    if commitment is :uncommitted {
+      restore_priority(edit ledger, edit matcher, ranks, served, ranks[tier[0]])
+    }
   }
 
   // Any contract can move another to a substitute, so theirs aren't settled until all are served.
@@ -46,7 +51,7 @@ pub fn serve_new_orders(edit ledger: Ledger, commitment: Commitment) {
     offer_leftovers(edit ledger, edit matcher, served)
   }
 
-  restore_priority(edit ledger, edit matcher, ranks, served)
+  restore_priority(edit ledger, edit matcher, ranks, served, none)
 }
 
 // Takes back the substitutes that a tier needn't have, in favor of first choices before second
@@ -59,12 +64,20 @@ fn upgrade(edit ledger: Ledger, edit matcher: Matcher, tier: [Size]) {
 
 // Where losses differ, making room for a later order can turn up trees that an earlier one couldn't
 // get. The earlier one then takes them. Each time it gains a tree and only later orders lose any,
-// so this comes to an end.
-fn restore_priority(edit ledger: Ledger, edit matcher: Matcher, ranks: [Rank], served: [Size]) {
+// so this comes to an end. Orders that come after `last` haven't been served, and are left out.
+fn restore_priority(
+  edit ledger: Ledger,
+  edit matcher: Matcher,
+  ranks: [Rank],
+  served: [Size],
+  last: Rank?,
+) {
   proved require priority.are_ranks_of(ranks, ledger.farm, ledger.orders)
-  claim every order in 0..ledger.orders.size { priority.is_served_in_turn(ledger, order) }
+  claim if last is none {
+    every order in 0..ledger.orders.size { priority.is_served_in_turn(ledger, order) }
+  }
 
-  while priority.first_passed_over(ledger, ranks) is some(passed) {
+  while priority.first_passed_over(ledger, ranks, last) is some(passed) {
     later = served.filter(other => priority.gives_way(ledger, ranks, other, passed.order))
     matcher.take_from_later(edit ledger, passed.order, passed.due, later)
     offer_leftovers(edit ledger, edit matcher, served)
