@@ -57,6 +57,20 @@ fn worst_choice(result: Plan, id: Str) -> Int {
     else 0
 }
 
+// Whether an order that comes before this request gets more trees `after` than `before`.
+fn has_earlier_order_gained(season: Season, before: Plan, after: Plan, id: Str) -> Bool {
+  if season.farm.contracts.any(contract => contract.id == id) { return false }
+  for tier in model_tiers(season) {
+    if tier.any(at => after.orders[at].id == id) { break }
+    for at in tier {
+      order = after.orders[at]
+      if after.expected[at] > trees_within(before, order.id, order.accepts.size) { return true }
+    }
+  }
+
+  false
+}
+
 fn check_choices_are_kept(seed: u32) {
   var rng = random.new(seed)
   for _ in 0..5 {
@@ -72,7 +86,7 @@ fn check_choices_are_kept(seed: u32) {
         // An order only gets a worse choice than any that it had if that makes it less short.
         had = trees_within(before, order.id, order.accepts.size)
         has = trees_within(after, order.id, order.accepts.size)
-        expect has >= had
+        expect has >= had or has_earlier_order_gained(season, before, after, order.id)
         expect has > had or worst_choice(after, order.id) <= worst_choice(before, order.id)
       }
     }
@@ -89,4 +103,10 @@ test "where losses differ, later requests shift no more than an odd tree to a su
 // gone to a worse standing in the meantime.
 test "a request that gives a tree up loses no choice to a later one" {
   check_choices_are_kept(2581780516)
+}
+
+// On one of this seed's farms, a later request's moves leave a short contract one tree away from
+// another survivor. An earlier request holds that tree, and has to give it up.
+test "a request loses a tree to a later one's moves only if an earlier order gains by it" {
+  check_choices_are_kept(3224263990)
 }
