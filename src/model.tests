@@ -182,3 +182,18 @@ test "identical orders get nearly the same, however large the farm" (seed: u32) 
 test "shares stay even when a level that was reached can't be reached again" {
   check_twins(3284189924)
 }
+
+// Larger farms have more substitutes to take back, and where losses differ that can free trees.
+test "identical contracts share the trees that are freed by taking substitutes back" {
+  var rng = random.new(1)
+  for _ in 0..300 {
+    var season = random_season(edit rng, [2, 3, 5, 8, 12, 20], 3, size: 3)
+    for edit count in season.farm.counts { count.trees = 1000 + rng.below(9000) }
+    var contracts = season.farm.contracts + season.requests
+    for edit order in contracts { order.trees = 1000 + rng.below(9000) }
+    for pair in plan(Farm { ..season.farm, contracts: with_twins(contracts) }, []).expected
+        .chunks(2) {
+      expect (pair[0] - pair[1]).abs() <= 5
+    }
+  }
+}
