@@ -15,51 +15,58 @@ pub fn serve_new_orders(edit ledger: Ledger, commitment: Commitment) {
   var served = tiers(ranks, 0, ledger.promised.size).flat_map(tier => tier)
   new_tiers = tiers(ranks, ledger.promised.size, ledger.orders.size)
   for tier in new_tiers {
-    // Everyone in a tier is offered their first choice before anyone is offered a substitute.
-    for choice in 0..most_choices(ledger, tier) {
-      matcher.allow(tier, choice)
-      proportion.divide(edit ledger, edit matcher, tier)
-    }
-
-    // A contract is given a substitute sooner than let another go short. A request never costs an
-    // order with a higher priority its better choice.
+    share(edit ledger, edit matcher, tier)
     served.extend(tier)
-    if commitment is :signed {
-      matcher.allow(served, most_choices(ledger, served) - 1)
-      proportion.divide(edit ledger, edit matcher, tier)
-    }
-
-    matcher.allow(served, 0)
-    if commitment is :uncommitted { upgrade(edit ledger, edit matcher, tier) }
-    offer_leftovers(edit ledger, edit matcher, served)
-
-    // A request that has to give trees back looks for others before any later one is served.
-    if commitment is :uncommitted {
-      restore_priority(edit ledger, edit matcher, ranks, served, ranks[tier[0]])
+    match commitment {
+      // A contract is given a substitute sooner than let another go short.
+      :signed => {
+        matcher.allow(served, most_choices(ledger, served) - 1)
+        proportion.divide(edit ledger, edit matcher, tier)
+        matcher.allow(served, 0)
+        offer_leftovers(edit ledger, edit matcher, served)
+      }
+      // A request never costs an order with a higher priority its better choice. So each tier is
+      // settled, even if it has to give trees back, before the next is served.
+      :uncommitted => {
+        upgrade(edit ledger, edit matcher, [tier])
+        offer_leftovers(edit ledger, edit matcher, served)
+        restore_priority(edit ledger, edit matcher, ranks, served, ranks[tier[0]])
+      }
     }
   }
 
   // Any contract can move another to a substitute, so theirs aren't settled until all are served.
-  // Each tier then takes its better choices back, from later tiers too, which keep their numbers.
-  if commitment is :signed and not served.is_empty() {
-    matcher.allow(served, most_choices(ledger, served) - 1)
-    for tier in new_tiers {
-      matcher.allow(tier, 0)
-      upgrade(edit ledger, edit matcher, tier)
-    }
-
+  if commitment is :signed {
+    upgrade(edit ledger, edit matcher, new_tiers)
     offer_leftovers(edit ledger, edit matcher, served)
   }
 
   restore_priority(edit ledger, edit matcher, ranks, served, none)
 }
 
-// Takes back the substitutes that a tier needn't have, in favor of first choices before second
-// ones.
-fn upgrade(edit ledger: Ledger, edit matcher: Matcher, tier: [Size]) {
-  for choice in 0..most_choices(ledger, tier) - 1 {
-    for order in tier { matcher.upgrade(edit ledger, order, choice) }
+// Everyone in a tier is offered their first choice before anyone is offered a substitute.
+fn share(edit ledger: Ledger, edit matcher: Matcher, tier: [Size]) {
+  for choice in 0..most_choices(ledger, tier) {
+    matcher.allow(tier, choice)
+    proportion.divide(edit ledger, edit matcher, tier)
   }
+
+  matcher.allow(tier, 0)
+}
+
+// Takes back the substitutes that these tiers needn't have. Each may move the later ones to
+// substitutes in its place, and first choices are seen to before second ones.
+fn upgrade(edit ledger: Ledger, edit matcher: Matcher, in_turn: [List<Size>]) {
+  for tier in in_turn { matcher.allow(tier, most_choices(ledger, tier) - 1) }
+  for tier in in_turn {
+    matcher.allow(tier, 0)
+    for choice in 0..most_choices(ledger, tier) - 1 {
+      for order in tier { matcher.upgrade(edit ledger, order, choice) }
+    }
+  }
+
+  // Where losses differ, that can free trees, which equals have to share.
+  for tier in in_turn { share(edit ledger, edit matcher, tier) }
 }
 
 // Where losses differ, making room for a later order can turn up trees that an earlier one couldn't
