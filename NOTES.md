@@ -1,14 +1,35 @@
 # Notes
 
 ## Open questions about the spec
+- **Must the forecast hold when the farm is planned again after the sales?** It's taken as holding
+  within one plan. The trees that the first plan reserved still meet its forecast, but a new plan
+  doesn't know of those tags, and where losses differ it may do worse. Take 903 firs that lose 8% and
+  836 that lose 2%, with contracts for 698 in two years and 495 in three. The plan sells 430 and shows
+  no shortage, and a plan for what's left is 1 tree short. That happened on 3% of 100-count farms, by
+  9 trees at most. The alternative is to take earlier tags as input, or to hold back a margin.
+- **Is a good plan enough where losses differ, or must it be the best?** It's taken as enough. On 2% of
+  30-count farms, a linear program finds over 5 more trees for short contracts, and at worst about 80.
+  Once in 2,000 farms, a request was sold the trees that would have done it, 16 of them. The
+  alternative is to plan by a linear program and round its answer.
+- **May a field have two counts of the same species, height and grade?** It's taken as yes, and they
+  add up, even if one was entered twice by mistake. If their growth or losses differ, the tagging list
+  doesn't say which is which, so the crew could reserve trees that won't grow tall enough. The
+  alternative is to refuse them, or to give each count a label, such as its rows.
+- **Must other Stet projects be able to add the library as a package?** It's taken as no. Its modules
+  are imported by path within this project, and `stet add` refuses the folder. The alternative moves
+  the modules to the top, and the command to a folder of its own.
 - **Who goes short when the signed contracts can't all be met?** The spec doesn't say. The nearest
   year is served first, since there's still time to plant or buy for a later one, and then the
   better standing.
 - **Is standing a strict order, or a weight?** It's taken as strict: a better standing is filled
   before a worse one gets any of the same trees.
 - **Should an order that already has a substitute get first claim on better trees that turn up later?**
-  It's taken as no. Moving other orders to make room for a request can open up trees that a contract
-  or a better standing would have preferred. The request keeps them, unless the other order is short.
+  It's taken as no. Where losses differ, moving other orders to make room for a request can open up
+  trees that a contract or a better standing would have preferred. The request keeps them, unless the
+  other order is short. A contract missed over 5 such trees on 2% of 100-count farms, and at worst
+  about 200. The alternative is to take them back, and share the request's loss among its equals.
+- **Should equals share their substitutes evenly?** It's taken as no, and only their numbers are even.
+  Two identical orders for 50 firs or pines can get 16 and 34 firs, if a third takes only firs.
 - **May a contract draw on a cut-your-own field?** It's taken as never, even if the contract is short.
 - **Does a tree's grade change as it grows?** It's taken as fixed, so a young tree should be counted
   at the grade that it's expected to make.
@@ -36,13 +57,18 @@
   that don't add up to one more survivor aren't reserved, even for a contract that's short.
 - A buyer who accepts a grade isn't assumed to accept a better one.
 - An order may be filled in part.
-- A contract is moved to a substitute if that saves another contract. A request can move only an
-  order of its own priority to a substitute. Rounding for losses may shift an odd tree between choices
-  at each move, but requests never cost a contract more than one tree of its first choice in all.
-  Sooner than lose a second, it keeps a fraction of a survivor more than it needs.
+- A contract is moved to a substitute if that saves another contract. If there's a choice of whom to
+  move, it's the later year, and then the worse standing.
+- A request can move only an order of its own priority to a substitute. Rounding for losses may shift
+  an odd tree between choices at each move, but requests never cost a contract more than one tree of
+  its first choice in all. Sooner than lose a second, it keeps a fraction of a survivor more than it
+  needs.
+- A later request can cost an earlier one a tree, if its moves let a short order that's ahead of both
+  make a survivor with that tree.
 - Among equals, an odd tree goes to the order that's listed first.
 - Within one choice, the hardiest trees are used first, and then the lowest grade. After that, this
   year's orders take the tallest, and later ones the shortest.
 - A run of moves that gains only a few trees each time is stopped after 100,000 of them. That takes
-  counts of over 100,000 trees, and can leave a buyer with a substitute that it needn't have had.
+  counts of over 100,000 trees, and very uneven losses. It can leave a buyer with a needless
+  substitute, or leave a contract far shorter than it need be while requests are filled.
 - A tagging list gives heights as they are this year.

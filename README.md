@@ -57,17 +57,20 @@ They and losses may have two decimal places. A count or an order has at most a b
    apart from rounding. They all get their first choices before any gets a substitute.
 3. When an order's trees are taken, the orders that hold them are moved to others that they accept.
    They lose no trees by it. If that turns up trees that an earlier order is short of, it gets them.
+4. Substitutes are then taken back wherever moving other orders makes room for a better choice,
+   before any later request is served.
 
 When all the counts have the same losses, only rounding is lost. When losses differ, the plan is a
 good one but may not be the best, so it can forecast a shortage that a cleverer plan would shrink.
 A test compares 600 random farms that lose 2% to 12% a year with a linear program. It asks how many
 more trees the orders of any one priority could get, while those ahead keep theirs. That's under 1
 tree on half of the farms, under 3 on nine in ten, and at worst about 100, or 1.6% of the harvest.
-Other farms can be somewhat worse. Losses as extreme as 50% a year can also make equal orders' shares
+Other farms can be somewhat worse. On one farm in twelve, some contract has ten or more substitutes
+that a cleverer plan would spare it. Losses as extreme as 50% a year can also make equal orders' shares
 uneven.
 
 A farm with 500 counts and 200 orders takes about 0.1 s. One with 3,000 counts and 1,000 orders that
-far outrun its trees takes about 8 s, or 30 s if every customer has a different standing.
+far outrun its trees takes about 3 s, or 12 s if every customer has a different standing.
 
 ## The library
 
@@ -110,7 +113,8 @@ These are **proved** of every plan that `harvest.plan` returns:
 - No tree is assigned twice. Each count's tagged and untagged trees add up to the count, all in whole
   numbers, and each tag is for one order, which has one year.
 - No request creates or deepens a shortage. Every contract can expect at least as many trees as it
-  could with no requests at all.
+  could with no requests at all. This compares plans of the same counts, so keep a plan's tags once
+  you've sold from it. Where losses differ, a new plan for what's left can come out a few trees shorter.
 - Requests don't move a contract off its first choice. It can expect as many trees of that choice as
   it could with no requests, less one at most.
 - Nobody is passed over. A short contract couldn't get one more tree from all the untagged trees and
@@ -143,6 +147,8 @@ The rest is **only tested**, mostly on random farms:
 - That a request doesn't move an earlier request to a substitute, or a contract from one substitute to
   a worse one. With equal losses, not one tree moves. Where they differ, at most one does on small
   farms, but nothing limits what rounding could add up to on a large one.
+- That nobody has a needless substitute. Without losses, a linear program checks that no order could
+  have a better choice, even by moving later contracts to their substitutes.
 - That no tree is tagged needlessly, or left standing when a buyer has a substitute for it. NOTES.md
   gives one rare exception to each.
 - Reading the input, the order of a count's lines, and printing a report as tables or JSON.
