@@ -65,6 +65,13 @@ test "bad input is refused, and the message says where it is" with scenarios {
   })
 }
 
+test "a count that's listed twice gets no plan, however its height is written" with scenarios {
+  with_demo(() => {
+    expect run_changed(`"height": 7, "grade": "no_1"`, `"height": 6.0, "grade": "premium"`)
+      == refusal(`the count of "Fraser fir", 6 feet, premium, in field "Hilltop" is listed twice`)
+  })
+}
+
 test "a damaged farm is planned or refused, and never crashes the command" (position: u16, byte: u8)
     with scenarios {
   var damaged = copy demo_farm

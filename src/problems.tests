@@ -50,3 +50,9 @@ test "an order that no tree could ever fill is refused" {
     "a"
   )
 }
+
+test "two counts that would look the same on a tagging list are refused" {
+  fast = Count { ..count("fir", 6, 100), field: each("north", "roadside") }
+  other = each(fast, Count { ..fast, growth: 0.5 }, Count { ..fast, trees: 0, loss_percent: 5 })
+  expect check(farm_with([fast, count("pine", 6, 40), other]), []) fails _
+}
