@@ -28,6 +28,9 @@ pub fn plan(farm: Farm, requests: [Order]) -> Plan {
   // So a report, which goes by names, has each count in just one list and no two orders alike.
   claim if succeeds { rules.are_names_clear(farm, result.orders) }
 
+  // So a line on a tagging list can mean only one count.
+  claim if succeeds { rules.are_counts_distinct(farm.counts) }
+
   // No tree has two tags, and none goes missing.
   claim if succeeds {
     every at, count in farm.counts {

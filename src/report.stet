@@ -3,6 +3,7 @@ import json { Json }
 import ./farm { Grade, Height, Name, Trees, Year }
 import ./harvest { Plan }
 import ./report_rules
+import ./rules
 
 pub data Report {
   year: Year,
@@ -41,6 +42,11 @@ pub Report is Json
 
 pub fn Report.new(plan: Plan) -> Report {
   claim report_rules.shows_fields(result.tagging_lists, plan)
+
+  // `harvest.plan` claims that its counts are distinct.
+  claim if rules.are_counts_distinct(plan.farm.counts) {
+    report_rules.are_lines_clear(result.tagging_lists)
+  }
 
   // `outcomes` claims that there's one for each order, with the plan's own numbers.
   claim report_rules.is_forecast_of(result.forecast, outcomes(plan)[..plan.farm.contracts.size])

@@ -51,6 +51,20 @@ pub spec fn shows_fields(lists: [TaggingList], plan: Plan) -> Bool {
   }
 }
 
+// A crew finds a line's trees by its field, species, height and grade, so no two of a field's
+// counts are shown with the same ones.
+pub spec fn are_lines_clear(lists: [TaggingList]) -> Bool {
+  every list in lists {
+    every row, shown in list.counts {
+      every other in 0..row {
+        list.counts[other].species != shown.species
+          or list.counts[other].height != shown.height
+          or list.counts[other].grade != shown.grade
+      }
+    }
+  }
+}
+
 pub spec fn shows_order(shown: Outcome, plan: Plan, at: Int) -> Bool {
   order = plan.orders.get(at) else return false
   shown.order == order.id

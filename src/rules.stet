@@ -84,7 +84,19 @@ pub spec fn are_names_clear(farm: Farm, orders: [Order]) -> Bool {
     }
 }
 
-// The same, for just the trees that aren't substitutes.
+// No two counts have the same field, species, height and grade.
+pub spec fn are_counts_distinct(counts: [Count]) -> Bool {
+  every at, count in counts {
+    every other in 0..at {
+      counts[other].field != count.field
+        or counts[other].species != count.species
+        or counts[other].height != count.height
+        or counts[other].grade != count.grade
+    }
+  }
+}
+
+// Like `survivors`, for just the trees that aren't substitutes.
 pub spec fn first_choice_survivors(tags: [Tag], order: Int) -> Int {
   tags.sum(tag => if tag.order == order and tag.choice == 0 { tag.trees * tag.survival } else { 0 })
 }
