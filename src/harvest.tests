@@ -1,5 +1,5 @@
 import ./farm { Count }
-import ./samples { choice, count, farm_with, order }
+import ./samples { choice, count, farm_with, in_separate_rows, order }
 
 // Each of the plan's tags, as (order, position of the count, trees).
 fn Plan.tagged(self) -> List<(Text, Int, Int)> {
@@ -29,7 +29,8 @@ test "a contract that's short keeps all that helps it, and no tree that doesn't"
 
 test "chances of survival add up over small counts" {
   counts = List.filled(10, count("fir", 6, 1, loss_percent: 10))
-  expect plan(farm_with(counts, [order("a", 2028, 20, [choice("fir", 7, 7)])]), []).expected == [9]
+  farm = in_separate_rows(farm_with(counts, [order("a", 2028, 20, [choice("fir", 7, 7)])]))
+  expect plan(farm, []).expected == [9]
 }
 
 test "a cut-your-own field is left alone, even for a contract that's short" {
@@ -229,7 +230,7 @@ test "first-choice trees that one contract's improvement frees are offered to th
 test "the contract that waits longer gets the hardier trees, if it would be short otherwise" {
   any_fir = [choice("fir", 1, 20)]
   farm = farm_with(
-    [count("fir", 6, 100), count("fir", 6, 110, loss_percent: 20)],
+    [count("fir", 6, 100), Count { ..count("fir", 6, 110, loss_percent: 20), field: "south" }],
     [order("near", 2028, 80, any_fir), order("far", 2032, 100, any_fir)],
   )
   expect plan(farm, []).expected == [80, 100]  // Without a trade, the far one would expect 56.
@@ -238,7 +239,7 @@ test "the contract that waits longer gets the hardier trees, if it would be shor
 test "frail trees are sold now and hardy ones reserved, if that leaves more to sell" {
   any_fir = [choice("fir", 1, 20)]
   farm = farm_with(
-    [count("fir", 6, 100), count("fir", 6, 200, loss_percent: 50)],
+    [count("fir", 6, 100), Count { ..count("fir", 6, 200, loss_percent: 50), field: "south" }],
     [order("near", 2028, 50, any_fir), order("far", 2029, 50, any_fir)],
   )
   expect plan(farm, [order("now", 2027, 500, any_fir)]).expected == [50, 50, 200]

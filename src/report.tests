@@ -80,7 +80,7 @@ fn model_lists(plan: Plan) -> List<TaggingList> {
       })
     }
 
-    TaggingList { field: field.name, cut_your_own: field.name == "roadside", counts }
+    TaggingList { field: field.name, cut_your_own: field.name.starts_with("roadside"), counts }
   })
 }
 

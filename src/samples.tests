@@ -1,5 +1,7 @@
 // Short ways to write farms and orders in tests. The season is always 2027.
-import ./farm { Choice, Count, Customer, Farm, Field, Height, Loss, Name, Order, Trees, Year }
+import ./farm {
+  Choice, Count, Customer, Farm, Field, Grade, Height, Loss, Name, Order, Trees, Year,
+}
 
 // Premium trees in the north field, which grow a foot a year.
 pub fn count(species: Name, height: Height, trees: Trees, loss_percent: Loss = 0) -> Count {
@@ -37,4 +39,18 @@ pub fn farm_with(counts: [Count], contracts: [Order] = []) -> Farm {
     ],
     contracts: copy contracts,
   }
+}
+
+// Moves each count that looks like an earlier one to a new field of the same kind, such as
+// "north, row 3". The counts keep their order, so the plan is the same.
+pub fn in_separate_rows(farm: Farm) -> Farm {
+  var separate = farm, seen = Set<(Text, Text, Height, Grade)>()
+  for at, count in farm.counts {
+    if seen.add((count.field, count.species, count.height, count.grade)) { continue }
+    name: Name = "{count.field}, row {at}"
+    separate.fields.push(Field { name, cut_your_own: count.field == "roadside" })
+    separate.counts[at].field = name
+  }
+
+  separate
 }

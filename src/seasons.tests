@@ -2,7 +2,7 @@
 // words, without the library's own helpers.
 import random
 import ./farm { Choice, Count, Farm, Grade, Height, Loss, Order }
-import ./samples { farm_with }
+import ./samples { farm_with, in_separate_rows }
 
 pub data Season { farm: Farm, requests: List<Order> }
 
@@ -39,7 +39,7 @@ pub fn random_season(
     if is_signed { contracts.push(order) } else { requests.push(order) }
   }
 
-  Season { farm: farm_with(counts, contracts), requests }
+  Season { farm: in_separate_rows(farm_with(counts, contracts)), requests }
 }
 
 fn random_choice(edit rng: random.Rng) -> Choice {
@@ -54,7 +54,7 @@ fn random_choice(edit rng: random.Rng) -> Choice {
 
 // The first of the order's choices that the trees meet, if they're for sale.
 pub fn choice_met(order: Order, count: Count) -> Size? {
-  if count.field == "roadside" { return none }
+  if count.field.starts_with("roadside") { return none }
   var height = count.height.units
   for _ in 2027..order.year { height += count.growth.units }
   order.accepts.find_where(

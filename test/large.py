@@ -46,7 +46,22 @@ def random_season(seed, counts, orders, species, most_in_count, most_in_order, l
         "customers": [{"name": f"customer {n}", "standing": n} for n in (1, 2, 3)],
         "contracts": [order(f"C-{n}", YEAR + rng.randint(0, 6)) for n in range(orders // 2)],
     }
+    separate_rows(farm)
     return farm, [order(f"R-{n}", YEAR) for n in range(orders // 2)]
+
+
+# Moves each count that looks like an earlier one to a new field of the same kind. The counts keep
+# their order, so the plan is the same.
+def separate_rows(farm):
+    fields = {field["name"]: field for field in farm["fields"]}
+    seen = set()
+    for at, count in enumerate(farm["counts"]):
+        looks = count["field"], count["species"], count["height"], count["grade"]
+        if looks in seen:
+            name = f"{count['field']}, row {at}"
+            farm["fields"].append({**fields[count["field"]], "name": name})
+            count["field"] = name
+        seen.add(looks)
 
 
 def run(farm, requests, seconds):
@@ -156,6 +171,7 @@ farm, requests = random_season(1, 30, 2, 1, 1, 1, [0])
 for count in farm["counts"]:
     count.update(trees=MOST_TREES, height=1000, growth=0, grade="premium")
 farm["counts"][0].update(growth=1000)
+separate_rows(farm)
 for order in farm["contracts"] + requests:
     order.update(trees=MOST_TREES)
     order["accepts"][0].update(min_height=0, max_height=1000)
