@@ -11,10 +11,6 @@
   30-count farms, a linear program finds over 5 more trees for short contracts, and at worst about 80.
   Once in 2,000 farms, a request was sold the trees that would have done it, 16 of them. The
   alternative is to plan by a linear program and round its answer.
-- **May a field have two counts of the same species, height and grade?** It's taken as yes, and they
-  add up, even if one was entered twice by mistake. If their growth or losses differ, the tagging list
-  doesn't say which is which, so the crew could reserve trees that won't grow tall enough. The
-  alternative is to refuse them, or to give each count a label, such as its rows.
 - **Must other Stet projects be able to add the library as a package?** It's taken as no. Its modules
   are imported by path within this project, and `stet add` refuses the folder. The alternative moves
   the modules to the top, and the command to a folder of its own.
@@ -46,6 +42,8 @@
 7. No order is short of a tree that it could have from untagged trees and those of later orders, by
    contract or request, year and standing. The one exception is rule 3: a request never causes one
    contract to give trees up to another.
+8. A line on a tagging list can mean only one count. So two counts with the same field, species,
+   height and grade are refused, whatever their trees, growth and losses, in any kind of field.
 
 ## Other rules
 - A contract may be for this year. A request may be for a later year, and is served after this year's.

@@ -46,6 +46,10 @@ An order has an `id`, a `customer`, the `year` to cut in, a number of `trees`, a
 it `accepts`: the first choice, and then the substitutes in order. A choice has a `species`, a
 `min_height` and a `max_height`, which are both included, and a list of `grades`.
 
+A farm is refused if two counts have the same field, species, height and grade, since a crew couldn't
+tell them apart on a tagging list. List two such plantings as separate fields, such as
+"Hill rows 1-9" and "Hill rows 10-18".
+
 The grades are `premium`, `no_1`, `no_2` and `cull`. Heights and growth are in feet, up to 1,000.
 They and losses may have two decimal places. A count or an order has at most a billion trees.
 
@@ -132,6 +136,8 @@ These are **proved** of the `Report` made from such a plan:
 
 - Each count is in its own field's tagging list and in no other. It has one line for each of its tags,
   with that tag's order, customer, year and trees, marked as a substitute unless it's the first choice.
+- No two counts in a tagging list have the same species, height and grade, and no two lists are for
+  the same field.
 - Each contract is in the forecast once, under its year, and each request is listed once. Their numbers
   are the plan's, and a year's shortage is the sum of its contracts'.
 

@@ -1,12 +1,13 @@
 // Mistakes in a farm's records. A misspelled name is refused rather than matched with nothing,
 // since it could release trees that were meant for a contract or for a cut-your-own field.
-import ./farm { Farm, Name, Order }
+import ./farm { Count, Farm, Grade, Height, Name, Order }
 import ./rules
 
 pub type Kind = species | field | customer | order
 
 pub type Problem =
   | listed_twice(kind: Kind, name: Text)
+  | count_listed_twice(field: Text, species: Text, height: Height, grade: Grade)
   | not_listed(kind: Kind, name: Text)
   | year_has_passed(order: Text)
   | accepts_nothing(order: Text)
@@ -17,6 +18,10 @@ pub Problem is Shown {
   fn text(self) -> Text {
     match self {
       :listed_twice(kind, name) => "{kind.name} \"{name}\" is listed twice"
+      :count_listed_twice(field, species, height, grade) => {
+        trees = "\"{species}\", {height.text().without_trailing_zeros()} feet, {grade.label}"
+        "the count of {trees}, in field \"{field}\" is listed twice"
+      }
       :not_listed(kind, name) => "{kind.name} \"{name}\" isn't one that the farm lists"
       :year_has_passed(order) => "order \"{order}\" is for a year that has passed"
       :accepts_nothing(order) => "order \"{order}\" accepts no trees"
@@ -29,6 +34,7 @@ pub Problem is Shown {
 // Fails with the first Problem in the farm or the requests.
 pub fn check(farm: Farm, requests: [Order]) {
   claim if succeeds { rules.are_names_clear(farm, farm.contracts + requests) }
+  claim if succeeds { rules.are_counts_distinct(farm.counts) }
 
   orders = farm.contracts + requests
   species = distinct_names(:species, farm.species)
@@ -49,6 +55,20 @@ pub fn check(farm: Farm, requests: [Order]) {
       check_listed(:species, choice.species, species)
       if choice.grades.is_empty() { fail Problem.choice_has_no_grades(order.id) }
       if choice.min_height > choice.max_height { fail Problem.heights_reversed(order.id) }
+    }
+  }
+
+  check_distinct(farm.counts)
+}
+
+// A tagging list shows only these four things about a count, so a crew has nothing else to go by.
+fn check_distinct(counts: [Count]) {
+  claim succeeds == rules.are_counts_distinct(counts)
+
+  var seen = Set<(Text, Text, Height, Grade)>()
+  for count in counts {
+    if not seen.add((count.field, count.species, count.height, count.grade)) {
+      fail Problem.count_listed_twice(count.field, count.species, count.height, count.grade)
     }
   }
 }

@@ -54,5 +54,21 @@ test "an order that no tree could ever fill is refused" {
 test "two counts that would look the same on a tagging list are refused" {
   fast = Count { ..count("fir", 6, 100), field: each("north", "roadside") }
   other = each(fast, Count { ..fast, growth: 0.5 }, Count { ..fast, trees: 0, loss_percent: 5 })
-  expect check(farm_with([fast, count("pine", 6, 40), other]), []) fails _
+  expect check(farm_with([fast, count("pine", 6, 40), other]), []) fails Problem.count_listed_twice(
+    fast.field,
+    "fir",
+    6,
+    :premium,
+  )
+}
+
+test "counts that differ in field, species, height or grade pass" {
+  first = count("fir", 6, 100)
+  others = [
+    Count { ..first, field: "south" },
+    Count { ..first, species: "pine" },
+    Count { ..first, height: 6.01 },
+    Count { ..first, grade: :no_1 },
+  ]
+  expect check(farm_with([first] + others), []) succeeds
 }
