@@ -1,34 +1,8 @@
 # Notes
 
 ## Open questions about the spec
-- **Must the forecast hold when the farm is planned again after the sales?** It's taken as holding
-  within one plan. The trees that the first plan reserved still meet its forecast, but a new plan
-  doesn't know of those tags, and where losses differ it may do worse. Take 903 firs that lose 8% and
-  836 that lose 2%, with contracts for 698 in two years and 495 in three. The plan sells 430 and shows
-  no shortage, and a plan for what's left is 1 tree short. That happened on 3% of 100-count farms, by
-  9 trees at most. The alternative is to take earlier tags as input, or to hold back a margin.
-- **Is a good plan enough where losses differ, or must it be the best?** It's taken as enough. On 2% of
-  30-count farms, a linear program finds over 5 more trees for short contracts, and at worst about 80.
-  Once in 2,000 farms, a request was sold the trees that would have done it, 16 of them. The
-  alternative is to plan by a linear program and round its answer.
-- **Must other Stet projects be able to add the library as a package?** It's taken as no. Its modules
-  are imported by path within this project, and `stet add` refuses the folder. The alternative moves
-  the modules to the top, and the command to a folder of its own.
-- **Who goes short when the signed contracts can't all be met?** The spec doesn't say. The nearest
-  year is served first, since there's still time to plant or buy for a later one, and then the
-  better standing.
-- **Is standing a strict order, or a weight?** It's taken as strict: a better standing is filled
-  before a worse one gets any of the same trees.
-- **Should an order that already has a substitute get first claim on better trees that turn up later?**
-  It's taken as no. Where losses differ, moving other orders to make room for a request can open up
-  trees that a contract or a better standing would have preferred. The request keeps them, unless the
-  other order is short. A contract missed over 5 such trees on 2% of 100-count farms, and at worst
-  about 200. The alternative is to take them back, and share the request's loss among its equals.
 - **Should equals share their substitutes evenly?** It's taken as no, and only their numbers are even.
   Two identical orders for 50 firs or pines can get 16 and 34 firs, if a third takes only firs.
-- **May a contract draw on a cut-your-own field?** It's taken as never, even if the contract is short.
-- **Does a tree's grade change as it grows?** It's taken as fixed, so a young tree should be counted
-  at the grade that it's expected to make.
 
 ## Rules that must always hold
 1. No tree is promised twice. Each goes to one order, in one year.
@@ -46,6 +20,22 @@
    height and grade are refused, whatever their trees, growth and losses, in any kind of field.
 
 ## Other rules
+- The forecast holds within one plan. The trees that a plan reserved still meet its forecast after the
+  sales, but a new plan doesn't know of those tags, and where losses differ it may come out shorter.
+- Where losses differ, a good plan is enough. A cleverer one might find more trees for a short
+  contract, even among those that a request was sold.
+- When the signed contracts can't all be met, the nearest year is served first, since there's still
+  time to plant or buy for a later one, and then the better standing.
+- Standing is a strict order, and not a weight. A better standing is filled before a worse one gets
+  any of the same trees.
+- An order that has a substitute has no first claim on better trees that turn up later. Where losses
+  differ, making room for a request can open up trees that a contract or a better standing would have
+  preferred. The request keeps them, unless the other order is short.
+- A contract never draws on a cut-your-own field, even if it's short.
+- A tree's grade doesn't change as it grows, so a young tree is counted at the grade that it's
+  expected to make.
+- The library's modules are imported by path within this project. Other Stet projects can't add it as
+  a package.
 - A contract may be for this year. A request may be for a later year, and is served after this year's.
 - An order for a past year is refused, and so is one with no choices, no grades or reversed heights.
 - Names have to match exactly. A species, field or customer that isn't listed is refused, and so is
