@@ -1,4 +1,4 @@
-import ./farm { Count }
+import ./farm { Choice, Count, Height }
 import ./samples { choice, count, farm_with, in_separate_rows, order }
 
 // Each of the plan's tags, as (order, position of the count, trees).
@@ -303,14 +303,78 @@ test "a contract isn't left with a substitute while its first choice is sold" {
 }
 
 test "if one of two contracts has to take a substitute, it's the worse standing" {
-  fir_or_pine = [choice("fir", 8, 8), choice("pine", 8, 8)]
   farm = farm_with(
     [count("fir", 7, 100), count("pine", 7, 100)],
     [
-      order("old", 2028, 50, fir_or_pine, customer: "loyal"),
-      order("new", 2028, 50, fir_or_pine, customer: "newcomer"),
+      order("old", 2028, 50, fir_or_pine(8), customer: "loyal"),
+      order("new", 2028, 50, fir_or_pine(8), customer: "newcomer"),
       order("firs only", 2029, 50, [choice("fir", 9, 9)]),
     ],
   )
   expect plan(farm, []).tagged() == [("old", 0, 50), ("new", 1, 50), ("firs only", 0, 50)]
+}
+
+fn fir_or_pine(height: Height) -> List<Choice> {
+  [choice("fir", height, height), choice("pine", height, height)]
+}
+
+test "alike requests get the same mix, and an odd tree of the better choice goes to the first" {
+  odd = each(0, 1)
+  result = plan(farm_with([count("fir", 6, 100 + odd), count("pine", 6, 200)]), [
+    order("ann", 2027, 100, fir_or_pine(6)),
+    order("bob", 2027, 100, fir_or_pine(6)),
+    order("cy", 2027, 60, [choice("fir", 6, 6)]),
+  ])
+  expect result.tagged()
+    == [("ann", 0, 20 + odd), ("ann", 1, 80 - odd), ("bob", 0, 20), ("bob", 1, 80), ("cy", 0, 60)]
+}
+
+test "alike contracts that a later one moves share the survivors in proportion to their sizes" {
+  farm = farm_with(
+    [count("fir", 6, 160, loss_percent: 10), count("pine", 6, 200, loss_percent: 10)],
+    [
+      order("ann", 2028, 90, fir_or_pine(7)),
+      order("bob", 2028, 45, fir_or_pine(7)),
+      order("cy", 2029, 81, [choice("fir", 8, 8)]),
+    ],
+  )
+  result = plan(farm, [order("dee", 2027, 150, [choice("pine", 6, 7)])])
+  expect result.expected == [90, 45, 81, 110]
+  expect result.tagged() == [
+    ("ann", 0, 40),
+    ("ann", 1, 60),
+    ("bob", 0, 20),
+    ("bob", 1, 30),
+    ("cy", 0, 100),
+    ("dee", 1, 110),
+  ]
+}
+
+test "alike orders share each of their substitutes" {
+  accepts = fir_or_pine(6) + [choice("spruce", 6, 6)]
+  result = plan(farm_with([count("fir", 6, 100), count("pine", 6, 60), count("spruce", 6, 100)]), [
+    order("ann", 2027, 60, accepts),
+    order("bob", 2027, 60, accepts),
+    order("cy", 2027, 60, [choice("fir", 6, 6)]),
+    order("dee", 2027, 30, [choice("pine", 6, 6)]),
+  ])
+  expect result.tagged() == [
+    ("ann", 0, 20),
+    ("ann", 1, 15),
+    ("ann", 2, 25),
+    ("bob", 0, 20),
+    ("bob", 1, 15),
+    ("bob", 2, 25),
+    ("cy", 0, 60),
+    ("dee", 1, 30),
+  ]
+}
+
+test "the same choices aren't shared evenly with a better standing" {
+  result = plan(farm_with([count("fir", 6, 140), count("pine", 6, 200)]), [
+    order("bob", 2027, 100, fir_or_pine(6)),
+    order("ann", 2027, 100, fir_or_pine(6), customer: "loyal"),
+    order("cy", 2027, 30, [choice("fir", 6, 6)]),
+  ])
+  expect result.tagged() == [("bob", 0, 10), ("bob", 1, 90), ("ann", 0, 100), ("cy", 0, 30)]
 }
