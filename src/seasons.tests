@@ -42,6 +42,41 @@ pub fn random_season(
   Season { farm: in_separate_rows(farm_with(counts, contracts)), requests }
 }
 
+// A season in which most buyers share a standing and order from the same few lines, so that many
+// orders are alike. Their sizes differ, and so does the order of their grades.
+pub fn season_of_few_lines(
+  edit rng: random.Rng,
+  losses: [Loss],
+  most_choices: Size,
+  size: Size = 3,
+) -> Season {
+  var season = random_season(edit rng, losses, most_choices, size)
+  scale = [10, 100, 1000, 100_000][rng.below(4)]
+  lines = List.filled_by(
+    2 + rng.below(size),
+    _ => List.filled_by(1 + rng.below(most_choices), _ => random_choice(edit rng)),
+  )
+  for edit count in season.farm.counts { count.trees = rng.below(scale) }
+  for edit order in season.farm.contracts {
+    order.year = 2028 + 2 * rng.below(2)
+    order_from(edit rng, edit order, lines, scale)
+  }
+
+  for edit order in season.requests {
+    order.year = if rng.below(3) == 0 { 2028 } else { 2027 }
+    order_from(edit rng, edit order, lines, scale)
+  }
+
+  season
+}
+
+fn order_from(edit rng: random.Rng, edit order: Order, lines: [List<Choice>], scale: Int) {
+  if rng.below(4) > 0 { order.customer = "regular" }
+  order.trees = if rng.below(3) == 0 { scale / 2 } else { rng.below(scale) }
+  order.accepts = lines[rng.below(lines.size)]
+  for edit choice in order.accepts { rng.shuffle(edit choice.grades) }
+}
+
 fn random_choice(edit rng: random.Rng) -> Choice {
   lowest = 4 + rng.below(4)
   Choice {

@@ -1,0 +1,90 @@
+// Checks that alike orders get the same mix of first choice and substitutes. It follows the owner's
+// words, without the library's own helpers.
+import random
+import ./farm { Grade, Loss, Order }
+import ./harvest { Plan, plan }
+import ./seasons { Season, choice_met, model_tiers, season_of_few_lines, survivors }
+
+fn have_same_choices(a: Order, b: Order) -> Bool {
+  if a.accepts.size != b.accepts.size { return false }
+  for at, ours in a.accepts {
+    theirs = b.accepts[at]
+    if ours.species != theirs.species
+        or ours.min_height != theirs.min_height
+        or ours.max_height != theirs.max_height
+        or Grade.all.any(grade => ours.grades.has(grade) != theirs.grades.has(grade)) {
+      return false
+    }
+  }
+
+  true
+}
+
+// The positions of the orders, in groups that are alike.
+fn alike_orders(season: Season) -> List<List<Int>> {
+  orders = season.farm.contracts + season.requests
+  model_tiers(season).flat_map(tier => tier.filter_map(at => {
+    group = tier.filter(other => have_same_choices(orders[at], orders[other]))
+    if group[0] == at { group } else { none }
+  }))
+}
+
+// An order's survivors from one of its choices, in millionths.
+fn survivors_of(result: Plan, at: Int, choice: Int) -> Int {
+  order = result.orders[at]
+  counts = result.farm.counts
+  result.tags
+    .filter(tag => tag.order == at and choice_met(order, counts[tag.count]) == choice)
+    .sum(tag => survivors(order, counts[tag.count], tag.trees))
+}
+
+// The furthest that any of these orders is from its share of a choice, in trees.
+fn furthest_from_share(result: Plan, group: [Int], choice: Int) -> F64 {
+  ordered = F64(max(1, group.sum(at => result.orders[at].trees)))
+  shared = F64(group.sum(at => survivors_of(result, at, choice)))
+  var furthest = 0.0
+  for at in group {
+    share = shared * F64(result.orders[at].trees) / ordered
+    furthest = max(furthest, (F64(survivors_of(result, at, choice)) - share).abs() / 1e6)
+  }
+
+  furthest
+}
+
+// README.md gives this limit.
+fn check_mixes(season: Season) {
+  result = plan(season.farm, season.requests)
+  for group in alike_orders(season) {
+    choices = result.orders[group[0]].accepts.size
+    for choice in 0..choices {
+      expect furthest_from_share(result, group, choice) <= F64(choices + 1)
+    }
+  }
+}
+
+const kinds_of_losses: List<List<Loss>> = [[0], [10], [2, 3, 5, 8, 12], [0, 5, 35, 60, 90]]
+
+test "alike orders are within rounding of their shares of each choice" (seed: u32) {
+  var rng = random.new(seed)
+  for losses in kinds_of_losses {
+    for _ in 0..5 { check_mixes(season_of_few_lines(edit rng, losses, 4)) }
+  }
+}
+
+test "without losses, the first listed of two equal orders gets the better trees" (seed: u32) {
+  var rng = random.new(seed)
+  for _ in 0..10 {
+    season = season_of_few_lines(edit rng, [0], 4)
+    result = plan(season.farm, season.requests)
+    for group in alike_orders(season) {
+      choices = List.filled_by(result.orders[group[0]].accepts.size, choice => choice)
+      for place, first in group {
+        for second in group[place + 1..] {
+          if result.orders[first].trees != result.orders[second].trees { continue }
+          expect choices.map(choice => survivors_of(result, first, choice))
+            >= choices.map(choice => survivors_of(result, second, choice))
+        }
+      }
+    }
+  }
+}
