@@ -158,6 +158,30 @@ pub fn Ledger.can_transfer(self, transfer: Transfer) -> Bool {
   from.count == @tags[transfer.to].count and transfer.trees <= from.trees
 }
 
+// Empties the tags at these positions, and then gives each in turn its new number of trees, as far
+// as its count has them. If that would break a promise, this changes nothing and returns false.
+pub fn Ledger.retag(edit self, wanted: Map<Size, Int>) -> Bool {
+  claim result or identical(self, old self)
+
+  // The draft has no promises, as they needn't be kept along the way.
+  var draft = Ledger { ..self, promised: [], first_promised: List.filled(@orders.size, 0) }
+  for at, _ in wanted { draft.release(at, draft.tags[at].trees) }
+  for at, trees in wanted { draft.tag_free(at, trees) }
+  for order, trees in @promised {
+    if draft.cover[order] < trees * certain { return false }
+  }
+
+  for order, trees in @first_promised {
+    if draft.first_cover[order] < trees * certain { return false }
+  }
+
+  @tags = draft.tags
+  @free = draft.free
+  @cover = draft.cover
+  @first_cover = draft.first_cover
+  true
+}
+
 // Promises each order the trees that it can now expect. Its tags may still move to other trees
 // afterward, but they always cover the promise.
 pub fn Ledger.confirm(edit self) {

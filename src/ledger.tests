@@ -83,6 +83,26 @@ test "substitutes can take the place of only one promised tree of a first choice
   expect ledger.tags[0].trees == 49
 }
 
+test "tags can be rearranged in any way that keeps the promises in the end" {
+  var ledger = one_contract()
+  ledger.add_order(order("b", 2027, 70, [choice("fir", 6, 7)]))
+  for (at, trees) in [(0, 100), (2, 20), (3, 50)] { ledger.tag_free(at, trees) }
+  ledger.confirm()
+  before = ledger
+  expect not ledger.retag(Map.of_pairs([(0, 80), (1, 17), (2, 40), (3, 33)]))
+  expect ledger == before
+
+  // The last tag gets what's left of its count.
+  expect ledger.retag(Map.of_pairs([(0, 80), (1, 18), (2, 40), (3, 50)]))
+  expect ledger.tags.map(tag => tag.trees) == [80, 18, 40, 32]
+}
+
+test "new tags can't move an order off a first choice that it was promised" {
+  var ledger = flexible_contract()
+  expect not ledger.retag(Map.of_pairs([(0, 48), (1, 2)]))
+  expect ledger.retag(Map.of_pairs([(0, 49), (1, 1)]))
+}
+
 test "a swap can't move an order off a first choice that it was promised" {
   var ledger = flexible_contract()
   ledger.add_order(order("b", 2027, 50, [choice("fir", 7, 7), choice("pine", 7, 7)]))

@@ -1,7 +1,10 @@
 // Finds trees for one order at a time.
-part chains, trades, upgrades
+part chains, evening, trades, upgrades
 
+import ./dealing
+import ./farm { Trees }
 import ./growth { certain }
+import ./hands { Hand, Lot }
 import ./ledger { Ledger, Tag, Transfer }
 
 // One step can free the few trees that the next one uses, and that can go on until a whole count
@@ -118,10 +121,15 @@ pub fn Matcher.take_from_later(
   if ledger.expected(order) < target { panic("the later orders had enough trees") }
 
   @trim(edit ledger, order, target)
-  for at, other in later {
-    if ledger.expected(other) >= had[at] { continue }
+  @make_up(edit ledger, later, had)
+}
+
+// Looks for other trees for each order that can expect fewer than it had.
+fn Matcher.make_up(edit self, edit ledger: Ledger, orders: [Size], had: [Int]) {
+  for at, order in orders {
+    if ledger.expected(order) >= had[at] { continue }
     @dead_ends = DeadEnds(ledger)
-    _ = @fill(edit ledger, other, had[at])
+    _ = @fill(edit ledger, order, had[at])
   }
 }
 
@@ -139,13 +147,19 @@ fn Matcher.take_from(edit self, edit ledger: Ledger, order: Size, cover: Int, ot
   }
 }
 
-// Uses free trees to make up an order's shortage, and in place of its least liked substitute.
-// Returns whether its tags changed. They only change for the better, so repeating this comes to an
-// end.
-pub fn Matcher.improve(edit self, edit ledger: Ledger, order: Size) -> Bool {
+// Uses free trees to make up an order's shortage, and in place of its least liked substitute, by up
+// to `most` trees each. Returns whether its tags changed. They only change for the better, so
+// repeating this comes to an end.
+pub fn Matcher.improve(
+  edit self,
+  edit ledger: Ledger,
+  order: Size,
+  most: Trees = 1_000_000_000,
+) -> Bool {
   before = @trees_tagged(ledger, order)
   wanted = ledger.orders[order]
-  @take_free(edit ledger, order, wanted.trees * certain, wanted.accepts.size - 1)
+  target = min(wanted.trees, ledger.expected(order) + most)
+  @take_free(edit ledger, order, target * certain, wanted.accepts.size - 1)
   expected = ledger.expected(order)
   @trim(edit ledger, order, expected)
 
@@ -155,7 +169,7 @@ pub fn Matcher.improve(edit self, edit ledger: Ledger, order: Size) -> Bool {
     @take_free(
       edit ledger,
       order,
-      ledger.cover[order] + worst.trees * worst.survival,
+      ledger.cover[order] + min(worst.trees, most) * worst.survival,
       worst.choice - 1,
     )
     @trim(edit ledger, order, expected)

@@ -29,13 +29,23 @@ fn alike_orders(season: Season) -> List<List<Int>> {
   }))
 }
 
-// An order's survivors from one of its choices, in millionths.
+// An order's survivors from one of its choices, in millionths. A last fraction that doesn't make a
+// whole tree isn't one that it can expect.
 fn survivors_of(result: Plan, at: Int, choice: Int) -> Int {
+  expected_before(result, at, choice + 1) - expected_before(result, at, choice)
+}
+
+fn expected_before(result: Plan, at: Int, choice: Int) -> Int {
   order = result.orders[at]
   counts = result.farm.counts
-  result.tags
-    .filter(tag => tag.order == at and choice_met(order, counts[tag.count]) == choice)
-    .sum(tag => survivors(order, counts[tag.count], tag.trees))
+  var total = 0
+  for tag in result.tags {
+    if tag.order == at and choice_met(order, counts[tag.count]) is some(met) and met < choice {
+      total += survivors(order, counts[tag.count], tag.trees)
+    }
+  }
+
+  min(total, result.expected[at] * 1_000_000)
 }
 
 // The furthest that any of these orders is from its share of a choice, in trees.
@@ -51,13 +61,14 @@ fn furthest_from_share(result: Plan, group: [Int], choice: Int) -> F64 {
   furthest
 }
 
-// README.md gives this limit.
+// README.md gives these limits.
 fn check_mixes(season: Season) {
+  leeway = if season.farm.counts.all(count => count.loss_percent == 0) { 1 } else { 2 }
   result = plan(season.farm, season.requests)
   for group in alike_orders(season) {
     choices = result.orders[group[0]].accepts.size
     for choice in 0..choices {
-      expect furthest_from_share(result, group, choice) <= F64(choices + 1)
+      expect furthest_from_share(result, group, choice) <= F64(choices + leeway)
     }
   }
 }

@@ -1,10 +1,14 @@
 // Decides who is served first.
+import ./farm { Choice, Grade }
 import ./ledger { Ledger }
 import ./matching { Matcher }
 import ./priority { Rank }
 import ./proportion
 
 pub type Commitment = signed | uncommitted
+
+// Evening out nearly always settles in a turn or two, but odd trees can go back and forth for ever.
+const most_turns = 8
 
 // Finds trees for the orders that the ledger hasn't confirmed yet.
 pub fn serve_new_orders(edit ledger: Ledger, commitment: Commitment) {
@@ -30,7 +34,7 @@ pub fn serve_new_orders(edit ledger: Ledger, commitment: Commitment) {
       :uncommitted => {
         upgrade(edit ledger, edit matcher, [tier])
         offer_leftovers(edit ledger, edit matcher, served)
-        restore_priority(edit ledger, edit matcher, ranks, served, ranks[tier[0]])
+        settle(edit ledger, edit matcher, ranks, served, tier, ranks[tier[0]])
       }
     }
   }
@@ -41,7 +45,7 @@ pub fn serve_new_orders(edit ledger: Ledger, commitment: Commitment) {
     offer_leftovers(edit ledger, edit matcher, served)
   }
 
-  restore_priority(edit ledger, edit matcher, ranks, served, none)
+  settle(edit ledger, edit matcher, ranks, served, served, none)
 }
 
 // Everyone in a tier is offered their first choice before anyone is offered a substitute.
@@ -67,6 +71,82 @@ fn upgrade(edit ledger: Ledger, edit matcher: Matcher, in_turn: [List<Size>]) {
 
   // Where losses differ, that can free trees, which equals have to share.
   for tier in in_turn { share(edit ledger, edit matcher, tier) }
+}
+
+// Restores priority, and gives those of these `orders` that are alike the same mix. Where losses
+// differ, each of the two can upset the other, so they take turns.
+fn settle(
+  edit ledger: Ledger,
+  edit matcher: Matcher,
+  ranks: [Rank],
+  served: [Size],
+  orders: [Size],
+  last: Rank?,
+) {
+  proved require priority.are_ranks_of(ranks, ledger.farm, ledger.orders)
+  claim if last is none {
+    every order in 0..ledger.orders.size { priority.is_served_in_turn(ledger, order) }
+  }
+
+  groups = alike_groups(ledger, ranks, orders)
+  restore_priority(edit ledger, edit matcher, ranks, served, last)
+  for _ in 0..most_turns {
+    invariant if last is none {
+      every order in 0..ledger.orders.size { priority.is_served_in_turn(ledger, order) }
+    }
+
+    if not even_out(edit ledger, edit matcher, ranks, served, groups) { break }
+    offer_leftovers(edit ledger, edit matcher, served)
+    restore_priority(edit ledger, edit matcher, ranks, served, last)
+  }
+}
+
+// Gives the orders in each group the same mix, and returns whether any was dealt again.
+fn even_out(
+  edit ledger: Ledger,
+  edit matcher: Matcher,
+  ranks: [Rank],
+  served: [Size],
+  groups: [List<Size>],
+) -> Bool {
+  claim result or identical(ledger, old ledger)
+
+  if groups.is_empty() { return false }
+
+  // Until there are requests, a contract takes a substitute sooner than let another go short.
+  if not ranks.any(rank => rank.is_request) {
+    matcher.allow(served, most_choices(ledger, served) - 1)
+  }
+
+  var has_changed = false
+  for alike in groups {
+    later = served.filter(other => priority.gives_way(ledger, ranks, other, alike[0]))
+    if matcher.even_out(edit ledger, alike, later) { has_changed = true }
+  }
+
+  matcher.allow(served, 0)
+
+  // Otherwise the first in a group would get all the trees that rounding has freed.
+  if has_changed {
+    for alike in groups { matcher.improve_in_step(edit ledger, alike) }
+  }
+
+  has_changed
+}
+
+// Each group of two or more orders that have the same rank and the same choices.
+fn alike_groups(ledger: Ledger, ranks: [Rank], orders: [Size]) -> List<List<Size>> {
+  var groups = Map<(Rank, List<Choice>), List<Size>>()
+  for order in orders {
+    choices = ledger.orders[order].accepts.map(choice => Choice {
+      ..choice,
+      grades: Grade.all.filter(grade => choice.grades.has(grade)),
+    })
+
+    groups.get_or_insert((ranks[order], choices), []).push(order)
+  }
+
+  groups.values().filter(group => group.size > 1)
 }
 
 // Where losses differ, making room for a later order can turn up trees that an earlier one couldn't

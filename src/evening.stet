@@ -1,0 +1,80 @@
+// A chain moves one order as far as it can go before it moves the next, and freed trees go to the
+// first that can use them. So orders that are alike come to have different mixes, until this evens
+// them out.
+part of matching
+
+// Shares the trees of some alike orders evenly among them, or returns false if it leaves them. If
+// rounding takes trees from the `later` orders, it starts from the last. Whoever it costs a tree
+// looks for another.
+pub fn Matcher.even_out(edit self, edit ledger: Ledger, alike: [Size], later: [Size]) -> Bool {
+  claim result or identical(ledger, old ledger)
+
+  places = Map.of_pairs(List.filled_by(later.size, place => (later[place], place)))
+  rivals = @options[alike[0]]
+    .flat_map(at => @holders[ledger.tags[at].count])
+    .filter(at => places.has(ledger.tags[at].order))
+    .sorted_by(at => places[ledger.tags[at].order])
+  var with_rivals = List.filled(ledger.free.size, 0)
+  for at in rivals { with_rivals[ledger.tags[at].count] += ledger.tags[at].trees }
+
+  held = alike.map(order => @hand(ledger, order))
+  untagged = @lots(ledger, alike[0], tag => ledger.free[tag.count])
+  tagged = @lots(ledger, alike[0], tag => with_rivals[tag.count])
+  dealt = dealing.even_hands(held, untagged, tagged) else return false
+
+  var wanted = Map<Size, Int>()
+  for place, order in alike {
+    tags = @options[order]
+    for lot in held[place].lots { wanted[tags[lot.option]] = 0 }
+    for lot in dealt[place].lots { wanted.get_or_insert(tags[lot.option], 0) += lot.trees }
+  }
+
+  // These are filled last, so they keep whatever the deal has left them.
+  for at in rivals { wanted[at] = ledger.tags[at].trees }
+
+  had = later.map(other => ledger.expected(other))
+  if not ledger.retag(wanted) { return false }
+  for at, _ in wanted { @note_change(ledger, at) }
+  for place, order in alike {
+    @trim(edit ledger, order, min(ledger.expected(order), dealt[place].number))
+  }
+
+  @make_up(edit ledger, alike + later, dealt.map(hand => hand.number) + had)
+  true
+}
+
+// Offers free trees to some alike orders in turn, a survivor at a time, so that they share them.
+pub fn Matcher.improve_in_step(edit self, edit ledger: Ledger, alike: [Size]) {
+  for _ in 0..most_steps {
+    var is_improving = false
+    for order in alike {
+      if @improve(edit ledger, order, most: 1) { is_improving = true }
+    }
+
+    if not is_improving { break }
+  }
+}
+
+fn Matcher.hand(self, ledger: Ledger, order: Size) -> Hand {
+  Hand {
+    ordered: ledger.orders[order].trees,
+    number: ledger.expected(order),
+    promised: ledger.promised.get(order) else 0,
+    first_promised: ledger.first_promised[order],
+    lots: @lots(ledger, order, tag => tag.trees),
+  }
+}
+
+// A lot for each of an order's options that has any of these trees.
+fn Matcher.lots(self, ledger: Ledger, order: Size, trees_of: fn(Tag) -> Int) -> List<Lot> {
+  var lots = List<Lot>()
+  for option, at in @options[order] {
+    tag = ledger.tags[at]
+    trees = trees_of(tag)
+    if trees > 0 {
+      lots.push(Lot { option, choice: tag.choice, survival: tag.survival, trees })
+    }
+  }
+
+  lots
+}
