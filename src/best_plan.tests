@@ -2,7 +2,7 @@
 import random
 import ./farm { Count, Loss, Order }
 import ./harvest { Plan, plan }
-import ./seasons { Season, choice_met, model_tiers, random_season, survivors }
+import ./seasons { Season, choice_met, model_tiers, random_season, season_of_few_lines, survivors }
 import ./simplex { Limit }
 
 // A count that an order accepts. The linear program's amounts are the survivors that come by each.
@@ -165,6 +165,8 @@ test "without losses, nobody has a substitute that another plan would spare them
   for _ in 0..5 {
     expect with_needless_substitutes(random_season(edit rng, [0], 3, size: 3), 1) == []
   }
+
+  expect with_needless_substitutes(season_of_few_lines(edit rng, [0], 3), 1) == []
 }
 
 // README.md gives this figure.

@@ -2,15 +2,20 @@
 import random
 import ./farm { Loss, Trees }
 import ./harvest { plan }
-import ./seasons { random_season }
+import ./seasons { random_season, season_of_few_lines }
 
 const sizes: List<Trees> = [0, 1, 1000, 999_999_999, 1_000_000_000]
 const losses: List<Loss> = [0, 0.01, 50, 99, 99.99, 100]
 const waits: List<Int> = [0, 1, 2, 4, 29, 7972]
 
-test "farms at the limits of their numbers are planned, and no tree goes missing" (seed: u32) {
+fn check_limits(seed: u32, has_alike_orders: Bool) {
   var rng = random.new(seed)
-  var season = random_season(edit rng, losses, 3)
+  var season = if has_alike_orders {
+    season_of_few_lines(edit rng, losses, 3)
+  } else {
+    random_season(edit rng, losses, 3)
+  }
+
   for edit count in season.farm.counts {
     count.trees = sizes[rng.below(sizes.size)]
     count.growth = 0  // So that orders for distant years still accept them.
@@ -18,6 +23,7 @@ test "farms at the limits of their numbers are planned, and no tree goes missing
 
   for edit order in season.farm.contracts {
     order.trees = sizes[rng.below(sizes.size)]
+    if has_alike_orders { continue }
     order.year = 2027 + waits[rng.below(waits.size)]
   }
 
@@ -27,3 +33,10 @@ test "farms at the limits of their numbers are planned, and no tree goes missing
   expect result.tags.sum(tag => Int(tag.trees)) + result.unassigned.sum(trees => Int(trees))
     == season.farm.counts.sum(count => Int(count.trees))
 }
+
+test "farms at the limits of their numbers are planned, and no tree goes missing" (seed: u32) {
+  check_limits(seed, each(false, true))
+}
+
+// On this seed's farm, each trade between alike orders gains a tiny fraction of a survivor.
+test "alike orders are evened out on trees that almost all die" { check_limits(112763403, true) }

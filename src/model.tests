@@ -2,7 +2,7 @@
 import random
 import ./farm { Count, Farm, Order }
 import ./harvest { Plan, plan }
-import ./seasons { Season, choice_met, model_tiers, random_season, survivors }
+import ./seasons { Season, choice_met, model_tiers, random_season, season_of_few_lines, survivors }
 
 // An order's survivors from its first choice, in millionths.
 fn first_choice_cover(result: Plan, at: Size) -> Int {
@@ -77,6 +77,16 @@ test "every plan keeps the rules, and leaves no tree standing that a buyer would
   seed: u32,
 ) {
   check_seasons(seed)
+}
+
+test "evening out alike orders keeps the rules too" (seed: u32) {
+  var rng = random.new(seed)
+  for _ in 0..20 {
+    season = season_of_few_lines(edit rng, [0, 5, 10, 10, 35, 90, 100], 3)
+    result = plan(season.farm, season.requests)
+    check_rules(season, result)
+    check_nothing_is_wasted(result)
+  }
 }
 
 // One of this seed's farms is a rare one where a contract can't both keep its first choices and

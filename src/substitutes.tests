@@ -2,7 +2,7 @@
 import random
 import ./farm { Loss }
 import ./harvest { Plan, plan }
-import ./seasons { Season, choice_met, model_tiers, random_season, survivors }
+import ./seasons { Season, choice_met, model_tiers, random_season, season_of_few_lines, survivors }
 
 // An order's survivors from its first `choices` choices, in millionths.
 fn survivors_within(result: Plan, id: Str, choices: Size) -> Int {
@@ -34,22 +34,36 @@ fn plans_before_each_tier(season: Season) -> List<Plan> {
   plans
 }
 
-test "with equal losses, later requests cost nobody a tree of any choice" (seed: u32) {
-  var rng = random.new(seed)
-  for _ in 0..5 {
-    loss = Loss([0, 5, 35][rng.below(3)])
-    season = random_season(edit rng, [loss], 3, size: 2)
-    after = plan(season.farm, season.requests)
-    for before in plans_before_each_tier(season) {
-      for order in before.orders {
-        for choices in 1..=order.accepts.size {
-          expect survivors_within(after, order.id, choices)
-            >= survivors_within(before, order.id, choices)
-        }
+fn check_no_tree_moves(season: Season) {
+  after = plan(season.farm, season.requests)
+  for before in plans_before_each_tier(season) {
+    for order in before.orders {
+      for choices in 1..=order.accepts.size {
+        expect survivors_within(after, order.id, choices)
+          >= survivors_within(before, order.id, choices)
       }
     }
   }
 }
+
+fn check_equal_losses(seed: u32) {
+  var rng = random.new(seed)
+  for _ in 0..5 {
+    loss = Loss([0, 5, 35][rng.below(3)])
+    check_no_tree_moves(random_season(edit rng, [loss], 3, size: 2))
+  }
+
+  for loss in [0, 5, 35] {
+    check_no_tree_moves(season_of_few_lines(edit rng, [Loss(loss)], 3))
+  }
+}
+
+test "with equal losses, later requests cost nobody a tree of any choice" (seed: u32) {
+  check_equal_losses(seed)
+}
+
+// One of this seed's farms has alike contracts that are dealt again once the requests are served.
+test "an odd tree stays with the contract that was dealt it" { check_equal_losses(100001) }
 
 // The position of the least liked choice that an order has trees from.
 fn worst_choice(result: Plan, id: Str) -> Int {
