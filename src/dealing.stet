@@ -58,16 +58,25 @@ fn fair_numbers(hands: [Hand]) -> List<Int> {
   numbers
 }
 
+fn deal(held: [Hand], numbers: [Int]) -> List<Hand> {
+  even = deal_choices(held, numbers, held.map(_ => 0))
+  if even.all(hand => hand.cover_of(0) >= hand.first_promised * certain) { return even }
+
+  // A share may be rounded down, so this aims for a tree more than was promised.
+  least_first = held.map(hand => min(hand.cover_of(0), (hand.first_promised + 1) * certain))
+  deal_choices(held, numbers, least_first)
+}
+
 // Shares each choice in proportion to what was ordered, and gives odd trees to the first listed.
 // Where losses differ, that can leave a hand a fraction short of its number, or leave a tree over.
-fn deal(held: [Hand], numbers: [Int]) -> List<Hand> {
+fn deal_choices(held: [Hand], numbers: [Int], least_first: [Int]) -> List<Hand> {
   var hands = List.filled_by(held.size, at => Hand { ..held[at], number: numbers[at], lots: [] })
   for choice in choices_held(held) {
     var lots = pool(held, choice)
     due = limited_shares(
       hands,
       total(held.map(hand => hand.cover_of(choice))),
-      held.map(hand => if choice == 0 { least_first_cover(hand) } else { 0 }),
+      least_first.map(cover => if choice == 0 { cover } else { 0 }),
       hands.map(hand => hand.missing_cover()),
     )
     for rounding in Rounding.all {
@@ -79,12 +88,6 @@ fn deal(held: [Hand], numbers: [Int]) -> List<Hand> {
 
   pass_slack(edit hands)
   hands
-}
-
-// A deal may round a share down, so it aims for a tree more than was promised.
-fn least_first_cover(hand: Hand) -> Int {
-  if hand.first_promised == 0 { return 0 }
-  min(hand.cover_of(0), (hand.first_promised + 1) * certain)
 }
 
 // Brings the hands up to their numbers from these lots, and returns whether they were enough.

@@ -51,7 +51,16 @@ pub fn Hand.draw(edit self, edit lots: [Lot], cover: Int, rounding: Rounding) {
     if trees == 0 { continue }
     lot.trees -= trees
     missing -= trees * lot.survival
-    @lots.push(Lot { ..lot, trees })
+    @add(lot, trees)
+  }
+}
+
+// A hand has only one lot from each count, or trades could split them without end.
+fn Hand.add(edit self, like: Lot, trees: Int) {
+  if edit @lots.first_where(lot => lot.option == like.option) is some(lot) {
+    lot.trees += trees
+  } else {
+    @lots.push(Lot { ..like, trees })
   }
 }
 
@@ -82,9 +91,9 @@ fn Hand.trade_with(edit self, edit giver: Hand) {
       spare = giver.spare_cover_of(wanted.choice)
       (taken, given) = best_trade(wanted, offered, @missing_cover(), spare) else continue
       giver.lots[theirs].trees -= taken
-      giver.lots.push(Lot { ..offered, trees: given })
+      giver.add(offered, given)
       @lots[ours].trees -= given
-      @lots.push(Lot { ..wanted, trees: taken })
+      @add(wanted, taken)
     }
   }
 }
