@@ -3,23 +3,19 @@
 // them out.
 part of matching
 
+// Trees that a later order holds, and that would do for the alike orders.
+data RivalLot { tag: Size, lot: Lot }
+
 // Shares the trees of some alike orders evenly among them, or returns false if it leaves them. If
 // rounding takes trees from the `later` orders, it starts from the last. Whoever it costs a tree
 // looks for another.
 pub fn Matcher.even_out(edit self, edit ledger: Ledger, alike: [Size], later: [Size]) -> Bool {
   claim result or identical(ledger, old ledger)
 
-  places = Map.of_pairs(List.filled_by(later.size, place => (later[place], place)))
-  rivals = @options[alike[0]]
-    .flat_map(at => @holders[ledger.tags[at].count])
-    .filter(at => places.has(ledger.tags[at].order))
-    .sorted_by(at => places[ledger.tags[at].order])
-  var with_rivals = List.filled(ledger.free.size, 0)
-  for at in rivals { with_rivals[ledger.tags[at].count] += ledger.tags[at].trees }
-
   held = alike.map(order => @hand(ledger, order))
   untagged = @lots(ledger, alike[0], tag => ledger.free[tag.count])
-  tagged = @lots(ledger, alike[0], tag => with_rivals[tag.count])
+  rivals = @rival_lots(ledger, alike[0], later)
+  tagged = rivals.map(rival => rival.lot)
   dealt = dealing.even_hands(held, untagged, tagged) else return false
 
   var wanted = Map<Size, Int>()
@@ -30,7 +26,7 @@ pub fn Matcher.even_out(edit self, edit ledger: Ledger, alike: [Size], later: [S
   }
 
   // These are filled last, so they keep whatever the deal has left them.
-  for at in rivals { wanted[at] = ledger.tags[at].trees }
+  for rival in reverse rivals { wanted[rival.tag] = rival.lot.trees }
 
   had = later.map(other => ledger.expected(other))
   if not ledger.retag(wanted) { return false }
@@ -77,4 +73,23 @@ fn Matcher.lots(self, ledger: Ledger, order: Size, trees_of: fn(Tag) -> Int) -> 
   }
 
   lots
+}
+
+// Those of the last order come first.
+fn Matcher.rival_lots(self, ledger: Ledger, order: Size, later: [Size]) -> List<RivalLot> {
+  places = Map.of_pairs(List.filled_by(later.size, place => (later[place], place)))
+  var rivals = List<RivalLot>()
+  for option, at in @options[order] {
+    ours = ledger.tags[at]
+    for tag in @holders[ours.count] {
+      if not places.has(ledger.tags[tag].order) { continue }
+      trees = ledger.tags[tag].trees
+      rivals.push(RivalLot {
+        tag,
+        lot: Lot { option, choice: ours.choice, survival: ours.survival, trees },
+      })
+    }
+  }
+
+  rivals.sorted_by(rival => -places[ledger.tags[rival.tag].order])
 }

@@ -378,3 +378,44 @@ test "the same choices aren't shared evenly with a better standing" {
   ])
   expect result.tagged() == [("bob", 0, 10), ("bob", 1, 90), ("ann", 0, 100), ("cy", 0, 30)]
 }
+
+// The firs that each of two requests gets, once a third has taken all but 40.
+fn firs_for(first: Order, second: Order) -> List<Int> {
+  cy = order("cy", 2027, 60, [choice("fir", 6, 6)])
+  result = plan(farm_with([count("fir", 6, 100), count("pine", 6, 400)]), [first, second, cy])
+  [0, 1].map(at => result.tags.sum(tag => if tag.order == at and tag.count == 0 {
+    tag.trees
+  } else {
+    0
+  }))
+}
+
+test "orders are alike whatever their sizes and the order of their grades" {
+  ann = order("ann", 2027, 100, fir_or_pine(6))
+  reordered = fir_or_pine(6).map(kind => Choice { ..kind, grades: [:no_1, :premium, :no_1] })
+  expect firs_for(ann, order("bob", 2027, 100, reordered)) == [20, 20]
+  expect firs_for(ann, order("bob", 2027, 300, reordered)) == [10, 30]
+  expect firs_for(ann, order("bob", 2027, 200, reordered)) == [14, 26]  // Ann's share is 13 1/3.
+}
+
+test "many small orders aren't all rounded down in favor of a large one that's alike" {
+  expect shares_of(48, List.filled(20, Trees(1)) + [Trees(100)])
+    == List.filled(8, Trees(1)) + List.filled(12, Trees(0)) + [Trees(40)]
+}
+
+// The firs and pines are just enough for Ann and Bob if one of them has all the firs that Cy
+// leaves.
+test "the tree that an even mix costs in rounding comes from the last contract that has one" {
+  farm = farm_with(
+    [count("fir", 6, 200), count("pine", 6, 110, loss_percent: 1)],
+    [
+      order("ann", 2028, 99, fir_or_pine(7)),
+      order("bob", 2028, 100, fir_or_pine(7)),
+      order("cy", 2029, 100, [choice("fir", 8, 8)]),
+      order("dee", 2030, 20, [choice("pine", 9, 9)]),
+    ],
+  )
+  result = plan(farm, [])
+  expect result.expected == [99, 100, 100, 8]
+  expect result.tagged()[..4] == [("ann", 0, 50), ("ann", 1, 50), ("bob", 0, 50), ("bob", 1, 51)]
+}
