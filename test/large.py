@@ -5,7 +5,7 @@ import json
 import os
 import random
 import subprocess
-from collections import Counter
+from collections import Counter, defaultdict
 from fractions import Fraction
 
 YEAR = 2027
@@ -64,6 +64,16 @@ def separate_rows(farm):
         seen.add(looks)
 
 
+# Has every buyer order from the same few lines, so that most orders are alike.
+def with_few_lines(lines, farm, requests):
+    rng = random.Random(lines)
+    orders = farm["contracts"] + requests
+    on_offer = [order["accepts"] for order in orders[:lines]]
+    for order in orders:
+        order["accepts"] = rng.choice(on_offer)
+    return farm, requests
+
+
 def run(farm, requests, seconds):
     for name, value in ("farm", farm), ("requests", requests):
         with open(name, "w") as file:
@@ -97,13 +107,32 @@ def billionths(count, year):
     return chance
 
 
+# The positions of the order's choices that the trees meet.
 def accepts(order, count):
     height = count["height"] + count["growth"] * (order["year"] - YEAR)
-    return any(
-        choice["species"] == count["species"] and count["grade"] in choice["grades"]
+    return [
+        at for at, choice in enumerate(order["accepts"])
+        if choice["species"] == count["species"] and count["grade"] in choice["grades"]
         and choice["min_height"] <= height <= choice["max_height"]
-        for choice in order["accepts"]
-    )
+    ]
+
+
+# Checks that alike orders are as near to their shares of each choice as README.md says. `got` has
+# each order's survivors by choice. Every customer here has a different standing.
+def check_mixes(orders, got, expected):
+    groups = defaultdict(list)
+    for order in orders:
+        groups[order["year"], order["customer"], json.dumps(order["accepts"])].append(order)
+    for group in groups.values():
+        choices = len(group[0]["accepts"])
+        ordered = sum(order["trees"] for order in group)
+        left = {order["id"]: expected[order["id"]] for order in group}
+        for choice in range(choices):
+            mix = {name: min(got[name][choice], most) for name, most in left.items()}
+            shared = Fraction(sum(mix.values()))
+            for order in group:
+                assert abs(mix[order["id"]] - shared * order["trees"] / ordered) <= choices + 2
+                left[order["id"]] -= mix[order["id"]]
 
 
 # What a contract would get if it also had every tree that it accepts and that no contract holds.
@@ -120,7 +149,7 @@ def with_unsigned_trees(contract, for_sale, signed):
 def check(farm, requests, seconds=120):
     report = run(farm, requests, seconds)
     orders = {order["id"]: order for order in farm["contracts"] + requests}
-    survivors = Counter()
+    survivors = defaultdict(Counter)
     for_sale = []
     for field, listed in zip(farm["fields"], report["tagging_lists"], strict=True):
         counts = [count for count in farm["counts"] if count["field"] == field["name"]]
@@ -135,11 +164,13 @@ def check(farm, requests, seconds=120):
                 assert tag["cut_in"] == order["year"]
                 assert accepts(order, count)
                 chance = Fraction(100 - count["loss_percent"], 100) ** years
-                survivors[order["id"]] += tag["trees"] * chance
+                survivors[order["id"]][accepts(order, count)[0]] += tag["trees"] * chance
 
     expected = expected_trees(report)
     for name, order in orders.items():
-        assert expected[name] <= min(order["trees"], survivors[name])
+        assert expected[name] <= min(order["trees"], sum(survivors[name].values()))
+    for kind in farm["contracts"], requests:
+        check_mixes(kind, survivors, expected)
     reserved = run(farm, [], seconds)
     for name, without_sales in expected_trees(reserved).items():
         assert expected[name] >= without_sales
@@ -160,6 +191,11 @@ assert sum(check(farm, requests).values()) > 900_000
 # Enough moves for their rounding to add up. On seed 19, it once cost a contract 12 first choices.
 for seed in range(1, 21):
     check(*random_season(seed, 500, 200, 5, 1000, 3500, [2, 3, 5, 8, 12]))
+
+# Requests' moves upset the mixes of contracts here, which have few trees to spare for rounding.
+check(*with_few_lines(20, *random_season(1, 3000, 1000, 5, 1000, 3500, [2, 3, 5, 8, 12])))
+for seed in range(1, 41):
+    check(*with_few_lines(20, *random_season(seed, 500, 200, 5, 1000, 3500, [2, 3, 5, 8, 12])))
 
 # Huge counts with wildly uneven losses, where a planner could creep along a few trees at a time.
 # It once did on the last five, for half a minute or more.
