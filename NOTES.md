@@ -1,8 +1,9 @@
 # Notes
 
 ## Open questions about the spec
-- **Should equals share their substitutes evenly?** It's taken as no, and only their numbers are even.
-  Two identical orders for 50 firs or pines can get 16 and 34 firs, if a third takes only firs.
+- **Are two names that print alike the same name?** It's taken as no, since names match exactly. So a
+  farm that lists both "fir" and "fir ", with a space after it, can have two counts whose lines look the
+  same on paper. The alternative is to refuse names that differ only by spaces or unprintable characters.
 
 ## Rules that must always hold
 1. No tree is promised twice. Each goes to one order, in one year.
@@ -18,6 +19,11 @@
    contract to give trees up to another.
 8. A line on a tagging list can mean only one count. So two counts with the same field, species,
    height and grade are refused, whatever their trees, growth and losses, in any kind of field.
+9. Alike orders get the same mix of first choice and substitutes, apart from rounding. They share the
+   expected survivors of each choice in proportion to what they ordered, in the finished plan. Orders
+   are alike if they're all contracts or all requests, with the same year, standing and choices in the
+   same order, whatever their sizes and the order of a choice's grades. The one exception is rule 3:
+   evening out never costs a contract a tree that it would have with no requests.
 
 ## Other rules
 - The forecast holds within one plan. The trees that a plan reserved still meet its forecast after the
@@ -52,8 +58,15 @@
   its first choice in all. Sooner than lose a second, it keeps a fraction of a survivor more than it
   needs.
 - A later request can cost an earlier one a tree, if its moves let a short order that's ahead of both
-  make a survivor with that tree.
+  make a survivor with that tree, or leave alike orders that need it for an even mix.
 - Among equals, an odd tree goes to the order that's listed first.
+- Alike orders' shares of each choice are rounded down, and the odd trees go to the first listed,
+  whatever their sizes. Their last choice makes up their numbers. Those numbers are only shared again
+  if one is over two trees from its share.
+- Where losses differ, an even mix can take a few more trees. Untagged ones are used first. If an order
+  is over three trees from its share, so are those of later orders, starting from the last. Failing
+  that, the alike order that's best off goes a tree short.
+- Orders that aren't alike needn't have even substitutes.
 - Within one choice, the hardiest trees are used first, and then the lowest grade. After that, this
   year's orders take the tallest, and later ones the shortest.
 - A run of moves that gains only a few trees each time is stopped after 100,000 of them. That takes

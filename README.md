@@ -63,6 +63,22 @@ They and losses may have two decimal places. A count or an order has at most a b
    They lose no trees by it. If that turns up trees that an earlier order is short of, it gets them.
 4. Substitutes are then taken back wherever moving other orders makes room for a better choice,
    before any later request is served.
+5. Orders that are alike get the same mix. They share the trees of each choice, or for a later year
+   the expected survivors, in proportion to what they ordered. An odd tree of the better choice goes
+   to the order that's listed first. Orders are alike if they're all contracts or all requests, with
+   the same year, the same standing and the same choices in the same order.
+
+Rounding usually leaves an alike order within a tree or two of its share of each choice.
+
+- **Without losses,** it's at most one tree for each of the order's choices, plus one. So an order with
+  one substitute is within 3 trees.
+- **With losses,** it can be one tree more. Each order also rounds away a fraction of a survivor,
+  which isn't counted in the shares, and in a very large group those fractions add up. The worst seen
+  was 10 trees among 100 alike orders and 41 among 300, for one as large as all the rest together.
+- **Where losses differ,** an even mix can take a few more trees than an uneven one, so it can cost
+  an alike order or a later one a tree. A sale is never allowed to cost a contract that tree. So if
+  requests move alike contracts apart, and no tree can be found to even them, they stay uneven. That
+  was seen on 1 of 100,000 crowded farms, by 18 trees.
 
 When all the counts have the same losses, only rounding is lost. When losses differ, the plan is a
 good one but may not be the best, so it can forecast a shortage that a cleverer plan would shrink.
@@ -70,8 +86,8 @@ A test compares 600 random farms that lose 2% to 12% a year with a linear progra
 more trees the orders of any one priority could get, while those ahead keep theirs. That's under 1
 tree on half of the farms, under 3 on nine in ten, and at worst about 100, or 1.6% of the harvest.
 Other farms can be somewhat worse. On one farm in twelve, some contract has ten or more substitutes
-that a cleverer plan would spare it. Losses as extreme as 50% a year can also make equal orders' shares
-uneven.
+that a cleverer plan would spare it. Losses as extreme as 50% a year can also make the shares of
+equal orders uneven, if they aren't alike.
 
 A farm with 500 counts and 200 orders takes about 0.1 s. One with 3,000 counts and 1,000 orders that
 far outrun its trees takes about 3 s, or 12 s if every customer has a different standing.
@@ -137,7 +153,7 @@ These are **proved** of the `Report` made from such a plan:
 - Each count is in its own field's tagging list and in no other. It has one line for each of its tags,
   with that tag's order, customer, year and trees, marked as a substitute unless it's the first choice.
 - No two counts in a tagging list have the same species, height and grade, and no two lists are for
-  the same field.
+  the same field. Names are compared exactly.
 - Each contract is in the forecast once, under its year, and each request is listed once. Their numbers
   are the plan's, and a year's shortage is the sum of its contracts'.
 
@@ -150,9 +166,11 @@ The rest is **only tested**, mostly on random farms:
   requests are only compared that way where no order has substitutes.
 - That equals get fair shares. Without losses or substitutes, the shares are compared with dealing out
   one tree at a time. With losses of up to 20%, identical orders are checked to be within five trees.
+- That alike orders get the same mix, within the limits above, and that an odd tree goes to the first
+  listed. The proved rules hold of the plan after it's been evened out.
 - That a request doesn't move an earlier request to a substitute, or a contract from one substitute to
   a worse one. With equal losses, not one tree moves. Where they differ, at most one does on small
-  farms, but nothing limits what rounding could add up to on a large one.
+  farms with few alike orders, but nothing limits what rounding could add up to on others.
 - That nobody has a needless substitute. Without losses, a linear program checks that no order could
   have a better choice, even by moving later contracts to their substitutes.
 - That no tree is tagged needlessly, or left standing when a buyer has a substitute for it. NOTES.md
