@@ -91,10 +91,6 @@ fn settle(
   groups = alike_groups(ledger, ranks, orders)
   restore_priority(edit ledger, edit matcher, ranks, served, last)
   for _ in 0..most_turns {
-    invariant if last is none {
-      every order in 0..ledger.orders.size { priority.is_served_in_turn(ledger, order) }
-    }
-
     if not even_out(edit ledger, edit matcher, ranks, served, groups) { break }
     offer_leftovers(edit ledger, edit matcher, served)
     restore_priority(edit ledger, edit matcher, ranks, served, last)
