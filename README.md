@@ -77,8 +77,8 @@ Rounding usually leaves an alike order within a tree or two of its share of each
   was 10 trees among 100 alike orders and 41 among 300, for one as large as all the rest together.
 - **Where losses differ,** an even mix can take a few more trees than an uneven one, so it can cost
   an alike order or a later one a tree. A sale is never allowed to cost a contract that tree. So if
-  requests move alike contracts apart, and no tree can be found to even them, they stay uneven. That
-  was seen on 1 of 100,000 crowded farms, by 18 trees.
+  requests move alike contracts apart, and the planner finds no even mix that keeps their numbers, they
+  stay uneven. Its search isn't exhaustive. That was seen on 1 of 100,000 crowded farms, by 18 trees.
 
 When all the counts have the same losses, only rounding is lost. When losses differ, the plan is a
 good one but may not be the best, so it can forecast a shortage that a cleverer plan would shrink.
