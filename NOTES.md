@@ -1,33 +1,44 @@
 # Notes
 
 ## Open questions about the spec
-- **Are two names that print alike the same name?** It's taken as no, since names match exactly. So a
-  farm that lists both "fir" and "fir ", with a space after it, can have two counts whose lines look the
-  same on paper. The alternative is to refuse names that differ only by spaces or unprintable characters.
+- **Which of its own tags does a request give up, if several would help a contract as much?** The
+  ticket doesn't say. It's taken to be the worst choice first, as for spare trees, unless that would
+  take more tags off.
+- **Is "the fraction of their order tagged" counted in trees or in survivors?** It's taken as the trees
+  tagged over the trees ordered. The two differ only for a later year's requests, where losses differ.
+- **Should a tag stay on trees that have no chance of lasting until the order's year?** It's taken as
+  yes, since none of the five reasons applies. They count for nothing in the forecast.
 
 ## Rules that must always hold
 1. No tree is promised twice. Each goes to one order, in one year.
 2. Every count of trees is whole.
-3. An uncommitted sale never creates or deepens a forecast shortage on a signed contract.
+3. An uncommitted sale, tagged or not, never creates or deepens a forecast shortage on a signed
+   contract.
 4. A buyer gets only a species, height and grade that they accept, as the tree will be in the year
    when it's cut.
 5. Nothing in a cut-your-own field is tagged for an order.
 6. The forecast never counts on more trees than should survive, and nobody is promised more than
    they ordered.
 7. No order is short of a tree that it could have from untagged trees and those of later orders, by
-   contract or request, year and standing. The one exception is rule 3: a request never causes one
-   contract to give trees up to another.
+   contract or request, year and standing. The exceptions are rule 3, since a request never causes one
+   contract to give trees up to another, and rule 10.
 8. A line on a tagging list can mean only one count. So two counts with the same field, species,
    height and grade are refused, whatever their trees, growth and losses, in any kind of field.
 9. Alike orders get the same mix of first choice and substitutes, apart from rounding. They share the
    expected survivors of each choice in proportion to what they ordered, in the finished plan. Orders
    are alike if they're all contracts or all requests, with the same year, standing and choices in the
-   same order, whatever their sizes and the order of a choice's grades. The one exception is rule 3:
-   evening out never costs a contract a tree that it would have with no requests.
+   same order, whatever their sizes and the order of a choice's grades. The exceptions are rule 3, since
+   evening out never costs a contract a tree that it would have with no requests, and rule 10. Kept
+   trees count toward the mix.
+10. A tag that's on the trees comes off only for one of five reasons, applied in turn: `no order`,
+    `cut-your-own`, `not accepted`, `spare` and `for a contract`. README.md gives them in full. Only a
+    request's tag comes off for a contract, and its trees then go to a contract.
+11. The old tags plus the changes are exactly the new plan.
+12. Planning again from a plan's own tags, with nothing else changed, changes no tag.
 
 ## Other rules
-- The forecast holds within one plan. The trees that a plan reserved still meet its forecast after the
-  sales, but a new plan doesn't know of those tags, and where losses differ it may come out shorter.
+- The trees that a plan reserved still meet its forecast after the sales. A new plan that isn't given
+  those tags may come out shorter, where losses differ.
 - Where losses differ, a good plan is enough. A cleverer one might find more trees for a short
   contract, even among those that a request was sold.
 - When the signed contracts can't all be met, the nearest year is served first, since there's still
@@ -44,11 +55,12 @@
   a package.
 - A contract may be for this year. A request may be for a later year, and is served after this year's.
 - An order for a past year is refused, and so is one with no choices, no grades or reversed heights.
-- Names have to match exactly. A species, field or customer that isn't listed is refused, and so is
-  a name or an order's id that's used twice, or a JSON member that isn't known.
+- Names match exactly, spaces included, so "fir" and "fir " are two species. A species, field or
+  customer that isn't listed is refused, and so is a name or an order's id that's used twice, or a JSON
+  member that isn't known.
 - Growth is the same each year, and losses compound. This year's harvest has no losses.
 - An order's chances of survival are added up over all its tags, and then rounded down once. Trees
-  that don't add up to one more survivor aren't reserved, even for a contract that's short.
+  that don't add up to one more survivor aren't newly tagged, even for a contract that's short.
 - A buyer who accepts a grade isn't assumed to accept a better one.
 - An order may be filled in part.
 - A contract is moved to a substitute if that saves another contract. If there's a choice of whom to
@@ -73,3 +85,10 @@
   counts of over 100,000 trees, and very uneven losses. It can leave a buyer with a needless
   substitute, or leave a contract far shorter than it need be while requests are filled.
 - A tagging list gives heights as they are this year.
+- Every tag in a file counts toward "more tags than trees", even one that would come off. A tag for no
+  trees is allowed, and is no change.
+- If one more of a tag's trees would leave its order short, spare trees still come off its other tags.
+- A removal is `for a contract` only if the order ends up with fewer of those trees than it had once
+  the spare ones were off.
+- `--print-tags` prints the same with or without `--json`. With `--tagged`, it prints the new plan's
+  tags, and not the changes.
