@@ -1,4 +1,4 @@
-// harvest-shares FARM [REQUESTS] [--json]
+// harvest-shares FARM [REQUESTS] [--json] [--print-tags]
 import cli
 import io
 import json { Json }
@@ -14,6 +14,7 @@ data Options {
   farm: cli.File,       // a JSON file of fields, counts, customers and signed contracts
   requests: cli.File?,  // a JSON list of uncommitted orders
   json: Bool,           // print JSON in place of tables
+  print_tags: Bool,     // print only the plan's tags, as JSON
 }
 
 Options is cli.Cli { farm as "FARM", requests as "REQUESTS" }
@@ -40,7 +41,13 @@ fn main() -> u8 {
     return io.report(2, "harvest-shares: {system.unquoted_line(e.message)}")
   }
 
-  output = if options.json { printing.json_text(report) } else { printing.text(report) }
+  output = if options.print_tags {
+    printing.tags_text(report)
+  } else if options.json {
+    printing.json_text(report)
+  } else {
+    printing.text(report)
+  }
 
   io.with_stdout(add => add(output)) catch e {
     return io.report(3, "harvest-shares: the output is incomplete: {e}")

@@ -1,5 +1,6 @@
 // These tests run the real main on a simulated machine.
 import server/scenarios { CommandResult, run_command, write_file }
+import ./farm { Choice, Count, Customer, Field, Grade, Height, Loss, Name, Trees, Year }
 
 const demo_farm: [u8] = embed "../demo/farm.json"
 const demo_requests: [u8] = embed "../demo/requests.json"
@@ -80,5 +81,87 @@ test "a damaged farm is planned or refused, and never crashes the command" (posi
     write_file("damaged", damaged)
     result = run_command("damaged requests")
     expect result.exit_code == if result.stdout.is_empty() { 2 } else { 0 }
+  })
+}
+
+// The owner's cases for planning around tags. Trees are 6 feet tall, and grow a foot a year.
+fn stand(field: Name, species: Name, trees: Trees, loss_percent: Loss = 0) -> Count {
+  Count { field, species, height: 6, grade: :no_1, trees, growth: 1, loss_percent }
+}
+
+fn kind(species: Name, height: Height, grades: [Grade] = [:no_1]) -> Choice {
+  Choice { species, min_height: height, max_height: height, grades: copy grades }
+}
+
+fn wants(id: Name, customer: Name, year: Year, trees: Trees, accepts: [Choice]) -> Order {
+  Order { id, customer, year, trees, accepts: copy accepts }
+}
+
+// The standings are Ann's, Bob's, Cy's and Dee's.
+fn hill_and_vale(counts: [Count], contracts: [Order], standings: [Int] = [1, 1, 1, 1]) -> Farm {
+  names: List<Name> = ["Ann", "Bob", "Cy", "Dee"]
+  Farm {
+    year: 2027,
+    species: ["fir", "pine", "spruce"],
+    fields: [Field { name: "Hill" }, Field { name: "Vale" }],
+    counts: copy counts,
+    customers: List.filled_by(4, at => Customer { name: names[at], standing: standings[at] }),
+    contracts: copy contracts,
+  }
+}
+
+fn with_season(farm: Farm, requests: List<Order>, scene: fn()) {
+  scenarios.run(main, autostart: false, () => {
+    write_file("farm", json.encode(farm))
+    write_file("requests", json.encode(requests))
+    scene()
+  })
+}
+
+fn with_firs_and_pines(scene: fn()) {
+  farm = hill_and_vale(
+    [stand("Hill", "fir", 150, 10), Count { ..stand("Vale", "pine", 30), height: 6.5 }],
+    [wants("C-1", "Ann", 2029, 81, [kind("fir", 8)])],
+  )
+  accepts = [kind("fir", 6), Choice { ..kind("pine", 6), max_height: 7 }]
+  with_season(farm, [wants("R-1", "Bob", 2027, 70, accepts)], scene)
+}
+
+test "--print-tags prints only the tags, in the order of the tagging lists" with scenarios {
+  with_firs_and_pines(() => {
+    expect run_command("farm requests --print-tags" + each("", " --json")) == CommandResult {
+      stdout: """
+        \{
+          "year": 2027,
+          "tags": [
+            \{
+              "field": "Hill",
+              "species": "fir",
+              "height": 6.00,
+              "grade": "no_1",
+              "order": "R-1",
+              "trees": 50
+            },
+            \{
+              "field": "Hill",
+              "species": "fir",
+              "height": 6.00,
+              "grade": "no_1",
+              "order": "C-1",
+              "trees": 100
+            },
+            \{
+              "field": "Vale",
+              "species": "pine",
+              "height": 6.50,
+              "grade": "no_1",
+              "order": "R-1",
+              "trees": 20
+            }
+          ]
+        }
+
+        """,
+    }
   })
 }

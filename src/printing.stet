@@ -6,6 +6,8 @@ import ./report { Outcome, Report, TaggingList, YearForecast }
 
 pub fn json_text(report: Report) -> Text { json.pretty(json.encode(report)) + "\n" }
 
+pub fn tags_text(report: Report) -> Text { json.pretty(json.encode(report.sheet())) + "\n" }
+
 pub fn text(report: Report) -> Text {
   var sections = report.tagging_lists.map(list => tagging_list(list))
   if not report.requests.is_empty() { sections.push("Requests\n" + outcomes(report.requests)) }

@@ -4,6 +4,7 @@ import ./farm { Grade, Height, Name, Trees, Year }
 import ./harvest { Plan }
 import ./report_rules
 import ./rules
+import ./sheet { Entry, Sheet }
 
 pub data Report {
   year: Year,
@@ -61,6 +62,27 @@ pub fn Report.new(plan: Plan) -> Report {
     requests: copy all[contracts..],
     forecast: forecast(all[..contracts]),
   }
+}
+
+// The plan's tags, in the order of the tagging lists.
+pub fn Report.sheet(self) -> Sheet {
+  var tags = List<Entry>()
+  for list in @tagging_lists {
+    for count in list.counts {
+      for line in count.tags {
+        tags.push(Entry {
+          field: list.field,
+          species: count.species,
+          height: count.height,
+          grade: count.grade,
+          order: line.order,
+          trees: line.trees,
+        })
+      }
+    }
+  }
+
+  Sheet { year: @year, tags }
 }
 
 fn tagging_lists(plan: Plan) -> List<TaggingList> {
