@@ -1,7 +1,8 @@
 // Mistakes in a farm's records. A misspelled name is refused rather than matched with nothing,
 // since it could release trees that were meant for a contract or for a cut-your-own field.
-import ./farm { Count, Farm, Grade, Height, Name, Order }
+import ./farm { Count, Farm, Grade, Height, Name, Order, Year }
 import ./rules
+import ./sheet { Entry, OldTag, Sheet }
 
 pub type Kind = species | field | customer | order
 
@@ -13,22 +14,45 @@ pub type Problem =
   | accepts_nothing(order: Text)
   | choice_has_no_grades(order: Text)
   | heights_reversed(order: Text)
+  | tags_for_another_year(theirs: Year, farms: Year)
+  | tag_on_unknown_count(Entry)
+  | tag_listed_twice(Entry)
+  | more_tags_than_trees(count: Count, tags: Int)
 
 pub Problem is Shown {
   fn text(self) -> Text {
     match self {
       :listed_twice(kind, name) => "{kind.name} \"{name}\" is listed twice"
       :count_listed_twice(field, species, height, grade) => {
-        trees = "\"{species}\", {height.text().without_trailing_zeros()} feet, {grade.label}"
-        "the count of {trees}, in field \"{field}\" is listed twice"
+        "{count_text(field, species, height, grade)} is listed twice"
       }
       :not_listed(kind, name) => "{kind.name} \"{name}\" isn't one that the farm lists"
       :year_has_passed(order) => "order \"{order}\" is for a year that has passed"
       :accepts_nothing(order) => "order \"{order}\" accepts no trees"
       :choice_has_no_grades(order) => "order \"{order}\" has a choice with no grades"
       :heights_reversed(order) => "order \"{order}\" has a min_height above its max_height"
+      :tags_for_another_year(theirs, farms) => {
+        "the tags are for {theirs}, but the farm's year is {farms}"
+      }
+      :tag_on_unknown_count(tag) => {
+        count = count_text(tag.field, tag.species, tag.height, tag.grade)
+        "order \"{tag.order}\" has a tag on {count}, which isn't listed"
+      }
+      :tag_listed_twice(tag) => {
+        count = count_text(tag.field, tag.species, tag.height, tag.grade)
+        "the tag for order \"{tag.order}\" on {count} is listed twice"
+      }
+      :more_tags_than_trees(count, tags) => {
+        name = count_text(count.field, count.species, count.height, count.grade)
+        "{name} has more tags than trees: {tags} for {count.trees}"
+      }
     }
   }
+}
+
+fn count_text(field: Str, species: Str, height: Height, grade: Grade) -> Text {
+  trees = "\"{species}\", {height.text().without_trailing_zeros()} feet, {grade.label}"
+  "the count of {trees}, in field \"{field}\""
 }
 
 // Fails with the first Problem in the farm or the requests.
@@ -59,6 +83,32 @@ pub fn check(farm: Farm, requests: [Order]) {
   }
 
   check_distinct(farm.counts)
+}
+
+// Finds the count that each of a sheet's tags is on, or fails with the first Problem in the sheet.
+pub fn check_tags(farm: Farm, tagged: Sheet) -> List<OldTag> {
+  if tagged.year != farm.year { fail Problem.tags_for_another_year(tagged.year, farm.year) }
+
+  var positions = Map<(Text, Text, Height, Grade), Size>()
+  for at, count in farm.counts {
+    positions[(count.field, count.species, count.height, count.grade)] = at
+  }
+
+  var found = List<OldTag>(), seen = Set<(Size, Text)>()
+  var totals = List.filled(farm.counts.size, 0)
+  for tag in tagged.tags {
+    count = positions.get((tag.field, tag.species, tag.height, tag.grade))
+      else fail Problem.tag_on_unknown_count(tag)
+    if not seen.add((count, tag.order)) { fail Problem.tag_listed_twice(tag) }
+    totals[count] += tag.trees
+    found.push(OldTag { count, order: tag.order, trees: tag.trees })
+  }
+
+  for at, count in farm.counts {
+    if totals[at] > count.trees { fail Problem.more_tags_than_trees(count, totals[at]) }
+  }
+
+  found
 }
 
 // A tagging list shows only these four things about a count, so a crew has nothing else to go by.

@@ -1,4 +1,4 @@
-import ./farm { Choice, Count, Customer, Field }
+import ./farm { Choice, Count, Customer, Field, Trees }
 import ./samples { choice, count, farm_with, order }
 
 fn fir_order(id: Name) -> Order { order(id, 2027, 5, [choice("fir", 6, 6)]) }
@@ -71,4 +71,41 @@ test "counts that differ in field, species, height or grade pass" {
     Count { ..first, grade: :no_1 },
   ]
   expect check(farm_with([first] + others), []) succeeds
+}
+
+fn fir_tag(order: Name, trees: Trees) -> Entry {
+  Entry { field: "north", species: "fir", height: 6, grade: :premium, order, trees }
+}
+
+fn check_on_ten_firs(tags: List<Entry>, year: Year = 2027) -> List<OldTag> {
+  check_tags(farm_with([count("pine", 6, 50), count("fir", 6, 10)]), Sheet { year, tags })
+}
+
+test "tags may cover a whole count, whatever their orders" {
+  expect check_on_ten_firs([fir_tag("a", 10), fir_tag("a ", 0)])
+    == [OldTag { count: 1, order: "a", trees: 10 }, OldTag { count: 1, order: "a ", trees: 0 }]
+}
+
+test "tags for another year are refused, even if there are none" {
+  year = each(2026, 2028)
+  expect check_on_ten_firs([], year) fails Problem.tags_for_another_year(year, 2027)
+}
+
+test "a tag has to be on a count that's listed" {
+  tag = fir_tag("a", 1)
+  stray = each(
+    Entry { ..tag, field: "south" },
+    Entry { ..tag, species: "fir " },
+    Entry { ..tag, height: 6.01 },
+    Entry { ..tag, grade: :no_1 },
+  )
+  expect check_on_ten_firs([tag, stray]) fails Problem.tag_on_unknown_count(stray)
+}
+
+test "a count can't have two tags for one order, or more tags than trees" {
+  again = fir_tag("a", 2)
+  expect check_on_ten_firs([fir_tag("a", 1), again]) fails Problem.tag_listed_twice(again)
+
+  too_many = Problem.more_tags_than_trees(count("fir", 6, 10), 11)
+  expect check_on_ten_firs([fir_tag("a", 5), fir_tag("b", 6)]) fails too_many
 }

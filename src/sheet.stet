@@ -15,3 +15,6 @@ pub data Entry {
 }
 
 pub Sheet is Json
+
+// An entry whose count has been found in the farm. Its order may no longer be listed.
+pub data OldTag { count: Size, order: Name, trees: Trees }
