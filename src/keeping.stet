@@ -1,0 +1,62 @@
+// Which of the tags that are on the trees an order may keep. This only looks at one order, so it
+// leaves out the last reason, that a contract needs a request's trees.
+import json { Json }
+import ./farm { Count, Farm, Order, Trees }
+import ./growth { Survival, certain }
+import ./sheet { OldTag }
+
+// Why a tag comes off, in the order that they're applied.
+pub table Reason | label: Str {
+  no_order       | "no order"
+  cut_your_own   | "cut-your-own"
+  not_accepted   | "not accepted"
+  spare          | "spare"
+  for_a_contract | "for a contract"
+}
+
+pub Reason is Json {
+  no_order as "no order"
+  cut_your_own as "cut-your-own"
+  not_accepted as "not accepted"
+  for_a_contract as "for a contract"
+}
+
+// An old tag that its order can use.
+data Usable { count: Size, choice: Size, survival: Survival, trees: Trees }
+
+// Why an order can't have any of a count's trees, or none if it can.
+pub fn refusal(farm: Farm, order: Order, count: Count) -> Reason? {
+  if farm.is_cut_your_own(count.field) { return :cut_your_own }
+  if growth.best_choice(order, count, farm.year) is none { return :not_accepted }
+  none
+}
+
+// The trees that an order keeps on each count. Other orders' tags are passed over.
+pub fn trees_kept(farm: Farm, order: Order, tagged: [OldTag]) -> Map<Size, Trees> {
+  var usable = List<Usable>()
+  for tag in tagged {
+    if tag.order != order.id { continue }
+    count = farm.counts[tag.count]
+    if farm.is_cut_your_own(count.field) { continue }
+    choice = growth.best_choice(order, count, farm.year) else continue
+    survival = growth.survival_after(count, order.year - farm.year)
+    usable.push(Usable { count: tag.count, choice, survival, trees: tag.trees })
+  }
+
+  usable.sort_by(tag => tag.choice)
+  take_off_spares(edit usable, order.trees)
+  Map.of(usable, tag => (tag.count, tag.trees))
+}
+
+// If the tags give a whole survivor more than was ordered, takes trees off while the order stays
+// full, starting from the last tag.
+fn take_off_spares(edit tags: [Usable], ordered: Trees) {
+  var spare = tags.sum(tag => i128(tag.trees * tag.survival)) - ordered * certain
+  if spare < certain { return }
+  for at in reverse 0..tags.size {
+    tag = tags[at]
+    trees = if tag.trees * tag.survival <= spare { tag.trees } else { Int(spare / tag.survival) }
+    tags[at].trees -= trees
+    spare -= trees * tag.survival
+  }
+}
