@@ -51,7 +51,7 @@ fn Matcher.find_chain(edit self, ledger: Ledger, order: Size) -> Finding {
     if move.least >= @dead_ends.fewest[count] { continue }
     for at in @holders[count] {
       held = ledger.tags[at]
-      if held.trees < move.least or held.order == order { continue }
+      if held.movable() < move.least or held.order == order { continue }
 
       // An order can be in a chain twice, but may only spend its slack once.
       is_new = search.options_tried[held.order] == 0
@@ -135,7 +135,7 @@ fn capacity(ledger: Ledger, chain: [Move]) -> Int {
     given = move.gives else break
     held = ledger.tags[given.tag]
     trees =
-      min(held.trees, (trees * ledger.tags[move.takes].survival + given.slack) / held.survival)
+      min(held.movable(), (trees * ledger.tags[move.takes].survival + given.slack) / held.survival)
   }
 
   trees

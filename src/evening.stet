@@ -57,7 +57,7 @@ fn Matcher.hand(self, ledger: Ledger, order: Size) -> Hand {
     number: ledger.expected(order),
     promised: ledger.promised.get(order) else 0,
     first_promised: ledger.first_promised[order],
-    lots: @lots(ledger, order, tag => tag.trees),
+    lots: @lots(ledger, order, tag => tag.movable()),
   }
 }
 
@@ -83,7 +83,7 @@ fn Matcher.rival_lots(self, ledger: Ledger, order: Size, later: [Size]) -> List<
     ours = ledger.tags[at]
     for tag in @holders[ours.count] {
       if not places.has(ledger.tags[tag].order) { continue }
-      trees = ledger.tags[tag].trees
+      trees = ledger.tags[tag].movable()
       rivals.push(RivalLot {
         tag,
         lot: Lot { option, choice: ours.choice, survival: ours.survival, trees },

@@ -11,7 +11,13 @@ pub data Tag {
   choice: Size,  // a position in the order's `accepts`, so 0 unless the trees are a substitute
   survival: Survival,  // each tree's chance of lasting until the order's year
   trees: Trees,
+  // The trees that already had this tag, and may keep it. There are fewer `trees` than this only if
+  // a request has given way to a contract.
+  kept: Trees = 0,
 }
+
+// The trees that the crew hasn't tagged yet, which the planner may still move.
+pub fn Tag.movable(self) -> Trees { max(0, @trees - @kept) }
 
 // What some of a tag's trees add to its order's cover from its first choice.
 fn Tag.first_cover_of(self, trees: Int) -> Int {
@@ -66,8 +72,9 @@ pub fn Ledger.new(farm: Farm) -> Ledger {
   }
 }
 
-// Adds an order, with an empty tag for each count that its buyer accepts and that's for sale.
-pub fn Ledger.add_order(edit self, order: Order) {
+// Adds an order, with a tag for each count that its buyer accepts and that's for sale. Each starts
+// with the trees that the order has `kept` on that count, as far as they're free.
+pub fn Ledger.add_order(edit self, order: Order, kept: Map<Size, Trees> = Map()) {
   require order.year >= @farm.year
 
   position = @orders.size
@@ -75,11 +82,14 @@ pub fn Ledger.add_order(edit self, order: Order) {
   @cover.push(0)
   @first_cover.push(0)
   @first_promised.push(0)
-  for at, count in @farm.counts {
+  for at in 0..@farm.counts.size {
+    count = @farm.counts[at]
     choice = growth.best_choice(order, count, @farm.year) else continue
     survival = growth.survival_after(count, order.year - @farm.year)
-    if survival == 0 or @farm.is_cut_your_own(count.field) { continue }
-    @tags.push(Tag { count: at, order: position, choice, survival, trees: 0 })
+    trees = kept.get(at) else 0
+    if (survival == 0 and trees == 0) or @farm.is_cut_your_own(count.field) { continue }
+    @tags.push(Tag { count: at, order: position, choice, survival, trees: 0, kept: trees })
+    @tag_free(@tags.size - 1, trees)
   }
 }
 
@@ -109,10 +119,12 @@ fn Ledger.spare_first_cover(self, order: Size) -> Int {
   @first_cover[order] - @first_promised[order] * certain
 }
 
-// Frees up to `most` of a tag's trees, but none that its order needs for a promise.
+// Frees up to `most` of a tag's trees, but none that are kept or that its order needs for a
+// promise.
 pub fn Ledger.release(edit self, at: Size, most: Most) {
   tag = @tags[at]
-  trees = min(most, min(tag.trees, @spare_cover(tag) / tag.survival))
+  if tag.movable() == 0 { return }
+  trees = min(most, min(tag.movable(), @spare_cover(tag) / tag.survival))
   @tags[at].trees -= trees
   @free[tag.count] += trees
   @cover[tag.order] -= trees * tag.survival
@@ -155,11 +167,12 @@ pub fn Ledger.swap(edit self, there: Transfer, back: Transfer) -> Bool {
 
 pub fn Ledger.can_transfer(self, transfer: Transfer) -> Bool {
   from = @tags[transfer.from]
-  from.count == @tags[transfer.to].count and transfer.trees <= from.trees
+  from.count == @tags[transfer.to].count and transfer.trees <= from.movable()
 }
 
-// Empties the tags at these positions, and then gives each in turn its new number of trees, as far
-// as its count has them. If that would break a promise, this changes nothing and returns false.
+// Frees the movable trees of the tags at these positions, and then gives each in turn its new
+// number of them, as far as its count has them. If that would break a promise, this changes nothing
+// and returns false.
 pub fn Ledger.retag(edit self, wanted: Map<Size, Int>) -> Bool {
   claim result or identical(self, old self)
 

@@ -112,3 +112,33 @@ test "a swap can't move an order off a first choice that it was promised" {
   expect not ledger.swap(firs, pines)
   expect not ledger.swap(pines, firs)
 }
+
+// Two orders for this year's firs. The first keeps 10 of the 6-foot ones, and has been given 5
+// more.
+fn with_kept_trees() -> Ledger {
+  var ledger = Ledger.new(farm_with([count("fir", 6, 20), count("fir", 7, 20)]))
+  ledger.add_order(order("a", 2027, 15, [choice("fir", 6, 7)]), Map.of_pairs([(0, 10)]))
+  ledger.add_order(order("b", 2027, 15, [choice("fir", 6, 7)]))
+  ledger.tag_free(0, 5)
+  ledger.tag_free(3, 15)
+  ledger
+}
+
+test "kept trees aren't released, retagged or swapped" {
+  var released = with_kept_trees(), retagged = with_kept_trees()
+  released.release(0, 15)
+  expect released.tags[0].trees == 10
+
+  expect retagged.retag(Map.of_pairs([(0, 1), (2, 15)]))
+  expect retagged.tags.map(tag => tag.trees) == [11, 0, 9, 15]
+
+  expect with_kept_trees().can_transfer(Transfer { from: 0, to: 2, trees: 5 })
+  expect not with_kept_trees().can_transfer(Transfer { from: 0, to: 2, trees: 6 })
+}
+
+test "trees that won't survive have a tag if they're kept" {
+  var ledger = Ledger.new(farm_with([count("fir", 6, 10, loss_percent: 100)]))
+  ledger.add_order(order("a", 2028, 5, [choice("fir", 7, 7)]), Map.of_pairs([(0, 4)]))
+  ledger.release(0, 4)
+  expect ledger.free == [6] and ledger.expected(0) == 0
+}

@@ -14,7 +14,7 @@ pub const most_steps = 100_000
 pub type Matcher {
   // For each order, the positions of its tags, in the order that it would like to fill them.
   options: List<List<Size>>,
-  // For each count, the positions of its tags that aren't empty, which is a small part of them.
+  // For each count, the positions of its tags that have movable trees, which few of them do.
   holders: List<List<Size>>,
   // For each order, the last of its choices that it may now be given.
   last_choice: List<Size>,
@@ -35,8 +35,8 @@ pub fn Matcher.new(ledger: Ledger) -> Matcher {
   var options = List.filled(ledger.orders.size, List<Size>())
   var holders = List.filled(ledger.free.size, List<Size>())
   for at, tag in ledger.tags {
-    options[tag.order].push(at)
-    if tag.trees > 0 { holders[tag.count].push(at) }
+    if tag.survival > 0 { options[tag.order].push(at) }
+    if tag.movable() > 0 { holders[tag.count].push(at) }
   }
 
   for edit tags in options { tags.sort_by(at => preference(ledger, ledger.tags[at])) }
@@ -163,13 +163,13 @@ pub fn Matcher.improve(
   expected = ledger.expected(order)
   @trim(edit ledger, order, expected)
 
-  if @options[order].last_where(at => ledger.tags[at].trees > 0) is some(at)
+  if @options[order].last_where(at => ledger.tags[at].movable() > 0) is some(at)
       and ledger.tags[at].choice > 0 {
     worst = ledger.tags[at]
     @take_free(
       edit ledger,
       order,
-      ledger.cover[order] + min(worst.trees, most) * worst.survival,
+      ledger.cover[order] + min(worst.movable(), most) * worst.survival,
       worst.choice - 1,
     )
     @trim(edit ledger, order, expected)
@@ -198,7 +198,7 @@ fn Matcher.take_free(edit self, edit ledger: Ledger, order: Size, cover: Int, la
 pub fn Matcher.trim(edit self, edit ledger: Ledger, order: Size, kept: Int) {
   for at in reverse copy @options[order] {
     tag = ledger.tags[at]
-    if tag.trees > 0 {
+    if tag.movable() > 0 {
       ledger.release(at, (ledger.cover[order] - kept * certain) / tag.survival)
       @note_change(ledger, at)
     }
@@ -209,7 +209,7 @@ pub fn Matcher.trim(edit self, edit ledger: Ledger, order: Size, kept: Int) {
 fn Matcher.note_change(edit self, ledger: Ledger, at: Size) {
   tag = ledger.tags[at]
   @dead_ends.fewest[tag.count] = Int.max_value()  // A search has to meet the count's new holders.
-  if tag.trees > 0 {
+  if tag.movable() > 0 {
     _ = @holders[tag.count].push_unique(at)
   } else {
     @holders[tag.count].retain(other => other != at)

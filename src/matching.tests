@@ -70,3 +70,14 @@ test "however the trees are tagged, making room for an order costs nobody a tree
   var rng = random.new(seed)
   for _ in 0..50 { check_making_room(edit rng) }
 }
+
+test "an order is moved to make room, but only off the trees that it hasn't kept" {
+  var ledger = Ledger.new(farm_with([count("fir", 6, 10), count("fir", 7, 10)]))
+  ledger.add_order(order("any fir", 2027, 10, [choice("fir", 6, 7)]), Map.of_pairs([(0, 6)]))
+  ledger.add_order(order("short only", 2027, 10, [choice("fir", 6, 6)]))
+  ledger.tag_free(0, 4)
+
+  var matcher = Matcher.new(ledger)
+  _ = matcher.fill(edit ledger, 1, 10)
+  expect ledger.tags.map(tag => tag.trees) == [6, 4, 4]
+}

@@ -75,7 +75,7 @@ pub fn first_passed_over(ledger: Ledger, ranks: [Rank], last: Rank?) -> PassedOv
   first
 }
 
-// For each count, the trees that are free or are tagged for an order that gives way to this one.
+// For each count, the trees that are free or that a later order has to give up for this one.
 fn within_reach(ledger: Ledger, ranks: [Rank], held: [Tag], order: Size) -> List<Int> {
   proved require are_ranks_of(ranks, ledger.farm, ledger.orders)
   claim result.size == ledger.free.size
@@ -87,7 +87,7 @@ fn within_reach(ledger: Ledger, ranks: [Rank], held: [Tag], order: Size) -> List
 
   var trees = ledger.free.map(free => Int(free))
   for tag in held {
-    if gives_way(ledger, ranks, tag.order, order) { trees[tag.count] += tag.trees }
+    if gives_way(ledger, ranks, tag.order, order) { trees[tag.count] += tag.movable() }
   }
 
   trees

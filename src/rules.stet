@@ -121,7 +121,7 @@ pub spec fn comes_before(farm: Farm, orders: [Order], first: Int, second: Int) -
 }
 
 // The trees on a count that are tagged for orders that come after this one. Those before the
-// position `first_open` are left out.
+// position `first_open` are left out, and so are kept trees.
 pub spec fn held_by_later(
   farm: Farm,
   orders: [Order],
@@ -134,7 +134,7 @@ pub spec fn held_by_later(
     tag => if tag.count == count
         and tag.order >= first_open
         and comes_before(farm, orders, order, tag.order) {
-      tag.trees
+      max(0, tag.trees - tag.kept)
     } else {
       0
     }

@@ -10,7 +10,7 @@ pub fn Matcher.trade_for_hardier(edit self, edit ledger: Ledger, orders: [Size])
     options = @options[order]
     for frail in options {
       for hardy in options {
-        if ledger.tags[frail].trees == 0
+        if ledger.tags[frail].movable() == 0
             or ledger.tags[hardy].choice > @last_choice_for(ledger.tags[frail]) {
           break
         }
@@ -44,7 +44,7 @@ fn Matcher.try_trade(
 
   // Trade as many as possible. They come out even, and what we gain is freed for whoever needs it.
   frail_for_them = ledger.tags[replacement].survival
-  taken = min(held.trees, ours.trees * frail_for_them / held.survival)
+  taken = min(held.movable(), ours.movable() * frail_for_them / held.survival)
   given = (taken * held.survival).ceil_div(frail_for_them)
   gain = taken * ledger.tags[hardy].survival - given * ours.survival
   if gain < ours.survival { return false }

@@ -6,7 +6,7 @@ part of matching
 // to make room. No order loses a tree.
 pub fn Matcher.upgrade(edit self, edit ledger: Ledger, order: Size, choice: Size) {
   unwanted =
-    @options[order].filter(at => ledger.tags[at].choice > choice and ledger.tags[at].trees > 0)
+    @options[order].filter(at => ledger.tags[at].choice > choice and ledger.tags[at].movable() > 0)
   worst = unwanted.map(at => ledger.tags[at].choice).max() else return
   expected = ledger.expected(order)
 
