@@ -38,12 +38,13 @@ pub fn even_hands(held: [Hand], untagged: [Lot], tagged: [Lot]) -> List<Hand>? {
 fn fair_numbers(hands: [Hand]) -> List<Int> {
   now = hands.map(hand => hand.number)
   covers = now.map(number => number * certain)
-  if widest_gap(covers, shares(hands, total(covers))) <= leeway_in_number * certain { return now }
+  fair = shares_of_numbers(hands)
+  if widest_gap(covers, fair) <= leeway_in_number * certain { return now }
 
   due = limited_shares(
-    hands,
+    fair,
     total(covers),
-    hands.map(hand => hand.promised * certain),
+    hands.map(hand => hand.least_number() * certain),
     hands.map(hand => hand.ordered * certain),
   )
   var numbers = due.map(cover => cover / certain)
@@ -73,11 +74,15 @@ fn deal_choices(held: [Hand], numbers: [Int], least_first: [Int]) -> List<Hand> 
   var hands = List.filled_by(held.size, at => Hand { ..held[at], number: numbers[at], lots: [] })
   for choice in choices_held(held) {
     var lots = pool(held, choice)
+    cover = total(held.map(hand => hand.cover_of(choice)))
     due = limited_shares(
-      hands,
-      total(held.map(hand => hand.cover_of(choice))),
-      least_first.map(cover => if choice == 0 { cover } else { 0 }),
-      hands.map(hand => hand.missing_cover()),
+      shares_of_choice(hands, choice, cover),
+      cover,
+      List.filled_by(
+        hands.size,
+        at => max(hands[at].cover_of(choice), if choice == 0 { least_first[at] } else { 0 }),
+      ),
+      hands.map(hand => hand.cover_of(choice) + hand.missing_cover()),
     )
     for rounding in Rounding.all {
       for at, edit hand in hands {
@@ -97,13 +102,13 @@ fn top_up(edit hands: [Hand], take spare: List<Lot>) -> Bool {
   hands.all(hand => hand.missing_cover() == 0)
 }
 
-// Of the hands that have more than they were promised, the one that's furthest above its share, and
+// Of the hands that could have fewer trees, the one that's furthest above its share, and
 // then the last listed.
 fn best_off(hands: [Hand]) -> Size? {
-  due = shares(hands, total(hands.map(hand => hand.number * certain)))
+  due = shares_of_numbers(hands)
   positions = List.filled_by(hands.size, at => Size(at))
   positions
-    .filter(at => hands[at].number > hands[at].promised)
+    .filter(at => hands[at].number > hands[at].least_number())
     .max_by(at => (hands[at].number * certain - due[at], at))
 }
 
@@ -112,7 +117,7 @@ fn unevenness(hands: [Hand]) -> Int {
   var widest = 0
   for choice in choices_held(hands) {
     covers = hands.map(hand => hand.counted_cover_of(choice))
-    widest = max(widest, widest_gap(covers, shares(hands, total(covers))))
+    widest = max(widest, widest_gap(covers, shares_of_choice(hands, choice, total(covers))))
   }
 
   widest
@@ -131,7 +136,7 @@ fn is_same_mix(held: [Hand], dealt: [Hand]) -> Bool {
   held.map(hand => hand.number) == dealt.map(hand => hand.number)
 }
 
-// The choices that any of the hands has trees from, the best first.
+// The choices that any of the hands has trees to deal from, the best first.
 fn choices_held(hands: [Hand]) -> List<Size> {
   Set.of(hands.flat_map(hand => hand.lots.map(lot => lot.choice))).keys().sorted()
 }
@@ -149,16 +154,54 @@ fn pool(hands: [Hand], choice: Size) -> List<Lot> {
   by_option.values().sorted_by(lot => lot.option)
 }
 
-// Divides cover in proportion to what was ordered.
-fn shares(hands: [Hand], cover: i128) -> List<Int> {
-  ordered = hands.sum(hand => hand.ordered)
-  hands.map(hand => Int(cover * hand.ordered / ordered))
+// Each hand's share of all their survivors.
+fn shares_of_numbers(hands: [Hand]) -> List<Int> {
+  shares(
+    hands,
+    total(hands.map(hand => hand.number * certain)),
+    hands.map(hand => hand.least_number() * certain),
+    hands.map(hand => hand.ordered * certain),
+  )
 }
 
-// The same, but each share is kept from `least` to `most`. The others all rise or fall by the same
-// amount to make up for that, so that no one order bears it alone.
-fn limited_shares(hands: [Hand], cover: i128, least: [Int], most: [Int]) -> List<Int> {
-  exact = shares(hands, cover)
+// Each hand's share of this much cover from one choice.
+fn shares_of_choice(hands: [Hand], choice: Size, cover: i128) -> List<Int> {
+  most = hands.map(hand => hand.room_for(choice))
+  least = List.filled_by(hands.size, at => min(hands[at].kept_cover_of(choice), most[at]))
+  shares(hands, cover, least, most)
+}
+
+// Divides cover in proportion to what was ordered. Kept trees can put a share far outside `least`
+// to `most`. It then stops at that limit, and the other hands divide the rest in proportion.
+fn shares(hands: [Hand], cover: i128, least: [Int], most: [Int]) -> List<Int> {
+  var due = List.filled(hands.size, 0), left = cover
+  var open = List.filled_by(hands.size, at => Size(at))
+  loop {
+    ordered = open.sum(at => hands[at].ordered)
+    for at in open {
+      due[at] = if ordered == 0 { 0 } else { Int(left * hands[at].ordered / ordered) }
+    }
+
+    if hands.all(hand => hand.kept.is_empty()) { return due }
+    under = open.sum(at => i128(max(0, least[at] - due[at])))
+    over = open.sum(at => i128(max(0, due[at] - most[at])))
+    if under == 0 and over == 0 { return due }
+
+    // Those on the side that's further out in all would still be out once the rest had moved.
+    stopped =
+      open.filter(at => if under >= over { due[at] < least[at] } else { due[at] > most[at] })
+    for at in stopped {
+      due[at] = if under >= over { least[at] } else { most[at] }
+      left -= due[at]
+    }
+
+    open.retain(at => not stopped.has(at))
+  }
+}
+
+// Keeps each of these shares of some cover from `least` to `most`. The others all rise or fall by
+// the same amount to make up for that, so that no one order bears it alone.
+fn limited_shares(exact: List<Int>, cover: i128, least: [Int], most: [Int]) -> List<Int> {
   if shifted(exact, 0, least, most) == exact { return exact }
 
   var low = -total(exact), high = total(most) + 1

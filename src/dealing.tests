@@ -68,3 +68,31 @@ test "a hand keeps the first choices that it was promised, and the rest are shar
   third = promised(100, [lot(1, 100, 100)])
   expect mixes(even_hands([first, second, third], [], [])) == [(13, 87), (9, 91), (8, 92)]
 }
+
+fn keeping(ordered: Trees, kept: [Lot], lots: [Lot]) -> Hand {
+  Hand { ..open(ordered, lots), kept: copy kept }
+}
+
+test "kept trees count toward a hand's share" {
+  held = [keeping(100, [lot(0, 100, 20)], [lot(1, 100, 80)]), open(100, [lot(0, 100, 100)])]
+  expect mixes(even_hands(held, [], [])) == [(40, 40), (60, 40)]
+}
+
+test "a hand that keeps more than its share gets no more, and the rest are in proportion" {
+  first = keeping(100, [lot(0, 100, 100)], [])
+  others = [open(100, [lot(0, 100, 40), lot(1, 100, 60)]), open(300, [lot(1, 100, 300)])]
+  expect mixes(even_hands([first] + others, [], [])) == [(0, 0), (10, 90), (30, 270)]
+}
+
+test "kept substitutes leave a hand less room for its first choice" {
+  first = keeping(100, [lot(1, 100, 90)], [lot(1, 100, 10)])
+  others = [open(100, [lot(1, 100, 100)]), open(300, [lot(0, 100, 210), lot(1, 100, 90)])]
+  expect mixes(even_hands([first] + others, [], [])) == [(10, 0), (50, 50), (150, 150)]
+}
+
+test "a hand's number isn't shared below what it keeps" {
+  first = Hand { ..keeping(100, [lot(0, 100, 70)], []), number: 70 }
+  second = Hand { ..open(100, [lot(0, 100, 40)]), number: 40 }
+  third = Hand { ..open(300, []), number: 0 }
+  expect mixes(even_hands([first, second, third], [], [])) == [(0, 0), (10, 0), (30, 0)]
+}

@@ -8,9 +8,10 @@ pub data Lot { option: Size, choice: Size, survival: Survival, trees: Int }
 pub data Hand {
   ordered: Trees,
   number: Int,          // the whole survivors that its trees should come to
-  promised: Int,        // the least that its number may be
+  promised: Int,        // the survivors that it can count on
   first_promised: Int,  // the survivors of its first choice that it can count on
   lots: List<Lot>,
+  kept: List<Lot> = [],  // already tagged, so they count toward its mix but can't be dealt
 }
 
 pub type Rounding = down | up
@@ -22,18 +23,39 @@ const most_rounds = 8
 
 fn Lot.cover(self) -> Int { @trees * @survival }
 
+// The cover from those of the lots whose choice passes a test.
+fn cover_where(lots: [Lot], is_counted: fn(Size) -> Bool) -> Int {
+  lots.sum(lot => if is_counted(lot.choice) { lot.cover() } else { 0 })
+}
+
 pub fn Hand.cover_of(self, choice: Size) -> Int {
-  @lots.sum(lot => if lot.choice == choice { lot.cover() } else { 0 })
+  cover_where(@lots, other => other == choice) + @kept_cover_of(choice)
 }
 
 // The same, without any fraction that's beyond the hand's number. That comes off its worst choice.
 pub fn Hand.counted_cover_of(self, choice: Size) -> Int {
-  better = @lots.sum(lot => if lot.choice < choice { lot.cover() } else { 0 })
-  min(@cover_of(choice), max(0, @number * certain - better))
+  min(@cover_of(choice), @room_for(choice))
 }
 
+// The part of its number that's left for a choice, after better ones and kept trees of worse ones.
+pub fn Hand.room_for(self, choice: Size) -> Int {
+  better = cover_where(@lots, other => other < choice)
+  max(0, @number * certain - better - cover_where(@kept, other => other != choice))
+}
+
+pub fn Hand.kept_cover_of(self, choice: Size) -> Int {
+  cover_where(@kept, other => other == choice)
+}
+
+fn Hand.kept_cover(self) -> Int { @kept.sum(lot => lot.cover()) }
+
+// Its number can't be less than what it was promised, or than what its kept trees come to.
+pub fn Hand.least_number(self) -> Int { max(@promised, @kept_cover() / certain) }
+
 // This is negative if the hand is short of its number.
-fn Hand.slack(self) -> Int { @lots.sum(lot => lot.cover()) - @number * certain }
+fn Hand.slack(self) -> Int {
+  @lots.sum(lot => lot.cover()) + @kept_cover() - @number * certain
+}
 
 pub fn Hand.missing_cover(self) -> Int { max(0, -@slack()) }
 
