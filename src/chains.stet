@@ -51,11 +51,11 @@ fn Matcher.find_chain(edit self, ledger: Ledger, order: Size) -> Finding {
     if move.least >= @dead_ends.fewest[count] { continue }
     for at in @holders[count] {
       held = ledger.tags[at]
-      if held.movable() < move.least or held.order == order { continue }
+      if @movable(held) < move.least or held.order == order { continue }
 
       // An order can be in a chain twice, but may only spend its slack once.
       is_new = search.options_tried[held.order] == 0
-      slack = if is_new {
+      slack = if is_new and not @is_claimant(held.order) {
         min(ledger.cover[held.order] % certain, ledger.spare_cover(held))
       } else {
         0
@@ -74,7 +74,7 @@ fn Matcher.try_options(self, ledger: Ledger, edit search: Search, order: Size, g
   var last_choice = @last_choice[order], cover_cost = 1.0
   if gives is some(given) {
     last_choice = @last_choice_for(ledger.tags[given.tag])
-    cover_cost = search.moves[given.to].cost * F64(ledger.tags[given.tag].survival)
+    cover_cost = search.moves[given.to].cost * F64(@worth(ledger.tags[given.tag]))
   }
 
   for at in @options[order][search.options_tried[order]..] {
@@ -83,15 +83,16 @@ fn Matcher.try_options(self, ledger: Ledger, edit search: Search, order: Size, g
     search.options_tried[order] += 1
     if search.is_followed[tag.count] { continue }
 
-    cost = cover_cost / F64(tag.survival)
+    cost = cover_cost / F64(@worth(tag))
     if search.best_move[tag.count] is some(best) and search.moves[best].cost <= cost { continue }
 
     least = if gives is some(given) {
-      given.replacements(ledger, search.moves[given.to].least, tag)
+      @replacements(ledger, given, search.moves[given.to].least, tag)
     } else {
       1
     }
 
+    if least > @room(tag) { continue }
     search.best_move[tag.count] = search.moves.size
     search.waiting.push((cost, search.moves.size), (a, b) => a < b)
     search.moves.push(Move { takes: at, gives, least, cost })
@@ -117,8 +118,14 @@ fn Search.orders_met(self, first_order: Size) -> List<Size> {
 
 // The trees that have to be added to `replacement` to make up for handing over `trees`. That's
 // none if the order's slack covers them.
-fn Handover.replacements(self, ledger: Ledger, trees: Int, replacement: Tag) -> Int {
-  max(0, trees * ledger.tags[@tag].survival - @slack).ceil_div(replacement.survival)
+fn Matcher.replacements(
+  self,
+  ledger: Ledger,
+  given: Handover,
+  trees: Int,
+  replacement: Tag,
+) -> Int {
+  max(0, trees * @worth(ledger.tags[given.tag]) - given.slack).ceil_div(@worth(replacement))
 }
 
 // Follows a move back to the first order.
@@ -129,35 +136,38 @@ fn Search.chain(self, position: Size) -> List<Move> {
 }
 
 // The most trees that a chain can bring to its first order.
-fn capacity(ledger: Ledger, chain: [Move]) -> Int {
+fn Matcher.capacity(self, ledger: Ledger, chain: [Move]) -> Int {
   var trees: Int = ledger.free[ledger.tags[chain[0].takes].count]
   for move in chain {
+    taken = ledger.tags[move.takes]
+    trees = min(trees, @room(taken))
     given = move.gives else break
     held = ledger.tags[given.tag]
-    trees =
-      min(held.movable(), (trees * ledger.tags[move.takes].survival + given.slack) / held.survival)
+    trees = min(@movable(held), (trees * @worth(taken) + given.slack) / @worth(held))
   }
 
   trees
 }
 
 // The trees that each move takes, to add up to `missing` billionths of a tree to the first order.
-fn amounts(ledger: Ledger, chain: [Move], missing: Int) -> List<Int> {
+fn Matcher.amounts(self, ledger: Ledger, chain: [Move], missing: Int) -> List<Int> {
   first = chain.size - 1
-  wanted = missing.ceil_div(ledger.tags[chain[first].takes].survival)
-  var trees = List.filled(chain.size, min(wanted, capacity(ledger, chain)))
+  wanted = missing.ceil_div(@worth(ledger.tags[chain[first].takes]))
+  var trees = List.filled(chain.size, min(wanted, @capacity(ledger, chain)))
   for at in reverse 0..first {
     given = chain[at].gives else panic("only the first order gives nothing up")
-    trees[at] = given.replacements(ledger, trees[at + 1], ledger.tags[chain[at].takes])
+    trees[at] = @replacements(ledger, given, trees[at + 1], ledger.tags[chain[at].takes])
   }
 
   trees
 }
 
 // Moves these amounts of trees along a chain. Each order but the first can expect just as many
-// trees afterward.
+// trees afterward, or if it's a claimant, has just as many.
 fn Matcher.shift(edit self, edit ledger: Ledger, chain: [Move], trees: [Int]) {
-  moved = chain[..chain.size - 1].map(move => ledger.tags[move.takes].order)
+  moved = chain[..chain.size - 1]
+    .map(move => ledger.tags[move.takes].order)
+    .filter(order => not @is_claimant(order))
   expected = moved.map(order => ledger.expected(order))
 
   // Each order takes its new trees first, or the ledger wouldn't let the old ones go.
@@ -165,7 +175,12 @@ fn Matcher.shift(edit self, edit ledger: Ledger, chain: [Move], trees: [Int]) {
     ledger.tag_free(move.takes, trees[at])
     @note_change(ledger, move.takes)
     given = move.gives else break
-    ledger.release(given.tag, trees[at + 1])
+    if @is_claimant(ledger.tags[given.tag].order) {
+      ledger.give_way(given.tag, trees[at + 1])
+    } else {
+      ledger.release(given.tag, trees[at + 1])
+    }
+
     @note_change(ledger, given.tag)
   }
 

@@ -1,9 +1,11 @@
 // The library's way in: `plan` shares a farm's trees among its contracts and this year's requests.
 import ./farm { Farm, Order, Trees }
+import ./keeping
 import ./ledger { Ledger, Tag }
 import ./problems
 import ./rules
 import ./sharing
+import ./sheet { OldTag, Sheet }
 
 pub data Plan {
   farm: Farm,
@@ -11,13 +13,15 @@ pub data Plan {
   expected: List<Trees>,    // for each order, the trees that it should get after losses
   tags: List<Tag>,          // the trees to tag, by order
   unassigned: List<Trees>,  // for each of the farm's counts, the trees that have no tag
+  old_tags: List<OldTag>?,  // those that were on the trees, if the plan was made around any
 }
 
 pub fn Plan.shortage(self, order: Size) -> Int { @orders[order].trees - @expected[order] }
 
 // Reserves trees for the farm's signed contracts, and then divides the rest among the requests.
-// Fails with a problems.Problem if the records have a mistake. A shortage isn't a failure.
-pub fn plan(farm: Farm, requests: [Order]) -> Plan {
+// If some trees are `tagged` already, their tags stay unless there's a keeping.Reason. Fails with a
+// problems.Problem if the records have a mistake. A shortage isn't a failure.
+pub fn plan(farm: Farm, requests: [Order], tagged: Sheet? = none) -> Plan {
   claim if succeeds {
     result.farm == farm
       and result.orders == farm.contracts + requests
@@ -68,27 +72,34 @@ pub fn plan(farm: Farm, requests: [Order]) -> Plan {
 
   // Each contract keeps what was reserved for it.
   claim if succeeds {
-    every at in 0..farm.contracts.size { result.expected[at] >= reserve(farm).promised[at] }
+    every at in 0..farm.contracts.size {
+      result.expected[at] >= reserve(farm, result.old_tags else []).promised[at]
+    }
   }
 
-  claim if succeeds and requests.is_empty() { result.expected == reserve(farm).promised }
+  claim if succeeds and requests.is_empty() {
+    result.expected == reserve(farm, result.old_tags else []).promised
+  }
 
   // It keeps its first choice too, all but an odd tree.
   claim if succeeds {
     every at in 0..farm.contracts.size {
-      rules.first_choices(result.tags, at) >= rules.first_choices(reserve(farm).tags, at) - 1
+      rules.first_choices(result.tags, at)
+        >= rules.first_choices(reserve(farm, result.old_tags else []).tags, at) - 1
     }
   }
 
   claim if succeeds and requests.is_empty() {
     every at in 0..farm.contracts.size {
-      rules.first_choices(result.tags, at) == rules.first_choices(reserve(farm).tags, at)
+      rules.first_choices(result.tags, at)
+        == rules.first_choices(reserve(farm, result.old_tags else []).tags, at)
     }
   }
 
   problems.check(farm, requests)
-  var ledger = reserve(farm)
-  if not requests.is_empty() { serve(edit ledger, requests, :uncommitted) }
+  old_tags = if tagged is some(given) { problems.check_tags(farm, given) } else { [] }
+  var ledger = reserve(farm, old_tags)
+  if not requests.is_empty() { serve(edit ledger, requests, old_tags, :uncommitted) }
   spec first_open = if requests.is_empty() { 0 } else { farm.contracts.size }
   prove every at, promised in ledger.promised {
     promised >= rules.could_expect(farm, ledger.orders, ledger.tags, ledger.free, first_open, at)
@@ -113,12 +124,14 @@ pub fn plan(farm: Farm, requests: [Order]) -> Plan {
     expected: ledger.promised,
     tags: ledger.tags.filter(tag => tag.trees > 0),
     unassigned: ledger.free,
+    old_tags: if tagged is none { none } else { old_tags },
   }
 }
 
 // No requests, whatever they are, leave a contract shorter than it would be with none.
-pub proof fn sales_never_deepen_a_shortage(farm: Farm, requests: [Order]) {
-  claim if try_plan(farm, requests) is some(with_sales) and try_plan(farm, []) is some(without) {
+pub proof fn sales_never_deepen_a_shortage(farm: Farm, requests: [Order], tagged: Sheet?) {
+  claim if try_plan(farm, requests, tagged) is some(with_sales)
+      and try_plan(farm, [], tagged) is some(without) {
     every contract in 0..farm.contracts.size {
       with_sales.expected[contract] >= without.expected[contract]
     }
@@ -126,8 +139,9 @@ pub proof fn sales_never_deepen_a_shortage(farm: Farm, requests: [Order]) {
 }
 
 // No requests, whatever they are, move more than an odd tree of a contract to a substitute.
-pub proof fn sales_leave_first_choices_alone(farm: Farm, requests: [Order]) {
-  claim if try_plan(farm, requests) is some(with_sales) and try_plan(farm, []) is some(without) {
+pub proof fn sales_leave_first_choices_alone(farm: Farm, requests: [Order], tagged: Sheet?) {
+  claim if try_plan(farm, requests, tagged) is some(with_sales)
+      and try_plan(farm, [], tagged) is some(without) {
     every contract in 0..farm.contracts.size {
       rules.first_choices(with_sales.tags, contract)
         >= rules.first_choices(without.tags, contract) - 1
@@ -136,18 +150,18 @@ pub proof fn sales_leave_first_choices_alone(farm: Farm, requests: [Order]) {
 }
 
 // A claim can't call a function that fails, so those above call this.
-fn try_plan(farm: Farm, requests: [Order]) -> Plan? {
-  plan(farm, requests) catch _ { none }
+fn try_plan(farm: Farm, requests: [Order], tagged: Sheet?) -> Plan? {
+  plan(farm, requests, tagged) catch _ { none }
 }
 
-// The contracts get their promises before the ledger has heard of any request.
-fn reserve(farm: Farm) -> Ledger {
+// The contracts get their promises before the ledger has heard of any request, or of its tags.
+fn reserve(farm: Farm, old_tags: [OldTag]) -> Ledger {
   var ledger = Ledger.new(farm)
-  serve(edit ledger, farm.contracts, :signed)
+  serve(edit ledger, farm.contracts, old_tags, :signed)
   ledger
 }
 
-fn serve(edit ledger: Ledger, orders: [Order], commitment: sharing.Commitment) {
+fn serve(edit ledger: Ledger, orders: [Order], old_tags: [OldTag], commitment: sharing.Commitment) {
   claim identical(ledger.farm, old ledger.farm), ledger.orders == old ledger.orders + orders
   claim ledger.promised.size == ledger.orders.size
   claim every at, order in ledger.orders {
@@ -174,7 +188,7 @@ fn serve(edit ledger: Ledger, orders: [Order], commitment: sharing.Commitment) {
   for at, order in orders {
     invariant ledger.orders == old ledger.orders + orders[..at]
 
-    ledger.add_order(order)
+    ledger.add_order(order, keeping.trees_kept(ledger.farm, order, old_tags))
   }
 
   sharing.serve_new_orders(edit ledger, commitment)

@@ -1,5 +1,5 @@
 import ./farm { Choice, Count, Height }
-import ./samples { choice, count, farm_with, in_separate_rows, order }
+import ./samples { choice, count, farm_with, in_separate_rows, order, sheet_for }
 
 // Each of the plan's tags, as (order, position of the count, trees).
 fn Plan.tagged(self) -> List<(Text, Int, Int)> {
@@ -418,4 +418,30 @@ test "the tree that an even mix costs in rounding comes from the last contract t
   result = plan(farm, [])
   expect result.expected == [99, 100, 100, 8]
   expect result.tagged()[..4] == [("ann", 0, 50), ("ann", 1, 50), ("bob", 0, 50), ("bob", 1, 51)]
+}
+
+test "a tag stays, even against a better standing or when better trees are free" {
+  farm = farm_with([count("fir", 6, 10), count("pine", 6, 10)])
+  requests = [
+    order("new", 2027, 10, fir_or_pine(6), customer: "newcomer"),
+    order("old", 2027, 10, [choice("pine", 6, 6)], customer: "loyal"),
+  ]
+  expect plan(farm, requests, sheet_for(farm, [("new", 1, 7)])).tagged()
+    == [("new", 0, 3), ("new", 1, 7), ("old", 1, 3)]
+}
+
+test "a contract's tag stays, even if an earlier contract is short for it" {
+  any_fir = [choice("fir", 1, 20)]
+  farm = farm_with(
+    [count("fir", 6, 10)],
+    [order("near", 2028, 10, any_fir), order("far", 2029, 10, any_fir)],
+  )
+  expect plan(farm, [], sheet_for(farm, [("far", 0, 7)])).expected == [3, 7]
+}
+
+test "kept substitutes count toward the mix of alike orders" {
+  farm = farm_with([count("fir", 6, 60), count("pine", 6, 200)])
+  requests = [order("ann", 2027, 100, fir_or_pine(6)), order("bob", 2027, 100, fir_or_pine(6))]
+  expect plan(farm, requests, sheet_for(farm, [("ann", 1, 50)])).tagged()
+    == [("ann", 0, 30), ("ann", 1, 70), ("bob", 0, 30), ("bob", 1, 70)]
 }

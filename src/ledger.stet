@@ -19,6 +19,9 @@ pub data Tag {
 // The trees that the crew hasn't tagged yet, which the planner may still move.
 pub fn Tag.movable(self) -> Trees { max(0, @trees - @kept) }
 
+// The kept trees that a contract has taken.
+pub fn Tag.owed(self) -> Trees { max(0, @kept - @trees) }
+
 // What some of a tag's trees add to its order's cover from its first choice.
 fn Tag.first_cover_of(self, trees: Int) -> Int {
   if @choice == 0 { trees * @survival } else { 0 }
@@ -122,9 +125,20 @@ fn Ledger.spare_first_cover(self, order: Size) -> Int {
 // Frees up to `most` of a tag's trees, but none that are kept or that its order needs for a
 // promise.
 pub fn Ledger.release(edit self, at: Size, most: Most) {
+  @untag(at, min(most, @tags[at].movable()))
+}
+
+// Frees up to `most` of a request's trees for a contract, even if they're kept.
+pub fn Ledger.give_way(edit self, at: Size, most: Most) {
+  require @tags[at].order >= @farm.contracts.size
+
+  @untag(at, most)
+}
+
+fn Ledger.untag(edit self, at: Size, most: Most) {
   tag = @tags[at]
-  if tag.movable() == 0 { return }
-  trees = min(most, min(tag.movable(), @spare_cover(tag) / tag.survival))
+  var trees = min(most, tag.trees)
+  if tag.survival > 0 { trees = min(trees, @spare_cover(tag) / tag.survival) }
   @tags[at].trees -= trees
   @free[tag.count] += trees
   @cover[tag.order] -= trees * tag.survival

@@ -1,5 +1,5 @@
 // Finds trees for one order at a time.
-part chains, evening, trades, upgrades
+part chains, evening, reclaiming, trades, upgrades
 
 import ./dealing
 import ./farm { Trees }
@@ -21,6 +21,8 @@ pub type Matcher {
   // What failed searches have learned, which saves most of the time on a crowded farm. It's only
   // true until trees are freed or more choices are allowed, so the caller has to reset it then.
   pub dead_ends: DeadEnds,
+  // Orders from this position on are claimants, which only look for trees that they had.
+  first_claimant: Size,
 }
 
 // For each count, the fewest trees that a search has failed to get from it.
@@ -31,12 +33,16 @@ pub fn DeadEnds.new(ledger: Ledger) -> DeadEnds {
 }
 
 // Make a new Matcher after adding an order to the ledger.
-pub fn Matcher.new(ledger: Ledger) -> Matcher {
+pub fn Matcher.new(ledger: Ledger) -> Matcher { Matcher.with_claimants(ledger, ledger.orders.size) }
+
+fn Matcher.with_claimants(ledger: Ledger, first_claimant: Size) -> Matcher {
   var options = List.filled(ledger.orders.size, List<Size>())
   var holders = List.filled(ledger.free.size, List<Size>())
   for at, tag in ledger.tags {
-    if tag.survival > 0 { options[tag.order].push(at) }
-    if tag.movable() > 0 { holders[tag.count].push(at) }
+    is_claim = tag.order >= first_claimant
+    if (is_claim and tag.kept == 0) or (not is_claim and tag.survival == 0) { continue }
+    options[tag.order].push(at)
+    if tag.movable() > 0 or (is_claim and tag.trees > 0) { holders[tag.count].push(at) }
   }
 
   for edit tags in options { tags.sort_by(at => preference(ledger, ledger.tags[at])) }
@@ -45,6 +51,7 @@ pub fn Matcher.new(ledger: Ledger) -> Matcher {
     holders,
     last_choice: List.filled(ledger.orders.size, 0),
     dead_ends: DeadEnds(ledger),
+    first_claimant,
   }
 }
 
@@ -78,7 +85,7 @@ pub fn Matcher.fill(edit self, edit ledger: Ledger, order: Size, target: Int) ->
       :chain(_) if chains_left == 0 => rivals = [order]
       :chain(chain) => {
         chains_left -= 1
-        @shift(edit ledger, chain, amounts(ledger, chain, target * certain - ledger.cover[order]))
+        @shift(edit ledger, chain, @amounts(ledger, chain, target * certain - ledger.cover[order]))
       }
       :blocked(orders) => {
         // Frail trees that don't add up to a survivor may be just what a rival could be moved to.
@@ -209,7 +216,7 @@ pub fn Matcher.trim(edit self, edit ledger: Ledger, order: Size, kept: Int) {
 fn Matcher.note_change(edit self, ledger: Ledger, at: Size) {
   tag = ledger.tags[at]
   @dead_ends.fewest[tag.count] = Int.max_value()  // A search has to meet the count's new holders.
-  if tag.movable() > 0 {
+  if @movable(tag) > 0 {
     _ = @holders[tag.count].push_unique(at)
   } else {
     @holders[tag.count].retain(other => other != at)

@@ -2,6 +2,7 @@
 import ./farm {
   Choice, Count, Customer, Farm, Field, Grade, Height, Loss, Name, Order, Trees, Year,
 }
+import ./sheet { Entry, Sheet }
 
 // Premium trees in the north field, which grow a foot a year.
 pub fn count(species: Name, height: Height, trees: Trees, loss_percent: Loss = 0) -> Count {
@@ -53,4 +54,14 @@ pub fn in_separate_rows(farm: Farm) -> Farm {
   }
 
   separate
+}
+
+// Each tag is (order, position of the count, trees).
+pub fn sheet_for(farm: Farm, tags: [(Name, Size, Trees)]) -> Sheet {
+  entries = tags.map(((id, at, trees)) => {
+    Count { field, species, height, grade, .. } = farm.counts[at]
+    Entry { field, species, height, grade, order: id, trees }
+  })
+
+  Sheet { year: farm.year, tags: entries }
 }

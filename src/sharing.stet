@@ -1,5 +1,6 @@
 // Decides who is served first.
 import ./farm { Choice, Grade }
+import ./giving_way
 import ./ledger { Ledger }
 import ./matching { Matcher }
 import ./priority { Rank }
@@ -15,9 +16,11 @@ pub fn serve_new_orders(edit ledger: Ledger, commitment: Commitment) {
   claim every order in 0..ledger.orders.size { priority.is_served_in_turn(ledger, order) }
 
   ranks = priority.ranks(ledger)
-  var matcher = Matcher.new(ledger)
   var served = tiers(ranks, 0, ledger.promised.size).flat_map(tier => tier)
   new_tiers = tiers(ranks, ledger.promised.size, ledger.orders.size)
+  if commitment is :uncommitted { giving_way.reclaim_tags(edit ledger, new_tiers) }
+
+  var matcher = Matcher.new(ledger)
   for tier in new_tiers {
     share(edit ledger, edit matcher, tier)
     served.extend(tier)

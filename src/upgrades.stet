@@ -54,7 +54,7 @@ fn Matcher.affordable_amounts(
   }
 
   while missing > 0 {
-    trees = amounts(ledger, chain, missing)
+    trees = @amounts(ledger, chain, missing)
     if trees[0] * source_survival - trees[first] * gaining.survival <= spare { return trees }
     missing = trees[first] / 2 * gaining.survival
   }

@@ -1,0 +1,62 @@
+import ./farm { Choice, Farm, Name, Order, Trees }
+import ./harvest
+import ./samples { choice, count, farm_with, order, sheet_for }
+
+// The trees that each order ends up with on each count. A tag is (order, count's position, trees).
+fn replanned(farm: Farm, requests: [Order], tags: [(Name, Size, Trees)]) -> List<List<Int>> {
+  result = harvest.plan(farm, requests, sheet_for(farm, tags))
+  var trees = List.filled(result.orders.size, List.filled(farm.counts.size, 0))
+  for tag in result.tags { trees[tag.order][tag.count] = tag.trees }
+  trees
+}
+
+fn sale(id: Name, trees: Trees, accepts: [Choice], customer: Name = "regular") -> Order {
+  order(id, 2027, trees, accepts, customer)
+}
+
+fn short_firs() -> List<Choice> { [choice("fir", 6, 6)] }
+fn tall_firs() -> List<Choice> { [choice("fir", 7, 7)] }
+fn any_firs() -> List<Choice> { [choice("fir", 1, 20)] }
+
+test "a contract takes untagged trees that do as well, even if it needs more of them" {
+  farm = farm_with(
+    [count("fir", 6, 10), count("fir", 7, 30, loss_percent: 50)],
+    [order("signed", 2028, 10, any_firs())],
+  )
+  expect replanned(farm, [sale("a", 10, short_firs())], [("a", 0, 10)]) == [[0, 20], [10, 0]]
+}
+
+test "another contract is moved so that a request can keep its tags" {
+  farm = farm_with(
+    [count("fir", 5, 10), count("fir", 6, 10), count("fir", 7, 10)],
+    [sale("low", 10, [choice("fir", 5, 6)]), sale("high", 10, [choice("fir", 6, 7)])],
+  )
+  expect replanned(farm, [sale("a", 10, any_firs())], [("a", 1, 10)])
+    == [[10, 0, 0], [0, 0, 10], [0, 10, 0]]
+}
+
+test "a contract isn't given a substitute to spare a request's tags" {
+  accepts = short_firs() + [choice("pine", 6, 6)]
+  farm = farm_with([count("fir", 6, 10), count("pine", 6, 10)], [sale("signed", 4, accepts)])
+  expect replanned(farm, [sale("a", 10, accepts)], [("a", 0, 10)]) == [[4, 0], [6, 4]]
+}
+
+test "the last request gives way, even if the contract would rather have another's trees" {
+  farm = farm_with([count("fir", 6, 10), count("fir", 7, 10)], [sale("signed", 12, any_firs())])
+  requests = [sale("new", 10, short_firs(), "newcomer"), sale("old", 10, tall_firs(), "loyal")]
+  expect replanned(farm, requests, [("new", 0, 10), ("old", 1, 10)]) == [[10, 2], [0, 0], [0, 8]]
+}
+
+test "a request whose trees wouldn't help keeps them" {
+  farm = farm_with([count("fir", 6, 10), count("fir", 7, 10)], [sale("signed", 4, tall_firs())])
+  requests = [sale("new", 10, short_firs(), "newcomer"), sale("old", 10, any_firs(), "loyal")]
+  expect replanned(farm, requests, [("new", 0, 10), ("old", 1, 10)]) == [[0, 4], [10, 0], [0, 6]]
+}
+
+test "a request keeps trees that won't last until its year, if a contract has others" {
+  farm = farm_with(
+    [count("fir", 6, 10), count("fir", 7, 10, loss_percent: 100)],
+    [sale("signed", 12, any_firs())],
+  )
+  expect replanned(farm, [order("a", 2028, 5, any_firs())], [("a", 1, 10)]) == [[10, 2], [0, 8]]
+}

@@ -1,0 +1,76 @@
+// Contracts are reserved their trees as if there were no requests, so they may take some that are
+// tagged for one. A request reclaims those with a chain that moves the contract to other trees.
+//
+// What matters here is how many tags stay on. So each of a request's trees counts as one, whatever
+// its losses, and a request only moves among the trees that it had.
+part of matching
+
+// A Matcher in which the orders that aren't confirmed yet reclaim the trees that they're owed.
+pub fn Matcher.for_reclaiming(ledger: Ledger) -> Matcher {
+  var matcher = Matcher.with_claimants(ledger, ledger.promised.size)
+  for order in ledger.promised.size..ledger.orders.size {
+    matcher.last_choice[order] = ledger.orders[order].accepts.size - 1
+  }
+
+  matcher
+}
+
+fn Matcher.is_claimant(self, order: Size) -> Bool { order >= @first_claimant }
+
+// The trees that a chain may take from a tag.
+fn Matcher.movable(self, tag: Tag) -> Trees {
+  if @is_claimant(tag.order) { tag.trees } else { tag.movable() }
+}
+
+// The trees that a chain may add to a tag.
+fn Matcher.room(self, tag: Tag) -> Int {
+  if @is_claimant(tag.order) { tag.owed() } else { Int.max_value() }
+}
+
+// What one of a tag's trees counts for, in billionths.
+fn Matcher.worth(self, tag: Tag) -> growth.Survival {
+  if @is_claimant(tag.order) { certain } else { tag.survival }
+}
+
+// All the trees that a claimant had.
+pub fn Matcher.trees_claimed(self, ledger: Ledger, order: Size) -> Int {
+  @options[order].sum(at => Int(ledger.tags[at].kept))
+}
+
+// Gives a claimant its trees back until it has `target` of them. If it ends up with fewer, this
+// returns it along with the rivals that its search met, and otherwise an empty list.
+pub fn Matcher.reclaim(edit self, edit ledger: Ledger, order: Size, target: Int) -> List<Size> {
+  var missing = target - @trees_tagged(ledger, order).sum()
+  for at in copy @options[order] {
+    tag = ledger.tags[at]
+    trees = min(missing, min(tag.owed(), ledger.free[tag.count]))
+    if trees <= 0 { continue }
+    ledger.tag_free(at, trees)
+    @note_change(ledger, at)
+    missing -= trees
+  }
+
+  for _ in 0..most_steps {
+    if missing <= 0 { return [] }
+    match @find_chain(ledger, order) {
+      :chain(chain) => {
+        wanted = min(missing, @capacity(ledger, chain))
+        @shift(edit ledger, chain, @amounts(ledger, chain, wanted * certain))
+        missing = target - @trees_tagged(ledger, order).sum()
+      }
+      :blocked(rivals) => return rivals
+    }
+  }
+
+  [order]
+}
+
+// Frees all of these claimants' trees, so that they can be reclaimed in another order.
+pub fn Matcher.let_go(edit self, edit ledger: Ledger, orders: [Size]) {
+  for at in orders.flat_map(order => @options[order]) {
+    ledger.give_way(at, ledger.tags[at].trees)
+    @note_change(ledger, at)
+  }
+
+  @dead_ends = DeadEnds(ledger)
+}
