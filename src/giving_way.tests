@@ -60,3 +60,36 @@ test "a request keeps trees that won't last until its year, if a contract has ot
   )
   expect replanned(farm, [order("a", 2028, 5, any_firs())], [("a", 1, 10)]) == [[10, 2], [0, 8]]
 }
+
+// What equal requests keep of one count when a contract takes some. Each is (ordered, tagged).
+fn kept_after(taken: Trees, equals: [(Trees, Trees)]) -> List<Int> {
+  farm = farm_with(
+    [count("fir", 6, equals.sum(equal => Int(equal.1)))],
+    [sale("signed", taken, short_firs())],
+  )
+  requests = List.filled_by(equals.size, at => sale("r{at}", equals[at].0, short_firs()))
+  tags = List.filled_by(equals.size, at => (requests[at].id, Size(0), equals[at].1))
+  replanned(farm, requests, tags)[1..].map(trees => trees[0])
+}
+
+test "among equals, each tree comes from the largest fraction tagged, and then the last listed" {
+  expect kept_after(40, [(50, 50), (100, 50)]) == [20, 40]
+  expect kept_after(1, [(10, 10), (3, 3), (7, 7)]) == [10, 3, 6]
+  expect kept_after(2, [(10, 10), (3, 3), (7, 7)]) == [10, 2, 6]
+  expect kept_after(4, [(10, 10), (3, 3), (7, 7)]) == [8, 2, 6]
+  expect kept_after(500_000_001, [(1_000_000_000, 500_000_000), (1_000_000_000, 500_000_000)])
+    == [250_000_000, 249_999_999]
+}
+
+test "trees that wouldn't help still count toward a request's fraction" {
+  farm = farm_with([count("fir", 6, 20), count("fir", 7, 10)], [sale("signed", 6, short_firs())])
+  requests = [sale("a", 20, any_firs()), sale("b", 10, short_firs())]
+  expect replanned(farm, requests, [("a", 0, 10), ("a", 1, 10), ("b", 0, 10)])
+    == [[6, 0], [6, 10], [8, 0]]
+}
+
+test "an order for no trees gives way before its equals" {
+  farm = farm_with([count("fir", 6, 30, loss_percent: 90)], [sale("signed", 7, any_firs())])
+  requests = [order("none", 2028, 0, any_firs()), order("some", 2028, 2, any_firs())]
+  expect replanned(farm, requests, [("none", 0, 5), ("some", 0, 25)]) == [[7], [0], [23]]
+}
