@@ -58,7 +58,7 @@ fn Matcher.hand(self, ledger: Ledger, order: Size) -> Hand {
     promised: ledger.promised.get(order) else 0,
     first_promised: ledger.first_promised[order],
     lots: @lots(ledger, order, tag => tag.movable()),
-    kept: @lots(ledger, order, tag => min(tag.trees, tag.kept)),
+    kept: @lots(ledger, order, tag => tag.still_kept()),
   }
 }
 

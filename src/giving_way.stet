@@ -4,8 +4,10 @@
 // letting the requests reclaim their trees, starting from the first. Equals take turns a tree at a
 // time, and as in proportion.stet, a bisection finds where that would end.
 import ./farm { Trees }
+import ./growth { certain }
 import ./ledger { Ledger }
 import ./matching { Matcher }
+import ./priority { PassedOver, Rank }
 
 data Stake {
   order: Size,
@@ -96,4 +98,92 @@ fn raise(edit ledger: Ledger, edit matcher: Matcher, stakes: [Stake], level: i12
   }
 
   crowded
+}
+
+// Where losses differ, moves can turn up trees for a contract that's short. If it needs kept ones
+// too, this returns how many have to come off each of the requests' tags.
+pub fn trees_for(ledger: Ledger, ranks: [Rank], passed: PassedOver) -> Map<Size, Int> {
+  var given_up = Map<Size, Int>()
+  if ranks[passed.order].is_request or not ranks.any(rank => rank.is_request) { return given_up }
+
+  var survival = List.filled(ledger.free.size, 0)
+  for tag in ledger.tags {
+    if tag.order == passed.order { survival[tag.count] = tag.survival }
+  }
+
+  var missing = i128(passed.due * certain - ledger.cover[passed.order])
+  for count, trees in loose_trees(ledger) { missing -= trees * survival[count] }
+
+  var helpful = List<Size>(), held = kept_by_order(ledger)
+  for at, tag in ledger.tags {
+    if ranks[tag.order].is_request and survival[tag.count] > 0 and tag.still_kept() > 0 {
+      helpful.push(at)
+    }
+  }
+
+  while missing > 0 {
+    at = helpful.max_by(at => turn(ledger, ranks, at, held[ledger.tags[at].order]))
+      else panic("the requests had enough trees")
+    tag = ledger.tags[at]
+    left = tag.still_kept() - (given_up.get(at) else 0)
+    trees = min(left, step(Int(missing / survival[tag.count]), helpful.size))
+    given_up.get_or_insert(at, 0) += trees
+    held[tag.order] -= trees
+    missing -= trees * survival[tag.count]
+    if trees == left { helpful.retain(other => other != at) }
+  }
+
+  given_up
+}
+
+// The tags that are owed trees which no contract holds. Where losses differ, a contract may not
+// need all that it took, once orders have been moved and rounded.
+pub fn returnable(ledger: Ledger) -> List<Size> {
+  var owed = List<Size>()
+  for at, tag in ledger.tags {
+    if tag.owed() > 0 { owed.push(at) }
+  }
+
+  if owed.is_empty() { return owed }
+  loose = loose_trees(ledger)
+  owed.filter(at => loose[ledger.tags[at].count] > 0)
+}
+
+// Gives these tags back the loose trees on their counts.
+pub fn give_back(edit ledger: Ledger, edit matcher: Matcher, ranks: [Rank], take tags: List<Size>) {
+  var owed = tags, held = kept_by_order(ledger)
+  while owed.min_by(at => turn(ledger, ranks, at, held[ledger.tags[at].order] + 1)) is some(at) {
+    tag = ledger.tags[at]
+    loose = matcher.loose_trees(ledger, tag.count)
+    trees = min(min(tag.owed(), loose), step(loose, owed.size))
+    matcher.give_back(edit ledger, at, trees)
+    held[tag.order] += trees
+    if trees == 0 { owed.retain(other => other != at) }
+  }
+}
+
+// The lowest is the first to have a tree, if it would then hold this many, and the last to give
+// way.
+fn turn(ledger: Ledger, ranks: [Rank], at: Size, held: Int) -> (Rank, i128, Size, Size) {
+  tag = ledger.tags[at]
+  (ranks[tag.order], fraction(held, ledger.orders[tag.order].trees), tag.order, tag.choice)
+}
+
+// How many trees to move in one turn. There are usually only a few in all, and they go one by one.
+fn step(trees: Int, takers: Size) -> Int { max(1, trees / (2 * takers)) }
+
+fn kept_by_order(ledger: Ledger) -> List<Int> {
+  var trees = List.filled(ledger.orders.size, 0)
+  for tag in ledger.tags { trees[tag.order] += tag.still_kept() }
+  trees
+}
+
+// For each count, the trees that are free, or that a request has been given and could give up.
+fn loose_trees(ledger: Ledger) -> List<Int> {
+  var trees = ledger.free.map(free => Int(free))
+  for tag in ledger.tags {
+    if tag.order >= ledger.farm.contracts.size { trees[tag.count] += tag.movable() }
+  }
+
+  trees
 }

@@ -93,3 +93,53 @@ test "an order for no trees gives way before its equals" {
   requests = [order("none", 2028, 0, any_firs()), order("some", 2028, 2, any_firs())]
   expect replanned(farm, requests, [("none", 0, 5), ("some", 0, 25)]) == [[7], [0], [23]]
 }
+
+// With no requests, the near contract has the hardy tree and the far one gets nothing. The sale's
+// tag moves the near one off it, and then it's a survivor for the far one.
+test "a short contract takes a tagged tree that turns up while the requests reclaim theirs" {
+  farm = farm_with(
+    [count("fir", 5, 6, loss_percent: 10), count("fir", 6, 1)],
+    [order("near", 2028, 5, any_firs()), order("far", 2029, 9, any_firs())],
+  )
+  expect harvest.plan(farm, []).expected == [5, 0]
+  expect replanned(farm, [sale("a", 2, short_firs())], [("a", 1, 1)]) == [[6, 0], [0, 1], [0, 0]]
+}
+
+// A short contract for next year, and requests that have tags on all the trees that it accepts.
+fn ledger_of_tagged_sales(sales: [(Order, Trees)]) -> Ledger {
+  signed = order("signed", 2028, 100, any_firs())
+  trees = sales.sum(((_, kept)) => Int(kept))
+  var ledger = Ledger.new(farm_with([count("fir", 6, trees, loss_percent: 50)], [signed]))
+  ledger.add_order(signed)
+  for (wanted, kept) in sales { ledger.add_order(wanted, Map.of_pairs([(0, kept)])) }
+  ledger
+}
+
+test "such trees come from the last request too, and then from the largest fraction tagged" {
+  ledger = ledger_of_tagged_sales([
+    (sale("a", 10, any_firs()), 10),
+    (sale("b", 10, any_firs()), 8),
+    (sale("new", 10, any_firs(), "newcomer"), 1),
+    (sale("old", 10, any_firs(), "loyal"), 10),
+  ])
+  expect trees_for(ledger, priority.ranks(ledger), PassedOver { order: 0, due: 3 })
+    == Map.of_pairs([(1, 3), (2, 2), (3, 1)])
+}
+
+test "trees that a contract lets go are given back in turn, even if another request has them" {
+  signed = sale("signed", 10, any_firs())
+  var ledger = Ledger.new(farm_with([count("fir", 6, 10)], [signed]))
+  ledger.add_order(signed)
+  ledger.tag_free(0, 10)
+  ledger.add_order(sale("new", 2, any_firs(), "newcomer"), Map.of_pairs([(0, 2)]))
+  ledger.add_order(sale("a", 4, any_firs()), Map.of_pairs([(0, 4)]))
+  ledger.add_order(sale("b", 4, any_firs()), Map.of_pairs([(0, 4)]))
+  ledger.add_order(sale("untagged", 4, any_firs(), "loyal"))
+  expect returnable(ledger) == []
+
+  ledger.release(0, 5)
+  ledger.tag_free(4, 3)
+  var matcher = Matcher.new(ledger)
+  give_back(edit ledger, edit matcher, priority.ranks(ledger), returnable(ledger))
+  expect ledger.tags.map(tag => tag.trees) == [5, 0, 3, 2, 0]
+}

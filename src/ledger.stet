@@ -19,6 +19,8 @@ pub data Tag {
 // The trees that the crew hasn't tagged yet, which the planner may still move.
 pub fn Tag.movable(self) -> Trees { max(0, @trees - @kept) }
 
+pub fn Tag.still_kept(self) -> Trees { min(@trees, @kept) }
+
 // The kept trees that a contract has taken.
 pub fn Tag.owed(self) -> Trees { max(0, @kept - @trees) }
 

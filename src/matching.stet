@@ -113,16 +113,22 @@ fn Matcher.free_several(edit self, edit ledger: Ledger, order: Size) -> Bool {
 }
 
 // Brings an order up to `target` with free trees, and then with those of the `later` orders,
-// starting from the last. Together they must have enough. An order that loses trees looks for
-// others.
+// starting from the last. Together they must have enough, once the `given_up` trees have come off
+// their tags. An order that loses trees looks for others.
 pub fn Matcher.take_from_later(
   edit self,
   edit ledger: Ledger,
   order: Size,
   target: Int,
   later: [Size],
+  given_up: Map<Size, Int> = Map(),
 ) {
   had = later.map(other => ledger.expected(other))
+  for at, trees in given_up {
+    ledger.give_way(at, ledger.tags[at].movable() + trees)
+    @note_change(ledger, at)
+  }
+
   @take_free(edit ledger, order, target * certain, ledger.orders[order].accepts.size - 1)
   for other in reverse later { @take_from(edit ledger, order, target * certain, other) }
   if ledger.expected(order) < target { panic("the later orders had enough trees") }

@@ -87,7 +87,9 @@ fn within_reach(ledger: Ledger, ranks: [Rank], held: [Tag], order: Size) -> List
 
   var trees = ledger.free.map(free => Int(free))
   for tag in held {
-    if gives_way(ledger, ranks, tag.order, order) { trees[tag.count] += tag.movable() }
+    if not gives_way(ledger, ranks, tag.order, order) { continue }
+    is_for_a_contract = ranks[tag.order].is_request and not ranks[order].is_request
+    trees[tag.count] += if is_for_a_contract { tag.trees } else { tag.movable() }
   }
 
   trees

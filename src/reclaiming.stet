@@ -74,3 +74,24 @@ pub fn Matcher.let_go(edit self, edit ledger: Ledger, orders: [Size]) {
 
   @dead_ends = DeadEnds(ledger)
 }
+
+// A count's free trees, and those that requests have been given and could give up.
+pub fn Matcher.loose_trees(self, ledger: Ledger, count: Size) -> Int {
+  ledger.free[count] + @requests_on(ledger, count).sum(at => Int(ledger.tags[at].movable()))
+}
+
+// Gives a tag back some loose trees. Its order then frees any that it had in their place.
+pub fn Matcher.give_back(edit self, edit ledger: Ledger, at: Size, trees: Int) {
+  tag = ledger.tags[at]
+  for theirs in reverse @requests_on(ledger, tag.count) {
+    ledger.release(theirs, max(0, trees - ledger.free[tag.count]))
+    @note_change(ledger, theirs)
+  }
+
+  ledger.tag_free(at, trees)
+  @trim(edit ledger, tag.order, min(ledger.expected(tag.order), ledger.orders[tag.order].trees))
+}
+
+fn Matcher.requests_on(self, ledger: Ledger, count: Size) -> List<Size> {
+  @holders[count].filter(at => ledger.tags[at].order >= ledger.farm.contracts.size)
+}

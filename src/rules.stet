@@ -121,7 +121,8 @@ pub spec fn comes_before(farm: Farm, orders: [Order], first: Int, second: Int) -
 }
 
 // The trees on a count that are tagged for orders that come after this one. Those before the
-// position `first_open` are left out, and so are kept trees.
+// position `first_open` are left out, and so are kept trees, unless a request holds them and this
+// order is a contract.
 pub spec fn held_by_later(
   farm: Farm,
   orders: [Order],
@@ -134,7 +135,11 @@ pub spec fn held_by_later(
     tag => if tag.count == count
         and tag.order >= first_open
         and comes_before(farm, orders, order, tag.order) {
-      max(0, tag.trees - tag.kept)
+      if order < farm.contracts.size <= tag.order {
+        tag.trees
+      } else {
+        max(0, tag.trees - tag.kept)
+      }
     } else {
       0
     }

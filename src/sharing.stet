@@ -151,6 +151,9 @@ fn alike_groups(ledger: Ledger, ranks: [Rank], orders: [Size]) -> List<List<Size
 // Where losses differ, making room for a later order can turn up trees that an earlier one couldn't
 // get. The earlier one then takes them. Each time it gains a tree and only later orders lose any,
 // so this comes to an end. Orders that come after `last` haven't been served, and are left out.
+//
+// Before that, a request that has given way gets back any of its trees that no contract holds. It
+// only loses those again to a contract that gains by it.
 fn restore_priority(
   edit ledger: Ledger,
   edit matcher: Matcher,
@@ -163,9 +166,17 @@ fn restore_priority(
     every order in 0..ledger.orders.size { priority.is_served_in_turn(ledger, order) }
   }
 
-  while priority.first_passed_over(ledger, ranks, last) is some(passed) {
-    later = served.filter(other => priority.gives_way(ledger, ranks, other, passed.order))
-    matcher.take_from_later(edit ledger, passed.order, passed.due, later)
+  loop {
+    owed = giving_way.returnable(ledger)
+    if not owed.is_empty() {
+      giving_way.give_back(edit ledger, edit matcher, ranks, owed)
+    } else {
+      passed = priority.first_passed_over(ledger, ranks, last) else break
+      later = served.filter(other => priority.gives_way(ledger, ranks, other, passed.order))
+      given_up = giving_way.trees_for(ledger, ranks, passed)
+      matcher.take_from_later(edit ledger, passed.order, passed.due, later, given_up)
+    }
+
     offer_leftovers(edit ledger, edit matcher, served)
   }
 }
