@@ -1,4 +1,4 @@
-// harvest-shares FARM [REQUESTS] [--json] [--print-tags]
+// harvest-shares FARM [REQUESTS] [--json] [--tagged FILE] [--print-tags]
 import cli
 import io
 import json { Json }
@@ -7,6 +7,7 @@ import ./farm { Farm, Order }
 import ./harvest
 import ./printing
 import ./report { Report }
+import ./sheet { Sheet }
 
 // Shares a farm's trees among signed contracts and this year's requests, and prints a tagging list
 // for each field and a forecast of shortages.
@@ -14,10 +15,13 @@ data Options {
   farm: cli.File,       // a JSON file of fields, counts, customers and signed contracts
   requests: cli.File?,  // a JSON list of uncommitted orders
   json: Bool,           // print JSON in place of tables
+  tagged: cli.File?,    // plan around the tags in this file, which --print-tags printed
   print_tags: Bool,     // print only the plan's tags, as JSON
 }
 
-Options is cli.Cli { farm as "FARM", requests as "REQUESTS" }
+Options is cli.Cli {
+  farm as "FARM", requests as "REQUESTS", tagged as "--tagged FILE"
+}
 
 data BadInput { message: Text }
 
@@ -31,7 +35,8 @@ fn read_json<T: Json + Owned>(file: cli.File) -> T {
 fn make_report(options: Options) -> Report {
   farm = read_json<Farm>(options.farm)
   requests = if options.requests is some(file) { read_json<List<Order>>(file) } else { [] }
-  plan = harvest.plan(farm, requests) catch e { fail BadInput { message: e.text() } }
+  tagged = options.tagged.map(file => read_json<Sheet>(file))
+  plan = harvest.plan(farm, requests, tagged) catch e { fail BadInput { message: e.text() } }
   Report(plan)
 }
 

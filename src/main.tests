@@ -1,6 +1,7 @@
 // These tests run the real main on a simulated machine.
 import server/scenarios { CommandResult, run_command, write_file }
 import ./farm { Choice, Count, Customer, Field, Grade, Height, Loss, Name, Trees, Year }
+import ./samples { sheet_for }
 
 const demo_farm: [u8] = embed "../demo/farm.json"
 const demo_requests: [u8] = embed "../demo/requests.json"
@@ -163,5 +164,340 @@ test "--print-tags prints only the tags, in the order of the tagging lists" with
 
         """,
     }
+  })
+}
+
+test "planning again from a plan's own tags changes none" with scenarios {
+  with_firs_and_pines(() => {
+    write_file("tags", run_command("farm requests --print-tags").stdout)
+    expect run_command("farm requests --tagged tags") == CommandResult {
+      stdout: """
+        Hill: tagging list
+        species  feet  grade  trees  cut in  order  customer
+        fir         6  no. 1     50  2027    R-1    Bob
+        fir         6  no. 1    100  2029    C-1    Ann
+
+        Vale: tagging list
+        species  feet  grade  trees  cut in  order  customer
+        pine      6.5  no. 1     20  2027    R-1    Bob       (substitute)
+        pine      6.5  no. 1     10  no tag
+
+        Requests
+        year  order  customer  ordered  tagged  expected  short
+        2027  R-1    Bob            70      70        70      0
+
+        Forecast for signed contracts
+        year  order  customer  ordered  tagged  expected  short
+        2029  C-1    Ann            81     100        81      0
+        No shortages
+
+        No changes to tags
+
+        """,
+    }
+
+    expect run_command("farm requests --tagged tags --json").stdout
+      .ends_with(`"changes": []` + "\n}\n")
+    expect not run_command("farm requests --json").stdout.contains("changes")
+  })
+}
+
+// Each tag is (order, position of the count, trees).
+fn check_replan(farm: Farm, requests: List<Order>, tags: [(Name, Size, Trees)], printed: Str) {
+  with_season(farm, requests, () => {
+    write_file("tags", json.encode(sheet_for(farm, tags)))
+    expect run_command("farm requests --tagged tags") == CommandResult { stdout: printed }
+  })
+}
+
+test "tags stay against a better standing, and when better trees are free" with scenarios {
+  counts = [
+    stand("Hill", "fir", 100),
+    Count { ..stand("Hill", "fir", 40), grade: :no_2 },
+    stand("Vale", "pine", 50),
+  ]
+  requests: List<Order> = [
+    wants("R-1", "Bob", 2027, 80, [kind("fir", 6, [:no_1, :no_2]), kind("pine", 6)]),
+    wants("R-2", "Ann", 2027, 100, [kind("fir", 6)]),
+  ]
+  printed = """
+    Hill: tagging list
+    species  feet  grade  trees  cut in  order  customer
+    fir         6  no. 1     30  2027    R-1    Bob
+    fir         6  no. 1     70  2027    R-2    Ann
+    fir         6  no. 2     40  no tag
+
+    Vale: tagging list
+    species  feet  grade  trees  cut in  order  customer
+    pine        6  no. 1     50  2027    R-1    Bob       (substitute)
+
+    Requests
+    year  order  customer  ordered  tagged  expected  short
+    2027  R-1    Bob            80      80        80      0
+    2027  R-2    Ann           100      70        70     30
+
+    Forecast: there are no signed contracts
+
+    Changes to tags
+    field  species  feet  grade  order  change  why
+    Hill   fir         6  no. 1  R-2       +70
+
+    """
+  farm = hill_and_vale(counts, [], [1, 2, 1, 1])
+  check_replan(farm, requests, [("R-1", 0, 30), ("R-1", 2, 50)], printed)
+}
+
+test "kept trees count toward shares and mixes" with scenarios {
+  counts = [stand("Hill", "fir", 100), stand("Hill", "pine", 200), stand("Vale", "spruce", 120)]
+  requests: List<Order> = [
+    wants("R-1", "Ann", 2027, 100, [kind("fir", 6), kind("pine", 6)]),
+    wants("R-2", "Bob", 2027, 100, [kind("fir", 6), kind("pine", 6)]),
+    wants("R-3", "Cy", 2027, 100, [kind("spruce", 6)]),
+    wants("R-4", "Dee", 2027, 100, [kind("spruce", 6)]),
+    wants("R-5", "Ann", 2027, 100, [kind("spruce", 6)]),
+  ]
+  printed = """
+    Hill: tagging list
+    species  feet  grade  trees  cut in  order  customer
+    fir         6  no. 1     50  2027    R-1    Ann
+    fir         6  no. 1     50  2027    R-2    Bob
+    pine        6  no. 1     50  2027    R-1    Ann       (substitute)
+    pine        6  no. 1     50  2027    R-2    Bob       (substitute)
+    pine        6  no. 1    100  no tag
+
+    Vale: tagging list
+    species  feet  grade  trees  cut in  order  customer
+    spruce      6  no. 1     70  2027    R-3    Cy
+    spruce      6  no. 1     25  2027    R-4    Dee
+    spruce      6  no. 1     25  2027    R-5    Ann
+
+    Requests
+    year  order  customer  ordered  tagged  expected  short
+    2027  R-1    Ann           100     100       100      0
+    2027  R-2    Bob           100     100       100      0
+    2027  R-3    Cy            100      70        70     30
+    2027  R-4    Dee           100      25        25     75
+    2027  R-5    Ann           100      25        25     75
+
+    Forecast: there are no signed contracts
+
+    Changes to tags
+    field  species  feet  grade  order  change  why
+    Hill   fir         6  no. 1  R-1       +30
+    Hill   fir         6  no. 1  R-2       +50
+    Hill   pine        6  no. 1  R-1       +50
+    Hill   pine        6  no. 1  R-2       +50
+    Vale   spruce      6  no. 1  R-4       +15
+    Vale   spruce      6  no. 1  R-5       +25
+
+    """
+  farm = hill_and_vale(counts, [])
+  check_replan(farm, requests, [("R-1", 0, 20), ("R-3", 2, 70), ("R-4", 2, 10)], printed)
+}
+
+test "requests give way to a new contract, and then share what's left" with scenarios {
+  farm = hill_and_vale(
+    [stand("Hill", "fir", 120), stand("Vale", "fir", 30), stand("Vale", "pine", 15)],
+    [wants("C-1", "Dee", 2029, 90, [kind("fir", 8)])],
+    [1, 1, 2, 3],
+  )
+  requests: List<Order> = [
+    wants("R-1", "Ann", 2027, 50, [kind("fir", 6)]),
+    wants("R-2", "Bob", 2027, 100, [kind("fir", 6)]),
+    wants("R-3", "Cy", 2027, 20, [kind("fir", 6), kind("pine", 6)]),
+  ]
+  printed = """
+    Hill: tagging list
+    species  feet  grade  trees  cut in  order  customer
+    fir         6  no. 1     20  2027    R-1    Ann
+    fir         6  no. 1     40  2027    R-2    Bob
+    fir         6  no. 1     60  2029    C-1    Dee
+
+    Vale: tagging list
+    species  feet  grade  trees  cut in  order  customer
+    fir         6  no. 1     30  2029    C-1    Dee
+    pine        6  no. 1     15  2027    R-3    Cy        (substitute)
+
+    Requests
+    year  order  customer  ordered  tagged  expected  short
+    2027  R-1    Ann            50      20        20     30
+    2027  R-2    Bob           100      40        40     60
+    2027  R-3    Cy             20      15        15      5
+
+    Forecast for signed contracts
+    year  order  customer  ordered  tagged  expected  short
+    2029  C-1    Dee            90      90        90      0
+    No shortages
+
+    Changes to tags
+    field  species  feet  grade  order  change  why
+    Hill   fir         6  no. 1  R-1       -30  for a contract
+    Hill   fir         6  no. 1  R-2       -10  for a contract
+    Hill   fir         6  no. 1  R-3       -20  for a contract
+    Hill   fir         6  no. 1  C-1       +60
+    Vale   fir         6  no. 1  C-1       +30
+    Vale   pine        6  no. 1  R-3       +15
+
+    """
+  check_replan(farm, requests, [("R-1", 0, 50), ("R-2", 0, 50), ("R-3", 0, 20)], printed)
+}
+
+test "a contract takes its first choice from a request, but nothing from a contract"
+    with scenarios {
+  farm = hill_and_vale(
+    [
+      Count { ..stand("Hill", "fir", 100), grade: :no_2 },
+      stand("Hill", "spruce", 50),
+      stand("Vale", "fir", 60),
+      stand("Vale", "pine", 100),
+    ],
+    [
+      wants("C-1", "Ann", 2029, 80, [kind("fir", 8, [:no_1, :no_2]), kind("pine", 8)]),
+      wants("C-2", "Cy", 2030, 40, [kind("spruce", 9)]),
+      wants("C-3", "Dee", 2028, 30, [kind("spruce", 7)]),
+    ],
+  )
+  request = wants("R-1", "Bob", 2027, 100, [kind("fir", 6, [:no_1, :no_2])])
+  printed = """
+    Hill: tagging list
+    species  feet  grade  trees  cut in  order  customer
+    fir         6  no. 2     80  2027    R-1    Bob
+    fir         6  no. 2     20  2029    C-1    Ann
+    spruce      6  no. 1     10  2028    C-3    Dee
+    spruce      6  no. 1     40  2030    C-2    Cy
+
+    Vale: tagging list
+    species  feet  grade  trees  cut in  order  customer
+    fir         6  no. 1     60  2029    C-1    Ann
+    pine        6  no. 1    100  no tag
+
+    Requests
+    year  order  customer  ordered  tagged  expected  short
+    2027  R-1    Bob           100      80        80     20
+
+    Forecast for signed contracts
+    year  order  customer  ordered  tagged  expected  short
+    2028  C-3    Dee            30      10        10     20
+    2029  C-1    Ann            80      80        80      0
+    2030  C-2    Cy             40      40        40      0
+    Shortage in 2028: 20 trees
+
+    Changes to tags
+    field  species  feet  grade  order  change  why
+    Hill   fir         6  no. 2  R-1       -20  for a contract
+    Hill   fir         6  no. 2  C-1       +20
+    Hill   spruce      6  no. 1  C-3       +10
+    Vale   fir         6  no. 1  C-1       +60
+
+    """
+  check_replan(farm, [request], [("C-2", 1, 40), ("R-1", 0, 100)], printed)
+}
+
+fn with_stale_tags(scene: fn()) {
+  var farm = hill_and_vale(
+    [
+      stand("Hill", "fir", 150, 10),
+      Count { ..stand("Hill", "spruce", 40), growth: 0.5 },
+      stand("Vale", "pine", 10),
+      stand("Vale", "spruce", 25),
+      stand("Road", "spruce", 15),
+    ],
+    [
+      wants("C-1", "Ann", 2029, 81, [kind("fir", 8), kind("pine", 8)]),
+      wants("C-2", "Cy", 2029, 55, [kind("spruce", 8)]),
+    ],
+  )
+  farm.fields.push(Field { name: "Road", cut_your_own: true })
+  tagged = sheet_for(farm, [
+    ("C-1", 2, 10),
+    ("R-9", 0, 30),
+    ("C-1", 0, 120),
+    ("C-2", 1, 40),
+    ("C-2", 4, 15),
+  ])
+  with_season(farm, [wants("R-1", "Bob", 2027, 60, [kind("fir", 6)])], () => {
+    write_file("tags", json.encode(tagged))
+    scene()
+  })
+}
+
+test "each removal shows its reason" with scenarios {
+  with_stale_tags(() => {
+    expect run_command("farm requests --tagged tags") == CommandResult {
+      stdout: """
+        Hill: tagging list
+        species  feet  grade  trees  cut in  order  customer
+        fir         6  no. 1     50  2027    R-1    Bob
+        fir         6  no. 1    100  2029    C-1    Ann
+        spruce      6  no. 1     40  no tag
+
+        Vale: tagging list
+        species  feet  grade  trees  cut in  order  customer
+        pine        6  no. 1     10  no tag
+        spruce      6  no. 1     25  2029    C-2    Cy
+
+        Road: 15 trees set aside for cut-your-own
+
+        Requests
+        year  order  customer  ordered  tagged  expected  short
+        2027  R-1    Bob            60      50        50     10
+
+        Forecast for signed contracts
+        year  order  customer  ordered  tagged  expected  short
+        2029  C-1    Ann            81     100        81      0
+        2029  C-2    Cy             55      25        25     30
+        Shortage in 2029: 30 trees
+
+        Changes to tags
+        field  species  feet  grade  order  change  why
+        Hill   fir         6  no. 1  R-9       -30  no order
+        Hill   fir         6  no. 1  C-1       -20  spare
+        Hill   fir         6  no. 1  R-1       +50
+        Hill   spruce      6  no. 1  C-2       -40  not accepted
+        Vale   pine        6  no. 1  C-1       -10  spare
+        Vale   spruce      6  no. 1  C-2       +25
+        Road   spruce      6  no. 1  C-2       -15  cut-your-own
+
+        """,
+    }
+  })
+}
+
+test "in JSON a reason has the same words, and an addition has null" with scenarios {
+  with_stale_tags(() => {
+    printed = json.parse(run_command("farm requests --tagged tags --json").stdout)
+    expect printed.at("changes").items().map(line => Text(line.at("why").json()))
+      == [`"no order"`, `"spare"`, "null", `"not accepted"`, `"spare"`, "null", `"cut-your-own"`]
+    expect json.encode(printed.at("changes").item(0).tree())
+      == `{"field":"Hill","species":"fir","height":6.00,"grade":"no_1","order":"R-9",`
+        + `"change":-30,"why":"no order"}`
+  })
+}
+
+test "both options together print the new plan's tags" with scenarios {
+  with_stale_tags(() => {
+    tagged = json.decode<Sheet>(run_command("farm requests --tagged tags --print-tags").stdout)
+    expect tagged.tags.map(tag => "{tag.order} {tag.trees}") == ["R-1 50", "C-1 100", "C-2 25"]
+  })
+}
+
+test "tags that don't fit the farm are refused, and the message says why" with scenarios {
+  farm =
+    hill_and_vale([stand("Hill", "fir", 99)], [wants("C-1", "Ann", 2029, 60, [kind("fir", 8)])])
+  tags = json.encode(sheet_for(farm, [("R-1", 0, 40), ("C-1", 0, 60)]))
+  firs = `the count of "fir", 6 feet, no. 1, in field`
+  (given, message) = each(
+    (tags, "{firs} \"Hill\" has more tags than trees: 100 for 99"),
+    (tags.replace("2027", "2026"), Text("the tags are for 2026, but the farm's year is 2027")),
+    (
+      tags.replace("Hill", "Vale"),
+      "order \"R-1\" has a tag on {firs} \"Vale\", which isn't listed",
+    ),
+    (tags.replace("R-1", "C-1"), "the tag for order \"C-1\" on {firs} \"Hill\" is listed twice"),
+    (tags.replace("40", "-1"), Text(`tags: "tags[0].trees": must be 0 to 1000000000`)),
+  )
+  with_season(farm, [wants("R-1", "Bob", 2027, 40, [kind("fir", 6)])], () => {
+    write_file("tags", given)
+    expect run_command("farm requests --tagged tags") == refusal(message)
   })
 }

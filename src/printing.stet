@@ -2,6 +2,7 @@
 import json
 import printf
 import unicode
+import ./changes { Change }
 import ./report { Outcome, Report, TaggingList, YearForecast }
 
 pub fn json_text(report: Report) -> Text { json.pretty(json.encode(report)) + "\n" }
@@ -12,6 +13,7 @@ pub fn text(report: Report) -> Text {
   var sections = report.tagging_lists.map(list => tagging_list(list))
   if not report.requests.is_empty() { sections.push("Requests\n" + outcomes(report.requests)) }
   sections.push(forecast(report.forecast))
+  if report.changes is some(lines) { sections.push(changes_to_tags(lines)) }
   sections.join("\n")
 }
 
@@ -70,4 +72,19 @@ fn outcomes(orders: [Outcome]) -> Text {
   }
 
   unicode.format_table(rows, [:left, :left, :left, :right, :right, :right, :right])
+}
+
+fn changes_to_tags(lines: [Change]) -> Text {
+  if lines.is_empty() { return "No changes to tags\n" }
+
+  var rows: List<List<Text>> = [["field", "species", "feet", "grade", "order", "change", "why"]]
+  for line in lines {
+    feet = line.height.text().without_trailing_zeros()
+    var row: List<Text> = [line.field, line.species, feet, line.grade.label, line.order]
+    row.push(if line.change > 0 { "+{line.change}" } else { "{line.change}" })
+    if line.why is some(reason) { row.push(reason.label) }
+    rows.push(row)
+  }
+
+  "Changes to tags\n" + unicode.format_table(rows, [:left, :left, :right, :left, :left, :right])
 }

@@ -1,5 +1,6 @@
 // A plan as the grower uses it: a tagging list for each field, and a forecast of shortages.
 import json { Json }
+import ./changes { Change }
 import ./farm { Grade, Height, Name, Trees, Year }
 import ./harvest { Plan }
 import ./report_rules
@@ -11,6 +12,7 @@ pub data Report {
   tagging_lists: List<TaggingList>,
   requests: List<Outcome>,
   forecast: List<YearForecast>,  // each year that has a contract, the earliest first
+  changes: List<Change>?,        // none unless the plan was made around old tags
 }
 
 pub data TaggingList { field: Name, cut_your_own: Bool, counts: List<TaggedCount> }
@@ -61,6 +63,7 @@ pub fn Report.new(plan: Plan) -> Report {
     tagging_lists: tagging_lists(plan),
     requests: copy all[contracts..],
     forecast: forecast(all[..contracts]),
+    changes: plan.old_tags.map(old_tags => changes.since(old_tags, plan)),
   }
 }
 

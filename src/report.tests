@@ -110,7 +110,13 @@ fn model_report(plan: Plan) -> Report {
     if not contracts.is_empty() { years.push(YearForecast { year, short, contracts }) }
   }
 
-  Report { year: 2027, tagging_lists: lists, requests: copy outcomes[signed..], forecast: years }
+  Report {
+    year: 2027,
+    tagging_lists: lists,
+    requests: copy outcomes[signed..],
+    forecast: years,
+    changes: none,
+  }
 }
 
 test "a report has each of the plan's trees once, in its field, for its order and year" (
