@@ -1,0 +1,132 @@
+// Checks the rules that must hold of plans that are made around old tags, on random farms.
+import random
+import ./farm { Loss }
+import ./harvest { Plan }
+import ./keeping { Reason }
+import ./report { Report }
+import ./seasons { choice_met, survivors }
+import ./tagged_seasons { TaggedSeason, random_tagged_season, trees_in }
+
+const kinds_of_losses: List<List<Loss>> = [[0], [35], [2, 3, 5, 8, 12], [0, 5, 35, 60, 90, 100]]
+
+fn each_season(seed: u32, check: fn(TaggedSeason)) {
+  var rng = random.new(seed)
+  for losses in kinds_of_losses {
+    for _ in 0..4 { check(random_tagged_season(edit rng, losses)) }
+  }
+}
+
+// Only a request loses kept trees, and only on a count where every other tree is kept or has gone
+// to a contract.
+fn check_tags_stay(given: TaggedSeason) {
+  result = given.plan()
+  kept = given.kept()
+  trees = trees_in(result)
+  signed = given.season.farm.contracts.size
+  for order in 0..kept.size {
+    expect result.expected[order] <= result.orders[order].trees
+    for count, had in kept[order] {
+      if trees[order][count] >= had { continue }
+      expect order >= signed and result.unassigned[count] == 0
+      for other in signed..kept.size { expect trees[other][count] <= kept[other][count] }
+    }
+  }
+}
+
+test "a tag that may stay comes off only if it's a request's, and a contract gets the trees" (
+  seed: u32,
+) {
+  each_season(seed, given => check_tags_stay(given))
+}
+
+fn model_reason(given: TaggedSeason, result: Plan, id: Str, count: Size) -> Reason {
+  order = result.orders.find_where(order => order.id == id) else return :no_order
+  if result.farm.counts[count].field.starts_with("roadside") { return :cut_your_own }
+  if choice_met(result.orders[order], result.farm.counts[count]) is none { return :not_accepted }
+  if trees_in(result)[order][count] < given.kept()[order][count] { :for_a_contract } else { :spare }
+}
+
+fn check_changes(given: TaggedSeason) {
+  result = given.plan()
+  var on_trees = Map.of(given.tags, ((id, count, trees)) => ((id, count), Int(trees)))
+  var seen = Set<(farm.Name, Size)>()
+  for line in Report(result).changes else panic("there were old tags") {
+    count = result.farm.counts.find_where(
+      count => (count.field, count.species, count.height, count.grade)
+        == (line.field, line.species, line.height, line.grade)
+    ) else panic("a change is on a count")
+    expect seen.add((line.order, count)) and line.change != 0
+    expect line.why
+      == if line.change > 0 { none } else { model_reason(given, result, line.order, count) }
+    on_trees.get_or_insert((line.order, count), 0) += line.change
+  }
+
+  on_trees.retain((_, trees) => trees != 0)
+  expect on_trees
+    == Map.of(result.tags, tag => ((result.orders[tag.order].id, tag.count), Int(tag.trees)))
+}
+
+test "the old tags plus the changes are the new plan, and each removal has its reason" (seed: u32) {
+  each_season(seed, given => check_changes(given))
+}
+
+fn check_is_settled(given: TaggedSeason, first: Plan) {
+  report = Report(first)
+  again = Report(harvest.plan(given.season.farm, given.season.requests, report.sheet()))
+  expect again == Report { ..report, changes: [] }
+}
+
+test "planning again from a plan's own tags changes nothing" (seed: u32) {
+  each_season(seed, given => {
+    check_is_settled(given, given.plan())
+    check_is_settled(given, harvest.plan(given.season.farm, given.season.requests))
+  })
+}
+
+test "a sheet with no tags gives the same plan as no sheet" (seed: u32) {
+  each_season(seed, given => {
+    expect TaggedSeason { ..given, tags: [] }.plan().tags
+      == harvest.plan(given.season.farm, given.season.requests).tags
+  })
+}
+
+// An order's survivors from these trees of each count, in its choices before `choices`.
+fn cover_within(result: Plan, order: Size, trees: [Int], choices: Size) -> Int {
+  var cover = 0
+  for at, count in result.farm.counts {
+    if choice_met(result.orders[order], count) is some(met) and met < choices {
+      cover += survivors(result.orders[order], count, trees[at])
+    }
+  }
+
+  cover
+}
+
+fn check_contracts(given: TaggedSeason) {
+  result = given.plan()
+  without = given.plan_without_requests()
+  trees = trees_in(result)
+  farm = given.season.farm
+  has_equal_losses = farm.counts.all(count => count.loss_percent == farm.counts[0].loss_percent)
+  for at, contract in farm.contracts {
+    expect result.expected[at] >= without.expected[at]
+    for choices in 1..contract.accepts.size {
+      has = cover_within(result, at, trees[at], choices) / 1_000_000
+      had = cover_within(without, at, trees_in(without)[at], choices) / 1_000_000
+      if has_equal_losses { expect has >= had } else if choices == 1 { expect has >= had - 1 }
+    }
+
+    // All the trees that no other contract holds wouldn't give it one more survivor.
+    within_reach = List.filled_by(farm.counts.size, count => {
+      taken = trees[..farm.contracts.size].sum(theirs => theirs[count]) - trees[at][count]
+      farm.counts[count].trees - taken
+    })
+
+    most = cover_within(result, at, within_reach, contract.accepts.size) / 1_000_000
+    expect result.expected[at] == min(contract.trees, most)
+  }
+}
+
+test "no request, tagged or not, costs a contract a tree or a choice" (seed: u32) {
+  each_season(seed, given => check_contracts(given))
+}
