@@ -4,6 +4,7 @@ import random
 import ./farm { Grade, Loss, Order }
 import ./harvest { Plan, plan }
 import ./seasons { Season, choice_met, model_tiers, season_of_few_lines, survivors }
+import ./tagged_seasons { TaggedSeason, trees_in, with_tags }
 
 fn have_same_choices(a: Order, b: Order) -> Bool {
   if a.accepts.size != b.accepts.size { return false }
@@ -96,6 +97,59 @@ test "without losses, the first listed of two equal orders gets the better trees
             >= choices.map(choice => survivors_of(result, second, choice))
         }
       }
+    }
+  }
+}
+
+// The survivors that an order has from one choice on trees that weren't tagged for it, in
+// millionths.
+fn movable_survivors(result: Plan, kept: [Int], at: Int, choice: Int) -> Int {
+  var total = 0
+  for position, count in result.farm.counts {
+    if choice_met(result.orders[at], count) != choice { continue }
+    total += survivors(
+      result.orders[at],
+      count,
+      max(0, trees_in(result)[at][position] - kept[position]),
+    )
+  }
+
+  total
+}
+
+// No two alike orders could come closer to the same mix by trading more than a few new trees. One
+// would give trees of a choice, and take trees of a worse one or none.
+fn check_mixes_around(given: TaggedSeason) {
+  result = given.plan()
+  kept = given.kept()
+  for group in alike_orders(given.season) {
+    choices = result.orders[group[0]].accepts.size
+    leeway = (choices + 2) * 1_000_000
+    for giver in group {
+      for taker in group {
+        given_size = i128(result.orders[giver].trees)
+        taken_size = i128(result.orders[taker].trees)
+        for choice in 0..choices {
+          if movable_survivors(result, kept[giver], giver, choice) < leeway { continue }
+          expect (result.expected[giver] * 1_000_000 - leeway) * taken_size
+            <= (result.expected[taker] * 1_000_000 + leeway) * given_size
+          for worse in choice + 1..choices {
+            if movable_survivors(result, kept[taker], taker, worse) < leeway { continue }
+            expect (survivors_of(result, giver, choice) - leeway) * taken_size
+              <= (survivors_of(result, taker, choice) + leeway) * given_size
+          }
+        }
+      }
+    }
+  }
+}
+
+test "around old tags, alike orders are as even as their new trees can make them" (seed: u32) {
+  var rng = random.new(seed)
+  for losses in kinds_of_losses {
+    for _ in 0..5 {
+      season = season_of_few_lines(edit rng, losses, 4)
+      check_mixes_around(with_tags(edit rng, season))
     }
   }
 }

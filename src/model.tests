@@ -3,6 +3,7 @@ import random
 import ./farm { Count, Farm, Order }
 import ./harvest { Plan, plan }
 import ./seasons { Season, choice_met, model_tiers, random_season, season_of_few_lines, survivors }
+import ./tagged_seasons { trees_in, with_tags }
 
 // An order's survivors from its first choice, in millionths.
 fn first_choice_cover(result: Plan, at: Size) -> Int {
@@ -124,21 +125,30 @@ fn can_deliver(counts: [Count], orders: [Order], amounts: [Int]) -> Bool {
 
 // Deals the trees out one at a time, in step, to each order that could still be given one.
 fn deal(season: Season) -> List<Int> {
+  deal_around(season, List.filled(season.farm.contracts.size + season.requests.size, []))
+}
+
+// The same, where each order starts with the trees that it has `kept` on each count.
+fn deal_around(season: Season, kept: [List<Int>]) -> List<Int> {
   orders = season.farm.contracts + season.requests
-  var amounts = List.filled(orders.size, 0)
+  var amounts = List.filled(orders.size, 0), counts = season.farm.counts
+  for theirs in kept {
+    for at, trees in theirs { counts[at].trees -= trees }
+  }
+
   for tier in model_tiers(season) {
     rounds = tier.map(at => orders[at].trees).max() else continue
     for round in 1..=rounds {
       for at in tier {
-        is_due = (2 * amounts[at] + 1) * rounds <= 2 * orders[at].trees * round
+        is_due = (2 * (kept[at].sum() + amounts[at]) + 1) * rounds <= 2 * orders[at].trees * round
         if not is_due { continue }
         amounts[at] += 1
-        if not can_deliver(season.farm.counts, orders, amounts) { amounts[at] -= 1 }
+        if not can_deliver(counts, orders, amounts) { amounts[at] -= 1 }
       }
     }
   }
 
-  amounts
+  List.filled_by(orders.size, at => kept[at].sum() + amounts[at])
 }
 
 test "without losses or substitutes, the shares are those of dealing one tree at a time" (
@@ -148,6 +158,21 @@ test "without losses or substitutes, the shares are those of dealing one tree at
   for _ in 0..20 {
     season = random_season(edit rng, [0], 1)
     expect plan(season.farm, season.requests).expected.map(trees => Int(trees)) == deal(season)
+  }
+}
+
+test "it's the same around old tags, which count toward their orders' shares" (seed: u32) {
+  var rng = random.new(seed)
+  for _ in 0..20 {
+    season = random_season(edit rng, [0], 1)
+    given = with_tags(edit rng, season)
+    result = given.plan()
+    var kept = given.kept()
+    for order, trees in trees_in(result) {
+      for at, edit had in kept[order] { had = min(had, trees[at]) }
+    }
+
+    expect result.expected.map(trees => Int(trees)) == deal_around(season, kept)
   }
 }
 
