@@ -41,6 +41,10 @@ pub fn reclaim_tags(edit ledger: Ledger, tiers: [List<Size>]) {
   rivals = tiers.map(tier => tier.filter(order => crowded.has(order)))
   for tier in rivals { matcher.let_go(edit ledger, tier) }
   for tier in rivals { reclaim_evenly(edit ledger, edit matcher, tier) }
+
+  // From here on, nobody is moved to a worse choice.
+  for tier in tiers { matcher.allow(tier, 0) }
+  for order in rivals.flat_map(tier => tier) { matcher.reclaim_better(edit ledger, order) }
 }
 
 fn reclaim_evenly(edit ledger: Ledger, edit matcher: Matcher, equals: [Size]) {

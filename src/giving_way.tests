@@ -1,4 +1,4 @@
-import ./farm { Choice, Farm, Name, Order, Trees }
+import ./farm { Choice, Farm, Loss, Name, Order, Trees }
 import ./harvest
 import ./samples { choice, count, farm_with, order, sheet_for }
 
@@ -59,6 +59,19 @@ test "a request keeps trees that won't last until its year, if a contract has ot
     [sale("signed", 12, any_firs())],
   )
   expect replanned(farm, [order("a", 2028, 5, any_firs())], [("a", 1, 10)]) == [[10, 2], [0, 8]]
+}
+
+test "a request gives up its worse choice first, unless more tags would come off" {
+  loss = each(0, 50)
+  farm = farm_with(
+    [count("fir", 6, 10), count("fir", 7, 10, loss_percent: Loss(loss))],
+    [order("signed", 2028, 4, any_firs())],
+  )
+  expect replanned(
+    farm,
+    [sale("a", 20, short_firs() + tall_firs())],
+    [("a", 0, 10), ("a", 1, 10)],
+  )[1] == if loss == 0 { [10, 6] } else { [6, 10] }
 }
 
 // What equal requests keep of one count when a contract takes some. Each is (ordered, tagged).

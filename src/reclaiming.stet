@@ -65,6 +65,32 @@ pub fn Matcher.reclaim(edit self, edit ledger: Ledger, order: Size, target: Int)
   [order]
 }
 
+// Has a claimant give up its worst choices in place of better ones, where the contracts can do as
+// well with no more of those trees.
+pub fn Matcher.reclaim_better(edit self, edit ledger: Ledger, order: Size) {
+  options = copy @options[order]
+  for at in reverse options {
+    worse = ledger.tags[at]
+    best_owed = options.first_where(other => ledger.tags[other].owed() > 0) else return
+    if worse.trees == 0 or ledger.tags[best_owed].choice >= worse.choice { continue }
+
+    ledger.give_way(at, worse.trees)
+    @note_change(ledger, at)
+    @last_choice[order] = worse.choice - 1
+    @dead_ends = DeadEnds(ledger)
+    for _ in 0..most_steps {
+      :chain(chain) = @find_chain(ledger, order) else break
+      trees = @amounts(ledger, chain, @capacity(ledger, chain) * certain)
+      if trees[0] > trees[chain.size - 1] { break }
+      @shift(edit ledger, chain, trees)
+    }
+
+    @last_choice[order] = 0
+    ledger.tag_free(at, worse.trees)
+    @note_change(ledger, at)
+  }
+}
+
 // Frees all of these claimants' trees, so that they can be reclaimed in another order.
 pub fn Matcher.let_go(edit self, edit ledger: Ledger, orders: [Size]) {
   for at in orders.flat_map(order => @options[order]) {
