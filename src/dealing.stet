@@ -114,10 +114,12 @@ fn best_off(hands: [Hand]) -> Size? {
 
 // The furthest that any hand is from its share of a choice.
 fn unevenness(hands: [Hand]) -> Int {
+  numbers = fair_numbers(hands)
+  fair = List.filled_by(hands.size, at => Hand { ..hands[at], number: numbers[at] })
   var widest = 0
   for choice in choices_held(hands) {
     covers = hands.map(hand => hand.counted_cover_of(choice))
-    widest = max(widest, widest_gap(covers, shares_of_choice(hands, choice, total(covers))))
+    widest = max(widest, widest_gap(covers, shares_of_choice(fair, choice, total(covers))))
   }
 
   widest
