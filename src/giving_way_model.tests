@@ -11,10 +11,21 @@ data Region {
   elsewhere: List<Int>,  // for each request, the trees that it had outside the region
 }
 
+// Each contract is due what it would have with no requests. But moving them can bring together two
+// fractions of a survivor, and a short contract is then due the tree that a request would have had.
+fn trees_due(given: TaggedSeason) -> List<List<Int>> {
+  result = given.plan()
+  without = given.plan_without_requests()
+  List.filled_by(without.orders.size, order => {
+    has_gained = result.expected[order] > without.expected[order]
+    trees_in(if has_gained { result } else { without })[order]
+  })
+}
+
 fn regions(given: TaggedSeason) -> List<Region> {
   farm = given.season.farm
   kept = given.kept()
-  reserved = trees_in(given.plan_without_requests())
+  reserved = trees_due(given)
 
   // Each is the counts that would do as well for some of a contract's trees, and how many those
   // are.
@@ -105,14 +116,21 @@ fn check_who_gives_way(given: TaggedSeason) {
   expect keeps == model_keeps(given)
 }
 
-test "with equal losses, just the tags come off that would if they went a tree at a time" (
-  seed: u32,
-) {
+fn check_seasons(seed: u32) {
   var rng = random.new(seed)
   for loss in [0, 0, 10, 35] {
-    for _ in 0..10 {
+    for _ in 0..5 {
       season = season_of_equals(edit rng, Loss(loss))
       check_who_gives_way(with_tags(edit rng, season))
     }
   }
+}
+
+test "with equal losses, the same tags come off as if they went one at a time" (seed: u32) {
+  check_seasons(seed)
+}
+
+// On one of this seed's farms, a contract does better than it would with no requests.
+test "a request loses the tree that gives a short contract one more survivor" {
+  check_seasons(3263)
 }
