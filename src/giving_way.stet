@@ -6,8 +6,9 @@
 import ./farm { Trees }
 import ./growth { certain }
 import ./ledger { Ledger }
-import ./matching { Matcher }
+import ./matching { DeadEnds, Matcher }
 import ./priority { PassedOver, Rank }
+import ./proportion
 
 data Stake {
   order: Size,
@@ -33,9 +34,13 @@ pub fn reclaim_tags(edit ledger: Ledger, tiers: [List<Size>]) {
   if ledger.tags.all(tag => tag.owed() == 0) { return }
 
   // Most get everything back, and only those that compete for what's missing have to take turns.
-  var matcher = Matcher.for_reclaiming(ledger), crowded = Set<Size>()
-  for order in tiers.flat_map(tier => tier) {
-    crowded.extend(matcher.reclaim(edit ledger, order, matcher.trees_claimed(ledger, order)))
+  var matcher = Matcher.for_reclaiming(ledger)
+  requests = tiers.flat_map(tier => tier)
+  var crowded = reclaim_all(edit ledger, edit matcher, requests)
+  for _ in 0..proportion.most_rounds {
+    contracts = crowded.keys().filter(order => order < ledger.promised.size)
+    if not matcher.trade_for_hardier(edit ledger, contracts) { break }
+    crowded = reclaim_all(edit ledger, edit matcher, requests)
   }
 
   rivals = tiers.map(tier => tier.filter(order => crowded.has(order)))
@@ -45,6 +50,17 @@ pub fn reclaim_tags(edit ledger: Ledger, tiers: [List<Size>]) {
   // From here on, nobody is moved to a worse choice.
   for tier in tiers { matcher.allow(tier, 0) }
   for order in rivals.flat_map(tier => tier) { matcher.reclaim_better(edit ledger, order) }
+}
+
+// Returns the requests that are still owed trees, and the orders that they compete with.
+fn reclaim_all(edit ledger: Ledger, edit matcher: Matcher, requests: [Size]) -> Set<Size> {
+  matcher.dead_ends = DeadEnds(ledger)
+  var crowded = Set<Size>()
+  for order in requests {
+    crowded.extend(matcher.reclaim(edit ledger, order, matcher.trees_claimed(ledger, order)))
+  }
+
+  crowded
 }
 
 fn reclaim_evenly(edit ledger: Ledger, edit matcher: Matcher, equals: [Size]) {

@@ -35,6 +35,16 @@ test "another contract is moved so that a request can keep its tags" {
     == [[10, 0, 0], [0, 0, 10], [0, 10, 0]]
 }
 
+// With no requests, the near contract has the hardy trees, and the far one needs 100 frail ones.
+test "contracts trade trees so that a request can keep its tags" {
+  farm = farm_with(
+    [count("fir", 6, 25), count("fir", 7, 100, loss_percent: 50)],
+    [order("near", 2028, 25, any_firs()), order("far", 2029, 25, any_firs())],
+  )
+  expect replanned(farm, [sale("a", 50, tall_firs())], [("a", 1, 50)])
+    == [[0, 50], [25, 0], [0, 50]]
+}
+
 test "a contract isn't given a substitute to spare a request's tags" {
   accepts = short_firs() + [choice("pine", 6, 6)]
   farm = farm_with([count("fir", 6, 10), count("pine", 6, 10)], [sale("signed", 4, accepts)])

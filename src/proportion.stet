@@ -9,7 +9,7 @@ import ./matching { DeadEnds, Matcher }
 
 // Where losses differ, sharing again can find more trees, and nearly all come in the first few
 // rounds. Without an end, it could go on for hours, gaining a few trees each time.
-const most_rounds = 8
+pub const most_rounds = 8
 
 // How often a level is looked for again, if it turns out to be too high.
 const most_retries = 2

@@ -36,6 +36,7 @@ fn Matcher.try_trade(
 ) -> Bool {
   ours = ledger.tags[frail]
   held = ledger.tags[theirs]
+  if @is_claimant(held.order) { return false }
   if ledger.orders[held.order].year >= ledger.orders[ours.order].year { return false }
 
   replacement =
