@@ -156,22 +156,37 @@ pub fn trees_for(ledger: Ledger, ranks: [Rank], passed: PassedOver) -> Map<Size,
   given_up
 }
 
-// The tags that are owed trees which no contract holds. Where losses differ, a contract may not
-// need all that it took, once orders have been moved and rounded.
-pub fn returnable(ledger: Ledger) -> List<Size> {
+// Where losses differ, later moves can leave a contract without some trees that it took, or with
+// others that would do as well. This gives some of those back, or returns false if there are none.
+pub fn give_back(edit ledger: Ledger, edit matcher: Matcher, ranks: [Rank]) -> Bool {
   var owed = List<Size>()
   for at, tag in ledger.tags {
     if tag.owed() > 0 { owed.push(at) }
   }
 
-  if owed.is_empty() { return owed }
+  if owed.is_empty() { return false }
+
   loose = loose_trees(ledger)
-  owed.filter(at => loose[ledger.tags[at].count] > 0)
+  returnable = owed.filter(at => loose[ledger.tags[at].count] > 0)
+  if not returnable.is_empty() {
+    give_back_in_turn(edit ledger, edit matcher, ranks, returnable)
+    return true
+  }
+
+  for at in owed.sorted_by(at => ranks[ledger.tags[at].order]) {
+    if matcher.step_aside(edit ledger, ledger.tags[at], loose) {
+      give_back_in_turn(edit ledger, edit matcher, ranks, owed)
+      return true
+    }
+  }
+
+  false
 }
 
-// Gives these tags back the loose trees on their counts.
-pub fn give_back(edit ledger: Ledger, edit matcher: Matcher, ranks: [Rank], take tags: List<Size>) {
-  var owed = tags, held = kept_by_order(ledger)
+// Gives these tags the loose trees on their counts.
+fn give_back_in_turn(edit ledger: Ledger, edit matcher: Matcher, ranks: [Rank], tags: [Size]) {
+  var owed = tags.filter(at => matcher.loose_trees(ledger, ledger.tags[at].count) > 0)
+  var held = kept_by_order(ledger)
   while owed.min_by(at => turn(ledger, ranks, at, held[ledger.tags[at].order] + 1)) is some(at) {
     tag = ledger.tags[at]
     loose = matcher.loose_trees(ledger, tag.count)

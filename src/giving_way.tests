@@ -26,6 +26,13 @@ test "a contract takes untagged trees that do as well, even if it needs more of 
   expect replanned(farm, [sale("a", 10, short_firs())], [("a", 0, 10)]) == [[0, 20], [10, 0]]
 }
 
+test "it takes them even if they have to be added up from several counts" {
+  frail = [count("fir", 7, 1, loss_percent: 50), count("fir", 8, 1, loss_percent: 50)]
+  farm = farm_with([count("fir", 6, 1)] + frail, [order("signed", 2028, 1, any_firs())])
+  expect replanned(farm, [sale("a", 1, short_firs()), sale("new", 1, tall_firs())], [("a", 0, 1)])
+    == [[0, 1, 1], [1, 0, 0], [0, 0, 0]]
+}
+
 test "another contract is moved so that a request can keep its tags" {
   farm = farm_with(
     [count("fir", 5, 10), count("fir", 6, 10), count("fir", 7, 10)],
@@ -158,11 +165,11 @@ test "trees that a contract lets go are given back in turn, even if another requ
   ledger.add_order(sale("a", 4, any_firs()), Map.of_pairs([(0, 4)]))
   ledger.add_order(sale("b", 4, any_firs()), Map.of_pairs([(0, 4)]))
   ledger.add_order(sale("untagged", 4, any_firs(), "loyal"))
-  expect returnable(ledger) == []
-
   ledger.release(0, 5)
   ledger.tag_free(4, 3)
   var matcher = Matcher.new(ledger)
-  give_back(edit ledger, edit matcher, priority.ranks(ledger), returnable(ledger))
+  ranks = priority.ranks(ledger)
+  expect give_back(edit ledger, edit matcher, ranks)
   expect ledger.tags.map(tag => tag.trees) == [5, 0, 3, 2, 0]
+  expect not give_back(edit ledger, edit matcher, ranks)
 }

@@ -108,14 +108,51 @@ pub fn Matcher.loose_trees(self, ledger: Ledger, count: Size) -> Int {
 
 // Gives a tag back some loose trees. Its order then frees any that it had in their place.
 pub fn Matcher.give_back(edit self, edit ledger: Ledger, at: Size, trees: Int) {
-  tag = ledger.tags[at]
-  for theirs in reverse @requests_on(ledger, tag.count) {
-    ledger.release(theirs, max(0, trees - ledger.free[tag.count]))
+  order = ledger.tags[at].order
+  @take_loose(edit ledger, at, trees)
+  @trim(edit ledger, order, min(ledger.expected(order), ledger.orders[order].trees))
+}
+
+// Moves a contract off a count on which a tag is owed trees, to `loose` ones that it likes as much.
+// Unlike a chain, this can add up trees from several counts. Returns whether it freed any.
+pub fn Matcher.step_aside(edit self, edit ledger: Ledger, owed: Tag, loose: [Int]) -> Bool {
+  for at in copy @holders[owed.count] {
+    held = ledger.tags[at]
+    as_good = @options[held.order].filter(
+      other => ledger.tags[other].choice <= held.choice and loose[ledger.tags[other].count] > 0
+    )
+    on_offer =
+      as_good.sum(other => i128(loose[ledger.tags[other].count]) * ledger.tags[other].survival)
+    trees = Int(min(on_offer / held.survival, i128(min(owed.owed(), held.movable()))))
+    if trees == 0 { continue }
+
+    expected = ledger.expected(held.order)
+    cover = ledger.cover[held.order] + trees * held.survival
+    @take_free(edit ledger, held.order, cover, held.choice)
+    for other in as_good {
+      missing = max(0, cover - ledger.cover[held.order])
+      @take_loose(edit ledger, other, missing.ceil_div(ledger.tags[other].survival))
+    }
+
+    ledger.release(at, trees)
+    @note_change(ledger, at)
+    @trim(edit ledger, held.order, expected)
+    return true
+  }
+
+  false
+}
+
+// Adds up to this many trees to a tag: free ones, and then those that requests could give up.
+fn Matcher.take_loose(edit self, edit ledger: Ledger, at: Size, most: Int) {
+  count = ledger.tags[at].count
+  for theirs in reverse @requests_on(ledger, count) {
+    ledger.release(theirs, max(0, most - ledger.free[count]))
     @note_change(ledger, theirs)
   }
 
-  ledger.tag_free(at, trees)
-  @trim(edit ledger, tag.order, min(ledger.expected(tag.order), ledger.orders[tag.order].trees))
+  ledger.tag_free(at, most)
+  @note_change(ledger, at)
 }
 
 fn Matcher.requests_on(self, ledger: Ledger, count: Size) -> List<Size> {

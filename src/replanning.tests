@@ -16,6 +16,24 @@ fn each_season(seed: u32, check: fn(TaggedSeason)) {
   }
 }
 
+// The contract couldn't replace one of a count's trees from those that are untagged or newly sold.
+fn check_has_no_others(result: Plan, kept: [List<Int>], contract: Size, count: Size) {
+  trees = trees_in(result)
+  others = List.filled_by(result.farm.counts.size, at => {
+    var loose: Int = result.unassigned[at]
+    for request in result.farm.contracts.size..kept.size {
+      loose += max(0, trees[request][at] - kept[request][at])
+    }
+
+    loose
+  })
+
+  order = result.orders[contract]
+  choice = choice_met(order, result.farm.counts[count]) else panic("it accepts its trees")
+  expect cover_within(result, contract, others, choice + 1)
+    < survivors(order, result.farm.counts[count], 1)
+}
+
 // Only a request loses kept trees, and only on a count where every other tree is kept or has gone
 // to a contract.
 fn check_tags_stay(given: TaggedSeason) {
@@ -29,11 +47,16 @@ fn check_tags_stay(given: TaggedSeason) {
       if trees[order][count] >= had { continue }
       expect order >= signed and result.unassigned[count] == 0
       for other in signed..kept.size { expect trees[other][count] <= kept[other][count] }
+      for contract in 0..signed {
+        if trees[contract][count] > kept[contract][count] {
+          check_has_no_others(result, kept, contract, count)
+        }
+      }
     }
   }
 }
 
-test "a tag that may stay comes off only if it's a request's, and a contract gets the trees" (
+test "a tag that may stay comes off only if it's a request's, and a contract needs the trees" (
   seed: u32,
 ) {
   each_season(seed, given => check_tags_stay(given))

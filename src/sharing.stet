@@ -152,7 +152,7 @@ fn alike_groups(ledger: Ledger, ranks: [Rank], orders: [Size]) -> List<List<Size
 // get. The earlier one then takes them. Each time it gains a tree and only later orders lose any,
 // so this comes to an end. Orders that come after `last` haven't been served, and are left out.
 //
-// Before that, a request that has given way gets back any of its trees that no contract holds. It
+// Before that, a request that has given way gets back any of its trees that no contract needs. It
 // only loses those again to a contract that gains by it.
 fn restore_priority(
   edit ledger: Ledger,
@@ -167,10 +167,7 @@ fn restore_priority(
   }
 
   loop {
-    owed = giving_way.returnable(ledger)
-    if not owed.is_empty() {
-      giving_way.give_back(edit ledger, edit matcher, ranks, owed)
-    } else {
+    if not giving_way.give_back(edit ledger, edit matcher, ranks) {
       passed = priority.first_passed_over(ledger, ranks, last) else break
       later = served.filter(other => priority.gives_way(ledger, ranks, other, passed.order))
       given_up = giving_way.trees_for(ledger, ranks, passed)
