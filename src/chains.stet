@@ -21,10 +21,10 @@ data Handover {
 // use up many trees to gain one. Among equals it goes breadth first, to disturb the fewest orders.
 data Search {
   moves: List<Move>,
-  waiting: Heap<(F64, Size)>,  // the cost and position of each move that's yet to be followed
-  best_move: List<Size?>,      // for each count, the cheapest move into it
-  is_followed: List<Bool>,     // for each count, so that no chain passes through one twice
-  options_tried: List<Size>,   // for each order
+  waiting: Heap<(F64, Size)>,     // the cost and position of each move that's yet to be followed
+  best_move: List<(F64, Size)?>,  // for each count, the same of the cheapest move into it
+  is_followed: List<Bool>,        // for each count, so that no chain passes through one twice
+  options_tried: List<Size>,      // for each order
 }
 
 type Finding =
@@ -44,7 +44,7 @@ fn Matcher.find_chain(edit self, ledger: Ledger, order: Size) -> Finding {
   while search.waiting.pop((a, b) => a < b) is some((_, position)) {
     move = search.moves[position]
     count = ledger.tags[move.takes].count
-    if search.best_move[count] != position { continue }
+    if search.best_move[count] is some((_, best)) and best != position { continue }
     if ledger.free[count] >= move.least { return :chain(search.chain(position)) }
 
     search.is_followed[count] = true
@@ -84,7 +84,7 @@ fn Matcher.try_options(self, ledger: Ledger, edit search: Search, order: Size, g
     if search.is_followed[tag.count] { continue }
 
     cost = cover_cost / F64(@worth(tag))
-    if search.best_move[tag.count] is some(best) and search.moves[best].cost <= cost { continue }
+    if search.best_move[tag.count] is some((best_cost, _)) and best_cost <= cost { continue }
 
     least = if gives is some(given) {
       @replacements(ledger, given, search.moves[given.to].least, tag)
@@ -93,7 +93,7 @@ fn Matcher.try_options(self, ledger: Ledger, edit search: Search, order: Size, g
     }
 
     if least > @room(tag) { continue }
-    search.best_move[tag.count] = search.moves.size
+    search.best_move[tag.count] = (cost, search.moves.size)
     search.waiting.push((cost, search.moves.size), (a, b) => a < b)
     search.moves.push(Move { takes: at, gives, least, cost })
   }
@@ -101,7 +101,7 @@ fn Matcher.try_options(self, ledger: Ledger, edit search: Search, order: Size, g
 
 fn DeadEnds.learn_from(edit self, failed: Search) {
   for count, best in failed.best_move {
-    if best is some(position) {
+    if best is some((_, position)) {
       @fewest[count] = min(@fewest[count], failed.moves[position].least)
     }
   }

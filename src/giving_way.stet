@@ -124,7 +124,7 @@ fn raise(edit ledger: Ledger, edit matcher: Matcher, stakes: [Stake], level: i12
 // too, this returns how many have to come off each of the requests' tags.
 pub fn trees_for(ledger: Ledger, ranks: [Rank], passed: PassedOver) -> Map<Size, Int> {
   var given_up = Map<Size, Int>()
-  if ranks[passed.order].is_request or not ranks.any(rank => rank.is_request) { return given_up }
+  if ranks[passed.order].is_request or not ledger.has_tagged_requests() { return given_up }
 
   var survival = List.filled(ledger.free.size, 0)
   for tag in ledger.tags {
@@ -159,6 +159,8 @@ pub fn trees_for(ledger: Ledger, ranks: [Rank], passed: PassedOver) -> Map<Size,
 // Where losses differ, later moves can leave a contract without some trees that it took, or with
 // others that would do as well. This gives some of those back, or returns false if there are none.
 pub fn give_back(edit ledger: Ledger, edit matcher: Matcher, ranks: [Rank]) -> Bool {
+  if not ledger.has_tagged_requests() { return false }
+
   var owed = List<Size>()
   for at, tag in ledger.tags {
     if tag.owed() > 0 { owed.push(at) }

@@ -37,6 +37,8 @@ pub type Ledger {
   pub readonly orders: List<Order>,
   // There's a tag, empty at first, for each order and each count that could go to it.
   pub readonly tags: List<Tag>,
+  // For each order, the trees that were tagged for it already and may stay so, by count.
+  pub readonly kept: List<Map<Size, Trees>>,
   // For each count, the trees that have no tag.
   pub readonly free: List<Trees>,
   // For each order, how many of its tagged trees should survive, in billionths of a tree.
@@ -69,6 +71,7 @@ pub fn Ledger.new(farm: Farm) -> Ledger {
     farm,
     orders: [],
     tags: [],
+    kept: [],
     free,
     cover: [],
     promised: [],
@@ -84,6 +87,7 @@ pub fn Ledger.add_order(edit self, order: Order, kept: Map<Size, Trees> = Map())
 
   position = @orders.size
   @orders.push(order)
+  @kept.push(kept)
   @cover.push(0)
   @first_cover.push(0)
   @first_promised.push(0)
@@ -100,6 +104,10 @@ pub fn Ledger.add_order(edit self, order: Order, kept: Map<Size, Trees> = Map())
 
 // The whole trees that should survive, of those tagged for an order.
 pub fn Ledger.expected(self, order: Size) -> Int { @cover[order] / certain }
+
+pub fn Ledger.has_tagged_requests(self) -> Bool {
+  @kept[@farm.contracts.size..].any(kept => not kept.is_empty())
+}
 
 pub fn Ledger.is_short(self, order: Size) -> Bool { @expected(order) < @orders[order].trees }
 

@@ -74,11 +74,13 @@ def with_few_lines(lines, farm, requests):
     return farm, requests
 
 
-def run(farm, requests, seconds):
-    for name, value in ("farm", farm), ("requests", requests):
+def run(farm, requests, seconds, tags=None, output="--json"):
+    for name, value in ("farm", farm), ("requests", requests), ("tags", tags):
         with open(name, "w") as file:
             json.dump(value, file)
-    command = [os.environ["PROGRAM"], "farm", "requests", "--json"]
+    command = [os.environ["PROGRAM"], "farm", "requests", output]
+    if tags:
+        command += ["--tagged", "tags"]
     return json.loads(subprocess.check_output(command, timeout=seconds))
 
 
@@ -184,6 +186,40 @@ def check(farm, requests, seconds=120):
     return expected
 
 
+def by_count_and_order(lines, amount):
+    return Counter({
+        (line["field"], line["species"], line["height"], line["grade"], line["order"]): line[amount]
+        for line in lines
+    })
+
+
+# The crew tags before `late` of the contracts are signed, and before a tenth of the requests come in.
+def check_replan(late, farm, requests, seconds=120):
+    early = {**farm, "contracts": farm["contracts"][late:]}
+    old = run(early, requests[len(requests) // 10:], seconds, output="--print-tags")
+    new = run(farm, requests, seconds, old, "--print-tags")
+    report = run(farm, requests, seconds, old)
+
+    tags = by_count_and_order(old["tags"], "trees")
+    tags.update(by_count_and_order(report["changes"], "change"))
+    assert tags == by_count_and_order(new["tags"], "trees")
+
+    # Only requests lose tags, and on each count the contracts gain at least as many.
+    gained = Counter()
+    for change in report["changes"]:
+        is_signed = change["order"].startswith("C")
+        if change["change"] < 0:
+            assert not is_signed and change["why"] == "for a contract"
+        if is_signed or change["change"] < 0:
+            gained[change["field"], change["species"], change["height"], change["grade"]] += change["change"]
+    assert all(trees >= 0 for trees in gained.values())
+
+    expected = expected_trees(report)
+    for name, without_sales in expected_trees(run(farm, [], seconds, old)).items():
+        assert expected[name] >= without_sales
+    assert run(farm, requests, seconds, new) == {**report, "changes": []}
+
+
 # About 1.5 million trees, and orders for more than that.
 farm, requests = random_season(1, 3000, 1000, 5, 1000, 3500, [2, 3, 5, 8, 12])
 assert sum(check(farm, requests).values()) > 900_000
@@ -201,6 +237,15 @@ for seed in range(1, 41):
 # It once did on the last five, for half a minute or more.
 for seed in [*range(200), 579, 1802, 4244, 6981, 9004]:
     check(*random_season(seed, 20, 24, 2, MOST_TREES, MOST_TREES, [0, 3, 5, 12, 30, 90]), seconds=20)
+
+for late in 50, 500:
+    check_replan(late, *random_season(1, 3000, 1000, 5, 1000, 3500, [2, 3, 5, 8, 12]))
+for seed in range(1, 11):
+    season = random_season(seed, 500, 200, 5, 1000, 3500, [2, 3, 5, 8, 12])
+    check_replan(10 * seed, *(with_few_lines(20, *season) if seed % 2 else season))
+for seed in range(100):
+    season = random_season(seed, 20, 24, 2, MOST_TREES, MOST_TREES, [0, 3, 5, 12, 30, 90])
+    check_replan(seed % 13, *season, seconds=20)
 
 # Every number at its limit.
 farm, requests = random_season(1, 30, 2, 1, 1, 1, [0])
