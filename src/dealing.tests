@@ -3,7 +3,7 @@ import ./farm { Trees }
 // The option is made from the other two, so that better and hardier trees come first.
 fn lot(choice: Size, percent_surviving: Int, trees: Int) -> Lot {
   option = 100 * choice + 100 - percent_surviving
-  Lot { option, choice, survival: percent_surviving * 10_000_000, trees }
+  Lot { option, choice, survival: growth.Survival(percent_surviving * 10_000_000), trees }
 }
 
 // A filled order that hasn't been promised anything yet.

@@ -4,7 +4,7 @@ import ./rules
 
 // A chance of survival is a whole number of billionths, so that forecasts are exact and repeatable.
 pub const certain = 1_000_000_000
-pub type Survival = Int where 0 <= it <= certain
+pub type Survival = u32 where it <= certain
 
 pub type Years = Int where 0 <= it < 9999
 
@@ -18,7 +18,7 @@ pub fn survival_after(count: Count, years: Years) -> Survival {
   for year in 0..years {
     invariant survival == rules.chance_of_lasting(count, year)
 
-    survival = survival * (10_000 - count.loss_percent.units) / 10_000
+    survival = Survival(survival * (10_000 - count.loss_percent.units) / 10_000)
   }
 
   survival

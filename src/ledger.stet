@@ -4,6 +4,9 @@ import ./farm { Count, Farm, Order, Trees }
 import ./growth { Survival, certain }
 import ./rules
 
+// Like a Survival, this takes 32 bits, since a search spends much of its time waiting to read tags.
+pub type Kept = u32 where it <= 1_000_000_000
+
 // Trees from one count that are set aside for one order.
 pub data Tag {
   count: Size,  // a position in the farm's counts
@@ -13,7 +16,7 @@ pub data Tag {
   trees: Trees,
   // The trees that already had this tag, and may keep it. There are fewer `trees` than this only if
   // a request has given way to a contract.
-  kept: Trees = 0,
+  kept: Kept = 0,
 }
 
 // The trees that the crew hasn't tagged yet, which the planner may still move.
@@ -97,7 +100,7 @@ pub fn Ledger.add_order(edit self, order: Order, kept: Map<Size, Trees> = Map())
     survival = growth.survival_after(count, order.year - @farm.year)
     trees = kept.get(at) else 0
     if (survival == 0 and trees == 0) or @farm.is_cut_your_own(count.field) { continue }
-    @tags.push(Tag { count: at, order: position, choice, survival, trees: 0, kept: trees })
+    @tags.push(Tag { count: at, order: position, choice, survival, trees: 0, kept: Kept(trees) })
     @tag_free(@tags.size - 1, trees)
   }
 }
