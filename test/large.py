@@ -2,91 +2,12 @@
 # Runs the built program on a very large farm and at the limits of its numbers, and checks what it
 # prints against the input, in exact fractions.
 import json
-import os
-import random
-import subprocess
 from collections import Counter, defaultdict
 from fractions import Fraction
 
-YEAR = 2027
-MOST_TREES = 1_000_000_000
-GRADES = ["premium", "no_1", "no_2"]
-
-
-def random_season(seed, counts, orders, species, most_in_count, most_in_order, losses):
-    rng = random.Random(seed)
-    names = [f"species {n}" for n in range(species)]
-    fields = [{"name": f"field {n}", "cut_your_own": n % 10 == 0} for n in range(counts // 30 + 3)]
-
-    def count():
-        return {
-            "field": rng.choice(fields)["name"], "species": rng.choice(names),
-            "height": rng.randint(2, 9), "grade": rng.choice(GRADES),
-            "trees": rng.randint(0, most_in_count), "growth": rng.choice([0.75, 1]),
-            "loss_percent": rng.choice(losses),
-        }
-
-    def choice():
-        lowest = rng.randint(5, 8)
-        return {
-            "species": rng.choice(names), "min_height": lowest,
-            "max_height": lowest + rng.randint(1, 3), "grades": GRADES[:rng.randint(1, 3)],
-        }
-
-    def order(name, year):
-        return {
-            "id": name, "customer": f"customer {rng.randint(1, 3)}", "year": year,
-            "trees": rng.randint(1, most_in_order),
-            "accepts": [choice() for _ in range(rng.randint(1, 3))],
-        }
-
-    farm = {
-        "year": YEAR, "species": names, "fields": fields,
-        "counts": [count() for _ in range(counts)],
-        "customers": [{"name": f"customer {n}", "standing": n} for n in (1, 2, 3)],
-        "contracts": [order(f"C-{n}", YEAR + rng.randint(0, 6)) for n in range(orders // 2)],
-    }
-    separate_rows(farm)
-    return farm, [order(f"R-{n}", YEAR) for n in range(orders // 2)]
-
-
-# Moves each count that looks like an earlier one to a new field of the same kind. The counts keep
-# their order, so the plan is the same.
-def separate_rows(farm):
-    fields = {field["name"]: field for field in farm["fields"]}
-    seen = set()
-    for at, count in enumerate(farm["counts"]):
-        looks = count["field"], count["species"], count["height"], count["grade"]
-        if looks in seen:
-            name = f"{count['field']}, row {at}"
-            farm["fields"].append({**fields[count["field"]], "name": name})
-            count["field"] = name
-        seen.add(looks)
-
-
-# Has every buyer order from the same few lines, so that most orders are alike.
-def with_few_lines(lines, farm, requests):
-    rng = random.Random(lines)
-    orders = farm["contracts"] + requests
-    on_offer = [order["accepts"] for order in orders[:lines]]
-    for order in orders:
-        order["accepts"] = rng.choice(on_offer)
-    return farm, requests
-
-
-def run(farm, requests, seconds, tags=None, output="--json"):
-    for name, value in ("farm", farm), ("requests", requests), ("tags", tags):
-        with open(name, "w") as file:
-            json.dump(value, file)
-    command = [os.environ["PROGRAM"], "farm", "requests", output]
-    if tags:
-        command += ["--tagged", "tags"]
-    return json.loads(subprocess.check_output(command, timeout=seconds))
-
-
-def expected_trees(report):
-    contracts = [contract for year in report["forecast"] for contract in year["contracts"]]
-    return {outcome["order"]: outcome["expected"] for outcome in contracts + report["requests"]}
+from farms import (
+    MOST_TREES, YEAR, expected_trees, random_season, run, separate_rows, with_few_lines,
+)
 
 
 # For each order, the survivors among its trees that the tagging lists don't mark as substitutes.
@@ -186,40 +107,6 @@ def check(farm, requests, seconds=120):
     return expected
 
 
-def by_count_and_order(lines, amount):
-    return Counter({
-        (line["field"], line["species"], line["height"], line["grade"], line["order"]): line[amount]
-        for line in lines
-    })
-
-
-# The crew tags before `late` of the contracts are signed, and before a tenth of the requests come in.
-def check_replan(late, farm, requests, seconds=120):
-    early = {**farm, "contracts": farm["contracts"][late:]}
-    old = run(early, requests[len(requests) // 10:], seconds, output="--print-tags")
-    new = run(farm, requests, seconds, old, "--print-tags")
-    report = run(farm, requests, seconds, old)
-
-    tags = by_count_and_order(old["tags"], "trees")
-    tags.update(by_count_and_order(report["changes"], "change"))
-    assert tags == by_count_and_order(new["tags"], "trees")
-
-    # Only requests lose tags, and on each count the contracts gain at least as many.
-    gained = Counter()
-    for change in report["changes"]:
-        is_signed = change["order"].startswith("C")
-        if change["change"] < 0:
-            assert not is_signed and change["why"] == "for a contract"
-        if is_signed or change["change"] < 0:
-            gained[change["field"], change["species"], change["height"], change["grade"]] += change["change"]
-    assert all(trees >= 0 for trees in gained.values())
-
-    expected = expected_trees(report)
-    for name, without_sales in expected_trees(run(farm, [], seconds, old)).items():
-        assert expected[name] >= without_sales
-    assert run(farm, requests, seconds, new) == {**report, "changes": []}
-
-
 # About 1.5 million trees, and orders for more than that.
 farm, requests = random_season(1, 3000, 1000, 5, 1000, 3500, [2, 3, 5, 8, 12])
 assert sum(check(farm, requests).values()) > 900_000
@@ -237,15 +124,6 @@ for seed in range(1, 41):
 # It once did on the last five, for half a minute or more.
 for seed in [*range(200), 579, 1802, 4244, 6981, 9004]:
     check(*random_season(seed, 20, 24, 2, MOST_TREES, MOST_TREES, [0, 3, 5, 12, 30, 90]), seconds=20)
-
-for late in 50, 500:
-    check_replan(late, *random_season(1, 3000, 1000, 5, 1000, 3500, [2, 3, 5, 8, 12]))
-for seed in range(1, 11):
-    season = random_season(seed, 500, 200, 5, 1000, 3500, [2, 3, 5, 8, 12])
-    check_replan(10 * seed, *(with_few_lines(20, *season) if seed % 2 else season))
-for seed in range(100):
-    season = random_season(seed, 20, 24, 2, MOST_TREES, MOST_TREES, [0, 3, 5, 12, 30, 90])
-    check_replan(seed % 13, *season, seconds=20)
 
 # Every number at its limit.
 farm, requests = random_season(1, 30, 2, 1, 1, 1, [0])
