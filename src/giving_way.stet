@@ -9,6 +9,7 @@ import ./ledger { Ledger }
 import ./matching { DeadEnds, Matcher }
 import ./priority { PassedOver, Rank }
 import ./proportion
+import ./rules
 
 data Stake {
   order: Size,
@@ -159,23 +160,23 @@ pub fn trees_for(ledger: Ledger, ranks: [Rank], passed: PassedOver) -> Map<Size,
 // Where losses differ, later moves can leave a contract without some trees that it took, or with
 // others that would do as well. This gives some of those back, or returns false if there are none.
 pub fn give_back(edit ledger: Ledger, edit matcher: Matcher, ranks: [Rank]) -> Bool {
+  claim result or identical(ledger, old ledger)
+  claim result or rules.are_losses_to_contracts(ledger.farm, ledger.tags, ledger.free)
+
   if not ledger.has_tagged_requests() { return false }
 
-  var owed = List<Size>()
-  for at, tag in ledger.tags {
-    if tag.owed() > 0 { owed.push(at) }
-  }
-
-  if owed.is_empty() { return false }
-
+  owed = owed_tags(ledger)
   loose = loose_trees(ledger)
-  returnable = owed.filter(at => loose[ledger.tags[at].count] > 0)
-  if not returnable.is_empty() {
-    give_back_in_turn(edit ledger, edit matcher, ranks, returnable)
+  if owed.any(at => loose[ledger.tags[at].count] > 0) {
+    give_back_in_turn(edit ledger, edit matcher, ranks, owed)
     return true
   }
 
+  prove rules.are_losses_to_contracts(ledger.farm, ledger.tags, ledger.free)
+
   for at in owed.sorted_by(at => ranks[ledger.tags[at].order]) {
+    invariant identical(ledger, old ledger)
+
     if matcher.step_aside(edit ledger, ledger.tags[at], loose) {
       give_back_in_turn(edit ledger, edit matcher, ranks, owed)
       return true
@@ -183,6 +184,19 @@ pub fn give_back(edit ledger: Ledger, edit matcher: Matcher, ranks: [Rank]) -> B
   }
 
   false
+}
+
+fn owed_tags(ledger: Ledger) -> List<Size> {
+  claim every at, tag in ledger.tags {
+    if tag.trees < tag.kept { result.has(at) }
+  }
+
+  var owed = List<Size>()
+  for at, tag in ledger.tags {
+    if tag.owed() > 0 { owed.push(at) }
+  }
+
+  owed
 }
 
 // Gives these tags the loose trees on their counts.
@@ -217,6 +231,12 @@ fn kept_by_order(ledger: Ledger) -> List<Int> {
 
 // For each count, the trees that are free, or that a request has been given and could give up.
 fn loose_trees(ledger: Ledger) -> List<Int> {
+  claim result.size == ledger.free.size
+  claim every count, free in ledger.free { result[count] >= free }
+  claim every tag in ledger.tags {
+    if tag.order >= ledger.farm.contracts.size { result[tag.count] >= tag.trees - tag.kept }
+  }
+
   var trees = ledger.free.map(free => Int(free))
   for tag in ledger.tags {
     if tag.order >= ledger.farm.contracts.size { trees[tag.count] += tag.movable() }

@@ -96,6 +96,18 @@ pub fn plan(farm: Farm, requests: [Order], tagged: Sheet? = none) -> Plan {
     }
   }
 
+  claim if succeeds {
+    match tagged {
+      some(given) => result.old_tags is some(old_tags) and rules.are_tags_of(old_tags, farm, given)
+      none => result.old_tags is none
+    }
+  }
+
+  // A tag only comes off for a reason.
+  claim if succeeds and result.old_tags is some(old_tags) {
+    rules.have_tags_stayed(farm, result.orders, old_tags, result.tags, result.unassigned)
+  }
+
   problems.check(farm, requests)
   old_tags = if tagged is some(given) { problems.check_tags(farm, given) } else { [] }
   var ledger = reserve(farm, old_tags)
@@ -118,6 +130,7 @@ pub fn plan(farm: Farm, requests: [Order], tagged: Sheet? = none) -> Plan {
     rules.empty_tags_add_nothing(farm, ledger.orders, ledger.tags, ledger.free, first_open, at)
   }
 
+  proof tags_have_stayed(ledger, old_tags)
   Plan {
     farm,
     orders: ledger.orders,
@@ -125,6 +138,31 @@ pub fn plan(farm: Farm, requests: [Order], tagged: Sheet? = none) -> Plan {
     tags: ledger.tags.filter(tag => tag.trees > 0),
     unassigned: ledger.free,
     old_tags: if tagged is none { none } else { old_tags },
+  }
+}
+
+proof fn tags_have_stayed(ledger: Ledger, old_tags: [OldTag]) {
+  require rules.are_losses_to_contracts(ledger.farm, ledger.tags, ledger.free)
+  require every at, order in ledger.orders {
+    rules.is_kept_of(ledger.kept[at], ledger.farm, order, old_tags)
+  }
+
+  spec held = ledger.tags.filter(tag => tag.trees > 0)
+  claim rules.have_tags_stayed(ledger.farm, ledger.orders, old_tags, held, ledger.free)
+
+  prove every at, order in ledger.orders {
+    every count in 0..ledger.farm.counts.size {
+      rules.trees_on(held, at, count) == rules.trees_on(ledger.tags, at, count)
+        and rules.kept_on(ledger.tags, at, count) <= rules.old_trees_on(old_tags, order.id, count)
+    }
+  }
+
+  prove every at in 0..ledger.orders.size {
+    every count in 0..ledger.farm.counts.size {
+      rules.is_loss_to_contracts(ledger.farm, ledger.tags, ledger.free, at, count)
+    }
+  } by {
+    rules.lost_trees_went_to_contracts(ledger.farm, ledger.tags, ledger.free, at, count)
   }
 }
 
@@ -164,6 +202,12 @@ fn reserve(farm: Farm, old_tags: [OldTag]) -> Ledger {
 fn serve(edit ledger: Ledger, orders: [Order], old_tags: [OldTag], commitment: sharing.Commitment) {
   claim identical(ledger.farm, old ledger.farm), ledger.orders == old ledger.orders + orders
   claim ledger.promised.size == ledger.orders.size
+  claim every at, before in old ledger.kept { identical(ledger.kept[at], before) }
+  claim every at in (old ledger.orders).size..ledger.orders.size {
+    rules.is_kept_of(ledger.kept[at], ledger.farm, ledger.orders[at], old_tags)
+  }
+
+  claim rules.are_losses_to_contracts(ledger.farm, ledger.tags, ledger.free)
   claim every at, order in ledger.orders {
     ledger.promised[at] == min(order.trees, ledger.cover[at] / 1_000_000_000)
   }

@@ -3,6 +3,7 @@
 import json { Json }
 import ./farm { Count, Farm, Order, Trees }
 import ./growth { Survival, certain }
+import ./rules
 import ./sheet { OldTag }
 
 // Why a tag comes off, in the order that they're applied.
@@ -33,8 +34,42 @@ pub fn refusal(farm: Farm, order: Order, count: Count) -> Reason? {
 
 // The trees that an order keeps on each count. Other orders' tags are passed over.
 pub fn trees_kept(farm: Farm, order: Order, tagged: [OldTag]) -> Map<Size, Trees> {
+  claim rules.is_kept_of(result, farm, order, tagged)
+
+  var usable = usable_tags(farm, order, tagged).sorted_by(tag => tag.choice)
+  take_off_spares(edit usable, order.trees)
+  by_count(usable)
+}
+
+spec fn trees_on(tags: [Usable], count: Int) -> Int {
+  tags.sum(tag => if tag.count == count { tag.trees } else { 0 })
+}
+
+spec fn survivors(tags: [Usable]) -> Int { tags.sum(tag => tag.trees * tag.survival) }
+
+fn usable_tags(farm: Farm, order: Order, tagged: [OldTag]) -> List<Usable> {
+  claim survivors(result) == rules.old_survivors(farm, order, tagged)
+  claim every count: Size {
+    trees_on(result, count)
+      == if rules.can_have(farm, order, count) {
+        rules.old_trees_on(tagged, order.id, count)
+      } else {
+        0
+      }
+  }
+
   var usable = List<Usable>()
-  for tag in tagged {
+  for at, tag in tagged {
+    invariant survivors(usable) == rules.old_survivors(farm, order, tagged[..at])
+    invariant every count: Size {
+      trees_on(usable, count)
+        == if rules.can_have(farm, order, count) {
+          rules.old_trees_on(tagged[..at], order.id, count)
+        } else {
+          0
+        }
+    }
+
     if tag.order != order.id { continue }
     count = farm.counts[tag.count]
     if farm.is_cut_your_own(count.field) { continue }
@@ -43,20 +78,41 @@ pub fn trees_kept(farm: Farm, order: Order, tagged: [OldTag]) -> Map<Size, Trees
     usable.push(Usable { count: tag.count, choice, survival, trees: tag.trees })
   }
 
-  usable.sort_by(tag => tag.choice)
-  take_off_spares(edit usable, order.trees)
-  Map.of(usable, tag => (tag.count, tag.trees))
+  usable
 }
 
 // If the tags give a whole survivor more than was ordered, takes trees off while the order stays
 // full, starting from the last tag.
 fn take_off_spares(edit tags: [Usable], ordered: Trees) {
+  claim every count: Size { trees_on(tags, count) <= trees_on(old tags, count) }
+  claim if survivors(old tags) < (ordered + 1) * certain {
+    identical(tags, old tags)
+  } else {
+    survivors(tags) >= ordered * certain
+  }
+
   var spare = tags.sum(tag => i128(tag.trees * tag.survival)) - ordered * certain
   if spare < certain { return }
   for at in reverse 0..tags.size {
+    invariant spare == survivors(tags) - ordered * certain and spare >= 0
+    invariant every count: Size { trees_on(tags, count) <= trees_on(old tags, count) }
+
     tag = tags[at]
     trees = if tag.trees * tag.survival <= spare { tag.trees } else { Int(spare / tag.survival) }
     tags[at].trees -= trees
     spare -= trees * tag.survival
   }
+}
+
+fn by_count(tags: [Usable]) -> Map<Size, Trees> {
+  claim every count: Size { (result.get(count) else 0) == trees_on(tags, count) }
+
+  var trees = Map<Size, Trees>()
+  for at, tag in tags {
+    invariant every count: Size { (trees.get(count) else 0) == trees_on(tags[..at], count) }
+
+    trees.get_or_insert(tag.count, 0) += tag.trees
+  }
+
+  trees
 }

@@ -67,6 +67,20 @@ pub type Ledger {
     @first_cover[order] == rules.first_choice_survivors(@tags, order)
       and @first_promised[order] * certain <= @first_cover[order]
   }
+  claim @kept.size == @orders.size
+  claim every tag in @tags {
+    if tag.order < @farm.contracts.size { tag.trees >= tag.kept }
+  }
+  claim every order in 0..@orders.size {
+    every count: Size {
+      rules.kept_on(@tags, order, count)
+        == if rules.can_have(@farm, @orders[order], count) {
+          @kept[order].get(count) else 0
+        } else {
+          0
+        }
+    }
+  }
 
 pub fn Ledger.new(farm: Farm) -> Ledger {
   free = farm.counts.map(count => count.trees)
@@ -94,14 +108,34 @@ pub fn Ledger.add_order(edit self, order: Order, kept: Map<Size, Trees> = Map())
   @cover.push(0)
   @first_cover.push(0)
   @first_promised.push(0)
-  for at in 0..@farm.counts.size {
-    count = @farm.counts[at]
+  for at, count in @farm.counts {
+    invariant every other in 0..position {
+      every place: Size {
+        rules.kept_on(@tags, other, place) == rules.kept_on(old @tags, other, place)
+      }
+    }
+
+    invariant every place: Size {
+      rules.kept_on(@tags, position, place)
+        == if place < at and rules.can_have(@farm, order, place) {
+          kept.get(place) else 0
+        } else {
+          0
+        }
+    }
+
     choice = growth.best_choice(order, count, @farm.year) else continue
     survival = growth.survival_after(count, order.year - @farm.year)
-    trees = kept.get(at) else 0
-    if (survival == 0 and trees == 0) or @farm.is_cut_your_own(count.field) { continue }
-    @tags.push(Tag { count: at, order: position, choice, survival, trees: 0, kept: Kept(trees) })
-    @tag_free(@tags.size - 1, trees)
+    had = kept.get(at) else 0
+    if (survival == 0 and had == 0) or @farm.is_cut_your_own(count.field) { continue }
+    trees = min(had, @free[at])
+    if trees < had and position < @farm.contracts.size { panic("the tags fit their counts") }
+
+    tag = Tag { count: at, order: position, choice, survival, trees, kept: Kept(had) }
+    @tags.push(tag)
+    @free[at] -= trees
+    @cover[position] += trees * survival
+    @first_cover[position] += tag.first_cover_of(trees)
   }
 }
 
@@ -149,6 +183,9 @@ pub fn Ledger.give_way(edit self, at: Size, most: Most) {
 }
 
 fn Ledger.untag(edit self, at: Size, most: Most) {
+  proved require at < @tags.size
+  proved require @tags[at].order >= @farm.contracts.size or most <= @tags[at].movable()
+
   tag = @tags[at]
   var trees = min(most, tag.trees)
   if tag.survival > 0 { trees = min(trees, @spare_cover(tag) / tag.survival) }
@@ -164,7 +201,7 @@ pub data Transfer { from: Size, to: Size, trees: Trees }
 // Makes two transfers between two orders at once. If either order would lose by it, or be moved off
 // a first choice that it was promised, this changes nothing and returns false.
 pub fn Ledger.swap(edit self, there: Transfer, back: Transfer) -> Bool {
-  require @can_transfer(there), @can_transfer(back)
+  require @can_transfer(there), @can_transfer(back), there.from != back.from
   require @tags[there.from].order == @tags[back.to].order,
     @tags[there.to].order == @tags[back.from].order
 

@@ -87,16 +87,26 @@ pub fn check(farm: Farm, requests: [Order]) {
 
 // Finds the count that each of a sheet's tags is on, or fails with the first Problem in the sheet.
 pub fn check_tags(farm: Farm, tagged: Sheet) -> List<OldTag> {
+  claim if succeeds { rules.are_tags_of(result, farm, tagged) }
+
   if tagged.year != farm.year { fail Problem.tags_for_another_year(tagged.year, farm.year) }
 
   var positions = Map<(Text, Text, Height, Grade), Size>()
   for at, count in farm.counts {
+    invariant every key, position in positions {
+      farm.counts.get(position) is some(listed)
+        and key == (listed.field, listed.species, listed.height, listed.grade)
+    }
+
     positions[(count.field, count.species, count.height, count.grade)] = at
   }
 
   var found = List<OldTag>(), seen = Set<(Size, Text)>()
   var totals = List.filled(farm.counts.size, 0)
-  for tag in tagged.tags {
+  for at, tag in tagged.tags {
+    invariant found.size == at
+      and every done in 0..at { rules.is_tag_of(found[done], farm, tagged.tags[done]) }
+
     count = positions.get((tag.field, tag.species, tag.height, tag.grade))
       else fail Problem.tag_on_unknown_count(tag)
     if not seen.add((count, tag.order)) { fail Problem.tag_listed_twice(tag) }

@@ -116,6 +116,8 @@ pub fn Matcher.give_back(edit self, edit ledger: Ledger, at: Size, trees: Int) {
 // Moves a contract off a count on which a tag is owed trees, to `loose` ones that it likes as much.
 // Unlike a chain, this can add up trees from several counts. Returns whether it freed any.
 pub fn Matcher.step_aside(edit self, edit ledger: Ledger, owed: Tag, loose: [Int]) -> Bool {
+  claim result or identical(ledger, old ledger)
+
   for at in copy @holders[owed.count] {
     held = ledger.tags[at]
     as_good = @options[held.order].filter(

@@ -2,6 +2,7 @@
 // planner, so that one slip can't change both. None of this is built into the program.
 import ./farm { Choice, Count, Farm, Order, Trees }
 import ./ledger { Tag }
+import ./sheet { Entry, OldTag, Sheet }
 
 // Whether these trees will be what a choice asks for after this many years.
 pub spec fn meets(count: Count, years: Int, choice: Choice) -> Bool {
@@ -192,5 +193,141 @@ pub proof fn empty_tags_add_nothing(
   prove every count in 0..farm.counts.size {
     held_by_later(farm, orders, held, first_open, at, count)
       == held_by_later(farm, orders, tags, first_open, at, count)
+  }
+}
+
+// The old tags are the sheet's, each on the count that it names.
+pub spec fn are_tags_of(old_tags: [OldTag], farm: Farm, tagged: Sheet) -> Bool {
+  old_tags.size == tagged.tags.size
+    and every at, entry in tagged.tags { is_tag_of(old_tags[at], farm, entry) }
+}
+
+pub spec fn is_tag_of(tag: OldTag, farm: Farm, entry: Entry) -> Bool {
+  count = farm.counts.get(tag.count) else return false
+  tag.order == entry.order
+    and tag.trees == entry.trees
+    and count.field == entry.field
+    and count.species == entry.species
+    and count.height == entry.height
+    and count.grade == entry.grade
+}
+
+pub spec fn old_trees_on(old_tags: [OldTag], id: Str, count: Int) -> Int {
+  old_tags.sum(tag => if tag.order == id and tag.count == count { tag.trees } else { 0 })
+}
+
+pub spec fn trees_on(tags: [Tag], order: Int, count: Int) -> Int {
+  tags.sum(tag => if tag.order == order and tag.count == count { tag.trees } else { 0 })
+}
+
+pub spec fn kept_on(tags: [Tag], order: Int, count: Int) -> Int {
+  tags.sum(tag => if tag.order == order and tag.count == count { Int(tag.kept) } else { 0 })
+}
+
+// Whether a count is for sale, and its buyer accepts it in the order's year.
+pub spec fn can_have(farm: Farm, order: Order, at: Int) -> Bool {
+  count = farm.counts.get(at) else return false
+  is_for_sale(farm, count) and is_accepted(order, count, order.year - farm.year)
+}
+
+// Whether the old tags that an order can have give a whole survivor more than it ordered.
+pub spec fn has_spares(farm: Farm, order: Order, old_tags: [OldTag]) -> Bool {
+  old_survivors(farm, order, old_tags) >= (order.trees + 1) * 1_000_000_000
+}
+
+pub spec fn old_survivors(farm: Farm, order: Order, old_tags: [OldTag]) -> Int {
+  old_tags.sum(tag => if tag.order == order.id {
+    tag.trees * worth(farm, order, tag.count)
+  } else {
+    0
+  })
+}
+
+// All that an order may keep of its old tags, apart from what it has to spare, and nothing more.
+pub spec fn is_kept_of(
+  kept: Map<Size, Trees>,
+  farm: Farm,
+  order: Order,
+  old_tags: [OldTag],
+) -> Bool {
+  every count: Size {
+    (kept.get(count) else 0) <= old_trees_on(old_tags, order.id, count)
+      and if can_have(farm, order, count) and not has_spares(farm, order, old_tags) {
+        (kept.get(count) else 0) == old_trees_on(old_tags, order.id, count)
+      }
+  }
+}
+
+// Wherever a tag has lost kept trees, none is untagged and no request has any new ones.
+pub spec fn are_losses_to_contracts(farm: Farm, tags: [Tag], untagged: [Trees]) -> Bool {
+  every tag in tags {
+    if tag.trees < tag.kept {
+      untagged.get(tag.count) == 0 and every other in tags {
+        if other.count == tag.count and other.order >= farm.contracts.size {
+          other.trees <= other.kept
+        }
+      }
+    }
+  }
+}
+
+// The same, for all of an order's trees on a count.
+pub spec fn is_loss_to_contracts(
+  farm: Farm,
+  tags: [Tag],
+  untagged: [Trees],
+  order: Int,
+  count: Int,
+) -> Bool {
+  if trees_on(tags, order, count) < kept_on(tags, order, count) {
+    order >= farm.contracts.size and untagged.get(count) == 0 and every other: Int {
+      if other >= farm.contracts.size {
+        trees_on(tags, other, count) <= kept_on(tags, other, count)
+      }
+    }
+  }
+}
+
+pub proof fn lost_trees_went_to_contracts(
+  farm: Farm,
+  tags: [Tag],
+  untagged: [Trees],
+  order: Int,
+  count: Int,
+) {
+  require are_losses_to_contracts(farm, tags, untagged)
+  require every tag in tags {
+    if tag.order < farm.contracts.size { tag.trees >= tag.kept }
+  }
+
+  claim is_loss_to_contracts(farm, tags, untagged, order, count)
+
+  prove if trees_on(tags, order, count) < kept_on(tags, order, count) {
+    any tag in tags {
+      tag.order == order and tag.count == count and tag.trees < tag.kept
+    }
+  }
+}
+
+// An order with none to spare loses a tag that it can have only if it's a request, and contracts
+// get the trees. None of that count's is untagged, and no request gains one.
+pub spec fn have_tags_stayed(
+  farm: Farm,
+  orders: [Order],
+  old_tags: [OldTag],
+  tags: [Tag],
+  untagged: [Trees],
+) -> Bool {
+  every at, order in orders {
+    every count in 0..farm.counts.size {
+      if can_have(farm, order, count)
+          and not has_spares(farm, order, old_tags)
+          and trees_on(tags, at, count) < old_trees_on(old_tags, order.id, count) {
+        at >= farm.contracts.size and untagged.get(count) == 0 and every other, request in orders {
+          other < farm.contracts.size
+            or trees_on(tags, other, count) <= old_trees_on(old_tags, request.id, count)
+        }
+      }
+    }
   }
 }

@@ -5,6 +5,7 @@ import ./ledger { Ledger }
 import ./matching { Matcher }
 import ./priority { Rank }
 import ./proportion
+import ./rules
 
 pub type Commitment = signed | uncommitted
 
@@ -14,6 +15,7 @@ const most_turns = 8
 // Finds trees for the orders that the ledger hasn't confirmed yet.
 pub fn serve_new_orders(edit ledger: Ledger, commitment: Commitment) {
   claim every order in 0..ledger.orders.size { priority.is_served_in_turn(ledger, order) }
+  claim rules.are_losses_to_contracts(ledger.farm, ledger.tags, ledger.free)
 
   ranks = priority.ranks(ledger)
   var served = tiers(ranks, 0, ledger.promised.size).flat_map(tier => tier)
@@ -87,6 +89,7 @@ fn settle(
   last: Rank?,
 ) {
   proved require priority.are_ranks_of(ranks, ledger.farm, ledger.orders)
+  claim rules.are_losses_to_contracts(ledger.farm, ledger.tags, ledger.free)
   claim if last is none {
     every order in 0..ledger.orders.size { priority.is_served_in_turn(ledger, order) }
   }
@@ -162,6 +165,7 @@ fn restore_priority(
   last: Rank?,
 ) {
   proved require priority.are_ranks_of(ranks, ledger.farm, ledger.orders)
+  claim rules.are_losses_to_contracts(ledger.farm, ledger.tags, ledger.free)
   claim if last is none {
     every order in 0..ledger.orders.size { priority.is_served_in_turn(ledger, order) }
   }
