@@ -1,8 +1,10 @@
 // What the crew has to do to turn the tags that are on the trees into a plan's.
 import json { Json }
-import ./farm { Count, Grade, Height, Name }
+import ./farm { Count, Grade, Height, Name, Order, Trees }
 import ./harvest { Plan }
 import ./keeping { Reason }
+import ./report_rules
+import ./rules
 import ./sheet { OldTag }
 
 // The net change for one count and order.
@@ -18,42 +20,94 @@ pub data Change {
 
 pub Change is Json { writes_null = true }
 
-fn Change.new(count: Count, order: Name, change: Int, why: Reason?) -> Change {
-  Count { field, species, height, grade, .. } = count
-  Change { field, species, height, grade, order, change, why }
-}
+// A change before it has been put in the crew's words.
+pub data Net { count: Size, order: Name, change: Int }
 
 // They go by field and then by count. A count's removals come first, in the order of the old tags,
 // and then its additions, in the order of the tagging list.
 pub fn since(old_tags: [OldTag], plan: Plan) -> List<Change> {
-  before = Map.of(old_tags, tag => ((tag.count, tag.order), tag.trees))
-  now = Map.of(plan.tags, tag => ((tag.count, plan.orders[tag.order].id), tag.trees))
-  orders = Map.of(plan.orders, order => (order.id, order))
-  kept = Map.of(plan.orders, order => (order.id, keeping.trees_kept(plan.farm, order, old_tags)))
+  claim report_rules.shows_changes(result, net_changes(old_tags, plan), plan)
 
-  var by_count = List.filled(plan.farm.counts.size, List<Change>())
-  for tag in old_tags {
-    count = plan.farm.counts[tag.count]
-    trees = now.get((tag.count, tag.order)) else 0
-    if trees >= tag.trees { continue }
-    why = if orders.get(tag.order) is some(order) {
-      is_owed = trees < (kept[tag.order].get(tag.count) else 0)
+  var staying = Map<Text, (Order, Map<Size, Trees>)>()
+  for order in plan.orders {
+    staying[order.id] = (order, keeping.trees_kept(plan.farm, order, old_tags))
+  }
+
+  before = Map.of(old_tags, tag => ((tag.count, tag.order), tag.trees))
+  net_changes(old_tags, plan).map(net => {
+    count = plan.farm.counts[net.count]
+    why: Reason? = if net.change > 0 {
+      none
+    } else if staying.get(net.order) is some((order, kept)) {
+      is_owed = before[(net.count, net.order)] + net.change < (kept.get(net.count) else 0)
       keeping.refusal(plan.farm, order, count) else if is_owed { :for_a_contract } else { :spare }
     } else {
-      Reason.no_order
+      :no_order
     }
 
-    by_count[tag.count].push(Change(count, tag.order, trees - tag.trees, why))
+    Count { field, species, height, grade, .. } = count
+    Change { field, species, height, grade, order: net.order, change: net.change, why }
+  })
+}
+
+pub fn net_changes(old_tags: [OldTag], plan: Plan) -> List<Net> {
+  // The old tags plus the changes are exactly the new plan.
+  claim every count: Size, id: Name {
+    rules.old_trees_on(old_tags, id, count) + report_rules.change_on(result, id, count)
+      == report_rules.trees_on(plan.tags, plan.orders, id, count)
   }
 
-  for tag in plan.tags.sorted_by(tag => plan.orders[tag.order].year) {
-    id = plan.orders[tag.order].id
-    added = tag.trees - (before.get((tag.count, id)) else 0)
-    if added > 0 {
-      by_count[tag.count].push(Change(plan.farm.counts[tag.count], id, added, none))
+  nets = without_zeros(differences(old_tags, plan))
+
+  // The sort is stable, so removals stay in the order of the old tags.
+  fields =
+    Map.of_pairs(List.filled_by(plan.farm.fields.size, at => (plan.farm.fields[at].name, at)))
+  places = Map.of_pairs(
+    List.filled_by(
+      plan.orders.size,
+      at => (plan.orders[at].id, (Int(plan.orders[at].year), Int(at))),
+    )
+  )
+  nets.sorted_by(
+    net => (
+      fields[plan.farm.counts[net.count].field],
+      net.count,
+      if net.change < 0 { (0, 0) } else { places[net.order] },
+    )
+  )
+}
+
+// For each count and order, the trees that it gains. Those of the old tags come first.
+fn differences(old_tags: [OldTag], plan: Plan) -> Map<(Size, Name), Int> {
+  claim every count: Size, id: Name {
+    (result.get((count, id)) else 0)
+      == report_rules.trees_on(plan.tags, plan.orders, id, count)
+        - rules.old_trees_on(old_tags, id, count)
+  }
+
+  var gains = Map<(Size, Name), Int>()
+  for tag in old_tags { gains.get_or_insert((tag.count, tag.order), 0) -= tag.trees }
+  for tag in plan.tags {
+    gains.get_or_insert((tag.count, plan.orders[tag.order].id), 0) += tag.trees
+  }
+
+  gains
+}
+
+fn without_zeros(gains: Map<(Size, Name), Int>) -> List<Net> {
+  claim every count: Size, id: Name {
+    report_rules.change_on(result, id, count) == (gains.get((count, id)) else 0)
+  }
+
+  var nets = List<Net>()
+  for key, change in gains {
+    invariant every count: Size, id: Name {
+      report_rules.change_on(nets, id, count)
+        == if _rest.has((count, id)) { 0 } else { gains.get((count, id)) else 0 }
     }
+
+    if change != 0 { nets.push(Net { count: key.0, order: key.1, change }) }
   }
 
-  by_field = by_count.flat_map(changes => changes).group_by(change => change.field)
-  plan.farm.fields.flat_map(field => by_field.get(field.name) else [])
+  nets
 }

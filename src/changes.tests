@@ -1,4 +1,4 @@
-import ./farm { Farm, Order, Trees }
+import ./farm { Farm }
 import ./samples { choice, count, farm_with, order, sheet_for }
 
 // A line for each change. A tag is (order, position of the count, trees).

@@ -56,6 +56,13 @@ pub fn Report.new(plan: Plan) -> Report {
   claim result.requests == outcomes(plan)[plan.farm.contracts.size..]
   claim result.year == plan.farm.year
 
+  // `changes.net_changes` claims that they turn the old tags into the plan's.
+  claim match plan.old_tags {
+    some(old_tags) => result.changes is some(lines)
+      and report_rules.shows_changes(lines, changes.net_changes(old_tags, plan), plan)
+    none => result.changes is none
+  }
+
   all = outcomes(plan)
   contracts = plan.farm.contracts.size
   Report {

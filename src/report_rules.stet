@@ -1,5 +1,6 @@
 // What it means for a report to be true to its plan. Like rules.stet, this shares no code with what
 // it describes, and isn't built into the program.
+import ./changes { Change, Net }
 import ./farm { Order }
 import ./harvest { Plan }
 import ./ledger { Tag }
@@ -87,4 +88,32 @@ pub spec fn is_forecast_of(years: [YearForecast], contracts: [Outcome]) -> Bool 
       due.contracts == contracts.filter(contract => contract.year == due.year)
         and due.short == due.contracts.sum(contract => contract.short)
     }
+}
+
+// The trees on a count that are tagged for the order with this id.
+pub spec fn trees_on(tags: [Tag], orders: [Order], id: Str, count: Int) -> Int {
+  tags.sum(
+    tag => if tag.count == count and orders.get(tag.order) is some(order) and order.id == id {
+      tag.trees
+    } else {
+      0
+    }
+  )
+}
+
+pub spec fn change_on(nets: [Net], id: Str, count: Int) -> Int {
+  nets.sum(net => if net.count == count and net.order == id { net.change } else { 0 })
+}
+
+// There's a line for each net change, which names its count and order.
+pub spec fn shows_changes(lines: [Change], nets: [Net], plan: Plan) -> Bool {
+  lines.size == nets.size and every at, net in nets {
+    plan.farm.counts.get(net.count) is some(count)
+      and lines[at].field == count.field
+      and lines[at].species == count.species
+      and lines[at].height == count.height
+      and lines[at].grade == count.grade
+      and lines[at].order == net.order
+      and lines[at].change == net.change
+  }
 }
