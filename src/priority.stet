@@ -109,6 +109,11 @@ fn trees_due(ledger: Ledger, order: Size, extra: [Int]) -> Int {
   wanted = ledger.orders[order]
   var cover = i128(ledger.cover[order])
   for at, count in ledger.farm.counts {
+    invariant cover
+      == ledger.cover[order] + range_list(0, at).sum(
+        done => (extra.get(done) else 0) * rules.worth(ledger.farm, ledger.orders[order], done)
+      )
+
     if extra[at] == 0 or growth.best_choice(wanted, count, ledger.farm.year) is none { continue }
     if ledger.farm.is_cut_your_own(count.field) { continue }
     cover += extra[at] * growth.survival_after(count, wanted.year - ledger.farm.year)
