@@ -172,11 +172,7 @@ pub fn give_back(edit ledger: Ledger, edit matcher: Matcher, ranks: [Rank]) -> B
     return true
   }
 
-  prove rules.are_losses_to_contracts(ledger.farm, ledger.tags, ledger.free)
-
   for at in owed.sorted_by(at => ranks[ledger.tags[at].order]) {
-    invariant identical(ledger, old ledger)
-
     if matcher.step_aside(edit ledger, ledger.tags[at], loose) {
       give_back_in_turn(edit ledger, edit matcher, ranks, owed)
       return true

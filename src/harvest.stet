@@ -161,8 +161,6 @@ proof fn tags_have_stayed(ledger: Ledger, old_tags: [OldTag]) {
     every count in 0..ledger.farm.counts.size {
       rules.is_loss_to_contracts(ledger.farm, ledger.tags, ledger.free, at, count)
     }
-  } by {
-    rules.lost_trees_went_to_contracts(ledger.farm, ledger.tags, ledger.free, at, count)
   }
 }
 

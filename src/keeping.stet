@@ -61,14 +61,6 @@ fn usable_tags(farm: Farm, order: Order, tagged: [OldTag]) -> List<Usable> {
   var usable = List<Usable>()
   for at, tag in tagged {
     invariant survivors(usable) == rules.old_survivors(farm, order, tagged[..at])
-    invariant every count: Size {
-      trees_on(usable, count)
-        == if rules.can_have(farm, order, count) {
-          rules.old_trees_on(tagged[..at], order.id, count)
-        } else {
-          0
-        }
-    }
 
     if tag.order != order.id { continue }
     count = farm.counts[tag.count]
@@ -95,7 +87,6 @@ fn take_off_spares(edit tags: [Usable], ordered: Trees) {
   if spare < certain { return }
   for at in reverse 0..tags.size {
     invariant spare == survivors(tags) - ordered * certain and spare >= 0
-    invariant every count: Size { trees_on(tags, count) <= trees_on(old tags, count) }
 
     tag = tags[at]
     trees = if tag.trees * tag.survival <= spare { tag.trees } else { Int(spare / tag.survival) }

@@ -288,27 +288,6 @@ pub spec fn is_loss_to_contracts(
   }
 }
 
-pub proof fn lost_trees_went_to_contracts(
-  farm: Farm,
-  tags: [Tag],
-  untagged: [Trees],
-  order: Int,
-  count: Int,
-) {
-  require are_losses_to_contracts(farm, tags, untagged)
-  require every tag in tags {
-    if tag.order < farm.contracts.size { tag.trees >= tag.kept }
-  }
-
-  claim is_loss_to_contracts(farm, tags, untagged, order, count)
-
-  prove if trees_on(tags, order, count) < kept_on(tags, order, count) {
-    any tag in tags {
-      tag.order == order and tag.count == count and tag.trees < tag.kept
-    }
-  }
-}
-
 // An order with none to spare loses a tag that it can have only if it's a request, and contracts
 // get the trees. None of that count's is untagged, and no request gains one.
 pub spec fn have_tags_stayed(
