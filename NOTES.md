@@ -88,6 +88,8 @@
 - Every tag in a file counts toward "more tags than trees", even one that would come off. A tag for no
   trees is allowed, and is no change.
 - If one more of a tag's trees would leave its order short, spare trees still come off its other tags.
+- Other trees do as well for a contract if they're of the same choice or a better one, even if it
+  needs many more of them, and even if a new request would have had them.
 - A removal is `for a contract` only if the order ends up with fewer of those trees than it had once
   the spare ones were off.
 - `--print-tags` prints the same with or without `--json`. With `--tagged`, it prints the new plan's

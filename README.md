@@ -28,6 +28,59 @@ Leave out the requests to see what's left to sell after the contracts. Add `--js
 another program can read. The exit code is 0 for a plan, even one with shortages, 2 for bad input,
 and 3 if the output couldn't be written.
 
+## Planning again around tags
+
+Once the crew has tagged, keep the plan's tags, and give them to each later plan:
+
+    out/harvest-shares farm.json requests.json --print-tags > tags.json
+    # The crew tags the trees. Later, an order changes.
+    out/harvest-shares farm.json requests.json --tagged tags.json
+    out/harvest-shares farm.json requests.json --tagged tags.json --print-tags > new-tags.json
+    # Once the crew has made the changes:
+    mv new-tags.json tags.json
+
+Print the new tags to a new file, since the shell empties it before the old ones are read. Give the
+requests each time too, or all their tags come off. The file has this form:
+
+    {"year": 2027, "tags": [{"field": "Hill", "species": "fir", "height": 6, "grade": "no_1", "order": "R-1", "trees": 40}]}
+
+With `--tagged`, the tagging lists still show the whole plan, and a last section has the net change for
+each count and order. If the demo's C-1 grows from 300 trees to 320, it's this:
+
+    Changes to tags
+    field    species     feet  grade    order  change  why
+    Hilltop  Fraser fir     6  premium  R-1       -22  for a contract
+    Hilltop  Fraser fir     6  premium  C-1       +22
+
+With `--json` that's a list, `changes`, in which `why` is null for an addition.
+
+A tag stays, even if another order has better priority, or it's a substitute and better trees are free.
+It comes off only for these reasons, applied in turn. A removal for two of them shows the later.
+
+| Why | When |
+|-|-|
+| `no order` | Its order isn't listed. |
+| `cut-your-own` | Its field is one. |
+| `not accepted` | Its buyer won't accept those trees in the order's year. |
+| `spare` | The order's remaining tags give at least one whole survivor more than it ordered. Trees come off while it stays full, from the worst choice first, and then the tag listed last. |
+| `for a contract` | It's a request's, and a contract needs the trees. |
+
+Every contract does as well as it would with no requests and the same tags, and none is short while
+requests hold trees that would give it more. It takes other trees where those do as well. Otherwise
+the requests whose trees help give way, the last in priority first. Among equals, each tree comes from
+whoever has the largest fraction of their order tagged, and on a tie the last listed. Where losses
+differ, the plan is a good one, but a cleverer one might take fewer tags off or take them more evenly.
+
+Freed and untagged trees are then shared as below. Kept trees count toward an order's number, its share
+among equals and its mix among alike orders. Priority and evenness hold as far as they can without
+moving a kept tag.
+
+- **Tags serve one season.** A file is refused if its year isn't the farm's. It's also refused if a
+  tag's count isn't listed, if it has the same count and order twice, or if a count has more tags than
+  trees.
+- **Planning afresh may shrink a shortage,** since without `--tagged` any tag can move. If a contract
+  is short, compare the two plans to see whether tagging again is worth it.
+
 ## The input
 
 Start from [demo/farm.json](demo/farm.json) and [demo/requests.json](demo/requests.json), which is a
@@ -90,13 +143,17 @@ that a cleverer plan would spare it. Losses as extreme as 50% a year can also ma
 equal orders uneven, if they aren't alike.
 
 A farm with 500 counts and 200 orders takes about 0.1 s. One with 3,000 counts and 1,000 orders that
-far outrun its trees takes about 3 s, or 12 s if every customer has a different standing.
+far outrun its trees takes about 3 s, or 12 s if every customer has a different standing. Planning it again
+around its tags takes from 0.5 s to 7 s, depending on how many contracts are new.
 
 ## The library
 
 `harvest.plan(farm, requests)` returns a `Plan`, or fails with a `problems.Problem` if the records
 have a mistake. `Report(plan)` arranges it as tagging lists and a forecast. The input's types are in
 [src/farm.stet](src/farm.stet). The library uses no files, clock or network.
+
+A report's `sheet()` returns its tags, and `harvest.plan(farm, requests, sheet)` plans around them. That
+plan's report has the `changes`.
 
 ```stet
 import ./farm { Choice, Count, Customer, Farm, Field, Order }
@@ -133,15 +190,22 @@ These are **proved** of every plan that `harvest.plan` returns:
 - No tree is assigned twice. Each count's tagged and untagged trees add up to the count, all in whole
   numbers, and each tag is for one order, which has one year.
 - No request creates or deepens a shortage. Every contract can expect at least as many trees as it
-  could with no requests at all. This compares plans of the same counts, so keep a plan's tags once
-  you've sold from it. Where losses differ, a new plan for what's left can come out a few trees shorter.
+  could with no requests at all and the same old tags, if any. This compares plans of the same counts,
+  so keep a plan's tags once you've sold from it. Where losses differ, a new plan for what's left can
+  come out a few trees shorter.
 - Requests don't move a contract off its first choice. It can expect as many trees of that choice as
   it could with no requests, less one at most.
 - Nobody is passed over. A short contract couldn't get one more tree from all the untagged trees and
   all the requests' trees together. Nor could a short request, from the untagged ones and those of
   requests with a later year or, in the same year, a worse standing. With no requests, the same holds
   among the contracts. This is about trees that the order itself accepts, and not about what moving
-  other orders might free. The planner checks it on every call, and hands trees over until it holds.
+  other orders might free. Trees that have kept their old tags are left out, except that a request's
+  are never kept from a short contract. The planner checks it on every call, and hands trees over until
+  it holds.
+- Old tags stay, if they're on trees that are for sale and accepted, for a listed order that has no
+  whole survivor to spare. A contract keeps all of those. A request loses some only on a count where no
+  tree is left untagged and no request has more than before, so the trees have gone to contracts. The
+  planner checks that on every call, and gives trees back until it holds.
 - Buyers get only a species, height and grade that they accept, as the trees will be in their year.
   A tag names the best of the buyer's choices that its trees meet.
 - Nothing in a cut-your-own field is tagged.
@@ -156,8 +220,10 @@ These are **proved** of the `Report` made from such a plan:
   the same field. Names are compared exactly.
 - Each contract is in the forecast once, under its year, and each request is listed once. Their numbers
   are the plan's, and a year's shortage is the sum of its contracts'.
+- For each count and order, the old tags plus the changes are exactly the plan's tags.
 
-The rest is **only tested**, mostly on random farms:
+The rest is **only tested**, mostly on random farms. They have no old tags, unless the line is about
+those:
 
 - That sound records get a plan, in reasonable time, and that mistakes are refused. The proofs say
   nothing of a call that fails, stops or never ends.
@@ -175,7 +241,14 @@ The rest is **only tested**, mostly on random farms:
   have a better choice, even by moving later contracts to their substitutes.
 - That no tree is tagged needlessly, or left standing when a buyer has a substitute for it. NOTES.md
   gives one rare exception to each.
-- Reading the input, the order of a count's lines, and printing a report as tables or JSON.
+- That planning again from a plan's own tags changes none.
+- Which spare trees come off, that the order keeps the rest, and the reason that's shown for a removal.
+- That a contract only takes tagged trees that it needs, and from the right requests. With equal losses,
+  that's compared with taking one tree at a time. With any losses, it's checked that the contract
+  couldn't do as well with trees that are untagged or newly sold.
+- That kept trees count toward shares and mixes.
+- Reading the input, the order of a count's lines and of the changes, and printing a report as tables,
+  JSON or tags.
 
 **Checked at run time:** the ranges of the numbers that come in, and the planner's own arithmetic and
 indexes. An overflow or a bad index there would stop the program.
