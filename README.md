@@ -65,11 +65,12 @@ It comes off only for these reasons, applied in turn. A removal for two of them 
 | `spare` | The order's remaining tags give at least one whole survivor more than it ordered. Trees come off while it stays full, from the worst choice first, and then the tag listed last. |
 | `for a contract` | It's a request's, and a contract needs the trees. |
 
-Every contract does as well as it would with no requests and the same tags, and none is short while
-requests hold trees that would give it more. It takes other trees where those do as well. Otherwise
-the requests whose trees help give way, the last in priority first. Among equals, each tree comes from
-whoever has the largest fraction of their order tagged, and on a tie the last listed. Where losses
-differ, the plan is a good one, but a cleverer one might take fewer tags off or take them more evenly.
+Every contract gets as many trees as it would with no requests and the same tags, and apart from
+rounding as good a choice. None is short while requests hold trees that would give it more. It takes
+other trees where those do as well. Otherwise the requests whose trees help give way, the last in
+priority first. Among equals, each tree comes from whoever has the largest fraction of their order
+tagged, and on a tie the last listed. Where losses differ, the plan is a good one, but a cleverer one
+might take fewer tags off or take them more evenly.
 
 Freed and untagged trees are then shared as below. Kept trees count toward an order's number, its share
 among equals and its mix among alike orders. Priority and evenness hold as far as they can without

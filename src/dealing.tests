@@ -98,7 +98,7 @@ test "a hand's number isn't shared below what it keeps" {
 }
 
 // The first hand's kept trees end in a fraction of a survivor, which is lost once it has no others.
-test "new trees that put a hand far above its number's share are dealt, though it costs a survivor" {
+test "new trees that put a hand far above its share are dealt, though it costs a survivor" {
   first = Hand { ..keeping(100, [lot(0, 90, 65)], [lot(0, 90, 15)]), number: 72 }
   second = Hand { ..open(100, []), number: 0 }
   expect mixes(even_hands([first, second], [], [])) == [(0, 0), (15, 0)]
