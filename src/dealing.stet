@@ -161,7 +161,7 @@ fn shares_of_numbers(hands: [Hand]) -> List<Int> {
   shares(
     hands,
     total(hands.map(hand => hand.number * certain)),
-    hands.map(hand => hand.least_number() * certain),
+    hands.map(hand => hand.kept_number() * certain),
     hands.map(hand => hand.ordered * certain),
   )
 }

@@ -50,7 +50,9 @@ pub fn Hand.kept_cover_of(self, choice: Size) -> Int {
 fn Hand.kept_cover(self) -> Int { @kept.sum(lot => lot.cover()) }
 
 // Its number can't be less than what it was promised, or than what its kept trees come to.
-pub fn Hand.least_number(self) -> Int { max(@promised, @kept_cover() / certain) }
+pub fn Hand.least_number(self) -> Int { max(@promised, @kept_number()) }
+
+pub fn Hand.kept_number(self) -> Int { @kept_cover() / certain }
 
 // This is negative if the hand is short of its number.
 fn Hand.slack(self) -> Int {

@@ -144,12 +144,19 @@ fn check_mixes_around(given: TaggedSeason) {
   }
 }
 
-test "around old tags, alike orders are as even as their new trees can make them" (seed: u32) {
+fn check_tagged_seasons(seed: u32, farms: Size) {
   var rng = random.new(seed)
   for losses in kinds_of_losses {
-    for _ in 0..5 {
+    for _ in 0..farms {
       season = season_of_few_lines(edit rng, losses, 4)
       check_mixes_around(with_tags(edit rng, season))
     }
   }
 }
+
+test "around old tags, alike orders are as even as their new trees can make them" (seed: u32) {
+  check_tagged_seasons(seed, 5)
+}
+
+// On one of this seed's farms, a contract that's a little above its share then gains a tree.
+test "a contract's share doesn't rise to what it was promised" { check_tagged_seasons(124401, 3) }
