@@ -137,7 +137,8 @@ fn deal_around(season: Season, kept: [List<Int>]) -> List<Int> {
   }
 
   for tier in model_tiers(season) {
-    rounds = tier.map(at => orders[at].trees).max() else continue
+    open = tier.filter(at => kept[at].sum() < orders[at].trees)
+    rounds = open.map(at => orders[at].trees).max() else continue
     for round in 1..=rounds {
       for at in tier {
         is_due = (2 * (kept[at].sum() + amounts[at]) + 1) * rounds <= 2 * orders[at].trees * round
@@ -161,7 +162,7 @@ test "without losses or substitutes, the shares are those of dealing one tree at
   }
 }
 
-test "it's the same around old tags, which count toward their orders' shares" (seed: u32) {
+fn check_deals_around_tags(seed: u32) {
   var rng = random.new(seed)
   for _ in 0..20 {
     season = random_season(edit rng, [0], 1)
@@ -174,6 +175,15 @@ test "it's the same around old tags, which count toward their orders' shares" (s
 
     expect result.expected.map(trees => Int(trees)) == deal_around(season, kept)
   }
+}
+
+test "it's the same around old tags, which count toward their orders' shares" (seed: u32) {
+  check_deals_around_tags(seed)
+}
+
+// On one of this seed's farms, the largest order is full already, and two others share an odd tree.
+test "an order that's full from its old tags takes no part in the deal" {
+  check_deals_around_tags(130098)
 }
 
 test "without losses, each tier of contracts gets as many trees as any plan could give it" (
