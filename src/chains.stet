@@ -74,6 +74,12 @@ fn Matcher.try_options(self, ledger: Ledger, edit search: Search, order: Size, g
   var last_choice = @last_choice[order], cover_cost = 1.0
   if gives is some(given) {
     last_choice = @last_choice_for(ledger.tags[given.tag])
+
+    // Like its slack, what a contract has gained may only be spent once in a chain.
+    if order < @reserved.size and search.options_tried[order] == 0 {
+      last_choice = @last_choice_back(ledger, ledger.tags[given.tag], search.moves[given.to].least)
+    }
+
     cover_cost = search.moves[given.to].cost * F64(@worth(ledger.tags[given.tag]))
   }
 
@@ -144,6 +150,7 @@ fn Matcher.capacity(self, ledger: Ledger, chain: [Move]) -> Int {
     given = move.gives else break
     held = ledger.tags[given.tag]
     trees = min(@movable(held), (trees * @worth(taken) + given.slack) / @worth(held))
+    if held.order < @reserved.size { trees = min(trees, @trees_above(ledger, held, taken.choice)) }
   }
 
   trees

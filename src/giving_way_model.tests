@@ -134,3 +134,8 @@ test "with equal losses, the same tags come off as if they went one at a time" (
 test "a request loses the tree that gives a short contract one more survivor" {
   check_seasons(3263)
 }
+
+// On one of this seed's farms, the first request's moves give a contract a better choice.
+test "a contract goes back to the choice that it was reserved, so that equals give way evenly" {
+  check_seasons(116083)
+}

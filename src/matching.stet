@@ -23,6 +23,8 @@ pub type Matcher {
   pub dead_ends: DeadEnds,
   // Orders from this position on are claimants, which only look for trees that they had.
   first_claimant: Size,
+  // While there are claimants, the cover that each contract was reserved up to each of its choices.
+  reserved: List<List<Int>> = [],
 }
 
 // For each count, the fewest trees that a search has failed to get from it.

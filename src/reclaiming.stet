@@ -12,7 +12,44 @@ pub fn Matcher.for_reclaiming(ledger: Ledger) -> Matcher {
     matcher.last_choice[order] = ledger.orders[order].accepts.size - 1
   }
 
+  matcher.reserved = List.filled_by(ledger.promised.size, order => {
+    List.filled_by(
+      ledger.orders[order].accepts.size,
+      choice => matcher.cover_up_to(ledger, order, choice),
+    )
+  })
+
   matcher
+}
+
+fn Matcher.cover_up_to(self, ledger: Ledger, order: Size, choice: Size) -> Int {
+  @options[order].sum(at => {
+    tag = ledger.tags[at]
+    if tag.choice <= choice { tag.trees * tag.survival } else { 0 }
+  })
+}
+
+// How many of a contract's trees may be replaced from a worse choice. One claimant's chain can give
+// it a better choice than it was reserved, and that mustn't stand in the way of the next.
+fn Matcher.trees_above(self, ledger: Ledger, held: Tag, worse: Size) -> Int {
+  var trees: Int = held.trees
+  for choice in held.choice..worse {
+    gained = @cover_up_to(ledger, held.order, choice) - @reserved[held.order][choice]
+    trees = min(trees, gained / held.survival)
+  }
+
+  trees
+}
+
+// The worst choice that this many of a contract's trees may be replaced from.
+fn Matcher.last_choice_back(self, ledger: Ledger, held: Tag, trees: Int) -> Size {
+  var choice = held.choice
+  while choice + 1 < @reserved[held.order].size
+      and @trees_above(ledger, held, choice + 1) >= trees {
+    choice += 1
+  }
+
+  choice
 }
 
 fn Matcher.is_claimant(self, order: Size) -> Bool { order >= @first_claimant }
