@@ -1,13 +1,13 @@
 # Notes
 
 ## Open questions about the spec
-- **Which of its own tags does a request give up, if several would help a contract as much?** The
-  ticket doesn't say. It's taken to be the worst choice first, as for spare trees, unless that would
-  take more tags off.
-- **Is "the fraction of their order tagged" counted in trees or in survivors?** It's taken as the trees
-  tagged over the trees ordered. The two differ only for a later year's requests, where losses differ.
-- **Should a tag stay on trees that have no chance of lasting until the order's year?** It's taken as
-  yes, since none of the five reasons applies. They count for nothing in the forecast.
+- **Should a hold take off the tags that a request already has?** The ticket gives a request on hold
+  no trees, and serves others as if it weren't listed. But by rule 10, which the ticket doesn't name,
+  a tag comes off for only five reasons, and a hold isn't one. So with `--tagged`, such a request keeps
+  its tags and gets no more, and other buyers can't have those trees. Freeing them would take a sixth
+  reason.
+- **Who gives way to a contract first, if a request on hold has tags?** It's taken to be the one on
+  hold, whatever its year and standing, since otherwise it would shrink another buyer's share.
 
 ## Rules that must always hold
 1. No tree is promised twice. Each goes to one order, in one year.
@@ -21,20 +21,24 @@
    they ordered.
 7. No order is short of a tree that it could have from untagged trees and those of later orders, by
    contract or request, year and standing. The exceptions are rule 3, since a request never causes one
-   contract to give trees up to another, and rule 10.
+   contract to give trees up to another, rule 10 and rule 13.
 8. A line on a tagging list can mean only one count. So two counts with the same field, species,
    height and grade are refused, whatever their trees, growth and losses, in any kind of field.
 9. Alike orders get the same mix of first choice and substitutes, apart from rounding. They share the
    expected survivors of each choice in proportion to what they ordered, in the finished plan. Orders
    are alike if they're all contracts or all requests, with the same year, standing and choices in the
    same order, whatever their sizes and the order of a choice's grades. The exceptions are rule 3, since
-   evening out never costs a contract a tree that it would have with no requests, and rule 10. Kept
-   trees count toward the mix.
+   evening out never costs a contract a tree that it would have with no requests, rule 10 and rule 13.
+   Kept trees count toward the mix.
 10. A tag that's on the trees comes off only for one of five reasons, applied in turn: `no order`,
     `cut-your-own`, `not accepted`, `spare` and `for a contract`. README.md gives them in full. Only a
     request's tag comes off for a contract, and its trees then go to a contract.
 11. The old tags plus the changes are exactly the new plan.
 12. Planning again from a plan's own tags, with nothing else changed, changes no tag.
+13. A request whose customer is on hold is given no trees, and doesn't shrink another buyer's share.
+    Everyone else is served as if it weren't listed. The exception is rule 10: it keeps the tags that
+    are on the trees already.
+14. A hold changes nothing for a signed contract. With nobody on hold, `on_hold` changes no answer.
 
 ## Other rules
 - The trees that a plan reserved still meet its forecast after the sales. A new plan that isn't given
@@ -88,6 +92,14 @@
 - Every tag in a file counts toward "more tags than trees", even one that would come off. A tag for no
   trees is allowed, and is no change.
 - If one more of a tag's trees would leave its order short, spare trees still come off its other tags.
+- A tag stays on trees that have no chance of lasting until the order's year. They count for nothing
+  in the forecast.
+- If several of a request's own tags would help a contract as much, it gives up the worst choice
+  first, unless that would take more tags off.
+- The fraction of an order that's tagged is the trees tagged over the trees ordered, and isn't counted
+  in survivors.
+- A request on hold gets nothing in place of tags that it loses to a contract, not even its own spare
+  trees.
 - Other trees do as well for a contract if they're of the same choice or a better one, even if it
   needs many more of them, and even if a new request would have had them.
 - A removal is `for a contract` only if the order ends up with fewer of those trees than it had once
