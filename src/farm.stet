@@ -35,7 +35,8 @@ pub data Count {
   loss_percent: Loss,  // the share of the trees still standing that's lost each year
 }
 
-pub data Customer { name: Name, standing: Standing }
+// While a customer is on hold, their requests are given no trees. Their contracts still are.
+pub data Customer { name: Name, standing: Standing, on_hold: Bool = false }
 
 // One kind of tree that a buyer will take. Both heights are included.
 pub data Choice { species: Name, min_height: Height, max_height: Height, grades: List<Grade> }
@@ -60,7 +61,12 @@ pub data Farm {
 
 pub Farm is Json
 pub Order is Json
+pub Customer is Json { omits_defaults = true }
 
 pub fn Farm.is_cut_your_own(self, field_name: Str) -> Bool {
   @fields.any(field => field.name == field_name and field.cut_your_own)
+}
+
+pub fn Farm.is_on_hold(self, customer_name: Str) -> Bool {
+  @customers.any(customer => customer.name == customer_name and customer.on_hold)
 }

@@ -31,8 +31,9 @@ fn fraction(trees: Int, ordered: Trees) -> i128 {
 }
 
 // Gives the requests back all that the contracts can do without. Its `tiers` are in priority order.
-pub fn reclaim_tags(edit ledger: Ledger, tiers: [List<Size>]) {
-  if ledger.tags.all(tag => tag.owed() == 0) { return }
+// Returns false if the contracts had taken none of their trees.
+pub fn reclaim_tags(edit ledger: Ledger, tiers: [List<Size>]) -> Bool {
+  if ledger.tags.all(tag => tag.owed() == 0) { return false }
 
   // Most get everything back, and only those that compete for what's missing have to take turns.
   var matcher = Matcher.for_reclaiming(ledger)
@@ -51,6 +52,7 @@ pub fn reclaim_tags(edit ledger: Ledger, tiers: [List<Size>]) {
   // From here on, nobody is moved to a worse choice.
   for tier in tiers { matcher.allow(tier, 0) }
   for order in rivals.flat_map(tier => tier) { matcher.reclaim_better(edit ledger, order) }
+  true
 }
 
 // Returns the requests that are still owed trees, and the orders that they compete with.

@@ -42,6 +42,8 @@ pub type Ledger {
   pub readonly tags: List<Tag>,
   // For each order, the trees that were tagged for it already and may stay so, by count.
   pub readonly kept: List<Map<Size, Trees>>,
+  // For each order, whether it's a request whose customer is on hold.
+  pub readonly on_hold: List<Bool>,
   // For each count, the trees that have no tag.
   pub readonly free: List<Trees>,
   // For each order, how many of its tagged trees should survive, in billionths of a tree.
@@ -89,6 +91,7 @@ pub fn Ledger.new(farm: Farm) -> Ledger {
     orders: [],
     tags: [],
     kept: [],
+    on_hold: [],
     free,
     cover: [],
     promised: [],
@@ -105,6 +108,7 @@ pub fn Ledger.add_order(edit self, order: Order, kept: Map<Size, Trees> = Map())
   position = @orders.size
   @orders.push(order)
   @kept.push(kept)
+  @on_hold.push(position >= @farm.contracts.size and @farm.is_on_hold(order.customer))
   @cover.push(0)
   @first_cover.push(0)
   @first_promised.push(0)
@@ -148,10 +152,12 @@ pub fn Ledger.has_tagged_requests(self) -> Bool {
 
 pub fn Ledger.is_short(self, order: Size) -> Bool { @expected(order) < @orders[order].trees }
 
-// Adds up to `most` trees to a tag, as far as its count has trees free.
+// Adds up to `most` trees to a tag, as far as its count has trees free. A request on hold only gets
+// back those that it's owed.
 pub fn Ledger.tag_free(edit self, at: Size, most: Most) {
   tag = @tags[at]
-  trees = min(most, @free[tag.count])
+  var trees = min(most, @free[tag.count])
+  if @on_hold[tag.order] { trees = min(trees, tag.owed()) }
   @tags[at].trees += trees
   @free[tag.count] -= trees
   @cover[tag.order] += trees * tag.survival
@@ -231,7 +237,8 @@ pub fn Ledger.swap(edit self, there: Transfer, back: Transfer) -> Bool {
 
 pub fn Ledger.can_transfer(self, transfer: Transfer) -> Bool {
   from = @tags[transfer.from]
-  from.count == @tags[transfer.to].count and transfer.trees <= from.movable()
+  to = @tags[transfer.to]
+  from.count == to.count and transfer.trees <= from.movable() and not @on_hold[to.order]
 }
 
 // Frees the movable trees of the tags at these positions, and then gives each in turn its new

@@ -1,4 +1,4 @@
-import ./samples { choice, count, farm_with, order }
+import ./samples { choice, count, farm_with, order, with_hold }
 
 // One contract for 90 firs next year. Tag 0 is for a count that loses 10%, and tag 1 loses none.
 fn one_contract() -> Ledger {
@@ -141,4 +141,13 @@ test "trees that won't survive have a tag if they're kept" {
   ledger.add_order(order("a", 2028, 5, [choice("fir", 7, 7)]), Map.of_pairs([(0, 4)]))
   ledger.release(0, 4)
   expect ledger.free == [6] and ledger.expected(0) == 0
+}
+
+test "a request on hold gets no trees but those that it had" {
+  var ledger =
+    Ledger.new(with_hold(farm_with([count("fir", 6, 50), count("fir", 7, 50)]), ["regular"]))
+  ledger.add_order(order("a", 2027, 90, [choice("fir", 6, 7)]), Map.of_pairs([(0, 10)]))
+  ledger.give_way(0, 4)
+  for at in 0..2 { ledger.tag_free(at, 30) }
+  expect ledger.tags.map(tag => tag.trees) == [10, 0]
 }

@@ -5,8 +5,9 @@ import ./ledger { Ledger, Tag }
 import ./rules
 
 // Lower goes first: contracts, then the earlier year, and then the better standing. The year
-// matters more than the standing, as there's more time to make up for a later shortage.
-pub data Rank { is_request: Bool, year: Int, standing: Int }
+// matters more than the standing, as there's more time to make up for a later shortage. Requests
+// on hold come last of all, so they're the first to give up old tags to a contract.
+pub data Rank { is_request: Bool, is_on_hold: Bool, year: Int, standing: Int }
 
 pub Rank is Ordered
 
@@ -32,6 +33,7 @@ pub fn ranks(ledger: Ledger) -> List<Rank> {
 
   List.filled_by(ledger.orders.size, at => Rank {
     is_request: at >= ledger.farm.contracts.size,
+    is_on_hold: ledger.on_hold[at],
     year: ledger.orders[at].year,
     standing: standing_of(ledger.farm, ledger.orders[at]),
   })
@@ -63,6 +65,7 @@ pub fn first_passed_over(ledger: Ledger, ranks: [Rank], last: Rank?) -> PassedOv
       every done in 0..order { is_served_in_turn(ledger, done) }
     }
 
+    if ranks[order].is_on_hold { continue }
     if not ledger.is_short(order) or (last is some(rank) and ranks[order] > rank) { continue }
     if first is some(found) and ranks[found.order] <= ranks[order] { continue }
     due = trees_due(ledger, order, within_reach(ledger, ranks, held, order))

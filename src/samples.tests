@@ -65,3 +65,9 @@ pub fn sheet_for(farm: Farm, tags: [(Name, Size, Trees)]) -> Sheet {
 
   Sheet { year: farm.year, tags: entries }
 }
+
+pub fn with_hold(farm: Farm, names: [Name]) -> Farm {
+  customers =
+    farm.customers.map(customer => Customer { ..customer, on_hold: names.has(customer.name) })
+  Farm { ..farm, customers }
+}

@@ -127,3 +127,19 @@ pub fn model_tiers(season: Season) -> List<List<Int>> {
 
   tiers
 }
+
+// Puts any of the customers on hold, or all of them, or none.
+pub fn with_random_holds(edit rng: random.Rng, season: Season) -> Season {
+  var held = season
+  for edit customer in held.farm.customers { customer.on_hold = rng.below(2) == 0 }
+  held
+}
+
+// Whether the order at this position is a request on hold.
+pub fn Season.is_held(self, at: Int) -> Bool {
+  request = @requests.get(at - @farm.contracts.size) else return false
+  @farm.customers
+    .filter(customer => customer.on_hold)
+    .map(customer => customer.name)
+    .has(request.customer)
+}

@@ -19,8 +19,11 @@ pub fn serve_new_orders(edit ledger: Ledger, commitment: Commitment) {
 
   ranks = priority.ranks(ledger)
   var served = tiers(ranks, 0, ledger.promised.size).flat_map(tier => tier)
-  new_tiers = tiers(ranks, ledger.promised.size, ledger.orders.size)
-  if commitment is :uncommitted { giving_way.reclaim_tags(edit ledger, new_tiers) }
+  var new_tiers = tiers(ranks, ledger.promised.size, ledger.orders.size)
+  has_reclaimed = commitment is :uncommitted and giving_way.reclaim_tags(edit ledger, new_tiers)
+
+  // Requests on hold keep their old tags, and take no further part.
+  new_tiers.retain(tier => not ranks[tier[0]].is_on_hold)
 
   var matcher = Matcher.new(ledger)
   for tier in new_tiers {
@@ -50,7 +53,10 @@ pub fn serve_new_orders(edit ledger: Ledger, commitment: Commitment) {
     offer_leftovers(edit ledger, edit matcher, served)
   }
 
-  settle(edit ledger, edit matcher, ranks, served, served, none)
+  // If every request is on hold, the contracts may not have been moved at all. They're left as they
+  // are then, since evening them out again could shift an odd tree.
+  unsettled = if has_reclaimed or not new_tiers.is_empty() { served[..] } else { [] }
+  settle(edit ledger, edit matcher, ranks, served, unsettled, none)
 }
 
 // Everyone in a tier is offered their first choice before anyone is offered a substitute.

@@ -1,0 +1,91 @@
+// Checks plans in which some customers are on hold.
+import random
+import ./farm { Farm, Loss, Order }
+import ./harvest { Plan, plan }
+import ./samples { choice, count, farm_with, order, with_hold }
+import ./seasons { Season, random_season, season_of_few_lines, with_random_holds }
+import ./tagged_seasons { trees_in }
+import ./problems
+
+const kinds_of_losses: List<List<Loss>> = [[0], [35], [2, 3, 5, 8, 12], [0, 5, 35, 60, 90, 100]]
+
+fn firs(id: farm.Name, year: farm.Year, trees: farm.Trees, customer: farm.Name) -> Order {
+  order(id, year, trees, [choice("fir", 1, 20)], customer)
+}
+
+test "a request on hold gets nothing in any year, even if trees are left, until the hold is lifted" {
+  farm = farm_with([count("fir", 6, 100)], [firs("signed", 2029, 20, "loyal")])
+  requests = [
+    firs("now", 2027, 50, "loyal"),
+    firs("later", 2028, 10, "loyal"),
+    firs("other", 2027, 40, "newcomer"),
+  ]
+  held = plan(with_hold(farm, ["loyal"]), requests)
+  expect held.expected == [20, 0, 0, 40] and held.unassigned == [40]
+  expect plan(with_hold(held.farm, []), requests).expected == [20, 50, 0, 30]
+}
+
+test "a request on hold is still checked for mistakes" {
+  farm = with_hold(farm_with([]), ["loyal"])
+  expect plan(farm, [firs("late", 2026, 5, "loyal")]) fails problems.Problem.year_has_passed("late")
+}
+
+// The same season with nobody on hold, and with the requests that were on hold deleted.
+fn without_held(season: Season) -> Season {
+  var requests = List<Order>()
+  for at, request in season.requests {
+    if not season.is_held(season.farm.contracts.size + at) { requests.push(request) }
+  }
+
+  Season { farm: with_hold(season.farm, []), requests }
+}
+
+// Every other order has just the trees that it has in the plan `without`.
+fn check_is_as_if_unlisted(season: Season, result: Plan, without: Plan) {
+  var others = List<(Int, List<Int>)>()
+  for at, trees in trees_in(result) {
+    if season.is_held(at) {
+      expect trees.sum() == 0 and result.expected[at] == 0
+    } else {
+      others.push((result.expected[at], trees))
+    }
+  }
+
+  theirs = trees_in(without)
+  expect others == List.filled_by(theirs.size, at => (Int(without.expected[at]), theirs[at]))
+  expect result.unassigned == without.unassigned
+}
+
+fn each_season(seed: u32, check: fn(edit random.Rng, Season)) {
+  var rng = random.new(seed)
+  for losses in kinds_of_losses {
+    for season in [
+      random_season(edit rng, losses, 3, size: 3),
+      season_of_few_lines(edit rng, losses, 3),
+    ] {
+      held = with_random_holds(edit rng, season)
+      check(edit rng, held)
+    }
+  }
+}
+
+fn check_unlisted(seed: u32) {
+  each_season(seed, (_, season) => {
+    rest = without_held(season)
+    check_is_as_if_unlisted(
+      season,
+      plan(season.farm, season.requests),
+      plan(rest.farm, rest.requests),
+    )
+  })
+}
+
+test "everyone else is served as if the requests on hold weren't listed" (seed: u32) {
+  check_unlisted(seed)
+}
+
+// On one of this seed's farms, evening out the contracts once more would have two of them swap a
+// tree.
+test "if every request is on hold, the contracts have just the trees that they'd have with none" {
+  check_unlisted(8877)
+}
