@@ -18,6 +18,11 @@ pub data Plan {
 
 pub fn Plan.shortage(self, order: Size) -> Int { @orders[order].trees - @expected[order] }
 
+// Whether an order is a request whose customer is on hold.
+pub fn Plan.is_on_hold(self, order: Size) -> Bool {
+  order >= @farm.contracts.size and @farm.is_on_hold(@orders[order].customer)
+}
+
 // Reserves trees for the farm's signed contracts, and then divides the rest among the requests.
 // If some trees are `tagged` already, their tags stay unless there's a keeping.Reason. Fails with a
 // problems.Problem if the records have a mistake. A shortage isn't a failure.

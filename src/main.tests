@@ -1,7 +1,7 @@
 // These tests run the real main on a simulated machine.
 import server/scenarios { CommandResult, run_command, write_file }
 import ./farm { Choice, Count, Customer, Field, Grade, Height, Loss, Name, Trees, Year }
-import ./samples { sheet_for }
+import ./samples { sheet_for, with_hold }
 
 const demo_farm: [u8] = embed "../demo/farm.json"
 const demo_requests: [u8] = embed "../demo/requests.json"
@@ -500,4 +500,243 @@ test "tags that don't fit the farm are refused, and the message says why" with s
     write_file("tags", given)
     expect run_command("farm requests --tagged tags") == refusal(message)
   })
+}
+
+// The owner's cases for customers on hold.
+fn six_to_seven(species: Name) -> Choice { Choice { ..kind(species, 6), max_height: 7 } }
+
+fn wants_firs(id: Name, customer: Name, trees: Trees, year: Year = 2027) -> Order {
+  wants(id, customer, year, trees, [six_to_seven("fir")])
+}
+
+// Ann's standing is the best, then Bob's, and then Cy's.
+fn hill_with_hold(name: Name, count: Count = stand("Hill", "fir", 100)) -> Farm {
+  Farm {
+    ..with_hold(hill_and_vale([count], [], [1, 2, 3, 1]), [name]),
+    fields: [Field { name: "Hill" }],
+  }
+}
+
+fn three_requests() -> List<Order> {
+  [wants_firs("R-1", "Ann", 80), wants_firs("R-2", "Bob", 60), wants_firs("R-3", "Cy", 60)]
+}
+
+fn check_plan(farm: Farm, requests: List<Order>, printed: Str, options: Str = "") {
+  with_season(farm, requests, () => {
+    expect run_command("farm requests" + options) == CommandResult { stdout: printed }
+  })
+}
+
+test "a request on hold gets nothing, whatever its standing, and still has its line"
+    with scenarios {
+  printed = """
+    Hill: tagging list
+    species  feet  grade  trees  cut in  order  customer
+    fir         6  no. 1     60  2027    R-2    Bob
+    fir         6  no. 1     40  2027    R-3    Cy
+
+    Requests
+    year  order  customer  ordered  tagged  expected  short
+    2027  R-1    Ann            80       0         0     80  (on hold)
+    2027  R-2    Bob            60      60        60      0
+    2027  R-3    Cy             60      40        40     20
+
+    Forecast: there are no signed contracts
+
+    """
+  check_plan(hill_with_hold("Ann"), three_requests(), printed)
+}
+
+test "a request on hold has no part in a mix, even if trees are left" with scenarios {
+  var farm = hill_and_vale([stand("Hill", "fir", 60), stand("Creek", "pine", 200)], [])
+  farm.fields[1].name = "Creek"
+  accepts = [six_to_seven("fir"), six_to_seven("pine")]
+  requests: List<Order> = [
+    wants("R-1", "Ann", 2027, 100, accepts),
+    wants("R-2", "Bob", 2027, 100, accepts),
+    wants("R-3", "Cy", 2027, 50, accepts),
+  ]
+  printed = """
+    Hill: tagging list
+    species  feet  grade  trees  cut in  order  customer
+    fir         6  no. 1     40  2027    R-1    Ann
+    fir         6  no. 1     20  2027    R-3    Cy
+
+    Creek: tagging list
+    species  feet  grade  trees  cut in  order  customer
+    pine        6  no. 1     60  2027    R-1    Ann       (substitute)
+    pine        6  no. 1     30  2027    R-3    Cy        (substitute)
+    pine        6  no. 1    110  no tag
+
+    Requests
+    year  order  customer  ordered  tagged  expected  short
+    2027  R-1    Ann           100     100       100      0
+    2027  R-2    Bob           100       0         0    100  (on hold)
+    2027  R-3    Cy             50      50        50      0
+
+    Forecast: there are no signed contracts
+
+    """
+  check_plan(with_hold(farm, ["Bob"]), requests, printed)
+}
+
+test "a hold covers requests for any year, and no contract" with scenarios {
+  var farm = hill_with_hold("Ann", stand("Hill", "fir", 150, 10))
+  farm.contracts = [wants("C-1", "Ann", 2029, 81, [kind("fir", 8)])]
+  requests: List<Order> = [
+    wants_firs("R-1", "Ann", 70),
+    wants_firs("R-2", "Bob", 30),
+    wants_firs("R-3", "Ann", 9, year: 2028),
+  ]
+  printed = """
+    Hill: tagging list
+    species  feet  grade  trees  cut in  order  customer
+    fir         6  no. 1     30  2027    R-2    Bob
+    fir         6  no. 1    100  2029    C-1    Ann
+    fir         6  no. 1     20  no tag
+
+    Requests
+    year  order  customer  ordered  tagged  expected  short
+    2027  R-1    Ann            70       0         0     70  (on hold)
+    2027  R-2    Bob            30      30        30      0
+    2028  R-3    Ann             9       0         0      9  (on hold)
+
+    Forecast for signed contracts
+    year  order  customer  ordered  tagged  expected  short
+    2029  C-1    Ann            81     100        81      0
+    No shortages
+
+    """
+  check_plan(farm, requests, printed)
+}
+
+test "in JSON only a request on hold has on_hold, as its last member" with scenarios {
+  printed = """
+    \{
+      "year": 2027,
+      "tagging_lists": [
+        \{
+          "field": "Hill",
+          "cut_your_own": false,
+          "counts": [
+            \{
+              "species": "fir",
+              "height": 6.00,
+              "grade": "no_1",
+              "tags": [
+                \{
+                  "order": "R-2",
+                  "customer": "Bob",
+                  "cut_in": 2027,
+                  "trees": 60,
+                  "is_substitute": false
+                }
+              ],
+              "untagged": 40
+            }
+          ]
+        }
+      ],
+      "requests": [
+        \{
+          "order": "R-1",
+          "customer": "Ann",
+          "year": 2027,
+          "ordered": 80,
+          "tagged": 0,
+          "expected": 0,
+          "short": 80,
+          "on_hold": true
+        },
+        \{
+          "order": "R-2",
+          "customer": "Bob",
+          "year": 2027,
+          "ordered": 60,
+          "tagged": 60,
+          "expected": 60,
+          "short": 0
+        }
+      ],
+      "forecast": []
+    }
+
+    """
+  check_plan(hill_with_hold("Ann"), copy three_requests()[..2], printed, " --json")
+}
+
+test "--print-tags has no tag for a request on hold" with scenarios {
+  printed = """
+    \{
+      "year": 2027,
+      "tags": [
+        \{
+          "field": "Hill",
+          "species": "fir",
+          "height": 6.00,
+          "grade": "no_1",
+          "order": "R-2",
+          "trees": 60
+        },
+        \{
+          "field": "Hill",
+          "species": "fir",
+          "height": 6.00,
+          "grade": "no_1",
+          "order": "R-3",
+          "trees": 40
+        }
+      ]
+    }
+
+    """
+  check_plan(hill_with_hold("Ann"), three_requests(), printed, " --print-tags")
+}
+
+test "once a hold is lifted, the request is served around the others' tags" with scenarios {
+  requests = copy three_requests()[..2] + [wants_firs("R-4", "Dee", 50)]
+  printed = """
+    Hill: tagging list
+    species  feet  grade  trees  cut in  order  customer
+    fir         6  no. 1     40  2027    R-1    Ann
+    fir         6  no. 1     60  2027    R-2    Bob
+
+    Requests
+    year  order  customer  ordered  tagged  expected  short
+    2027  R-1    Ann            80      40        40     40
+    2027  R-2    Bob            60      60        60      0
+    2027  R-4    Dee            50       0         0     50  (on hold)
+
+    Forecast: there are no signed contracts
+
+    Changes to tags
+    field  species  feet  grade  order  change  why
+    Hill   fir         6  no. 1  R-1       +40
+
+    """
+  check_replan(hill_with_hold("Dee"), requests, [("R-2", 0, 60)], printed)
+}
+
+fn run_with_hold(value: Str) -> CommandResult {
+  run_changed(`"standing": 1`, `"standing": 1, "on_hold": ` + value)
+}
+
+test "on_hold is true or false, and false is the same as leaving it out" with scenarios {
+  with_demo(() => {
+    expect run_with_hold("false") == CommandResult { stdout: demo_plan.utf8_lossy() }
+    expect run_with_hold(each(`"yes"`, `"true"`, "1"))
+      == refusal(`changed: "customers[0].on_hold": must be true or false`)
+    expect run_with_hold("null") == refusal(`changed: "customers[0].on_hold": is null`)
+  })
+}
+
+test "a mistake in a request on hold is refused" with scenarios {
+  with_season(
+    hill_with_hold("Ann"),
+    [wants("R-1", "Ann", 2027, 80, [six_to_seven("larch")])],
+    () => {
+      expect run_command("farm requests")
+        == refusal(`species "larch" isn't one that the farm lists`)
+    },
+  )
 }

@@ -68,7 +68,9 @@ fn outcomes(orders: [Outcome]) -> Text {
   for outcome in orders {
     numbers: List<Int> = [outcome.ordered, outcome.tagged, outcome.expected, outcome.short]
     labels: List<Text> = ["{outcome.year}", outcome.order, outcome.customer]
-    rows.push(labels + numbers.map(number => "{number}"))
+    var row = labels + numbers.map(number => "{number}")
+    if outcome.on_hold { row.push("(on hold)") }
+    rows.push(row)
   }
 
   unicode.format_table(rows, [:left, :left, :left, :right, :right, :right, :right])

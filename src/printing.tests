@@ -1,10 +1,11 @@
 // Reads what's printed for random farms, as the crew and the grower would.
 import random
 import ./harvest
-import ./seasons { random_season }
+import ./seasons { random_season, with_random_holds }
 
 fn random_report(edit rng: random.Rng) -> Report {
-  season = random_season(edit rng, [0, 5, 10, 35], 3)
+  var season = random_season(edit rng, [0, 5, 10, 35], 3)
+  if rng.below(3) == 0 { season = with_random_holds(edit rng, season) }
   Report(harvest.plan(season.farm, season.requests))
 }
 
@@ -48,7 +49,8 @@ fn order_lines(title: Str, orders: [Outcome]) -> List<Text> {
   var lines: List<Text> = [title, "year order customer ordered tagged expected short"]
   for row in orders {
     numbers = "{row.ordered} {row.tagged} {row.expected} {row.short}"
-    lines.push("{row.year} {row.order} {row.customer} {numbers}")
+    mark = if row.on_hold { " (on hold)" } else { "" }
+    lines.push("{row.year} {row.order} {row.customer} {numbers}{mark}")
   }
 
   lines

@@ -39,9 +39,11 @@ pub data Outcome {
   tagged: Int,
   expected: Trees,
   short: Int,
+  on_hold: Bool = false,  // never true of a contract
 }
 
 pub Report is Json
+pub Outcome is Json { omits_defaults = true }
 
 pub fn Report.new(plan: Plan) -> Report {
   claim report_rules.shows_fields(result.tagging_lists, plan)
@@ -165,6 +167,7 @@ fn outcomes(plan: Plan) -> List<Outcome> {
     tagged: tagged[at],
     expected: plan.expected[at],
     short: plan.shortage(at),
+    on_hold: plan.is_on_hold(at),
   })
 }
 

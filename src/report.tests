@@ -1,7 +1,7 @@
 import random
 import ./farm { Count }
 import ./samples { choice, count, farm_with, order }
-import ./seasons { choice_met, random_season }
+import ./seasons { Season, choice_met, random_season, with_random_holds }
 
 fn sample_report() -> Report {
   farm = farm_with(
@@ -96,6 +96,10 @@ fn model_outcome(plan: Plan, lists: [TaggingList], at: Size) -> Outcome {
     tagged: lines.filter(line => line.order == order.id).sum(line => line.trees),
     expected: plan.expected[at],
     short: order.trees - plan.expected[at],
+    on_hold: Season {
+      farm: plan.farm,
+      requests: copy plan.orders[plan.farm.contracts.size..],
+    }.is_held(at),
   }
 }
 
@@ -125,7 +129,9 @@ test "a report has each of the plan's trees once, in its field, for its order an
   var rng = random.new(seed)
   for _ in 0..10 {
     season = random_season(edit rng, [0, 5, 10, 35], 3)
-    plan = harvest.plan(season.farm, season.requests)
-    expect Report(plan) == model_report(plan)
+    for farm in [season.farm, with_random_holds(edit rng, season).farm] {
+      plan = harvest.plan(farm, season.requests)
+      expect Report(plan) == model_report(plan)
+    }
   }
 }
