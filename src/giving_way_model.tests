@@ -3,7 +3,7 @@
 import random
 import ./farm { Loss }
 import ./seasons { Season, choice_met, model_tiers, random_season }
-import ./tagged_seasons { TaggedSeason, trees_in, with_tags }
+import ./tagged_seasons { TaggedSeason, trees_in, with_later_holds, with_tags }
 
 // Some of the farm's counts.
 data Region {
@@ -138,4 +138,19 @@ test "a request loses the tree that gives a short contract one more survivor" {
 // On one of this seed's farms, the first request's moves give a contract a better choice.
 test "a contract goes back to the choice that it was reserved, so that equals give way evenly" {
   check_seasons(116083)
+}
+
+fn check_seasons_with_holds(seed: u32) {
+  var rng = random.new(seed)
+  for loss in [0, 0, 10, 35] {
+    for _ in 0..3 {
+      season = season_of_equals(edit rng, Loss(loss))
+      given = with_tags(edit rng, season)
+      check_who_gives_way(with_later_holds(edit rng, given))
+    }
+  }
+}
+
+test "it's the same with requests on hold, whose tags are the first to come off" (seed: u32) {
+  check_seasons_with_holds(seed)
 }

@@ -2,9 +2,10 @@
 import random
 import ./farm { Farm, Loss, Order }
 import ./harvest { Plan, plan }
-import ./samples { choice, count, farm_with, order, with_hold }
+import ./samples { choice, count, farm_with, order, sheet_for, with_hold }
+import ./report { Report }
 import ./seasons { Season, random_season, season_of_few_lines, with_random_holds }
-import ./tagged_seasons { trees_in }
+import ./tagged_seasons { TaggedSeason, trees_in, with_tags }
 import ./problems
 
 const kinds_of_losses: List<List<Loss>> = [[0], [35], [2, 3, 5, 8, 12], [0, 5, 35, 60, 90, 100]]
@@ -88,4 +89,55 @@ test "everyone else is served as if the requests on hold weren't listed" (seed: 
 // tree.
 test "if every request is on hold, the contracts have just the trees that they'd have with none" {
   check_unlisted(8877)
+}
+
+fn check_unlisted_around_tags(seed: u32) {
+  each_season(seed, (edit rng, season) => {
+    given = with_tags(edit rng, without_held(season))
+    check_is_as_if_unlisted(season, TaggedSeason { ..given, season }.plan(), given.plan())
+  })
+}
+
+test "it's the same around the tags of other orders" (seed: u32) {
+  check_unlisted_around_tags(seed)
+}
+
+// The changes to the tags once "loyal" is on hold. A tag is (order, position of the count, trees).
+fn changes_on_hold(
+  farm: Farm,
+  requests: [Order],
+  tags: [(farm.Name, Size, farm.Trees)],
+) -> List<Text> {
+  report = Report(plan(with_hold(farm, ["loyal"]), requests, sheet_for(farm, tags)))
+  (report.changes else []).map(line => "{line.order} {line.change} {line.why?.label else "-"}")
+}
+
+test "a hold takes no tag off, and adds none" {
+  farm = farm_with([count("fir", 6, 100)])
+  held = firs("held", 2027, 80, "loyal")
+  expect changes_on_hold(farm, [held], [("held", 0, 50)]).is_empty()
+  expect changes_on_hold(farm, [held, firs("other", 2027, 60, "newcomer")], [("held", 0, 50)])
+    == ["other 50 -"]
+}
+
+test "the tags of a request on hold come off for the usual reasons" {
+  farm = farm_with([count("fir", 6, 100), count("pine", 6, 10)])
+  expect changes_on_hold(farm, [firs("held", 2027, 80, "loyal")], [("held", 0, 90), ("held", 1, 5)])
+    == ["held -10 spare", "held -5 not accepted"]
+}
+
+test "it gives way to a contract before any other request, and gets nothing in return" {
+  farm =
+    farm_with([count("fir", 6, 100), count("pine", 6, 100)], [firs("signed", 2028, 30, "regular")])
+  held = order("held", 2027, 50, [choice("fir", 6, 6), choice("pine", 6, 6)], "loyal")
+  requests = [held, firs("other", 2029, 50, "newcomer")]
+  expect changes_on_hold(farm, requests, [("held", 0, 50), ("other", 0, 50)])
+    == ["held -30 for a contract", "signed 30 -"]
+}
+
+test "it doesn't give way to a contract that has other trees as good" {
+  farm =
+    farm_with([count("fir", 6, 50), count("fir", 7, 50)], [firs("signed", 2028, 30, "regular")])
+  expect changes_on_hold(farm, [firs("held", 2027, 80, "loyal")], [("held", 0, 50)])
+    == ["signed 30 -"]
 }

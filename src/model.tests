@@ -3,7 +3,7 @@ import random
 import ./farm { Count, Farm, Order }
 import ./harvest { Plan, plan }
 import ./seasons { Season, choice_met, model_tiers, random_season, season_of_few_lines, survivors }
-import ./tagged_seasons { trees_in, with_tags }
+import ./tagged_seasons { TaggedSeason, trees_in, with_later_holds, with_tags }
 
 // An order's survivors from its first choice, in millionths.
 fn first_choice_cover(result: Plan, at: Size) -> Int {
@@ -137,6 +137,7 @@ fn deal_around(season: Season, kept: [List<Int>]) -> List<Int> {
   }
 
   for tier in model_tiers(season) {
+    if season.is_held(tier[0]) { continue }
     open = tier.filter(at => kept[at].sum() < orders[at].trees)
     rounds = open.map(at => orders[at].trees).max() else continue
     for round in 1..=rounds {
@@ -162,23 +163,35 @@ test "without losses or substitutes, the shares are those of dealing one tree at
   }
 }
 
+fn check_deal_around(given: TaggedSeason) {
+  result = given.plan()
+  var kept = given.kept()
+  for order, trees in trees_in(result) {
+    for at, edit had in kept[order] { had = min(had, trees[at]) }
+  }
+
+  expect result.expected.map(trees => Int(trees)) == deal_around(given.season, kept)
+}
+
 fn check_deals_around_tags(seed: u32) {
   var rng = random.new(seed)
   for _ in 0..20 {
     season = random_season(edit rng, [0], 1)
-    given = with_tags(edit rng, season)
-    result = given.plan()
-    var kept = given.kept()
-    for order, trees in trees_in(result) {
-      for at, edit had in kept[order] { had = min(had, trees[at]) }
-    }
-
-    expect result.expected.map(trees => Int(trees)) == deal_around(season, kept)
+    check_deal_around(with_tags(edit rng, season))
   }
 }
 
 test "it's the same around old tags, which count toward their orders' shares" (seed: u32) {
   check_deals_around_tags(seed)
+}
+
+test "a request on hold takes no part in the deal, whatever tags it has" (seed: u32) {
+  var rng = random.new(seed)
+  for _ in 0..10 {
+    season = random_season(edit rng, [0], 1)
+    given = with_tags(edit rng, season)
+    check_deal_around(with_later_holds(edit rng, given))
+  }
 }
 
 // On one of this seed's farms, the largest order is full already, and two others share an odd tree.

@@ -5,7 +5,7 @@ import ./harvest { Plan }
 import ./keeping { Reason }
 import ./report { Report }
 import ./seasons { choice_met, survivors }
-import ./tagged_seasons { TaggedSeason, random_tagged_season, trees_in }
+import ./tagged_seasons { TaggedSeason, random_tagged_season, trees_in, with_later_holds }
 
 const kinds_of_losses: List<List<Loss>> = [[0], [35], [2, 3, 5, 8, 12], [0, 5, 35, 60, 90, 100]]
 
@@ -13,6 +13,11 @@ fn each_season(seed: u32, check: fn(TaggedSeason)) {
   var rng = random.new(seed)
   for losses in kinds_of_losses {
     for _ in 0..4 { check(random_tagged_season(edit rng, losses)) }
+  }
+
+  for losses in kinds_of_losses {
+    given = random_tagged_season(edit rng, losses)
+    check(with_later_holds(edit rng, given))
   }
 }
 
@@ -44,6 +49,7 @@ fn check_tags_stay(given: TaggedSeason) {
   for order in 0..kept.size {
     expect result.expected[order] <= result.orders[order].trees
     for count, had in kept[order] {
+      if given.season.is_held(order) { expect trees[order][count] <= had }
       if trees[order][count] >= had { continue }
       expect order >= signed and result.unassigned[count] == 0
       for other in signed..kept.size { expect trees[other][count] <= kept[other][count] }

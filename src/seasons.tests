@@ -107,14 +107,16 @@ pub fn survivors(order: Order, count: Count, trees: Int) -> Int {
 }
 
 // The positions of the orders, in groups of equal priority, with the first to be served first.
+// Requests on hold come last.
 pub fn model_tiers(season: Season) -> List<List<Int>> {
   var tiers = List<List<Int>>()
-  for is_signed in [true, false] {
+  for (is_signed, is_held) in [(true, false), (false, false), (false, true)] {
     for year in 2027..=2030 {
       for customer in ["loyal", "regular", "newcomer"] {
         var tier = List<Int>()
         for at, order in season.farm.contracts + season.requests {
           is_contract = at < season.farm.contracts.size
+          if season.is_held(at) != is_held { continue }
           if is_contract == is_signed and order.year == year and order.customer == customer {
             tier.push(at)
           }

@@ -4,7 +4,9 @@ import random
 import ./farm { Farm, Loss, Name, Order, Trees }
 import ./harvest { Plan }
 import ./samples { sheet_for }
-import ./seasons { Season, choice_met, random_season, season_of_few_lines, survivors }
+import ./seasons {
+  Season, choice_met, random_season, season_of_few_lines, survivors, with_random_holds,
+}
 
 // Each tag is (order, position of the count, trees).
 pub data TaggedSeason { season: Season, tags: List<(Name, Size, Trees)> }
@@ -39,6 +41,11 @@ pub fn random_tagged_season(edit rng: random.Rng, losses: [Loss]) -> TaggedSeaso
   }
 
   with_tags(edit rng, season)
+}
+
+// The same season, if customers were put on hold after the trees were tagged.
+pub fn with_later_holds(edit rng: random.Rng, given: TaggedSeason) -> TaggedSeason {
+  TaggedSeason { ..given, season: with_random_holds(edit rng, given.season) }
 }
 
 fn earlier_tags(edit rng: random.Rng, season: Season) -> List<(Name, Size, Trees)> {
