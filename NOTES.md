@@ -7,7 +7,8 @@
   its tags and gets no more, and other buyers can't have those trees. Freeing them would take a sixth
   reason.
 - **Who gives way to a contract first, if a request on hold has tags?** It's taken to be the one on
-  hold, whatever its year and standing, since otherwise it would shrink another buyer's share.
+  hold, whatever its year and standing, since otherwise it would shrink another buyer's share. Where
+  losses differ, the planner can miss a way for the contract to use those trees, and take another's.
 
 ## Rules that must always hold
 1. No tree is promised twice. Each goes to one order, in one year.

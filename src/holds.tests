@@ -5,7 +5,9 @@ import ./harvest { Plan, plan }
 import ./samples { choice, count, farm_with, order, sheet_for, with_hold }
 import ./report { Report }
 import ./seasons { Season, random_season, season_of_few_lines, with_random_holds }
-import ./tagged_seasons { TaggedSeason, trees_in, with_tags }
+import ./tagged_seasons {
+  TaggedSeason, random_tagged_season, trees_in, with_later_holds, with_tags,
+}
 import ./problems
 
 const kinds_of_losses: List<List<Loss>> = [[0], [35], [2, 3, 5, 8, 12], [0, 5, 35, 60, 90, 100]]
@@ -140,4 +142,39 @@ test "it doesn't give way to a contract that has other trees as good" {
     farm_with([count("fir", 6, 50), count("fir", 7, 50)], [firs("signed", 2028, 30, "regular")])
   expect changes_on_hold(farm, [firs("held", 2027, 80, "loyal")], [("held", 0, 50)])
     == ["signed 30 -"]
+}
+
+// For each order, by its id, how many of the trees that it may keep it still has.
+fn trees_still_tagged(given: TaggedSeason) -> Map<Text, Int> {
+  trees = trees_in(given.plan())
+  var totals = Map<Text, Int>()
+  orders = given.orders()
+  for at, kept in given.kept() {
+    totals[orders[at].id] =
+      List.filled_by(kept.size, count => min(kept[count], trees[at][count])).sum()
+  }
+
+  totals
+}
+
+fn check_costs_nobody_a_tag(seed: u32) {
+  var rng = random.new(seed)
+  for loss in [0, 0, 10, 35] {
+    before = random_tagged_season(edit rng, [Loss(loss)])
+    given = with_later_holds(edit rng, before)
+    totals = trees_still_tagged(given)
+    for id, without in trees_still_tagged(TaggedSeason {
+      ..given,
+      season: without_held(given.season),
+    }) {
+      expect totals[id] >= without
+    }
+  }
+}
+
+// Where losses differ, the planner can miss a way for a contract to use the trees that are on hold.
+test "with equal losses, nobody loses more tags than if the requests on hold weren't listed" (
+  seed: u32,
+) {
+  check_costs_nobody_a_tag(seed)
 }
