@@ -61,7 +61,7 @@ pub fn plan(farm: Farm, requests: [Order], tagged: Sheet? = none) -> Plan {
 
   // No order is short of a tree that it could have from the untagged ones and those of later
   // orders. If there are requests, a contract keeps what was reserved for it, so only requests give
-  // way.
+  // way. A request on hold is due no more than it has.
   claim if succeeds {
     every at, expected in result.expected {
       expected >= rules.could_expect(
@@ -113,6 +113,16 @@ pub fn plan(farm: Farm, requests: [Order], tagged: Sheet? = none) -> Plan {
     rules.have_tags_stayed(farm, result.orders, old_tags, result.tags, result.unassigned)
   }
 
+  // A request on hold has no tree that wasn't tagged for it already.
+  claim if succeeds {
+    rules.are_holds_kept(farm, result.orders, result.old_tags else [], result.tags)
+  }
+
+  // So in a fresh plan, the crew tags nothing for a customer who hasn't paid, except on a contract.
+  claim if succeeds and tagged is none {
+    every tag in result.tags { not rules.is_on_hold(farm, result.orders, tag.order) }
+  }
+
   problems.check(farm, requests)
   old_tags = if tagged is some(given) { problems.check_tags(farm, given) } else { [] }
   var ledger = reserve(farm, old_tags)
@@ -136,6 +146,7 @@ pub fn plan(farm: Farm, requests: [Order], tagged: Sheet? = none) -> Plan {
   }
 
   proof tags_have_stayed(ledger, old_tags)
+  proof holds_are_kept(ledger, old_tags)
   Plan {
     farm,
     orders: ledger.orders,
@@ -167,6 +178,35 @@ proof fn tags_have_stayed(ledger: Ledger, old_tags: [OldTag]) {
       rules.is_loss_to_contracts(ledger.farm, ledger.tags, ledger.free, at, count)
     }
   }
+}
+
+proof fn holds_are_kept(ledger: Ledger, old_tags: [OldTag]) {
+  require every at, order in ledger.orders {
+    rules.is_kept_of(ledger.kept[at], ledger.farm, order, old_tags)
+  }
+
+  spec held = ledger.tags.filter(tag => tag.trees > 0)
+  claim rules.are_holds_kept(ledger.farm, ledger.orders, old_tags, held)
+  claim if old_tags.is_empty() {
+    every tag in held { not rules.is_on_hold(ledger.farm, ledger.orders, tag.order) }
+  }
+
+  prove every at, order in ledger.orders {
+    every count in 0..ledger.farm.counts.size {
+      rules.trees_on(held, at, count) == rules.trees_on(ledger.tags, at, count)
+        and rules.kept_on(ledger.tags, at, count) <= rules.old_trees_on(old_tags, order.id, count)
+    }
+  }
+
+  prove every at in 0..ledger.orders.size {
+    every count in 0..ledger.farm.counts.size {
+      if ledger.on_hold[at] {
+        rules.trees_on(ledger.tags, at, count) <= rules.kept_on(ledger.tags, at, count)
+      }
+    }
+  }
+
+  prove every tag in held { tag.trees <= rules.trees_on(held, tag.order, tag.count) }
 }
 
 // No requests, whatever they are, leave a contract shorter than it would be with none.

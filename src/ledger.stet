@@ -69,6 +69,11 @@ pub type Ledger {
     @first_cover[order] == rules.first_choice_survivors(@tags, order)
       and @first_promised[order] * certain <= @first_cover[order]
   }
+  claim @on_hold.size == @orders.size
+  claim every order, is_held in @on_hold { is_held == rules.is_on_hold(@farm, @orders, order) }
+  claim every tag in @tags {
+    if @on_hold[tag.order] { tag.trees <= tag.kept }
+  }
   claim @kept.size == @orders.size
   claim every tag in @tags {
     if tag.order < @farm.contracts.size { tag.trees >= tag.kept }

@@ -17,6 +17,7 @@ pub data PassedOver { order: Size, due: Int }
 pub spec fn are_ranks_of(ranks: [Rank], farm: Farm, orders: [Order]) -> Bool {
   ranks.size == orders.size and every at, rank in ranks {
     rank.is_request == (at >= farm.contracts.size)
+      and rank.is_on_hold == rules.is_on_hold(farm, orders, at)
       and rank.year == orders[at].year
       and rank.standing == rules.standing_of(farm, orders[at])
   }

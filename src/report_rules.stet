@@ -5,6 +5,7 @@ import ./farm { Order }
 import ./harvest { Plan }
 import ./ledger { Tag }
 import ./report { Outcome, TagLine, TaggedCount, TaggingList, YearForecast }
+import ./rules
 
 spec fn line_for(tag: Tag, order: Order) -> TagLine {
   TagLine {
@@ -75,6 +76,7 @@ pub spec fn shows_order(shown: Outcome, plan: Plan, at: Int) -> Bool {
     and shown.tagged == plan.tags.sum(tag => if tag.order == at { tag.trees } else { 0 })
     and plan.expected.get(at) == shown.expected
     and shown.short == order.trees - shown.expected
+    and shown.on_hold == rules.is_on_hold(plan.farm, plan.orders, at)
 }
 
 // The years are in order. Each contract is listed once, under its own year, whose shortage is the

@@ -112,11 +112,23 @@ pub spec fn standing_of(farm: Farm, order: Order) -> Int {
   customer.standing
 }
 
-// Contracts come before requests. Within each, the earlier year does, and then the better standing.
+// Whether the order at this position is a request, from a customer who's on hold.
+pub spec fn is_on_hold(farm: Farm, orders: [Order], at: Int) -> Bool {
+  order = orders.get(at) else return false
+  at >= farm.contracts.size
+    and any customer in farm.customers { customer.on_hold and customer.name == order.customer }
+}
+
+// Contracts come before requests, and those on hold come last. Within each, the earlier year goes
+// first, and then the better standing.
 pub spec fn comes_before(farm: Farm, orders: [Order], first: Int, second: Int) -> Bool {
   a = orders.get(first) else return false
   b = orders.get(second) else return false
   if (first < farm.contracts.size) != (second < farm.contracts.size) { return first < second }
+  if is_on_hold(farm, orders, first) != is_on_hold(farm, orders, second) {
+    return is_on_hold(farm, orders, second)
+  }
+
   if a.year != b.year { return a.year < b.year }
   standing_of(farm, a) < standing_of(farm, b)
 }
@@ -159,7 +171,7 @@ pub spec fn worth(farm: Farm, order: Order, at: Int) -> Int {
 }
 
 // What an order could expect if it had its own trees, all the untagged ones, and all those of later
-// orders.
+// orders. A request on hold can have only its own.
 pub spec fn could_expect(
   farm: Farm,
   orders: [Order],
@@ -169,6 +181,7 @@ pub spec fn could_expect(
   at: Int,
 ) -> Int {
   order = orders.get(at) else return 0
+  if is_on_hold(farm, orders, at) { return min(order.trees, survivors(tags, at) / 1_000_000_000) }
   extra = range_list(0, farm.counts.size).sum(
     count => (
       (untagged.get(count) else 0) + held_by_later(farm, orders, tags, first_open, at, count)
@@ -306,6 +319,17 @@ pub spec fn have_tags_stayed(
           other < farm.contracts.size
             or trees_on(tags, other, count) <= old_trees_on(old_tags, request.id, count)
         }
+      }
+    }
+  }
+}
+
+// On each count, a request on hold has no more trees than its old tags gave it.
+pub spec fn are_holds_kept(farm: Farm, orders: [Order], old_tags: [OldTag], tags: [Tag]) -> Bool {
+  every at, order in orders {
+    every count in 0..farm.counts.size {
+      if is_on_hold(farm, orders, at) {
+        trees_on(tags, at, count) <= old_trees_on(old_tags, order.id, count)
       }
     }
   }
