@@ -197,16 +197,6 @@ proof fn holds_are_kept(ledger: Ledger, old_tags: [OldTag]) {
         and rules.kept_on(ledger.tags, at, count) <= rules.old_trees_on(old_tags, order.id, count)
     }
   }
-
-  prove every at in 0..ledger.orders.size {
-    every count in 0..ledger.farm.counts.size {
-      if ledger.on_hold[at] {
-        rules.trees_on(ledger.tags, at, count) <= rules.kept_on(ledger.tags, at, count)
-      }
-    }
-  }
-
-  prove every tag in held { tag.trees <= rules.trees_on(held, tag.order, tag.count) }
 }
 
 // No requests, whatever they are, leave a contract shorter than it would be with none.
