@@ -178,3 +178,11 @@ test "with equal losses, nobody loses more tags than if the requests on hold wer
 ) {
   check_costs_nobody_a_tag(seed)
 }
+
+test "spare trees that come off aren't given back, even if a contract then leaves it short" {
+  farm =
+    farm_with([count("fir", 6, 10), count("pine", 6, 10)], [firs("signed", 2028, 4, "regular")])
+  held = order("held", 2027, 10, [choice("fir", 6, 6), choice("pine", 6, 6)], "loyal")
+  expect changes_on_hold(farm, [held], [("held", 0, 10), ("held", 1, 4)])
+    == ["held -4 for a contract", "signed 4 -", "held -4 spare"]
+}
