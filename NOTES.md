@@ -39,7 +39,7 @@
 13. A request whose customer is on hold is given no trees, and doesn't shrink another buyer's share.
     Everyone else is served as if it weren't listed. The exception is rule 10: it keeps the tags that
     are on the trees already.
-14. A hold changes nothing for a signed contract. With nobody on hold, `on_hold` changes no answer.
+14. A customer's signed contracts are served and shown as usual while they're on hold.
 
 ## Other rules
 - The trees that a plan reserved still meet its forecast after the sales. A new plan that isn't given

@@ -82,6 +82,30 @@ moving a kept tag.
 - **Planning afresh may shrink a shortage,** since without `--tagged` any tag can move. If a contract
   is short, compare the two plans to see whether tagging again is worth it.
 
+## Putting a customer on hold
+
+To keep a customer's requests out of the plan until they've paid, add `"on_hold": true` to them in the
+farm's file:
+
+    {"name": "Ann", "standing": 1, "on_hold": true}
+
+Their requests are given no trees, for any year, even if trees that they accept are left with no tag.
+Everyone else is served as if those requests weren't listed. The requests are still checked for
+mistakes, and each still has its line:
+
+    Requests
+    year  order  customer  ordered  tagged  expected  short
+    2027  R-1    Ann            80       0         0     80  (on hold)
+
+With `--json`, such a request ends in `"on_hold": true`. Their signed contracts are served and shown as
+usual. To lift the hold, set it to `false` or remove it, and plan again. With `--tagged`, the trees that
+were tagged for others in the meantime stay theirs.
+
+**A hold takes no tags off,** since it isn't one of the five reasons. With `--tagged`, a request on hold
+keeps the tags that it has and gets no more. Its line counts those trees, and other buyers can't have
+them. It's last in priority, so it's the first to give way to a contract. To free its trees, plan once
+with that request left out, and the changes will take its tags off as `no order`.
+
 ## The input
 
 Start from [demo/farm.json](demo/farm.json) and [demo/requests.json](demo/requests.json), which is a
@@ -93,7 +117,7 @@ list of uncommitted orders.
 | `species` | The names of the species. |
 | `fields` | Each has a `name`, and may have `"cut_your_own": true`. |
 | `counts` | Each has a `field`, `species`, `height`, `grade` and number of `trees`, and their `growth` and `loss_percent` for a year. |
-| `customers` | Each has a `name` and a `standing`. Standing 1 is served first. |
+| `customers` | Each has a `name` and a `standing`, and may have `"on_hold": true`. Standing 1 is served first. |
 | `contracts` | The signed orders. |
 
 An order has an `id`, a `customer`, the `year` to cut in, a number of `trees`, and the choices that
@@ -110,7 +134,7 @@ They and losses may have two decimal places. A count or an order has at most a b
 ## How the trees are shared
 
 1. Contracts come before any request. Within each, the earlier year goes first, and then the better
-   standing.
+   standing. Requests on hold take no part.
 2. Orders with the same priority that compete for trees get the same fraction of what they ordered,
    apart from rounding. They all get their first choices before any gets a substitute.
 3. When an order's trees are taken, the orders that hold them are moved to others that they accept.
@@ -155,6 +179,9 @@ have a mistake. `Report(plan)` arranges it as tagging lists and a forecast. The 
 
 A report's `sheet()` returns its tags, and `harvest.plan(farm, requests, sheet)` plans around them. That
 plan's report has the `changes`.
+
+To put a customer on hold, build their `Customer` with `on_hold: true`. In the report, each of their
+requests then has `on_hold` set.
 
 ```stet
 import ./farm { Choice, Count, Customer, Farm, Field, Order }
@@ -201,8 +228,10 @@ These are **proved** of every plan that `harvest.plan` returns:
   requests with a later year or, in the same year, a worse standing. With no requests, the same holds
   among the contracts. This is about trees that the order itself accepts, and not about what moving
   other orders might free. Trees that have kept their old tags are left out, except that a request's
-  are never kept from a short contract. The planner checks it on every call, and hands trees over until
-  it holds.
+  are never kept from a short contract. A request on hold is due nothing. The planner checks it on every
+  call, and hands trees over until it holds.
+- A request on hold is given no trees. In a fresh plan it has no tag, and around old tags it has no more
+  trees of any count than those gave it.
 - Old tags stay, if they're on trees that are for sale and accepted, for a listed order that has no
   whole survivor to spare. A contract keeps all of those. A request loses some only on a count where no
   tree is left untagged and no request has more than before, so the trees have gone to contracts. The
@@ -220,7 +249,8 @@ These are **proved** of the `Report` made from such a plan:
 - No two counts in a tagging list have the same species, height and grade, and no two lists are for
   the same field. Names are compared exactly.
 - Each contract is in the forecast once, under its year, and each request is listed once. Their numbers
-  are the plan's, and a year's shortage is the sum of its contracts'.
+  are the plan's, and a year's shortage is the sum of its contracts'. Just the requests of customers on
+  hold are marked as on hold.
 - For each count and order, the old tags plus the changes are exactly the plan's tags.
 
 The rest is **only tested**, mostly on random farms. They have no old tags, unless the line is about
@@ -248,6 +278,10 @@ those:
   that's compared with taking one tree at a time. With any losses, it's checked that the contract
   couldn't do as well with trees that are untagged or newly sold.
 - That kept trees count toward shares and mixes.
+- That a hold costs nobody else anything. If the requests on hold have no tags, every other order is
+  checked to get exactly the trees that it would with those requests deleted and the hold lifted. If they
+  have tags and losses are equal, no other request loses more of its own than it would then. Where losses
+  differ, one did on about 1 in 1,000 random farms, mostly with losses of 60% a year or more.
 - Reading the input, the order of a count's lines and of the changes, and printing a report as tables,
   JSON or tags.
 
