@@ -217,30 +217,38 @@ These are **proved** of every plan that `harvest.plan` returns:
 
 - No tree is assigned twice. Each count's tagged and untagged trees add up to the count, all in whole
   numbers, and each tag is for one order, which has one year.
-- No request creates or deepens a shortage. Every contract can expect at least as many trees as it
-  could with no requests at all and the same old tags, if any. This compares plans of the same counts,
-  so keep a plan's tags once you've sold from it. Where losses differ, a new plan for what's left can
-  come out a few trees shorter.
+- No request creates or deepens a shortage. Every contract can expect at least as many trees as this
+  planner gives it with no requests.
 - Requests don't move a contract off its first choice. It can expect as many trees of that choice as
-  it could with no requests, less one at most.
-- Nobody is passed over. A short contract couldn't get one more tree from all the untagged trees and
-  all the requests' trees together. Nor could a short request, from the untagged ones and those of
-  requests with a later year or, in the same year, a worse standing. With no requests, the same holds
-  among the contracts. This is about trees that the order itself accepts, and not about what moving
-  other orders might free. Trees that have kept their old tags are left out, except that a request's
-  are never kept from a short contract. A request on hold is due nothing. The planner checks it on every
-  call, and hands trees over until it holds.
-- A request on hold is given no trees. In a fresh plan it has no tag, and around old tags it has no more
-  trees of any count than those gave it.
-- Old tags stay, if they're on trees that are for sale and accepted, for a listed order that has no
-  whole survivor to spare. A contract keeps all of those. A request loses some only on a count where no
-  tree is left untagged and no request has more than before, so the trees have gone to contracts. The
-  planner checks that on every call, and gives trees back until it holds.
+  this planner gives it with no requests, less one at most.
+- Nobody is passed over. This is about trees that the order itself accepts, and not about what moving
+  other orders might free.
+  - A short contract couldn't get one more tree from the untagged trees and all the requests' trees
+    together.
+  - A short request that isn't on hold couldn't get one more from the untagged trees and those newly
+    tagged for requests with a later year or, in the same year, a worse standing.
+  - In a plan with no requests, the same holds among the contracts.
+- A request on hold is given no new trees. In a fresh plan it has none. It can still keep its old tags.
+- An old tag stays if its order is listed, accepts those trees and has no whole survivor to spare, and
+  the field isn't cut-your-own. The one exception is that a request can lose trees to contracts. None of
+  that count's trees is then left untagged, and no request has more of them than before.
 - Buyers get only a species, height and grade that they accept, as the trees will be in their year.
   A tag names the best of the buyer's choices that its trees meet.
 - Nothing in a cut-your-own field is tagged.
 - An order is forecast to get the whole survivors among its tagged trees, up to what it ordered. A
   tree's chance of surviving is never rounded up.
+
+Two of those rules, that nobody is passed over and that a request only loses tags to contracts, are
+checked on every call. The planner moves trees until they hold.
+
+The two rules that protect contracts from requests compare plans of the same counts, with the same old
+tags. They don't say that a contract gets all that any plan could give it, or reach from one plan to
+the next:
+
+- **Keep a plan's tags once you've sold from it.** Where losses differ, a fresh plan for what's left can
+  come out shorter. It's usually by a few trees, but the worst seen was 122 of about 20,000.
+- **If a new contract is short, try planning afresh.** A request may have moved an older contract onto
+  the trees that the new one needs, and a contract's tags don't come off for another.
 
 These are **proved** of the `Report` made from such a plan:
 
@@ -263,6 +271,8 @@ those:
   requests are only compared that way where no order has substitutes.
 - That equals get fair shares. Without losses or substitutes, the shares are compared with dealing out
   one tree at a time. With losses of up to 20%, identical orders are checked to be within five trees.
+  Equals with different choices can get very uneven shares, even at ordinary losses.
+  [REVIEWS.md](REVIEWS.md) has a case.
 - That alike orders get the same mix, within the limits above, and that an odd tree goes to the first
   listed. The proved rules hold of the plan after it's been evened out.
 - That a request doesn't move an earlier request to a substitute, or a contract from one substitute to
@@ -282,8 +292,9 @@ those:
   checked to get exactly the trees that it would with those requests deleted and the hold lifted. If they
   have tags and losses are equal, no other request loses more of its own than it would then. Where losses
   differ, one did on about 1 in 1,000 random farms, mostly with losses of 60% a year or more.
-- Reading the input, the order of a count's lines and of the changes, and printing a report as tables,
-  JSON or tags.
+- Reading the input, the order of a count's lines and of the changes, and printing a report as tables
+  or JSON.
+- That the tags from `--print-tags` or `sheet()` are the plan's.
 
 **Checked at run time:** the ranges of the numbers that come in, and the planner's own arithmetic and
 indexes. An overflow or a bad index there would stop the program.
