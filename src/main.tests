@@ -502,6 +502,23 @@ test "tags that don't fit the farm are refused, and the message says why" with s
   })
 }
 
+test "--tagged is refused if it's given twice, even for the same file" with scenarios {
+  farm = hill_and_vale([stand("Hill", "fir", 100)], [])
+  with_season(farm, [wants_firs("A", "Ann", 60), wants_firs("B", "Bob", 100)], () => {
+    write_file("north", json.encode(sheet_for(farm, [("A", 0, 60)])))
+    write_file("south", json.encode(sheet_for(farm, [("B", 0, 20)])))
+    second = each(" --tagged south", " --tagged north", " --tagged=south --print-tags")
+    result = run_command("farm requests --tagged north" + second)
+    expect result.exit_code == 2 and result.stdout == "" and result.stderr.contains("--tagged")
+  })
+}
+
+test "a flag may be given twice, since nothing is lost by it" with scenarios {
+  with_demo(() => {
+    expect run_command("farm --json --json") == run_command("farm --json")
+  })
+}
+
 // The owner's cases for customers on hold.
 fn six_to_seven(species: Name) -> Choice { Choice { ..kind(species, 6), max_height: 7 } }
 
