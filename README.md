@@ -79,6 +79,7 @@ moving a kept tag.
 - **Tags serve one season.** A file is refused if its year isn't the farm's. It's also refused if a
   tag's count isn't listed, if it has the same count and order twice, or if a count has more tags than
   trees.
+- **All the tags go in one file.** `--tagged` is refused if it's given more than once.
 - **Planning afresh may shrink a shortage,** since without `--tagged` any tag can move. If a contract
   is short, compare the two plans to see whether tagging again is worth it.
 

@@ -41,7 +41,10 @@ fn make_report(options: Options) -> Report {
 }
 
 fn main() -> u8 {
-  options = cli.read<Options>("harvest-shares") catch e { return cli.report(e) }
+  options = cli.read<Options>("harvest-shares", reject_repeats: true) catch e {
+    return cli.report(e)
+  }
+
   report = make_report(options) catch e {
     return io.report(2, "harvest-shares: {system.unquoted_line(e.message)}")
   }

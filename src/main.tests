@@ -508,8 +508,8 @@ test "--tagged is refused if it's given twice, even for the same file" with scen
     write_file("north", json.encode(sheet_for(farm, [("A", 0, 60)])))
     write_file("south", json.encode(sheet_for(farm, [("B", 0, 20)])))
     second = each(" --tagged south", " --tagged north", " --tagged=south --print-tags")
-    result = run_command("farm requests --tagged north" + second)
-    expect result.exit_code == 2 and result.stdout == "" and result.stderr.contains("--tagged")
+    expect run_command("farm requests --tagged north" + second)
+      == refusal("--tagged was given twice (see --help)")
   })
 }
 
