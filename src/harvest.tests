@@ -445,3 +445,25 @@ test "kept substitutes count toward the mix of alike orders" {
   expect plan(farm, requests, sheet_for(farm, [("ann", 1, 50)])).tagged()
     == [("ann", 0, 30), ("ann", 1, 70), ("bob", 0, 30), ("bob", 1, 70)]
 }
+
+// Each of these species in turn, of any height.
+fn any_of(species: [farm.Name]) -> List<Choice> { species.map(name => choice(name, 1, 20)) }
+
+test "an equal can have an order's first choice as a substitute once that order is full" {
+  result = plan(farm_with([count("fir", 6, 100), count("pine", 6, 50)]), [
+    order("ann", 2027, 120, any_of(["fir", "pine"])),
+    order("cy", 2027, 100, any_of(["spruce", "fir"])),
+  ])
+  expect result.tagged() == [("ann", 0, 70), ("ann", 1, 50), ("cy", 0, 30)]
+}
+
+test "an order that can't have its substitute leaves its equals' shares as they'd be without it" {
+  counts = [count("fir", 6, 100), count("pine", 6, 50)]
+  orders = [
+    order("ann", 2027, 200, any_of(["fir", "pine"])),
+    order("cy", 2027, 100, any_of(["spruce", "fir"])),
+    order("dee", 2027, 100, any_of(["spruce", "pine"])),
+  ]
+  expect plan(farm_with(counts), orders).expected == [100, 0, 50]
+  expect plan(farm_with(counts, orders), []).expected == [100, 0, 50]
+}

@@ -757,3 +757,117 @@ test "a mistake in a request on hold is refused" with scenarios {
     },
   )
 }
+
+// The owner's cases for first choices.
+fn on_the_hill(counts: [Count], contracts: [Order] = [], standings: [Int] = [1, 1, 1, 1]) -> Farm {
+  Farm { ..hill_and_vale(counts, contracts, standings), fields: [Field { name: "Hill" }] }
+}
+
+fn firs_and_pines(firs: Trees, pines: Trees) -> List<Count> {
+  [stand("Hill", "fir", firs), stand("Hill", "pine", pines)]
+}
+
+// Each of these species in turn, from 6 to 8 feet.
+fn any_of(species: [Name]) -> List<Choice> {
+  species.map(name => Choice { ..kind(name, 6), max_height: 8 })
+}
+
+fn three_who_take_firs() -> List<Order> {
+  [
+    wants("A", "Ann", 2027, 100, any_of(["fir"])),
+    wants("B", "Bob", 2027, 100, any_of(["fir", "pine"])),
+    wants("C", "Cy", 2027, 100, any_of(["spruce", "fir"])),
+  ]
+}
+
+test "a short buyer's first choice doesn't go to an equal as a substitute" with scenarios {
+  printed = """
+    Hill: tagging list
+    species  feet  grade  trees  cut in  order  customer
+    fir         6  no. 1    100  2027    A      Ann
+    pine        6  no. 1    100  2027    B      Bob       (substitute)
+
+    Requests
+    year  order  customer  ordered  tagged  expected  short
+    2027  A      Ann           100     100       100      0
+    2027  B      Bob           100     100       100      0
+    2027  C      Cy            100       0         0    100
+
+    Forecast: there are no signed contracts
+
+    """
+  check_plan(on_the_hill(firs_and_pines(100, 100)), three_who_take_firs(), printed)
+}
+
+test "it's the same for a short contract that has substitutes too" with scenarios {
+  contracts = [
+    wants("A", "Ann", 2028, 200, any_of(["fir", "pine"])),
+    wants("C", "Cy", 2028, 100, any_of(["spruce", "fir"])),
+  ]
+  printed = """
+    Hill: tagging list
+    species  feet  grade  trees  cut in  order  customer
+    fir         6  no. 1    100  2028    A      Ann
+    pine        6  no. 1     50  2028    A      Ann       (substitute)
+
+    Forecast for signed contracts
+    year  order  customer  ordered  tagged  expected  short
+    2028  A      Ann           200     150       150     50
+    2028  C      Cy            100       0         0    100
+    Shortage in 2028: 150 trees
+
+    """
+  check_plan(on_the_hill(firs_and_pines(100, 50), contracts), [], printed)
+}
+
+test "an order that ends up full may be moved to a substitute for an equal" with scenarios {
+  requests = [
+    wants("A", "Ann", 2027, 100, any_of(["fir", "pine"])),
+    wants("C", "Cy", 2027, 100, any_of(["spruce", "fir"])),
+  ]
+  printed = """
+    Hill: tagging list
+    species  feet  grade  trees  cut in  order  customer
+    fir         6  no. 1    100  2027    C      Cy        (substitute)
+    pine        6  no. 1    100  2027    A      Ann       (substitute)
+
+    Requests
+    year  order  customer  ordered  tagged  expected  short
+    2027  A      Ann           100     100       100      0
+    2027  C      Cy            100     100       100      0
+
+    Forecast: there are no signed contracts
+
+    """
+  check_plan(on_the_hill(firs_and_pines(100, 100)), requests, printed)
+}
+
+test "a substitute's tags stay, even on a short equal's first choice" with scenarios {
+  printed = """
+    Hill: tagging list
+    species  feet  grade  trees  cut in  order  customer
+    fir         6  no. 1     50  2027    A      Ann
+    fir         6  no. 1     50  2027    C      Cy        (substitute)
+    pine        6  no. 1    100  2027    B      Bob       (substitute)
+
+    Requests
+    year  order  customer  ordered  tagged  expected  short
+    2027  A      Ann           100      50        50     50
+    2027  B      Bob           100     100       100      0
+    2027  C      Cy            100      50        50     50
+
+    Forecast: there are no signed contracts
+
+    Changes to tags
+    field  species  feet  grade  order  change  why
+    Hill   fir         6  no. 1  A         +50
+    Hill   pine        6  no. 1  B        +100
+
+    """
+  check_replan(
+    on_the_hill(firs_and_pines(100, 100)),
+    three_who_take_firs(),
+    [("C", 0, 50)],
+    printed,
+  )
+}
