@@ -98,7 +98,7 @@ fn Matcher.try_options(self, ledger: Ledger, edit search: Search, order: Size, g
       1
     }
 
-    if least > @room(tag) { continue }
+    if least > @room(tag) or @saved_for[at] is not none { continue }
     search.best_move[tag.count] = (cost, search.moves.size)
     search.waiting.push((cost, search.moves.size), (a, b) => a < b)
     search.moves.push(Move { takes: at, gives, least, cost })

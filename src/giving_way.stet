@@ -7,7 +7,7 @@ import ./farm { Trees }
 import ./growth { certain }
 import ./ledger { Ledger }
 import ./matching { DeadEnds, Matcher }
-import ./priority { PassedOver, Rank }
+import ./priority { PassedOver, Rank, fraction }
 import ./proportion
 import ./rules
 
@@ -22,12 +22,6 @@ data Stake {
 // above the top one.
 fn Stake.at_level(self, level: i128) -> Int {
   Int(min(@ordered * level / @top_level, i128(@trees)))
-}
-
-// The fraction of an order that some trees make, in units so small that no two fractions round to
-// the same number.
-fn fraction(trees: Int, ordered: Trees) -> i128 {
-  if ordered == 0 { i128.max_value() } else { i128(trees) * 1_000_000_000_000_000_000 / ordered }
 }
 
 // Gives the requests back all that the contracts can do without. Its `tiers` are in priority order.

@@ -1,11 +1,12 @@
 // Finds trees for one order at a time.
-part chains, evening, reclaiming, trades, upgrades
+part chains, evening, first_choices, reclaiming, trades, upgrades
 
 import ./dealing
 import ./farm { Trees }
 import ./growth { certain }
 import ./hands { Hand, Lot }
 import ./ledger { Ledger, Tag, Transfer }
+import ./priority
 
 // One step can free the few trees that the next one uses, and that can go on until a whole count
 // has changed hands. With millions of trees it would take minutes, so such loops stop here.
@@ -18,6 +19,9 @@ pub type Matcher {
   holders: List<List<Size>>,
   // For each order, the last of its choices that it may now be given.
   last_choice: List<Size>,
+  // For each tag, any short equal that its count's trees are saved for. No search or trade adds to
+  // it.
+  saved_for: List<Size?>,
   // What failed searches have learned, which saves most of the time on a crowded farm. It's only
   // true until trees are freed or more choices are allowed, so the caller has to reset it then.
   pub dead_ends: DeadEnds,
@@ -52,6 +56,7 @@ fn Matcher.with_claimants(ledger: Ledger, first_claimant: Size) -> Matcher {
     options,
     holders,
     last_choice: List.filled(ledger.orders.size, 0),
+    saved_for: List.filled(ledger.tags.size, none),
     dead_ends: DeadEnds(ledger),
     first_claimant,
   }
@@ -131,7 +136,8 @@ pub fn Matcher.take_from_later(
     @note_change(ledger, at)
   }
 
-  @take_free(edit ledger, order, target * certain, ledger.orders[order].accepts.size - 1)
+  last_choice = ledger.orders[order].accepts.size - 1
+  @take_free(edit ledger, order, target * certain, last_choice, takes_saved: true)
   for other in reverse later { @take_from(edit ledger, order, target * certain, other) }
   if ledger.expected(order) < target { panic("the later orders had enough trees") }
 
@@ -197,13 +203,21 @@ fn Matcher.trees_tagged(self, ledger: Ledger, order: Size) -> List<Int> {
   @options[order].map(at => Int(ledger.tags[at].trees))
 }
 
-// Tags free trees, the best liked first, until the order has this much cover.
-fn Matcher.take_free(edit self, edit ledger: Ledger, order: Size, cover: Int, last_choice: Size) {
+// Tags free trees, the best liked first, until the order has this much cover. Unless it
+// `takes_saved`, it leaves those that a short equal is about to have.
+fn Matcher.take_free(
+  edit self,
+  edit ledger: Ledger,
+  order: Size,
+  cover: Int,
+  last_choice: Size,
+  takes_saved: Bool = false,
+) {
   for at in copy @options[order] {
     tag = ledger.tags[at]
     missing = cover - ledger.cover[order]
     if missing <= 0 or tag.choice > last_choice { break }
-    if ledger.free[tag.count] == 0 { continue }
+    if ledger.free[tag.count] == 0 or (not takes_saved and @is_spoken_for(ledger, at)) { continue }
     ledger.tag_free(at, missing.ceil_div(tag.survival))
     @note_change(ledger, at)
   }

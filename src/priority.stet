@@ -46,6 +46,12 @@ fn standing_of(farm: Farm, order: Order) -> Standing {
   customer.standing
 }
 
+// The fraction of an order that some trees make, in units so small that no two fractions round to
+// the same number.
+pub fn fraction(trees: Int, ordered: Trees) -> i128 {
+  if ordered == 0 { i128.max_value() } else { i128(trees) * 1_000_000_000_000_000_000 / ordered }
+}
+
 // An order that has been confirmed keeps its trees, whoever comes before it.
 pub fn gives_way(ledger: Ledger, ranks: [Rank], other: Size, order: Size) -> Bool {
   other >= ledger.promised.size and ranks[other] > ranks[order]

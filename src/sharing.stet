@@ -27,16 +27,10 @@ pub fn serve_new_orders(edit ledger: Ledger, commitment: Commitment) {
 
   var matcher = Matcher.new(ledger)
   for tier in new_tiers {
-    share(edit ledger, edit matcher, tier)
+    serve_tier(edit ledger, edit matcher, tier, served, commitment)
     served.extend(tier)
     match commitment {
-      // A contract is given a substitute sooner than let another go short.
-      :signed => {
-        matcher.allow(served, most_choices(ledger, served) - 1)
-        proportion.divide(edit ledger, edit matcher, tier)
-        matcher.allow(served, 0)
-        offer_leftovers(edit ledger, edit matcher, served)
-      }
+      :signed => offer_leftovers(edit ledger, edit matcher, served)
       // A request never costs an order with a higher priority its better choice. So each tier is
       // settled, even if it has to give trees back, before the next is served.
       :uncommitted => {
@@ -59,14 +53,55 @@ pub fn serve_new_orders(edit ledger: Ledger, commitment: Commitment) {
   settle(edit ledger, edit matcher, ranks, served, unsettled, none)
 }
 
+// An order's first choice can go to an equal as a substitute, but only if it ends up full. That
+// isn't known until the tier has been served. So if it doesn't, the tier is served again, with the
+// first choices of its short orders guarded.
+fn serve_tier(
+  edit ledger: Ledger,
+  edit matcher: Matcher,
+  tier: [Size],
+  earlier: [Size],
+  commitment: Commitment,
+) {
+  var guarded = List<Size>()
+  loop {
+    share(edit ledger, edit matcher, tier, guarded)
+
+    // A contract is given a substitute sooner than let another go short.
+    if commitment is :signed {
+      served = earlier + tier
+      matcher.allow(served, most_choices(ledger, served) - 1)
+      divide(edit ledger, edit matcher, tier, guarded)
+      matcher.allow(served, 0)
+    }
+
+    if matcher.displaced(ledger, tier).all(order => guarded.has(order)) { break }
+    guarded = tier.filter(order => guarded.has(order) or ledger.is_short(order))
+    for order in tier { matcher.trim(edit ledger, order, 0) }
+    offer_leftovers(edit ledger, edit matcher, earlier)
+  }
+}
+
 // Everyone in a tier is offered their first choice before anyone is offered a substitute.
-fn share(edit ledger: Ledger, edit matcher: Matcher, tier: [Size]) {
+fn share(edit ledger: Ledger, edit matcher: Matcher, tier: [Size], guarded: [Size] = []) {
   for choice in 0..most_choices(ledger, tier) {
     matcher.allow(tier, choice)
-    proportion.divide(edit ledger, edit matcher, tier)
+    divide(edit ledger, edit matcher, tier, guarded)
   }
 
   matcher.allow(tier, 0)
+}
+
+// The first choice of a `guarded` order is only offered as a substitute once that order is full.
+fn divide(edit ledger: Ledger, edit matcher: Matcher, tier: [Size], guarded: [Size]) {
+  loop {
+    short = guarded.filter(order => ledger.is_short(order))
+    matcher.guard(ledger, tier, short)
+    proportion.divide(edit ledger, edit matcher, tier)
+    if short.all(order => ledger.is_short(order)) { break }
+  }
+
+  matcher.guard(ledger, tier, [])
 }
 
 // Takes back the substitutes that these tiers needn't have. Each may move the later ones to

@@ -42,6 +42,7 @@ fn Matcher.try_trade(
   replacement =
     @options[held.order].first_where(at => ledger.tags[at].count == ours.count) else return false
   if ledger.tags[replacement].choice > @last_choice_for(held) { return false }
+  if @saved_for[hardy] is not none or @saved_for[replacement] is not none { return false }
 
   // Trade as many as possible. They come out even, and what we gain is freed for whoever needs it.
   frail_for_them = ledger.tags[replacement].survival

@@ -1,0 +1,61 @@
+// Among equals, a short order has first claim on the trees of its first choice. Chains and trades
+// only see to it that nobody loses a tree, so this keeps them off those trees.
+part of matching
+
+// The tags of an order's first choice.
+fn Matcher.first_options(self, ledger: Ledger, order: Size) -> List<Size> {
+  @options[order].filter(at => ledger.tags[at].choice == 0)
+}
+
+fn fraction_filled(ledger: Ledger, order: Size) -> i128 {
+  priority.fraction(ledger.expected(order), ledger.orders[order].trees)
+}
+
+// Stops these equals from being given the first choice of a `guarded` one that's short now, as a
+// substitute.
+pub fn Matcher.guard(edit self, ledger: Ledger, equals: [Size], guarded: [Size]) {
+  var neediest = Map<Size, Size>()  // by count
+  for order in guarded.sorted_by(order => fraction_filled(ledger, order)) {
+    if not ledger.is_short(order) { continue }
+    for at in @first_options(ledger, order) {
+      _ = neediest.get_or_insert(ledger.tags[at].count, order)
+    }
+  }
+
+  for order in equals {
+    for at in @options[order] {
+      tag = ledger.tags[at]
+      @saved_for[at] = if tag.choice > 0 { neediest.get(tag.count) } else { none }
+    }
+  }
+}
+
+// Whether the free trees on a tag's count would give a survivor to the equal they're saved for.
+fn Matcher.is_spoken_for(self, ledger: Ledger, at: Size) -> Bool {
+  tag = ledger.tags[at]
+  short = @saved_for[at] else return false
+  ledger.is_short(short) and ledger.free[tag.count] * tag.survival >= certain
+}
+
+// Those of these equals that are short, while another has their first choice as a substitute.
+pub fn Matcher.displaced(self, ledger: Ledger, equals: [Size]) -> List<Size> {
+  members = Set.of(equals)
+  equals.filter(order => not @trees_due(ledger, order, members).is_empty())
+}
+
+// The trees of a short order's first choice that its equals have as substitutes, apart from any
+// that they were promised.
+fn Matcher.trees_due(self, ledger: Ledger, order: Size, equals: Set<Size>) -> List<Transfer> {
+  var due = List<Transfer>()
+  if not ledger.is_short(order) { return due }
+  for to in @first_options(ledger, order) {
+    for from in @holders[ledger.tags[to].count] {
+      held = ledger.tags[from]
+      if held.choice == 0 or not equals.has(held.order) { continue }
+      trees = min(held.movable(), ledger.spare_cover(held) / held.survival)
+      if trees > 0 { due.push(Transfer { from, to, trees }) }
+    }
+  }
+
+  due
+}
