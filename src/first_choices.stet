@@ -1,5 +1,5 @@
 // Among equals, a short order has first claim on the trees of its first choice. Chains and trades
-// only see to it that nobody loses a tree, so this keeps them off those trees.
+// only see to it that nobody loses a tree, so this keeps them off those trees, or takes them back.
 part of matching
 
 // The tags of an order's first choice.
@@ -58,4 +58,52 @@ fn Matcher.trees_due(self, ledger: Ledger, order: Size, equals: Set<Size>) -> Li
   }
 
   due
+}
+
+// Has these equals hand over the trees that are due to the short ones. Returns whether any did.
+pub fn Matcher.return_first_choices(edit self, edit ledger: Ledger, equals: [Size]) -> Bool {
+  claim result or identical(ledger, old ledger)
+
+  members = Set.of(equals)
+  var has_changed = false
+  for _ in 0..most_steps {
+    var is_changing = false
+    for order in equals.sorted_by(order => fraction_filled(ledger, order)) {
+      if @take_some_due(edit ledger, order, members) { is_changing = true }
+    }
+
+    if not is_changing { break }
+    has_changed = true
+  }
+
+  has_changed
+}
+
+// Gives an order some of the trees that it's due, or returns false if they don't make a survivor.
+// They come a part at a time, so that those who hold them give them up evenly.
+fn Matcher.take_some_due(edit self, edit ledger: Ledger, order: Size, equals: Set<Size>) -> Bool {
+  claim result or identical(ledger, old ledger)
+
+  // The worst choice is given up first, then the largest fraction's, and then the last listed's.
+  in_turn = @trees_due(ledger, order, equals).sorted_by(due => {
+    held = ledger.tags[due.from]
+    (-held.choice, -fraction_filled(ledger, held.order), -held.order)
+  })
+
+  covers = in_turn.map(due => i128(due.trees * ledger.tags[due.to].survival))
+  expected = ledger.expected(order)
+  most = min((ledger.cover[order] + covers.sum()) / certain, i128(ledger.orders[order].trees))
+  if most <= expected { return false }
+
+  gain = max(1, Int(min(covers[0] / certain, (most - expected) / in_turn.size)))
+  for due in in_turn {
+    missing = (expected + gain) * certain - ledger.cover[order]
+    if missing <= 0 { break }
+    trees = min(due.trees, missing.ceil_div(ledger.tags[due.to].survival))
+    ledger.release(due.from, trees)
+    ledger.tag_free(due.to, trees)
+    for changed in [due.from, due.to] { @note_change(ledger, changed) }
+  }
+
+  true
 }

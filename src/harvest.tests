@@ -467,3 +467,18 @@ test "an order that can't have its substitute leaves its equals' shares as they'
   expect plan(farm_with(counts), orders).expected == [100, 0, 50]
   expect plan(farm_with(counts, orders), []).expected == [100, 0, 50]
 }
+
+// To make room for next year's contracts, "pines now" is moved to firs. When it gets its pines
+// back, "pines later" is moved to firs in its place.
+test "a short contract gets the trees that an equal was moved to as a substitute" {
+  farm = farm_with(
+    [count("fir", 6, 800), count("pine", 6, 900), count("spruce", 6, 500)],
+    [
+      order("firs later", 2028, 700, any_of(["fir"])),
+      order("pines now", 2027, 600, any_of(["pine", "fir"])),
+      order("pines later", 2028, 500, any_of(["pine", "fir"])),
+      order("firs now", 2027, 300, any_of(["fir", "spruce"])),
+    ],
+  )
+  expect plan(farm, []).expected == [700, 600, 400, 300]
+}

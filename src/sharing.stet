@@ -119,8 +119,8 @@ fn upgrade(edit ledger: Ledger, edit matcher: Matcher, in_turn: [List<Size>]) {
   for tier in in_turn { share(edit ledger, edit matcher, tier) }
 }
 
-// Restores priority, and gives those of these `orders` that are alike the same mix. Where losses
-// differ, each of the two can upset the other, so they take turns.
+// Restores priority, gives those of these `orders` that are alike the same mix, and returns their
+// first choices. Each of the three can upset the others, so they take turns.
 fn settle(
   edit ledger: Ledger,
   edit matcher: Matcher,
@@ -138,10 +138,30 @@ fn settle(
   groups = alike_groups(ledger, ranks, orders)
   restore_priority(edit ledger, edit matcher, ranks, served, last)
   for _ in 0..most_turns {
-    if not even_out(edit ledger, edit matcher, ranks, served, groups) { break }
+    has_returned = return_first_choices(edit ledger, edit matcher, ranks, orders)
+    has_evened = even_out(edit ledger, edit matcher, ranks, served, groups)
+    if not (has_returned or has_evened) { break }
     offer_leftovers(edit ledger, edit matcher, served)
     restore_priority(edit ledger, edit matcher, ranks, served, last)
   }
+}
+
+// Gives these orders the trees of their first choices that others shouldn't be holding. Returns
+// whether there were any.
+fn return_first_choices(
+  edit ledger: Ledger,
+  edit matcher: Matcher,
+  ranks: [Rank],
+  orders: [Size],
+) -> Bool {
+  claim result or identical(ledger, old ledger)
+
+  var has_changed = false
+  for equals in orders.chunks_by(order => ranks[order]) {
+    if matcher.return_first_choices(edit ledger, equals) { has_changed = true }
+  }
+
+  has_changed
 }
 
 // Gives the orders in each group the same mix, and returns whether any was dealt again.
