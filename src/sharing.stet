@@ -26,6 +26,7 @@ pub fn serve_new_orders(edit ledger: Ledger, commitment: Commitment) {
   new_tiers.retain(tier => not ranks[tier[0]].is_on_hold)
 
   var matcher = Matcher.new(ledger)
+  guard_settled(ledger, edit matcher, ranks, served)
   for tier in new_tiers {
     serve_tier(edit ledger, edit matcher, tier, served, commitment)
     served.extend(tier)
@@ -37,6 +38,7 @@ pub fn serve_new_orders(edit ledger: Ledger, commitment: Commitment) {
         upgrade(edit ledger, edit matcher, [tier])
         offer_leftovers(edit ledger, edit matcher, served)
         settle(edit ledger, edit matcher, ranks, served, tier, ranks[tier[0]])
+        guard_settled(ledger, edit matcher, ranks, tier)
       }
     }
   }
@@ -102,6 +104,12 @@ fn divide(edit ledger: Ledger, edit matcher: Matcher, tier: [Size], guarded: [Si
   }
 
   matcher.guard(ledger, tier, [])
+}
+
+// Keeps later requests from moving these orders onto the first choice of a short equal. Handing
+// those trees back would cost an order its own, which a sale must never do to a contract.
+fn guard_settled(ledger: Ledger, edit matcher: Matcher, ranks: [Rank], orders: [Size]) {
+  for equals in orders.chunks_by(order => ranks[order]) { matcher.guard(ledger, equals, equals) }
 }
 
 // Takes back the substitutes that these tiers needn't have. Each may move the later ones to

@@ -70,6 +70,28 @@ def with_few_lines(lines, farm, requests):
     return farm, requests
 
 
+# A tree's chance of lasting until a year. As in the plan, it's rounded down each year.
+def billionths(count, year):
+    chance = 10**9
+    for _ in range(year - YEAR):
+        chance = chance * (100 - count["loss_percent"]) // 100
+    return chance
+
+
+# The positions of the order's choices that the trees meet.
+def accepts(order, count):
+    height = count["height"] + count["growth"] * (order["year"] - YEAR)
+    return [
+        at for at, choice in enumerate(order["accepts"])
+        if choice["species"] == count["species"] and count["grade"] in choice["grades"]
+        and choice["min_height"] <= height <= choice["max_height"]
+    ]
+
+
+def count_of(line):
+    return line["field"], line["species"], line["height"], line["grade"]
+
+
 def run(farm, requests, seconds, tags=None, output="--json"):
     for name, value in ("farm", farm), ("requests", requests), ("tags", tags):
         with open(name, "w") as file:

@@ -6,7 +6,8 @@ from collections import Counter, defaultdict
 from fractions import Fraction
 
 from farms import (
-    MOST_TREES, YEAR, expected_trees, random_season, run, separate_rows, with_few_lines,
+    MOST_TREES, YEAR, accepts, billionths, expected_trees, random_season, run, separate_rows,
+    with_few_lines,
 )
 
 
@@ -20,24 +21,6 @@ def first_choices(farm, report):
                 if not tag["is_substitute"]:
                     cover[tag["order"]] += tag["trees"] * billionths(count, tag["cut_in"])
     return Counter({name: total // 10**9 for name, total in cover.items()})
-
-
-# A tree's chance of lasting until a year. As in the plan, it's rounded down each year.
-def billionths(count, year):
-    chance = 10**9
-    for _ in range(year - YEAR):
-        chance = chance * (100 - count["loss_percent"]) // 100
-    return chance
-
-
-# The positions of the order's choices that the trees meet.
-def accepts(order, count):
-    height = count["height"] + count["growth"] * (order["year"] - YEAR)
-    return [
-        at for at, choice in enumerate(order["accepts"])
-        if choice["species"] == count["species"] and count["grade"] in choice["grades"]
-        and choice["min_height"] <= height <= choice["max_height"]
-    ]
 
 
 # Checks that alike orders are as near to their shares of each choice as README.md says. `got` has

@@ -2,11 +2,7 @@
 # Plans very large farms again around their tags, through the built program's own files.
 from collections import Counter
 
-from farms import MOST_TREES, expected_trees, random_season, run, with_few_lines
-
-
-def count_of(line):
-    return line["field"], line["species"], line["height"], line["grade"]
+from farms import MOST_TREES, count_of, expected_trees, random_season, run, with_few_lines
 
 
 def by_count_and_order(lines, amount):
