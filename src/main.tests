@@ -871,3 +871,57 @@ test "a substitute's tags stay, even on a short equal's first choice" with scena
     printed,
   )
 }
+
+// Next year's contracts are each for this many trees.
+fn with_equal_contracts(trees: Trees, fir_loss: Loss, pine_loss: Loss) -> Farm {
+  on_the_hill(
+    [stand("Hill", "fir", 1000, fir_loss), stand("Hill", "pine", 1000, pine_loss)],
+    [
+      wants("A", "Ann", 2027, 1000, any_of(["fir", "pine"])),
+      wants("B", "Bob", 2028, trees, any_of(["fir", "pine"])),
+      wants("C", "Cy", 2028, trees, any_of(["fir"])),
+    ],
+  )
+}
+
+test "equal contracts share the trees that both want first" with scenarios {
+  printed = """
+    Hill: tagging list
+    species  feet  grade  trees  cut in  order  customer
+    fir         6  no. 1    500  2028    B      Bob
+    fir         6  no. 1    500  2028    C      Cy
+    pine        6  no. 1   1000  2027    A      Ann       (substitute)
+
+    Forecast for signed contracts
+    year  order  customer  ordered  tagged  expected  short
+    2027  A      Ann          1000    1000      1000      0
+    2028  B      Bob           760     500       475    285
+    2028  C      Cy            760     500       475    285
+    Shortage in 2028: 570 trees
+
+    """
+  check_plan(with_equal_contracts(760, 5, 8), [], printed)
+
+  expected = harvest.plan(with_equal_contracts(900, 5, 8), []).expected
+  expect expected[0] == 1000 and (expected[1] - expected[2]).abs() <= 3
+}
+
+test "an earlier contract isn't moved to substitutes only to even out later ones" with scenarios {
+  printed = """
+    Hill: tagging list
+    species  feet  grade  trees  cut in  order  customer
+    fir         6  no. 1    900  2027    A      Ann
+    fir         6  no. 1    100  2028    C      Cy
+    pine        6  no. 1    100  2027    A      Ann       (substitute)
+    pine        6  no. 1    900  2028    B      Bob       (substitute)
+
+    Forecast for signed contracts
+    year  order  customer  ordered  tagged  expected  short
+    2027  A      Ann          1000    1000      1000      0
+    2028  B      Bob           900     900       900      0
+    2028  C      Cy            900     100       100    800
+    Shortage in 2028: 800 trees
+
+    """
+  check_plan(with_equal_contracts(900, 0, 0), [], printed)
+}
