@@ -76,3 +76,24 @@ fn check_substitutes(given: TaggedSeason) {
 test "no short order's first choice is held by an equal as a substitute" (seed: u32) {
   each_season(seed, given => check_substitutes(given))
 }
+
+// No equal could hand a short order two of its first choice, and still have as large a fraction. A
+// contract is measured without what the requests' moves gained it, since to hand over its first
+// choice for those would break another rule.
+fn check_fractions(given: TaggedSeason) {
+  result = given.plan()
+  reserved = given.plan_without_requests()
+  kept = given.kept()
+  for (short, equals) in short_orders(given, result) {
+    for holder in equals {
+      if first_choice_held(result, kept, short, holder, false) < 2_000_000 { continue }
+      has = reserved.expected.get(holder) else result.expected[holder]
+      expect (has - 2) * result.orders[short].trees
+        < (result.expected[short] + 2) * result.orders[holder].trees
+    }
+  }
+}
+
+test "no short order's first choice is held by an equal with a larger fraction" (seed: u32) {
+  each_season(seed, given => check_fractions(given))
+}

@@ -42,11 +42,18 @@ def is_first_choice(order, count):
     return accepts(order, count)[:1] == [0]
 
 
+# The survivors that an equal could hand to a short order, and still have as large a fraction.
+def lead(equal, has, short, gets):
+    return (has * short["trees"] - gets * equal["trees"]) // (short["trees"] + equal["trees"])
+
+
 def check(farm, requests):
     held = holdings(farm, requests)
+    before_gains = {**held, **holdings(farm, [])}  # A contract keeps what requests turn up for it.
     for kind in farm["contracts"], requests:
         for short in kind:
-            if whole(held[short["id"]]) == short["trees"]:
+            gets = whole(held[short["id"]])
+            if gets == short["trees"]:
                 continue
             substitutes = []
             for equal in kind:
@@ -54,6 +61,8 @@ def check(farm, requests):
                     continue
                 wanted = [tag for tag in held[equal["id"]] if is_first_choice(short, tag[0])]
                 substitutes += [tag for tag in wanted if not is_first_choice(equal, tag[0])]
+                if whole(wanted) > 2:
+                    assert lead(equal, whole(before_gains[equal["id"]]), short, gets) < 2
             assert whole(substitutes) <= 1
 
 
@@ -61,5 +70,7 @@ for seed in range(100):
     check(*season_of_equals(seed, ORDINARY))
 
 # On these, requests once moved a contract onto the first choice of a short equal.
+for seed in 263, 679:
+    check(*season_of_equals(seed, ORDINARY))
 for seed in 214, 389, 1177:
     check(*season_of_equals(seed, EXTREME))
