@@ -97,3 +97,8 @@ fn check_fractions(given: TaggedSeason) {
 test "no short order's first choice is held by an equal with a larger fraction" (seed: u32) {
   each_season(seed, given => check_fractions(given))
 }
+
+// On one of this seed's farms, an order was once far ahead of an equal whose first choice it held.
+test "an order that's ahead hands over a short equal's first choice" {
+  each_season(1952196581, given => check_fractions(given))
+}

@@ -2,6 +2,13 @@
 // only see to it that nobody loses a tree, so this keeps them off those trees, or takes them back.
 part of matching
 
+// Rounding alone can put an order up to this many survivors ahead of an equal.
+const leeway = 2
+
+// What a short order's equals owe it: the trees that they have as substitutes, and then as many
+// others as put them ahead of it. A contract has few to spare from its promise, so those go first.
+type Dues = substitutes | substitutes_and_leads
+
 // The tags of an order's first choice.
 fn Matcher.first_options(self, ledger: Ledger, order: Size) -> List<Size> {
   @options[order].filter(at => ledger.tags[at].choice == 0)
@@ -11,9 +18,22 @@ fn fraction_filled(ledger: Ledger, order: Size) -> i128 {
   priority.fraction(ledger.expected(order), ledger.orders[order].trees)
 }
 
+// The survivors that an order could hand to a short equal, and still have as large a fraction.
+fn lead(ledger: Ledger, order: Size, short: Size) -> Int {
+  ours = ledger.orders[order].trees
+  theirs = ledger.orders[short].trees
+  (ledger.expected(order) * theirs - ledger.expected(short) * ours) / (ours + theirs)
+}
+
 // Stops these equals from being given the first choice of a `guarded` one that's short now, as a
-// substitute.
-pub fn Matcher.guard(edit self, ledger: Ledger, equals: [Size], guarded: [Size]) {
+// substitute. Once their shares are settled, it stops those with a larger fraction too.
+pub fn Matcher.guard(
+  edit self,
+  ledger: Ledger,
+  equals: [Size],
+  guarded: [Size],
+  is_settled: Bool = false,
+) {
   var neediest = Map<Size, Size>()  // by count
   for order in guarded.sorted_by(order => fraction_filled(ledger, order)) {
     if not ledger.is_short(order) { continue }
@@ -25,7 +45,11 @@ pub fn Matcher.guard(edit self, ledger: Ledger, equals: [Size], guarded: [Size])
   for order in equals {
     for at in @options[order] {
       tag = ledger.tags[at]
-      @saved_for[at] = if tag.choice > 0 { neediest.get(tag.count) } else { none }
+      @saved_for[at] = none
+      short = neediest.get(tag.count) else continue
+      if tag.choice > 0 or (is_settled and lead(ledger, order, short) >= leeway) {
+        @saved_for[at] = short
+      }
     }
   }
 }
@@ -40,19 +64,32 @@ fn Matcher.is_spoken_for(self, ledger: Ledger, at: Size) -> Bool {
 // Those of these equals that are short, while another has their first choice as a substitute.
 pub fn Matcher.displaced(self, ledger: Ledger, equals: [Size]) -> List<Size> {
   members = Set.of(equals)
-  equals.filter(order => not @trees_due(ledger, order, members).is_empty())
+  equals.filter(order => not @trees_due(ledger, order, members, :substitutes).is_empty())
 }
 
-// The trees of a short order's first choice that its equals have as substitutes, apart from any
-// that they were promised.
-fn Matcher.trees_due(self, ledger: Ledger, order: Size, equals: Set<Size>) -> List<Transfer> {
+// The trees of a short order's first choice that its equals should hand over. They keep what they
+// were promised.
+fn Matcher.trees_due(
+  self,
+  ledger: Ledger,
+  order: Size,
+  equals: Set<Size>,
+  dues: Dues,
+) -> List<Transfer> {
   var due = List<Transfer>()
   if not ledger.is_short(order) { return due }
   for to in @first_options(ledger, order) {
     for from in @holders[ledger.tags[to].count] {
       held = ledger.tags[from]
-      if held.choice == 0 or not equals.has(held.order) { continue }
-      trees = min(held.movable(), ledger.spare_cover(held) / held.survival)
+      if not equals.has(held.order) { continue }
+      var cover = ledger.spare_cover(held)
+      if held.choice == 0 {
+        ahead = lead(ledger, held.order, order)
+        if dues is :substitutes or ahead < leeway { continue }
+        cover = min(cover, ahead * certain)
+      }
+
+      trees = min(held.movable(), cover / held.survival)
       if trees > 0 { due.push(Transfer { from, to, trees }) }
     }
   }
@@ -66,14 +103,16 @@ pub fn Matcher.return_first_choices(edit self, edit ledger: Ledger, equals: [Siz
 
   members = Set.of(equals)
   var has_changed = false
-  for _ in 0..most_steps {
-    var is_changing = false
-    for order in equals.sorted_by(order => fraction_filled(ledger, order)) {
-      if @take_some_due(edit ledger, order, members) { is_changing = true }
-    }
+  for dues in Dues.all {
+    for _ in 0..most_steps {
+      var is_changing = false
+      for order in equals.sorted_by(order => fraction_filled(ledger, order)) {
+        if @take_some_due(edit ledger, order, members, dues) { is_changing = true }
+      }
 
-    if not is_changing { break }
-    has_changed = true
+      if not is_changing { break }
+      has_changed = true
+    }
   }
 
   has_changed
@@ -81,11 +120,17 @@ pub fn Matcher.return_first_choices(edit self, edit ledger: Ledger, equals: [Siz
 
 // Gives an order some of the trees that it's due, or returns false if they don't make a survivor.
 // They come a part at a time, so that those who hold them give them up evenly.
-fn Matcher.take_some_due(edit self, edit ledger: Ledger, order: Size, equals: Set<Size>) -> Bool {
+fn Matcher.take_some_due(
+  edit self,
+  edit ledger: Ledger,
+  order: Size,
+  equals: Set<Size>,
+  dues: Dues,
+) -> Bool {
   claim result or identical(ledger, old ledger)
 
   // The worst choice is given up first, then the largest fraction's, and then the last listed's.
-  in_turn = @trees_due(ledger, order, equals).sorted_by(due => {
+  in_turn = @trees_due(ledger, order, equals, dues).sorted_by(due => {
     held = ledger.tags[due.from]
     (-held.choice, -fraction_filled(ledger, held.order), -held.order)
   })

@@ -109,7 +109,9 @@ fn divide(edit ledger: Ledger, edit matcher: Matcher, tier: [Size], guarded: [Si
 // Keeps later requests from moving these orders onto the first choice of a short equal. Handing
 // those trees back would cost an order its own, which a sale must never do to a contract.
 fn guard_settled(ledger: Ledger, edit matcher: Matcher, ranks: [Rank], orders: [Size]) {
-  for equals in orders.chunks_by(order => ranks[order]) { matcher.guard(ledger, equals, equals) }
+  for equals in orders.chunks_by(order => ranks[order]) {
+    matcher.guard(ledger, equals, equals, is_settled: true)
+  }
 }
 
 // Takes back the substitutes that these tiers needn't have. Each may move the later ones to
