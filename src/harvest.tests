@@ -482,3 +482,15 @@ test "a short contract gets the trees that an equal was moved to as a substitute
   )
   expect plan(farm, []).expected == [700, 600, 400, 300]
 }
+
+// The later contract needs all the short firs, so none is left untagged.
+test "an order that gets nothing costs an equal no first choice, even if no trees are to spare" {
+  counts = [count("fir", 7, 400, 4), count("fir", 6, 400, 5), count("spruce", 6, 100, 4)]
+  later = order("later", 2028, 476, any_of(["spruce", "fir"]))
+  equals = [
+    order("ann", 2027, 400, [choice("fir", 7, 7), choice("fir", 6, 6)]),
+    order("bob", 2027, 10, any_of(["spruce"])),
+  ]
+  expect plan(farm_with(counts, [later]), equals).tagged()
+    == [("later", 1, 400), ("later", 2, 100), ("ann", 0, 400)]
+}

@@ -925,3 +925,42 @@ test "an earlier contract isn't moved to substitutes only to even out later ones
     """
   check_plan(with_equal_contracts(900, 0, 0), [], printed)
 }
+
+test "a request that gets nothing doesn't cost an equal its first choice" with scenarios {
+  farm = on_the_hill(
+    [
+      Count { ..stand("Hill", "fir", 400, 4), height: 7 },
+      stand("Hill", "fir", 900, 5),
+      stand("Hill", "spruce", 100, 4),
+    ],
+    [wants("C", "Cy", 2028, 476, any_of(["spruce", "fir"]))],
+    [1, 1, 2, 2],
+  )
+  requests = [
+    wants("A", "Ann", 2027, 400, [kind("fir", 7), kind("fir", 6)]),
+    wants("B", "Bob", 2027, 10, any_of(["spruce"])),
+    wants("D", "Dee", 2027, 400, [kind("fir", 7)]),
+  ]
+  printed = """
+    Hill: tagging list
+    species  feet  grade  trees  cut in  order  customer
+    fir         7  no. 1    400  2027    A      Ann
+    fir         6  no. 1    400  2028    C      Cy        (substitute)
+    fir         6  no. 1    500  no tag
+    spruce      6  no. 1    100  2028    C      Cy
+
+    Requests
+    year  order  customer  ordered  tagged  expected  short
+    2027  A      Ann           400     400       400      0
+    2027  B      Bob            10       0         0     10
+    2027  D      Dee           400       0         0    400
+
+    Forecast for signed contracts
+    year  order  customer  ordered  tagged  expected  short
+    2028  C      Cy            476     500       476      0
+    No shortages
+
+    """
+  check_plan(farm, requests, printed)
+  expect harvest.plan(farm, requests[..2]).tags == harvest.plan(farm, requests).tags
+}
