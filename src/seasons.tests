@@ -70,6 +70,35 @@ pub fn season_of_few_lines(
   season
 }
 
+// A season with a few pines and plenty of firs. Each request names the counts that it wants, and
+// later contracts take any fir, so they can often make room.
+pub fn season_of_picky_requests(edit rng: random.Rng, losses: [Loss]) -> Season {
+  counts = List.filled_by(3 + rng.below(3), at => Count {
+    ..samples.count(if at == 0 { "pine" } else { "fir" }, Height(4 + at), 0),
+    trees: rng.below(if at == 0 { 200 } else { 2000 }),
+    growth: 0,
+    loss_percent: losses[rng.below(losses.size)],
+  })
+
+  kinds = counts.map(count => samples.choice(count.species, count.height, count.height))
+  contracts = List.filled_by(1 + rng.below(2), number => samples.order(
+    "contract {number}",
+    2028 + rng.below(2),
+    rng.below(1000),
+    [kinds[rng.below(2)], samples.choice("fir", 1, 20)],
+  ))
+
+  requests = List.filled_by(2 + rng.below(4), number => samples.order(
+    "request {number}",
+    if rng.below(6) == 0 { 2028 } else { 2027 },
+    rng.below(1000),
+    List.filled_by(1 + rng.below(3), _ => kinds[rng.below(kinds.size)]),
+    if rng.below(4) == 0 { "newcomer" } else { "regular" },
+  ))
+
+  Season { farm: farm_with(counts, contracts), requests }
+}
+
 fn order_from(edit rng: random.Rng, edit order: Order, lines: [List<Choice>], scale: Int) {
   if rng.below(4) > 0 { order.customer = "regular" }
   order.trees = if rng.below(3) == 0 { scale / 2 } else { rng.below(scale) }

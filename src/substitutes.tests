@@ -1,8 +1,13 @@
-// Checks that later requests leave the choices of contracts and better standings alone.
+// Checks that later requests leave the choices of contracts and better standings alone, and that
+// contracts don't keep a request from its first choice for nothing.
 import random
 import ./farm { Loss }
 import ./harvest { Plan, plan }
-import ./seasons { Season, choice_met, model_tiers, random_season, season_of_few_lines, survivors }
+import ./seasons {
+  Season, choice_met, model_tiers, random_season, season_of_few_lines, season_of_picky_requests,
+  survivors,
+}
+import ./tagged_seasons { TaggedSeason, with_tags }
 
 // An order's survivors from its first `choices` choices, in millionths.
 fn survivors_within(result: Plan, id: Str, choices: Size) -> Int {
@@ -123,4 +128,66 @@ test "a request that gives a tree up loses no choice to a later one" {
 // another survivor. An earlier request holds that tree, and has to give it up.
 test "a request loses a tree to a later one's moves only if an earlier order gains by it" {
   check_choices_are_kept(3224263990)
+}
+
+// How many of a count's trees a contract could replace with untagged ones that it likes as much.
+fn replaceable(result: Plan, contract: Int, count: Int) -> Int {
+  order = result.orders[contract]
+  counts = result.farm.counts
+  choice = choice_met(order, counts[count]) else panic("it accepts its trees")
+  var untagged = 0
+  for at, other in counts {
+    if at != count and choice_met(order, other) is some(met) and met <= choice {
+      untagged += survivors(order, other, result.unassigned[at])
+    }
+  }
+
+  untagged / survivors(order, counts[count], 1)
+}
+
+// No contract could free a whole survivor of the first choice of a request that has a new one as a
+// substitute.
+fn check_contracts_make_room(given: TaggedSeason) {
+  result = given.plan()
+  kept = given.kept()
+  counts = result.farm.counts
+  signed = result.farm.contracts.size
+  new_tags = result.tags.filter(tag => tag.trees > kept[tag.order][tag.count])
+  for substitute in new_tags.filter(tag => tag.order >= signed and tag.choice > 0) {
+    request = result.orders[substitute.order]
+    unwanted = substitute.trees - kept[substitute.order][substitute.count]
+    if survivors(request, counts[substitute.count], unwanted) < 1_000_000 { continue }
+    for held in new_tags {
+      if held.order >= signed or choice_met(request, counts[held.count]) != 0 { continue }
+      movable = held.trees - kept[held.order][held.count]
+      trees = min(movable, replaceable(result, held.order, held.count))
+      expect survivors(request, counts[held.count], trees) < 1_000_000
+    }
+  }
+}
+
+const uneven_losses: List<List<Loss>> = [[2, 3, 5, 8, 12], [0, 5, 35, 60, 90]]
+
+fn check_room_is_made(seed: u32) {
+  var rng = random.new(seed)
+  for losses in uneven_losses {
+    for _ in 0..25 {
+      season = season_of_picky_requests(edit rng, losses)
+      check_contracts_make_room(TaggedSeason { season, tags: [] })
+    }
+
+    for season in [
+      season_of_picky_requests(edit rng, losses),
+      random_season(edit rng, losses, 3, size: 3),
+    ] {
+      check_contracts_make_room(TaggedSeason { season, tags: [] })
+      check_contracts_make_room(with_tags(edit rng, season))
+    }
+  }
+}
+
+test "no request has a substitute while a contract could leave its first choice for untagged trees" (
+  seed: u32,
+) {
+  check_room_is_made(seed)
 }
