@@ -169,7 +169,8 @@ pub fn give_back(edit ledger: Ledger, edit matcher: Matcher, ranks: [Rank]) -> B
   }
 
   for at in owed.sorted_by(at => ranks[ledger.tags[at].order]) {
-    if matcher.step_aside(edit ledger, ledger.tags[at], loose) {
+    tag = ledger.tags[at]
+    if matcher.step_aside(edit ledger, tag.count, 1, tag.owed(), loose) {
       give_back_in_turn(edit ledger, edit matcher, ranks, owed)
       return true
     }

@@ -494,3 +494,21 @@ test "an order that gets nothing costs an equal no first choice, even if no tree
   expect plan(farm_with(counts, [later]), equals).tagged()
     == [("later", 1, 400), ("later", 2, 100), ("ann", 0, 400)]
 }
+
+// The search for more pines trades the hardy firs to the contract, which likes them no better.
+test "a contract steps aside to untagged trees, so that a request has its first choice" {
+  farm = farm_with(
+    [
+      count("fir", 5, 300, 3),
+      count("pine", 6, 100),
+      count("fir", 6, 500),
+      count("fir", 7, 1800, 3),
+    ],
+    [order("later", 2029, 400, any_of(["pine", "fir"]))],
+  )
+  result = plan(farm, [
+    order("ann", 2027, 600, [choice("fir", 6, 6), choice("fir", 5, 5)]),
+    order("bob", 2027, 500, any_of(["pine"])),
+  ])
+  expect result.tagged().last_items(2) == [("ann", 0, 100), ("ann", 2, 500)]
+}

@@ -22,6 +22,8 @@ pub type Matcher {
   // For each tag, any short equal that its count's trees are saved for. No search or trade adds to
   // it.
   saved_for: List<Size?>,
+  // For each order, whether its needless substitutes have been taken back.
+  is_upgraded: List<Bool>,
   // What failed searches have learned, which saves most of the time on a crowded farm. It's only
   // true until trees are freed or more choices are allowed, so the caller has to reset it then.
   pub dead_ends: DeadEnds,
@@ -57,6 +59,7 @@ fn Matcher.with_claimants(ledger: Ledger, first_claimant: Size) -> Matcher {
     holders,
     last_choice: List.filled(ledger.orders.size, 0),
     saved_for: List.filled(ledger.tags.size, none),
+    is_upgraded: List.filled(ledger.orders.size, false),
     dead_ends: DeadEnds(ledger),
     first_claimant,
   }

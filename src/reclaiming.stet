@@ -150,20 +150,28 @@ pub fn Matcher.give_back(edit self, edit ledger: Ledger, at: Size, trees: Int) {
   @trim(edit ledger, order, min(ledger.expected(order), ledger.orders[order].trees))
 }
 
-// Moves a contract off a count on which a tag is owed trees, to `loose` ones that it likes as much.
+// Moves a contract off `least` to `most` of a count's trees, to `loose` ones that it likes as much.
 // Unlike a chain, this can add up trees from several counts. Returns whether it freed any.
-pub fn Matcher.step_aside(edit self, edit ledger: Ledger, owed: Tag, loose: [Int]) -> Bool {
+pub fn Matcher.step_aside(
+  edit self,
+  edit ledger: Ledger,
+  count: Size,
+  least: Int,
+  most: Int,
+  loose: [Int],
+) -> Bool {
   claim result or identical(ledger, old ledger)
 
-  for at in copy @holders[owed.count] {
+  for at in copy @holders[count] {
     held = ledger.tags[at]
+    if held.order >= ledger.farm.contracts.size { continue }
     as_good = @options[held.order].filter(
       other => ledger.tags[other].choice <= held.choice and loose[ledger.tags[other].count] > 0
     )
     on_offer =
       as_good.sum(other => i128(loose[ledger.tags[other].count]) * ledger.tags[other].survival)
-    trees = Int(min(on_offer / held.survival, i128(min(owed.owed(), held.movable()))))
-    if trees == 0 { continue }
+    trees = Int(min(on_offer / held.survival, i128(min(most, held.movable()))))
+    if trees < least { continue }
 
     expected = ledger.expected(held.order)
     cover = ledger.cover[held.order] + trees * held.survival

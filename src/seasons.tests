@@ -81,20 +81,24 @@ pub fn season_of_picky_requests(edit rng: random.Rng, losses: [Loss]) -> Season 
   })
 
   kinds = counts.map(count => samples.choice(count.species, count.height, count.height))
-  contracts = List.filled_by(1 + rng.below(2), number => samples.order(
-    "contract {number}",
-    2028 + rng.below(2),
-    rng.below(1000),
-    [kinds[rng.below(2)], samples.choice("fir", 1, 20)],
-  ))
+  contracts = List.filled_by(
+    1 + rng.below(2),
+    number => samples.order("contract {number}", 2028 + rng.below(2), rng.below(1000), [
+      kinds[rng.below(2)],
+      samples.choice("fir", 1, 20),
+    ]),
+  )
 
-  requests = List.filled_by(2 + rng.below(4), number => samples.order(
-    "request {number}",
-    if rng.below(6) == 0 { 2028 } else { 2027 },
-    rng.below(1000),
-    List.filled_by(1 + rng.below(3), _ => kinds[rng.below(kinds.size)]),
-    if rng.below(4) == 0 { "newcomer" } else { "regular" },
-  ))
+  requests = List.filled_by(
+    2 + rng.below(4),
+    number => samples.order(
+      "request {number}",
+      if rng.below(6) == 0 { 2028 } else { 2027 },
+      rng.below(1000),
+      List.filled_by(1 + rng.below(3), _ => kinds[rng.below(kinds.size)]),
+      if rng.below(4) == 0 { "newcomer" } else { "regular" },
+    ),
+  )
 
   Season { farm: farm_with(counts, contracts), requests }
 }

@@ -167,6 +167,10 @@ fn return_first_choices(
   claim result or identical(ledger, old ledger)
 
   var has_changed = false
+  for request in orders.filter(order => ranks[order].is_request) {
+    if matcher.upgrade_from_contracts(edit ledger, request) { has_changed = true }
+  }
+
   for equals in orders.chunks_by(order => ranks[order]) {
     if matcher.return_first_choices(edit ledger, equals) { has_changed = true }
   }

@@ -11,7 +11,7 @@ pub fn Matcher.trade_for_hardier(edit self, edit ledger: Ledger, orders: [Size])
     for frail in options {
       for hardy in options {
         if ledger.tags[frail].movable() == 0
-            or ledger.tags[hardy].choice > @last_choice_for(ledger.tags[frail]) {
+            or ledger.tags[hardy].choice > @last_choice_in_trade(ledger.tags[frail]) {
           break
         }
 
@@ -24,6 +24,12 @@ pub fn Matcher.trade_for_hardier(edit self, edit ledger: Ledger, orders: [Size])
   }
 
   has_traded
+}
+
+// A trade is made before anyone is known to want the trees that it frees. So once an order's
+// needless substitutes have been taken back, a trade mustn't hand it more.
+fn Matcher.last_choice_in_trade(self, held: Tag) -> Size {
+  if @is_upgraded[held.order] { held.choice } else { @last_choice_for(held) }
 }
 
 // `frail` and `hardy` are one order's tags, and `theirs` is another order's on the hardy trees.
@@ -41,7 +47,7 @@ fn Matcher.try_trade(
 
   replacement =
     @options[held.order].first_where(at => ledger.tags[at].count == ours.count) else return false
-  if ledger.tags[replacement].choice > @last_choice_for(held) { return false }
+  if ledger.tags[replacement].choice > @last_choice_in_trade(held) { return false }
   if @saved_for[hardy] is not none or @saved_for[replacement] is not none { return false }
 
   // Trade as many as possible. They come out even, and what we gain is freed for whoever needs it.

@@ -5,6 +5,7 @@ part of matching
 // Replaces an order's later choices with those up to `choice`, as far as other orders can be moved
 // to make room. No order loses a tree.
 pub fn Matcher.upgrade(edit self, edit ledger: Ledger, order: Size, choice: Size) {
+  @is_upgraded[order] = true
   unwanted =
     @options[order].filter(at => ledger.tags[at].choice > choice and ledger.tags[at].movable() > 0)
   worst = unwanted.map(at => ledger.tags[at].choice).max() else return
@@ -60,4 +61,38 @@ fn Matcher.affordable_amounts(
   }
 
   none
+}
+
+// Replaces a request's substitutes with its first choice, as far as the contracts that hold those
+// trees can step aside to untagged ones. Returns whether any did.
+pub fn Matcher.upgrade_from_contracts(edit self, edit ledger: Ledger, order: Size) -> Bool {
+  claim result or identical(ledger, old ledger)
+
+  var has_changed = false
+  for _ in 0..most_steps {
+    if not @free_first_choice(edit ledger, order) { break }
+    while @improve(edit ledger, order) {}
+    has_changed = true
+  }
+
+  has_changed
+}
+
+// Has one contract free enough of an order's first choice to replace a substitute, if any can.
+fn Matcher.free_first_choice(edit self, edit ledger: Ledger, order: Size) -> Bool {
+  claim result or identical(ledger, old ledger)
+
+  substitutes =
+    @options[order].map(at => ledger.tags[at]).filter(tag => tag.choice > 0 and tag.movable() > 0)
+  one = substitutes.map(tag => Int(tag.survival)).min() else return false
+  all = substitutes.sum(tag => tag.movable() * tag.survival)
+  untagged = ledger.free.map(trees => Int(trees))
+  for at in @first_options(ledger, order) {
+    Tag { count, survival, .. } = ledger.tags[at]
+    if @step_aside(edit ledger, count, one.ceil_div(survival), all.ceil_div(survival), untagged) {
+      return true
+    }
+  }
+
+  false
 }
