@@ -5,9 +5,9 @@ part of matching
 // Rounding alone can put an order up to this many survivors ahead of an equal.
 const leeway = 2
 
-// What a short order's equals owe it: the trees that they have as substitutes, and then as many
-// others as put them ahead of it. A contract has few to spare from its promise, so those go first.
-type Dues = substitutes | substitutes_and_leads
+// Trees are misplaced if an order has them as substitutes, or although they were saved for an
+// equal. It hands those over first, since a contract may have no more to spare from its promise.
+type Dues = misplaced | all_that_are_due
 
 // The tags of an order's first choice.
 fn Matcher.first_options(self, ledger: Ledger, order: Size) -> List<Size> {
@@ -64,11 +64,11 @@ fn Matcher.is_spoken_for(self, ledger: Ledger, at: Size) -> Bool {
 // Those of these equals that are short, while another has their first choice as a substitute.
 pub fn Matcher.displaced(self, ledger: Ledger, equals: [Size]) -> List<Size> {
   members = Set.of(equals)
-  equals.filter(order => not @trees_due(ledger, order, members, :substitutes).is_empty())
+  equals.filter(order => not @trees_due(ledger, order, members, :misplaced).is_empty())
 }
 
-// The trees of a short order's first choice that its equals should hand over. They keep what they
-// were promised.
+// The trees of a short order's first choice that its equals should hand over: their substitutes,
+// and as many others as put them ahead of it. They keep what they were promised.
 fn Matcher.trees_due(
   self,
   ledger: Ledger,
@@ -85,7 +85,7 @@ fn Matcher.trees_due(
       var cover = ledger.spare_cover(held)
       if held.choice == 0 {
         ahead = lead(ledger, held.order, order)
-        if dues is :substitutes or ahead < leeway { continue }
+        if ahead < leeway or (dues is :misplaced and @saved_for[from] is none) { continue }
         cover = min(cover, ahead * certain)
       }
 

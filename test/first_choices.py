@@ -70,7 +70,7 @@ for seed in range(100):
     check(*season_of_equals(seed, ORDINARY))
 
 # On these, requests once moved a contract onto the first choice of a short equal.
-for seed in 263, 679:
+for seed in 263, 679, 2386:
     check(*season_of_equals(seed, ORDINARY))
-for seed in 214, 389, 1177:
+for seed in 214, 389, 851, 1177, 2324:
     check(*season_of_equals(seed, EXTREME))
