@@ -512,3 +512,30 @@ test "a contract steps aside to untagged trees, so that a request has its first 
   ])
   expect result.tagged().last_items(2) == [("ann", 0, 100), ("ann", 2, 500)]
 }
+
+// README.md gives the next three as limits of the rules.
+test "a second choice comes before an equal's third" {
+  result = plan(farm_with([count("pine", 6, 100)]), [
+    order("third", 2027, 100, any_of(["fir", "spruce", "pine"])),
+    order("second", 2027, 100, any_of(["fir", "pine"])),
+  ])
+  expect result.expected == [0, 100]
+}
+
+test "rounding for many small orders can cost a large equal up to a tree for each" {
+  large = order("large", 2027, 1000, [choice("fir", 6, 7)])
+  small = List.filled_by(200, at => order("small {at}", 2027, 1, [choice("fir", 6, 8)]))
+  expect plan(farm_with([count("fir", 6, 700)]), [large] + small).expected[0] == 500
+}
+
+test "a contract can lose all of its first choice to save another a few trees" {
+  farm = farm_with(
+    [count("fir", 7, 200, 4), count("fir", 6, 300, 8)],
+    [
+      order("now", 2027, 200, [choice("fir", 7, 7), choice("fir", 6, 6)]),
+      order("later", 2028, 300, any_of(["fir"])),
+    ],
+  )
+  result = plan(farm, [])
+  expect result.expected == [200, 284] and result.tagged()[0] == ("now", 1, 200)
+}
