@@ -1,14 +1,11 @@
 # Notes
 
 ## Open questions about the spec
-- **Should a hold take off the tags that a request already has?** The ticket gives a request on hold
-  no trees, and serves others as if it weren't listed. But by rule 10, which the ticket doesn't name,
-  a tag comes off for only five reasons, and a hold isn't one. So with `--tagged`, such a request keeps
-  its tags and gets no more, and other buyers can't have those trees. Freeing them would take a sixth
-  reason.
-- **Who gives way to a contract first, if a request on hold has tags?** It's taken to be the one on
-  hold, whatever its year and standing, since otherwise it would shrink another buyer's share. Where
-  losses differ, the planner can miss a way for the contract to use those trees, and take another's.
+- **Should a contract give up its first choice because requests gained it substitutes?** Where losses
+  differ, making room for requests can turn up substitutes for a short contract, and by rule 7 it gets
+  them. That can give it a larger fraction than a short equal with the same first choice. Evening them
+  out would mean that requests cost it trees of its first choice, which is proved never to happen. So
+  it keeps both, and the equal has no fewer than with no requests. This is the exception in rule 15.
 
 ## Rules that must always hold
 1. No tree is promised twice. Each goes to one order, in one year.
@@ -37,9 +34,16 @@
 11. The old tags plus the changes are exactly the new plan.
 12. Planning again from a plan's own tags, with nothing else changed, changes no tag.
 13. A request whose customer is on hold is given no trees, and doesn't shrink another buyer's share.
-    Everyone else is served as if it weren't listed. The exception is rule 10: it keeps the tags that
-    are on the trees already.
+    Everyone else is served as if it weren't listed. The exception is rule 10: a hold takes no tags
+    off, so it keeps those that are on the trees already. It gives way to a contract before any other
+    request does, whatever its year and standing.
 14. A customer's signed contracts are served and shown as usual while they're on hold.
+15. Apart from rounding and kept tags, no short order's first choice is held by an equal as a
+    substitute, or by one with a larger fraction of its order. Equals are all contracts or all
+    requests, with the same year and standing. The exception is a contract that's only ahead by what
+    the requests' moves gained it.
+16. Apart from rounding and kept tags, no request has a substitute while a contract holds its first
+    choice and untagged trees would serve that contract as well.
 
 ## Other rules
 - The trees that a plan reserved still meet its forecast after the sales. A new plan that isn't given
@@ -76,6 +80,10 @@
   needs.
 - A later request can cost an earlier one a tree, if its moves let a short order that's ahead of both
   make a survivor with that tree, or leave alike orders that need it for an even mix.
+- An order can lose trees to a short equal whose first choice they are, even if it only has them
+  because it was moved to make room for another. The worst choice is handed over first, then the
+  largest fraction's, and then the last listed's.
+- An order's fraction, in rule 15, is the trees that it can expect over the trees ordered.
 - Among equals, an odd tree goes to the order that's listed first.
 - Alike orders' shares of each choice are rounded down, and the odd trees go to the first listed,
   whatever their sizes. Their last choice makes up their numbers. Those numbers are only shared again
@@ -99,6 +107,8 @@
   first, unless that would take more tags off.
 - The fraction of an order that's tagged is the trees tagged over the trees ordered, and isn't counted
   in survivors.
+- Where losses differ, the planner can miss a way for a contract to use a held request's tagged trees,
+  and take another request's.
 - A request on hold gets nothing in place of tags that it loses to a contract, not even its own spare
   trees.
 - Other trees do as well for a contract if they're of the same choice or a better one, even if it

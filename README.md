@@ -137,15 +137,32 @@ They and losses may have two decimal places. A count or an order has at most a b
 1. Contracts come before any request. Within each, the earlier year goes first, and then the better
    standing. Requests on hold take no part.
 2. Orders with the same priority that compete for trees get the same fraction of what they ordered,
-   apart from rounding. They all get their first choices before any gets a substitute.
+   apart from rounding. They all get their first choices before any gets a substitute. While one is
+   short, no equal has its first choice as a substitute, or with a larger fraction of its own order.
+   One that ends up full may be moved to a substitute for an equal.
 3. When an order's trees are taken, the orders that hold them are moved to others that they accept.
-   They lose no trees by it. If that turns up trees that an earlier order is short of, it gets them.
+   They lose no trees by it, except to a short equal, as above. If that turns up trees that an earlier order is short of, it gets them.
 4. Substitutes are then taken back wherever moving other orders makes room for a better choice,
-   before any later request is served.
+   before any later request is served. No request has a substitute while a contract holds its first
+   choice and untagged trees would serve that contract as well.
 5. Orders that are alike get the same mix. They share the trees of each choice, or for a later year
    the expected survivors, in proportion to what they ordered. An odd tree of the better choice goes
    to the order that's listed first. Orders are alike if they're all contracts or all requests, with
    the same year, the same standing and the same choices in the same order.
+
+These rules have their limits:
+
+- **A second choice comes before an equal's third.** If there are only pines, a buyer who lists them
+  second is filled before one who lists them third gets any.
+- **Rounding for many small orders can cost a large equal up to a tree for each of them.** Beside 200
+  orders for one tree each, an order for 1,000 can get 500 of 700 trees, where its share is 583.
+- **A contract can lose all of its first choice to save another a few trees.** One can be given 200
+  substitutes so that another expects 8 trees more.
+- **An earlier contract isn't moved to substitutes only to even out later ones.** So two equals can be
+  far apart, if the one that's ahead holds nothing that the other accepts.
+- **A contract keeps what the requests' moves turn up for it,** and its first choice too. Where losses
+  differ, that can put it ahead of a short equal. It did by over 3 trees on 4 of 3,000 crowded farms
+  that lose 2% to 12% a year.
 
 Rounding usually leaves an alike order within a tree or two of its share of each choice.
 
@@ -165,11 +182,11 @@ A test compares 600 random farms that lose 2% to 12% a year with a linear progra
 more trees the orders of any one priority could get, while those ahead keep theirs. That's under 1
 tree on half of the farms, under 3 on nine in ten, and at worst about 100, or 1.6% of the harvest.
 Other farms can be somewhat worse. On one farm in twelve, some contract has ten or more substitutes
-that a cleverer plan would spare it. Losses as extreme as 50% a year can also make the shares of
-equal orders uneven, if they aren't alike.
+that a cleverer plan would spare it. Equal orders that aren't alike can also get uneven shares of trees
+that are the short one's substitutes.
 
 A farm with 500 counts and 200 orders takes about 0.1 s. One with 3,000 counts and 1,000 orders that
-far outrun its trees takes about 3 s, or 12 s if every customer has a different standing. Planning it again
+far outrun its trees takes about 4 s, or 12 s if every customer has a different standing. Planning it again
 around its tags takes from 0.5 s to 7 s, depending on how many contracts are new.
 
 ## The library
@@ -272,8 +289,11 @@ those:
   requests are only compared that way where no order has substitutes.
 - That equals get fair shares. Without losses or substitutes, the shares are compared with dealing out
   one tree at a time. With losses of up to 20%, identical orders are checked to be within five trees.
-  Equals with different choices can get very uneven shares, even at ordinary losses.
-  [REVIEWS.md](REVIEWS.md) has a case.
+- That no equal holds a short order's first choice as a substitute, or with a larger fraction, with any
+  losses, old tags and holds. Rounding can leave an equal a tree or two above an even share, and where
+  there are losses, with one such tree as a substitute.
+- That no request has a substitute while a contract could leave its first choice for untagged trees,
+  with or without old tags.
 - That alike orders get the same mix, within the limits above, and that an odd tree goes to the first
   listed. The proved rules hold of the plan after it's been evened out.
 - That a request doesn't move an earlier request to a substitute, or a contract from one substitute to
