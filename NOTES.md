@@ -1,12 +1,5 @@
 # Notes
 
-## Open questions about the spec
-- **Should a contract give up its first choice because requests gained it substitutes?** Where losses
-  differ, making room for requests can turn up substitutes for a short contract, and by rule 7 it gets
-  them. That can give it a larger fraction than a short equal with the same first choice. Evening them
-  out would mean that requests cost it trees of its first choice, which is proved never to happen. So
-  it keeps both, and the equal has no fewer than with no requests. This is the exception in rule 15.
-
 ## Rules that must always hold
 1. No tree is promised twice. Each goes to one order, in one year.
 2. Every count of trees is whole.
@@ -41,7 +34,8 @@
 15. Apart from rounding and kept tags, no short order's first choice is held by an equal as a
     substitute, or by one with a larger fraction of its order. Equals are all contracts or all
     requests, with the same year and standing. The exception is a contract that's only ahead by what
-    the requests' moves gained it.
+    the requests' moves gained it. It keeps that gain and its first choice too, and the short equal has
+    no fewer trees than with no requests.
 16. Apart from rounding and kept tags, no request has a substitute while a contract holds its first
     choice and untagged trees would serve that contract as well.
 
