@@ -964,3 +964,202 @@ test "a request that gets nothing doesn't cost an equal its first choice" with s
   check_plan(farm, requests, printed)
   expect harvest.plan(farm, requests[..2]).tags == harvest.plan(farm, requests).tags
 }
+
+test "a request on hold gives way to a contract first, and gets no substitutes for it"
+    with scenarios {
+  farm = on_the_hill(
+    firs_and_pines(110, 40),
+    [wants("C-1", "Dee", 2029, 30, [kind("fir", 8)])],
+    [1, 3, 1, 1],
+  )
+  requests: List<Order> = [
+    wants("R-1", "Ann", 2027, 80, [kind("fir", 6), kind("pine", 6)]),
+    wants("R-2", "Bob", 2027, 50, [kind("fir", 6)]),
+  ]
+  printed = """
+    Hill: tagging list
+    species  feet  grade  trees  cut in  order  customer
+    fir         6  no. 1     30  2027    R-1    Ann
+    fir         6  no. 1     50  2027    R-2    Bob
+    fir         6  no. 1     30  2029    C-1    Dee
+    pine        6  no. 1     40  no tag
+
+    Requests
+    year  order  customer  ordered  tagged  expected  short
+    2027  R-1    Ann            80      30        30     50  (on hold)
+    2027  R-2    Bob            50      50        50      0
+
+    Forecast for signed contracts
+    year  order  customer  ordered  tagged  expected  short
+    2029  C-1    Dee            30      30        30      0
+    No shortages
+
+    Changes to tags
+    field  species  feet  grade  order  change  why
+    Hill   fir         6  no. 1  R-1       -20  for a contract
+    Hill   fir         6  no. 1  C-1       +30
+
+    """
+  check_replan(with_hold(farm, ["Ann"]), requests, [("R-1", 0, 50), ("R-2", 0, 50)], printed)
+}
+
+test "an equal's third choice gets what a second choice leaves" with scenarios {
+  requests: List<Order> = [
+    wants("R-1", "Ann", 2027, 100, [kind("fir", 6), kind("spruce", 6), kind("pine", 6)]),
+    wants("R-2", "Bob", 2027, 100, [kind("fir", 6), kind("pine", 6)]),
+  ]
+  printed = """
+    Hill: tagging list
+    species  feet  grade  trees  cut in  order  customer
+    pine        6  no. 1     30  2027    R-1    Ann       (substitute)
+    pine        6  no. 1    100  2027    R-2    Bob       (substitute)
+
+    Requests
+    year  order  customer  ordered  tagged  expected  short
+    2027  R-1    Ann           100      30        30     70
+    2027  R-2    Bob           100     100       100      0
+
+    Forecast: there are no signed contracts
+
+    """
+  check_plan(on_the_hill([stand("Hill", "pine", 130)]), requests, printed)
+}
+
+test "a contract is given only substitutes, so that a later one has the hardier trees"
+    with scenarios {
+  farm = on_the_hill(
+    [Count { ..stand("Hill", "fir", 200, 4), height: 7 }, stand("Hill", "fir", 300, 8)],
+    [
+      wants("C-1", "Ann", 2027, 200, [kind("fir", 7), kind("fir", 6)]),
+      wants("C-2", "Bob", 2028, 300, [Choice { ..kind("fir", 7), max_height: 8 }]),
+    ],
+  )
+  printed = """
+    Hill: tagging list
+    species  feet  grade  trees  cut in  order  customer
+    fir         7  no. 1    200  2028    C-2    Bob
+    fir         6  no. 1    200  2027    C-1    Ann       (substitute)
+    fir         6  no. 1    100  2028    C-2    Bob
+
+    Forecast for signed contracts
+    year  order  customer  ordered  tagged  expected  short
+    2027  C-1    Ann           200     200       200      0
+    2028  C-2    Bob           300     300       284     16
+    Shortage in 2028: 16 trees
+
+    """
+  check_plan(farm, [], printed)
+}
+
+test "this year's request comes before a later one with a better standing" with scenarios {
+  requests: List<Order> = [
+    wants("R-1", "Ann", 2028, 50, [kind("fir", 7)]),
+    wants("R-2", "Bob", 2027, 60, [kind("fir", 6)]),
+  ]
+  printed = """
+    Hill: tagging list
+    species  feet  grade  trees  cut in  order  customer
+    fir         6  no. 1     60  2027    R-2    Bob
+    fir         6  no. 1     40  2028    R-1    Ann
+
+    Requests
+    year  order  customer  ordered  tagged  expected  short
+    2028  R-1    Ann            50      40        36     14
+    2027  R-2    Bob            60      60        60      0
+
+    Forecast: there are no signed contracts
+
+    """
+  check_plan(on_the_hill([stand("Hill", "fir", 100, 10)], [], [1, 3, 1, 1]), requests, printed)
+}
+
+test "a contract takes the lowest grade and then the shortest, and a sale the tallest"
+    with scenarios {
+  grades: List<Grade> = [:premium, :no_1, :cull]
+  premium = Count { ..stand("Hill", "fir", 10), grade: :premium }
+  farm = on_the_hill(
+    [
+      premium,
+      Count { ..premium, height: 7 },
+      Count { ..premium, height: 8 },
+      Count { ..premium, height: 7, grade: :cull, trees: 2 },
+    ],
+    [wants("C-1", "Ann", 2028, 5, [Choice { ..kind("fir", 7, grades), max_height: 9 }])],
+  )
+  request = wants("R-1", "Bob", 2027, 4, [Choice { ..kind("fir", 6, grades), max_height: 8 }])
+  printed = """
+    Hill: tagging list
+    species  feet  grade    trees  cut in  order  customer
+    fir         6  premium      3  2028    C-1    Ann
+    fir         6  premium      7  no tag
+    fir         7  premium     10  no tag
+    fir         8  premium      4  2027    R-1    Bob
+    fir         8  premium      6  no tag
+    fir         7  cull         2  2028    C-1    Ann
+
+    Requests
+    year  order  customer  ordered  tagged  expected  short
+    2027  R-1    Bob             4       4         4      0
+
+    Forecast for signed contracts
+    year  order  customer  ordered  tagged  expected  short
+    2028  C-1    Ann             5       5         5      0
+    No shortages
+
+    """
+  check_plan(farm, [request], printed)
+}
+
+test "survivors add up over fields, but not from a cut-your-own one" with scenarios {
+  var farm = hill_and_vale(
+    [
+      stand("Hill", "fir", 5, 10),
+      Count { ..stand("Vale", "fir", 5, 10), height: 6.25, growth: 0.75 },
+      stand("Road", "fir", 50),
+    ],
+    [wants("C-1", "Ann", 2028, 10, [kind("fir", 7)])],
+  )
+  farm.fields += [Field { name: "Road", cut_your_own: true }, Field { name: "Creek" }]
+  printed = """
+    Hill: tagging list
+    species  feet  grade  trees  cut in  order  customer
+    fir         6  no. 1      5  2028    C-1    Ann
+
+    Vale: tagging list
+    species  feet  grade  trees  cut in  order  customer
+    fir      6.25  no. 1      5  2028    C-1    Ann
+
+    Road: 50 trees set aside for cut-your-own
+
+    Creek: no trees counted
+
+    Forecast for signed contracts
+    year  order  customer  ordered  tagged  expected  short
+    2028  C-1    Ann            10      10         9      1
+    Shortage in 2028: 1 tree
+
+    """
+  check_plan(farm, [], printed)
+}
+
+test "last season's tags are refused, even if they fit the counts" with scenarios {
+  farm = on_the_hill([stand("Hill", "fir", 100)])
+  with_season(farm, [wants("R-1", "Ann", 2027, 60, [kind("fir", 6)])], () => {
+    write_file("tags", json.encode(Sheet { ..sheet_for(farm, [("R-1", 0, 60)]), year: 2026 }))
+    expect run_command("farm requests --tagged tags")
+      == refusal("the tags are for 2026, but the farm's year is 2027")
+  })
+}
+
+test "a misspelled cut_your_own doesn't put a field's only trees up for sale" with scenarios {
+  farm = Farm {
+    ..on_the_hill([stand("Road", "fir", 100)]),
+    fields: [Field { name: "Road", cut_your_own: true }],
+  }
+
+  with_season(farm, [wants("R-1", "Ann", 2027, 60, [kind("fir", 6)])], () => {
+    write_file("farm", json.encode(farm).replace("cut_your_own", "cut_own"))
+    expect run_command("farm requests")
+      == refusal(`farm: "fields[0]": line 1: the name at column 73 isn't allowed here`)
+  })
+}
