@@ -31,60 +31,60 @@ type Finding =
   | chain(List<Move>)  // gains the order at least one tree, and starts with the move to free trees
   | blocked(List<Size>)  // the order, and the others that it tried to move
 
-fn Matcher.find_chain(edit self, ledger: Ledger, order: Size) -> Finding {
+fn Matcher.find_chain(edit self, draft: Draft, order: Size) -> Finding {
   var search = Search {
     moves: [],
     waiting: Heap(),
-    best_move: List.filled(ledger.free.size, none),
-    is_followed: List.filled(ledger.free.size, false),
-    options_tried: List.filled(ledger.orders.size, 0),
+    best_move: List.filled(draft.ledger.free.size, none),
+    is_followed: List.filled(draft.ledger.free.size, false),
+    options_tried: List.filled(draft.ledger.orders.size, 0),
   }
 
-  @try_options(ledger, edit search, order, none)
+  @try_options(draft, edit search, order, none)
   while search.waiting.pop((a, b) => a < b) is some((_, position)) {
     move = search.moves[position]
-    count = ledger.tags[move.takes].count
+    count = draft.tag(move.takes).count
     if search.best_move[count] is some((_, best)) and best != position { continue }
-    if ledger.free[count] >= move.least { return :chain(search.chain(position)) }
+    if draft.ledger.free[count] >= move.least { return :chain(search.chain(position)) }
 
     search.is_followed[count] = true
-    if move.least >= @dead_ends.fewest[count] { continue }
-    for at in @holders[count] {
-      held = ledger.tags[at]
+    if move.least >= @dead_ends.fewest_for(draft, count) { continue }
+    for at in draft.holders[count] {
+      held = draft.tag(at)
       if @movable(held) < move.least or held.order == order { continue }
 
       // An order can be in a chain twice, but may only spend its slack once.
       is_new = search.options_tried[held.order] == 0
       slack = if is_new and not @is_claimant(held.order) {
-        min(ledger.cover[held.order] % certain, ledger.spare_cover(held))
+        min(draft.ledger.cover[held.order] % certain, draft.ledger.spare_cover(held))
       } else {
         0
       }
 
-      @try_options(ledger, edit search, held.order, Handover { tag: at, to: position, slack })
+      @try_options(draft, edit search, held.order, Handover { tag: at, to: position, slack })
     }
   }
 
-  @dead_ends.learn_from(search)
+  @dead_ends.learn_from(draft, search)
   :blocked(search.orders_met(order))
 }
 
 // Adds a move to each count that the order may take from, unless a cheaper move leads there.
-fn Matcher.try_options(self, ledger: Ledger, edit search: Search, order: Size, gives: Handover?) {
+fn Matcher.try_options(self, draft: Draft, edit search: Search, order: Size, gives: Handover?) {
   var last_choice = @last_choice[order], cover_cost = 1.0
   if gives is some(given) {
-    last_choice = @last_choice_for(ledger.tags[given.tag])
+    last_choice = @last_choice_for(draft.tag(given.tag))
 
     // Like its slack, what a contract has gained may only be spent once in a chain.
     if order < @reserved.size and search.options_tried[order] == 0 {
-      last_choice = @last_choice_back(ledger, ledger.tags[given.tag], search.moves[given.to].least)
+      last_choice = @last_choice_back(draft, draft.tag(given.tag), search.moves[given.to].least)
     }
 
-    cover_cost = search.moves[given.to].cost * F64(@worth(ledger.tags[given.tag]))
+    cover_cost = search.moves[given.to].cost * F64(@worth(draft.tag(given.tag)))
   }
 
-  for at in @options[order][search.options_tried[order]..] {
-    tag = ledger.tags[at]
+  for at in draft.options[order][search.options_tried[order]..] {
+    tag = draft.tag(at)
     if tag.choice > last_choice { break }
     search.options_tried[order] += 1
     if search.is_followed[tag.count] { continue }
@@ -93,7 +93,7 @@ fn Matcher.try_options(self, ledger: Ledger, edit search: Search, order: Size, g
     if search.best_move[tag.count] is some((best_cost, _)) and best_cost <= cost { continue }
 
     least = if gives is some(given) {
-      @replacements(ledger, given, search.moves[given.to].least, tag)
+      @replacements(draft, given, search.moves[given.to].least, tag)
     } else {
       1
     }
@@ -105,10 +105,11 @@ fn Matcher.try_options(self, ledger: Ledger, edit search: Search, order: Size, g
   }
 }
 
-fn DeadEnds.learn_from(edit self, failed: Search) {
+fn DeadEnds.learn_from(edit self, draft: Draft, failed: Search) {
   for count, best in failed.best_move {
     if best is some((_, position)) {
-      @fewest[count] = min(@fewest[count], failed.moves[position].least)
+      @fewest[count] = min(@fewest_for(draft, count), failed.moves[position].least)
+      @edits[count] = draft.edits[count]
     }
   }
 }
@@ -124,14 +125,8 @@ fn Search.orders_met(self, first_order: Size) -> List<Size> {
 
 // The trees that have to be added to `replacement` to make up for handing over `trees`. That's
 // none if the order's slack covers them.
-fn Matcher.replacements(
-  self,
-  ledger: Ledger,
-  given: Handover,
-  trees: Int,
-  replacement: Tag,
-) -> Int {
-  max(0, trees * @worth(ledger.tags[given.tag]) - given.slack).ceil_div(@worth(replacement))
+fn Matcher.replacements(self, draft: Draft, given: Handover, trees: Int, replacement: Tag) -> Int {
+  max(0, trees * @worth(draft.tag(given.tag)) - given.slack).ceil_div(@worth(replacement))
 }
 
 // Follows a move back to the first order.
@@ -142,28 +137,28 @@ fn Search.chain(self, position: Size) -> List<Move> {
 }
 
 // The most trees that a chain can bring to its first order.
-fn Matcher.capacity(self, ledger: Ledger, chain: [Move]) -> Int {
-  var trees: Int = ledger.free[ledger.tags[chain[0].takes].count]
+fn Matcher.capacity(self, draft: Draft, chain: [Move]) -> Int {
+  var trees: Int = draft.ledger.free[draft.tag(chain[0].takes).count]
   for move in chain {
-    taken = ledger.tags[move.takes]
+    taken = draft.tag(move.takes)
     trees = min(trees, @room(taken))
     given = move.gives else break
-    held = ledger.tags[given.tag]
+    held = draft.tag(given.tag)
     trees = min(@movable(held), (trees * @worth(taken) + given.slack) / @worth(held))
-    if held.order < @reserved.size { trees = min(trees, @trees_above(ledger, held, taken.choice)) }
+    if held.order < @reserved.size { trees = min(trees, @trees_above(draft, held, taken.choice)) }
   }
 
   trees
 }
 
 // The trees that each move takes, to add up to `missing` billionths of a tree to the first order.
-fn Matcher.amounts(self, ledger: Ledger, chain: [Move], missing: Int) -> List<Int> {
+fn Matcher.amounts(self, draft: Draft, chain: [Move], missing: Int) -> List<Int> {
   first = chain.size - 1
-  wanted = missing.ceil_div(@worth(ledger.tags[chain[first].takes]))
-  var trees = List.filled(chain.size, min(wanted, @capacity(ledger, chain)))
+  wanted = missing.ceil_div(@worth(draft.tag(chain[first].takes)))
+  var trees = List.filled(chain.size, min(wanted, @capacity(draft, chain)))
   for at in reverse 0..first {
     given = chain[at].gives else panic("only the first order gives nothing up")
-    trees[at] = @replacements(ledger, given, trees[at + 1], ledger.tags[chain[at].takes])
+    trees[at] = @replacements(draft, given, trees[at + 1], draft.tag(chain[at].takes))
   }
 
   trees
@@ -171,25 +166,22 @@ fn Matcher.amounts(self, ledger: Ledger, chain: [Move], missing: Int) -> List<In
 
 // Moves these amounts of trees along a chain. Each order but the first can expect just as many
 // trees afterward, or if it's a claimant, has just as many.
-fn Matcher.shift(edit self, edit ledger: Ledger, chain: [Move], trees: [Int]) {
+fn Matcher.shift(edit self, edit draft: Draft, chain: [Move], trees: [Int]) {
   moved = chain[..chain.size - 1]
-    .map(move => ledger.tags[move.takes].order)
+    .map(move => draft.tag(move.takes).order)
     .filter(order => not @is_claimant(order))
-  expected = moved.map(order => ledger.expected(order))
+  expected = moved.map(order => draft.ledger.expected(order))
 
   // Each order takes its new trees first, or the ledger wouldn't let the old ones go.
   for at, move in chain {
-    ledger.tag_free(move.takes, trees[at])
-    @note_change(ledger, move.takes)
+    draft.tag_free(move.takes, trees[at])
     given = move.gives else break
-    if @is_claimant(ledger.tags[given.tag].order) {
-      ledger.give_way(given.tag, trees[at + 1])
+    if @is_claimant(draft.tag(given.tag).order) {
+      draft.give_way(given.tag, trees[at + 1])
     } else {
-      ledger.release(given.tag, trees[at + 1])
+      draft.release(given.tag, trees[at + 1])
     }
-
-    @note_change(ledger, given.tag)
   }
 
-  for at, order in moved { @trim(edit ledger, order, expected[at]) }
+  for at, order in moved { draft.trim(order, expected[at]) }
 }

@@ -9,18 +9,18 @@ data RivalLot { tag: Size, lot: Lot }
 // Shares the trees of some alike orders evenly among them, or returns false if it leaves them. If
 // rounding takes trees from the `later` orders, it starts from the last. Whoever it costs a tree
 // looks for another.
-pub fn Matcher.even_out(edit self, edit ledger: Ledger, alike: [Size], later: [Size]) -> Bool {
-  claim result or identical(ledger, old ledger)
+pub fn Matcher.even_out(edit self, edit draft: Draft, alike: [Size], later: [Size]) -> Bool {
+  claim result or identical(draft.ledger, old draft.ledger)
 
-  held = alike.map(order => @hand(ledger, order))
-  untagged = @lots(ledger, alike[0], tag => ledger.free[tag.count])
-  rivals = @rival_lots(ledger, alike[0], later)
+  held = alike.map(order => @hand(draft, order))
+  untagged = @lots(draft, alike[0], tag => draft.ledger.free[tag.count])
+  rivals = @rival_lots(draft, alike[0], later)
   tagged = rivals.map(rival => rival.lot)
   dealt = dealing.even_hands(held, untagged, tagged) else return false
 
   var wanted = Map<Size, Int>()
   for place, order in alike {
-    tags = @options[order]
+    tags = draft.options[order]
     for lot in held[place].lots { wanted[tags[lot.option]] = 0 }
     for lot in dealt[place].lots { wanted.get_or_insert(tags[lot.option], 0) += lot.trees }
   }
@@ -28,45 +28,44 @@ pub fn Matcher.even_out(edit self, edit ledger: Ledger, alike: [Size], later: [S
   // These are filled last, so they keep whatever the deal has left them.
   for rival in reverse rivals { wanted[rival.tag] = rival.lot.trees }
 
-  had = later.map(other => ledger.expected(other))
-  if not ledger.retag(wanted) { return false }
-  for at, _ in wanted { @note_change(ledger, at) }
+  had = later.map(other => draft.ledger.expected(other))
+  if not draft.retag(wanted) { return false }
   for place, order in alike {
-    @trim(edit ledger, order, min(ledger.expected(order), dealt[place].number))
+    draft.trim(order, min(draft.ledger.expected(order), dealt[place].number))
   }
 
-  @make_up(edit ledger, alike + later, dealt.map(hand => hand.number) + had)
+  @make_up(edit draft, alike + later, dealt.map(hand => hand.number) + had)
   true
 }
 
 // Offers free trees to some alike orders in turn, a survivor at a time, so that they share them.
-pub fn Matcher.improve_in_step(edit self, edit ledger: Ledger, alike: [Size]) {
+pub fn Matcher.improve_in_step(edit self, edit draft: Draft, alike: [Size]) {
   for _ in 0..most_steps {
     var is_improving = false
     for order in alike {
-      if @improve(edit ledger, order, most: 1) { is_improving = true }
+      if @improve(edit draft, order, most: 1) { is_improving = true }
     }
 
     if not is_improving { break }
   }
 }
 
-fn Matcher.hand(self, ledger: Ledger, order: Size) -> Hand {
+fn Matcher.hand(self, draft: Draft, order: Size) -> Hand {
   Hand {
-    ordered: ledger.orders[order].trees,
-    number: ledger.expected(order),
-    promised: ledger.promised.get(order) else 0,
-    first_promised: ledger.first_promised[order],
-    lots: @lots(ledger, order, tag => tag.movable()),
-    kept: @lots(ledger, order, tag => tag.still_kept()),
+    ordered: draft.ledger.orders[order].trees,
+    number: draft.ledger.expected(order),
+    promised: draft.ledger.promised.get(order) else 0,
+    first_promised: draft.ledger.first_promised[order],
+    lots: @lots(draft, order, tag => tag.movable()),
+    kept: @lots(draft, order, tag => tag.still_kept()),
   }
 }
 
 // A lot for each of an order's options that has any of these trees.
-fn Matcher.lots(self, ledger: Ledger, order: Size, trees_of: fn(Tag) -> Int) -> List<Lot> {
+fn Matcher.lots(self, draft: Draft, order: Size, trees_of: fn(Tag) -> Int) -> List<Lot> {
   var lots = List<Lot>()
-  for option, at in @options[order] {
-    tag = ledger.tags[at]
+  for option, at in draft.options[order] {
+    tag = draft.tag(at)
     trees = trees_of(tag)
     if trees > 0 {
       lots.push(Lot { option, choice: tag.choice, survival: tag.survival, trees })
@@ -77,14 +76,14 @@ fn Matcher.lots(self, ledger: Ledger, order: Size, trees_of: fn(Tag) -> Int) -> 
 }
 
 // Those of the last order come first.
-fn Matcher.rival_lots(self, ledger: Ledger, order: Size, later: [Size]) -> List<RivalLot> {
+fn Matcher.rival_lots(self, draft: Draft, order: Size, later: [Size]) -> List<RivalLot> {
   places = Map.of_pairs(List.filled_by(later.size, place => (later[place], place)))
   var rivals = List<RivalLot>()
-  for option, at in @options[order] {
-    ours = ledger.tags[at]
-    for tag in @holders[ours.count] {
-      if not places.has(ledger.tags[tag].order) { continue }
-      trees = ledger.tags[tag].movable()
+  for option, at in draft.options[order] {
+    ours = draft.tag(at)
+    for tag in draft.holders[ours.count] {
+      if not places.has(draft.tag(tag).order) { continue }
+      trees = draft.tag(tag).movable()
       rivals.push(RivalLot {
         tag,
         lot: Lot { option, choice: ours.choice, survival: ours.survival, trees },
@@ -92,5 +91,5 @@ fn Matcher.rival_lots(self, ledger: Ledger, order: Size, later: [Size]) -> List<
     }
   }
 
-  rivals.sorted_by(rival => -places[ledger.tags[rival.tag].order])
+  rivals.sorted_by(rival => -places[draft.tag(rival.tag).order])
 }

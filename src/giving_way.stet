@@ -3,6 +3,7 @@
 // Taking each tree from the last request that holds one that helps comes to the same thing as
 // letting the requests reclaim their trees, starting from the first. Equals take turns a tree at a
 // time, and as in proportion.stet, a bisection finds where that would end.
+import ./draft { Draft }
 import ./farm { Trees }
 import ./growth { certain }
 import ./ledger { Ledger }
@@ -30,88 +31,90 @@ pub fn reclaim_tags(edit ledger: Ledger, tiers: [List<Size>]) -> Bool {
   if ledger.tags.all(tag => tag.owed() == 0) { return false }
 
   // Most get everything back, and only those that compete for what's missing have to take turns.
-  var matcher = Matcher.for_reclaiming(ledger)
+  var draft = matching.draft_for_reclaiming(ledger)
+  var matcher = Matcher.for_reclaiming(draft)
   requests = tiers.flat_map(tier => tier)
-  var crowded = reclaim_all(edit ledger, edit matcher, requests)
+  var crowded = reclaim_all(edit draft, edit matcher, requests)
   for _ in 0..proportion.most_rounds {
-    contracts = crowded.keys().filter(order => order < ledger.promised.size)
-    if not matcher.trade_for_hardier(edit ledger, contracts) { break }
-    crowded = reclaim_all(edit ledger, edit matcher, requests)
+    contracts = crowded.keys().filter(order => order < draft.ledger.promised.size)
+    if not matcher.trade_for_hardier(edit draft, contracts) { break }
+    crowded = reclaim_all(edit draft, edit matcher, requests)
   }
 
   rivals = tiers.map(tier => tier.filter(order => crowded.has(order)))
-  for tier in rivals { matcher.let_go(edit ledger, tier) }
-  for tier in rivals { reclaim_evenly(edit ledger, edit matcher, tier) }
+  for tier in rivals { matcher.let_go(edit draft, tier) }
+  for tier in rivals { reclaim_evenly(edit draft, edit matcher, tier) }
 
   // From here on, nobody is moved to a worse choice.
   for tier in tiers { matcher.allow(tier, 0) }
-  for order in rivals.flat_map(tier => tier) { matcher.reclaim_better(edit ledger, order) }
+  for order in rivals.flat_map(tier => tier) { matcher.reclaim_better(edit draft, order) }
+  ledger = draft.ledger
   true
 }
 
 // Returns the requests that are still owed trees, and the orders that they compete with.
-fn reclaim_all(edit ledger: Ledger, edit matcher: Matcher, requests: [Size]) -> Set<Size> {
-  matcher.dead_ends = DeadEnds(ledger)
+fn reclaim_all(edit draft: Draft, edit matcher: Matcher, requests: [Size]) -> Set<Size> {
+  matcher.dead_ends = DeadEnds(draft)
   var crowded = Set<Size>()
   for order in requests {
-    crowded.extend(matcher.reclaim(edit ledger, order, matcher.trees_claimed(ledger, order)))
+    crowded.extend(matcher.reclaim(edit draft, order, matcher.trees_claimed(draft, order)))
   }
 
   crowded
 }
 
-fn reclaim_evenly(edit ledger: Ledger, edit matcher: Matcher, equals: [Size]) {
+fn reclaim_evenly(edit draft: Draft, edit matcher: Matcher, equals: [Size]) {
   // With as many levels as the largest order has trees, no order gains two trees in one level.
-  top_level = equals.map(order => ledger.orders[order].trees).max() else return
+  top_level = equals.map(order => draft.ledger.orders[order].trees).max() else return
   stakes = equals.map(order => Stake {
     order,
-    ordered: ledger.orders[order].trees,
-    trees: matcher.trees_claimed(ledger, order),
+    ordered: draft.ledger.orders[order].trees,
+    trees: matcher.trees_claimed(draft, order),
     top_level,
   })
 
   // An order for no trees is above every level, so it only gets what's left.
   leveled = stakes.filter(stake => stake.ordered > 0)
   if leveled.map(stake => i128(stake.trees) * top_level / stake.ordered + 1).max() is some(high) {
-    reclaim_between(edit ledger, edit matcher, leveled, 0, high)
+    reclaim_between(edit draft, edit matcher, leveled, 0, high)
   }
 
-  for stake in stakes { _ = matcher.reclaim(edit ledger, stake.order, stake.trees) }
+  for stake in stakes { _ = matcher.reclaim(edit draft, stake.order, stake.trees) }
 }
 
 // Gives trees back to requests whose levels are known to be from `low` to `high`.
 fn reclaim_between(
-  edit ledger: Ledger,
+  edit draft: Draft,
   edit matcher: Matcher,
   stakes: [Stake],
   low: i128,
   high: i128,
 ) {
   if high - low <= 1 or stakes.size <= 1 {
-    _ = raise(edit ledger, edit matcher, stakes, low)
+    _ = raise(edit draft, edit matcher, stakes, low)
 
     // On a tie, the last tree goes to the first listed.
     in_turn = stakes.sorted_by(stake => fraction(stake.at_level(high), stake.ordered))
-    _ = raise(edit ledger, edit matcher, in_turn, high)
+    _ = raise(edit draft, edit matcher, in_turn, high)
     return
   }
 
   middle = (low + high) / 2
-  crowded = raise(edit ledger, edit matcher, stakes, middle)
-  matcher.let_go(edit ledger, stakes.map(stake => stake.order))
+  crowded = raise(edit draft, edit matcher, stakes, middle)
+  matcher.let_go(edit draft, stakes.map(stake => stake.order))
 
   // The crowded ones go first, or the others could take the only trees that they had.
   below = stakes.filter(stake => crowded.has(stake.order))
   above = stakes.filter(stake => not crowded.has(stake.order))
-  reclaim_between(edit ledger, edit matcher, below, low, middle)
-  reclaim_between(edit ledger, edit matcher, above, middle, high)
+  reclaim_between(edit draft, edit matcher, below, low, middle)
+  reclaim_between(edit draft, edit matcher, above, middle, high)
 }
 
 // Returns the orders that compete for trees that run out by this level.
-fn raise(edit ledger: Ledger, edit matcher: Matcher, stakes: [Stake], level: i128) -> Set<Size> {
+fn raise(edit draft: Draft, edit matcher: Matcher, stakes: [Stake], level: i128) -> Set<Size> {
   var crowded = Set<Size>()
   for stake in stakes {
-    crowded.extend(matcher.reclaim(edit ledger, stake.order, stake.at_level(level)))
+    crowded.extend(matcher.reclaim(edit draft, stake.order, stake.at_level(level)))
   }
 
   crowded
@@ -155,23 +158,24 @@ pub fn trees_for(ledger: Ledger, ranks: [Rank], passed: PassedOver) -> Map<Size,
 
 // Where losses differ, later moves can leave a contract without some trees that it took, or with
 // others that would do as well. This gives some of those back, or returns false if there are none.
-pub fn give_back(edit ledger: Ledger, edit matcher: Matcher, ranks: [Rank]) -> Bool {
-  claim result or identical(ledger, old ledger)
-  claim result or rules.are_losses_to_contracts(ledger.farm, ledger.tags, ledger.free)
+pub fn give_back(edit draft: Draft, edit matcher: Matcher, ranks: [Rank]) -> Bool {
+  claim result or identical(draft.ledger, old draft.ledger)
+  claim result
+    or rules.are_losses_to_contracts(draft.ledger.farm, draft.ledger.tags, draft.ledger.free)
 
-  if not ledger.has_tagged_requests() { return false }
+  if not draft.ledger.has_tagged_requests() { return false }
 
-  owed = owed_tags(ledger)
-  loose = loose_trees(ledger)
-  if owed.any(at => loose[ledger.tags[at].count] > 0) {
-    give_back_in_turn(edit ledger, edit matcher, ranks, owed)
+  owed = owed_tags(draft.ledger)
+  loose = loose_trees(draft.ledger)
+  if owed.any(at => loose[draft.tag(at).count] > 0) {
+    give_back_in_turn(edit draft, edit matcher, ranks, owed)
     return true
   }
 
-  for at in owed.sorted_by(at => ranks[ledger.tags[at].order]) {
-    tag = ledger.tags[at]
-    if matcher.step_aside(edit ledger, tag.count, 1, tag.owed(), loose) {
-      give_back_in_turn(edit ledger, edit matcher, ranks, owed)
+  for at in owed.sorted_by(at => ranks[draft.tag(at).order]) {
+    tag = draft.tag(at)
+    if matcher.step_aside(edit draft, tag.count, 1, tag.owed(), loose) {
+      give_back_in_turn(edit draft, edit matcher, ranks, owed)
       return true
     }
   }
@@ -193,14 +197,15 @@ fn owed_tags(ledger: Ledger) -> List<Size> {
 }
 
 // Gives these tags the loose trees on their counts.
-fn give_back_in_turn(edit ledger: Ledger, edit matcher: Matcher, ranks: [Rank], tags: [Size]) {
-  var owed = tags.filter(at => matcher.loose_trees(ledger, ledger.tags[at].count) > 0)
-  var held = kept_by_order(ledger)
-  while owed.min_by(at => turn(ledger, ranks, at, held[ledger.tags[at].order] + 1)) is some(at) {
-    tag = ledger.tags[at]
-    loose = matcher.loose_trees(ledger, tag.count)
+fn give_back_in_turn(edit draft: Draft, edit matcher: Matcher, ranks: [Rank], tags: [Size]) {
+  var owed = tags.filter(at => matcher.loose_trees(draft, draft.tag(at).count) > 0)
+  var held = kept_by_order(draft.ledger)
+  while owed.min_by(at => turn(draft.ledger, ranks, at, held[draft.tag(at).order] + 1))
+      is some(at) {
+    tag = draft.tag(at)
+    loose = matcher.loose_trees(draft, tag.count)
     trees = min(min(tag.owed(), loose), step(loose, owed.size))
-    matcher.give_back(edit ledger, at, trees)
+    matcher.give_back(edit draft, at, trees)
     held[tag.order] += trees
     if trees == 0 { owed.retain(other => other != at) }
   }

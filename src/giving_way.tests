@@ -167,9 +167,10 @@ test "trees that a contract lets go are given back in turn, even if another requ
   ledger.add_order(sale("untagged", 4, any_firs(), "loyal"))
   ledger.release(0, 5)
   ledger.tag_free(4, 3)
-  var matcher = Matcher.new(ledger)
   ranks = priority.ranks(ledger)
-  expect give_back(edit ledger, edit matcher, ranks)
-  expect ledger.tags.map(tag => tag.trees) == [5, 0, 3, 2, 0]
-  expect not give_back(edit ledger, edit matcher, ranks)
+  var draft = Draft(ledger)
+  var matcher = Matcher(draft)
+  expect give_back(edit draft, edit matcher, ranks)
+  expect draft.ledger.tags.map(tag => tag.trees) == [5, 0, 3, 2, 0]
+  expect not give_back(edit draft, edit matcher, ranks)
 }

@@ -2,6 +2,7 @@
 part chains, evening, first_choices, reclaiming, trades, upgrades
 
 import ./dealing
+import ./draft { Draft }
 import ./farm { Trees }
 import ./growth { certain }
 import ./hands { Hand, Lot }
@@ -13,10 +14,6 @@ import ./priority
 pub const most_steps = 100_000
 
 pub type Matcher {
-  // For each order, the positions of its tags, in the order that it would like to fill them.
-  options: List<List<Size>>,
-  // For each count, the positions of its tags that have movable trees, which few of them do.
-  holders: List<List<Size>>,
   // For each order, the last of its choices that it may now be given.
   last_choice: List<Size>,
   // For each tag, any short equal that its count's trees are saved for. No search or trade adds to
@@ -33,46 +30,34 @@ pub type Matcher {
   reserved: List<List<Int>> = [],
 }
 
-// For each count, the fewest trees that a search has failed to get from it.
-pub type DeadEnds { fewest: List<Int> }
+// For each count, the fewest trees that a search has failed to get from it. That's only known until
+// the count's tags are edited, since a search has to meet its new holders.
+pub type DeadEnds { fewest: List<Int>, edits: List<Int> }
 
-pub fn DeadEnds.new(ledger: Ledger) -> DeadEnds {
-  DeadEnds { fewest: List.filled(ledger.free.size, Int.max_value()) }
+pub fn DeadEnds.new(draft: Draft) -> DeadEnds {
+  DeadEnds { fewest: List.filled(draft.edits.size, Int.max_value()), edits: draft.edits }
 }
 
-// Make a new Matcher after adding an order to the ledger.
-pub fn Matcher.new(ledger: Ledger) -> Matcher { Matcher.with_claimants(ledger, ledger.orders.size) }
+fn DeadEnds.fewest_for(self, draft: Draft, count: Size) -> Int {
+  if @edits[count] == draft.edits[count] { @fewest[count] } else { Int.max_value() }
+}
 
-fn Matcher.with_claimants(ledger: Ledger, first_claimant: Size) -> Matcher {
-  var options = List.filled(ledger.orders.size, List<Size>())
-  var holders = List.filled(ledger.free.size, List<Size>())
-  for at, tag in ledger.tags {
-    is_claim = tag.order >= first_claimant
-    if (is_claim and tag.kept == 0) or (not is_claim and tag.survival == 0) { continue }
-    options[tag.order].push(at)
-    if tag.movable() > 0 or (is_claim and tag.trees > 0) { holders[tag.count].push(at) }
-  }
+// Runs a trial that leaves the trees much as it found them, and then goes back to what was known
+// before it.
+pub fn Matcher.on_trial(edit self, edit draft: Draft, trial: fn(edit Matcher, edit Draft)) {
+  fewest = List.filled_by(draft.edits.size, count => @dead_ends.fewest_for(draft, count))
+  trial(edit self, edit draft)
+  @dead_ends = DeadEnds { fewest, edits: draft.edits }
+}
 
-  for edit tags in options { tags.sort_by(at => preference(ledger, ledger.tags[at])) }
+pub fn Matcher.new(draft: Draft) -> Matcher {
   Matcher {
-    options,
-    holders,
-    last_choice: List.filled(ledger.orders.size, 0),
-    saved_for: List.filled(ledger.tags.size, none),
-    is_upgraded: List.filled(ledger.orders.size, false),
-    dead_ends: DeadEnds(ledger),
-    first_claimant,
+    last_choice: List.filled(draft.ledger.orders.size, 0),
+    saved_for: List.filled(draft.ledger.tags.size, none),
+    is_upgraded: List.filled(draft.ledger.orders.size, false),
+    dead_ends: DeadEnds(draft),
+    first_claimant: draft.ledger.orders.size,
   }
-}
-
-// Lower is better. Within one of the buyer's choices, use the trees that are likeliest to survive,
-// since fewer are needed, and then the lowest grade. Cut the tallest now and reserve the shortest,
-// which leaves the most to sell in the years between.
-fn preference(ledger: Ledger, tag: Tag) -> (Int, Int, Int, Int) {
-  count = ledger.farm.counts[tag.count]
-  is_cut_now = ledger.orders[tag.order].year == ledger.farm.year
-  height = if is_cut_now { -count.height.units } else { count.height.units }
-  (tag.choice, -tag.survival, -Int(count.grade), height)
 }
 
 // Lets these orders be given any of their choices up to `last_choice`, where 0 is the first.
@@ -87,22 +72,26 @@ fn Matcher.last_choice_for(self, held: Tag) -> Size { max(held.choice, @last_cho
 // Tags trees for an order until it can expect `target` of them, or no more can be found. Other
 // orders may be moved to make room, but none of them loses a tree. If the order ends up short,
 // this returns it along with the rivals that its search met, and otherwise an empty list.
-pub fn Matcher.fill(edit self, edit ledger: Ledger, order: Size, target: Int) -> List<Size> {
-  @take_free(edit ledger, order, target * certain, @last_choice[order])
+pub fn Matcher.fill(edit self, edit draft: Draft, order: Size, target: Int) -> List<Size> {
+  @take_free(edit draft, order, target * certain, @last_choice[order])
   var rivals = List<Size>(), has_retried = false, chains_left = most_steps
-  while ledger.expected(order) < target and rivals.is_empty() {
-    match @find_chain(ledger, order) {
+  while draft.ledger.expected(order) < target and rivals.is_empty() {
+    match @find_chain(draft, order) {
       :chain(_) if chains_left == 0 => rivals = [order]
       :chain(chain) => {
         chains_left -= 1
-        @shift(edit ledger, chain, @amounts(ledger, chain, target * certain - ledger.cover[order]))
+        @shift(
+          edit draft,
+          chain,
+          @amounts(draft, chain, target * certain - draft.ledger.cover[order]),
+        )
       }
       :blocked(orders) => {
         // Frail trees that don't add up to a survivor may be just what a rival could be moved to.
         // Trying more than once could go on for minutes, gaining a few trees each time.
-        if not has_retried and @free_several(edit ledger, order) {
+        if not has_retried and @free_several(edit draft, order) {
           has_retried = true
-          @dead_ends = DeadEnds(ledger)
+          @dead_ends = DeadEnds(draft)
         } else {
           rivals = orders
         }
@@ -110,16 +99,16 @@ pub fn Matcher.fill(edit self, edit ledger: Ledger, order: Size, target: Int) ->
     }
   }
 
-  @trim(edit ledger, order, ledger.expected(order))
+  draft.trim(order, draft.ledger.expected(order))
   rivals
 }
 
 // Frees the trees that an order doesn't need, and returns whether there was more than one. An odd
 // tree is so common that searching again for each would slow down a crowded farm.
-fn Matcher.free_several(edit self, edit ledger: Ledger, order: Size) -> Bool {
-  before = @trees_tagged(ledger, order).sum()
-  @trim(edit ledger, order, ledger.expected(order))
-  before - @trees_tagged(ledger, order).sum() > 1
+fn Matcher.free_several(edit self, edit draft: Draft, order: Size) -> Bool {
+  before = draft.trees_tagged(order).sum()
+  draft.trim(order, draft.ledger.expected(order))
+  before - draft.trees_tagged(order).sum() > 1
 }
 
 // Brings an order up to `target` with free trees, and then with those of the `later` orders,
@@ -127,47 +116,44 @@ fn Matcher.free_several(edit self, edit ledger: Ledger, order: Size) -> Bool {
 // their tags. An order that loses trees looks for others.
 pub fn Matcher.take_from_later(
   edit self,
-  edit ledger: Ledger,
+  edit draft: Draft,
   order: Size,
   target: Int,
   later: [Size],
   given_up: Map<Size, Int> = Map(),
 ) {
-  had = later.map(other => ledger.expected(other))
-  for at, trees in given_up {
-    ledger.give_way(at, ledger.tags[at].movable() + trees)
-    @note_change(ledger, at)
-  }
+  had = later.map(other => draft.ledger.expected(other))
+  for at, trees in given_up { draft.give_way(at, draft.tag(at).movable() + trees) }
 
-  last_choice = ledger.orders[order].accepts.size - 1
-  @take_free(edit ledger, order, target * certain, last_choice, takes_saved: true)
-  for other in reverse later { @take_from(edit ledger, order, target * certain, other) }
-  if ledger.expected(order) < target { panic("the later orders had enough trees") }
+  last_choice = draft.ledger.orders[order].accepts.size - 1
+  @take_free(edit draft, order, target * certain, last_choice, takes_saved: true)
+  for other in reverse later { @take_from(edit draft, order, target * certain, other) }
+  if draft.ledger.expected(order) < target { panic("the later orders had enough trees") }
 
-  @trim(edit ledger, order, target)
-  @make_up(edit ledger, later, had)
+  draft.trim(order, target)
+  @make_up(edit draft, later, had)
 }
 
 // Looks for other trees for each order that can expect fewer than it had.
-fn Matcher.make_up(edit self, edit ledger: Ledger, orders: [Size], had: [Int]) {
+fn Matcher.make_up(edit self, edit draft: Draft, orders: [Size], had: [Int]) {
   for at, order in orders {
-    if ledger.expected(order) >= had[at] { continue }
-    @dead_ends = DeadEnds(ledger)
-    _ = @fill(edit ledger, order, had[at])
+    if draft.ledger.expected(order) >= had[at] { continue }
+    @dead_ends = DeadEnds(draft)
+    _ = @fill(edit draft, order, had[at])
   }
 }
 
 // Moves another order's trees to this one, the best liked first, until it has this much cover.
-fn Matcher.take_from(edit self, edit ledger: Ledger, order: Size, cover: Int, other: Size) {
-  for at in copy @options[order] {
-    tag = ledger.tags[at]
-    missing = cover - ledger.cover[order]
+fn Matcher.take_from(edit self, edit draft: Draft, order: Size, cover: Int, other: Size) {
+  for at in copy draft.options[order] {
+    tag = draft.tag(at)
+    missing = cover - draft.ledger.cover[order]
     if missing <= 0 { break }
-    theirs = @holders[tag.count].first_where(held => ledger.tags[held].order == other) else continue
+    theirs =
+      draft.holders[tag.count].first_where(held => draft.tag(held).order == other) else continue
     trees = missing.ceil_div(tag.survival)
-    ledger.release(theirs, trees)
-    ledger.tag_free(at, trees)
-    for changed in [theirs, at] { @note_change(ledger, changed) }
+    draft.release(theirs, trees)
+    draft.tag_free(at, trees)
   }
 }
 
@@ -176,74 +162,50 @@ fn Matcher.take_from(edit self, edit ledger: Ledger, order: Size, cover: Int, ot
 // repeating this comes to an end.
 pub fn Matcher.improve(
   edit self,
-  edit ledger: Ledger,
+  edit draft: Draft,
   order: Size,
   most: Trees = 1_000_000_000,
 ) -> Bool {
-  before = @trees_tagged(ledger, order)
-  wanted = ledger.orders[order]
-  target = min(wanted.trees, ledger.expected(order) + most)
-  @take_free(edit ledger, order, target * certain, wanted.accepts.size - 1)
-  expected = ledger.expected(order)
-  @trim(edit ledger, order, expected)
+  before = draft.trees_tagged(order)
+  wanted = draft.ledger.orders[order]
+  target = min(wanted.trees, draft.ledger.expected(order) + most)
+  @take_free(edit draft, order, target * certain, wanted.accepts.size - 1)
+  expected = draft.ledger.expected(order)
+  draft.trim(order, expected)
 
-  if @options[order].last_where(at => ledger.tags[at].movable() > 0) is some(at)
-      and ledger.tags[at].choice > 0 {
-    worst = ledger.tags[at]
+  if draft.options[order].last_where(at => draft.tag(at).movable() > 0) is some(at)
+      and draft.tag(at).choice > 0 {
+    worst = draft.tag(at)
     @take_free(
-      edit ledger,
+      edit draft,
       order,
-      ledger.cover[order] + min(worst.movable(), most) * worst.survival,
+      draft.ledger.cover[order] + min(worst.movable(), most) * worst.survival,
       worst.choice - 1,
     )
-    @trim(edit ledger, order, expected)
+    draft.trim(order, expected)
   }
 
-  @trees_tagged(ledger, order) != before
-}
-
-fn Matcher.trees_tagged(self, ledger: Ledger, order: Size) -> List<Int> {
-  @options[order].map(at => Int(ledger.tags[at].trees))
+  draft.trees_tagged(order) != before
 }
 
 // Tags free trees, the best liked first, until the order has this much cover. Unless it
 // `takes_saved`, it leaves those that a short equal is about to have.
 fn Matcher.take_free(
   edit self,
-  edit ledger: Ledger,
+  edit draft: Draft,
   order: Size,
   cover: Int,
   last_choice: Size,
   takes_saved: Bool = false,
 ) {
-  for at in copy @options[order] {
-    tag = ledger.tags[at]
-    missing = cover - ledger.cover[order]
+  for at in copy draft.options[order] {
+    tag = draft.tag(at)
+    missing = cover - draft.ledger.cover[order]
     if missing <= 0 or tag.choice > last_choice { break }
-    if ledger.free[tag.count] == 0 or (not takes_saved and @is_spoken_for(ledger, at)) { continue }
-    ledger.tag_free(at, missing.ceil_div(tag.survival))
-    @note_change(ledger, at)
-  }
-}
-
-// Frees every tree that the order doesn't need in order to expect `kept`, its least liked first.
-pub fn Matcher.trim(edit self, edit ledger: Ledger, order: Size, kept: Int) {
-  for at in reverse copy @options[order] {
-    tag = ledger.tags[at]
-    if tag.movable() > 0 {
-      ledger.release(at, (ledger.cover[order] - kept * certain) / tag.survival)
-      @note_change(ledger, at)
+    if draft.ledger.free[tag.count] == 0 or (not takes_saved and @is_spoken_for(draft, at)) {
+      continue
     }
-  }
-}
 
-// Call this after changing a tag.
-fn Matcher.note_change(edit self, ledger: Ledger, at: Size) {
-  tag = ledger.tags[at]
-  @dead_ends.fewest[tag.count] = Int.max_value()  // A search has to meet the count's new holders.
-  if @movable(tag) > 0 {
-    _ = @holders[tag.count].push_unique(at)
-  } else {
-    @holders[tag.count].retain(other => other != at)
+    draft.tag_free(at, missing.ceil_div(tag.survival))
   }
 }

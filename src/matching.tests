@@ -12,9 +12,10 @@ test "an order takes from the last of the later ones first, which then looks for
   ledger.add_order(order("movable", 2027, 3, [choice("fir", 6, 7)]))
   for (at, trees) in [(1, 10), (2, 10), (4, 3)] { ledger.tag_free(at, trees) }
 
-  var matcher = Matcher.new(ledger)
-  matcher.take_from_later(edit ledger, 0, 5, [1, 2])
-  expect List.filled_by(4, at => ledger.expected(at)) == [5, 10, 8, 3]
+  var draft = Draft(ledger)
+  var matcher = Matcher(draft)
+  matcher.take_from_later(edit draft, 0, 5, [1, 2])
+  expect List.filled_by(4, at => draft.ledger.expected(at)) == [5, 10, 8, 3]
 }
 
 // Once "last" has lost its hardy tree, five of its frail ones no longer add up to a survivor.
@@ -30,10 +31,11 @@ test "an order that has trees to spare hands one over without replacing it" {
   ledger.add_order(order("last", 2028, 2, [choice("fir", 7, 8), choice("fir", 6, 6)]))
   for (at, trees) in [(2, 1), (4, 1), (5, 15)] { ledger.tag_free(at, trees) }
 
-  var matcher = Matcher.new(ledger)
+  var draft = Draft(ledger)
+  var matcher = Matcher(draft)
   matcher.allow([1], 1)
-  matcher.take_from_later(edit ledger, 0, 2, [1, 2])
-  expect List.filled_by(3, at => ledger.expected(at)) == [2, 1, 2]
+  matcher.take_from_later(edit draft, 0, 2, [1, 2])
+  expect List.filled_by(3, at => draft.ledger.expected(at)) == [2, 1, 2]
 }
 
 // Trees are tagged at random, so that orders have too few, too many and the wrong ones.
@@ -50,19 +52,19 @@ fn all_expected(ledger: Ledger) -> List<Int> {
 }
 
 fn check_making_room(edit rng: random.Rng) {
-  var ledger = untidy_ledger(edit rng)
-  var matcher = Matcher.new(ledger)
-  for at in 0..ledger.orders.size {
-    before = all_expected(ledger)
-    matcher.dead_ends = DeadEnds(ledger)
+  var draft = Draft(untidy_ledger(edit rng))
+  var matcher = Matcher(draft)
+  for at in 0..draft.ledger.orders.size {
+    before = all_expected(draft.ledger)
+    matcher.dead_ends = DeadEnds(draft)
     matcher.allow([at], rng.below(3))
     if rng.below(2) == 0 {
-      _ = matcher.fill(edit ledger, at, before[at] + rng.below(10))
+      _ = matcher.fill(edit draft, at, before[at] + rng.below(10))
     } else {
-      matcher.upgrade(edit ledger, at, rng.below(2))
+      matcher.upgrade(edit draft, at, rng.below(2))
     }
 
-    for other, trees in all_expected(ledger) { expect trees >= before[other] }
+    for other, trees in all_expected(draft.ledger) { expect trees >= before[other] }
   }
 }
 
@@ -77,7 +79,8 @@ test "an order is moved to make room, but only off the trees that it hasn't kept
   ledger.add_order(order("short only", 2027, 10, [choice("fir", 6, 6)]))
   ledger.tag_free(0, 4)
 
-  var matcher = Matcher.new(ledger)
-  _ = matcher.fill(edit ledger, 1, 10)
-  expect ledger.tags.map(tag => tag.trees) == [6, 4, 4]
+  var draft = Draft(ledger)
+  var matcher = Matcher(draft)
+  _ = matcher.fill(edit draft, 1, 10)
+  expect draft.ledger.tags.map(tag => tag.trees) == [6, 4, 4]
 }

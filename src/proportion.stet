@@ -3,6 +3,7 @@
 //
 // Picture one level that rises for every order at once, where an order stops as its trees run out.
 // Raising it a tree at a time would be slow, so each order's level is found by bisection.
+import ./draft { Draft }
 import ./farm { Trees }
 import ./ledger { Ledger }
 import ./matching { DeadEnds, Matcher }
@@ -29,31 +30,31 @@ fn Portion.is_well_below(self, ledger: Ledger, level: Int) -> Bool {
   ledger.expected(@order) < @at_level(level) - 3
 }
 
-pub fn divide(edit ledger: Ledger, edit matcher: Matcher, orders: [Size]) {
-  var rivals = divide_without_trades(edit ledger, edit matcher, orders)
+pub fn divide(edit draft: Draft, edit matcher: Matcher, orders: [Size]) {
+  var rivals = divide_without_trades(edit draft, edit matcher, orders)
   for _ in 0..most_rounds {
-    if not matcher.trade_for_hardier(edit ledger, rivals) { break }
-    before = orders.sum(order => ledger.expected(order))
-    rivals = divide_without_trades(edit ledger, edit matcher, orders)
-    if orders.sum(order => ledger.expected(order)) == before { break }
+    if not matcher.trade_for_hardier(edit draft, rivals) { break }
+    before = orders.sum(order => draft.ledger.expected(order))
+    rivals = divide_without_trades(edit draft, edit matcher, orders)
+    if orders.sum(order => draft.ledger.expected(order)) == before { break }
   }
 }
 
 // Returns the orders that are still short, and those that they compete with.
-fn divide_without_trades(edit ledger: Ledger, edit matcher: Matcher, orders: [Size]) -> List<Size> {
-  var open = orders.filter(order => ledger.is_short(order)), rivals = Set<Size>()
+fn divide_without_trades(edit draft: Draft, edit matcher: Matcher, orders: [Size]) -> List<Size> {
+  var open = orders.filter(order => draft.ledger.is_short(order)), rivals = Set<Size>()
   for _ in 0..most_rounds {
     if open.is_empty() { break }
-    fill_evenly(edit ledger, edit matcher, open)
+    fill_evenly(edit draft, edit matcher, open)
 
     // Where losses differ, an order can seem crowded when it still has room. So each one is offered
     // another tree, and those that get it share again.
-    matcher.dead_ends = DeadEnds(ledger)
+    matcher.dead_ends = DeadEnds(draft)
     var with_room = List<Size>()
     for order in open {
-      if not ledger.is_short(order) { continue }
-      blocked = matcher.fill(edit ledger, order, ledger.expected(order) + 1)
-      if blocked.is_empty() and ledger.is_short(order) { with_room.push(order) }
+      if not draft.ledger.is_short(order) { continue }
+      blocked = matcher.fill(edit draft, order, draft.ledger.expected(order) + 1)
+      if blocked.is_empty() and draft.ledger.is_short(order) { with_room.push(order) }
       rivals.extend(blocked)
     }
 
@@ -61,31 +62,31 @@ fn divide_without_trades(edit ledger: Ledger, edit matcher: Matcher, orders: [Si
   }
 
   for order in open {
-    rivals.extend(matcher.fill(edit ledger, order, ledger.orders[order].trees))
+    rivals.extend(matcher.fill(edit draft, order, draft.ledger.orders[order].trees))
   }
 
   rivals.keys()
 }
 
-fn fill_evenly(edit ledger: Ledger, edit matcher: Matcher, orders: [Size]) {
+fn fill_evenly(edit draft: Draft, edit matcher: Matcher, orders: [Size]) {
   // With as many levels as the largest order has trees, no order gains two trees in one level.
-  top_level = orders.map(order => ledger.orders[order].trees).max() else return
+  top_level = orders.map(order => draft.ledger.orders[order].trees).max() else return
   portions = orders.map(order => Portion {
     order,
-    ordered: ledger.orders[order].trees,
-    already_has: ledger.expected(order),
+    ordered: draft.ledger.orders[order].trees,
+    already_has: draft.ledger.expected(order),
     top_level,
   })
 
-  matcher.dead_ends = DeadEnds(ledger)
-  (crowded, roomy) = try_level(edit ledger, edit matcher, portions, top_level)
-  divide_between(edit ledger, edit matcher, crowded, 0, top_level)
-  raise(edit ledger, edit matcher, roomy, top_level)
+  matcher.dead_ends = DeadEnds(draft)
+  (crowded, roomy) = try_level(edit draft, edit matcher, portions, top_level)
+  divide_between(edit draft, edit matcher, crowded, 0, top_level)
+  raise(edit draft, edit matcher, roomy, top_level)
 }
 
 // Fills orders whose fair levels are known to be from `low` to `high`.
 fn divide_between(
-  edit ledger: Ledger,
+  edit draft: Draft,
   edit matcher: Matcher,
   portions: [Portion],
   low: Int,
@@ -93,59 +94,54 @@ fn divide_between(
   retries: Size = most_retries,
 ) {
   if high - low <= 1 or portions.size <= 1 {
-    raise(edit ledger, edit matcher, portions, low)
+    raise(edit draft, edit matcher, portions, low)
 
     // Where losses differ, trying a higher level can make wasteful moves that put `low` out of
     // reach. The orders listed last would bear all of that, so the level is looked for again.
     if retries > 0
         and portions.size > 1
-        and portions.any(portion => portion.is_well_below(ledger, low)) {
-      for portion in portions {
-        matcher.trim(edit ledger, portion.order, portion.already_has)
-      }
+        and portions.any(portion => portion.is_well_below(draft.ledger, low)) {
+      for portion in portions { draft.trim(portion.order, portion.already_has) }
 
-      matcher.dead_ends = DeadEnds(ledger)
-      divide_between(edit ledger, edit matcher, portions, 0, low, retries - 1)
+      matcher.dead_ends = DeadEnds(draft)
+      divide_between(edit draft, edit matcher, portions, 0, low, retries - 1)
       return
     }
 
-    raise(edit ledger, edit matcher, portions, high)  // An odd tree goes to the order listed first.
+    raise(edit draft, edit matcher, portions, high)  // An odd tree goes to the order listed first.
     return
   }
 
   // The crowded orders go first, or the others could take the only trees that they accept.
   middle = (low + high) / 2
-  (crowded, roomy) = try_level(edit ledger, edit matcher, portions, middle)
-  divide_between(edit ledger, edit matcher, crowded, low, middle, retries)
-  divide_between(edit ledger, edit matcher, roomy, middle, high, retries)
+  (crowded, roomy) = try_level(edit draft, edit matcher, portions, middle)
+  divide_between(edit draft, edit matcher, crowded, low, middle, retries)
+  divide_between(edit draft, edit matcher, roomy, middle, high, retries)
 }
 
-fn raise(edit ledger: Ledger, edit matcher: Matcher, portions: [Portion], level: Int) {
+fn raise(edit draft: Draft, edit matcher: Matcher, portions: [Portion], level: Int) {
   for portion in portions {
-    _ = matcher.fill(edit ledger, portion.order, portion.at_level(level))
+    _ = matcher.fill(edit draft, portion.order, portion.at_level(level))
   }
 }
 
 // Splits orders into those that compete for trees that run out by this level, and the rest. It
 // finds out by filling them, and then frees those trees again.
 fn try_level(
-  edit ledger: Ledger,
+  edit draft: Draft,
   edit matcher: Matcher,
   portions: [Portion],
   level: Int,
 ) -> (List<Portion>, List<Portion>) {
-  dead_ends = matcher.dead_ends
   var crowded = Set<Size>()
-  for portion in portions {
-    if crowded.has(portion.order) { continue }
-    crowded.extend(matcher.fill(edit ledger, portion.order, portion.at_level(level)))
-  }
+  matcher.on_trial(edit draft, (edit tester, edit trial) => {
+    for portion in portions {
+      if crowded.has(portion.order) { continue }
+      crowded.extend(tester.fill(edit trial, portion.order, portion.at_level(level)))
+    }
 
-  for portion in portions {
-    matcher.trim(edit ledger, portion.order, portion.already_has)
-  }
-
-  matcher.dead_ends = dead_ends
+    for portion in portions { trial.trim(portion.order, portion.already_has) }
+  })
 
   (
     portions.filter(portion => crowded.has(portion.order)),

@@ -5,36 +5,50 @@
 // its losses, and a request only moves among the trees that it had.
 part of matching
 
+// A request's options are the tags that it had, and it may give any of their trees.
+pub fn draft_for_reclaiming(take ledger: Ledger) -> Draft {
+  first_claimant = ledger.promised.size
+  Draft.indexed_by(
+    ledger,
+    tag => if tag.order >= first_claimant { tag.kept > 0 } else { tag.survival > 0 },
+    has_trees_to_give(first_claimant, _),
+  )
+}
+
+fn has_trees_to_give(first_claimant: Size, tag: Tag) -> Bool {
+  if tag.order >= first_claimant { tag.trees > 0 } else { tag.movable() > 0 }
+}
+
 // A Matcher in which the orders that aren't confirmed yet reclaim the trees that they're owed.
-pub fn Matcher.for_reclaiming(ledger: Ledger) -> Matcher {
-  var matcher = Matcher.with_claimants(ledger, ledger.promised.size)
-  for order in ledger.promised.size..ledger.orders.size {
-    matcher.last_choice[order] = ledger.orders[order].accepts.size - 1
+pub fn Matcher.for_reclaiming(draft: Draft) -> Matcher {
+  var matcher = Matcher { ..Matcher(draft), first_claimant: draft.ledger.promised.size }
+  for order in draft.ledger.promised.size..draft.ledger.orders.size {
+    matcher.last_choice[order] = draft.ledger.orders[order].accepts.size - 1
   }
 
-  matcher.reserved = List.filled_by(ledger.promised.size, order => {
+  matcher.reserved = List.filled_by(draft.ledger.promised.size, order => {
     List.filled_by(
-      ledger.orders[order].accepts.size,
-      choice => matcher.cover_up_to(ledger, order, choice),
+      draft.ledger.orders[order].accepts.size,
+      choice => matcher.cover_up_to(draft, order, choice),
     )
   })
 
   matcher
 }
 
-fn Matcher.cover_up_to(self, ledger: Ledger, order: Size, choice: Size) -> Int {
-  @options[order].sum(at => {
-    tag = ledger.tags[at]
+fn Matcher.cover_up_to(self, draft: Draft, order: Size, choice: Size) -> Int {
+  draft.options[order].sum(at => {
+    tag = draft.tag(at)
     if tag.choice <= choice { tag.trees * tag.survival } else { 0 }
   })
 }
 
 // How many of a contract's trees may be replaced from a worse choice. One claimant's chain can give
 // it a better choice than it was reserved, and that mustn't stand in the way of the next.
-fn Matcher.trees_above(self, ledger: Ledger, held: Tag, worse: Size) -> Int {
+fn Matcher.trees_above(self, draft: Draft, held: Tag, worse: Size) -> Int {
   var trees: Int = held.trees
   for choice in held.choice..worse {
-    gained = @cover_up_to(ledger, held.order, choice) - @reserved[held.order][choice]
+    gained = @cover_up_to(draft, held.order, choice) - @reserved[held.order][choice]
     trees = min(trees, gained / held.survival)
   }
 
@@ -42,10 +56,9 @@ fn Matcher.trees_above(self, ledger: Ledger, held: Tag, worse: Size) -> Int {
 }
 
 // The worst choice that this many of a contract's trees may be replaced from.
-fn Matcher.last_choice_back(self, ledger: Ledger, held: Tag, trees: Int) -> Size {
+fn Matcher.last_choice_back(self, draft: Draft, held: Tag, trees: Int) -> Size {
   var choice = held.choice
-  while choice + 1 < @reserved[held.order].size
-      and @trees_above(ledger, held, choice + 1) >= trees {
+  while choice + 1 < @reserved[held.order].size and @trees_above(draft, held, choice + 1) >= trees {
     choice += 1
   }
 
@@ -70,30 +83,29 @@ fn Matcher.worth(self, tag: Tag) -> growth.Survival {
 }
 
 // All the trees that a claimant had.
-pub fn Matcher.trees_claimed(self, ledger: Ledger, order: Size) -> Int {
-  @options[order].sum(at => Int(ledger.tags[at].kept))
+pub fn Matcher.trees_claimed(self, draft: Draft, order: Size) -> Int {
+  draft.options[order].sum(at => Int(draft.tag(at).kept))
 }
 
 // Gives a claimant its trees back until it has `target` of them. If it ends up with fewer, this
 // returns it along with the rivals that its search met, and otherwise an empty list.
-pub fn Matcher.reclaim(edit self, edit ledger: Ledger, order: Size, target: Int) -> List<Size> {
-  var missing = target - @trees_tagged(ledger, order).sum()
-  for at in copy @options[order] {
-    tag = ledger.tags[at]
-    trees = min(missing, min(tag.owed(), ledger.free[tag.count]))
+pub fn Matcher.reclaim(edit self, edit draft: Draft, order: Size, target: Int) -> List<Size> {
+  var missing = target - draft.trees_tagged(order).sum()
+  for at in copy draft.options[order] {
+    tag = draft.tag(at)
+    trees = min(missing, min(tag.owed(), draft.ledger.free[tag.count]))
     if trees <= 0 { continue }
-    ledger.tag_free(at, trees)
-    @note_change(ledger, at)
+    draft.tag_free(at, trees)
     missing -= trees
   }
 
   for _ in 0..most_steps {
     if missing <= 0 { return [] }
-    match @find_chain(ledger, order) {
+    match @find_chain(draft, order) {
       :chain(chain) => {
-        wanted = min(missing, @capacity(ledger, chain))
-        @shift(edit ledger, chain, @amounts(ledger, chain, wanted * certain))
-        missing = target - @trees_tagged(ledger, order).sum()
+        wanted = min(missing, @capacity(draft, chain))
+        @shift(edit draft, chain, @amounts(draft, chain, wanted * certain))
+        missing = target - draft.trees_tagged(order).sum()
       }
       :blocked(rivals) => return rivals
     }
@@ -104,86 +116,81 @@ pub fn Matcher.reclaim(edit self, edit ledger: Ledger, order: Size, target: Int)
 
 // Has a claimant give up its worst choices in place of better ones, where the contracts can do as
 // well with no more of those trees.
-pub fn Matcher.reclaim_better(edit self, edit ledger: Ledger, order: Size) {
-  options = copy @options[order]
+pub fn Matcher.reclaim_better(edit self, edit draft: Draft, order: Size) {
+  options = copy draft.options[order]
   for at in reverse options {
-    worse = ledger.tags[at]
-    best_owed = options.first_where(other => ledger.tags[other].owed() > 0) else return
-    if worse.trees == 0 or ledger.tags[best_owed].choice >= worse.choice { continue }
+    worse = draft.tag(at)
+    best_owed = options.first_where(other => draft.tag(other).owed() > 0) else return
+    if worse.trees == 0 or draft.tag(best_owed).choice >= worse.choice { continue }
 
-    ledger.give_way(at, worse.trees)
-    @note_change(ledger, at)
+    draft.give_way(at, worse.trees)
     @last_choice[order] = worse.choice - 1
-    @dead_ends = DeadEnds(ledger)
+    @dead_ends = DeadEnds(draft)
     for _ in 0..most_steps {
-      :chain(chain) = @find_chain(ledger, order) else break
-      trees = @amounts(ledger, chain, @capacity(ledger, chain) * certain)
+      :chain(chain) = @find_chain(draft, order) else break
+      trees = @amounts(draft, chain, @capacity(draft, chain) * certain)
       if trees[0] > trees[chain.size - 1] { break }
-      @shift(edit ledger, chain, trees)
+      @shift(edit draft, chain, trees)
     }
 
     @last_choice[order] = 0
-    ledger.tag_free(at, worse.trees)
-    @note_change(ledger, at)
+    draft.tag_free(at, worse.trees)
   }
 }
 
 // Frees all of these claimants' trees, so that they can be reclaimed in another order.
-pub fn Matcher.let_go(edit self, edit ledger: Ledger, orders: [Size]) {
-  for at in orders.flat_map(order => @options[order]) {
-    ledger.give_way(at, ledger.tags[at].trees)
-    @note_change(ledger, at)
+pub fn Matcher.let_go(edit self, edit draft: Draft, orders: [Size]) {
+  for at in orders.flat_map(order => draft.options[order]) {
+    draft.give_way(at, draft.tag(at).trees)
   }
 
-  @dead_ends = DeadEnds(ledger)
+  @dead_ends = DeadEnds(draft)
 }
 
 // A count's free trees, and those that requests have been given and could give up.
-pub fn Matcher.loose_trees(self, ledger: Ledger, count: Size) -> Int {
-  ledger.free[count] + @requests_on(ledger, count).sum(at => Int(ledger.tags[at].movable()))
+pub fn Matcher.loose_trees(self, draft: Draft, count: Size) -> Int {
+  draft.ledger.free[count] + @requests_on(draft, count).sum(at => Int(draft.tag(at).movable()))
 }
 
 // Gives a tag back some loose trees. Its order then frees any that it had in their place.
-pub fn Matcher.give_back(edit self, edit ledger: Ledger, at: Size, trees: Int) {
-  order = ledger.tags[at].order
-  @take_loose(edit ledger, at, trees)
-  @trim(edit ledger, order, min(ledger.expected(order), ledger.orders[order].trees))
+pub fn Matcher.give_back(edit self, edit draft: Draft, at: Size, trees: Int) {
+  order = draft.tag(at).order
+  @take_loose(edit draft, at, trees)
+  draft.trim(order, min(draft.ledger.expected(order), draft.ledger.orders[order].trees))
 }
 
 // Moves a contract off `least` to `most` of a count's trees, to `loose` ones that it likes as much.
 // Unlike a chain, this can add up trees from several counts. Returns whether it freed any.
 pub fn Matcher.step_aside(
   edit self,
-  edit ledger: Ledger,
+  edit draft: Draft,
   count: Size,
   least: Int,
   most: Int,
   loose: [Int],
 ) -> Bool {
-  claim result or identical(ledger, old ledger)
+  claim result or identical(draft.ledger, old draft.ledger)
 
-  for at in copy @holders[count] {
-    held = ledger.tags[at]
-    if held.order >= ledger.farm.contracts.size { continue }
-    as_good = @options[held.order].filter(
-      other => ledger.tags[other].choice <= held.choice and loose[ledger.tags[other].count] > 0
+  for at in copy draft.holders[count] {
+    held = draft.tag(at)
+    if held.order >= draft.ledger.farm.contracts.size { continue }
+    as_good = draft.options[held.order].filter(
+      other => draft.tag(other).choice <= held.choice and loose[draft.tag(other).count] > 0
     )
-    on_offer =
-      as_good.sum(other => i128(loose[ledger.tags[other].count]) * ledger.tags[other].survival)
+    on_offer = as_good.sum(other => i128(loose[draft.tag(other).count]) * draft.tag(other).survival)
     trees = Int(min(on_offer / held.survival, i128(min(most, held.movable()))))
     if trees < least { continue }
 
-    expected = ledger.expected(held.order)
-    cover = ledger.cover[held.order] + trees * held.survival
-    @take_free(edit ledger, held.order, cover, held.choice)
+    expected = draft.ledger.expected(held.order)
+    cover = draft.ledger.cover[held.order] + trees * held.survival
+    @take_free(edit draft, held.order, cover, held.choice)
     for other in as_good {
-      missing = max(0, cover - ledger.cover[held.order])
-      @take_loose(edit ledger, other, missing.ceil_div(ledger.tags[other].survival))
+      missing = max(0, cover - draft.ledger.cover[held.order])
+      @take_loose(edit draft, other, missing.ceil_div(draft.tag(other).survival))
     }
 
-    ledger.release(at, trees)
-    @note_change(ledger, at)
-    @trim(edit ledger, held.order, expected)
+    draft.release(at, trees)
+    draft.trim(held.order, expected)
     return true
   }
 
@@ -191,17 +198,15 @@ pub fn Matcher.step_aside(
 }
 
 // Adds up to this many trees to a tag: free ones, and then those that requests could give up.
-fn Matcher.take_loose(edit self, edit ledger: Ledger, at: Size, most: Int) {
-  count = ledger.tags[at].count
-  for theirs in reverse @requests_on(ledger, count) {
-    ledger.release(theirs, max(0, most - ledger.free[count]))
-    @note_change(ledger, theirs)
+fn Matcher.take_loose(edit self, edit draft: Draft, at: Size, most: Int) {
+  count = draft.tag(at).count
+  for theirs in reverse @requests_on(draft, count) {
+    draft.release(theirs, max(0, most - draft.ledger.free[count]))
   }
 
-  ledger.tag_free(at, most)
-  @note_change(ledger, at)
+  draft.tag_free(at, most)
 }
 
-fn Matcher.requests_on(self, ledger: Ledger, count: Size) -> List<Size> {
-  @holders[count].filter(at => ledger.tags[at].order >= ledger.farm.contracts.size)
+fn Matcher.requests_on(self, draft: Draft, count: Size) -> List<Size> {
+  draft.holders[count].filter(at => draft.tag(at).order >= draft.ledger.farm.contracts.size)
 }

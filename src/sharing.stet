@@ -1,4 +1,5 @@
 // Decides who is served first.
+import ./draft { Draft }
 import ./farm { Choice, Grade }
 import ./giving_way
 import ./ledger { Ledger }
@@ -25,41 +26,43 @@ pub fn serve_new_orders(edit ledger: Ledger, commitment: Commitment) {
   // Requests on hold keep their old tags, and take no further part.
   new_tiers.retain(tier => not ranks[tier[0]].is_on_hold)
 
-  var matcher = Matcher.new(ledger)
-  guard_settled(ledger, edit matcher, ranks, served)
+  var draft = Draft(ledger)
+  var matcher = Matcher.new(draft)
+  guard_settled(draft, edit matcher, ranks, served)
   for tier in new_tiers {
-    serve_tier(edit ledger, edit matcher, tier, served, commitment)
+    serve_tier(edit draft, edit matcher, tier, served, commitment)
     served.extend(tier)
     match commitment {
-      :signed => offer_leftovers(edit ledger, edit matcher, served)
+      :signed => offer_leftovers(edit draft, edit matcher, served)
       // A request never costs an order with a higher priority its better choice. So each tier is
       // settled, even if it has to give trees back, before the next is served.
       :uncommitted => {
-        upgrade(edit ledger, edit matcher, [tier])
-        offer_leftovers(edit ledger, edit matcher, served)
-        settle(edit ledger, edit matcher, ranks, served, tier, ranks[tier[0]])
-        guard_settled(ledger, edit matcher, ranks, tier)
+        upgrade(edit draft, edit matcher, [tier])
+        offer_leftovers(edit draft, edit matcher, served)
+        settle(edit draft, edit matcher, ranks, served, tier, ranks[tier[0]])
+        guard_settled(draft, edit matcher, ranks, tier)
       }
     }
   }
 
   // Any contract can move another to a substitute, so theirs aren't settled until all are served.
   if commitment is :signed {
-    upgrade(edit ledger, edit matcher, new_tiers)
-    offer_leftovers(edit ledger, edit matcher, served)
+    upgrade(edit draft, edit matcher, new_tiers)
+    offer_leftovers(edit draft, edit matcher, served)
   }
 
   // If every request is on hold, the contracts may not have been moved at all. They're left as they
   // are then, since evening them out again could shift an odd tree.
   unsettled = if has_reclaimed or not new_tiers.is_empty() { served[..] } else { [] }
-  settle(edit ledger, edit matcher, ranks, served, unsettled, none)
+  settle(edit draft, edit matcher, ranks, served, unsettled, none)
+  ledger = draft.ledger
 }
 
 // An order's first choice can go to an equal as a substitute, but only if it ends up full. That
 // isn't known until the tier has been served. So if it doesn't, the tier is served again, with the
 // first choices of its short orders guarded.
 fn serve_tier(
-  edit ledger: Ledger,
+  edit draft: Draft,
   edit matcher: Matcher,
   tier: [Size],
   earlier: [Size],
@@ -67,112 +70,112 @@ fn serve_tier(
 ) {
   var guarded = List<Size>()
   loop {
-    share(edit ledger, edit matcher, tier, guarded)
+    share(edit draft, edit matcher, tier, guarded)
 
     // A contract is given a substitute sooner than let another go short.
     if commitment is :signed {
       served = earlier + tier
-      matcher.allow(served, most_choices(ledger, served) - 1)
-      divide(edit ledger, edit matcher, tier, guarded)
+      matcher.allow(served, most_choices(draft.ledger, served) - 1)
+      divide(edit draft, edit matcher, tier, guarded)
       matcher.allow(served, 0)
     }
 
-    if matcher.displaced(ledger, tier).all(order => guarded.has(order)) { break }
-    guarded = tier.filter(order => guarded.has(order) or ledger.is_short(order))
-    for order in tier { matcher.trim(edit ledger, order, 0) }
-    offer_leftovers(edit ledger, edit matcher, earlier)
+    if matcher.displaced(draft, tier).all(order => guarded.has(order)) { break }
+    guarded = tier.filter(order => guarded.has(order) or draft.ledger.is_short(order))
+    for order in tier { draft.trim(order, 0) }
+    offer_leftovers(edit draft, edit matcher, earlier)
   }
 }
 
 // Everyone in a tier is offered their first choice before anyone is offered a substitute.
-fn share(edit ledger: Ledger, edit matcher: Matcher, tier: [Size], guarded: [Size] = []) {
-  for choice in 0..most_choices(ledger, tier) {
+fn share(edit draft: Draft, edit matcher: Matcher, tier: [Size], guarded: [Size] = []) {
+  for choice in 0..most_choices(draft.ledger, tier) {
     matcher.allow(tier, choice)
-    divide(edit ledger, edit matcher, tier, guarded)
+    divide(edit draft, edit matcher, tier, guarded)
   }
 
   matcher.allow(tier, 0)
 }
 
 // The first choice of a `guarded` order is only offered as a substitute once that order is full.
-fn divide(edit ledger: Ledger, edit matcher: Matcher, tier: [Size], guarded: [Size]) {
+fn divide(edit draft: Draft, edit matcher: Matcher, tier: [Size], guarded: [Size]) {
   loop {
-    short = guarded.filter(order => ledger.is_short(order))
-    matcher.guard(ledger, tier, short)
-    proportion.divide(edit ledger, edit matcher, tier)
-    if short.all(order => ledger.is_short(order)) { break }
+    short = guarded.filter(order => draft.ledger.is_short(order))
+    matcher.guard(draft, tier, short)
+    proportion.divide(edit draft, edit matcher, tier)
+    if short.all(order => draft.ledger.is_short(order)) { break }
   }
 
-  matcher.guard(ledger, tier, [])
+  matcher.guard(draft, tier, [])
 }
 
 // Keeps later requests from moving these orders onto the first choice of a short equal. Handing
 // those trees back would cost an order its own, which a sale must never do to a contract.
-fn guard_settled(ledger: Ledger, edit matcher: Matcher, ranks: [Rank], orders: [Size]) {
+fn guard_settled(draft: Draft, edit matcher: Matcher, ranks: [Rank], orders: [Size]) {
   for equals in orders.chunks_by(order => ranks[order]) {
-    matcher.guard(ledger, equals, equals, is_settled: true)
+    matcher.guard(draft, equals, equals, is_settled: true)
   }
 }
 
 // Takes back the substitutes that these tiers needn't have. Each may move the later ones to
 // substitutes in its place, and first choices are seen to before second ones.
-fn upgrade(edit ledger: Ledger, edit matcher: Matcher, in_turn: [List<Size>]) {
-  for tier in in_turn { matcher.allow(tier, most_choices(ledger, tier) - 1) }
+fn upgrade(edit draft: Draft, edit matcher: Matcher, in_turn: [List<Size>]) {
+  for tier in in_turn { matcher.allow(tier, most_choices(draft.ledger, tier) - 1) }
   for tier in in_turn {
     matcher.allow(tier, 0)
-    for choice in 0..most_choices(ledger, tier) - 1 {
-      for order in tier { matcher.upgrade(edit ledger, order, choice) }
+    for choice in 0..most_choices(draft.ledger, tier) - 1 {
+      for order in tier { matcher.upgrade(edit draft, order, choice) }
     }
   }
 
   // Where losses differ, that can free trees, which equals have to share.
-  for tier in in_turn { share(edit ledger, edit matcher, tier) }
+  for tier in in_turn { share(edit draft, edit matcher, tier) }
 }
 
 // Restores priority, gives those of these `orders` that are alike the same mix, and returns their
 // first choices. Each of the three can upset the others, so they take turns.
 fn settle(
-  edit ledger: Ledger,
+  edit draft: Draft,
   edit matcher: Matcher,
   ranks: [Rank],
   served: [Size],
   orders: [Size],
   last: Rank?,
 ) {
-  proved require priority.are_ranks_of(ranks, ledger.farm, ledger.orders)
-  claim rules.are_losses_to_contracts(ledger.farm, ledger.tags, ledger.free)
+  proved require priority.are_ranks_of(ranks, draft.ledger.farm, draft.ledger.orders)
+  claim rules.are_losses_to_contracts(draft.ledger.farm, draft.ledger.tags, draft.ledger.free)
   claim if last is none {
-    every order in 0..ledger.orders.size { priority.is_served_in_turn(ledger, order) }
+    every order in 0..draft.ledger.orders.size { priority.is_served_in_turn(draft.ledger, order) }
   }
 
-  groups = alike_groups(ledger, ranks, orders)
-  restore_priority(edit ledger, edit matcher, ranks, served, last)
+  groups = alike_groups(draft.ledger, ranks, orders)
+  restore_priority(edit draft, edit matcher, ranks, served, last)
   for _ in 0..most_turns {
-    has_returned = return_first_choices(edit ledger, edit matcher, ranks, orders)
-    has_evened = even_out(edit ledger, edit matcher, ranks, served, groups)
+    has_returned = return_first_choices(edit draft, edit matcher, ranks, orders)
+    has_evened = even_out(edit draft, edit matcher, ranks, served, groups)
     if not (has_returned or has_evened) { break }
-    offer_leftovers(edit ledger, edit matcher, served)
-    restore_priority(edit ledger, edit matcher, ranks, served, last)
+    offer_leftovers(edit draft, edit matcher, served)
+    restore_priority(edit draft, edit matcher, ranks, served, last)
   }
 }
 
 // Gives these orders the trees of their first choices that others shouldn't be holding. Returns
 // whether there were any.
 fn return_first_choices(
-  edit ledger: Ledger,
+  edit draft: Draft,
   edit matcher: Matcher,
   ranks: [Rank],
   orders: [Size],
 ) -> Bool {
-  claim result or identical(ledger, old ledger)
+  claim result or identical(draft.ledger, old draft.ledger)
 
   var has_changed = false
   for request in orders.filter(order => ranks[order].is_request) {
-    if matcher.upgrade_from_contracts(edit ledger, request) { has_changed = true }
+    if matcher.upgrade_from_contracts(edit draft, request) { has_changed = true }
   }
 
   for equals in orders.chunks_by(order => ranks[order]) {
-    if matcher.return_first_choices(edit ledger, equals) { has_changed = true }
+    if matcher.return_first_choices(edit draft, equals) { has_changed = true }
   }
 
   has_changed
@@ -180,32 +183,32 @@ fn return_first_choices(
 
 // Gives the orders in each group the same mix, and returns whether any was dealt again.
 fn even_out(
-  edit ledger: Ledger,
+  edit draft: Draft,
   edit matcher: Matcher,
   ranks: [Rank],
   served: [Size],
   groups: [List<Size>],
 ) -> Bool {
-  claim result or identical(ledger, old ledger)
+  claim result or identical(draft.ledger, old draft.ledger)
 
   if groups.is_empty() { return false }
 
   // Until there are requests, a contract takes a substitute sooner than let another go short.
   if not ranks.any(rank => rank.is_request) {
-    matcher.allow(served, most_choices(ledger, served) - 1)
+    matcher.allow(served, most_choices(draft.ledger, served) - 1)
   }
 
   var has_changed = false
   for alike in groups {
-    later = served.filter(other => priority.gives_way(ledger, ranks, other, alike[0]))
-    if matcher.even_out(edit ledger, alike, later) { has_changed = true }
+    later = served.filter(other => priority.gives_way(draft.ledger, ranks, other, alike[0]))
+    if matcher.even_out(edit draft, alike, later) { has_changed = true }
   }
 
   matcher.allow(served, 0)
 
   // Otherwise the first in a group would get all the trees that rounding has freed.
   if has_changed {
-    for alike in groups { matcher.improve_in_step(edit ledger, alike) }
+    for alike in groups { matcher.improve_in_step(edit draft, alike) }
   }
 
   has_changed
@@ -233,37 +236,37 @@ fn alike_groups(ledger: Ledger, ranks: [Rank], orders: [Size]) -> List<List<Size
 // Before that, a request that has given way gets back any of its trees that no contract needs. It
 // only loses those again to a contract that gains by it.
 fn restore_priority(
-  edit ledger: Ledger,
+  edit draft: Draft,
   edit matcher: Matcher,
   ranks: [Rank],
   served: [Size],
   last: Rank?,
 ) {
-  proved require priority.are_ranks_of(ranks, ledger.farm, ledger.orders)
-  claim rules.are_losses_to_contracts(ledger.farm, ledger.tags, ledger.free)
+  proved require priority.are_ranks_of(ranks, draft.ledger.farm, draft.ledger.orders)
+  claim rules.are_losses_to_contracts(draft.ledger.farm, draft.ledger.tags, draft.ledger.free)
   claim if last is none {
-    every order in 0..ledger.orders.size { priority.is_served_in_turn(ledger, order) }
+    every order in 0..draft.ledger.orders.size { priority.is_served_in_turn(draft.ledger, order) }
   }
 
   loop {
-    if not giving_way.give_back(edit ledger, edit matcher, ranks) {
-      passed = priority.first_passed_over(ledger, ranks, last) else break
-      later = served.filter(other => priority.gives_way(ledger, ranks, other, passed.order))
-      given_up = giving_way.trees_for(ledger, ranks, passed)
-      matcher.take_from_later(edit ledger, passed.order, passed.due, later, given_up)
+    if not giving_way.give_back(edit draft, edit matcher, ranks) {
+      passed = priority.first_passed_over(draft.ledger, ranks, last) else break
+      later = served.filter(other => priority.gives_way(draft.ledger, ranks, other, passed.order))
+      given_up = giving_way.trees_for(draft.ledger, ranks, passed)
+      matcher.take_from_later(edit draft, passed.order, passed.due, later, given_up)
     }
 
-    offer_leftovers(edit ledger, edit matcher, served)
+    offer_leftovers(edit draft, edit matcher, served)
   }
 }
 
 // An order frees any trees that don't add up to a whole survivor, and those may be the very trees
 // that an order served before it went without.
-fn offer_leftovers(edit ledger: Ledger, edit matcher: Matcher, orders: [Size]) {
+fn offer_leftovers(edit draft: Draft, edit matcher: Matcher, orders: [Size]) {
   for _ in 0..matching.most_steps {
     var is_improving = false
     for order in orders {
-      while matcher.improve(edit ledger, order) { is_improving = true }
+      while matcher.improve(edit draft, order) { is_improving = true }
     }
 
     if not is_improving { break }

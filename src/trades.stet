@@ -4,20 +4,20 @@ part of matching
 
 // Makes each trade that saves a tree, between one of these orders and an order for an earlier year.
 // Every order can expect just as many trees afterward. Returns whether there were any.
-pub fn Matcher.trade_for_hardier(edit self, edit ledger: Ledger, orders: [Size]) -> Bool {
+pub fn Matcher.trade_for_hardier(edit self, edit draft: Draft, orders: [Size]) -> Bool {
   var has_traded = false
   for order in orders {
-    options = @options[order]
+    options = draft.options[order]
     for frail in options {
       for hardy in options {
-        if ledger.tags[frail].movable() == 0
-            or ledger.tags[hardy].choice > @last_choice_in_trade(ledger.tags[frail]) {
+        if draft.tag(frail).movable() == 0
+            or draft.tag(hardy).choice > @last_choice_in_trade(draft.tag(frail)) {
           break
         }
 
-        if ledger.tags[hardy].survival <= ledger.tags[frail].survival { continue }
-        for theirs in copy @holders[ledger.tags[hardy].count] {
-          if @try_trade(edit ledger, frail, hardy, theirs) { has_traded = true }
+        if draft.tag(hardy).survival <= draft.tag(frail).survival { continue }
+        for theirs in copy draft.holders[draft.tag(hardy).count] {
+          if @try_trade(edit draft, frail, hardy, theirs) { has_traded = true }
         }
       }
     }
@@ -33,38 +33,31 @@ fn Matcher.last_choice_in_trade(self, held: Tag) -> Size {
 }
 
 // `frail` and `hardy` are one order's tags, and `theirs` is another order's on the hardy trees.
-fn Matcher.try_trade(
-  edit self,
-  edit ledger: Ledger,
-  frail: Size,
-  hardy: Size,
-  theirs: Size,
-) -> Bool {
-  ours = ledger.tags[frail]
-  held = ledger.tags[theirs]
+fn Matcher.try_trade(edit self, edit draft: Draft, frail: Size, hardy: Size, theirs: Size) -> Bool {
+  ours = draft.tag(frail)
+  held = draft.tag(theirs)
   if @is_claimant(held.order) { return false }
-  if ledger.orders[held.order].year >= ledger.orders[ours.order].year { return false }
+  if draft.ledger.orders[held.order].year >= draft.ledger.orders[ours.order].year { return false }
 
   replacement =
-    @options[held.order].first_where(at => ledger.tags[at].count == ours.count) else return false
-  if ledger.tags[replacement].choice > @last_choice_in_trade(held) { return false }
+    draft.options[held.order].first_where(at => draft.tag(at).count == ours.count) else return false
+  if draft.tag(replacement).choice > @last_choice_in_trade(held) { return false }
   if @saved_for[hardy] is not none or @saved_for[replacement] is not none { return false }
 
   // Trade as many as possible. They come out even, and what we gain is freed for whoever needs it.
-  frail_for_them = ledger.tags[replacement].survival
+  frail_for_them = draft.tag(replacement).survival
   taken = min(held.movable(), ours.movable() * frail_for_them / held.survival)
   given = (taken * held.survival).ceil_div(frail_for_them)
-  gain = taken * ledger.tags[hardy].survival - given * ours.survival
+  gain = taken * draft.tag(hardy).survival - given * ours.survival
   if gain < ours.survival { return false }
 
-  we_expect = ledger.expected(ours.order)
-  they_expect = ledger.expected(held.order)
-  is_swapped = ledger.swap(
+  we_expect = draft.ledger.expected(ours.order)
+  they_expect = draft.ledger.expected(held.order)
+  is_swapped = draft.swap(
     Transfer { from: frail, to: replacement, trees: given },
     Transfer { from: theirs, to: hardy, trees: taken },
   )
-  for at in [frail, replacement, theirs, hardy] { @note_change(ledger, at) }
-  @trim(edit ledger, ours.order, we_expect)
-  @trim(edit ledger, held.order, they_expect)
+  draft.trim(ours.order, we_expect)
+  draft.trim(held.order, they_expect)
   is_swapped
 }

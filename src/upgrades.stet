@@ -4,32 +4,32 @@ part of matching
 
 // Replaces an order's later choices with those up to `choice`, as far as other orders can be moved
 // to make room. No order loses a tree.
-pub fn Matcher.upgrade(edit self, edit ledger: Ledger, order: Size, choice: Size) {
+pub fn Matcher.upgrade(edit self, edit draft: Draft, order: Size, choice: Size) {
   @is_upgraded[order] = true
   unwanted =
-    @options[order].filter(at => ledger.tags[at].choice > choice and ledger.tags[at].movable() > 0)
-  worst = unwanted.map(at => ledger.tags[at].choice).max() else return
-  expected = ledger.expected(order)
+    draft.options[order].filter(at => draft.tag(at).choice > choice and draft.tag(at).movable() > 0)
+  worst = unwanted.map(at => draft.tag(at).choice).max() else return
+  expected = draft.ledger.expected(order)
 
   // They're freed first, so that other orders can be moved to them.
-  for at in unwanted {
-    ledger.release(at, ledger.tags[at].trees)
-    @note_change(ledger, at)
-  }
+  for at in unwanted { draft.release(at, draft.tag(at).trees) }
 
   allowed = replace(edit @last_choice[order], choice)
-  @dead_ends = DeadEnds(ledger)
+  @dead_ends = DeadEnds(draft)
   for _ in 0..most_steps {
-    if ledger.expected(order) >= expected { break }
-    :chain(chain) = @find_chain(ledger, order) else break
-    trees = @affordable_amounts(ledger, chain, expected * certain, worst) else break
-    @shift(edit ledger, chain, trees)
+    if draft.ledger.expected(order) >= expected { break }
+    :chain(chain) = @find_chain(draft, order) else break
+    trees = @affordable_amounts(draft, chain, expected * certain, worst) else break
+    @shift(edit draft, chain, trees)
   }
 
   @last_choice[order] = allowed
-  @take_free(edit ledger, order, expected * certain, worst)
-  if ledger.expected(order) < expected { panic("enough trees were left to make up its number") }
-  @trim(edit ledger, order, expected)
+  @take_free(edit draft, order, expected * certain, worst)
+  if draft.ledger.expected(order) < expected {
+    panic("enough trees were left to make up its number")
+  }
+
+  draft.trim(order, expected)
 }
 
 // Where losses differ, a chain can use up more of its first order's substitutes than it replaces.
@@ -37,25 +37,25 @@ pub fn Matcher.upgrade(edit self, edit ledger: Ledger, order: Size, choice: Size
 // reach `cover`. Returns none if even one tree would be too many.
 fn Matcher.affordable_amounts(
   self,
-  ledger: Ledger,
+  draft: Draft,
   chain: [Move],
   cover: Int,
   worst: Size,
 ) -> List<Int>? {
   first = chain.size - 1
-  gaining = ledger.tags[chain[first].takes]
-  source = ledger.tags[chain[0].takes].count
-  var missing = cover - ledger.cover[gaining.order]
+  gaining = draft.tag(chain[first].takes)
+  source = draft.tag(chain[0].takes).count
+  var missing = cover - draft.ledger.cover[gaining.order]
   var spare = i128(-missing), source_survival = 0
-  for at in @options[gaining.order] {
-    tag = ledger.tags[at]
+  for at in draft.options[gaining.order] {
+    tag = draft.tag(at)
     if tag.choice > worst { break }
-    spare += ledger.free[tag.count] * tag.survival
+    spare += draft.ledger.free[tag.count] * tag.survival
     if tag.count == source { source_survival = tag.survival }
   }
 
   while missing > 0 {
-    trees = @amounts(ledger, chain, missing)
+    trees = @amounts(draft, chain, missing)
     if trees[0] * source_survival - trees[first] * gaining.survival <= spare { return trees }
     missing = trees[first] / 2 * gaining.survival
   }
@@ -65,13 +65,13 @@ fn Matcher.affordable_amounts(
 
 // Replaces a request's substitutes with its first choice, as far as the contracts that hold those
 // trees can step aside to untagged ones. Returns whether any did.
-pub fn Matcher.upgrade_from_contracts(edit self, edit ledger: Ledger, order: Size) -> Bool {
-  claim result or identical(ledger, old ledger)
+pub fn Matcher.upgrade_from_contracts(edit self, edit draft: Draft, order: Size) -> Bool {
+  claim result or identical(draft.ledger, old draft.ledger)
 
   var has_changed = false
   for _ in 0..most_steps {
-    if not @free_first_choice(edit ledger, order) { break }
-    while @improve(edit ledger, order) {}
+    if not @free_first_choice(edit draft, order) { break }
+    while @improve(edit draft, order) {}
     has_changed = true
   }
 
@@ -79,17 +79,18 @@ pub fn Matcher.upgrade_from_contracts(edit self, edit ledger: Ledger, order: Siz
 }
 
 // Has one contract free enough of an order's first choice to replace a substitute, if any can.
-fn Matcher.free_first_choice(edit self, edit ledger: Ledger, order: Size) -> Bool {
-  claim result or identical(ledger, old ledger)
+fn Matcher.free_first_choice(edit self, edit draft: Draft, order: Size) -> Bool {
+  claim result or identical(draft.ledger, old draft.ledger)
 
-  substitutes =
-    @options[order].map(at => ledger.tags[at]).filter(tag => tag.choice > 0 and tag.movable() > 0)
+  substitutes = draft.options[order]
+    .map(at => draft.tag(at))
+    .filter(tag => tag.choice > 0 and tag.movable() > 0)
   one = substitutes.map(tag => Int(tag.survival)).min() else return false
   all = substitutes.sum(tag => tag.movable() * tag.survival)
-  untagged = ledger.free.map(trees => Int(trees))
-  for at in @first_options(ledger, order) {
-    Tag { count, survival, .. } = ledger.tags[at]
-    if @step_aside(edit ledger, count, one.ceil_div(survival), all.ceil_div(survival), untagged) {
+  untagged = draft.ledger.free.map(trees => Int(trees))
+  for at in draft.first_options(order) {
+    Tag { count, survival, .. } = draft.tag(at)
+    if @step_aside(edit draft, count, one.ceil_div(survival), all.ceil_div(survival), untagged) {
       return true
     }
   }
