@@ -31,7 +31,7 @@ type Finding =
   | chain(List<Move>)  // gains the order at least one tree, and starts with the move to free trees
   | blocked(List<Size>)  // the order, and the others that it tried to move
 
-fn Matcher.find_chain(edit self, draft: Draft, order: Size) -> Finding {
+fn Matcher.find_chain(edit self, draft: Draft, order: Size, last_choice: Size) -> Finding {
   var search = Search {
     moves: [],
     waiting: Heap(),
@@ -40,7 +40,7 @@ fn Matcher.find_chain(edit self, draft: Draft, order: Size) -> Finding {
     options_tried: List.filled(draft.ledger.orders.size, 0),
   }
 
-  @try_options(draft, edit search, order, none)
+  @try_options(draft, edit search, order, last_choice, none)
   while search.waiting.pop((a, b) => a < b) is some((_, position)) {
     move = search.moves[position]
     count = draft.tag(move.takes).count
@@ -61,7 +61,15 @@ fn Matcher.find_chain(edit self, draft: Draft, order: Size) -> Finding {
         0
       }
 
-      @try_options(draft, edit search, held.order, Handover { tag: at, to: position, slack })
+      // Like its slack, what a contract has gained may only be spent once in a chain.
+      last_instead = if held.order < @reserved.size and is_new {
+        @last_choice_back(draft, held, move.least)
+      } else {
+        @allowance.last_choice_for(held)
+      }
+
+      handover = Handover { tag: at, to: position, slack }
+      @try_options(draft, edit search, held.order, last_instead, handover)
     }
   }
 
@@ -70,16 +78,16 @@ fn Matcher.find_chain(edit self, draft: Draft, order: Size) -> Finding {
 }
 
 // Adds a move to each count that the order may take from, unless a cheaper move leads there.
-fn Matcher.try_options(self, draft: Draft, edit search: Search, order: Size, gives: Handover?) {
-  var last_choice = @last_choice[order], cover_cost = 1.0
+fn Matcher.try_options(
+  self,
+  draft: Draft,
+  edit search: Search,
+  order: Size,
+  last_choice: Size,
+  gives: Handover?,
+) {
+  var cover_cost = 1.0
   if gives is some(given) {
-    last_choice = @last_choice_for(draft.tag(given.tag))
-
-    // Like its slack, what a contract has gained may only be spent once in a chain.
-    if order < @reserved.size and search.options_tried[order] == 0 {
-      last_choice = @last_choice_back(draft, draft.tag(given.tag), search.moves[given.to].least)
-    }
-
     cover_cost = search.moves[given.to].cost * F64(@worth(draft.tag(given.tag)))
   }
 
@@ -98,7 +106,7 @@ fn Matcher.try_options(self, draft: Draft, edit search: Search, order: Size, giv
       1
     }
 
-    if least > @room(tag) or @saved_for[at] is not none { continue }
+    if least > @room(tag) or @allowance.is_saved(tag) { continue }
     search.best_move[tag.count] = (cost, search.moves.size)
     search.waiting.push((cost, search.moves.size), (a, b) => a < b)
     search.moves.push(Move { takes: at, gives, least, cost })

@@ -3,6 +3,10 @@
 import ./growth { certain }
 import ./ledger { Ledger, Most, Tag, Transfer }
 
+// One step can free the few trees that the next one uses, and that can go on until a whole count
+// has changed hands. With millions of trees it would take minutes, so such loops stop here.
+pub const most_steps = 100_000
+
 pub type Draft {
   pub readonly ledger: Ledger,
   // For each order, the positions of the tags that it may fill, the best liked first.

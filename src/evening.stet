@@ -1,7 +1,12 @@
 // A chain moves one order as far as it can go before it moves the next, and freed trees go to the
 // first that can use them. So orders that are alike come to have different mixes, until this evens
 // them out.
-part of matching
+import ./allowance { Allowance }
+import ./dealing
+import ./draft { Draft }
+import ./hands { Hand, Lot }
+import ./ledger { Tag }
+import ./matching
 
 // Trees that a later order holds, and that would do for the alike orders.
 data RivalLot { tag: Size, lot: Lot }
@@ -9,12 +14,12 @@ data RivalLot { tag: Size, lot: Lot }
 // Shares the trees of some alike orders evenly among them, or returns false if it leaves them. If
 // rounding takes trees from the `later` orders, it starts from the last. Whoever it costs a tree
 // looks for another.
-pub fn Matcher.even_out(edit self, edit draft: Draft, alike: [Size], later: [Size]) -> Bool {
+pub fn even_out(edit draft: Draft, allowance: Allowance, alike: [Size], later: [Size]) -> Bool {
   claim result or identical(draft.ledger, old draft.ledger)
 
-  held = alike.map(order => @hand(draft, order))
-  untagged = @lots(draft, alike[0], tag => draft.ledger.free[tag.count])
-  rivals = @rival_lots(draft, alike[0], later)
+  held = alike.map(order => hand_of(draft, order))
+  untagged = lots_of(draft, alike[0], tag => draft.ledger.free[tag.count])
+  rivals = rival_lots(draft, alike[0], later)
   tagged = rivals.map(rival => rival.lot)
   dealt = dealing.even_hands(held, untagged, tagged) else return false
 
@@ -34,35 +39,23 @@ pub fn Matcher.even_out(edit self, edit draft: Draft, alike: [Size], later: [Siz
     draft.trim(order, min(draft.ledger.expected(order), dealt[place].number))
   }
 
-  @make_up(edit draft, alike + later, dealt.map(hand => hand.number) + had)
+  matching.make_up(edit draft, allowance, alike + later, dealt.map(hand => hand.number) + had)
   true
 }
 
-// Offers free trees to some alike orders in turn, a survivor at a time, so that they share them.
-pub fn Matcher.improve_in_step(edit self, edit draft: Draft, alike: [Size]) {
-  for _ in 0..most_steps {
-    var is_improving = false
-    for order in alike {
-      if @improve(edit draft, order, most: 1) { is_improving = true }
-    }
-
-    if not is_improving { break }
-  }
-}
-
-fn Matcher.hand(self, draft: Draft, order: Size) -> Hand {
+fn hand_of(draft: Draft, order: Size) -> Hand {
   Hand {
     ordered: draft.ledger.orders[order].trees,
     number: draft.ledger.expected(order),
     promised: draft.ledger.promised.get(order) else 0,
     first_promised: draft.ledger.first_promised[order],
-    lots: @lots(draft, order, tag => tag.movable()),
-    kept: @lots(draft, order, tag => tag.still_kept()),
+    lots: lots_of(draft, order, tag => tag.movable()),
+    kept: lots_of(draft, order, tag => tag.still_kept()),
   }
 }
 
 // A lot for each of an order's options that has any of these trees.
-fn Matcher.lots(self, draft: Draft, order: Size, trees_of: fn(Tag) -> Int) -> List<Lot> {
+fn lots_of(draft: Draft, order: Size, trees_of: fn(Tag) -> Int) -> List<Lot> {
   var lots = List<Lot>()
   for option, at in draft.options[order] {
     tag = draft.tag(at)
@@ -76,7 +69,7 @@ fn Matcher.lots(self, draft: Draft, order: Size, trees_of: fn(Tag) -> Int) -> Li
 }
 
 // Those of the last order come first.
-fn Matcher.rival_lots(self, draft: Draft, order: Size, later: [Size]) -> List<RivalLot> {
+fn rival_lots(draft: Draft, order: Size, later: [Size]) -> List<RivalLot> {
   places = Map.of_pairs(List.filled_by(later.size, place => (later[place], place)))
   var rivals = List<RivalLot>()
   for option, at in draft.options[order] {

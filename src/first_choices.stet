@@ -1,6 +1,10 @@
 // Among equals, a short order has first claim on the trees of its first choice. Chains and trades
 // only see to it that nobody loses a tree, so this keeps them off those trees, or takes them back.
-part of matching
+import ./allowance { Allowance, Saved }
+import ./draft { Draft, most_steps }
+import ./growth { certain }
+import ./ledger { Ledger, Tag, Transfer }
+import ./priority
 
 // Rounding alone can put an order up to this many survivors ahead of an equal.
 const leeway = 2
@@ -20,51 +24,73 @@ fn lead(ledger: Ledger, order: Size, short: Size) -> Int {
   (ledger.expected(order) * theirs - ledger.expected(short) * ours) / (ours + theirs)
 }
 
-// Stops these equals from being given the first choice of a `guarded` one that's short now, as a
-// substitute. Once their shares are settled, it stops those with a larger fraction too.
-pub fn Matcher.guard(
-  edit self,
+// While these equals are being served, none is given the first choice of one of the `short` ones as
+// a substitute.
+pub fn saved_while_serving(
   draft: Draft,
+  allowance: Allowance,
   equals: [Size],
-  guarded: [Size],
-  is_settled: Bool = false,
+  short: [Size],
+) -> Allowance {
+  var saving = copy allowance
+  save(draft, edit saving, equals, short, (tag, _) => tag.choice > 0)
+  saving
+}
+
+// Once these equals' shares are settled, a short one's first choice is saved from those that have
+// it as a substitute, and also from those that are ahead of it. Later requests then can't move them
+// onto it. Handing those trees back would cost an order its own, which a sale must never do to a
+// contract.
+pub fn save_once_settled(draft: Draft, edit allowance: Allowance, equals: [Size]) {
+  save(
+    draft,
+    edit allowance,
+    equals,
+    equals.filter(order => draft.ledger.is_short(order)),
+    (tag, short) => tag.choice > 0 or lead(draft.ledger, tag.order, short) >= leeway,
+  )
+}
+
+// Saves each count of a first choice for the neediest of the `short` orders that wants it. It's
+// saved from an equal whose tag on it `must_leave` the trees to that order.
+fn save(
+  draft: Draft,
+  edit allowance: Allowance,
+  equals: [Size],
+  short: [Size],
+  must_leave: fn(Tag, Size) -> Bool,
 ) {
-  var neediest = Map<Size, Size>()  // by count
-  for order in guarded.sorted_by(order => fraction_filled(draft.ledger, order)) {
-    if not draft.ledger.is_short(order) { continue }
+  if short.is_empty() { return }
+
+  var neediest = Saved()
+  for order in short.sorted_by(order => fraction_filled(draft.ledger, order)) {
     for at in draft.first_options(order) { _ = neediest.get_or_insert(draft.tag(at).count, order) }
   }
 
   for order in equals {
+    var saved = Saved()
     for at in draft.options[order] {
       tag = draft.tag(at)
-      @saved_for[at] = none
-      short = neediest.get(tag.count) else continue
-      if tag.choice > 0 or (is_settled and lead(draft.ledger, order, short) >= leeway) {
-        @saved_for[at] = short
+      if neediest.get(tag.count) is some(needy) and must_leave(tag, needy) {
+        saved[tag.count] = needy
       }
     }
+
+    allowance.save_from(order, saved)
   }
 }
 
-// Whether the free trees on a tag's count would give a survivor to the equal they're saved for.
-fn Matcher.is_spoken_for(self, draft: Draft, at: Size) -> Bool {
-  tag = draft.tag(at)
-  short = @saved_for[at] else return false
-  draft.ledger.is_short(short) and draft.ledger.free[tag.count] * tag.survival >= certain
-}
-
 // Those of these equals that are short, while another has their first choice as a substitute.
-pub fn Matcher.displaced(self, draft: Draft, equals: [Size]) -> List<Size> {
+pub fn displaced(draft: Draft, allowance: Allowance, equals: [Size]) -> List<Size> {
   members = Set.of(equals)
-  equals.filter(order => not @trees_due(draft, order, members, :misplaced).is_empty())
+  equals.filter(order => not transfers_due(draft, allowance, order, members, :misplaced).is_empty())
 }
 
 // The trees of a short order's first choice that its equals should hand over: their substitutes,
 // and as many others as put them ahead of it. They keep what they were promised.
-fn Matcher.trees_due(
-  self,
+fn transfers_due(
   draft: Draft,
+  allowance: Allowance,
   order: Size,
   equals: Set<Size>,
   dues: Dues,
@@ -78,7 +104,7 @@ fn Matcher.trees_due(
       var cover = draft.ledger.spare_cover(held)
       if held.choice == 0 {
         ahead = lead(draft.ledger, held.order, order)
-        if ahead < leeway or (dues is :misplaced and @saved_for[from] is none) { continue }
+        if ahead < leeway or (dues is :misplaced and not allowance.is_saved(held)) { continue }
         cover = min(cover, ahead * certain)
       }
 
@@ -91,7 +117,7 @@ fn Matcher.trees_due(
 }
 
 // Has these equals hand over the trees that are due to the short ones. Returns whether any did.
-pub fn Matcher.return_first_choices(edit self, edit draft: Draft, equals: [Size]) -> Bool {
+pub fn hand_over(edit draft: Draft, allowance: Allowance, equals: [Size]) -> Bool {
   claim result or identical(draft.ledger, old draft.ledger)
 
   members = Set.of(equals)
@@ -100,7 +126,7 @@ pub fn Matcher.return_first_choices(edit self, edit draft: Draft, equals: [Size]
     for _ in 0..most_steps {
       var is_changing = false
       for order in equals.sorted_by(order => fraction_filled(draft.ledger, order)) {
-        if @take_some_due(edit draft, order, members, dues) { is_changing = true }
+        if take_some_due(edit draft, allowance, order, members, dues) { is_changing = true }
       }
 
       if not is_changing { break }
@@ -113,9 +139,9 @@ pub fn Matcher.return_first_choices(edit self, edit draft: Draft, equals: [Size]
 
 // Gives an order some of the trees that it's due, or returns false if they don't make a survivor.
 // They come a part at a time, so that those who hold them give them up evenly.
-fn Matcher.take_some_due(
-  edit self,
+fn take_some_due(
   edit draft: Draft,
+  allowance: Allowance,
   order: Size,
   equals: Set<Size>,
   dues: Dues,
@@ -123,7 +149,7 @@ fn Matcher.take_some_due(
   claim result or identical(draft.ledger, old draft.ledger)
 
   // The worst choice is given up first, then the largest fraction's, and then the last listed's.
-  in_turn = @trees_due(draft, order, equals, dues).sorted_by(due => {
+  in_turn = transfers_due(draft, allowance, order, equals, dues).sorted_by(due => {
     held = draft.tag(due.from)
     (-held.choice, -fraction_filled(draft.ledger, held.order), -held.order)
   })

@@ -3,14 +3,16 @@
 // Taking each tree from the last request that holds one that helps comes to the same thing as
 // letting the requests reclaim their trees, starting from the first. Equals take turns a tree at a
 // time, and as in proportion.stet, a bisection finds where that would end.
+import ./allowance { Allowance, any_choice }
 import ./draft { Draft }
 import ./farm { Trees }
 import ./growth { certain }
 import ./ledger { Ledger }
-import ./matching { DeadEnds, Matcher }
+import ./matching { Matcher }
 import ./priority { PassedOver, Rank, fraction }
 import ./proportion
 import ./rules
+import ./trades
 
 data Stake {
   order: Size,
@@ -32,32 +34,34 @@ pub fn reclaim_tags(edit ledger: Ledger, tiers: [List<Size>]) -> Bool {
 
   // Most get everything back, and only those that compete for what's missing have to take turns.
   var draft = matching.draft_for_reclaiming(ledger)
-  var matcher = Matcher.for_reclaiming(draft)
+  reserved = matching.reserved_cover(draft)
   requests = tiers.flat_map(tier => tier)
-  var crowded = reclaim_all(edit draft, edit matcher, requests)
+  strict = Allowance(ledger)
+  flexible = strict.up_to(any_choice, requests)
+  var crowded = reclaim_all(edit draft, Matcher.for_reclaiming(draft, flexible, reserved), requests)
   for _ in 0..proportion.most_rounds {
     contracts = crowded.keys().filter(order => order < draft.ledger.promised.size)
-    if not matcher.trade_for_hardier(edit draft, contracts) { break }
-    crowded = reclaim_all(edit draft, edit matcher, requests)
+    if not trades.trade_for_hardier(edit draft, strict, contracts) { break }
+    crowded = reclaim_all(edit draft, Matcher.for_reclaiming(draft, flexible, reserved), requests)
   }
 
+  var matcher = Matcher.for_reclaiming(draft, flexible, reserved)
   rivals = tiers.map(tier => tier.filter(order => crowded.has(order)))
   for tier in rivals { matcher.let_go(edit draft, tier) }
   for tier in rivals { reclaim_evenly(edit draft, edit matcher, tier) }
 
   // From here on, nobody is moved to a worse choice.
-  for tier in tiers { matcher.allow(tier, 0) }
+  matcher = Matcher.for_reclaiming(draft, strict, reserved)
   for order in rivals.flat_map(tier => tier) { matcher.reclaim_better(edit draft, order) }
   ledger = draft.ledger
   true
 }
 
 // Returns the requests that are still owed trees, and the orders that they compete with.
-fn reclaim_all(edit draft: Draft, edit matcher: Matcher, requests: [Size]) -> Set<Size> {
-  matcher.dead_ends = DeadEnds(draft)
+fn reclaim_all(edit draft: Draft, take matcher: Matcher, requests: [Size]) -> Set<Size> {
   var crowded = Set<Size>()
   for order in requests {
-    crowded.extend(matcher.reclaim(edit draft, order, matcher.trees_claimed(draft, order)))
+    crowded.extend(matcher.reclaim(edit draft, order, matching.trees_claimed(draft, order)))
   }
 
   crowded
@@ -69,7 +73,7 @@ fn reclaim_evenly(edit draft: Draft, edit matcher: Matcher, equals: [Size]) {
   stakes = equals.map(order => Stake {
     order,
     ordered: draft.ledger.orders[order].trees,
-    trees: matcher.trees_claimed(draft, order),
+    trees: matching.trees_claimed(draft, order),
     top_level,
   })
 
@@ -158,7 +162,7 @@ pub fn trees_for(ledger: Ledger, ranks: [Rank], passed: PassedOver) -> Map<Size,
 
 // Where losses differ, later moves can leave a contract without some trees that it took, or with
 // others that would do as well. This gives some of those back, or returns false if there are none.
-pub fn give_back(edit draft: Draft, edit matcher: Matcher, ranks: [Rank]) -> Bool {
+pub fn give_back(edit draft: Draft, allowance: Allowance, ranks: [Rank]) -> Bool {
   claim result or identical(draft.ledger, old draft.ledger)
   claim result
     or rules.are_losses_to_contracts(draft.ledger.farm, draft.ledger.tags, draft.ledger.free)
@@ -168,14 +172,14 @@ pub fn give_back(edit draft: Draft, edit matcher: Matcher, ranks: [Rank]) -> Boo
   owed = owed_tags(draft.ledger)
   loose = loose_trees(draft.ledger)
   if owed.any(at => loose[draft.tag(at).count] > 0) {
-    give_back_in_turn(edit draft, edit matcher, ranks, owed)
+    give_back_in_turn(edit draft, ranks, owed)
     return true
   }
 
   for at in owed.sorted_by(at => ranks[draft.tag(at).order]) {
     tag = draft.tag(at)
-    if matcher.step_aside(edit draft, tag.count, 1, tag.owed(), loose) {
-      give_back_in_turn(edit draft, edit matcher, ranks, owed)
+    if matching.step_aside(edit draft, allowance, tag.count, 1, tag.owed(), loose) {
+      give_back_in_turn(edit draft, ranks, owed)
       return true
     }
   }
@@ -197,15 +201,15 @@ fn owed_tags(ledger: Ledger) -> List<Size> {
 }
 
 // Gives these tags the loose trees on their counts.
-fn give_back_in_turn(edit draft: Draft, edit matcher: Matcher, ranks: [Rank], tags: [Size]) {
-  var owed = tags.filter(at => matcher.loose_trees(draft, draft.tag(at).count) > 0)
+fn give_back_in_turn(edit draft: Draft, ranks: [Rank], tags: [Size]) {
+  var owed = tags.filter(at => matching.loose_trees(draft, draft.tag(at).count) > 0)
   var held = kept_by_order(draft.ledger)
   while owed.min_by(at => turn(draft.ledger, ranks, at, held[draft.tag(at).order] + 1))
       is some(at) {
     tag = draft.tag(at)
-    loose = matcher.loose_trees(draft, tag.count)
+    loose = matching.loose_trees(draft, tag.count)
     trees = min(min(tag.owed(), loose), step(loose, owed.size))
-    matcher.give_back(edit draft, at, trees)
+    matching.give_back(edit draft, at, trees)
     held[tag.order] += trees
     if trees == 0 { owed.retain(other => other != at) }
   }

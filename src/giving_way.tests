@@ -169,8 +169,7 @@ test "trees that a contract lets go are given back in turn, even if another requ
   ledger.tag_free(4, 3)
   ranks = priority.ranks(ledger)
   var draft = Draft(ledger)
-  var matcher = Matcher(draft)
-  expect give_back(edit draft, edit matcher, ranks)
+  expect give_back(edit draft, Allowance(ledger), ranks)
   expect draft.ledger.tags.map(tag => tag.trees) == [5, 0, 3, 2, 0]
-  expect not give_back(edit draft, edit matcher, ranks)
+  expect not give_back(edit draft, Allowance(ledger), ranks)
 }

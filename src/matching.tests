@@ -13,8 +13,7 @@ test "an order takes from the last of the later ones first, which then looks for
   for (at, trees) in [(1, 10), (2, 10), (4, 3)] { ledger.tag_free(at, trees) }
 
   var draft = Draft(ledger)
-  var matcher = Matcher(draft)
-  matcher.take_from_later(edit draft, 0, 5, [1, 2])
+  take_from_later(edit draft, Allowance(ledger), 0, 5, [1, 2])
   expect List.filled_by(4, at => draft.ledger.expected(at)) == [5, 10, 8, 3]
 }
 
@@ -32,9 +31,7 @@ test "an order that has trees to spare hands one over without replacing it" {
   for (at, trees) in [(2, 1), (4, 1), (5, 15)] { ledger.tag_free(at, trees) }
 
   var draft = Draft(ledger)
-  var matcher = Matcher(draft)
-  matcher.allow([1], 1)
-  matcher.take_from_later(edit draft, 0, 2, [1, 2])
+  take_from_later(edit draft, Allowance(ledger).up_to(1, [1]), 0, 2, [1, 2])
   expect List.filled_by(3, at => draft.ledger.expected(at)) == [2, 1, 2]
 }
 
@@ -53,15 +50,15 @@ fn all_expected(ledger: Ledger) -> List<Int> {
 
 fn check_making_room(edit rng: random.Rng) {
   var draft = Draft(untidy_ledger(edit rng))
-  var matcher = Matcher(draft)
+  var allowance = Allowance(draft.ledger)
   for at in 0..draft.ledger.orders.size {
     before = all_expected(draft.ledger)
-    matcher.dead_ends = DeadEnds(draft)
-    matcher.allow([at], rng.below(3))
+    allowance = allowance.up_to(rng.below(3), [at])
     if rng.below(2) == 0 {
+      var matcher = Matcher(draft, allowance)
       _ = matcher.fill(edit draft, at, before[at] + rng.below(10))
     } else {
-      matcher.upgrade(edit draft, at, rng.below(2))
+      upgrade(edit draft, allowance, at, rng.below(2))
     }
 
     for other, trees in all_expected(draft.ledger) { expect trees >= before[other] }
@@ -80,7 +77,8 @@ test "an order is moved to make room, but only off the trees that it hasn't kept
   ledger.tag_free(0, 4)
 
   var draft = Draft(ledger)
-  var matcher = Matcher(draft)
+  allowance = Allowance(ledger)
+  var matcher = Matcher(draft, allowance)
   _ = matcher.fill(edit draft, 1, 10)
   expect draft.ledger.tags.map(tag => tag.trees) == [6, 4, 4]
 }

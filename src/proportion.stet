@@ -3,10 +3,12 @@
 //
 // Picture one level that rises for every order at once, where an order stops as its trees run out.
 // Raising it a tree at a time would be slow, so each order's level is found by bisection.
+import ./allowance { Allowance }
 import ./draft { Draft }
 import ./farm { Trees }
 import ./ledger { Ledger }
-import ./matching { DeadEnds, Matcher }
+import ./matching { Matcher, Target }
+import ./trades
 
 // Where losses differ, sharing again can find more trees, and nearly all come in the first few
 // rounds. Without an end, it could go on for hours, gaining a few trees each time.
@@ -30,27 +32,26 @@ fn Portion.is_well_below(self, ledger: Ledger, level: Int) -> Bool {
   ledger.expected(@order) < @at_level(level) - 3
 }
 
-pub fn divide(edit draft: Draft, edit matcher: Matcher, orders: [Size]) {
-  var rivals = divide_without_trades(edit draft, edit matcher, orders)
+pub fn divide(edit draft: Draft, allowance: Allowance, orders: [Size]) {
+  var rivals = divide_without_trades(edit draft, allowance, orders)
   for _ in 0..most_rounds {
-    if not matcher.trade_for_hardier(edit draft, rivals) { break }
+    if not trades.trade_for_hardier(edit draft, allowance, rivals) { break }
     before = orders.sum(order => draft.ledger.expected(order))
-    rivals = divide_without_trades(edit draft, edit matcher, orders)
+    rivals = divide_without_trades(edit draft, allowance, orders)
     if orders.sum(order => draft.ledger.expected(order)) == before { break }
   }
 }
 
 // Returns the orders that are still short, and those that they compete with.
-fn divide_without_trades(edit draft: Draft, edit matcher: Matcher, orders: [Size]) -> List<Size> {
+fn divide_without_trades(edit draft: Draft, allowance: Allowance, orders: [Size]) -> List<Size> {
   var open = orders.filter(order => draft.ledger.is_short(order)), rivals = Set<Size>()
-  for _ in 0..most_rounds {
+  for round in 1..=most_rounds {
     if open.is_empty() { break }
-    fill_evenly(edit draft, edit matcher, open)
+    fill_evenly(edit draft, allowance, open)
 
     // Where losses differ, an order can seem crowded when it still has room. So each one is offered
     // another tree, and those that get it share again.
-    matcher.dead_ends = DeadEnds(draft)
-    var with_room = List<Size>()
+    var matcher = Matcher(draft, allowance), with_room = List<Size>()
     for order in open {
       if not draft.ledger.is_short(order) { continue }
       blocked = matcher.fill(edit draft, order, draft.ledger.expected(order) + 1)
@@ -59,16 +60,18 @@ fn divide_without_trades(edit draft: Draft, edit matcher: Matcher, orders: [Size
     }
 
     open = with_room
-  }
+    if round < most_rounds { continue }
 
-  for order in open {
-    rivals.extend(matcher.fill(edit draft, order, draft.ledger.orders[order].trees))
+    // After the last round, they take what they can in turn.
+    for order in open {
+      rivals.extend(matcher.fill(edit draft, order, draft.ledger.orders[order].trees))
+    }
   }
 
   rivals.keys()
 }
 
-fn fill_evenly(edit draft: Draft, edit matcher: Matcher, orders: [Size]) {
+fn fill_evenly(edit draft: Draft, allowance: Allowance, orders: [Size]) {
   // With as many levels as the largest order has trees, no order gains two trees in one level.
   top_level = orders.map(order => draft.ledger.orders[order].trees).max() else return
   portions = orders.map(order => Portion {
@@ -78,7 +81,7 @@ fn fill_evenly(edit draft: Draft, edit matcher: Matcher, orders: [Size]) {
     top_level,
   })
 
-  matcher.dead_ends = DeadEnds(draft)
+  var matcher = Matcher(draft, allowance)
   (crowded, roomy) = try_level(edit draft, edit matcher, portions, top_level)
   divide_between(edit draft, edit matcher, crowded, 0, top_level)
   raise(edit draft, edit matcher, roomy, top_level)
@@ -101,9 +104,7 @@ fn divide_between(
     if retries > 0
         and portions.size > 1
         and portions.any(portion => portion.is_well_below(draft.ledger, low)) {
-      for portion in portions { draft.trim(portion.order, portion.already_has) }
-
-      matcher.dead_ends = DeadEnds(draft)
+      matcher.cut_back(edit draft, starting_points(portions))
       divide_between(edit draft, edit matcher, portions, 0, low, retries - 1)
       return
     }
@@ -133,18 +134,15 @@ fn try_level(
   portions: [Portion],
   level: Int,
 ) -> (List<Portion>, List<Portion>) {
-  var crowded = Set<Size>()
-  matcher.on_trial(edit draft, (edit tester, edit trial) => {
-    for portion in portions {
-      if crowded.has(portion.order) { continue }
-      crowded.extend(tester.fill(edit trial, portion.order, portion.at_level(level)))
-    }
-
-    for portion in portions { trial.trim(portion.order, portion.already_has) }
-  })
-
+  targets =
+    portions.map(portion => Target { order: portion.order, number: portion.at_level(level) })
+  crowded = matcher.crowded_at(edit draft, targets, left_with: starting_points(portions))
   (
     portions.filter(portion => crowded.has(portion.order)),
     portions.filter(portion => not crowded.has(portion.order)),
   )
+}
+
+fn starting_points(portions: [Portion]) -> List<Target> {
+  portions.map(portion => Target { order: portion.order, number: portion.already_has })
 }

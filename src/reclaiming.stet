@@ -19,24 +19,33 @@ fn has_trees_to_give(first_claimant: Size, tag: Tag) -> Bool {
   if tag.order >= first_claimant { tag.trees > 0 } else { tag.movable() > 0 }
 }
 
-// A Matcher in which the orders that aren't confirmed yet reclaim the trees that they're owed.
-pub fn Matcher.for_reclaiming(draft: Draft) -> Matcher {
-  var matcher = Matcher { ..Matcher(draft), first_claimant: draft.ledger.promised.size }
-  for order in draft.ledger.promised.size..draft.ledger.orders.size {
-    matcher.last_choice[order] = draft.ledger.orders[order].accepts.size - 1
-  }
-
-  matcher.reserved = List.filled_by(draft.ledger.promised.size, order => {
+// For each contract, the cover that it has now up to each of its choices.
+pub fn reserved_cover(draft: Draft) -> List<List<Int>> {
+  List.filled_by(draft.ledger.promised.size, order => {
     List.filled_by(
       draft.ledger.orders[order].accepts.size,
-      choice => matcher.cover_up_to(draft, order, choice),
+      choice => cover_up_to(draft, order, choice),
     )
   })
-
-  matcher
 }
 
-fn Matcher.cover_up_to(self, draft: Draft, order: Size, choice: Size) -> Int {
+// A Matcher in which the orders that aren't confirmed yet reclaim the trees that they're owed.
+pub fn Matcher.for_reclaiming(
+  draft: Draft,
+  allowance: read Allowance,
+  reserved: [List<Int>],
+) -> Matcher {
+  from allowance
+
+  Matcher {
+    allowance,
+    dead_ends: DeadEnds(draft),
+    first_claimant: reserved.size,
+    reserved: copy reserved,
+  }
+}
+
+fn cover_up_to(draft: Draft, order: Size, choice: Size) -> Int {
   draft.options[order].sum(at => {
     tag = draft.tag(at)
     if tag.choice <= choice { tag.trees * tag.survival } else { 0 }
@@ -48,7 +57,7 @@ fn Matcher.cover_up_to(self, draft: Draft, order: Size, choice: Size) -> Int {
 fn Matcher.trees_above(self, draft: Draft, held: Tag, worse: Size) -> Int {
   var trees: Int = held.trees
   for choice in held.choice..worse {
-    gained = @cover_up_to(draft, held.order, choice) - @reserved[held.order][choice]
+    gained = cover_up_to(draft, held.order, choice) - @reserved[held.order][choice]
     trees = min(trees, gained / held.survival)
   }
 
@@ -83,7 +92,7 @@ fn Matcher.worth(self, tag: Tag) -> growth.Survival {
 }
 
 // All the trees that a claimant had.
-pub fn Matcher.trees_claimed(self, draft: Draft, order: Size) -> Int {
+pub fn trees_claimed(draft: Draft, order: Size) -> Int {
   draft.options[order].sum(at => Int(draft.tag(at).kept))
 }
 
@@ -101,7 +110,7 @@ pub fn Matcher.reclaim(edit self, edit draft: Draft, order: Size, target: Int) -
 
   for _ in 0..most_steps {
     if missing <= 0 { return [] }
-    match @find_chain(draft, order) {
+    match @find_chain(draft, order, any_choice) {
       :chain(chain) => {
         wanted = min(missing, @capacity(draft, chain))
         @shift(edit draft, chain, @amounts(draft, chain, wanted * certain))
@@ -124,16 +133,14 @@ pub fn Matcher.reclaim_better(edit self, edit draft: Draft, order: Size) {
     if worse.trees == 0 or draft.tag(best_owed).choice >= worse.choice { continue }
 
     draft.give_way(at, worse.trees)
-    @last_choice[order] = worse.choice - 1
     @dead_ends = DeadEnds(draft)
     for _ in 0..most_steps {
-      :chain(chain) = @find_chain(draft, order) else break
+      :chain(chain) = @find_chain(draft, order, worse.choice - 1) else break
       trees = @amounts(draft, chain, @capacity(draft, chain) * certain)
       if trees[0] > trees[chain.size - 1] { break }
       @shift(edit draft, chain, trees)
     }
 
-    @last_choice[order] = 0
     draft.tag_free(at, worse.trees)
   }
 }
@@ -148,22 +155,22 @@ pub fn Matcher.let_go(edit self, edit draft: Draft, orders: [Size]) {
 }
 
 // A count's free trees, and those that requests have been given and could give up.
-pub fn Matcher.loose_trees(self, draft: Draft, count: Size) -> Int {
-  draft.ledger.free[count] + @requests_on(draft, count).sum(at => Int(draft.tag(at).movable()))
+pub fn loose_trees(draft: Draft, count: Size) -> Int {
+  draft.ledger.free[count] + requests_on(draft, count).sum(at => Int(draft.tag(at).movable()))
 }
 
 // Gives a tag back some loose trees. Its order then frees any that it had in their place.
-pub fn Matcher.give_back(edit self, edit draft: Draft, at: Size, trees: Int) {
+pub fn give_back(edit draft: Draft, at: Size, trees: Int) {
   order = draft.tag(at).order
-  @take_loose(edit draft, at, trees)
+  take_loose(edit draft, at, trees)
   draft.trim(order, min(draft.ledger.expected(order), draft.ledger.orders[order].trees))
 }
 
 // Moves a contract off `least` to `most` of a count's trees, to `loose` ones that it likes as much.
 // Unlike a chain, this can add up trees from several counts. Returns whether it freed any.
-pub fn Matcher.step_aside(
-  edit self,
+pub fn step_aside(
   edit draft: Draft,
+  allowance: Allowance,
   count: Size,
   least: Int,
   most: Int,
@@ -183,10 +190,10 @@ pub fn Matcher.step_aside(
 
     expected = draft.ledger.expected(held.order)
     cover = draft.ledger.cover[held.order] + trees * held.survival
-    @take_free(edit draft, held.order, cover, held.choice)
+    free_trees.tag(edit draft, allowance, held.order, cover, held.choice)
     for other in as_good {
       missing = max(0, cover - draft.ledger.cover[held.order])
-      @take_loose(edit draft, other, missing.ceil_div(draft.tag(other).survival))
+      take_loose(edit draft, other, missing.ceil_div(draft.tag(other).survival))
     }
 
     draft.release(at, trees)
@@ -198,15 +205,15 @@ pub fn Matcher.step_aside(
 }
 
 // Adds up to this many trees to a tag: free ones, and then those that requests could give up.
-fn Matcher.take_loose(edit self, edit draft: Draft, at: Size, most: Int) {
+fn take_loose(edit draft: Draft, at: Size, most: Int) {
   count = draft.tag(at).count
-  for theirs in reverse @requests_on(draft, count) {
+  for theirs in reverse requests_on(draft, count) {
     draft.release(theirs, max(0, most - draft.ledger.free[count]))
   }
 
   draft.tag_free(at, most)
 }
 
-fn Matcher.requests_on(self, draft: Draft, count: Size) -> List<Size> {
+fn requests_on(draft: Draft, count: Size) -> List<Size> {
   draft.holders[count].filter(at => draft.tag(at).order >= draft.ledger.farm.contracts.size)
 }

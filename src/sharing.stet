@@ -1,9 +1,13 @@
 // Decides who is served first.
+import ./allowance { Allowance, any_choice }
 import ./draft { Draft }
+import ./evening
 import ./farm { Choice, Grade }
+import ./first_choices
+import ./free_trees { offer_leftovers }
 import ./giving_way
 import ./ledger { Ledger }
-import ./matching { Matcher }
+import ./matching
 import ./priority { Rank }
 import ./proportion
 import ./rules
@@ -19,7 +23,8 @@ pub fn serve_new_orders(edit ledger: Ledger, commitment: Commitment) {
   claim rules.are_losses_to_contracts(ledger.farm, ledger.tags, ledger.free)
 
   ranks = priority.ranks(ledger)
-  var served = tiers(ranks, 0, ledger.promised.size).flat_map(tier => tier)
+  old_tiers = tiers(ranks, 0, ledger.promised.size)
+  var served = old_tiers.flat_map(tier => tier)
   var new_tiers = tiers(ranks, ledger.promised.size, ledger.orders.size)
   has_reclaimed = commitment is :uncommitted and giving_way.reclaim_tags(edit ledger, new_tiers)
 
@@ -27,34 +32,35 @@ pub fn serve_new_orders(edit ledger: Ledger, commitment: Commitment) {
   new_tiers.retain(tier => not ranks[tier[0]].is_on_hold)
 
   var draft = Draft(ledger)
-  var matcher = Matcher.new(draft)
-  guard_settled(draft, edit matcher, ranks, served)
+  var allowance = Allowance(ledger)
+  for tier in old_tiers { first_choices.save_once_settled(draft, edit allowance, tier) }
+
   for tier in new_tiers {
-    serve_tier(edit draft, edit matcher, tier, served, commitment)
+    serve_tier(edit draft, allowance, tier, served, commitment)
     served.extend(tier)
     match commitment {
-      :signed => offer_leftovers(edit draft, edit matcher, served)
+      :signed => offer_leftovers(edit draft, allowance, served)
       // A request never costs an order with a higher priority its better choice. So each tier is
       // settled, even if it has to give trees back, before the next is served.
       :uncommitted => {
-        upgrade(edit draft, edit matcher, [tier])
-        offer_leftovers(edit draft, edit matcher, served)
-        settle(edit draft, edit matcher, ranks, served, tier, ranks[tier[0]])
-        guard_settled(draft, edit matcher, ranks, tier)
+        upgrade(edit draft, allowance, [tier])
+        offer_leftovers(edit draft, allowance, served)
+        settle(edit draft, allowance, ranks, served, tier, ranks[tier[0]])
+        first_choices.save_once_settled(draft, edit allowance, tier)
       }
     }
   }
 
   // Any contract can move another to a substitute, so theirs aren't settled until all are served.
   if commitment is :signed {
-    upgrade(edit draft, edit matcher, new_tiers)
-    offer_leftovers(edit draft, edit matcher, served)
+    upgrade(edit draft, allowance, new_tiers)
+    offer_leftovers(edit draft, allowance, served)
   }
 
   // If every request is on hold, the contracts may not have been moved at all. They're left as they
   // are then, since evening them out again could shift an odd tree.
   unsettled = if has_reclaimed or not new_tiers.is_empty() { served[..] } else { [] }
-  settle(edit draft, edit matcher, ranks, served, unsettled, none)
+  settle(edit draft, allowance, ranks, served, unsettled, none)
   ledger = draft.ledger
 }
 
@@ -63,80 +69,64 @@ pub fn serve_new_orders(edit ledger: Ledger, commitment: Commitment) {
 // first choices of its short orders guarded.
 fn serve_tier(
   edit draft: Draft,
-  edit matcher: Matcher,
+  allowance: Allowance,
   tier: [Size],
   earlier: [Size],
   commitment: Commitment,
 ) {
   var guarded = List<Size>()
   loop {
-    share(edit draft, edit matcher, tier, guarded)
+    share(edit draft, allowance, tier, guarded)
 
     // A contract is given a substitute sooner than let another go short.
     if commitment is :signed {
-      served = earlier + tier
-      matcher.allow(served, most_choices(draft.ledger, served) - 1)
-      divide(edit draft, edit matcher, tier, guarded)
-      matcher.allow(served, 0)
+      divide(edit draft, allowance.up_to(any_choice, earlier + tier), tier, guarded)
     }
 
-    if matcher.displaced(draft, tier).all(order => guarded.has(order)) { break }
+    if first_choices.displaced(draft, allowance, tier).all(order => guarded.has(order)) { break }
     guarded = tier.filter(order => guarded.has(order) or draft.ledger.is_short(order))
     for order in tier { draft.trim(order, 0) }
-    offer_leftovers(edit draft, edit matcher, earlier)
+    offer_leftovers(edit draft, allowance, earlier)
   }
 }
 
 // Everyone in a tier is offered their first choice before anyone is offered a substitute.
-fn share(edit draft: Draft, edit matcher: Matcher, tier: [Size], guarded: [Size] = []) {
+fn share(edit draft: Draft, allowance: Allowance, tier: [Size], guarded: [Size] = []) {
   for choice in 0..most_choices(draft.ledger, tier) {
-    matcher.allow(tier, choice)
-    divide(edit draft, edit matcher, tier, guarded)
+    divide(edit draft, allowance.up_to(choice, tier), tier, guarded)
   }
-
-  matcher.allow(tier, 0)
 }
 
 // The first choice of a `guarded` order is only offered as a substitute once that order is full.
-fn divide(edit draft: Draft, edit matcher: Matcher, tier: [Size], guarded: [Size]) {
+fn divide(edit draft: Draft, allowance: Allowance, tier: [Size], guarded: [Size]) {
   loop {
     short = guarded.filter(order => draft.ledger.is_short(order))
-    matcher.guard(draft, tier, short)
-    proportion.divide(edit draft, edit matcher, tier)
+    saving = first_choices.saved_while_serving(draft, allowance, tier, short)
+    proportion.divide(edit draft, saving, tier)
     if short.all(order => draft.ledger.is_short(order)) { break }
-  }
-
-  matcher.guard(draft, tier, [])
-}
-
-// Keeps later requests from moving these orders onto the first choice of a short equal. Handing
-// those trees back would cost an order its own, which a sale must never do to a contract.
-fn guard_settled(draft: Draft, edit matcher: Matcher, ranks: [Rank], orders: [Size]) {
-  for equals in orders.chunks_by(order => ranks[order]) {
-    matcher.guard(draft, equals, equals, is_settled: true)
   }
 }
 
 // Takes back the substitutes that these tiers needn't have. Each may move the later ones to
 // substitutes in its place, and first choices are seen to before second ones.
-fn upgrade(edit draft: Draft, edit matcher: Matcher, in_turn: [List<Size>]) {
-  for tier in in_turn { matcher.allow(tier, most_choices(draft.ledger, tier) - 1) }
-  for tier in in_turn {
-    matcher.allow(tier, 0)
+fn upgrade(edit draft: Draft, allowance: Allowance, in_turn: [List<Size>]) {
+  for place, tier in in_turn {
+    moving_later = allowance.up_to(any_choice, in_turn[place + 1..].flat_map(later => later))
     for choice in 0..most_choices(draft.ledger, tier) - 1 {
-      for order in tier { matcher.upgrade(edit draft, order, choice) }
+      for order in tier { matching.upgrade(edit draft, moving_later, order, choice) }
     }
   }
 
-  // Where losses differ, that can free trees, which equals have to share.
-  for tier in in_turn { share(edit draft, edit matcher, tier) }
+  // Where losses differ, that can free trees, which equals have to share. A trade is made before
+  // anyone is known to want the trees that it frees, so it mustn't hand out substitutes again.
+  for tier in in_turn { share(edit draft, allowance.without_trading_down(), tier) }
 }
 
 // Restores priority, gives those of these `orders` that are alike the same mix, and returns their
 // first choices. Each of the three can upset the others, so they take turns.
 fn settle(
   edit draft: Draft,
-  edit matcher: Matcher,
+  allowance: Allowance,
   ranks: [Rank],
   served: [Size],
   orders: [Size],
@@ -149,13 +139,13 @@ fn settle(
   }
 
   groups = alike_groups(draft.ledger, ranks, orders)
-  restore_priority(edit draft, edit matcher, ranks, served, last)
+  restore_priority(edit draft, allowance, ranks, served, last)
   for _ in 0..most_turns {
-    has_returned = return_first_choices(edit draft, edit matcher, ranks, orders)
-    has_evened = even_out(edit draft, edit matcher, ranks, served, groups)
+    has_returned = return_first_choices(edit draft, allowance, ranks, orders)
+    has_evened = even_out(edit draft, allowance, ranks, served, groups)
     if not (has_returned or has_evened) { break }
-    offer_leftovers(edit draft, edit matcher, served)
-    restore_priority(edit draft, edit matcher, ranks, served, last)
+    offer_leftovers(edit draft, allowance, served)
+    restore_priority(edit draft, allowance, ranks, served, last)
   }
 }
 
@@ -163,7 +153,7 @@ fn settle(
 // whether there were any.
 fn return_first_choices(
   edit draft: Draft,
-  edit matcher: Matcher,
+  allowance: Allowance,
   ranks: [Rank],
   orders: [Size],
 ) -> Bool {
@@ -171,11 +161,11 @@ fn return_first_choices(
 
   var has_changed = false
   for request in orders.filter(order => ranks[order].is_request) {
-    if matcher.upgrade_from_contracts(edit draft, request) { has_changed = true }
+    if matching.upgrade_from_contracts(edit draft, allowance, request) { has_changed = true }
   }
 
   for equals in orders.chunks_by(order => ranks[order]) {
-    if matcher.return_first_choices(edit draft, equals) { has_changed = true }
+    if first_choices.hand_over(edit draft, allowance, equals) { has_changed = true }
   }
 
   has_changed
@@ -184,7 +174,7 @@ fn return_first_choices(
 // Gives the orders in each group the same mix, and returns whether any was dealt again.
 fn even_out(
   edit draft: Draft,
-  edit matcher: Matcher,
+  allowance: Allowance,
   ranks: [Rank],
   served: [Size],
   groups: [List<Size>],
@@ -194,21 +184,18 @@ fn even_out(
   if groups.is_empty() { return false }
 
   // Until there are requests, a contract takes a substitute sooner than let another go short.
-  if not ranks.any(rank => rank.is_request) {
-    matcher.allow(served, most_choices(draft.ledger, served) - 1)
-  }
+  making_up =
+    allowance.up_to(any_choice, if ranks.any(rank => rank.is_request) { [] } else { served })
 
   var has_changed = false
   for alike in groups {
     later = served.filter(other => priority.gives_way(draft.ledger, ranks, other, alike[0]))
-    if matcher.even_out(edit draft, alike, later) { has_changed = true }
+    if evening.even_out(edit draft, making_up, alike, later) { has_changed = true }
   }
-
-  matcher.allow(served, 0)
 
   // Otherwise the first in a group would get all the trees that rounding has freed.
   if has_changed {
-    for alike in groups { matcher.improve_in_step(edit draft, alike) }
+    for alike in groups { free_trees.improve_in_step(edit draft, allowance, alike) }
   }
 
   has_changed
@@ -237,7 +224,7 @@ fn alike_groups(ledger: Ledger, ranks: [Rank], orders: [Size]) -> List<List<Size
 // only loses those again to a contract that gains by it.
 fn restore_priority(
   edit draft: Draft,
-  edit matcher: Matcher,
+  allowance: Allowance,
   ranks: [Rank],
   served: [Size],
   last: Rank?,
@@ -249,27 +236,14 @@ fn restore_priority(
   }
 
   loop {
-    if not giving_way.give_back(edit draft, edit matcher, ranks) {
+    if not giving_way.give_back(edit draft, allowance, ranks) {
       passed = priority.first_passed_over(draft.ledger, ranks, last) else break
       later = served.filter(other => priority.gives_way(draft.ledger, ranks, other, passed.order))
       given_up = giving_way.trees_for(draft.ledger, ranks, passed)
-      matcher.take_from_later(edit draft, passed.order, passed.due, later, given_up)
+      matching.take_from_later(edit draft, allowance, passed.order, passed.due, later, given_up)
     }
 
-    offer_leftovers(edit draft, edit matcher, served)
-  }
-}
-
-// An order frees any trees that don't add up to a whole survivor, and those may be the very trees
-// that an order served before it went without.
-fn offer_leftovers(edit draft: Draft, edit matcher: Matcher, orders: [Size]) {
-  for _ in 0..matching.most_steps {
-    var is_improving = false
-    for order in orders {
-      while matcher.improve(edit draft, order) { is_improving = true }
-    }
-
-    if not is_improving { break }
+    offer_leftovers(edit draft, allowance, served)
   }
 }
 

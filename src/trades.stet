@@ -1,23 +1,25 @@
 // Losses compound, so hardy trees save the most in the hands of the order that waits longest. When
 // two orders hold them the other way around, a trade frees trees that no chain could.
-part of matching
+import ./allowance { Allowance }
+import ./draft { Draft }
+import ./ledger { Transfer }
 
 // Makes each trade that saves a tree, between one of these orders and an order for an earlier year.
 // Every order can expect just as many trees afterward. Returns whether there were any.
-pub fn Matcher.trade_for_hardier(edit self, edit draft: Draft, orders: [Size]) -> Bool {
+pub fn trade_for_hardier(edit draft: Draft, allowance: Allowance, orders: [Size]) -> Bool {
   var has_traded = false
   for order in orders {
     options = draft.options[order]
     for frail in options {
       for hardy in options {
         if draft.tag(frail).movable() == 0
-            or draft.tag(hardy).choice > @last_choice_in_trade(draft.tag(frail)) {
+            or draft.tag(hardy).choice > allowance.last_choice_in_trade(draft.tag(frail)) {
           break
         }
 
         if draft.tag(hardy).survival <= draft.tag(frail).survival { continue }
         for theirs in copy draft.holders[draft.tag(hardy).count] {
-          if @try_trade(edit draft, frail, hardy, theirs) { has_traded = true }
+          if try_trade(edit draft, allowance, frail, hardy, theirs) { has_traded = true }
         }
       }
     }
@@ -26,23 +28,23 @@ pub fn Matcher.trade_for_hardier(edit self, edit draft: Draft, orders: [Size]) -
   has_traded
 }
 
-// A trade is made before anyone is known to want the trees that it frees. So once an order's
-// needless substitutes have been taken back, a trade mustn't hand it more.
-fn Matcher.last_choice_in_trade(self, held: Tag) -> Size {
-  if @is_upgraded[held.order] { held.choice } else { @last_choice_for(held) }
-}
-
 // `frail` and `hardy` are one order's tags, and `theirs` is another order's on the hardy trees.
-fn Matcher.try_trade(edit self, edit draft: Draft, frail: Size, hardy: Size, theirs: Size) -> Bool {
+fn try_trade(
+  edit draft: Draft,
+  allowance: Allowance,
+  frail: Size,
+  hardy: Size,
+  theirs: Size,
+) -> Bool {
   ours = draft.tag(frail)
   held = draft.tag(theirs)
-  if @is_claimant(held.order) { return false }
+  if held.movable() == 0 { return false }
   if draft.ledger.orders[held.order].year >= draft.ledger.orders[ours.order].year { return false }
 
   replacement =
     draft.options[held.order].first_where(at => draft.tag(at).count == ours.count) else return false
-  if draft.tag(replacement).choice > @last_choice_in_trade(held) { return false }
-  if @saved_for[hardy] is not none or @saved_for[replacement] is not none { return false }
+  if draft.tag(replacement).choice > allowance.last_choice_in_trade(held) { return false }
+  if [hardy, replacement].any(at => allowance.is_saved(draft.tag(at))) { return false }
 
   // Trade as many as possible. They come out even, and what we gain is freed for whoever needs it.
   frail_for_them = draft.tag(replacement).survival

@@ -4,8 +4,7 @@ part of matching
 
 // Replaces an order's later choices with those up to `choice`, as far as other orders can be moved
 // to make room. No order loses a tree.
-pub fn Matcher.upgrade(edit self, edit draft: Draft, order: Size, choice: Size) {
-  @is_upgraded[order] = true
+pub fn upgrade(edit draft: Draft, allowance: Allowance, order: Size, choice: Size) {
   unwanted =
     draft.options[order].filter(at => draft.tag(at).choice > choice and draft.tag(at).movable() > 0)
   worst = unwanted.map(at => draft.tag(at).choice).max() else return
@@ -14,17 +13,15 @@ pub fn Matcher.upgrade(edit self, edit draft: Draft, order: Size, choice: Size) 
   // They're freed first, so that other orders can be moved to them.
   for at in unwanted { draft.release(at, draft.tag(at).trees) }
 
-  allowed = replace(edit @last_choice[order], choice)
-  @dead_ends = DeadEnds(draft)
+  var matcher = Matcher(draft, allowance)
   for _ in 0..most_steps {
     if draft.ledger.expected(order) >= expected { break }
-    :chain(chain) = @find_chain(draft, order) else break
-    trees = @affordable_amounts(draft, chain, expected * certain, worst) else break
-    @shift(edit draft, chain, trees)
+    :chain(chain) = matcher.find_chain(draft, order, choice) else break
+    trees = matcher.affordable_amounts(draft, chain, expected * certain, worst) else break
+    matcher.shift(edit draft, chain, trees)
   }
 
-  @last_choice[order] = allowed
-  @take_free(edit draft, order, expected * certain, worst)
+  free_trees.tag(edit draft, allowance, order, expected * certain, worst)
   if draft.ledger.expected(order) < expected {
     panic("enough trees were left to make up its number")
   }
@@ -65,13 +62,13 @@ fn Matcher.affordable_amounts(
 
 // Replaces a request's substitutes with its first choice, as far as the contracts that hold those
 // trees can step aside to untagged ones. Returns whether any did.
-pub fn Matcher.upgrade_from_contracts(edit self, edit draft: Draft, order: Size) -> Bool {
+pub fn upgrade_from_contracts(edit draft: Draft, allowance: Allowance, order: Size) -> Bool {
   claim result or identical(draft.ledger, old draft.ledger)
 
   var has_changed = false
   for _ in 0..most_steps {
-    if not @free_first_choice(edit draft, order) { break }
-    while @improve(edit draft, order) {}
+    if not free_first_choice(edit draft, allowance, order) { break }
+    while free_trees.improve(edit draft, allowance, order) {}
     has_changed = true
   }
 
@@ -79,7 +76,7 @@ pub fn Matcher.upgrade_from_contracts(edit self, edit draft: Draft, order: Size)
 }
 
 // Has one contract free enough of an order's first choice to replace a substitute, if any can.
-fn Matcher.free_first_choice(edit self, edit draft: Draft, order: Size) -> Bool {
+fn free_first_choice(edit draft: Draft, allowance: Allowance, order: Size) -> Bool {
   claim result or identical(draft.ledger, old draft.ledger)
 
   substitutes = draft.options[order]
@@ -90,7 +87,14 @@ fn Matcher.free_first_choice(edit self, edit draft: Draft, order: Size) -> Bool 
   untagged = draft.ledger.free.map(trees => Int(trees))
   for at in draft.first_options(order) {
     Tag { count, survival, .. } = draft.tag(at)
-    if @step_aside(edit draft, count, one.ceil_div(survival), all.ceil_div(survival), untagged) {
+    if step_aside(
+      edit draft,
+      allowance,
+      count,
+      one.ceil_div(survival),
+      all.ceil_div(survival),
+      untagged,
+    ) {
       return true
     }
   }
