@@ -8,6 +8,7 @@ import ./draft { Draft }
 import ./farm { Trees }
 import ./growth { certain }
 import ./ledger { Ledger }
+import ./loose_trees
 import ./matching { Matcher }
 import ./priority { PassedOver, Rank, fraction }
 import ./proportion
@@ -136,7 +137,7 @@ pub fn trees_for(ledger: Ledger, ranks: [Rank], passed: PassedOver) -> Map<Size,
   }
 
   var missing = i128(passed.due * certain - ledger.cover[passed.order])
-  for count, trees in loose_trees(ledger) { missing -= trees * survival[count] }
+  for count, trees in loose_trees.by_count(ledger) { missing -= trees * survival[count] }
 
   var helpful = List<Size>(), held = kept_by_order(ledger)
   for at, tag in ledger.tags {
@@ -170,7 +171,9 @@ pub fn give_back(edit draft: Draft, allowance: Allowance, ranks: [Rank]) -> Bool
   if not draft.ledger.has_tagged_requests() { return false }
 
   owed = owed_tags(draft.ledger)
-  loose = loose_trees(draft.ledger)
+  if owed.is_empty() { return false }
+
+  loose = loose_trees.by_count(draft.ledger)
   if owed.any(at => loose[draft.tag(at).count] > 0) {
     give_back_in_turn(edit draft, ranks, owed)
     return true
@@ -178,7 +181,7 @@ pub fn give_back(edit draft: Draft, allowance: Allowance, ranks: [Rank]) -> Bool
 
   for at in owed.sorted_by(at => ranks[draft.tag(at).order]) {
     tag = draft.tag(at)
-    if matching.step_aside(edit draft, allowance, tag.count, 1, tag.owed(), loose) {
+    if loose_trees.step_aside(edit draft, allowance, tag.count, 1, tag.owed(), loose) {
       give_back_in_turn(edit draft, ranks, owed)
       return true
     }
@@ -200,16 +203,19 @@ fn owed_tags(ledger: Ledger) -> List<Size> {
   owed
 }
 
-// Gives these tags the loose trees on their counts.
+// Gives these tags the loose trees on their counts. Their orders then free any that they had in
+// place of those.
 fn give_back_in_turn(edit draft: Draft, ranks: [Rank], tags: [Size]) {
-  var owed = tags.filter(at => matching.loose_trees(draft, draft.tag(at).count) > 0)
-  var held = kept_by_order(draft.ledger)
+  var loose = loose_trees.by_count(draft.ledger), held = kept_by_order(draft.ledger)
+  var owed = tags.filter(at => loose[draft.tag(at).count] > 0)
   while owed.min_by(at => turn(draft.ledger, ranks, at, held[draft.tag(at).order] + 1))
       is some(at) {
     tag = draft.tag(at)
-    loose = matching.loose_trees(draft, tag.count)
-    trees = min(min(tag.owed(), loose), step(loose, owed.size))
-    matching.give_back(edit draft, at, trees)
+    trees = min(min(tag.owed(), loose[tag.count]), step(loose[tag.count], owed.size))
+    loose_trees.tag(edit draft, at, trees)
+    ordered = draft.ledger.orders[tag.order].trees
+    draft.trim(tag.order, min(draft.ledger.expected(tag.order), ordered))
+    loose[tag.count] -= trees
     held[tag.order] += trees
     if trees == 0 { owed.retain(other => other != at) }
   }
@@ -228,21 +234,5 @@ fn step(trees: Int, takers: Size) -> Int { max(1, trees / (2 * takers)) }
 fn kept_by_order(ledger: Ledger) -> List<Int> {
   var trees = List.filled(ledger.orders.size, 0)
   for tag in ledger.tags { trees[tag.order] += tag.still_kept() }
-  trees
-}
-
-// For each count, the trees that are free, or that a request has been given and could give up.
-fn loose_trees(ledger: Ledger) -> List<Int> {
-  claim result.size == ledger.free.size
-  claim every count, free in ledger.free { result[count] >= free }
-  claim every tag in ledger.tags {
-    if tag.order >= ledger.farm.contracts.size { result[tag.count] >= tag.trees - tag.kept }
-  }
-
-  var trees = ledger.free.map(free => Int(free))
-  for tag in ledger.tags {
-    if tag.order >= ledger.farm.contracts.size { trees[tag.count] += tag.movable() }
-  }
-
   trees
 }

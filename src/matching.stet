@@ -7,6 +7,7 @@ import ./farm { Trees }
 import ./free_trees
 import ./growth { certain }
 import ./ledger { Ledger, Tag }
+import ./loose_trees
 
 // Fills a run of orders under one allowance. It remembers what its failed searches have learned,
 // which saves most of the time on a crowded farm. Other code could free trees and make that untrue,

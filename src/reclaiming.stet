@@ -153,67 +153,3 @@ pub fn Matcher.let_go(edit self, edit draft: Draft, orders: [Size]) {
 
   @dead_ends = DeadEnds(draft)
 }
-
-// A count's free trees, and those that requests have been given and could give up.
-pub fn loose_trees(draft: Draft, count: Size) -> Int {
-  draft.ledger.free[count] + requests_on(draft, count).sum(at => Int(draft.tag(at).movable()))
-}
-
-// Gives a tag back some loose trees. Its order then frees any that it had in their place.
-pub fn give_back(edit draft: Draft, at: Size, trees: Int) {
-  order = draft.tag(at).order
-  take_loose(edit draft, at, trees)
-  draft.trim(order, min(draft.ledger.expected(order), draft.ledger.orders[order].trees))
-}
-
-// Moves a contract off `least` to `most` of a count's trees, to `loose` ones that it likes as much.
-// Unlike a chain, this can add up trees from several counts. Returns whether it freed any.
-pub fn step_aside(
-  edit draft: Draft,
-  allowance: Allowance,
-  count: Size,
-  least: Int,
-  most: Int,
-  loose: [Int],
-) -> Bool {
-  claim result or identical(draft.ledger, old draft.ledger)
-
-  for at in copy draft.holders[count] {
-    held = draft.tag(at)
-    if held.order >= draft.ledger.farm.contracts.size { continue }
-    as_good = draft.options[held.order].filter(
-      other => draft.tag(other).choice <= held.choice and loose[draft.tag(other).count] > 0
-    )
-    on_offer = as_good.sum(other => i128(loose[draft.tag(other).count]) * draft.tag(other).survival)
-    trees = Int(min(on_offer / held.survival, i128(min(most, held.movable()))))
-    if trees < least { continue }
-
-    expected = draft.ledger.expected(held.order)
-    cover = draft.ledger.cover[held.order] + trees * held.survival
-    free_trees.tag(edit draft, allowance, held.order, cover, held.choice)
-    for other in as_good {
-      missing = max(0, cover - draft.ledger.cover[held.order])
-      take_loose(edit draft, other, missing.ceil_div(draft.tag(other).survival))
-    }
-
-    draft.release(at, trees)
-    draft.trim(held.order, expected)
-    return true
-  }
-
-  false
-}
-
-// Adds up to this many trees to a tag: free ones, and then those that requests could give up.
-fn take_loose(edit draft: Draft, at: Size, most: Int) {
-  count = draft.tag(at).count
-  for theirs in reverse requests_on(draft, count) {
-    draft.release(theirs, max(0, most - draft.ledger.free[count]))
-  }
-
-  draft.tag_free(at, most)
-}
-
-fn requests_on(draft: Draft, count: Size) -> List<Size> {
-  draft.holders[count].filter(at => draft.tag(at).order >= draft.ledger.farm.contracts.size)
-}

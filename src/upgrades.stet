@@ -87,16 +87,9 @@ fn free_first_choice(edit draft: Draft, allowance: Allowance, order: Size) -> Bo
   untagged = draft.ledger.free.map(trees => Int(trees))
   for at in draft.first_options(order) {
     Tag { count, survival, .. } = draft.tag(at)
-    if step_aside(
-      edit draft,
-      allowance,
-      count,
-      one.ceil_div(survival),
-      all.ceil_div(survival),
-      untagged,
-    ) {
-      return true
-    }
+    least = one.ceil_div(survival)
+    most = all.ceil_div(survival)
+    if loose_trees.step_aside(edit draft, allowance, count, least, most, untagged) { return true }
   }
 
   false
