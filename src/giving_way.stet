@@ -41,7 +41,7 @@ pub fn reclaim_tags(edit ledger: Ledger, tiers: [List<Size>]) -> Bool {
   flexible = strict.up_to(any_choice, requests)
   var crowded = reclaim_all(edit draft, Matcher.for_reclaiming(draft, flexible, reserved), requests)
   for _ in 0..proportion.most_rounds {
-    contracts = crowded.keys().filter(order => order < draft.ledger.promised.size)
+    contracts = crowded.keys().filter(order => ledger.is_contract(order))
     if not trades.trade_for_hardier(edit draft, strict, contracts) { break }
     crowded = reclaim_all(edit draft, Matcher.for_reclaiming(draft, flexible, reserved), requests)
   }
@@ -129,7 +129,7 @@ fn raise(edit draft: Draft, edit matcher: Matcher, stakes: [Stake], level: i128)
 // too, this returns how many have to come off each of the requests' tags.
 pub fn trees_for(ledger: Ledger, ranks: [Rank], passed: PassedOver) -> Map<Size, Int> {
   var given_up = Map<Size, Int>()
-  if ranks[passed.order].is_request or not ledger.has_tagged_requests() { return given_up }
+  if not ledger.is_contract(passed.order) or not ledger.has_tagged_requests() { return given_up }
 
   var survival = List.filled(ledger.free.size, 0)
   for tag in ledger.tags {
@@ -141,7 +141,7 @@ pub fn trees_for(ledger: Ledger, ranks: [Rank], passed: PassedOver) -> Map<Size,
 
   var helpful = List<Size>(), held = kept_by_order(ledger)
   for at, tag in ledger.tags {
-    if ranks[tag.order].is_request and survival[tag.count] > 0 and tag.still_kept() > 0 {
+    if not ledger.is_contract(tag.order) and survival[tag.count] > 0 and tag.still_kept() > 0 {
       helpful.push(at)
     }
   }

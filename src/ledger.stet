@@ -105,15 +105,22 @@ pub fn Ledger.new(farm: Farm) -> Ledger {
   }
 }
 
+// The farm's contracts are added first, and all the orders after them are requests.
+pub fn Ledger.is_contract(self, order: Size) -> Bool { order < @farm.contracts.size }
+
+// Whether an order has been promised its trees. The contracts are, by the time a request is added.
+pub fn Ledger.is_confirmed(self, order: Size) -> Bool { order < @promised.size }
+
 // Adds an order, with a tag for each count that its buyer accepts and that's for sale. Each starts
 // with the trees that the order has `kept` on that count, as far as they're free.
 pub fn Ledger.add_order(edit self, order: Order, kept: Map<Size, Trees> = Map()) {
   require order.year >= @farm.year
 
   position = @orders.size
+  is_contract = @is_contract(position)
   @orders.push(order)
   @kept.push(kept)
-  @on_hold.push(position >= @farm.contracts.size and @farm.is_on_hold(order.customer))
+  @on_hold.push(not is_contract and @farm.is_on_hold(order.customer))
   @cover.push(0)
   @first_cover.push(0)
   @first_promised.push(0)
@@ -138,7 +145,7 @@ pub fn Ledger.add_order(edit self, order: Order, kept: Map<Size, Trees> = Map())
     had = kept.get(at) else 0
     if (survival == 0 and had == 0) or @farm.is_cut_your_own(count.field) { continue }
     trees = min(had, @free[at])
-    if trees < had and position < @farm.contracts.size { panic("the tags fit their counts") }
+    if trees < had and is_contract { panic("the tags fit their counts") }
 
     tag = Tag { count: at, order: position, choice, survival, trees, kept: Kept(had) }
     @tags.push(tag)
@@ -171,7 +178,7 @@ pub fn Ledger.tag_free(edit self, at: Size, most: Most) {
 
 // The cover that a tag's order can do without, if it's taken from that tag and not replaced.
 pub fn Ledger.spare_cover(self, tag: Tag) -> Int {
-  promised = if tag.order < @promised.size { @promised[tag.order] } else { 0 }
+  promised = if @is_confirmed(tag.order) { @promised[tag.order] } else { 0 }
   spare = @cover[tag.order] - promised * certain
   if tag.choice == 0 { min(spare, @spare_first_cover(tag.order)) } else { spare }
 }
@@ -188,14 +195,14 @@ pub fn Ledger.release(edit self, at: Size, most: Most) {
 
 // Frees up to `most` of a request's trees for a contract, even if they're kept.
 pub fn Ledger.give_way(edit self, at: Size, most: Most) {
-  require @tags[at].order >= @farm.contracts.size
+  require not @is_contract(@tags[at].order)
 
   @untag(at, most)
 }
 
 fn Ledger.untag(edit self, at: Size, most: Most) {
   proved require at < @tags.size
-  proved require @tags[at].order >= @farm.contracts.size or most <= @tags[at].movable()
+  proved require not @is_contract(@tags[at].order) or most <= @tags[at].movable()
 
   tag = @tags[at]
   var trees = min(most, tag.trees)

@@ -15,7 +15,7 @@ pub fn by_count(ledger: Ledger) -> List<Int> {
 
   var trees = ledger.free.map(free => Int(free))
   for tag in ledger.tags {
-    if tag.order >= ledger.farm.contracts.size { trees[tag.count] += tag.movable() }
+    if not ledger.is_contract(tag.order) { trees[tag.count] += tag.movable() }
   }
 
   trees
@@ -24,9 +24,8 @@ pub fn by_count(ledger: Ledger) -> List<Int> {
 // Adds up to this many trees to a tag: free ones, and then those that requests could give up.
 pub fn tag(edit draft: Draft, at: Size, most: Int) {
   count = draft.tag(at).count
-  requests = draft.holders[count].filter(
-    theirs => draft.tag(theirs).order >= draft.ledger.farm.contracts.size
-  )
+  requests =
+    draft.holders[count].filter(theirs => not draft.ledger.is_contract(draft.tag(theirs).order))
   for theirs in reverse requests {
     draft.release(theirs, max(0, most - draft.ledger.free[count]))
   }
@@ -49,7 +48,7 @@ pub fn step_aside(
 
   for at in copy draft.holders[count] {
     held = draft.tag(at)
-    if held.order >= draft.ledger.farm.contracts.size { continue }
+    if not draft.ledger.is_contract(held.order) { continue }
     as_good = draft.options[held.order].filter(
       other => draft.tag(other).choice <= held.choice and on_offer[draft.tag(other).count] > 0
     )

@@ -6,7 +6,8 @@ import ./rules
 
 // Lower goes first: contracts, then the earlier year, and then the better standing. The year
 // matters more than the standing, as there's more time to make up for a later shortage. Requests
-// on hold come last of all, so they're the first to give up old tags to a contract.
+// on hold come last of all, so they're the first to give up old tags to a contract. The fields are
+// only for comparing ranks, so ask the ledger what kind an order is.
 pub data Rank { is_request: Bool, is_on_hold: Bool, year: Int, standing: Int }
 
 pub Rank is Ordered
@@ -33,7 +34,7 @@ pub fn ranks(ledger: Ledger) -> List<Rank> {
   claim are_ranks_of(result, ledger.farm, ledger.orders)
 
   List.filled_by(ledger.orders.size, at => Rank {
-    is_request: at >= ledger.farm.contracts.size,
+    is_request: not ledger.is_contract(at),
     is_on_hold: ledger.on_hold[at],
     year: ledger.orders[at].year,
     standing: standing_of(ledger.farm, ledger.orders[at]),
@@ -54,7 +55,7 @@ pub fn fraction(trees: Int, ordered: Trees) -> i128 {
 
 // An order that has been confirmed keeps its trees, whoever comes before it.
 pub fn gives_way(ledger: Ledger, ranks: [Rank], other: Size, order: Size) -> Bool {
-  other >= ledger.promised.size and ranks[other] > ranks[order]
+  not ledger.is_confirmed(other) and ranks[other] > ranks[order]
 }
 
 // Of the orders that have been passed over, returns the one that comes first. Those that come after
@@ -72,10 +73,10 @@ pub fn first_passed_over(ledger: Ledger, ranks: [Rank], last: Rank?) -> PassedOv
       every done in 0..order { is_served_in_turn(ledger, done) }
     }
 
-    if ranks[order].is_on_hold { continue }
+    if ledger.on_hold[order] { continue }
     if not ledger.is_short(order) or (last is some(rank) and ranks[order] > rank) { continue }
     if first is some(found) and ranks[found.order] <= ranks[order] { continue }
-    due = trees_due(ledger, order, within_reach(ledger, ranks, held, order))
+    due = expected_with(ledger, order, within_reach(ledger, ranks, held, order))
     proof rules.empty_tags_add_nothing(
       ledger.farm, ledger.orders, ledger.tags, ledger.free, ledger.promised.size, order,
     )
@@ -98,7 +99,7 @@ fn within_reach(ledger: Ledger, ranks: [Rank], held: [Tag], order: Size) -> List
   var trees = ledger.free.map(free => Int(free))
   for tag in held {
     if not gives_way(ledger, ranks, tag.order, order) { continue }
-    is_for_a_contract = ranks[tag.order].is_request and not ranks[order].is_request
+    is_for_a_contract = ledger.is_contract(order) and not ledger.is_contract(tag.order)
     trees[tag.count] += if is_for_a_contract { tag.trees } else { tag.movable() }
   }
 
@@ -106,7 +107,7 @@ fn within_reach(ledger: Ledger, ranks: [Rank], held: [Tag], order: Size) -> List
 }
 
 // What an order could expect if it were also given these trees from each count.
-fn trees_due(ledger: Ledger, order: Size, extra: [Int]) -> Int {
+fn expected_with(ledger: Ledger, order: Size, extra: [Int]) -> Int {
   claim result == min(
     ledger.orders[order].trees,
     (

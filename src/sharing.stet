@@ -29,7 +29,7 @@ pub fn serve_new_orders(edit ledger: Ledger, commitment: Commitment) {
   has_reclaimed = commitment is :uncommitted and giving_way.reclaim_tags(edit ledger, new_tiers)
 
   // Requests on hold keep their old tags, and take no further part.
-  new_tiers.retain(tier => not ranks[tier[0]].is_on_hold)
+  new_tiers.retain(tier => not ledger.on_hold[tier[0]])
 
   var draft = Draft(ledger)
   var allowance = Allowance(ledger)
@@ -160,7 +160,7 @@ fn return_first_choices(
   claim result or identical(draft.ledger, old draft.ledger)
 
   var has_changed = false
-  for request in orders.filter(order => ranks[order].is_request) {
+  for request in orders.filter(order => not draft.ledger.is_contract(order)) {
     if matching.upgrade_from_contracts(edit draft, allowance, request) { has_changed = true }
   }
 
