@@ -1,5 +1,9 @@
 // Which trees the orders may be given during one step of the planner. A step that allows more, or
 // saves trees for someone, makes its own copy and passes that down, so there's nothing to undo.
+import ./chains { Terms }
+import ./draft { Draft }
+import ./farm { Trees }
+import ./growth { Survival }
 import ./ledger { Ledger, Tag }
 
 // A last choice that leaves none out. The first choice is 0.
@@ -43,9 +47,7 @@ pub fn Allowance.save_from(edit self, order: Size, take saved: Saved) {
 
 // The last choice that a tag's trees may be replaced from. An order can always be moved to trees
 // that it likes as much.
-pub fn Allowance.last_choice_for(self, held: Tag) -> Size {
-  max(held.choice, @last_choice[held.order])
-}
+fn Allowance.last_choice_for(self, held: Tag) -> Size { max(held.choice, @last_choice[held.order]) }
 
 pub fn Allowance.last_choice_in_trade(self, held: Tag) -> Size {
   if @trades_down { @last_choice_for(held) } else { held.choice }
@@ -58,3 +60,22 @@ pub fn Allowance.saved_for(self, tag: Tag) -> Size? {
 }
 
 pub fn Allowance.is_saved(self, tag: Tag) -> Bool { @saved_for(tag) is not none }
+
+// A chain keeps up each order's survivors, and leaves kept trees where they are.
+pub Allowance is Terms {
+  fn worth(self, _ledger: Ledger, tag: Tag) -> Survival { tag.survival }
+
+  fn slack(self, ledger: Ledger, held: Tag) -> Int { ledger.spare_fraction(held) }
+
+  fn is_open(self, tag: Tag) -> Bool { not @is_saved(tag) }
+  fn room(self, _ledger: Ledger, _tag: Tag) -> Int { Int.max_value() }
+
+  fn available(self, _ledger: Ledger, held: Tag) -> Trees { held.movable() }
+  fn free(self, edit draft: Draft, at: Size, trees: Int) { draft.release(at, trees) }
+
+  fn last_choice_instead(self, _draft: Draft, held: Tag, _trees: Int, _is_first: Bool) -> Size {
+    @last_choice_for(held)
+  }
+
+  fn replaceable(self, _draft: Draft, held: Tag, _choice: Size) -> Int { held.trees }
+}

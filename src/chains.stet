@@ -1,17 +1,82 @@
 // Makes room for an order whose trees are all taken. An order that holds some of them moves to
 // other trees that it accepts, whose holder may move in turn, until one reaches free trees. This is
 // an augmenting path, except that a move to trees with other losses changes how many are needed.
-part of matching
+import ./draft { Draft }
+import ./farm { Trees }
+import ./growth { Survival }
+import ./ledger { Ledger, Tag }
+
+// What a chain may do. An Allowance has the terms for finding an order new trees, and
+// reclaiming_terms.stet has those for getting a request's old ones back.
+pub trait Terms {
+  // What one of a tag's trees counts for, in billionths. An order that's moved keeps its total.
+  worth(self, ledger: Ledger, tag: Tag) -> Survival
+
+  // How much of that total a tag's order has to spare, and needn't replace.
+  slack(self, ledger: Ledger, held: Tag) -> Int
+
+  // Whether a chain may move an order onto a tag at all, and how many trees it may add.
+  is_open(self, tag: Tag) -> Bool
+  room(self, ledger: Ledger, tag: Tag) -> Int
+
+  // The trees that a chain may take from a tag, and how they're freed.
+  available(self, ledger: Ledger, held: Tag) -> Trees
+  free(self, edit draft: Draft, at: Size, trees: Int)
+
+  // The last choice that this many of a tag's trees may be replaced from, given whether it's the
+  // search's first move of that order.
+  last_choice_instead(self, draft: Draft, held: Tag, trees: Int, is_first_move: Bool) -> Size
+
+  // How many of a tag's trees may be replaced from one of those choices.
+  replaceable(self, draft: Draft, held: Tag, choice: Size) -> Int
+}
+
+// Finds chains on the same terms, one after another. It remembers where its searches have failed,
+// which saves most of the time on a crowded farm. Trees that other code frees could open those dead
+// ends, so each run of searches has a Finder of its own.
+pub type Finder<T: Terms> {
+  pub readonly terms: read T,
+  // For each count, the fewest trees that a search has failed to get from it.
+  fewest: List<Int>,
+  // For each count, the draft's edits at that time. Another edit may bring holders that can move.
+  as_of: List<Int>,
+}
+
+pub fn Finder.new(terms: read T, draft: Draft) -> Finder<T> {
+  from terms
+
+  Finder { terms, fewest: List.filled(draft.edits.size, Int.max_value()), as_of: draft.edits }
+}
+
+fn Finder.dead_end(self, draft: Draft, count: Size) -> Int {
+  if @as_of[count] == draft.edits[count] { @fewest[count] } else { Int.max_value() }
+}
+
+// What a Finder knew at one time.
+pub type DeadEnds { fewest: List<Int> }
+
+pub fn Finder.dead_ends(self, draft: Draft) -> DeadEnds {
+  DeadEnds { fewest: List.filled_by(@fewest.size, count => @dead_end(draft, count)) }
+}
+
+// Goes back to what it knew before some moves that have since been undone.
+pub fn Finder.restore_dead_ends(edit self, draft: Draft, take known: DeadEnds) {
+  @fewest = known.fewest
+  @as_of = draft.edits
+}
+
+// Lets a run go on after it has freed trees.
+pub fn Finder.forget_dead_ends(edit self) { @fewest.fill(Int.max_value()) }
 
 // One order's part in a chain. The first order in a chain gives nothing up.
-data Move {
+pub data Move {
   takes: Size,  // the tag that gains trees
   gives: Handover?,
   least: Int,  // the trees that it has to take for the chain's first order to gain one
   cost: F64,   // in proportion to the trees that it takes for each one gained, before rounding
 }
 
-data Handover {
+pub data Handover {
   tag: Size,   // the tag that loses trees
   to: Size,    // the position in the search of the move that takes them
   slack: Int,  // the fraction of a tree that the order has to spare, and needn't replace
@@ -27,11 +92,12 @@ data Search {
   options_tried: List<Size>,      // for each order
 }
 
-type Finding =
+pub type Finding =
   | chain(List<Move>)  // gains the order at least one tree, and starts with the move to free trees
   | blocked(List<Size>)  // the order, and the others that it tried to move
 
-fn Matcher.find_chain(edit self, draft: Draft, order: Size, last_choice: Size) -> Finding {
+// Looks for a chain that brings an order a tree from its choices up to `last_choice`.
+pub fn Finder.find(edit self, draft: Draft, order: Size, last_choice: Size) -> Finding {
   var search = Search {
     moves: [],
     waiting: Heap(),
@@ -48,37 +114,29 @@ fn Matcher.find_chain(edit self, draft: Draft, order: Size, last_choice: Size) -
     if draft.ledger.free[count] >= move.least { return :chain(search.chain(position)) }
 
     search.is_followed[count] = true
-    if move.least >= @dead_ends.fewest_for(draft, count) { continue }
+    if move.least >= @dead_end(draft, count) { continue }
     for at in draft.holders[count] {
       held = draft.tag(at)
-      if @movable(held) < move.least or held.order == order { continue }
+      if @terms.available(draft.ledger, held) < move.least or held.order == order { continue }
 
       // An order can be in a chain twice, but may only spend its slack once.
-      is_new = search.options_tried[held.order] == 0
-      slack = if is_new and not @is_claimant(held.order) {
-        min(draft.ledger.cover[held.order] % certain, draft.ledger.spare_cover(held))
-      } else {
-        0
-      }
-
-      // Like its slack, what a contract has gained may only be spent once in a chain.
-      last_instead = if held.order < @reserved.size and is_new {
-        @last_choice_back(draft, held, move.least)
-      } else {
-        @allowance.last_choice_for(held)
-      }
-
-      handover = Handover { tag: at, to: position, slack }
-      @try_options(draft, edit search, held.order, last_instead, handover)
+      is_first_move = search.options_tried[held.order] == 0
+      slack = if is_first_move { @terms.slack(draft.ledger, held) } else { 0 }
+      last_instead = @terms.last_choice_instead(draft, held, move.least, is_first_move)
+      @try_options(draft, edit search, held.order, last_instead, Handover {
+        tag: at,
+        to: position,
+        slack,
+      })
     }
   }
 
-  @dead_ends.learn_from(draft, search)
+  @learn_from(draft, search)
   :blocked(search.orders_met(order))
 }
 
 // Adds a move to each count that the order may take from, unless a cheaper move leads there.
-fn Matcher.try_options(
+fn Finder.try_options(
   self,
   draft: Draft,
   edit search: Search,
@@ -88,7 +146,7 @@ fn Matcher.try_options(
 ) {
   var cover_cost = 1.0
   if gives is some(given) {
-    cover_cost = search.moves[given.to].cost * F64(@worth(draft.tag(given.tag)))
+    cover_cost = search.moves[given.to].cost * F64(@worth(draft, draft.tag(given.tag)))
   }
 
   for at in draft.options[order][search.options_tried[order]..] {
@@ -97,7 +155,7 @@ fn Matcher.try_options(
     search.options_tried[order] += 1
     if search.is_followed[tag.count] { continue }
 
-    cost = cover_cost / F64(@worth(tag))
+    cost = cover_cost / F64(@worth(draft, tag))
     if search.best_move[tag.count] is some((best_cost, _)) and best_cost <= cost { continue }
 
     least = if gives is some(given) {
@@ -106,18 +164,18 @@ fn Matcher.try_options(
       1
     }
 
-    if least > @room(tag) or @allowance.is_saved(tag) { continue }
+    if least > @terms.room(draft.ledger, tag) or not @terms.is_open(tag) { continue }
     search.best_move[tag.count] = (cost, search.moves.size)
     search.waiting.push((cost, search.moves.size), (a, b) => a < b)
     search.moves.push(Move { takes: at, gives, least, cost })
   }
 }
 
-fn DeadEnds.learn_from(edit self, draft: Draft, failed: Search) {
+fn Finder.learn_from(edit self, draft: Draft, failed: Search) {
   for count, best in failed.best_move {
     if best is some((_, position)) {
-      @fewest[count] = min(@fewest_for(draft, count), failed.moves[position].least)
-      @edits[count] = draft.edits[count]
+      @fewest[count] = min(@dead_end(draft, count), failed.moves[position].least)
+      @as_of[count] = draft.edits[count]
     }
   }
 }
@@ -131,10 +189,13 @@ fn Search.orders_met(self, first_order: Size) -> List<Size> {
   orders
 }
 
+fn Finder.worth(self, draft: Draft, tag: Tag) -> Survival { @terms.worth(draft.ledger, tag) }
+
 // The trees that have to be added to `replacement` to make up for handing over `trees`. That's
 // none if the order's slack covers them.
-fn Matcher.replacements(self, draft: Draft, given: Handover, trees: Int, replacement: Tag) -> Int {
-  max(0, trees * @worth(draft.tag(given.tag)) - given.slack).ceil_div(@worth(replacement))
+fn Finder.replacements(self, draft: Draft, given: Handover, trees: Int, replacement: Tag) -> Int {
+  max(0, trees * @worth(draft, draft.tag(given.tag)) - given.slack)
+    .ceil_div(@worth(draft, replacement))
 }
 
 // Follows a move back to the first order.
@@ -145,24 +206,27 @@ fn Search.chain(self, position: Size) -> List<Move> {
 }
 
 // The most trees that a chain can bring to its first order.
-fn Matcher.capacity(self, draft: Draft, chain: [Move]) -> Int {
+pub fn Finder.capacity(self, draft: Draft, chain: [Move]) -> Int {
   var trees: Int = draft.ledger.free[draft.tag(chain[0].takes).count]
   for move in chain {
     taken = draft.tag(move.takes)
-    trees = min(trees, @room(taken))
+    trees = min(trees, @terms.room(draft.ledger, taken))
     given = move.gives else break
     held = draft.tag(given.tag)
-    trees = min(@movable(held), (trees * @worth(taken) + given.slack) / @worth(held))
-    if held.order < @reserved.size { trees = min(trees, @trees_above(draft, held, taken.choice)) }
+    trees = min(
+      @terms.available(draft.ledger, held),
+      (trees * @worth(draft, taken) + given.slack) / @worth(draft, held),
+    )
+    trees = min(trees, @terms.replaceable(draft, held, taken.choice))
   }
 
   trees
 }
 
 // The trees that each move takes, to add up to `missing` billionths of a tree to the first order.
-fn Matcher.amounts(self, draft: Draft, chain: [Move], missing: Int) -> List<Int> {
+pub fn Finder.amounts(self, draft: Draft, chain: [Move], missing: Int) -> List<Int> {
   first = chain.size - 1
-  wanted = missing.ceil_div(@worth(draft.tag(chain[first].takes)))
+  wanted = missing.ceil_div(@worth(draft, draft.tag(chain[first].takes)))
   var trees = List.filled(chain.size, min(wanted, @capacity(draft, chain)))
   for at in reverse 0..first {
     given = chain[at].gives else panic("only the first order gives nothing up")
@@ -172,23 +236,17 @@ fn Matcher.amounts(self, draft: Draft, chain: [Move], missing: Int) -> List<Int>
   trees
 }
 
-// Moves these amounts of trees along a chain. Each order but the first can expect just as many
-// trees afterward, or if it's a claimant, has just as many.
-fn Matcher.shift(edit self, edit draft: Draft, chain: [Move], trees: [Int]) {
-  moved = chain[..chain.size - 1]
-    .map(move => draft.tag(move.takes).order)
-    .filter(order => not @is_claimant(order))
+// Moves these amounts of trees along a chain. The orders that make room lose nothing by it, and
+// free any movable trees that rounding leaves them with no need of.
+pub fn Finder.shift(self, edit draft: Draft, chain: [Move], trees: [Int]) {
+  moved = chain[..chain.size - 1].map(move => draft.tag(move.takes).order)
   expected = moved.map(order => draft.ledger.expected(order))
 
   // Each order takes its new trees first, or the ledger wouldn't let the old ones go.
   for at, move in chain {
     draft.tag_free(move.takes, trees[at])
     given = move.gives else break
-    if @is_claimant(draft.tag(given.tag).order) {
-      draft.give_way(given.tag, trees[at + 1])
-    } else {
-      draft.release(given.tag, trees[at + 1])
-    }
+    @terms.free(edit draft, given.tag, trees[at + 1])
   }
 
   for at, order in moved { draft.trim(order, expected[at]) }

@@ -15,7 +15,7 @@ pub type Draft {
   pub readonly holders: List<List<Size>>,
   // For each count, how often its tags have been edited.
   pub readonly edits: List<Int>,
-  is_holder: fn(Tag) -> Bool,
+  is_holder: fn(Ledger, Tag) -> Bool,
 }
 
 // An order may fill any tag whose trees could survive, and give any trees that aren't kept.
@@ -23,19 +23,19 @@ pub fn Draft.new(take ledger: Ledger) -> Draft {
   Draft.indexed_by(ledger, tag => tag.survival > 0, has_movable_trees)
 }
 
-fn has_movable_trees(tag: Tag) -> Bool { tag.movable() > 0 }
+fn has_movable_trees(_ledger: Ledger, tag: Tag) -> Bool { tag.movable() > 0 }
 
 pub fn Draft.indexed_by(
   take ledger: Ledger,
   is_option: fn(Tag) -> Bool,
-  take is_holder: fn(Tag) -> Bool,
+  take is_holder: fn(Ledger, Tag) -> Bool,
 ) -> Draft {
   var options = List.filled(ledger.orders.size, List<Size>())
   var holders = List.filled(ledger.free.size, List<Size>())
   for at, tag in ledger.tags {
     if not is_option(tag) { continue }
     options[tag.order].push(at)
-    if is_holder(tag) { holders[tag.count].push(at) }
+    if is_holder(ledger, tag) { holders[tag.count].push(at) }
   }
 
   for edit tags in options { tags.sort_by(at => preference(ledger, ledger.tags[at])) }
@@ -109,7 +109,7 @@ pub fn Draft.retag(edit self, wanted: Map<Size, Int>) -> Bool {
 fn Draft.reindex(edit self, at: Size) {
   tag = @tag(at)
   @edits[tag.count] += 1
-  if @is_holder(tag) {
+  if @is_holder(@ledger, tag) {
     _ = @holders[tag.count].push_unique(at)
   } else {
     @holders[tag.count].retain(other => other != at)

@@ -183,6 +183,11 @@ pub fn Ledger.spare_cover(self, tag: Tag) -> Int {
   if tag.choice == 0 { min(spare, @spare_first_cover(tag.order)) } else { spare }
 }
 
+// The part of that which is only a fraction of a survivor, so that the order would expect no fewer.
+pub fn Ledger.spare_fraction(self, tag: Tag) -> Int {
+  min(@cover[tag.order] % certain, @spare_cover(tag))
+}
+
 fn Ledger.spare_first_cover(self, order: Size) -> Int {
   @first_cover[order] - @first_promised[order] * certain
 }

@@ -1,42 +1,18 @@
 // Finds trees for one order at a time.
-part chains, reclaiming, upgrades
-
 import ./allowance { Allowance, any_choice }
+import ./chains { Finder }
 import ./draft { Draft, most_steps }
-import ./farm { Trees }
 import ./free_trees
 import ./growth { certain }
-import ./ledger { Ledger, Tag }
-import ./loose_trees
 
-// Fills a run of orders under one allowance. It remembers what its failed searches have learned,
-// which saves most of the time on a crowded farm. Other code could free trees and make that untrue,
-// so each run has a Matcher of its own.
-pub type Matcher {
-  allowance: read Allowance,
-  dead_ends: DeadEnds,
-  // Orders from this position on are claimants, which only look for trees that they had.
-  first_claimant: Size,
-  // While there are claimants, the cover that each contract was reserved up to each of its choices.
-  reserved: List<List<Int>> = [],
-}
-
-// For each count, the fewest trees that a search has failed to get from it. That's only known until
-// the count's tags are edited, since a search has to meet its new holders.
-type DeadEnds { fewest: List<Int>, edits: List<Int> }
-
-fn DeadEnds.new(draft: Draft) -> DeadEnds {
-  DeadEnds { fewest: List.filled(draft.edits.size, Int.max_value()), edits: draft.edits }
-}
-
-fn DeadEnds.fewest_for(self, draft: Draft, count: Size) -> Int {
-  if @edits[count] == draft.edits[count] { @fewest[count] } else { Int.max_value() }
-}
+// Fills a run of orders under one allowance. Like its Finder, it's only good for as long as nothing
+// else changes the draft.
+pub type Matcher { finder: Finder<Allowance> }
 
 pub fn Matcher.new(draft: Draft, allowance: read Allowance) -> Matcher {
   from allowance
 
-  Matcher { allowance, dead_ends: DeadEnds(draft), first_claimant: draft.ledger.orders.size }
+  Matcher { finder: Finder(allowance, draft) }
 }
 
 // The survivors that an order should have.
@@ -46,23 +22,23 @@ pub data Target { order: Size, number: Int }
 // orders may be moved to make room, but none of them loses a tree. If the order ends up short,
 // this returns it along with the rivals that its search met, and otherwise an empty list.
 pub fn Matcher.fill(edit self, edit draft: Draft, order: Size, target: Int) -> List<Size> {
-  last_choice = @allowance.last_choice[order]
-  free_trees.tag(edit draft, @allowance, order, target * certain, last_choice)
+  last_choice = @finder.terms.last_choice[order]
+  free_trees.tag(edit draft, @finder.terms, order, target * certain, last_choice)
   var rivals = List<Size>(), has_retried = false, chains_left = most_steps
   while draft.ledger.expected(order) < target and rivals.is_empty() {
-    match @find_chain(draft, order, last_choice) {
+    match @finder.find(draft, order, last_choice) {
       :chain(_) if chains_left == 0 => rivals = [order]
       :chain(chain) => {
         chains_left -= 1
         missing = target * certain - draft.ledger.cover[order]
-        @shift(edit draft, chain, @amounts(draft, chain, missing))
+        @finder.shift(edit draft, chain, @finder.amounts(draft, chain, missing))
       }
       :blocked(orders) => {
         // Frail trees that don't add up to a survivor may be just what a rival could be moved to.
         // Trying more than once could go on for minutes, gaining a few trees each time.
         if not has_retried and free_several(edit draft, order) {
           has_retried = true
-          @dead_ends = DeadEnds(draft)
+          @finder.forget_dead_ends()
         } else {
           rivals = orders
         }
@@ -82,7 +58,7 @@ pub fn Matcher.crowded_at(
   targets: [Target],
   left_with: [Target],
 ) -> Set<Size> {
-  fewest = List.filled_by(draft.edits.size, count => @dead_ends.fewest_for(draft, count))
+  before = @finder.dead_ends(draft)
   var crowded = Set<Size>()
   for target in targets {
     if crowded.has(target.order) { continue }
@@ -91,14 +67,14 @@ pub fn Matcher.crowded_at(
 
   // The trees are much as they were before the trial, and so are the dead ends.
   for target in left_with { draft.trim(target.order, target.number) }
-  @dead_ends = DeadEnds { fewest, edits: draft.edits }
+  @finder.restore_dead_ends(draft, before)
   crowded
 }
 
 // Frees the trees that these orders have beyond their targets, so that they can be filled again.
 pub fn Matcher.cut_back(edit self, edit draft: Draft, targets: [Target]) {
   for target in targets { draft.trim(target.order, target.number) }
-  @dead_ends = DeadEnds(draft)
+  @finder.forget_dead_ends()
 }
 
 // Frees the trees that an order doesn't need, and returns whether there was more than one. An odd

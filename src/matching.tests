@@ -1,6 +1,8 @@
 import random
+import ./ledger { Ledger }
 import ./samples { choice, count, farm_with, order }
 import ./seasons { random_season }
+import ./upgrades { upgrade }
 
 // "later" and "last" hold all the 5-foot trees. "last" would take 6-foot ones too, of which there
 // are three, once "movable" has moved off them.

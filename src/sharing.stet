@@ -10,7 +10,9 @@ import ./ledger { Ledger }
 import ./matching
 import ./priority { Rank }
 import ./proportion
+import ./reclaiming
 import ./rules
+import ./upgrades
 
 pub type Commitment = signed | uncommitted
 
@@ -26,7 +28,7 @@ pub fn serve_new_orders(edit ledger: Ledger, commitment: Commitment) {
   old_tiers = tiers(ranks, 0, ledger.promised.size)
   var served = old_tiers.flat_map(tier => tier)
   var new_tiers = tiers(ranks, ledger.promised.size, ledger.orders.size)
-  has_reclaimed = commitment is :uncommitted and giving_way.reclaim_tags(edit ledger, new_tiers)
+  has_reclaimed = commitment is :uncommitted and reclaiming.reclaim_tags(edit ledger, new_tiers)
 
   // Requests on hold keep their old tags, and take no further part.
   new_tiers.retain(tier => not ledger.on_hold[tier[0]])
@@ -113,7 +115,7 @@ fn upgrade(edit draft: Draft, allowance: Allowance, in_turn: [List<Size>]) {
   for place, tier in in_turn {
     moving_later = allowance.up_to(any_choice, in_turn[place + 1..].flat_map(later => later))
     for choice in 0..most_choices(draft.ledger, tier) - 1 {
-      for order in tier { matching.upgrade(edit draft, moving_later, order, choice) }
+      for order in tier { upgrades.upgrade(edit draft, moving_later, order, choice) }
     }
   }
 
@@ -161,7 +163,7 @@ fn return_first_choices(
 
   var has_changed = false
   for request in orders.filter(order => not draft.ledger.is_contract(order)) {
-    if matching.upgrade_from_contracts(edit draft, allowance, request) { has_changed = true }
+    if upgrades.upgrade_from_contracts(edit draft, allowance, request) { has_changed = true }
   }
 
   for equals in orders.chunks_by(order => ranks[order]) {

@@ -1,6 +1,12 @@
 // A chain is chosen to waste few trees and to disturb few orders, so it can leave a buyer with a
 // substitute where a longer one wouldn't have. This takes such substitutes back.
-part of matching
+import ./allowance { Allowance }
+import ./chains { Finder, Move }
+import ./draft { Draft, most_steps }
+import ./free_trees
+import ./growth { certain }
+import ./ledger { Tag }
+import ./loose_trees
 
 // Replaces an order's later choices with those up to `choice`, as far as other orders can be moved
 // to make room. No order loses a tree.
@@ -13,12 +19,12 @@ pub fn upgrade(edit draft: Draft, allowance: Allowance, order: Size, choice: Siz
   // They're freed first, so that other orders can be moved to them.
   for at in unwanted { draft.release(at, draft.tag(at).trees) }
 
-  var matcher = Matcher(draft, allowance)
+  var finder = Finder(allowance, draft)
   for _ in 0..most_steps {
     if draft.ledger.expected(order) >= expected { break }
-    :chain(chain) = matcher.find_chain(draft, order, choice) else break
-    trees = matcher.affordable_amounts(draft, chain, expected * certain, worst) else break
-    matcher.shift(edit draft, chain, trees)
+    :chain(chain) = finder.find(draft, order, choice) else break
+    trees = affordable_amounts(draft, finder, chain, expected * certain, worst) else break
+    finder.shift(edit draft, chain, trees)
   }
 
   free_trees.tag(edit draft, allowance, order, expected * certain, worst)
@@ -32,9 +38,9 @@ pub fn upgrade(edit draft: Draft, allowance: Allowance, order: Size, choice: Siz
 // Where losses differ, a chain can use up more of its first order's substitutes than it replaces.
 // Returns amounts for it that leave the order enough free trees, in its choices up to `worst`, to
 // reach `cover`. Returns none if even one tree would be too many.
-fn Matcher.affordable_amounts(
-  self,
+fn affordable_amounts(
   draft: Draft,
+  finder: Finder<Allowance>,
   chain: [Move],
   cover: Int,
   worst: Size,
@@ -52,7 +58,7 @@ fn Matcher.affordable_amounts(
   }
 
   while missing > 0 {
-    trees = @amounts(draft, chain, missing)
+    trees = finder.amounts(draft, chain, missing)
     if trees[0] * source_survival - trees[first] * gaining.survival <= spare { return trees }
     missing = trees[first] / 2 * gaining.survival
   }
