@@ -232,7 +232,9 @@ fn reserve(farm: Farm, old_tags: [OldTag]) -> Ledger {
   ledger
 }
 
-fn serve(edit ledger: Ledger, orders: [Order], old_tags: [OldTag], commitment: sharing.Commitment) {
+type Commitment = signed | uncommitted
+
+fn serve(edit ledger: Ledger, orders: [Order], old_tags: [OldTag], commitment: Commitment) {
   claim identical(ledger.farm, old ledger.farm), ledger.orders == old ledger.orders + orders
   claim ledger.promised.size == ledger.orders.size
   claim every at, before in old ledger.kept { identical(ledger.kept[at], before) }
@@ -268,6 +270,10 @@ fn serve(edit ledger: Ledger, orders: [Order], old_tags: [OldTag], commitment: s
     ledger.add_order(order, keeping.trees_kept(ledger.farm, order, old_tags))
   }
 
-  sharing.serve_new_orders(edit ledger, commitment)
+  match commitment {
+    :signed => sharing.serve_contracts(edit ledger)
+    :uncommitted => sharing.serve_requests(edit ledger)
+  }
+
   ledger.confirm()
 }

@@ -32,18 +32,19 @@ fn Portion.is_well_below(self, ledger: Ledger, level: Int) -> Bool {
   ledger.expected(@order) < @at_level(level) - 3
 }
 
-pub fn divide(edit draft: Draft, allowance: Allowance, orders: [Size]) {
-  var rivals = divide_without_trades(edit draft, allowance, orders)
+// Fills these equals as far as the allowance lets it, and trades trees if that finds them more.
+pub fn fill_equals(edit draft: Draft, allowance: Allowance, orders: [Size]) {
+  var rivals = fill_without_trades(edit draft, allowance, orders)
   for _ in 0..most_rounds {
     if not trades.trade_for_hardier(edit draft, allowance, rivals) { break }
     before = orders.sum(order => draft.ledger.expected(order))
-    rivals = divide_without_trades(edit draft, allowance, orders)
+    rivals = fill_without_trades(edit draft, allowance, orders)
     if orders.sum(order => draft.ledger.expected(order)) == before { break }
   }
 }
 
 // Returns the orders that are still short, and those that they compete with.
-fn divide_without_trades(edit draft: Draft, allowance: Allowance, orders: [Size]) -> List<Size> {
+fn fill_without_trades(edit draft: Draft, allowance: Allowance, orders: [Size]) -> List<Size> {
   var open = orders.filter(order => draft.ledger.is_short(order)), rivals = Set<Size>()
   for round in 1..=most_rounds {
     if open.is_empty() { break }
@@ -83,12 +84,12 @@ fn fill_evenly(edit draft: Draft, allowance: Allowance, orders: [Size]) {
 
   var matcher = Matcher(draft, allowance)
   (crowded, roomy) = try_level(edit draft, edit matcher, portions, top_level)
-  divide_between(edit draft, edit matcher, crowded, 0, top_level)
+  fill_between(edit draft, edit matcher, crowded, 0, top_level)
   raise(edit draft, edit matcher, roomy, top_level)
 }
 
 // Fills orders whose fair levels are known to be from `low` to `high`.
-fn divide_between(
+fn fill_between(
   edit draft: Draft,
   edit matcher: Matcher,
   portions: [Portion],
@@ -105,7 +106,7 @@ fn divide_between(
         and portions.size > 1
         and portions.any(portion => portion.is_well_below(draft.ledger, low)) {
       matcher.cut_back(edit draft, starting_points(portions))
-      divide_between(edit draft, edit matcher, portions, 0, low, retries - 1)
+      fill_between(edit draft, edit matcher, portions, 0, low, retries - 1)
       return
     }
 
@@ -116,8 +117,8 @@ fn divide_between(
   // The crowded orders go first, or the others could take the only trees that they accept.
   middle = (low + high) / 2
   (crowded, roomy) = try_level(edit draft, edit matcher, portions, middle)
-  divide_between(edit draft, edit matcher, crowded, low, middle, retries)
-  divide_between(edit draft, edit matcher, roomy, middle, high, retries)
+  fill_between(edit draft, edit matcher, crowded, low, middle, retries)
+  fill_between(edit draft, edit matcher, roomy, middle, high, retries)
 }
 
 fn raise(edit draft: Draft, edit matcher: Matcher, portions: [Portion], level: Int) {
