@@ -118,16 +118,15 @@ pub fn Finder.find(edit self, draft: Draft, order: Size, last_choice: Size) -> F
     for at in draft.holders[count] {
       held = draft.tag(at)
       if @terms.available(draft.ledger, held) < move.least or held.order == order { continue }
+      tried = search.options_tried[held.order]
+      if tried == draft.options[held.order].size { continue }
 
       // An order can be in a chain twice, but may only spend its slack once.
-      is_first_move = search.options_tried[held.order] == 0
+      is_first_move = tried == 0
       slack = if is_first_move { @terms.slack(draft.ledger, held) } else { 0 }
       last_instead = @terms.last_choice_instead(draft, held, move.least, is_first_move)
-      @try_options(draft, edit search, held.order, last_instead, Handover {
-        tag: at,
-        to: position,
-        slack,
-      })
+      handover = Handover { tag: at, to: position, slack }
+      @try_options(draft, edit search, held.order, last_instead, handover)
     }
   }
 
@@ -149,10 +148,11 @@ fn Finder.try_options(
     cover_cost = search.moves[given.to].cost * F64(@worth(draft, draft.tag(given.tag)))
   }
 
-  for at in draft.options[order][search.options_tried[order]..] {
+  var tried: Int = search.options_tried[order]
+  for at in draft.options[order][tried..] {
     tag = draft.tag(at)
     if tag.choice > last_choice { break }
-    search.options_tried[order] += 1
+    tried += 1
     if search.is_followed[tag.count] { continue }
 
     cost = cover_cost / F64(@worth(draft, tag))
@@ -169,6 +169,8 @@ fn Finder.try_options(
     search.waiting.push((cost, search.moves.size), (a, b) => a < b)
     search.moves.push(Move { takes: at, gives, least, cost })
   }
+
+  search.options_tried[order] = tried
 }
 
 fn Finder.learn_from(edit self, draft: Draft, failed: Search) {

@@ -70,9 +70,11 @@ pub fn Draft.trim(edit self, order: Size, number: Int) {
   for option in reverse 0..@options[order].size {
     at = @options[order][option]
     tag = @tag(at)
-    if tag.movable() > 0 {
-      @release(at, (@ledger.cover[order] - number * certain) / tag.survival)
-    }
+    if tag.movable() == 0 { continue }
+
+    // There's usually nothing to free. It still counts as an edit, as releasing no trees would.
+    spare = (@ledger.cover[order] - number * certain) / tag.survival
+    if spare == 0 { @edits[tag.count] += 1 } else { @release(at, spare) }
   }
 }
 

@@ -41,9 +41,12 @@ fn try_trade(
   if held.movable() == 0 { return false }
   if draft.ledger.orders[held.order].year >= draft.ledger.orders[ours.order].year { return false }
 
-  replacement =
-    draft.options[held.order].first_where(at => draft.tag(at).count == ours.count) else return false
-  if draft.tag(replacement).choice > allowance.last_choice_in_trade(held) { return false }
+  // Their options go by choice, so there's no need to look beyond the last that they may have.
+  last_choice = allowance.last_choice_in_trade(held)
+  replacement = draft.options[held.order].first_where(
+    at => draft.tag(at).count == ours.count or draft.tag(at).choice > last_choice
+  ) else return false
+  if draft.tag(replacement).choice > last_choice { return false }
   if [hardy, replacement].any(at => allowance.is_saved(draft.tag(at))) { return false }
 
   // Trade as many as possible. They come out even, and what we gain is freed for whoever needs it.
