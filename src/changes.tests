@@ -15,7 +15,7 @@ fn firs(id: Name, year: farm.Year, trees: Trees) -> Order {
 
 test "changes go by field and count, with removals as filed and then additions by year" {
   farm = farm_with(
-    [Count { ..count("pine", 6, 5), field: "south" }, count("fir", 6, 10), count("pine", 6, 5)],
+    [count("pine", 6, 5, field: "Vale"), count("fir", 6, 10), count("pine", 6, 5)],
     [firs("later", 2029, 4)],
   )
   tags: List<(Name, Size, Trees)> = [
@@ -26,32 +26,32 @@ test "changes go by field and count, with removals as filed and then additions b
     ("w", 1, 0),
   ]
   expect changes_for(farm, [firs("now", 2027, 6)], tags) == [
-    "north fir z -2 no order",
-    "north fir y -3 no order",
-    "north fir now 6 -",
-    "north fir later 4 -",
-    "north pine x -1 no order",
-    "south pine x -5 no order",
+    "Hill fir z -2 no order",
+    "Hill fir y -3 no order",
+    "Hill fir now 6 -",
+    "Hill fir later 4 -",
+    "Hill pine x -1 no order",
+    "Vale pine x -5 no order",
   ]
 }
 
 test "a removal for two reasons shows the later" {
   farm = farm_with([count("fir", 6, 10)], [firs("signed", 2028, 5)])
   expect changes_for(farm, [firs("sale", 2027, 5)], [("sale", 0, 10)])
-    == ["north fir sale -5 spare", "north fir signed 5 -"]
+    == ["Hill fir sale -5 spare", "Hill fir signed 5 -"]
   expect changes_for(farm, [firs("sale", 2027, 6)], [("sale", 0, 10)])
-    == ["north fir sale -5 for a contract", "north fir signed 5 -"]
+    == ["Hill fir sale -5 for a contract", "Hill fir signed 5 -"]
 }
 
 test "spare trees that an order turns out to need are no change" {
   farm = farm_with([count("fir", 6, 10), count("pine", 6, 10)], [firs("signed", 2028, 4)])
   sale = order("sale", 2027, 10, [choice("fir", 6, 6), choice("pine", 6, 6)])
   expect changes_for(farm, [sale], [("sale", 0, 10), ("sale", 1, 4)])
-    == ["north fir sale -4 for a contract", "north fir signed 4 -"]
+    == ["Hill fir sale -4 for a contract", "Hill fir signed 4 -"]
 }
 
 test "an order that isn't listed is the reason, even in a cut-your-own field" {
-  farm = farm_with([Count { ..count("pine", 6, 10), field: "roadside" }])
+  farm = farm_with([count("pine", 6, 10, field: "Road")])
   expect changes_for(farm, [firs("sale", 2027, 5)], [("gone", 0, 1), ("sale", 0, 2)])
-    == ["roadside pine gone -1 no order", "roadside pine sale -2 cut-your-own"]
+    == ["Road pine gone -1 no order", "Road pine sale -2 cut-your-own"]
 }

@@ -29,5 +29,5 @@ test "one choice has to fit the species, the height and the grade together" {
   expect best_choice(request, count("pine", 5, 1), 2027) == 1
   expect best_choice(request, count("fir", 9, 1), 2027) == 2
   expect best_choice(request, count("pine", 7, 1), 2027) is none
-  expect best_choice(request, Count { ..count("fir", 7, 1), grade: :no_2 }, 2027) is none
+  expect best_choice(request, count("fir", 7, 1, grade: :no_2), 2027) is none
 }

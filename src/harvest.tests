@@ -34,7 +34,7 @@ test "chances of survival add up over small counts" {
 }
 
 test "a cut-your-own field is left alone, even for a contract that's short" {
-  counts = [Count { ..count("fir", 7, 100), field: "roadside" }, count("fir", 7, 10)]
+  counts = [count("fir", 7, 100, field: "Road"), count("fir", 7, 10)]
   farm = farm_with(counts, [order("signed", 2027, 50, [choice("fir", 7, 7)])])
   result = plan(farm, [order("now", 2027, 50, [choice("fir", 7, 7)])])
   expect result.expected == [10, 0]
@@ -66,8 +66,7 @@ test "the better standing gets the first choice, and the other takes substitutes
 
 test "within a choice, the lowest grade goes first, and the tallest are cut now" {
   farm = farm_with(
-    [count("fir", 6, 10), count("fir", 7, 10), count("fir", 8, 10)]
-      + [Count { ..count("fir", 7, 2), grade: :no_1 }],
+    [6, 7, 8].map(feet => count("fir", Height(feet), 10, grade: :premium)) + [count("fir", 7, 2)],
     [order("later", 2028, 3, [choice("fir", 7, 9)])],
   )
   result = plan(farm, [order("now", 2027, 4, [choice("fir", 6, 8)])])
@@ -230,7 +229,7 @@ test "first-choice trees that one contract's improvement frees are offered to th
 test "the contract that waits longer gets the hardier trees, if it would be short otherwise" {
   any_fir = [choice("fir", 1, 20)]
   farm = farm_with(
-    [count("fir", 6, 100), Count { ..count("fir", 6, 110, loss_percent: 20), field: "south" }],
+    [count("fir", 6, 100), count("fir", 6, 110, loss_percent: 20, field: "Vale")],
     [order("near", 2028, 80, any_fir), order("far", 2032, 100, any_fir)],
   )
   expect plan(farm, []).expected == [80, 100]  // Without a trade, the far one would expect 56.
@@ -239,7 +238,7 @@ test "the contract that waits longer gets the hardier trees, if it would be shor
 test "frail trees are sold now and hardy ones reserved, if that leaves more to sell" {
   any_fir = [choice("fir", 1, 20)]
   farm = farm_with(
-    [count("fir", 6, 100), Count { ..count("fir", 6, 200, loss_percent: 50), field: "south" }],
+    [count("fir", 6, 100), count("fir", 6, 200, loss_percent: 50, field: "Vale")],
     [order("near", 2028, 50, any_fir), order("far", 2029, 50, any_fir)],
   )
   expect plan(farm, [order("now", 2027, 500, any_fir)]).expected == [50, 50, 200]

@@ -17,14 +17,14 @@ test "an order keeps only its own tags" {
 }
 
 test "trees that it can't have come off first, and don't make others spare" {
-  roadside = Count { ..count("fir", 6, 10), field: "roadside" }
+  roadside = count("fir", 6, 10, field: "Road")
   expect kept_of(10, [count("pine", 6, 10), roadside, count("fir", 7, 10)]) == [10, 0, 0]
 }
 
 test "a cut-your-own field is the reason, even if the trees aren't accepted either" {
   wanted = order("a", 2028, 5, [choice("fir", 7, 7)])
   too_tall = count("fir", 7, 10)
-  expect refusal(farm_with([]), wanted, Count { ..too_tall, field: "roadside" }) == :cut_your_own
+  expect refusal(farm_with([]), wanted, Count { ..too_tall, field: "Road" }) == :cut_your_own
   expect refusal(farm_with([]), wanted, too_tall) == :not_accepted
   expect refusal(farm_with([]), wanted, count("fir", 6, 10)) is none
 }

@@ -10,7 +10,7 @@ fn one_contract() -> Ledger {
 test "an order has tags only for trees that it accepts, that will survive and that are for sale" {
   var ledger = Ledger.new(farm_with([
     count("fir", 5, 10),
-    Count { ..count("fir", 6, 10), field: "roadside" },
+    count("fir", 6, 10, field: "Road"),
     count("fir", 6, 10, loss_percent: 100),
     count("pine", 6, 10, loss_percent: 25),
   ]))

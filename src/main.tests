@@ -1,7 +1,7 @@
 // These tests run the real main on a simulated machine.
 import server/scenarios { CommandResult, run_command, write_file }
 import ./farm { Choice, Count, Customer, Field, Grade, Height, Loss, Name, Trees, Year }
-import ./samples { sheet_for, with_hold }
+import ./samples { choice, choices, count, farm_to_print, order, sheet_for, with_hold }
 
 const demo_farm: [u8] = embed "../demo/farm.json"
 const demo_requests: [u8] = embed "../demo/requests.json"
@@ -85,32 +85,6 @@ test "a damaged farm is planned or refused, and never crashes the command" (posi
   })
 }
 
-// The owner's cases for planning around tags. Trees are 6 feet tall, and grow a foot a year.
-fn stand(field: Name, species: Name, trees: Trees, loss_percent: Loss = 0) -> Count {
-  Count { field, species, height: 6, grade: :no_1, trees, growth: 1, loss_percent }
-}
-
-fn kind(species: Name, height: Height, grades: [Grade] = [:no_1]) -> Choice {
-  Choice { species, min_height: height, max_height: height, grades: copy grades }
-}
-
-fn wants(id: Name, customer: Name, year: Year, trees: Trees, accepts: [Choice]) -> Order {
-  Order { id, customer, year, trees, accepts: copy accepts }
-}
-
-// The standings are Ann's, Bob's, Cy's and Dee's.
-fn hill_and_vale(counts: [Count], contracts: [Order], standings: [Int] = [1, 1, 1, 1]) -> Farm {
-  names: List<Name> = ["Ann", "Bob", "Cy", "Dee"]
-  Farm {
-    year: 2027,
-    species: ["fir", "pine", "spruce"],
-    fields: [Field { name: "Hill" }, Field { name: "Vale" }],
-    counts: copy counts,
-    customers: List.filled_by(4, at => Customer { name: names[at], standing: standings[at] }),
-    contracts: copy contracts,
-  }
-}
-
 fn with_season(farm: Farm, requests: List<Order>, scene: fn()) {
   scenarios.run(main, autostart: false, () => {
     write_file("farm", json.encode(farm))
@@ -120,12 +94,12 @@ fn with_season(farm: Farm, requests: List<Order>, scene: fn()) {
 }
 
 fn with_firs_and_pines(scene: fn()) {
-  farm = hill_and_vale(
-    [stand("Hill", "fir", 150, 10), Count { ..stand("Vale", "pine", 30), height: 6.5 }],
-    [wants("C-1", "Ann", 2029, 81, [kind("fir", 8)])],
+  farm = farm_to_print(
+    [count("fir", 6, 150, loss_percent: 10), count("pine", 6.5, 30, field: "Vale")],
+    [order("C-1", 2029, 81, [choice("fir", 8, 8)], "Ann")],
   )
-  accepts = [kind("fir", 6), Choice { ..kind("pine", 6), max_height: 7 }]
-  with_season(farm, [wants("R-1", "Bob", 2027, 70, accepts)], scene)
+  accepts = [choice("fir", 6, 6), choice("pine", 6, 7)]
+  with_season(farm, [order("R-1", 2027, 70, accepts, "Bob")], scene)
 }
 
 test "--print-tags prints only the tags, in the order of the tagging lists" with scenarios {
@@ -212,13 +186,13 @@ fn check_replan(farm: Farm, requests: List<Order>, tags: [(Name, Size, Trees)], 
 
 test "tags stay against a better standing, and when better trees are free" with scenarios {
   counts = [
-    stand("Hill", "fir", 100),
-    Count { ..stand("Hill", "fir", 40), grade: :no_2 },
-    stand("Vale", "pine", 50),
+    count("fir", 6, 100),
+    count("fir", 6, 40, grade: :no_2),
+    count("pine", 6, 50, field: "Vale"),
   ]
   requests: List<Order> = [
-    wants("R-1", "Bob", 2027, 80, [kind("fir", 6, [:no_1, :no_2]), kind("pine", 6)]),
-    wants("R-2", "Ann", 2027, 100, [kind("fir", 6)]),
+    order("R-1", 2027, 80, [choice("fir", 6, 6, [:no_1, :no_2]), choice("pine", 6, 6)], "Bob"),
+    order("R-2", 2027, 100, [choice("fir", 6, 6)], "Ann"),
   ]
   printed = """
     Hill: tagging list
@@ -243,18 +217,18 @@ test "tags stay against a better standing, and when better trees are free" with 
     Hill   fir         6  no. 1  R-2       +70
 
     """
-  farm = hill_and_vale(counts, [], [1, 2, 1, 1])
+  farm = farm_to_print(counts, standings: [1, 2, 1, 1])
   check_replan(farm, requests, [("R-1", 0, 30), ("R-1", 2, 50)], printed)
 }
 
 test "kept trees count toward shares and mixes" with scenarios {
-  counts = [stand("Hill", "fir", 100), stand("Hill", "pine", 200), stand("Vale", "spruce", 120)]
+  counts = [count("fir", 6, 100), count("pine", 6, 200), count("spruce", 6, 120, field: "Vale")]
   requests: List<Order> = [
-    wants("R-1", "Ann", 2027, 100, [kind("fir", 6), kind("pine", 6)]),
-    wants("R-2", "Bob", 2027, 100, [kind("fir", 6), kind("pine", 6)]),
-    wants("R-3", "Cy", 2027, 100, [kind("spruce", 6)]),
-    wants("R-4", "Dee", 2027, 100, [kind("spruce", 6)]),
-    wants("R-5", "Ann", 2027, 100, [kind("spruce", 6)]),
+    order("R-1", 2027, 100, [choice("fir", 6, 6), choice("pine", 6, 6)], "Ann"),
+    order("R-2", 2027, 100, [choice("fir", 6, 6), choice("pine", 6, 6)], "Bob"),
+    order("R-3", 2027, 100, [choice("spruce", 6, 6)], "Cy"),
+    order("R-4", 2027, 100, [choice("spruce", 6, 6)], "Dee"),
+    order("R-5", 2027, 100, [choice("spruce", 6, 6)], "Ann"),
   ]
   printed = """
     Hill: tagging list
@@ -291,20 +265,20 @@ test "kept trees count toward shares and mixes" with scenarios {
     Vale   spruce      6  no. 1  R-5       +25
 
     """
-  farm = hill_and_vale(counts, [])
+  farm = farm_to_print(counts)
   check_replan(farm, requests, [("R-1", 0, 20), ("R-3", 2, 70), ("R-4", 2, 10)], printed)
 }
 
 test "requests give way to a new contract, and then share what's left" with scenarios {
-  farm = hill_and_vale(
-    [stand("Hill", "fir", 120), stand("Vale", "fir", 30), stand("Vale", "pine", 15)],
-    [wants("C-1", "Dee", 2029, 90, [kind("fir", 8)])],
-    [1, 1, 2, 3],
+  farm = farm_to_print(
+    [count("fir", 6, 120), count("fir", 6, 30, field: "Vale"), count("pine", 6, 15, field: "Vale")],
+    [order("C-1", 2029, 90, [choice("fir", 8, 8)], "Dee")],
+    standings: [1, 1, 2, 3],
   )
   requests: List<Order> = [
-    wants("R-1", "Ann", 2027, 50, [kind("fir", 6)]),
-    wants("R-2", "Bob", 2027, 100, [kind("fir", 6)]),
-    wants("R-3", "Cy", 2027, 20, [kind("fir", 6), kind("pine", 6)]),
+    order("R-1", 2027, 50, [choice("fir", 6, 6)], "Ann"),
+    order("R-2", 2027, 100, [choice("fir", 6, 6)], "Bob"),
+    order("R-3", 2027, 20, [choice("fir", 6, 6), choice("pine", 6, 6)], "Cy"),
   ]
   printed = """
     Hill: tagging list
@@ -344,20 +318,20 @@ test "requests give way to a new contract, and then share what's left" with scen
 
 test "a contract takes its first choice from a request, but nothing from a contract"
     with scenarios {
-  farm = hill_and_vale(
+  farm = farm_to_print(
     [
-      Count { ..stand("Hill", "fir", 100), grade: :no_2 },
-      stand("Hill", "spruce", 50),
-      stand("Vale", "fir", 60),
-      stand("Vale", "pine", 100),
+      count("fir", 6, 100, grade: :no_2),
+      count("spruce", 6, 50),
+      count("fir", 6, 60, field: "Vale"),
+      count("pine", 6, 100, field: "Vale"),
     ],
     [
-      wants("C-1", "Ann", 2029, 80, [kind("fir", 8, [:no_1, :no_2]), kind("pine", 8)]),
-      wants("C-2", "Cy", 2030, 40, [kind("spruce", 9)]),
-      wants("C-3", "Dee", 2028, 30, [kind("spruce", 7)]),
+      order("C-1", 2029, 80, [choice("fir", 8, 8, [:no_1, :no_2]), choice("pine", 8, 8)], "Ann"),
+      order("C-2", 2030, 40, [choice("spruce", 9, 9)], "Cy"),
+      order("C-3", 2028, 30, [choice("spruce", 7, 7)], "Dee"),
     ],
   )
-  request = wants("R-1", "Bob", 2027, 100, [kind("fir", 6, [:no_1, :no_2])])
+  request = order("R-1", 2027, 100, [choice("fir", 6, 6, [:no_1, :no_2])], "Bob")
   printed = """
     Hill: tagging list
     species  feet  grade  trees  cut in  order  customer
@@ -394,20 +368,19 @@ test "a contract takes its first choice from a request, but nothing from a contr
 }
 
 fn with_stale_tags(scene: fn()) {
-  var farm = hill_and_vale(
+  farm = farm_to_print(
     [
-      stand("Hill", "fir", 150, 10),
-      Count { ..stand("Hill", "spruce", 40), growth: 0.5 },
-      stand("Vale", "pine", 10),
-      stand("Vale", "spruce", 25),
-      stand("Road", "spruce", 15),
+      count("fir", 6, 150, loss_percent: 10),
+      Count { ..count("spruce", 6, 40), growth: 0.5 },
+      count("pine", 6, 10, field: "Vale"),
+      count("spruce", 6, 25, field: "Vale"),
+      count("spruce", 6, 15, field: "Road"),
     ],
     [
-      wants("C-1", "Ann", 2029, 81, [kind("fir", 8), kind("pine", 8)]),
-      wants("C-2", "Cy", 2029, 55, [kind("spruce", 8)]),
+      order("C-1", 2029, 81, [choice("fir", 8, 8), choice("pine", 8, 8)], "Ann"),
+      order("C-2", 2029, 55, [choice("spruce", 8, 8)], "Cy"),
     ],
   )
-  farm.fields.push(Field { name: "Road", cut_your_own: true })
   tagged = sheet_for(farm, [
     ("C-1", 2, 10),
     ("R-9", 0, 30),
@@ -415,7 +388,7 @@ fn with_stale_tags(scene: fn()) {
     ("C-2", 1, 40),
     ("C-2", 4, 15),
   ])
-  with_season(farm, [wants("R-1", "Bob", 2027, 60, [kind("fir", 6)])], () => {
+  with_season(farm, [order("R-1", 2027, 60, [choice("fir", 6, 6)], "Bob")], () => {
     write_file("tags", json.encode(tagged))
     scene()
   })
@@ -482,8 +455,9 @@ test "both options together print the new plan's tags" with scenarios {
 }
 
 test "tags that don't fit the farm are refused, and the message says why" with scenarios {
-  farm =
-    hill_and_vale([stand("Hill", "fir", 99)], [wants("C-1", "Ann", 2029, 60, [kind("fir", 8)])])
+  var farm =
+    farm_to_print([count("fir", 6, 99)], [order("C-1", 2029, 60, [choice("fir", 8, 8)], "Ann")])
+  farm.fields.push(Field { name: "Vale" })
   tags = json.encode(sheet_for(farm, [("R-1", 0, 40), ("C-1", 0, 60)]))
   firs = `the count of "fir", 6 feet, no. 1, in field`
   (given, message) = each(
@@ -496,15 +470,16 @@ test "tags that don't fit the farm are refused, and the message says why" with s
     (tags.replace("R-1", "C-1"), "the tag for order \"C-1\" on {firs} \"Hill\" is listed twice"),
     (tags.replace("40", "-1"), Text(`tags: "tags[0].trees": must be 0 to 1000000000`)),
   )
-  with_season(farm, [wants("R-1", "Bob", 2027, 40, [kind("fir", 6)])], () => {
+  with_season(farm, [order("R-1", 2027, 40, [choice("fir", 6, 6)], "Bob")], () => {
     write_file("tags", given)
     expect run_command("farm requests --tagged tags") == refusal(message)
   })
 }
 
 test "--tagged is refused if it's given twice, even for the same file" with scenarios {
-  farm = hill_and_vale([stand("Hill", "fir", 100)], [])
-  with_season(farm, [wants_firs("A", "Ann", 60), wants_firs("B", "Bob", 100)], () => {
+  farm = farm_to_print([count("fir", 6, 100)])
+  firs = [choice("fir", 6, 7)]
+  with_season(farm, [order("A", 2027, 60, firs, "Ann"), order("B", 2027, 100, firs, "Bob")], () => {
     write_file("north", json.encode(sheet_for(farm, [("A", 0, 60)])))
     write_file("south", json.encode(sheet_for(farm, [("B", 0, 20)])))
     second = each(" --tagged south", " --tagged north", " --tagged=south --print-tags")
@@ -519,23 +494,17 @@ test "a flag may be given twice, since nothing is lost by it" with scenarios {
   })
 }
 
-// The owner's cases for customers on hold.
-fn six_to_seven(species: Name) -> Choice { Choice { ..kind(species, 6), max_height: 7 } }
-
-fn wants_firs(id: Name, customer: Name, trees: Trees, year: Year = 2027) -> Order {
-  wants(id, customer, year, trees, [six_to_seven("fir")])
-}
-
 // Ann's standing is the best, then Bob's, and then Cy's.
-fn hill_with_hold(name: Name, count: Count = stand("Hill", "fir", 100)) -> Farm {
-  Farm {
-    ..with_hold(hill_and_vale([count], [], [1, 2, 3, 1]), [name]),
-    fields: [Field { name: "Hill" }],
-  }
+fn farm_of_100_firs() -> Farm {
+  farm_to_print([count("fir", 6, 100)], standings: [1, 2, 3, 1])
 }
 
 fn three_requests() -> List<Order> {
-  [wants_firs("R-1", "Ann", 80), wants_firs("R-2", "Bob", 60), wants_firs("R-3", "Cy", 60)]
+  [
+    order("R-1", 2027, 80, [choice("fir", 6, 7)], "Ann"),
+    order("R-2", 2027, 60, [choice("fir", 6, 7)], "Bob"),
+    order("R-3", 2027, 60, [choice("fir", 6, 7)], "Cy"),
+  ]
 }
 
 fn check_plan(farm: Farm, requests: List<Order>, printed: Str, options: Str = "") {
@@ -561,17 +530,17 @@ test "a request on hold gets nothing, whatever its standing, and still has its l
     Forecast: there are no signed contracts
 
     """
-  check_plan(hill_with_hold("Ann"), three_requests(), printed)
+  check_plan(with_hold(farm_of_100_firs(), ["Ann"]), three_requests(), printed)
 }
 
 test "a request on hold has no part in a mix, even if trees are left" with scenarios {
-  var farm = hill_and_vale([stand("Hill", "fir", 60), stand("Creek", "pine", 200)], [])
-  farm.fields[1].name = "Creek"
-  accepts = [six_to_seven("fir"), six_to_seven("pine")]
+  var farm = farm_to_print([count("fir", 6, 60), count("pine", 6, 200, field: "Creek")])
+  farm.fields.push(Field { name: "Creek" })
+  accepts = [choice("fir", 6, 7), choice("pine", 6, 7)]
   requests: List<Order> = [
-    wants("R-1", "Ann", 2027, 100, accepts),
-    wants("R-2", "Bob", 2027, 100, accepts),
-    wants("R-3", "Cy", 2027, 50, accepts),
+    order("R-1", 2027, 100, accepts, "Ann"),
+    order("R-2", 2027, 100, accepts, "Bob"),
+    order("R-3", 2027, 50, accepts, "Cy"),
   ]
   printed = """
     Hill: tagging list
@@ -598,12 +567,15 @@ test "a request on hold has no part in a mix, even if trees are left" with scena
 }
 
 test "a hold covers requests for any year, and no contract" with scenarios {
-  var farm = hill_with_hold("Ann", stand("Hill", "fir", 150, 10))
-  farm.contracts = [wants("C-1", "Ann", 2029, 81, [kind("fir", 8)])]
+  var farm = with_hold(
+    farm_to_print([count("fir", 6, 150, loss_percent: 10)], standings: [1, 2, 3, 1]),
+    ["Ann"],
+  )
+  farm.contracts = [order("C-1", 2029, 81, [choice("fir", 8, 8)], "Ann")]
   requests: List<Order> = [
-    wants_firs("R-1", "Ann", 70),
-    wants_firs("R-2", "Bob", 30),
-    wants_firs("R-3", "Ann", 9, year: 2028),
+    order("R-1", 2027, 70, [choice("fir", 6, 7)], "Ann"),
+    order("R-2", 2027, 30, [choice("fir", 6, 7)], "Bob"),
+    order("R-3", 2028, 9, [choice("fir", 6, 7)], "Ann"),
   ]
   printed = """
     Hill: tagging list
@@ -679,7 +651,7 @@ test "in JSON only a request on hold has on_hold, as its last member" with scena
     }
 
     """
-  check_plan(hill_with_hold("Ann"), copy three_requests()[..2], printed, " --json")
+  check_plan(with_hold(farm_of_100_firs(), ["Ann"]), copy three_requests()[..2], printed, " --json")
 }
 
 test "--print-tags has no tag for a request on hold" with scenarios {
@@ -707,11 +679,11 @@ test "--print-tags has no tag for a request on hold" with scenarios {
     }
 
     """
-  check_plan(hill_with_hold("Ann"), three_requests(), printed, " --print-tags")
+  check_plan(with_hold(farm_of_100_firs(), ["Ann"]), three_requests(), printed, " --print-tags")
 }
 
 test "once a hold is lifted, the request is served around the others' tags" with scenarios {
-  requests = copy three_requests()[..2] + [wants_firs("R-4", "Dee", 50)]
+  requests = copy three_requests()[..2] + [order("R-4", 2027, 50, [choice("fir", 6, 7)], "Dee")]
   printed = """
     Hill: tagging list
     species  feet  grade  trees  cut in  order  customer
@@ -731,7 +703,7 @@ test "once a hold is lifted, the request is served around the others' tags" with
     Hill   fir         6  no. 1  R-1       +40
 
     """
-  check_replan(hill_with_hold("Dee"), requests, [("R-2", 0, 60)], printed)
+  check_replan(with_hold(farm_of_100_firs(), ["Dee"]), requests, [("R-2", 0, 60)], printed)
 }
 
 fn run_with_hold(value: Str) -> CommandResult {
@@ -749,8 +721,8 @@ test "on_hold is true or false, and false is the same as leaving it out" with sc
 
 test "a mistake in a request on hold is refused" with scenarios {
   with_season(
-    hill_with_hold("Ann"),
-    [wants("R-1", "Ann", 2027, 80, [six_to_seven("larch")])],
+    with_hold(farm_of_100_firs(), ["Ann"]),
+    [order("R-1", 2027, 80, [choice("larch", 6, 7)], "Ann")],
     () => {
       expect run_command("farm requests")
         == refusal(`species "larch" isn't one that the farm lists`)
@@ -758,25 +730,15 @@ test "a mistake in a request on hold is refused" with scenarios {
   )
 }
 
-// The owner's cases for first choices.
-fn on_the_hill(counts: [Count], contracts: [Order] = [], standings: [Int] = [1, 1, 1, 1]) -> Farm {
-  Farm { ..hill_and_vale(counts, contracts, standings), fields: [Field { name: "Hill" }] }
-}
-
 fn firs_and_pines(firs: Trees, pines: Trees) -> List<Count> {
-  [stand("Hill", "fir", firs), stand("Hill", "pine", pines)]
-}
-
-// Each of these species in turn, from 6 to 8 feet.
-fn any_of(species: [Name]) -> List<Choice> {
-  species.map(name => Choice { ..kind(name, 6), max_height: 8 })
+  [count("fir", 6, firs), count("pine", 6, pines)]
 }
 
 fn three_who_take_firs() -> List<Order> {
   [
-    wants("A", "Ann", 2027, 100, any_of(["fir"])),
-    wants("B", "Bob", 2027, 100, any_of(["fir", "pine"])),
-    wants("C", "Cy", 2027, 100, any_of(["spruce", "fir"])),
+    order("A", 2027, 100, choices(["fir"], 6, 8), "Ann"),
+    order("B", 2027, 100, choices(["fir", "pine"], 6, 8), "Bob"),
+    order("C", 2027, 100, choices(["spruce", "fir"], 6, 8), "Cy"),
   ]
 }
 
@@ -796,13 +758,13 @@ test "a short buyer's first choice doesn't go to an equal as a substitute" with 
     Forecast: there are no signed contracts
 
     """
-  check_plan(on_the_hill(firs_and_pines(100, 100)), three_who_take_firs(), printed)
+  check_plan(farm_to_print(firs_and_pines(100, 100)), three_who_take_firs(), printed)
 }
 
 test "it's the same for a short contract that has substitutes too" with scenarios {
   contracts = [
-    wants("A", "Ann", 2028, 200, any_of(["fir", "pine"])),
-    wants("C", "Cy", 2028, 100, any_of(["spruce", "fir"])),
+    order("A", 2028, 200, choices(["fir", "pine"], 6, 8), "Ann"),
+    order("C", 2028, 100, choices(["spruce", "fir"], 6, 8), "Cy"),
   ]
   printed = """
     Hill: tagging list
@@ -817,13 +779,13 @@ test "it's the same for a short contract that has substitutes too" with scenario
     Shortage in 2028: 150 trees
 
     """
-  check_plan(on_the_hill(firs_and_pines(100, 50), contracts), [], printed)
+  check_plan(farm_to_print(firs_and_pines(100, 50), contracts), [], printed)
 }
 
 test "an order that ends up full may be moved to a substitute for an equal" with scenarios {
   requests = [
-    wants("A", "Ann", 2027, 100, any_of(["fir", "pine"])),
-    wants("C", "Cy", 2027, 100, any_of(["spruce", "fir"])),
+    order("A", 2027, 100, choices(["fir", "pine"], 6, 8), "Ann"),
+    order("C", 2027, 100, choices(["spruce", "fir"], 6, 8), "Cy"),
   ]
   printed = """
     Hill: tagging list
@@ -839,7 +801,7 @@ test "an order that ends up full may be moved to a substitute for an equal" with
     Forecast: there are no signed contracts
 
     """
-  check_plan(on_the_hill(firs_and_pines(100, 100)), requests, printed)
+  check_plan(farm_to_print(firs_and_pines(100, 100)), requests, printed)
 }
 
 test "a substitute's tags stay, even on a short equal's first choice" with scenarios {
@@ -865,7 +827,7 @@ test "a substitute's tags stay, even on a short equal's first choice" with scena
 
     """
   check_replan(
-    on_the_hill(firs_and_pines(100, 100)),
+    farm_to_print(firs_and_pines(100, 100)),
     three_who_take_firs(),
     [("C", 0, 50)],
     printed,
@@ -874,12 +836,15 @@ test "a substitute's tags stay, even on a short equal's first choice" with scena
 
 // Next year's contracts are each for this many trees.
 fn with_equal_contracts(trees: Trees, fir_loss: Loss, pine_loss: Loss) -> Farm {
-  on_the_hill(
-    [stand("Hill", "fir", 1000, fir_loss), stand("Hill", "pine", 1000, pine_loss)],
+  farm_to_print(
     [
-      wants("A", "Ann", 2027, 1000, any_of(["fir", "pine"])),
-      wants("B", "Bob", 2028, trees, any_of(["fir", "pine"])),
-      wants("C", "Cy", 2028, trees, any_of(["fir"])),
+      count("fir", 6, 1000, loss_percent: fir_loss),
+      count("pine", 6, 1000, loss_percent: pine_loss),
+    ],
+    [
+      order("A", 2027, 1000, choices(["fir", "pine"], 6, 8), "Ann"),
+      order("B", 2028, trees, choices(["fir", "pine"], 6, 8), "Bob"),
+      order("C", 2028, trees, choices(["fir"], 6, 8), "Cy"),
     ],
   )
 }
@@ -927,19 +892,19 @@ test "an earlier contract isn't moved to substitutes only to even out later ones
 }
 
 test "a request that gets nothing doesn't cost an equal its first choice" with scenarios {
-  farm = on_the_hill(
+  farm = farm_to_print(
     [
-      Count { ..stand("Hill", "fir", 400, 4), height: 7 },
-      stand("Hill", "fir", 900, 5),
-      stand("Hill", "spruce", 100, 4),
+      count("fir", 7, 400, loss_percent: 4),
+      count("fir", 6, 900, loss_percent: 5),
+      count("spruce", 6, 100, loss_percent: 4),
     ],
-    [wants("C", "Cy", 2028, 476, any_of(["spruce", "fir"]))],
-    [1, 1, 2, 2],
+    [order("C", 2028, 476, choices(["spruce", "fir"], 6, 8), "Cy")],
+    standings: [1, 1, 2, 2],
   )
   requests = [
-    wants("A", "Ann", 2027, 400, [kind("fir", 7), kind("fir", 6)]),
-    wants("B", "Bob", 2027, 10, any_of(["spruce"])),
-    wants("D", "Dee", 2027, 400, [kind("fir", 7)]),
+    order("A", 2027, 400, [choice("fir", 7, 7), choice("fir", 6, 6)], "Ann"),
+    order("B", 2027, 10, choices(["spruce"], 6, 8), "Bob"),
+    order("D", 2027, 400, [choice("fir", 7, 7)], "Dee"),
   ]
   printed = """
     Hill: tagging list
@@ -967,14 +932,14 @@ test "a request that gets nothing doesn't cost an equal its first choice" with s
 
 test "a request on hold gives way to a contract first, and gets no substitutes for it"
     with scenarios {
-  farm = on_the_hill(
+  farm = farm_to_print(
     firs_and_pines(110, 40),
-    [wants("C-1", "Dee", 2029, 30, [kind("fir", 8)])],
-    [1, 3, 1, 1],
+    [order("C-1", 2029, 30, [choice("fir", 8, 8)], "Dee")],
+    standings: [1, 3, 1, 1],
   )
   requests: List<Order> = [
-    wants("R-1", "Ann", 2027, 80, [kind("fir", 6), kind("pine", 6)]),
-    wants("R-2", "Bob", 2027, 50, [kind("fir", 6)]),
+    order("R-1", 2027, 80, [choice("fir", 6, 6), choice("pine", 6, 6)], "Ann"),
+    order("R-2", 2027, 50, [choice("fir", 6, 6)], "Bob"),
   ]
   printed = """
     Hill: tagging list
@@ -1005,8 +970,8 @@ test "a request on hold gives way to a contract first, and gets no substitutes f
 
 test "an equal's third choice gets what a second choice leaves" with scenarios {
   requests: List<Order> = [
-    wants("R-1", "Ann", 2027, 100, [kind("fir", 6), kind("spruce", 6), kind("pine", 6)]),
-    wants("R-2", "Bob", 2027, 100, [kind("fir", 6), kind("pine", 6)]),
+    order("R-1", 2027, 100, choices(["fir", "spruce", "pine"], 6, 6), "Ann"),
+    order("R-2", 2027, 100, [choice("fir", 6, 6), choice("pine", 6, 6)], "Bob"),
   ]
   printed = """
     Hill: tagging list
@@ -1022,16 +987,16 @@ test "an equal's third choice gets what a second choice leaves" with scenarios {
     Forecast: there are no signed contracts
 
     """
-  check_plan(on_the_hill([stand("Hill", "pine", 130)]), requests, printed)
+  check_plan(farm_to_print([count("pine", 6, 130)]), requests, printed)
 }
 
 test "a contract is given only substitutes, so that a later one has the hardier trees"
     with scenarios {
-  farm = on_the_hill(
-    [Count { ..stand("Hill", "fir", 200, 4), height: 7 }, stand("Hill", "fir", 300, 8)],
+  farm = farm_to_print(
+    [count("fir", 7, 200, loss_percent: 4), count("fir", 6, 300, loss_percent: 8)],
     [
-      wants("C-1", "Ann", 2027, 200, [kind("fir", 7), kind("fir", 6)]),
-      wants("C-2", "Bob", 2028, 300, [Choice { ..kind("fir", 7), max_height: 8 }]),
+      order("C-1", 2027, 200, [choice("fir", 7, 7), choice("fir", 6, 6)], "Ann"),
+      order("C-2", 2028, 300, [choice("fir", 7, 8)], "Bob"),
     ],
   )
   printed = """
@@ -1053,8 +1018,8 @@ test "a contract is given only substitutes, so that a later one has the hardier 
 
 test "this year's request comes before a later one with a better standing" with scenarios {
   requests: List<Order> = [
-    wants("R-1", "Ann", 2028, 50, [kind("fir", 7)]),
-    wants("R-2", "Bob", 2027, 60, [kind("fir", 6)]),
+    order("R-1", 2028, 50, [choice("fir", 7, 7)], "Ann"),
+    order("R-2", 2027, 60, [choice("fir", 6, 6)], "Bob"),
   ]
   printed = """
     Hill: tagging list
@@ -1070,23 +1035,27 @@ test "this year's request comes before a later one with a better standing" with 
     Forecast: there are no signed contracts
 
     """
-  check_plan(on_the_hill([stand("Hill", "fir", 100, 10)], [], [1, 3, 1, 1]), requests, printed)
+  check_plan(
+    farm_to_print([count("fir", 6, 100, loss_percent: 10)], standings: [1, 3, 1, 1]),
+    requests,
+    printed,
+  )
 }
 
 test "a contract takes the lowest grade and then the shortest, and a sale the tallest"
     with scenarios {
   grades: List<Grade> = [:premium, :no_1, :cull]
-  premium = Count { ..stand("Hill", "fir", 10), grade: :premium }
-  farm = on_the_hill(
+  premium = count("fir", 6, 10, grade: :premium)
+  farm = farm_to_print(
     [
       premium,
       Count { ..premium, height: 7 },
       Count { ..premium, height: 8 },
       Count { ..premium, height: 7, grade: :cull, trees: 2 },
     ],
-    [wants("C-1", "Ann", 2028, 5, [Choice { ..kind("fir", 7, grades), max_height: 9 }])],
+    [order("C-1", 2028, 5, [choice("fir", 7, 9, grades)], "Ann")],
   )
-  request = wants("R-1", "Bob", 2027, 4, [Choice { ..kind("fir", 6, grades), max_height: 8 }])
+  request = order("R-1", 2027, 4, [choice("fir", 6, 8, grades)], "Bob")
   printed = """
     Hill: tagging list
     species  feet  grade    trees  cut in  order  customer
@@ -1111,15 +1080,15 @@ test "a contract takes the lowest grade and then the shortest, and a sale the ta
 }
 
 test "survivors add up over fields, but not from a cut-your-own one" with scenarios {
-  var farm = hill_and_vale(
+  var farm = farm_to_print(
     [
-      stand("Hill", "fir", 5, 10),
-      Count { ..stand("Vale", "fir", 5, 10), height: 6.25, growth: 0.75 },
-      stand("Road", "fir", 50),
+      count("fir", 6, 5, loss_percent: 10),
+      Count { ..count("fir", 6.25, 5, loss_percent: 10, field: "Vale"), growth: 0.75 },
+      count("fir", 6, 50, field: "Road"),
     ],
-    [wants("C-1", "Ann", 2028, 10, [kind("fir", 7)])],
+    [order("C-1", 2028, 10, [choice("fir", 7, 7)], "Ann")],
   )
-  farm.fields += [Field { name: "Road", cut_your_own: true }, Field { name: "Creek" }]
+  farm.fields.push(Field { name: "Creek" })
   printed = """
     Hill: tagging list
     species  feet  grade  trees  cut in  order  customer
@@ -1143,8 +1112,8 @@ test "survivors add up over fields, but not from a cut-your-own one" with scenar
 }
 
 test "last season's tags are refused, even if they fit the counts" with scenarios {
-  farm = on_the_hill([stand("Hill", "fir", 100)])
-  with_season(farm, [wants("R-1", "Ann", 2027, 60, [kind("fir", 6)])], () => {
+  farm = farm_to_print([count("fir", 6, 100)])
+  with_season(farm, [order("R-1", 2027, 60, [choice("fir", 6, 6)], "Ann")], () => {
     write_file("tags", json.encode(Sheet { ..sheet_for(farm, [("R-1", 0, 60)]), year: 2026 }))
     expect run_command("farm requests --tagged tags")
       == refusal("the tags are for 2026, but the farm's year is 2027")
@@ -1152,12 +1121,8 @@ test "last season's tags are refused, even if they fit the counts" with scenario
 }
 
 test "a misspelled cut_your_own doesn't put a field's only trees up for sale" with scenarios {
-  farm = Farm {
-    ..on_the_hill([stand("Road", "fir", 100)]),
-    fields: [Field { name: "Road", cut_your_own: true }],
-  }
-
-  with_season(farm, [wants("R-1", "Ann", 2027, 60, [kind("fir", 6)])], () => {
+  farm = farm_to_print([count("fir", 6, 100, field: "Road")])
+  with_season(farm, [order("R-1", 2027, 60, [choice("fir", 6, 6)], "Ann")], () => {
     write_file("farm", json.encode(farm).replace("cut_your_own", "cut_own"))
     expect run_command("farm requests")
       == refusal(`farm: "fields[0]": line 1: the name at column 73 isn't allowed here`)

@@ -16,19 +16,19 @@ test "a name can't be listed twice" {
     "fir",
   )
   expect check(
-    Farm { ..farm, fields: farm.fields + [Field { name: "roadside" }] },
+    Farm { ..farm, fields: farm.fields + [Field { name: "Road" }] },
     [],
-  ) fails Problem.listed_twice(:field, "roadside")
+  ) fails Problem.listed_twice(:field, "Road")
 
   customers = farm.customers + [Customer { name: "loyal", standing: 9 }]
   expect check(Farm { ..farm, customers }, []) fails Problem.listed_twice(:customer, "loyal")
 }
 
 test "a misspelled name is refused" {
-  expect check(
-    farm_with([Count { ..count("fir", 6, 1), field: "Roadside" }]),
-    [],
-  ) fails Problem.not_listed(:field, "Roadside")
+  expect check(farm_with([count("fir", 6, 1, field: "road")]), []) fails Problem.not_listed(
+    :field,
+    "road",
+  )
   expect check(farm_with([count("fur", 6, 1)]), []) fails Problem.not_listed(:species, "fur")
   expect check(
     farm_with([], [order("a", 2030, 1, [choice("fur", 6, 7)])]),
@@ -52,29 +52,29 @@ test "an order that no tree could ever fill is refused" {
 }
 
 test "two counts that would look the same on a tagging list are refused" {
-  fast = Count { ..count("fir", 6, 100), field: each("north", "roadside") }
+  fast = Count { ..count("fir", 6, 100), field: each("Hill", "Road") }
   other = each(fast, Count { ..fast, growth: 0.5 }, Count { ..fast, trees: 0, loss_percent: 5 })
   expect check(farm_with([fast, count("pine", 6, 40), other]), []) fails Problem.count_listed_twice(
     fast.field,
     "fir",
     6,
-    :premium,
+    :no_1,
   )
 }
 
 test "counts that differ in field, species, height or grade pass" {
   first = count("fir", 6, 100)
   others = [
-    Count { ..first, field: "south" },
+    Count { ..first, field: "Vale" },
     Count { ..first, species: "pine" },
     Count { ..first, height: 6.01 },
-    Count { ..first, grade: :no_1 },
+    Count { ..first, grade: :premium },
   ]
   expect check(farm_with([first] + others), []) succeeds
 }
 
 fn fir_tag(order: Name, trees: Trees) -> Entry {
-  Entry { field: "north", species: "fir", height: 6, grade: :premium, order, trees }
+  Entry { field: "Hill", species: "fir", height: 6, grade: :no_1, order, trees }
 }
 
 fn check_on_ten_firs(tags: List<Entry>, year: Year = 2027) -> List<OldTag> {
@@ -94,10 +94,10 @@ test "tags for another year are refused, even if there are none" {
 test "a tag has to be on a count that's listed" {
   tag = fir_tag("a", 1)
   stray = each(
-    Entry { ..tag, field: "south" },
+    Entry { ..tag, field: "Vale" },
     Entry { ..tag, species: "fir " },
     Entry { ..tag, height: 6.01 },
-    Entry { ..tag, grade: :no_1 },
+    Entry { ..tag, grade: :premium },
   )
   expect check_on_ten_firs([tag, stray]) fails Problem.tag_on_unknown_count(stray)
 }

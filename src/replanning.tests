@@ -70,7 +70,7 @@ test "a tag that may stay comes off only if it's a request's, and a contract nee
 
 fn model_reason(given: TaggedSeason, result: Plan, id: Str, count: Size) -> Reason {
   order = result.orders.find_where(order => order.id == id) else return :no_order
-  if result.farm.counts[count].field.starts_with("roadside") { return :cut_your_own }
+  if result.farm.counts[count].field.starts_with("Road") { return :cut_your_own }
   if choice_met(result.orders[order], result.farm.counts[count]) is none { return :not_accepted }
   if trees_in(result)[order][count] < given.kept()[order][count] { :for_a_contract } else { :spare }
 }

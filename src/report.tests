@@ -1,11 +1,10 @@
 import random
-import ./farm { Count }
 import ./samples { choice, count, farm_with, order }
 import ./seasons { Season, choice_met, random_season, with_random_holds }
 
 fn sample_report() -> Report {
   farm = farm_with(
-    [Count { ..count("pine", 7, 40), field: "roadside" }, count("fir", 6, 100, loss_percent: 50)],
+    [count("pine", 7, 40, field: "Road"), count("fir", 6, 100, loss_percent: 50)],
     [
       order("far", 2029, 30, [choice("fir", 8, 8)]),
       order("near", 2028, 10, [choice("pine", 7, 8), choice("fir", 7, 7)], customer: "loyal"),
@@ -16,16 +15,16 @@ fn sample_report() -> Report {
 }
 
 test "every field has a tagging list, with the tags of each count in order of their years" {
-  [north, south, roadside] = sample_report().tagging_lists else panic("there are three fields")
-  expect north.counts.map(count => count.untagged) == [0]
-  expect north.counts[0].tags == [
+  [hill, vale, road] = sample_report().tagging_lists else panic("there are three fields")
+  expect hill.counts.map(count => count.untagged) == [0]
+  expect hill.counts[0].tags == [
     TagLine { order: "near", customer: "loyal", cut_in: 2028, trees: 20, is_substitute: true },
     TagLine { order: "far", customer: "regular", cut_in: 2029, trees: 80, is_substitute: false },
   ]
-  expect south == TaggingList { field: "south", cut_your_own: false, counts: [] }
-  expect roadside.cut_your_own
-  expect roadside.counts
-    == [TaggedCount { species: "pine", height: 7, grade: :premium, tags: [], untagged: 40 }]
+  expect vale == TaggingList { field: "Vale", cut_your_own: false, counts: [] }
+  expect road.cut_your_own
+  expect road.counts
+    == [TaggedCount { species: "pine", height: 7, grade: :no_1, tags: [], untagged: 40 }]
 }
 
 test "the forecast adds up the contracts' shortages by year, and leaves out the requests'" {
@@ -80,7 +79,7 @@ fn model_lists(plan: Plan) -> List<TaggingList> {
       })
     }
 
-    TaggingList { field: field.name, cut_your_own: field.name.starts_with("roadside"), counts }
+    TaggingList { field: field.name, cut_your_own: field.name.starts_with("Road"), counts }
   })
 }
 

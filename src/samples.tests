@@ -4,13 +4,30 @@ import ./farm {
 }
 import ./sheet { Entry, Sheet }
 
-// Premium trees in the north field, which grow a foot a year.
-pub fn count(species: Name, height: Height, trees: Trees, loss_percent: Loss = 0) -> Count {
-  Count { field: "north", species, height, grade: :premium, trees, growth: 1, loss_percent }
+// The trees grow a foot a year.
+pub fn count(
+  species: Name,
+  height: Height,
+  trees: Trees,
+  loss_percent: Loss = 0,
+  field: Name = "Hill",
+  grade: Grade = :no_1,
+) -> Count {
+  Count { field, species, height, grade, trees, growth: 1, loss_percent }
 }
 
-pub fn choice(species: Name, min_height: Height, max_height: Height) -> Choice {
-  Choice { species, min_height, max_height, grades: [:premium, :no_1] }
+pub fn choice(
+  species: Name,
+  min_height: Height,
+  max_height: Height,
+  grades: List<Grade> = [:premium, :no_1],
+) -> Choice {
+  Choice { species, min_height, max_height, grades }
+}
+
+// Each of these species in turn, within the same heights.
+pub fn choices(species: [Name], min_height: Height, max_height: Height) -> List<Choice> {
+  species.map(name => choice(name, min_height, max_height))
 }
 
 pub fn order(
@@ -28,9 +45,9 @@ pub fn farm_with(counts: [Count], contracts: [Order] = []) -> Farm {
     year: 2027,
     species: ["fir", "pine", "spruce"],
     fields: [
-      Field { name: "north" },
-      Field { name: "south" },
-      Field { name: "roadside", cut_your_own: true },
+      Field { name: "Hill" },
+      Field { name: "Vale" },
+      Field { name: "Road", cut_your_own: true },
     ],
     counts: copy counts,
     customers: [
@@ -42,14 +59,28 @@ pub fn farm_with(counts: [Count], contracts: [Order] = []) -> Farm {
   }
 }
 
+// For a test that compares what's printed. The farm lists only the fields that its counts are in,
+// and its customers are Ann, Bob, Cy and Dee, with these standings.
+pub fn farm_to_print(
+  counts: [Count],
+  contracts: [Order] = [],
+  standings: [Int] = [1, 1, 1, 1],
+) -> Farm {
+  var farm = farm_with(counts, contracts)
+  farm.fields.retain(field => counts.any(count => count.field == field.name))
+  names: List<Name> = ["Ann", "Bob", "Cy", "Dee"]
+  farm.customers = List.filled_by(4, at => Customer { name: names[at], standing: standings[at] })
+  farm
+}
+
 // Moves each count that looks like an earlier one to a new field of the same kind, such as
-// "north, row 3". The counts keep their order, so the plan is the same.
+// "Hill, row 3". The counts keep their order, so the plan is the same.
 pub fn in_separate_rows(farm: Farm) -> Farm {
   var separate = farm, seen = Set<(Text, Text, Height, Grade)>()
   for at, count in farm.counts {
     if seen.add((count.field, count.species, count.height, count.grade)) { continue }
     name: Name = "{count.field}, row {at}"
-    separate.fields.push(Field { name, cut_your_own: count.field == "roadside" })
+    separate.fields.push(Field { name, cut_your_own: count.field == "Road" })
     separate.counts[at].field = name
   }
 

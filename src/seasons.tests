@@ -16,7 +16,7 @@ pub fn random_season(
 ) -> Season {
   scale = [3, 12, 40][rng.below(3)]
   counts = List.filled_by(2 + rng.below(9 * size), _ => Count {
-    field: ["north", "south", "north", "south", "roadside"][rng.below(5)],
+    field: ["Hill", "Vale", "Hill", "Vale", "Road"][rng.below(5)],
     species: ["fir", "pine"][rng.below(2)],
     height: Height(4 + rng.below(4)),
     grade: Grade.all[rng.below(2)],
@@ -122,7 +122,7 @@ fn random_choice(edit rng: random.Rng) -> Choice {
 
 // The first of the order's choices that the trees meet, if they're for sale.
 pub fn choice_met(order: Order, count: Count) -> Size? {
-  if count.field.starts_with("roadside") { return none }
+  if count.field.starts_with("Road") { return none }
   var height = count.height.units
   for _ in 2027..order.year { height += count.growth.units }
   order.accepts.find_where(
