@@ -1,5 +1,5 @@
 import ./farm { Farm }
-import ./samples { choice, count, farm_with, order, sheet_for }
+import ./samples { any_fir, choice, count, farm_with, order, sheet_for }
 
 // A line for each change. A tag is (order, position of the count, trees).
 fn changes_for(farm: Farm, requests: [Order], tags: [(Name, Size, Trees)]) -> List<Text> {
@@ -9,14 +9,10 @@ fn changes_for(farm: Farm, requests: [Order], tags: [(Name, Size, Trees)]) -> Li
   )
 }
 
-fn firs(id: Name, year: farm.Year, trees: Trees) -> Order {
-  order(id, year, trees, [choice("fir", 1, 20)])
-}
-
 test "changes go by field and count, with removals as filed and then additions by year" {
   farm = farm_with(
     [count("pine", 6, 5, field: "Vale"), count("fir", 6, 10), count("pine", 6, 5)],
-    [firs("later", 2029, 4)],
+    [order("later", 2029, 4, any_fir)],
   )
   tags: List<(Name, Size, Trees)> = [
     ("x", 0, 5),
@@ -25,7 +21,7 @@ test "changes go by field and count, with removals as filed and then additions b
     ("y", 1, 3),
     ("w", 1, 0),
   ]
-  expect changes_for(farm, [firs("now", 2027, 6)], tags) == [
+  expect changes_for(farm, [order("now", 2027, 6, any_fir)], tags) == [
     "Hill fir z -2 no order",
     "Hill fir y -3 no order",
     "Hill fir now 6 -",
@@ -36,15 +32,15 @@ test "changes go by field and count, with removals as filed and then additions b
 }
 
 test "a removal for two reasons shows the later" {
-  farm = farm_with([count("fir", 6, 10)], [firs("signed", 2028, 5)])
-  expect changes_for(farm, [firs("sale", 2027, 5)], [("sale", 0, 10)])
+  farm = farm_with([count("fir", 6, 10)], [order("signed", 2028, 5, any_fir)])
+  expect changes_for(farm, [order("sale", 2027, 5, any_fir)], [("sale", 0, 10)])
     == ["Hill fir sale -5 spare", "Hill fir signed 5 -"]
-  expect changes_for(farm, [firs("sale", 2027, 6)], [("sale", 0, 10)])
+  expect changes_for(farm, [order("sale", 2027, 6, any_fir)], [("sale", 0, 10)])
     == ["Hill fir sale -5 for a contract", "Hill fir signed 5 -"]
 }
 
 test "spare trees that an order turns out to need are no change" {
-  farm = farm_with([count("fir", 6, 10), count("pine", 6, 10)], [firs("signed", 2028, 4)])
+  farm = farm_with([count("fir", 6, 10), count("pine", 6, 10)], [order("signed", 2028, 4, any_fir)])
   sale = order("sale", 2027, 10, [choice("fir", 6, 6), choice("pine", 6, 6)])
   expect changes_for(farm, [sale], [("sale", 0, 10), ("sale", 1, 4)])
     == ["Hill fir sale -4 for a contract", "Hill fir signed 4 -"]
@@ -52,6 +48,6 @@ test "spare trees that an order turns out to need are no change" {
 
 test "an order that isn't listed is the reason, even in a cut-your-own field" {
   farm = farm_with([count("pine", 6, 10, field: "Road")])
-  expect changes_for(farm, [firs("sale", 2027, 5)], [("gone", 0, 1), ("sale", 0, 2)])
+  expect changes_for(farm, [order("sale", 2027, 5, any_fir)], [("gone", 0, 1), ("sale", 0, 2)])
     == ["Road pine gone -1 no order", "Road pine sale -2 cut-your-own"]
 }

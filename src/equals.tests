@@ -3,8 +3,9 @@
 import random
 import ./farm { Loss }
 import ./harvest { Plan }
+import ./measures { trees_in }
 import ./seasons { choice_met, model_tiers, random_season, season_of_few_lines, survivors }
-import ./tagged_seasons { TaggedSeason, trees_in, with_later_holds, with_tags }
+import ./tagged_seasons { TaggedSeason, with_later_holds, with_tags }
 
 const kinds_of_losses: List<List<Loss>> = [[0], [10], [2, 3, 5, 8, 12], [0, 5, 35, 60, 90]]
 

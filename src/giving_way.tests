@@ -1,13 +1,11 @@
 import ./farm { Choice, Farm, Loss, Name, Order, Trees }
 import ./harvest
-import ./samples { choice, count, farm_with, order, sheet_for }
+import ./measures { trees_in }
+import ./samples { any_fir, choice, count, farm_with, order, sheet_for }
 
 // The trees that each order ends up with on each count. A tag is (order, count's position, trees).
 fn replanned(farm: Farm, requests: [Order], tags: [(Name, Size, Trees)]) -> List<List<Int>> {
-  result = harvest.plan(farm, requests, sheet_for(farm, tags))
-  var trees = List.filled(result.orders.size, List.filled(farm.counts.size, 0))
-  for tag in result.tags { trees[tag.order][tag.count] = tag.trees }
-  trees
+  trees_in(harvest.plan(farm, requests, sheet_for(farm, tags)))
 }
 
 fn sale(id: Name, trees: Trees, accepts: [Choice], customer: Name = "regular") -> Order {
@@ -16,19 +14,18 @@ fn sale(id: Name, trees: Trees, accepts: [Choice], customer: Name = "regular") -
 
 fn short_firs() -> List<Choice> { [choice("fir", 6, 6)] }
 fn tall_firs() -> List<Choice> { [choice("fir", 7, 7)] }
-fn any_firs() -> List<Choice> { [choice("fir", 1, 20)] }
 
 test "a contract takes untagged trees that do as well, even if it needs more of them" {
   farm = farm_with(
     [count("fir", 6, 10), count("fir", 7, 30, loss_percent: 50)],
-    [order("signed", 2028, 10, any_firs())],
+    [order("signed", 2028, 10, any_fir)],
   )
   expect replanned(farm, [sale("a", 10, short_firs())], [("a", 0, 10)]) == [[0, 20], [10, 0]]
 }
 
 test "it takes them even if they have to be added up from several counts" {
   frail = [count("fir", 7, 1, loss_percent: 50), count("fir", 8, 1, loss_percent: 50)]
-  farm = farm_with([count("fir", 6, 1)] + frail, [order("signed", 2028, 1, any_firs())])
+  farm = farm_with([count("fir", 6, 1)] + frail, [order("signed", 2028, 1, any_fir)])
   expect replanned(farm, [sale("a", 1, short_firs()), sale("new", 1, tall_firs())], [("a", 0, 1)])
     == [[0, 1, 1], [1, 0, 0], [0, 0, 0]]
 }
@@ -38,7 +35,7 @@ test "another contract is moved so that a request can keep its tags" {
     [count("fir", 5, 10), count("fir", 6, 10), count("fir", 7, 10)],
     [sale("low", 10, [choice("fir", 5, 6)]), sale("high", 10, [choice("fir", 6, 7)])],
   )
-  expect replanned(farm, [sale("a", 10, any_firs())], [("a", 1, 10)])
+  expect replanned(farm, [sale("a", 10, any_fir)], [("a", 1, 10)])
     == [[10, 0, 0], [0, 0, 10], [0, 10, 0]]
 }
 
@@ -46,7 +43,7 @@ test "another contract is moved so that a request can keep its tags" {
 test "contracts trade trees so that a request can keep its tags" {
   farm = farm_with(
     [count("fir", 6, 25), count("fir", 7, 100, loss_percent: 50)],
-    [order("near", 2028, 25, any_firs()), order("far", 2029, 25, any_firs())],
+    [order("near", 2028, 25, any_fir), order("far", 2029, 25, any_fir)],
   )
   expect replanned(farm, [sale("a", 50, tall_firs())], [("a", 1, 50)])
     == [[0, 50], [25, 0], [0, 50]]
@@ -59,30 +56,30 @@ test "a contract isn't given a substitute to spare a request's tags" {
 }
 
 test "the last request gives way, even if the contract would rather have another's trees" {
-  farm = farm_with([count("fir", 6, 10), count("fir", 7, 10)], [sale("signed", 12, any_firs())])
+  farm = farm_with([count("fir", 6, 10), count("fir", 7, 10)], [sale("signed", 12, any_fir)])
   requests = [sale("new", 10, short_firs(), "newcomer"), sale("old", 10, tall_firs(), "loyal")]
   expect replanned(farm, requests, [("new", 0, 10), ("old", 1, 10)]) == [[10, 2], [0, 0], [0, 8]]
 }
 
 test "a request whose trees wouldn't help keeps them" {
   farm = farm_with([count("fir", 6, 10), count("fir", 7, 10)], [sale("signed", 4, tall_firs())])
-  requests = [sale("new", 10, short_firs(), "newcomer"), sale("old", 10, any_firs(), "loyal")]
+  requests = [sale("new", 10, short_firs(), "newcomer"), sale("old", 10, any_fir, "loyal")]
   expect replanned(farm, requests, [("new", 0, 10), ("old", 1, 10)]) == [[0, 4], [10, 0], [0, 6]]
 }
 
 test "a request keeps trees that won't last until its year, if a contract has others" {
   farm = farm_with(
     [count("fir", 6, 10), count("fir", 7, 10, loss_percent: 100)],
-    [sale("signed", 12, any_firs())],
+    [sale("signed", 12, any_fir)],
   )
-  expect replanned(farm, [order("a", 2028, 5, any_firs())], [("a", 1, 10)]) == [[10, 2], [0, 8]]
+  expect replanned(farm, [order("a", 2028, 5, any_fir)], [("a", 1, 10)]) == [[10, 2], [0, 8]]
 }
 
 test "a request gives up its worse choice first, unless more tags would come off" {
   loss = each(0, 50)
   farm = farm_with(
     [count("fir", 6, 10), count("fir", 7, 10, loss_percent: Loss(loss))],
-    [order("signed", 2028, 4, any_firs())],
+    [order("signed", 2028, 4, any_fir)],
   )
   expect replanned(
     farm,
@@ -113,14 +110,14 @@ test "among equals, each tree comes from the largest fraction tagged, and then t
 
 test "trees that wouldn't help still count toward a request's fraction" {
   farm = farm_with([count("fir", 6, 20), count("fir", 7, 10)], [sale("signed", 6, short_firs())])
-  requests = [sale("a", 20, any_firs()), sale("b", 10, short_firs())]
+  requests = [sale("a", 20, any_fir), sale("b", 10, short_firs())]
   expect replanned(farm, requests, [("a", 0, 10), ("a", 1, 10), ("b", 0, 10)])
     == [[6, 0], [6, 10], [8, 0]]
 }
 
 test "an order for no trees gives way before its equals" {
-  farm = farm_with([count("fir", 6, 30, loss_percent: 90)], [sale("signed", 7, any_firs())])
-  requests = [order("none", 2028, 0, any_firs()), order("some", 2028, 2, any_firs())]
+  farm = farm_with([count("fir", 6, 30, loss_percent: 90)], [sale("signed", 7, any_fir)])
+  requests = [order("none", 2028, 0, any_fir), order("some", 2028, 2, any_fir)]
   expect replanned(farm, requests, [("none", 0, 5), ("some", 0, 25)]) == [[7], [0], [23]]
 }
 
@@ -129,7 +126,7 @@ test "an order for no trees gives way before its equals" {
 test "a short contract takes a tagged tree that turns up while the requests reclaim theirs" {
   farm = farm_with(
     [count("fir", 5, 6, loss_percent: 10), count("fir", 6, 1)],
-    [order("near", 2028, 5, any_firs()), order("far", 2029, 9, any_firs())],
+    [order("near", 2028, 5, any_fir), order("far", 2029, 9, any_fir)],
   )
   expect harvest.plan(farm, []).expected == [5, 0]
   expect replanned(farm, [sale("a", 2, short_firs())], [("a", 1, 1)]) == [[6, 0], [0, 1], [0, 0]]
@@ -137,7 +134,7 @@ test "a short contract takes a tagged tree that turns up while the requests recl
 
 // A short contract for next year, and requests that have tags on all the trees that it accepts.
 fn ledger_of_tagged_sales(sales: [(Order, Trees)]) -> Ledger {
-  signed = order("signed", 2028, 100, any_firs())
+  signed = order("signed", 2028, 100, any_fir)
   trees = sales.sum(((_, kept)) => Int(kept))
   var ledger = Ledger.new(farm_with([count("fir", 6, trees, loss_percent: 50)], [signed]))
   ledger.add_order(signed)
@@ -147,24 +144,24 @@ fn ledger_of_tagged_sales(sales: [(Order, Trees)]) -> Ledger {
 
 test "such trees come from the last request too, and then from the largest fraction tagged" {
   ledger = ledger_of_tagged_sales([
-    (sale("a", 10, any_firs()), 10),
-    (sale("b", 10, any_firs()), 8),
-    (sale("new", 10, any_firs(), "newcomer"), 1),
-    (sale("old", 10, any_firs(), "loyal"), 10),
+    (sale("a", 10, any_fir), 10),
+    (sale("b", 10, any_fir), 8),
+    (sale("new", 10, any_fir, "newcomer"), 1),
+    (sale("old", 10, any_fir, "loyal"), 10),
   ])
   expect trees_for(ledger, priority.ranks(ledger), PassedOver { order: 0, due: 3 })
     == Map.of_pairs([(1, 3), (2, 2), (3, 1)])
 }
 
 test "trees that a contract lets go are given back in turn, even if another request has them" {
-  signed = sale("signed", 10, any_firs())
+  signed = sale("signed", 10, any_fir)
   var ledger = Ledger.new(farm_with([count("fir", 6, 10)], [signed]))
   ledger.add_order(signed)
   ledger.tag_free(0, 10)
-  ledger.add_order(sale("new", 2, any_firs(), "newcomer"), Map.of_pairs([(0, 2)]))
-  ledger.add_order(sale("a", 4, any_firs()), Map.of_pairs([(0, 4)]))
-  ledger.add_order(sale("b", 4, any_firs()), Map.of_pairs([(0, 4)]))
-  ledger.add_order(sale("untagged", 4, any_firs(), "loyal"))
+  ledger.add_order(sale("new", 2, any_fir, "newcomer"), Map.of_pairs([(0, 2)]))
+  ledger.add_order(sale("a", 4, any_fir), Map.of_pairs([(0, 4)]))
+  ledger.add_order(sale("b", 4, any_fir), Map.of_pairs([(0, 4)]))
+  ledger.add_order(sale("untagged", 4, any_fir, "loyal"))
   ledger.release(0, 5)
   ledger.tag_free(4, 3)
   ranks = priority.ranks(ledger)

@@ -2,8 +2,9 @@
 // with the plan's. Losses are equal, so a contract needs as many trees wherever they stand.
 import random
 import ./farm { Loss }
+import ./measures { trees_in }
 import ./seasons { Season, choice_met, model_tiers, random_season }
-import ./tagged_seasons { TaggedSeason, trees_in, with_later_holds, with_tags }
+import ./tagged_seasons { TaggedSeason, with_later_holds, with_tags }
 
 // Some of the farm's counts.
 data Region {

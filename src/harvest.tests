@@ -1,9 +1,7 @@
 import ./farm { Choice, Count, Height }
-import ./samples { choice, count, farm_with, in_separate_rows, order, sheet_for }
-
-// Each of the plan's tags, as (order, position of the count, trees).
-fn Plan.tagged(self) -> List<(Text, Int, Int)> {
-  @tags.map(tag => (Text(@orders[tag.order].id), Int(tag.count), Int(tag.trees)))
+import ./measures { tags_in }
+import ./samples {
+  any_fir, any_of, choice, count, farm_with, fir_or_pine, in_separate_rows, order, sheet_for,
 }
 
 test "a short tree isn't sold today if a contract needs it tall later" {
@@ -16,7 +14,7 @@ test "a short tree isn't sold today if a contract needs it tall later" {
 test "a reserve includes the trees that will be lost on the way" {
   contract = order("later", 2029, 81, [choice("fir", 8, 9)])
   result = plan(farm_with([count("fir", 6, 150, loss_percent: 10)], [contract]), [])
-  expect result.tagged() == [("later", 0, 100)]
+  expect tags_in(result) == [("later", 0, 100)]
   expect result.unassigned == [50]
 }
 
@@ -42,7 +40,6 @@ test "a cut-your-own field is left alone, even for a contract that's short" {
 }
 
 test "contracts are served by year, and then by standing" {
-  any_fir = [choice("fir", 1, 20)]
   farm = farm_with(
     [count("fir", 6, 100)],
     [
@@ -61,7 +58,7 @@ test "the better standing gets the first choice, and the other takes substitutes
     order("new", 2027, 50, accepts, customer: "newcomer"),
     order("old", 2027, 50, accepts, customer: "loyal"),
   ])
-  expect result.tagged() == [("new", 0, 30), ("new", 1, 10), ("new", 2, 10), ("old", 2, 50)]
+  expect tags_in(result) == [("new", 0, 30), ("new", 1, 10), ("new", 2, 10), ("old", 2, 50)]
 }
 
 test "within a choice, the lowest grade goes first, and the tallest are cut now" {
@@ -70,7 +67,7 @@ test "within a choice, the lowest grade goes first, and the tallest are cut now"
     [order("later", 2028, 3, [choice("fir", 7, 9)])],
   )
   result = plan(farm, [order("now", 2027, 4, [choice("fir", 6, 8)])])
-  expect result.tagged() == [("later", 0, 1), ("later", 3, 2), ("now", 2, 4)]
+  expect tags_in(result) == [("later", 0, 1), ("later", 3, 2), ("now", 2, 4)]
 }
 
 test "an empty farm, an empty count and an order for no trees" {
@@ -95,7 +92,7 @@ test "reserves move along a chain to make room for a sale" {
     [order("a", 2028, 10, [choice("fir", 6, 7)]), order("b", 2029, 10, [choice("fir", 8, 9)])],
   )
   result = plan(farm, [order("now", 2027, 10, [choice("fir", 5, 5)])])
-  expect result.tagged() == [("a", 1, 10), ("b", 2, 10), ("now", 0, 10)]
+  expect tags_in(result) == [("a", 1, 10), ("b", 2, 10), ("now", 0, 10)]
 }
 
 test "a reserve that moves to trees with heavier losses grows to match" {
@@ -104,7 +101,7 @@ test "a reserve that moves to trees with heavier losses grows to match" {
     [order("later", 2028, 85, [choice("fir", 6, 7)])],
   )
   result = plan(farm, [order("now", 2027, 100, [choice("fir", 6, 6)])])
-  expect result.tagged()
+  expect tags_in(result)
     == if farm.counts[1].trees == 100 {
       [("later", 1, 100), ("now", 0, 100)]
     } else {
@@ -119,7 +116,7 @@ test "a contract takes a substitute to save another contract, but not to make a 
   expect plan(farm_with(counts, [flexible, firs_only]), []).expected == [10, 10]
 
   sale = order("sale", 2027, 10, [choice("fir", 7, 7)])
-  expect plan(farm_with(counts, [flexible]), [sale]).tagged() == [("flexible", 0, 10)]
+  expect tags_in(plan(farm_with(counts, [flexible]), [sale])) == [("flexible", 0, 10)]
 }
 
 test "a contract uses its own substitutes before an earlier one is moved to any" {
@@ -130,7 +127,7 @@ test "a contract uses its own substitutes before an earlier one is moved to any"
       order("b", 2029, 10, [choice("fir", 9, 9), choice("spruce", 9, 9)]),
     ],
   )
-  expect plan(farm, []).tagged() == [("a", 0, 10), ("b", 2, 10)]
+  expect tags_in(plan(farm, [])) == [("a", 0, 10), ("b", 2, 10)]
 }
 
 test "a buyer takes a substitute to help an equal, but not a worse standing" {
@@ -193,7 +190,7 @@ test "a contract keeps its first choice if giving it up wouldn't gain another a 
       order("hopeless", 2028, 7, [choice("fir", 8, 8)]),
     ],
   )
-  expect plan(farm, []).tagged() == [("flexible", 0, 5)]
+  expect tags_in(plan(farm, [])) == [("flexible", 0, 5)]
 }
 
 test "a contract drops a substitute when a sale's moves leave enough of its first choice free" {
@@ -210,24 +207,21 @@ test "a contract drops a substitute when a sale's moves leave enough of its firs
 }
 
 test "first-choice trees that one contract's improvement frees are offered to the others" {
-  fir = choice("fir", 1, 20)
-  pine = choice("pine", 1, 20)
   counts = [count("fir", 6, 3, loss_percent: 35), count("pine", 6, 9, loss_percent: 35)]
   result = plan(
     farm_with(counts, [
-      order("a", 2030, 3, [fir]),
-      order("b", 2029, 4, [pine, fir]),
-      order("c", 2030, 10, [pine]),
-      order("d", 2029, 11, [fir, pine]),
-      order("e", 2027, 5, [fir, pine]),
+      order("a", 2030, 3, any_fir),
+      order("b", 2029, 4, any_of(["pine", "fir"])),
+      order("c", 2030, 10, any_of(["pine"])),
+      order("d", 2029, 11, any_of(["fir", "pine"])),
+      order("e", 2027, 5, any_of(["fir", "pine"])),
     ]),
     [],
   )
-  expect result.tagged() == [("b", 1, 5), ("e", 0, 3), ("e", 1, 2)]
+  expect tags_in(result) == [("b", 1, 5), ("e", 0, 3), ("e", 1, 2)]
 }
 
 test "the contract that waits longer gets the hardier trees, if it would be short otherwise" {
-  any_fir = [choice("fir", 1, 20)]
   farm = farm_with(
     [count("fir", 6, 100), count("fir", 6, 110, loss_percent: 20, field: "Vale")],
     [order("near", 2028, 80, any_fir), order("far", 2032, 100, any_fir)],
@@ -236,7 +230,6 @@ test "the contract that waits longer gets the hardier trees, if it would be shor
 }
 
 test "frail trees are sold now and hardy ones reserved, if that leaves more to sell" {
-  any_fir = [choice("fir", 1, 20)]
   farm = farm_with(
     [count("fir", 6, 100), count("fir", 6, 200, loss_percent: 50, field: "Vale")],
     [order("near", 2028, 50, any_fir), order("far", 2029, 50, any_fir)],
@@ -253,7 +246,7 @@ test "room is made by the move that wastes the fewest trees" {
     order("any fir", 2027, 100, [choice("fir", 6, 7)], customer: "loyal"),
     order("tall only", 2027, 100, [choice("fir", 7, 7)]),
   ])
-  expect result.tagged() == [("later", 0, 100), ("any fir", 1, 100), ("tall only", 0, 100)]
+  expect tags_in(result) == [("later", 0, 100), ("any fir", 1, 100), ("tall only", 0, 100)]
 }
 
 // Each of these trees has ten chances in a billion of lasting two years.
@@ -271,7 +264,7 @@ test "two contracts swap trees if that spares one a substitute and the other doe
       order("picky", 2028, 792, [choice("fir", 6, 6), choice("fir", 7, 8)]),
     ],
   )
-  expect plan(farm, []).tagged()
+  expect tags_in(plan(farm, []))
     == [("easy", 0, 301), ("easy", 1, 532), ("picky", 0, 326), ("picky", 2, 366)]
 }
 
@@ -290,14 +283,14 @@ fn orders_with_room_for_all() -> (List<Count>, List<Order>) {
 
 test "a request isn't given a substitute if moving another order would do" {
   (counts, requests) = orders_with_room_for_all()
-  expect plan(farm_with(counts), requests).tagged()
+  expect tags_in(plan(farm_with(counts), requests))
     == [("any fir", 0, 10), ("flexible", 1, 10), ("tall only", 2, 10)]
 }
 
 test "a contract isn't left with a substitute while its first choice is sold" {
   (counts, contracts) = orders_with_room_for_all()
   sale = order("sale", 2027, 10, [choice("fir", 7, 7)])
-  expect plan(farm_with(counts, contracts), [sale]).tagged()
+  expect tags_in(plan(farm_with(counts, contracts), [sale]))
     == [("any fir", 0, 10), ("flexible", 1, 10), ("tall only", 2, 10)]
 }
 
@@ -310,11 +303,7 @@ test "if one of two contracts has to take a substitute, it's the worse standing"
       order("firs only", 2029, 50, [choice("fir", 9, 9)]),
     ],
   )
-  expect plan(farm, []).tagged() == [("old", 0, 50), ("new", 1, 50), ("firs only", 0, 50)]
-}
-
-fn fir_or_pine(height: Height) -> List<Choice> {
-  [choice("fir", height, height), choice("pine", height, height)]
+  expect tags_in(plan(farm, [])) == [("old", 0, 50), ("new", 1, 50), ("firs only", 0, 50)]
 }
 
 test "alike requests get the same mix, and an odd tree of the better choice goes to the first" {
@@ -324,7 +313,7 @@ test "alike requests get the same mix, and an odd tree of the better choice goes
     order("bob", 2027, 100, fir_or_pine(6)),
     order("cy", 2027, 60, [choice("fir", 6, 6)]),
   ])
-  expect result.tagged()
+  expect tags_in(result)
     == [("ann", 0, 20 + odd), ("ann", 1, 80 - odd), ("bob", 0, 20), ("bob", 1, 80), ("cy", 0, 60)]
 }
 
@@ -339,7 +328,7 @@ test "alike contracts that a later one moves share the survivors in proportion t
   )
   result = plan(farm, [order("dee", 2027, 150, [choice("pine", 6, 7)])])
   expect result.expected == [90, 45, 81, 110]
-  expect result.tagged() == [
+  expect tags_in(result) == [
     ("ann", 0, 40),
     ("ann", 1, 60),
     ("bob", 0, 20),
@@ -357,7 +346,7 @@ test "alike orders share each of their substitutes" {
     order("cy", 2027, 60, [choice("fir", 6, 6)]),
     order("dee", 2027, 30, [choice("pine", 6, 6)]),
   ])
-  expect result.tagged() == [
+  expect tags_in(result) == [
     ("ann", 0, 20),
     ("ann", 1, 15),
     ("ann", 2, 25),
@@ -375,7 +364,7 @@ test "the same choices aren't shared evenly with a better standing" {
     order("ann", 2027, 100, fir_or_pine(6), customer: "loyal"),
     order("cy", 2027, 30, [choice("fir", 6, 6)]),
   ])
-  expect result.tagged() == [("bob", 0, 10), ("bob", 1, 90), ("ann", 0, 100), ("cy", 0, 30)]
+  expect tags_in(result) == [("bob", 0, 10), ("bob", 1, 90), ("ann", 0, 100), ("cy", 0, 30)]
 }
 
 // The firs that each of two requests gets, once a third has taken all but 40.
@@ -416,7 +405,7 @@ test "the tree that an even mix costs in rounding comes from the last contract t
   )
   result = plan(farm, [])
   expect result.expected == [99, 100, 100, 8]
-  expect result.tagged()[..4] == [("ann", 0, 50), ("ann", 1, 50), ("bob", 0, 50), ("bob", 1, 51)]
+  expect tags_in(result)[..4] == [("ann", 0, 50), ("ann", 1, 50), ("bob", 0, 50), ("bob", 1, 51)]
 }
 
 test "a tag stays, even against a better standing or when better trees are free" {
@@ -425,12 +414,11 @@ test "a tag stays, even against a better standing or when better trees are free"
     order("new", 2027, 10, fir_or_pine(6), customer: "newcomer"),
     order("old", 2027, 10, [choice("pine", 6, 6)], customer: "loyal"),
   ]
-  expect plan(farm, requests, sheet_for(farm, [("new", 1, 7)])).tagged()
+  expect tags_in(plan(farm, requests, sheet_for(farm, [("new", 1, 7)])))
     == [("new", 0, 3), ("new", 1, 7), ("old", 1, 3)]
 }
 
 test "a contract's tag stays, even if an earlier contract is short for it" {
-  any_fir = [choice("fir", 1, 20)]
   farm = farm_with(
     [count("fir", 6, 10)],
     [order("near", 2028, 10, any_fir), order("far", 2029, 10, any_fir)],
@@ -441,19 +429,16 @@ test "a contract's tag stays, even if an earlier contract is short for it" {
 test "kept substitutes count toward the mix of alike orders" {
   farm = farm_with([count("fir", 6, 60), count("pine", 6, 200)])
   requests = [order("ann", 2027, 100, fir_or_pine(6)), order("bob", 2027, 100, fir_or_pine(6))]
-  expect plan(farm, requests, sheet_for(farm, [("ann", 1, 50)])).tagged()
+  expect tags_in(plan(farm, requests, sheet_for(farm, [("ann", 1, 50)])))
     == [("ann", 0, 30), ("ann", 1, 70), ("bob", 0, 30), ("bob", 1, 70)]
 }
-
-// Each of these species in turn, of any height.
-fn any_of(species: [farm.Name]) -> List<Choice> { species.map(name => choice(name, 1, 20)) }
 
 test "an equal can have an order's first choice as a substitute once that order is full" {
   result = plan(farm_with([count("fir", 6, 100), count("pine", 6, 50)]), [
     order("ann", 2027, 120, any_of(["fir", "pine"])),
     order("cy", 2027, 100, any_of(["spruce", "fir"])),
   ])
-  expect result.tagged() == [("ann", 0, 70), ("ann", 1, 50), ("cy", 0, 30)]
+  expect tags_in(result) == [("ann", 0, 70), ("ann", 1, 50), ("cy", 0, 30)]
 }
 
 test "an order that can't have its substitute leaves its equals' shares as they'd be without it" {
@@ -473,7 +458,7 @@ test "a short contract gets the trees that an equal was moved to as a substitute
   farm = farm_with(
     [count("fir", 6, 800), count("pine", 6, 900), count("spruce", 6, 500)],
     [
-      order("firs later", 2028, 700, any_of(["fir"])),
+      order("firs later", 2028, 700, any_fir),
       order("pines now", 2027, 600, any_of(["pine", "fir"])),
       order("pines later", 2028, 500, any_of(["pine", "fir"])),
       order("firs now", 2027, 300, any_of(["fir", "spruce"])),
@@ -490,7 +475,7 @@ test "an order that gets nothing costs an equal no first choice, even if no tree
     order("ann", 2027, 400, [choice("fir", 7, 7), choice("fir", 6, 6)]),
     order("bob", 2027, 10, any_of(["spruce"])),
   ]
-  expect plan(farm_with(counts, [later]), equals).tagged()
+  expect tags_in(plan(farm_with(counts, [later]), equals))
     == [("later", 1, 400), ("later", 2, 100), ("ann", 0, 400)]
 }
 
@@ -509,7 +494,7 @@ test "a contract steps aside to untagged trees, so that a request has its first 
     order("ann", 2027, 600, [choice("fir", 6, 6), choice("fir", 5, 5)]),
     order("bob", 2027, 500, any_of(["pine"])),
   ])
-  expect result.tagged().last_items(2) == [("ann", 0, 100), ("ann", 2, 500)]
+  expect tags_in(result).last_items(2) == [("ann", 0, 100), ("ann", 2, 500)]
 }
 
 // README.md gives the next three as limits of the rules.
@@ -532,9 +517,9 @@ test "a contract can lose all of its first choice to save another a few trees" {
     [count("fir", 7, 200, 4), count("fir", 6, 300, 8)],
     [
       order("now", 2027, 200, [choice("fir", 7, 7), choice("fir", 6, 6)]),
-      order("later", 2028, 300, any_of(["fir"])),
+      order("later", 2028, 300, any_fir),
     ],
   )
   result = plan(farm, [])
-  expect result.expected == [200, 284] and result.tagged()[0] == ("now", 1, 200)
+  expect result.expected == [200, 284] and tags_in(result)[0] == ("now", 1, 200)
 }

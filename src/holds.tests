@@ -2,26 +2,21 @@
 import random
 import ./farm { Farm, Loss, Order }
 import ./harvest { Plan, plan }
-import ./samples { choice, count, farm_with, order, sheet_for, with_hold }
-import ./report { Report }
-import ./seasons { Season, random_season, season_of_few_lines, with_random_holds }
-import ./tagged_seasons {
-  TaggedSeason, random_tagged_season, trees_in, with_later_holds, with_tags,
-}
+import ./measures { trees_in }
 import ./problems
+import ./report { Report }
+import ./samples { any_fir, choice, count, farm_with, order, sheet_for, with_hold }
+import ./seasons { Season, random_season, season_of_few_lines, with_random_holds }
+import ./tagged_seasons { TaggedSeason, random_tagged_season, with_later_holds, with_tags }
 
 const kinds_of_losses: List<List<Loss>> = [[0], [35], [2, 3, 5, 8, 12], [0, 5, 35, 60, 90, 100]]
 
-fn firs(id: farm.Name, year: farm.Year, trees: farm.Trees, customer: farm.Name) -> Order {
-  order(id, year, trees, [choice("fir", 1, 20)], customer)
-}
-
 test "a request on hold gets nothing in any year, even if trees are left, until the hold is lifted" {
-  farm = farm_with([count("fir", 6, 100)], [firs("signed", 2029, 20, "loyal")])
+  farm = farm_with([count("fir", 6, 100)], [order("signed", 2029, 20, any_fir, "loyal")])
   requests = [
-    firs("now", 2027, 50, "loyal"),
-    firs("later", 2028, 10, "loyal"),
-    firs("other", 2027, 40, "newcomer"),
+    order("now", 2027, 50, any_fir, "loyal"),
+    order("later", 2028, 10, any_fir, "loyal"),
+    order("other", 2027, 40, any_fir, "newcomer"),
   ]
   held = plan(with_hold(farm, ["loyal"]), requests)
   expect held.expected == [20, 0, 0, 40] and held.unassigned == [40]
@@ -30,7 +25,9 @@ test "a request on hold gets nothing in any year, even if trees are left, until 
 
 test "a request on hold is still checked for mistakes" {
   farm = with_hold(farm_with([]), ["loyal"])
-  expect plan(farm, [firs("late", 2026, 5, "loyal")]) fails problems.Problem.year_has_passed("late")
+  expect plan(farm, [
+    order("late", 2026, 5, any_fir, "loyal"),
+  ]) fails problems.Problem.year_has_passed("late")
 }
 
 // The same season with nobody on hold, and with the requests that were on hold deleted.
@@ -116,31 +113,36 @@ fn changes_on_hold(
 
 test "a hold takes no tag off, and adds none" {
   farm = farm_with([count("fir", 6, 100)])
-  held = firs("held", 2027, 80, "loyal")
+  held = order("held", 2027, 80, any_fir, "loyal")
   expect changes_on_hold(farm, [held], [("held", 0, 50)]).is_empty()
-  expect changes_on_hold(farm, [held, firs("other", 2027, 60, "newcomer")], [("held", 0, 50)])
-    == ["other 50 -"]
+  expect changes_on_hold(
+    farm,
+    [held, order("other", 2027, 60, any_fir, "newcomer")],
+    [("held", 0, 50)],
+  ) == ["other 50 -"]
 }
 
 test "the tags of a request on hold come off for the usual reasons" {
   farm = farm_with([count("fir", 6, 100), count("pine", 6, 10)])
-  expect changes_on_hold(farm, [firs("held", 2027, 80, "loyal")], [("held", 0, 90), ("held", 1, 5)])
-    == ["held -10 spare", "held -5 not accepted"]
+  expect changes_on_hold(
+    farm,
+    [order("held", 2027, 80, any_fir, "loyal")],
+    [("held", 0, 90), ("held", 1, 5)],
+  ) == ["held -10 spare", "held -5 not accepted"]
 }
 
 test "it gives way to a contract before any other request, and gets nothing in return" {
   farm =
-    farm_with([count("fir", 6, 100), count("pine", 6, 100)], [firs("signed", 2028, 30, "regular")])
+    farm_with([count("fir", 6, 100), count("pine", 6, 100)], [order("signed", 2028, 30, any_fir)])
   held = order("held", 2027, 50, [choice("fir", 6, 6), choice("pine", 6, 6)], "loyal")
-  requests = [held, firs("other", 2029, 50, "newcomer")]
+  requests = [held, order("other", 2029, 50, any_fir, "newcomer")]
   expect changes_on_hold(farm, requests, [("held", 0, 50), ("other", 0, 50)])
     == ["held -30 for a contract", "signed 30 -"]
 }
 
 test "it doesn't give way to a contract that has other trees as good" {
-  farm =
-    farm_with([count("fir", 6, 50), count("fir", 7, 50)], [firs("signed", 2028, 30, "regular")])
-  expect changes_on_hold(farm, [firs("held", 2027, 80, "loyal")], [("held", 0, 50)])
+  farm = farm_with([count("fir", 6, 50), count("fir", 7, 50)], [order("signed", 2028, 30, any_fir)])
+  expect changes_on_hold(farm, [order("held", 2027, 80, any_fir, "loyal")], [("held", 0, 50)])
     == ["signed 30 -"]
 }
 
@@ -180,8 +182,7 @@ test "with equal losses, nobody loses more tags than if the requests on hold wer
 }
 
 test "spare trees that come off aren't given back, even if a contract then leaves it short" {
-  farm =
-    farm_with([count("fir", 6, 10), count("pine", 6, 10)], [firs("signed", 2028, 4, "regular")])
+  farm = farm_with([count("fir", 6, 10), count("pine", 6, 10)], [order("signed", 2028, 4, any_fir)])
   held = order("held", 2027, 10, [choice("fir", 6, 6), choice("pine", 6, 6)], "loyal")
   expect changes_on_hold(farm, [held], [("held", 0, 10), ("held", 1, 4)])
     == ["held -4 for a contract", "signed 4 -", "held -4 spare"]

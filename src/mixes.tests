@@ -3,8 +3,9 @@
 import random
 import ./farm { Grade, Loss, Order }
 import ./harvest { Plan, plan }
+import ./measures { trees_in }
 import ./seasons { Season, choice_met, model_tiers, season_of_few_lines, survivors }
-import ./tagged_seasons { TaggedSeason, trees_in, with_tags }
+import ./tagged_seasons { TaggedSeason, with_tags }
 
 fn have_same_choices(a: Order, b: Order) -> Bool {
   if a.accepts.size != b.accepts.size { return false }

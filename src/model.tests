@@ -2,8 +2,9 @@
 import random
 import ./farm { Count, Farm, Order }
 import ./harvest { Plan, plan }
+import ./measures { trees_in }
 import ./seasons { Season, choice_met, model_tiers, random_season, season_of_few_lines, survivors }
-import ./tagged_seasons { TaggedSeason, trees_in, with_later_holds, with_tags }
+import ./tagged_seasons { TaggedSeason, with_later_holds, with_tags }
 
 // An order's survivors from its first choice, in millionths.
 fn first_choice_cover(result: Plan, at: Size) -> Int {

@@ -2,7 +2,7 @@
 import random
 import ./farm { Loss }
 import ./harvest { Plan, plan }
-import ./samples { choice, count, farm_with, order }
+import ./samples { any_fir, any_of, choice, count, farm_with, order }
 import ./seasons { Season, choice_met, model_tiers, random_season, survivors }
 
 const uneven_losses: List<Loss> = [0, 5, 10, 35, 60, 90]
@@ -56,7 +56,7 @@ test "no contract is reserved trees that an earlier year or a better standing co
 }
 
 test "frail trees that are no use to a contract don't keep it from hardy ones" {
-  any_pine = [choice("pine", 1, 20)]
+  any_pine = any_of(["pine"])
   farm = farm_with(
     [count("pine", 6, 39), count("pine", 5, 41, loss_percent: 90)],
     [order("now", 2027, 31, any_pine), order("later", 2029, 34, any_pine)],
@@ -66,7 +66,6 @@ test "frail trees that are no use to a contract don't keep it from hardy ones" {
 
 // The near contract starts with the hardy tree, and is only moved off it to make room for the sale.
 test "a tree that turns up while room is made for a sale goes to a contract that's short" {
-  any_fir = [choice("fir", 1, 20)]
   farm = farm_with(
     [count("fir", 5, 6, loss_percent: 10), count("fir", 6, 1)],
     [order("near", 2028, 5, any_fir), order("far", 2029, 9, any_fir)],
@@ -75,7 +74,6 @@ test "a tree that turns up while room is made for a sale goes to a contract that
 }
 
 test "it goes to a request for an earlier year too" {
-  any_fir = [choice("fir", 1, 20)]
   farm = farm_with([count("fir", 5, 6, loss_percent: 10), count("fir", 6, 1)])
   expect plan(farm, [
     order("near", 2028, 5, any_fir),
@@ -86,7 +84,6 @@ test "it goes to a request for an earlier year too" {
 
 // As above, the short contract takes the tree that the first sale was given.
 test "a request that gives a tree up gets its next choice ahead of a worse standing" {
-  any_fir = [choice("fir", 1, 20)]
   farm = farm_with(
     [
       count("fir", 5, 6, loss_percent: 10),

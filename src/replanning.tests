@@ -3,9 +3,10 @@ import random
 import ./farm { Loss }
 import ./harvest { Plan }
 import ./keeping { Reason }
+import ./measures { trees_in }
 import ./report { Report }
 import ./seasons { choice_met, survivors }
-import ./tagged_seasons { TaggedSeason, random_tagged_season, trees_in, with_later_holds }
+import ./tagged_seasons { TaggedSeason, random_tagged_season, with_later_holds }
 
 const kinds_of_losses: List<List<Loss>> = [[0], [35], [2, 3, 5, 8, 12], [0, 5, 35, 60, 90, 100]]
 

@@ -30,6 +30,13 @@ pub fn choices(species: [Name], min_height: Height, max_height: Height) -> List<
   species.map(name => choice(name, min_height, max_height))
 }
 
+// The same, of any height.
+pub fn any_of(species: [Name]) -> List<Choice> { choices(species, 1, 20) }
+
+pub const any_fir: List<Choice> = any_of(["fir"])
+
+pub fn fir_or_pine(height: Height) -> List<Choice> { choices(["fir", "pine"], height, height) }
+
 pub fn order(
   id: Name,
   year: Year,

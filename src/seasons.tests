@@ -2,7 +2,7 @@
 // words, without the library's own helpers.
 import random
 import ./farm { Choice, Count, Farm, Grade, Height, Loss, Order }
-import ./samples { farm_with, in_separate_rows }
+import ./samples { any_fir, farm_with, in_separate_rows }
 
 pub data Season { farm: Farm, requests: List<Order> }
 
@@ -85,7 +85,7 @@ pub fn season_of_picky_requests(edit rng: random.Rng, losses: [Loss]) -> Season 
     1 + rng.below(2),
     number => samples.order("contract {number}", 2028 + rng.below(2), rng.below(1000), [
       kinds[rng.below(2)],
-      samples.choice("fir", 1, 20),
+      any_fir[0],
     ]),
   )
 

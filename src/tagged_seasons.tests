@@ -109,10 +109,3 @@ pub fn TaggedSeason.kept(self) -> List<List<Int>> {
     kept
   })
 }
-
-// For each order and count, the trees that a plan tags.
-pub fn trees_in(plan: Plan) -> List<List<Int>> {
-  var trees = List.filled(plan.orders.size, List.filled(plan.farm.counts.size, 0))
-  for tag in plan.tags { trees[tag.order][tag.count] += tag.trees }
-  trees
-}
