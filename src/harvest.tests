@@ -1,74 +1,6 @@
-import ./farm { Choice, Count, Height }
+import ./farm { Choice, Count }
 import ./measures { tags_in }
-import ./samples {
-  any_fir, any_of, choice, count, farm_with, fir_or_pine, in_separate_rows, order, sheet_for,
-}
-
-test "a short tree isn't sold today if a contract needs it tall later" {
-  farm = farm_with([count("fir", 6, 100)], [order("later", 2029, 70, [choice("fir", 8, 9)])])
-  result = plan(farm, [order("now", 2027, 100, [choice("fir", 6, 7)], customer: "loyal")])
-  expect result.expected == [70, 30]
-  expect result.shortage(0) == 0 and result.shortage(1) == 70
-}
-
-test "a reserve includes the trees that will be lost on the way" {
-  contract = order("later", 2029, 81, [choice("fir", 8, 9)])
-  result = plan(farm_with([count("fir", 6, 150, loss_percent: 10)], [contract]), [])
-  expect tags_in(result) == [("later", 0, 100)]
-  expect result.unassigned == [50]
-}
-
-test "a contract that's short keeps all that helps it, and no tree that doesn't" {
-  contract = order("later", 2028, 50, [choice("fir", 7, 7)])
-  farm = farm_with([count("fir", 6, 11, loss_percent: 50)], [contract])
-  result = plan(farm, [order("now", 2027, 10, [choice("fir", 6, 6)])])
-  expect result.expected == [5, 1]
-}
-
-test "chances of survival add up over small counts" {
-  counts = List.filled(10, count("fir", 6, 1, loss_percent: 10))
-  farm = in_separate_rows(farm_with(counts, [order("a", 2028, 20, [choice("fir", 7, 7)])]))
-  expect plan(farm, []).expected == [9]
-}
-
-test "a cut-your-own field is left alone, even for a contract that's short" {
-  counts = [count("fir", 7, 100, field: "Road"), count("fir", 7, 10)]
-  farm = farm_with(counts, [order("signed", 2027, 50, [choice("fir", 7, 7)])])
-  result = plan(farm, [order("now", 2027, 50, [choice("fir", 7, 7)])])
-  expect result.expected == [10, 0]
-  expect result.unassigned == [100, 0]
-}
-
-test "contracts are served by year, and then by standing" {
-  farm = farm_with(
-    [count("fir", 6, 100)],
-    [
-      order("a", 2030, 60, any_fir, customer: "loyal"),
-      order("b", 2028, 60, any_fir, customer: "newcomer"),
-      order("c", 2028, 60, any_fir, customer: "regular"),
-    ],
-  )
-  expect plan(farm, []).expected == [0, 40, 60]
-}
-
-test "the better standing gets the first choice, and the other takes substitutes in order" {
-  accepts = [choice("fir", 7, 7), choice("spruce", 7, 7), choice("pine", 7, 7)]
-  farm = farm_with([count("pine", 7, 100), count("spruce", 7, 10), count("fir", 7, 60)])
-  result = plan(farm, [
-    order("new", 2027, 50, accepts, customer: "newcomer"),
-    order("old", 2027, 50, accepts, customer: "loyal"),
-  ])
-  expect tags_in(result) == [("new", 0, 30), ("new", 1, 10), ("new", 2, 10), ("old", 2, 50)]
-}
-
-test "within a choice, the lowest grade goes first, and the tallest are cut now" {
-  farm = farm_with(
-    [6, 7, 8].map(feet => count("fir", Height(feet), 10, grade: :premium)) + [count("fir", 7, 2)],
-    [order("later", 2028, 3, [choice("fir", 7, 9)])],
-  )
-  result = plan(farm, [order("now", 2027, 4, [choice("fir", 6, 8)])])
-  expect tags_in(result) == [("later", 0, 1), ("later", 3, 2), ("now", 2, 4)]
-}
+import ./samples { any_fir, any_of, choice, count, farm_with, fir_or_pine, order, sheet_for }
 
 test "an empty farm, an empty count and an order for no trees" {
   expect plan(farm_with([]), []).tags.is_empty()
@@ -84,29 +16,6 @@ test "a mistake in the records is refused" {
     :species,
     "fur",
   )
-}
-
-test "reserves move along a chain to make room for a sale" {
-  farm = farm_with(
-    [count("fir", 5, 10), count("fir", 6, 10), count("fir", 7, 10)],
-    [order("a", 2028, 10, [choice("fir", 6, 7)]), order("b", 2029, 10, [choice("fir", 8, 9)])],
-  )
-  result = plan(farm, [order("now", 2027, 10, [choice("fir", 5, 5)])])
-  expect tags_in(result) == [("a", 1, 10), ("b", 2, 10), ("now", 0, 10)]
-}
-
-test "a reserve that moves to trees with heavier losses grows to match" {
-  farm = farm_with(
-    [count("fir", 6, 100, loss_percent: 10), count("fir", 5, each(100, 99), loss_percent: 15)],
-    [order("later", 2028, 85, [choice("fir", 6, 7)])],
-  )
-  result = plan(farm, [order("now", 2027, 100, [choice("fir", 6, 6)])])
-  expect tags_in(result)
-    == if farm.counts[1].trees == 100 {
-      [("later", 1, 100), ("now", 0, 100)]
-    } else {
-      [("later", 0, 1), ("later", 1, 99), ("now", 0, 99)]
-    }
 }
 
 test "a contract takes a substitute to save another contract, but not to make a sale" {
@@ -219,41 +128,6 @@ test "first-choice trees that one contract's improvement frees are offered to th
     [],
   )
   expect tags_in(result) == [("b", 1, 5), ("e", 0, 3), ("e", 1, 2)]
-}
-
-test "the contract that waits longer gets the hardier trees, if it would be short otherwise" {
-  farm = farm_with(
-    [count("fir", 6, 100), count("fir", 6, 110, loss_percent: 20, field: "Vale")],
-    [order("near", 2028, 80, any_fir), order("far", 2032, 100, any_fir)],
-  )
-  expect plan(farm, []).expected == [80, 100]  // Without a trade, the far one would expect 56.
-}
-
-test "frail trees are sold now and hardy ones reserved, if that leaves more to sell" {
-  farm = farm_with(
-    [count("fir", 6, 100), count("fir", 6, 200, loss_percent: 50, field: "Vale")],
-    [order("near", 2028, 50, any_fir), order("far", 2029, 50, any_fir)],
-  )
-  expect plan(farm, [order("now", 2027, 500, any_fir)]).expected == [50, 50, 200]
-}
-
-test "room is made by the move that wastes the fewest trees" {
-  farm = farm_with(
-    [count("fir", 7, 200), count("fir", 6, 100, loss_percent: 90)],
-    [order("later", 2028, 100, [choice("fir", 7, 8)])],
-  )
-  result = plan(farm, [
-    order("any fir", 2027, 100, [choice("fir", 6, 7)], customer: "loyal"),
-    order("tall only", 2027, 100, [choice("fir", 7, 7)]),
-  ])
-  expect tags_in(result) == [("later", 0, 100), ("any fir", 1, 100), ("tall only", 0, 100)]
-}
-
-// Each of these trees has ten chances in a billion of lasting two years.
-test "the largest order is planned on trees that almost all die" {
-  counts = [count("fir", 6, 1_000_000_000, loss_percent: 99.99)]
-  contract = order("later", 2029, 1_000_000_000, [choice("fir", 8, 8)])
-  expect plan(farm_with(counts, [contract]), []).expected == [10]
 }
 
 test "two contracts swap trees if that spares one a substitute and the other doesn't mind" {

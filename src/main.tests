@@ -1,6 +1,7 @@
-// These tests run the real main on a simulated machine.
+// Tests the command line and its files, by running the real main on a simulated machine. The tests
+// of each rule are under its own subject, and use the helpers here to see what the command prints.
 import server/scenarios { CommandResult, run_command, write_file }
-import ./farm { Choice, Count, Customer, Field, Grade, Height, Loss, Name, Trees, Year }
+import ./farm { Count, Field, Loss, Name, Trees }
 import ./samples { choice, choices, count, farm_to_print, order, sheet_for, with_hold }
 
 const demo_farm: [u8] = embed "../demo/farm.json"
@@ -18,8 +19,31 @@ fn run_changed(before: Str, after: Str) -> CommandResult {
   run_command("changed requests")
 }
 
-fn refusal(message: Str) -> CommandResult {
+pub fn refusal(message: Str) -> CommandResult {
   CommandResult { exit_code: 2, stderr: "harvest-shares: {message}\n" }
+}
+
+// Runs a scene with these in the files "farm" and "requests".
+pub fn with_season(farm: Farm, requests: List<Order>, scene: fn()) {
+  scenarios.run(main, autostart: false, () => {
+    write_file("farm", json.encode(farm))
+    write_file("requests", json.encode(requests))
+    scene()
+  })
+}
+
+pub fn check_plan(farm: Farm, requests: List<Order>, printed: Str, options: Str = "") {
+  with_season(farm, requests, () => {
+    expect run_command("farm requests" + options) == CommandResult { stdout: printed }
+  })
+}
+
+// Each tag is (order, position of the count, trees).
+pub fn check_replan(farm: Farm, requests: List<Order>, tags: [(Name, Size, Trees)], printed: Str) {
+  with_season(farm, requests, () => {
+    write_file("tags", json.encode(sheet_for(farm, tags)))
+    expect run_command("farm requests --tagged tags") == CommandResult { stdout: printed }
+  })
 }
 
 test "the demo prints its plan" with scenarios {
@@ -82,14 +106,6 @@ test "a damaged farm is planned or refused, and never crashes the command" (posi
     write_file("damaged", damaged)
     result = run_command("damaged requests")
     expect result.exit_code == if result.stdout.is_empty() { 2 } else { 0 }
-  })
-}
-
-fn with_season(farm: Farm, requests: List<Order>, scene: fn()) {
-  scenarios.run(main, autostart: false, () => {
-    write_file("farm", json.encode(farm))
-    write_file("requests", json.encode(requests))
-    scene()
   })
 }
 
@@ -173,14 +189,6 @@ test "planning again from a plan's own tags changes none" with scenarios {
     expect run_command("farm requests --tagged tags --json").stdout
       .ends_with(`"changes": []` + "\n}\n")
     expect not run_command("farm requests --json").stdout.contains("changes")
-  })
-}
-
-// Each tag is (order, position of the count, trees).
-fn check_replan(farm: Farm, requests: List<Order>, tags: [(Name, Size, Trees)], printed: Str) {
-  with_season(farm, requests, () => {
-    write_file("tags", json.encode(sheet_for(farm, tags)))
-    expect run_command("farm requests --tagged tags") == CommandResult { stdout: printed }
   })
 }
 
@@ -505,12 +513,6 @@ fn three_requests() -> List<Order> {
     order("R-2", 2027, 60, [choice("fir", 6, 7)], "Bob"),
     order("R-3", 2027, 60, [choice("fir", 6, 7)], "Cy"),
   ]
-}
-
-fn check_plan(farm: Farm, requests: List<Order>, printed: Str, options: Str = "") {
-  with_season(farm, requests, () => {
-    expect run_command("farm requests" + options) == CommandResult { stdout: printed }
-  })
 }
 
 test "a request on hold gets nothing, whatever its standing, and still has its line"
@@ -1011,101 +1013,6 @@ test "a contract is given only substitutes, so that a later one has the hardier 
     2027  C-1    Ann           200     200       200      0
     2028  C-2    Bob           300     300       284     16
     Shortage in 2028: 16 trees
-
-    """
-  check_plan(farm, [], printed)
-}
-
-test "this year's request comes before a later one with a better standing" with scenarios {
-  requests: List<Order> = [
-    order("R-1", 2028, 50, [choice("fir", 7, 7)], "Ann"),
-    order("R-2", 2027, 60, [choice("fir", 6, 6)], "Bob"),
-  ]
-  printed = """
-    Hill: tagging list
-    species  feet  grade  trees  cut in  order  customer
-    fir         6  no. 1     60  2027    R-2    Bob
-    fir         6  no. 1     40  2028    R-1    Ann
-
-    Requests
-    year  order  customer  ordered  tagged  expected  short
-    2028  R-1    Ann            50      40        36     14
-    2027  R-2    Bob            60      60        60      0
-
-    Forecast: there are no signed contracts
-
-    """
-  check_plan(
-    farm_to_print([count("fir", 6, 100, loss_percent: 10)], standings: [1, 3, 1, 1]),
-    requests,
-    printed,
-  )
-}
-
-test "a contract takes the lowest grade and then the shortest, and a sale the tallest"
-    with scenarios {
-  grades: List<Grade> = [:premium, :no_1, :cull]
-  premium = count("fir", 6, 10, grade: :premium)
-  farm = farm_to_print(
-    [
-      premium,
-      Count { ..premium, height: 7 },
-      Count { ..premium, height: 8 },
-      Count { ..premium, height: 7, grade: :cull, trees: 2 },
-    ],
-    [order("C-1", 2028, 5, [choice("fir", 7, 9, grades)], "Ann")],
-  )
-  request = order("R-1", 2027, 4, [choice("fir", 6, 8, grades)], "Bob")
-  printed = """
-    Hill: tagging list
-    species  feet  grade    trees  cut in  order  customer
-    fir         6  premium      3  2028    C-1    Ann
-    fir         6  premium      7  no tag
-    fir         7  premium     10  no tag
-    fir         8  premium      4  2027    R-1    Bob
-    fir         8  premium      6  no tag
-    fir         7  cull         2  2028    C-1    Ann
-
-    Requests
-    year  order  customer  ordered  tagged  expected  short
-    2027  R-1    Bob             4       4         4      0
-
-    Forecast for signed contracts
-    year  order  customer  ordered  tagged  expected  short
-    2028  C-1    Ann             5       5         5      0
-    No shortages
-
-    """
-  check_plan(farm, [request], printed)
-}
-
-test "survivors add up over fields, but not from a cut-your-own one" with scenarios {
-  var farm = farm_to_print(
-    [
-      count("fir", 6, 5, loss_percent: 10),
-      Count { ..count("fir", 6.25, 5, loss_percent: 10, field: "Vale"), growth: 0.75 },
-      count("fir", 6, 50, field: "Road"),
-    ],
-    [order("C-1", 2028, 10, [choice("fir", 7, 7)], "Ann")],
-  )
-  farm.fields.push(Field { name: "Creek" })
-  printed = """
-    Hill: tagging list
-    species  feet  grade  trees  cut in  order  customer
-    fir         6  no. 1      5  2028    C-1    Ann
-
-    Vale: tagging list
-    species  feet  grade  trees  cut in  order  customer
-    fir      6.25  no. 1      5  2028    C-1    Ann
-
-    Road: 50 trees set aside for cut-your-own
-
-    Creek: no trees counted
-
-    Forecast for signed contracts
-    year  order  customer  ordered  tagged  expected  short
-    2028  C-1    Ann            10      10         9      1
-    Shortage in 2028: 1 tree
 
     """
   check_plan(farm, [], printed)

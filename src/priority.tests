@@ -1,9 +1,60 @@
-// Checks who goes short on farms whose losses differ.
+// Tests who goes short: contracts come first, then the earlier year, and then the better standing.
 import random
+import server/scenarios
 import ./farm { Loss }
 import ./harvest { Plan, plan }
-import ./samples { any_fir, any_of, choice, count, farm_with, order }
+import ./main { check_plan }
+import ./measures { tags_in }
+import ./samples { any_fir, any_of, choice, count, farm_to_print, farm_with, order }
 import ./seasons { Season, choice_met, model_tiers, random_season, survivors }
+
+test "contracts are served by year, and then by standing" {
+  farm = farm_with(
+    [count("fir", 6, 100)],
+    [
+      order("a", 2030, 60, any_fir, customer: "loyal"),
+      order("b", 2028, 60, any_fir, customer: "newcomer"),
+      order("c", 2028, 60, any_fir, customer: "regular"),
+    ],
+  )
+  expect plan(farm, []).expected == [0, 40, 60]
+}
+
+test "the better standing gets the first choice, and the other takes substitutes in order" {
+  accepts = [choice("fir", 7, 7), choice("spruce", 7, 7), choice("pine", 7, 7)]
+  farm = farm_with([count("pine", 7, 100), count("spruce", 7, 10), count("fir", 7, 60)])
+  result = plan(farm, [
+    order("new", 2027, 50, accepts, customer: "newcomer"),
+    order("old", 2027, 50, accepts, customer: "loyal"),
+  ])
+  expect tags_in(result) == [("new", 0, 30), ("new", 1, 10), ("new", 2, 10), ("old", 2, 50)]
+}
+
+test "this year's request comes before a later one with a better standing" with scenarios {
+  requests: List<Order> = [
+    order("R-1", 2028, 50, [choice("fir", 7, 7)], "Ann"),
+    order("R-2", 2027, 60, [choice("fir", 6, 6)], "Bob"),
+  ]
+  printed = """
+    Hill: tagging list
+    species  feet  grade  trees  cut in  order  customer
+    fir         6  no. 1     60  2027    R-2    Bob
+    fir         6  no. 1     40  2028    R-1    Ann
+
+    Requests
+    year  order  customer  ordered  tagged  expected  short
+    2028  R-1    Ann            50      40        36     14
+    2027  R-2    Bob            60      60        60      0
+
+    Forecast: there are no signed contracts
+
+    """
+  check_plan(
+    farm_to_print([count("fir", 6, 100, loss_percent: 10)], standings: [1, 3, 1, 1]),
+    requests,
+    printed,
+  )
+}
 
 const uneven_losses: List<Loss> = [0, 5, 10, 35, 60, 90]
 
