@@ -1,6 +1,10 @@
+// Tests what's true of any plan. The random farms are checked against the spec's words, without the
+// library's own helpers.
+import random
 import ./farm { Choice, Count }
 import ./measures { tags_in }
 import ./samples { any_fir, any_of, choice, count, farm_with, fir_or_pine, order, sheet_for }
+import ./seasons { Season, choice_met, random_season, season_of_few_lines, survivors }
 
 test "an empty farm, an empty count and an order for no trees" {
   expect plan(farm_with([]), []).tags.is_empty()
@@ -45,50 +49,6 @@ test "a buyer takes a substitute to help an equal, but not a worse standing" {
   firs_only = order("firs only", 2027, 10, [choice("fir", 7, 7)])
   expect plan(farm, [flexible, firs_only]).expected == [10, 10]
   expect plan(farm, [flexible, Order { ..firs_only, customer: "newcomer" }]).expected == [10, 0]
-}
-
-// What orders of these sizes get this year, if they have the same standing and want the same trees.
-fn shares_of(trees: Trees, sizes: [Trees]) -> List<Trees> {
-  requests =
-    List.filled_by(sizes.size, at => order("r{at}", 2027, sizes[at], [choice("fir", 7, 7)]))
-  plan(farm_with([count("fir", 7, trees)]), requests).expected
-}
-
-test "equals share in proportion to their orders, and an odd tree goes to the first listed" {
-  expect shares_of(100, [100, 300]) == [25, 75]
-  expect shares_of(217, [200, 100]) == [145, 72]
-  expect shares_of(10, [10, 10, 10]) == [4, 3, 3]
-  expect shares_of(1, [5, 0, 5]) == [1, 0, 0]
-  expect shares_of(1_000_000_000, [1_000_000_000, 1_000_000_000, 500_000_000])
-    == [400_000_000, 400_000_000, 200_000_000]
-}
-
-test "a shortage of one kind of tree doesn't hold back those who want another" {
-  farm = farm_with([count("fir", 7, 20), count("pine", 7, 150), count("spruce", 7, 500)])
-  requests = ["fir", "pine", "spruce"].flat_map(species => [
-    order("{species} 1", 2027, 100, [choice(species, 7, 7)]),
-    order("{species} 2", 2027, 100, [choice(species, 7, 7)]),
-  ])
-  expect plan(farm, requests).expected == [10, 10, 75, 75, 100, 100]
-}
-
-test "substitutes even out the shares, but a first choice comes before another's substitute" {
-  farm = farm_with([count("fir", 7, 100), count("pine", 7, 50)])
-  flexible = order("flexible", 2027, 100, [choice("fir", 7, 7), choice("pine", 7, 7)])
-  firs_only = order("firs only", 2027, 100, [choice("fir", 7, 7)])
-  pines_only = order("pines only", 2027, 50, [choice("pine", 7, 7)])
-  expect plan(farm, [flexible, firs_only]).expected == [75, 75]
-  expect plan(farm, [flexible, firs_only, pines_only]).expected == [50, 50, 50]
-}
-
-test "contracts of the same year and standing share a shortage" {
-  farm = farm_with(
-    [count("fir", 6, 200, loss_percent: 25)],
-    [order("a", 2028, 200, [choice("fir", 7, 7)]), order("b", 2028, 100, [choice("fir", 7, 7)])],
-  )
-
-  // 100 and 50 would take 134 + 67 trees, which is one too many.
-  expect plan(farm, []).expected == [99, 51]
 }
 
 test "a contract keeps its first choice if giving it up wouldn't gain another a whole tree" {
@@ -260,11 +220,6 @@ test "orders are alike whatever their sizes and the order of their grades" {
   expect firs_for(ann, order("bob", 2027, 200, reordered)) == [14, 26]  // Ann's share is 13 1/3.
 }
 
-test "many small orders aren't all rounded down in favor of a large one that's alike" {
-  expect shares_of(48, List.filled(20, Trees(1)) + [Trees(100)])
-    == List.filled(8, Trees(1)) + List.filled(12, Trees(0)) + [Trees(40)]
-}
-
 // The firs and pines are just enough for Ann and Bob if one of them has all the firs that Cy
 // leaves.
 test "the tree that an even mix costs in rounding comes from the last contract that has one" {
@@ -380,12 +335,6 @@ test "a second choice comes before an equal's third" {
   expect result.expected == [0, 100]
 }
 
-test "rounding for many small orders can cost a large equal up to a tree for each" {
-  large = order("large", 2027, 1000, [choice("fir", 6, 7)])
-  small = List.filled_by(200, at => order("small {at}", 2027, 1, [choice("fir", 6, 8)]))
-  expect plan(farm_with([count("fir", 6, 700)]), [large] + small).expected[0] == 500
-}
-
 test "a contract can lose all of its first choice to save another a few trees" {
   farm = farm_with(
     [count("fir", 7, 200, 4), count("fir", 6, 300, 8)],
@@ -396,4 +345,95 @@ test "a contract can lose all of its first choice to save another a few trees" {
   )
   result = plan(farm, [])
   expect result.expected == [200, 284] and tags_in(result)[0] == ("now", 1, 200)
+}
+
+// An order's survivors from its first choice, in millionths.
+fn first_choice_cover(result: Plan, at: Size) -> Int {
+  firsts = result.tags.filter(tag => tag.order == at and tag.choice == 0)
+  firsts.sum(tag => survivors(result.orders[at], result.farm.counts[tag.count], tag.trees))
+}
+
+fn check_rules(season: Season, result: Plan) {
+  counts = season.farm.counts
+  reserved = plan(season.farm, [])
+  for at, count in counts {
+    tagged = result.tags.filter(tag => tag.count == at).sum(tag => tag.trees)
+    expect tagged + result.unassigned[at] == count.trees
+  }
+
+  expect result.orders == season.farm.contracts + season.requests
+  for at, order in result.orders {
+    tags = result.tags.filter(tag => tag.order == at)
+    cover = tags.sum(tag => survivors(order, counts[tag.count], tag.trees))
+    expect result.expected[at] == cover / 1_000_000 and result.expected[at] <= order.trees
+    for tag in tags {
+      expect choice_met(order, counts[tag.count]) == tag.choice
+
+      // Every tagged tree is needed, for the order's number or to keep a contract's first choices.
+      one_tree = survivors(order, counts[tag.count], 1)
+      keeps_first_choices = at < reserved.orders.size
+        and tag.choice == 0
+        and (first_choice_cover(result, at) - one_tree) / 1_000_000
+          < first_choice_cover(reserved, at) / 1_000_000 - 1
+      expect cover - one_tree < result.expected[at] * 1_000_000 or keeps_first_choices
+    }
+  }
+
+  for at, without_sales in reserved.expected { expect result.expected[at] >= without_sales }
+}
+
+// The survivors that an order could get from untagged trees, in its choices before `choice`.
+fn left_standing(result: Plan, order: Order, choice: Size) -> Int {
+  var total = 0
+  for at, count in result.farm.counts {
+    if choice_met(order, count) is some(met) and met < choice {
+      total += survivors(order, count, result.unassigned[at])
+    }
+  }
+
+  total / 1_000_000
+}
+
+fn check_nothing_is_wasted(result: Plan) {
+  for at, order in result.orders {
+    if result.expected[at] < order.trees {
+      expect left_standing(result, order, order.accepts.size) == 0
+    }
+  }
+
+  for tag in result.tags {
+    expect left_standing(result, result.orders[tag.order], tag.choice) == 0
+  }
+}
+
+fn check_seasons(seed: u32) {
+  var rng = random.new(seed)
+  for _ in 0..50 {
+    season = random_season(edit rng, [0, 5, 10, 10, 35, 90, 100], 3)
+    result = plan(season.farm, season.requests)
+    check_rules(season, result)
+    check_nothing_is_wasted(result)
+  }
+}
+
+test "every plan keeps the rules, and leaves no tree standing that a buyer would rather have" (
+  seed: u32,
+) {
+  check_seasons(seed)
+}
+
+test "evening out alike orders keeps the rules too" (seed: u32) {
+  var rng = random.new(seed)
+  for _ in 0..20 {
+    season = season_of_few_lines(edit rng, [0, 5, 10, 10, 35, 90, 100], 3)
+    result = plan(season.farm, season.requests)
+    check_rules(season, result)
+    check_nothing_is_wasted(result)
+  }
+}
+
+// One of this seed's farms is a rare one where a contract can't both keep its first choices and
+// free every tree that its number doesn't need.
+test "a contract keeps a spare tree sooner than lose a second first choice" {
+  check_seasons(4276007662)
 }

@@ -1,100 +1,66 @@
-// Checks plans for small random farms against the spec's words, without the library's own helpers.
+// Tests that equals get the same fraction of what they ordered. The random farms are checked
+// against a model that uses none of the library's own helpers.
 import random
-import ./farm { Count, Farm, Order }
-import ./harvest { Plan, plan }
+import ./farm { Count, Farm, Order, Trees }
+import ./harvest { plan }
 import ./measures { trees_in }
-import ./seasons { Season, choice_met, model_tiers, random_season, season_of_few_lines, survivors }
+import ./samples { choice, count, farm_with, order }
+import ./seasons { Season, choice_met, model_tiers, random_season }
 import ./tagged_seasons { TaggedSeason, with_later_holds, with_tags }
 
-// An order's survivors from its first choice, in millionths.
-fn first_choice_cover(result: Plan, at: Size) -> Int {
-  firsts = result.tags.filter(tag => tag.order == at and tag.choice == 0)
-  firsts.sum(tag => survivors(result.orders[at], result.farm.counts[tag.count], tag.trees))
+// What orders of these sizes get this year, if they have the same standing and want the same trees.
+fn shares_of(trees: Trees, sizes: [Trees]) -> List<Trees> {
+  requests =
+    List.filled_by(sizes.size, at => order("r{at}", 2027, sizes[at], [choice("fir", 7, 7)]))
+  plan(farm_with([count("fir", 7, trees)]), requests).expected
 }
 
-fn check_rules(season: Season, result: Plan) {
-  counts = season.farm.counts
-  reserved = plan(season.farm, [])
-  for at, count in counts {
-    tagged = result.tags.filter(tag => tag.count == at).sum(tag => tag.trees)
-    expect tagged + result.unassigned[at] == count.trees
-  }
-
-  expect result.orders == season.farm.contracts + season.requests
-  for at, order in result.orders {
-    tags = result.tags.filter(tag => tag.order == at)
-    cover = tags.sum(tag => survivors(order, counts[tag.count], tag.trees))
-    expect result.expected[at] == cover / 1_000_000 and result.expected[at] <= order.trees
-    for tag in tags {
-      expect choice_met(order, counts[tag.count]) == tag.choice
-
-      // Every tagged tree is needed, for the order's number or to keep a contract's first choices.
-      one_tree = survivors(order, counts[tag.count], 1)
-      keeps_first_choices = at < reserved.orders.size
-        and tag.choice == 0
-        and (first_choice_cover(result, at) - one_tree) / 1_000_000
-          < first_choice_cover(reserved, at) / 1_000_000 - 1
-      expect cover - one_tree < result.expected[at] * 1_000_000 or keeps_first_choices
-    }
-  }
-
-  for at, without_sales in reserved.expected { expect result.expected[at] >= without_sales }
+test "equals share in proportion to their orders, and an odd tree goes to the first listed" {
+  expect shares_of(100, [100, 300]) == [25, 75]
+  expect shares_of(217, [200, 100]) == [145, 72]
+  expect shares_of(10, [10, 10, 10]) == [4, 3, 3]
+  expect shares_of(1, [5, 0, 5]) == [1, 0, 0]
+  expect shares_of(1_000_000_000, [1_000_000_000, 1_000_000_000, 500_000_000])
+    == [400_000_000, 400_000_000, 200_000_000]
 }
 
-// The survivors that an order could get from untagged trees, in its choices before `choice`.
-fn left_standing(result: Plan, order: Order, choice: Size) -> Int {
-  var total = 0
-  for at, count in result.farm.counts {
-    if choice_met(order, count) is some(met) and met < choice {
-      total += survivors(order, count, result.unassigned[at])
-    }
-  }
-
-  total / 1_000_000
+test "many small orders aren't all rounded down in favor of a large one that's alike" {
+  expect shares_of(48, List.filled(20, Trees(1)) + [Trees(100)])
+    == List.filled(8, Trees(1)) + List.filled(12, Trees(0)) + [Trees(40)]
 }
 
-fn check_nothing_is_wasted(result: Plan) {
-  for at, order in result.orders {
-    if result.expected[at] < order.trees {
-      expect left_standing(result, order, order.accepts.size) == 0
-    }
-  }
-
-  for tag in result.tags {
-    expect left_standing(result, result.orders[tag.order], tag.choice) == 0
-  }
+test "a shortage of one kind of tree doesn't hold back those who want another" {
+  farm = farm_with([count("fir", 7, 20), count("pine", 7, 150), count("spruce", 7, 500)])
+  requests = ["fir", "pine", "spruce"].flat_map(species => [
+    order("{species} 1", 2027, 100, [choice(species, 7, 7)]),
+    order("{species} 2", 2027, 100, [choice(species, 7, 7)]),
+  ])
+  expect plan(farm, requests).expected == [10, 10, 75, 75, 100, 100]
 }
 
-fn check_seasons(seed: u32) {
-  var rng = random.new(seed)
-  for _ in 0..50 {
-    season = random_season(edit rng, [0, 5, 10, 10, 35, 90, 100], 3)
-    result = plan(season.farm, season.requests)
-    check_rules(season, result)
-    check_nothing_is_wasted(result)
-  }
+test "substitutes even out the shares, but a first choice comes before another's substitute" {
+  farm = farm_with([count("fir", 7, 100), count("pine", 7, 50)])
+  flexible = order("flexible", 2027, 100, [choice("fir", 7, 7), choice("pine", 7, 7)])
+  firs_only = order("firs only", 2027, 100, [choice("fir", 7, 7)])
+  pines_only = order("pines only", 2027, 50, [choice("pine", 7, 7)])
+  expect plan(farm, [flexible, firs_only]).expected == [75, 75]
+  expect plan(farm, [flexible, firs_only, pines_only]).expected == [50, 50, 50]
 }
 
-test "every plan keeps the rules, and leaves no tree standing that a buyer would rather have" (
-  seed: u32,
-) {
-  check_seasons(seed)
+test "contracts of the same year and standing share a shortage" {
+  farm = farm_with(
+    [count("fir", 6, 200, loss_percent: 25)],
+    [order("a", 2028, 200, [choice("fir", 7, 7)]), order("b", 2028, 100, [choice("fir", 7, 7)])],
+  )
+
+  // 100 and 50 would take 134 + 67 trees, which is one too many.
+  expect plan(farm, []).expected == [99, 51]
 }
 
-test "evening out alike orders keeps the rules too" (seed: u32) {
-  var rng = random.new(seed)
-  for _ in 0..20 {
-    season = season_of_few_lines(edit rng, [0, 5, 10, 10, 35, 90, 100], 3)
-    result = plan(season.farm, season.requests)
-    check_rules(season, result)
-    check_nothing_is_wasted(result)
-  }
-}
-
-// One of this seed's farms is a rare one where a contract can't both keep its first choices and
-// free every tree that its number doesn't need.
-test "a contract keeps a spare tree sooner than lose a second first choice" {
-  check_seasons(4276007662)
+test "rounding for many small orders can cost a large equal up to a tree for each" {
+  large = order("large", 2027, 1000, [choice("fir", 6, 7)])
+  small = List.filled_by(200, at => order("small {at}", 2027, 1, [choice("fir", 6, 8)]))
+  expect plan(farm_with([count("fir", 6, 700)]), [large] + small).expected[0] == 500
 }
 
 // Hall's condition, for a farm without losses: no set of orders needs more trees than it accepts.
