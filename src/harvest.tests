@@ -1,7 +1,7 @@
 // Tests what's true of any plan. The random farms are checked against the spec's words, without the
 // library's own helpers.
 import random
-import ./farm { Choice, Count }
+import ./farm { Choice }
 import ./measures { tags_in }
 import ./samples { any_fir, any_of, choice, count, farm_with, fir_or_pine, order, sheet_for }
 import ./seasons { Season, choice_met, random_season, season_of_few_lines, survivors }
@@ -20,124 +20,6 @@ test "a mistake in the records is refused" {
     :species,
     "fur",
   )
-}
-
-test "a contract takes a substitute to save another contract, but not to make a sale" {
-  counts = [count("fir", 7, 10), count("pine", 7, 10)]
-  flexible = order("flexible", 2028, 10, [choice("fir", 8, 8), choice("pine", 8, 8)])
-  firs_only = order("firs only", 2029, 10, [choice("fir", 9, 9)])
-  expect plan(farm_with(counts, [flexible, firs_only]), []).expected == [10, 10]
-
-  sale = order("sale", 2027, 10, [choice("fir", 7, 7)])
-  expect tags_in(plan(farm_with(counts, [flexible]), [sale])) == [("flexible", 0, 10)]
-}
-
-test "a contract uses its own substitutes before an earlier one is moved to any" {
-  farm = farm_with(
-    [count("fir", 7, 10), count("pine", 7, 10), count("spruce", 7, 10)],
-    [
-      order("a", 2028, 10, [choice("fir", 8, 8), choice("pine", 8, 8)]),
-      order("b", 2029, 10, [choice("fir", 9, 9), choice("spruce", 9, 9)]),
-    ],
-  )
-  expect tags_in(plan(farm, [])) == [("a", 0, 10), ("b", 2, 10)]
-}
-
-test "a buyer takes a substitute to help an equal, but not a worse standing" {
-  farm = farm_with([count("fir", 7, 10), count("pine", 7, 10)])
-  flexible = order("flexible", 2027, 10, [choice("fir", 7, 7), choice("pine", 7, 7)])
-  firs_only = order("firs only", 2027, 10, [choice("fir", 7, 7)])
-  expect plan(farm, [flexible, firs_only]).expected == [10, 10]
-  expect plan(farm, [flexible, Order { ..firs_only, customer: "newcomer" }]).expected == [10, 0]
-}
-
-test "a contract keeps its first choice if giving it up wouldn't gain another a whole tree" {
-  farm = farm_with(
-    [count("fir", 7, 7, loss_percent: 90), count("pine", 7, 7)],
-    [
-      order("flexible", 2027, 5, [choice("fir", 7, 7), choice("pine", 7, 7)]),
-      order("hopeless", 2028, 7, [choice("fir", 8, 8)]),
-    ],
-  )
-  expect tags_in(plan(farm, [])) == [("flexible", 0, 5)]
-}
-
-test "a contract drops a substitute when a sale's moves leave enough of its first choice free" {
-  counts = [
-    count("fir", 6, 20, loss_percent: 90),
-    count("pine", 7, 9, loss_percent: 5),
-    count("pine", 6, 20, loss_percent: 10),
-  ]
-  contract = order("later", 2028, 10, [choice("fir", 7, 7), choice("pine", 7, 8)])
-  sale = order("now", 2027, each(1..=9), [choice("pine", 7, 7)])
-  result = plan(farm_with(counts, [contract]), [sale])
-  expect result.expected == [10, sale.trees]
-  expect result.unassigned[0] < 10  // Ten of these firs would replace a pine.
-}
-
-test "first-choice trees that one contract's improvement frees are offered to the others" {
-  counts = [count("fir", 6, 3, loss_percent: 35), count("pine", 6, 9, loss_percent: 35)]
-  result = plan(
-    farm_with(counts, [
-      order("a", 2030, 3, any_fir),
-      order("b", 2029, 4, any_of(["pine", "fir"])),
-      order("c", 2030, 10, any_of(["pine"])),
-      order("d", 2029, 11, any_of(["fir", "pine"])),
-      order("e", 2027, 5, any_of(["fir", "pine"])),
-    ]),
-    [],
-  )
-  expect tags_in(result) == [("b", 1, 5), ("e", 0, 3), ("e", 1, 2)]
-}
-
-test "two contracts swap trees if that spares one a substitute and the other doesn't mind" {
-  farm = farm_with(
-    [count("fir", 5, 627), count("fir", 6, 532), count("fir", 7, 366)],
-    [
-      order("easy", 2028, 952, [choice("fir", 6, 7)]),
-      order("picky", 2028, 792, [choice("fir", 6, 6), choice("fir", 7, 8)]),
-    ],
-  )
-  expect tags_in(plan(farm, []))
-    == [("easy", 0, 301), ("easy", 1, 532), ("picky", 0, 326), ("picky", 2, 366)]
-}
-
-// "tall only" needs the trees that "flexible" starts with. "flexible" can still have firs, if "any
-// fir" takes the short ones.
-fn orders_with_room_for_all() -> (List<Count>, List<Order>) {
-  (
-    [count("fir", 6, 10), count("fir", 7, 10), count("fir", 8, 10), count("pine", 7, 10)],
-    [
-      order("any fir", 2027, 10, [choice("fir", 6, 7)], customer: "loyal"),
-      order("flexible", 2027, 10, [choice("fir", 7, 8), choice("pine", 7, 7)]),
-      order("tall only", 2027, 10, [choice("spruce", 8, 8), choice("fir", 8, 8)]),
-    ],
-  )
-}
-
-test "a request isn't given a substitute if moving another order would do" {
-  (counts, requests) = orders_with_room_for_all()
-  expect tags_in(plan(farm_with(counts), requests))
-    == [("any fir", 0, 10), ("flexible", 1, 10), ("tall only", 2, 10)]
-}
-
-test "a contract isn't left with a substitute while its first choice is sold" {
-  (counts, contracts) = orders_with_room_for_all()
-  sale = order("sale", 2027, 10, [choice("fir", 7, 7)])
-  expect tags_in(plan(farm_with(counts, contracts), [sale]))
-    == [("any fir", 0, 10), ("flexible", 1, 10), ("tall only", 2, 10)]
-}
-
-test "if one of two contracts has to take a substitute, it's the worse standing" {
-  farm = farm_with(
-    [count("fir", 7, 100), count("pine", 7, 100)],
-    [
-      order("old", 2028, 50, fir_or_pine(8), customer: "loyal"),
-      order("new", 2028, 50, fir_or_pine(8), customer: "newcomer"),
-      order("firs only", 2029, 50, [choice("fir", 9, 9)]),
-    ],
-  )
-  expect tags_in(plan(farm, [])) == [("old", 0, 50), ("new", 1, 50), ("firs only", 0, 50)]
 }
 
 test "alike requests get the same mix, and an odd tree of the better choice goes to the first" {
@@ -306,45 +188,6 @@ test "an order that gets nothing costs an equal no first choice, even if no tree
   ]
   expect tags_in(plan(farm_with(counts, [later]), equals))
     == [("later", 1, 400), ("later", 2, 100), ("ann", 0, 400)]
-}
-
-// The search for more pines trades the hardy firs to the contract, which likes them no better.
-test "a contract steps aside to untagged trees, so that a request has its first choice" {
-  farm = farm_with(
-    [
-      count("fir", 5, 300, 3),
-      count("pine", 6, 100),
-      count("fir", 6, 500),
-      count("fir", 7, 1800, 3),
-    ],
-    [order("later", 2029, 400, any_of(["pine", "fir"]))],
-  )
-  result = plan(farm, [
-    order("ann", 2027, 600, [choice("fir", 6, 6), choice("fir", 5, 5)]),
-    order("bob", 2027, 500, any_of(["pine"])),
-  ])
-  expect tags_in(result).last_items(2) == [("ann", 0, 100), ("ann", 2, 500)]
-}
-
-// README.md gives the next three as limits of the rules.
-test "a second choice comes before an equal's third" {
-  result = plan(farm_with([count("pine", 6, 100)]), [
-    order("third", 2027, 100, any_of(["fir", "spruce", "pine"])),
-    order("second", 2027, 100, any_of(["fir", "pine"])),
-  ])
-  expect result.expected == [0, 100]
-}
-
-test "a contract can lose all of its first choice to save another a few trees" {
-  farm = farm_with(
-    [count("fir", 7, 200, 4), count("fir", 6, 300, 8)],
-    [
-      order("now", 2027, 200, [choice("fir", 7, 7), choice("fir", 6, 6)]),
-      order("later", 2028, 300, any_fir),
-    ],
-  )
-  result = plan(farm, [])
-  expect result.expected == [200, 284] and tags_in(result)[0] == ("now", 1, 200)
 }
 
 // An order's survivors from its first choice, in millionths.

@@ -970,54 +970,6 @@ test "a request on hold gives way to a contract first, and gets no substitutes f
   check_replan(with_hold(farm, ["Ann"]), requests, [("R-1", 0, 50), ("R-2", 0, 50)], printed)
 }
 
-test "an equal's third choice gets what a second choice leaves" with scenarios {
-  requests: List<Order> = [
-    order("R-1", 2027, 100, choices(["fir", "spruce", "pine"], 6, 6), "Ann"),
-    order("R-2", 2027, 100, [choice("fir", 6, 6), choice("pine", 6, 6)], "Bob"),
-  ]
-  printed = """
-    Hill: tagging list
-    species  feet  grade  trees  cut in  order  customer
-    pine        6  no. 1     30  2027    R-1    Ann       (substitute)
-    pine        6  no. 1    100  2027    R-2    Bob       (substitute)
-
-    Requests
-    year  order  customer  ordered  tagged  expected  short
-    2027  R-1    Ann           100      30        30     70
-    2027  R-2    Bob           100     100       100      0
-
-    Forecast: there are no signed contracts
-
-    """
-  check_plan(farm_to_print([count("pine", 6, 130)]), requests, printed)
-}
-
-test "a contract is given only substitutes, so that a later one has the hardier trees"
-    with scenarios {
-  farm = farm_to_print(
-    [count("fir", 7, 200, loss_percent: 4), count("fir", 6, 300, loss_percent: 8)],
-    [
-      order("C-1", 2027, 200, [choice("fir", 7, 7), choice("fir", 6, 6)], "Ann"),
-      order("C-2", 2028, 300, [choice("fir", 7, 8)], "Bob"),
-    ],
-  )
-  printed = """
-    Hill: tagging list
-    species  feet  grade  trees  cut in  order  customer
-    fir         7  no. 1    200  2028    C-2    Bob
-    fir         6  no. 1    200  2027    C-1    Ann       (substitute)
-    fir         6  no. 1    100  2028    C-2    Bob
-
-    Forecast for signed contracts
-    year  order  customer  ordered  tagged  expected  short
-    2027  C-1    Ann           200     200       200      0
-    2028  C-2    Bob           300     300       284     16
-    Shortage in 2028: 16 trees
-
-    """
-  check_plan(farm, [], printed)
-}
-
 test "last season's tags are refused, even if they fit the counts" with scenarios {
   farm = farm_to_print([count("fir", 6, 100)])
   with_season(farm, [order("R-1", 2027, 60, [choice("fir", 6, 6)], "Ann")], () => {

@@ -1,13 +1,223 @@
-// Checks that later requests leave the choices of contracts and better standings alone, and that
-// contracts don't keep a request from its first choice for nothing.
+// Tests who is given a substitute. Later requests leave the choices of contracts and better
+// standings alone, and contracts don't keep a request from its first choice for nothing.
 import random
-import ./farm { Loss }
+import server/scenarios
+import ./farm { Count, Loss, Order }
 import ./harvest { Plan, plan }
+import ./main { check_plan }
+import ./measures { tags_in }
+import ./samples {
+  any_fir, any_of, choice, choices, count, farm_to_print, farm_with, fir_or_pine, order,
+}
 import ./seasons {
   Season, choice_met, model_tiers, random_season, season_of_few_lines, season_of_picky_requests,
   survivors,
 }
 import ./tagged_seasons { TaggedSeason, with_tags }
+
+test "a contract takes a substitute to save another contract, but not to make a sale" {
+  counts = [count("fir", 7, 10), count("pine", 7, 10)]
+  flexible = order("flexible", 2028, 10, [choice("fir", 8, 8), choice("pine", 8, 8)])
+  firs_only = order("firs only", 2029, 10, [choice("fir", 9, 9)])
+  expect plan(farm_with(counts, [flexible, firs_only]), []).expected == [10, 10]
+
+  sale = order("sale", 2027, 10, [choice("fir", 7, 7)])
+  expect tags_in(plan(farm_with(counts, [flexible]), [sale])) == [("flexible", 0, 10)]
+}
+
+test "a contract uses its own substitutes before an earlier one is moved to any" {
+  farm = farm_with(
+    [count("fir", 7, 10), count("pine", 7, 10), count("spruce", 7, 10)],
+    [
+      order("a", 2028, 10, [choice("fir", 8, 8), choice("pine", 8, 8)]),
+      order("b", 2029, 10, [choice("fir", 9, 9), choice("spruce", 9, 9)]),
+    ],
+  )
+  expect tags_in(plan(farm, [])) == [("a", 0, 10), ("b", 2, 10)]
+}
+
+test "if one of two contracts has to take a substitute, it's the worse standing" {
+  farm = farm_with(
+    [count("fir", 7, 100), count("pine", 7, 100)],
+    [
+      order("old", 2028, 50, fir_or_pine(8), customer: "loyal"),
+      order("new", 2028, 50, fir_or_pine(8), customer: "newcomer"),
+      order("firs only", 2029, 50, [choice("fir", 9, 9)]),
+    ],
+  )
+  expect tags_in(plan(farm, [])) == [("old", 0, 50), ("new", 1, 50), ("firs only", 0, 50)]
+}
+
+test "a contract keeps its first choice if giving it up wouldn't gain another a whole tree" {
+  farm = farm_with(
+    [count("fir", 7, 7, loss_percent: 90), count("pine", 7, 7)],
+    [
+      order("flexible", 2027, 5, [choice("fir", 7, 7), choice("pine", 7, 7)]),
+      order("hopeless", 2028, 7, [choice("fir", 8, 8)]),
+    ],
+  )
+  expect tags_in(plan(farm, [])) == [("flexible", 0, 5)]
+}
+
+test "a contract can lose all of its first choice to save another a few trees" {
+  farm = farm_with(
+    [count("fir", 7, 200, 4), count("fir", 6, 300, 8)],
+    [
+      order("now", 2027, 200, [choice("fir", 7, 7), choice("fir", 6, 6)]),
+      order("later", 2028, 300, any_fir),
+    ],
+  )
+  result = plan(farm, [])
+  expect result.expected == [200, 284] and tags_in(result)[0] == ("now", 1, 200)
+}
+
+test "a contract is given only substitutes, so that a later one has the hardier trees"
+    with scenarios {
+  farm = farm_to_print(
+    [count("fir", 7, 200, loss_percent: 4), count("fir", 6, 300, loss_percent: 8)],
+    [
+      order("C-1", 2027, 200, [choice("fir", 7, 7), choice("fir", 6, 6)], "Ann"),
+      order("C-2", 2028, 300, [choice("fir", 7, 8)], "Bob"),
+    ],
+  )
+  printed = """
+    Hill: tagging list
+    species  feet  grade  trees  cut in  order  customer
+    fir         7  no. 1    200  2028    C-2    Bob
+    fir         6  no. 1    200  2027    C-1    Ann       (substitute)
+    fir         6  no. 1    100  2028    C-2    Bob
+
+    Forecast for signed contracts
+    year  order  customer  ordered  tagged  expected  short
+    2027  C-1    Ann           200     200       200      0
+    2028  C-2    Bob           300     300       284     16
+    Shortage in 2028: 16 trees
+
+    """
+  check_plan(farm, [], printed)
+}
+
+test "a buyer takes a substitute to help an equal, but not a worse standing" {
+  farm = farm_with([count("fir", 7, 10), count("pine", 7, 10)])
+  flexible = order("flexible", 2027, 10, [choice("fir", 7, 7), choice("pine", 7, 7)])
+  firs_only = order("firs only", 2027, 10, [choice("fir", 7, 7)])
+  expect plan(farm, [flexible, firs_only]).expected == [10, 10]
+  expect plan(farm, [flexible, Order { ..firs_only, customer: "newcomer" }]).expected == [10, 0]
+}
+
+test "a second choice comes before an equal's third" {
+  result = plan(farm_with([count("pine", 6, 100)]), [
+    order("third", 2027, 100, any_of(["fir", "spruce", "pine"])),
+    order("second", 2027, 100, any_of(["fir", "pine"])),
+  ])
+  expect result.expected == [0, 100]
+}
+
+test "an equal's third choice gets what a second choice leaves" with scenarios {
+  requests: List<Order> = [
+    order("R-1", 2027, 100, choices(["fir", "spruce", "pine"], 6, 6), "Ann"),
+    order("R-2", 2027, 100, [choice("fir", 6, 6), choice("pine", 6, 6)], "Bob"),
+  ]
+  printed = """
+    Hill: tagging list
+    species  feet  grade  trees  cut in  order  customer
+    pine        6  no. 1     30  2027    R-1    Ann       (substitute)
+    pine        6  no. 1    100  2027    R-2    Bob       (substitute)
+
+    Requests
+    year  order  customer  ordered  tagged  expected  short
+    2027  R-1    Ann           100      30        30     70
+    2027  R-2    Bob           100     100       100      0
+
+    Forecast: there are no signed contracts
+
+    """
+  check_plan(farm_to_print([count("pine", 6, 130)]), requests, printed)
+}
+
+test "a contract drops a substitute when a sale's moves leave enough of its first choice free" {
+  counts = [
+    count("fir", 6, 20, loss_percent: 90),
+    count("pine", 7, 9, loss_percent: 5),
+    count("pine", 6, 20, loss_percent: 10),
+  ]
+  contract = order("later", 2028, 10, [choice("fir", 7, 7), choice("pine", 7, 8)])
+  sale = order("now", 2027, each(1..=9), [choice("pine", 7, 7)])
+  result = plan(farm_with(counts, [contract]), [sale])
+  expect result.expected == [10, sale.trees]
+  expect result.unassigned[0] < 10  // Ten of these firs would replace a pine.
+}
+
+test "first-choice trees that one contract's improvement frees are offered to the others" {
+  counts = [count("fir", 6, 3, loss_percent: 35), count("pine", 6, 9, loss_percent: 35)]
+  result = plan(
+    farm_with(counts, [
+      order("a", 2030, 3, any_fir),
+      order("b", 2029, 4, any_of(["pine", "fir"])),
+      order("c", 2030, 10, any_of(["pine"])),
+      order("d", 2029, 11, any_of(["fir", "pine"])),
+      order("e", 2027, 5, any_of(["fir", "pine"])),
+    ]),
+    [],
+  )
+  expect tags_in(result) == [("b", 1, 5), ("e", 0, 3), ("e", 1, 2)]
+}
+
+test "two contracts swap trees if that spares one a substitute and the other doesn't mind" {
+  farm = farm_with(
+    [count("fir", 5, 627), count("fir", 6, 532), count("fir", 7, 366)],
+    [
+      order("easy", 2028, 952, [choice("fir", 6, 7)]),
+      order("picky", 2028, 792, [choice("fir", 6, 6), choice("fir", 7, 8)]),
+    ],
+  )
+  expect tags_in(plan(farm, []))
+    == [("easy", 0, 301), ("easy", 1, 532), ("picky", 0, 326), ("picky", 2, 366)]
+}
+
+// "tall only" needs the trees that "flexible" starts with. "flexible" can still have firs, if "any
+// fir" takes the short ones.
+fn orders_with_room_for_all() -> (List<Count>, List<Order>) {
+  (
+    [count("fir", 6, 10), count("fir", 7, 10), count("fir", 8, 10), count("pine", 7, 10)],
+    [
+      order("any fir", 2027, 10, [choice("fir", 6, 7)], customer: "loyal"),
+      order("flexible", 2027, 10, [choice("fir", 7, 8), choice("pine", 7, 7)]),
+      order("tall only", 2027, 10, [choice("spruce", 8, 8), choice("fir", 8, 8)]),
+    ],
+  )
+}
+
+test "a request isn't given a substitute if moving another order would do" {
+  (counts, requests) = orders_with_room_for_all()
+  expect tags_in(plan(farm_with(counts), requests))
+    == [("any fir", 0, 10), ("flexible", 1, 10), ("tall only", 2, 10)]
+}
+
+test "a contract isn't left with a substitute while its first choice is sold" {
+  (counts, contracts) = orders_with_room_for_all()
+  sale = order("sale", 2027, 10, [choice("fir", 7, 7)])
+  expect tags_in(plan(farm_with(counts, contracts), [sale]))
+    == [("any fir", 0, 10), ("flexible", 1, 10), ("tall only", 2, 10)]
+}
+
+// The search for more pines trades the hardy firs to the contract, which likes them no better.
+test "a contract steps aside to untagged trees, so that a request has its first choice" {
+  farm = farm_with(
+    [
+      count("fir", 5, 300, 3),
+      count("pine", 6, 100),
+      count("fir", 6, 500),
+      count("fir", 7, 1800, 3),
+    ],
+    [order("later", 2029, 400, any_of(["pine", "fir"]))],
+  )
+  result = plan(farm, [
+    order("ann", 2027, 600, [choice("fir", 6, 6), choice("fir", 5, 5)]),
+    order("bob", 2027, 500, any_of(["pine"])),
+  ])
+  expect tags_in(result).last_items(2) == [("ann", 0, 100), ("ann", 2, 500)]
+}
 
 // An order's survivors from its first `choices` choices, in millionths.
 fn survivors_within(result: Plan, id: Str, choices: Size) -> Int {
