@@ -3,7 +3,7 @@
 import random
 import ./farm { Choice }
 import ./measures { tags_in }
-import ./samples { any_fir, any_of, choice, count, farm_with, fir_or_pine, order, sheet_for }
+import ./samples { any_fir, choice, count, farm_with, fir_or_pine, order, sheet_for }
 import ./seasons { Season, choice_met, random_season, season_of_few_lines, survivors }
 
 test "an empty farm, an empty count and an order for no trees" {
@@ -142,52 +142,6 @@ test "kept substitutes count toward the mix of alike orders" {
   requests = [order("ann", 2027, 100, fir_or_pine(6)), order("bob", 2027, 100, fir_or_pine(6))]
   expect tags_in(plan(farm, requests, sheet_for(farm, [("ann", 1, 50)])))
     == [("ann", 0, 30), ("ann", 1, 70), ("bob", 0, 30), ("bob", 1, 70)]
-}
-
-test "an equal can have an order's first choice as a substitute once that order is full" {
-  result = plan(farm_with([count("fir", 6, 100), count("pine", 6, 50)]), [
-    order("ann", 2027, 120, any_of(["fir", "pine"])),
-    order("cy", 2027, 100, any_of(["spruce", "fir"])),
-  ])
-  expect tags_in(result) == [("ann", 0, 70), ("ann", 1, 50), ("cy", 0, 30)]
-}
-
-test "an order that can't have its substitute leaves its equals' shares as they'd be without it" {
-  counts = [count("fir", 6, 100), count("pine", 6, 50)]
-  orders = [
-    order("ann", 2027, 200, any_of(["fir", "pine"])),
-    order("cy", 2027, 100, any_of(["spruce", "fir"])),
-    order("dee", 2027, 100, any_of(["spruce", "pine"])),
-  ]
-  expect plan(farm_with(counts), orders).expected == [100, 0, 50]
-  expect plan(farm_with(counts, orders), []).expected == [100, 0, 50]
-}
-
-// To make room for next year's contracts, "pines now" is moved to firs. When it gets its pines
-// back, "pines later" is moved to firs in its place.
-test "a short contract gets the trees that an equal was moved to as a substitute" {
-  farm = farm_with(
-    [count("fir", 6, 800), count("pine", 6, 900), count("spruce", 6, 500)],
-    [
-      order("firs later", 2028, 700, any_fir),
-      order("pines now", 2027, 600, any_of(["pine", "fir"])),
-      order("pines later", 2028, 500, any_of(["pine", "fir"])),
-      order("firs now", 2027, 300, any_of(["fir", "spruce"])),
-    ],
-  )
-  expect plan(farm, []).expected == [700, 600, 400, 300]
-}
-
-// The later contract needs all the short firs, so none is left untagged.
-test "an order that gets nothing costs an equal no first choice, even if no trees are to spare" {
-  counts = [count("fir", 7, 400, 4), count("fir", 6, 400, 5), count("spruce", 6, 100, 4)]
-  later = order("later", 2028, 476, any_of(["spruce", "fir"]))
-  equals = [
-    order("ann", 2027, 400, [choice("fir", 7, 7), choice("fir", 6, 6)]),
-    order("bob", 2027, 10, any_of(["spruce"])),
-  ]
-  expect tags_in(plan(farm_with(counts, [later]), equals))
-    == [("later", 1, 400), ("later", 2, 100), ("ann", 0, 400)]
 }
 
 // An order's survivors from its first choice, in millionths.

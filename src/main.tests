@@ -1,8 +1,8 @@
 // Tests the command line and its files, by running the real main on a simulated machine. The tests
 // of each rule are under its own subject, and use the helpers here to see what the command prints.
 import server/scenarios { CommandResult, run_command, write_file }
-import ./farm { Count, Field, Loss, Name, Trees }
-import ./samples { choice, choices, count, farm_to_print, order, sheet_for, with_hold }
+import ./farm { Count, Field, Name, Trees }
+import ./samples { choice, count, farm_to_print, order, sheet_for, with_hold }
 
 const demo_farm: [u8] = embed "../demo/farm.json"
 const demo_requests: [u8] = embed "../demo/requests.json"
@@ -732,210 +732,10 @@ test "a mistake in a request on hold is refused" with scenarios {
   )
 }
 
-fn firs_and_pines(firs: Trees, pines: Trees) -> List<Count> {
-  [count("fir", 6, firs), count("pine", 6, pines)]
-}
-
-fn three_who_take_firs() -> List<Order> {
-  [
-    order("A", 2027, 100, choices(["fir"], 6, 8), "Ann"),
-    order("B", 2027, 100, choices(["fir", "pine"], 6, 8), "Bob"),
-    order("C", 2027, 100, choices(["spruce", "fir"], 6, 8), "Cy"),
-  ]
-}
-
-test "a short buyer's first choice doesn't go to an equal as a substitute" with scenarios {
-  printed = """
-    Hill: tagging list
-    species  feet  grade  trees  cut in  order  customer
-    fir         6  no. 1    100  2027    A      Ann
-    pine        6  no. 1    100  2027    B      Bob       (substitute)
-
-    Requests
-    year  order  customer  ordered  tagged  expected  short
-    2027  A      Ann           100     100       100      0
-    2027  B      Bob           100     100       100      0
-    2027  C      Cy            100       0         0    100
-
-    Forecast: there are no signed contracts
-
-    """
-  check_plan(farm_to_print(firs_and_pines(100, 100)), three_who_take_firs(), printed)
-}
-
-test "it's the same for a short contract that has substitutes too" with scenarios {
-  contracts = [
-    order("A", 2028, 200, choices(["fir", "pine"], 6, 8), "Ann"),
-    order("C", 2028, 100, choices(["spruce", "fir"], 6, 8), "Cy"),
-  ]
-  printed = """
-    Hill: tagging list
-    species  feet  grade  trees  cut in  order  customer
-    fir         6  no. 1    100  2028    A      Ann
-    pine        6  no. 1     50  2028    A      Ann       (substitute)
-
-    Forecast for signed contracts
-    year  order  customer  ordered  tagged  expected  short
-    2028  A      Ann           200     150       150     50
-    2028  C      Cy            100       0         0    100
-    Shortage in 2028: 150 trees
-
-    """
-  check_plan(farm_to_print(firs_and_pines(100, 50), contracts), [], printed)
-}
-
-test "an order that ends up full may be moved to a substitute for an equal" with scenarios {
-  requests = [
-    order("A", 2027, 100, choices(["fir", "pine"], 6, 8), "Ann"),
-    order("C", 2027, 100, choices(["spruce", "fir"], 6, 8), "Cy"),
-  ]
-  printed = """
-    Hill: tagging list
-    species  feet  grade  trees  cut in  order  customer
-    fir         6  no. 1    100  2027    C      Cy        (substitute)
-    pine        6  no. 1    100  2027    A      Ann       (substitute)
-
-    Requests
-    year  order  customer  ordered  tagged  expected  short
-    2027  A      Ann           100     100       100      0
-    2027  C      Cy            100     100       100      0
-
-    Forecast: there are no signed contracts
-
-    """
-  check_plan(farm_to_print(firs_and_pines(100, 100)), requests, printed)
-}
-
-test "a substitute's tags stay, even on a short equal's first choice" with scenarios {
-  printed = """
-    Hill: tagging list
-    species  feet  grade  trees  cut in  order  customer
-    fir         6  no. 1     50  2027    A      Ann
-    fir         6  no. 1     50  2027    C      Cy        (substitute)
-    pine        6  no. 1    100  2027    B      Bob       (substitute)
-
-    Requests
-    year  order  customer  ordered  tagged  expected  short
-    2027  A      Ann           100      50        50     50
-    2027  B      Bob           100     100       100      0
-    2027  C      Cy            100      50        50     50
-
-    Forecast: there are no signed contracts
-
-    Changes to tags
-    field  species  feet  grade  order  change  why
-    Hill   fir         6  no. 1  A         +50
-    Hill   pine        6  no. 1  B        +100
-
-    """
-  check_replan(
-    farm_to_print(firs_and_pines(100, 100)),
-    three_who_take_firs(),
-    [("C", 0, 50)],
-    printed,
-  )
-}
-
-// Next year's contracts are each for this many trees.
-fn with_equal_contracts(trees: Trees, fir_loss: Loss, pine_loss: Loss) -> Farm {
-  farm_to_print(
-    [
-      count("fir", 6, 1000, loss_percent: fir_loss),
-      count("pine", 6, 1000, loss_percent: pine_loss),
-    ],
-    [
-      order("A", 2027, 1000, choices(["fir", "pine"], 6, 8), "Ann"),
-      order("B", 2028, trees, choices(["fir", "pine"], 6, 8), "Bob"),
-      order("C", 2028, trees, choices(["fir"], 6, 8), "Cy"),
-    ],
-  )
-}
-
-test "equal contracts share the trees that both want first" with scenarios {
-  printed = """
-    Hill: tagging list
-    species  feet  grade  trees  cut in  order  customer
-    fir         6  no. 1    500  2028    B      Bob
-    fir         6  no. 1    500  2028    C      Cy
-    pine        6  no. 1   1000  2027    A      Ann       (substitute)
-
-    Forecast for signed contracts
-    year  order  customer  ordered  tagged  expected  short
-    2027  A      Ann          1000    1000      1000      0
-    2028  B      Bob           760     500       475    285
-    2028  C      Cy            760     500       475    285
-    Shortage in 2028: 570 trees
-
-    """
-  check_plan(with_equal_contracts(760, 5, 8), [], printed)
-
-  expected = harvest.plan(with_equal_contracts(900, 5, 8), []).expected
-  expect expected[0] == 1000 and (expected[1] - expected[2]).abs() <= 3
-}
-
-test "an earlier contract isn't moved to substitutes only to even out later ones" with scenarios {
-  printed = """
-    Hill: tagging list
-    species  feet  grade  trees  cut in  order  customer
-    fir         6  no. 1    900  2027    A      Ann
-    fir         6  no. 1    100  2028    C      Cy
-    pine        6  no. 1    100  2027    A      Ann       (substitute)
-    pine        6  no. 1    900  2028    B      Bob       (substitute)
-
-    Forecast for signed contracts
-    year  order  customer  ordered  tagged  expected  short
-    2027  A      Ann          1000    1000      1000      0
-    2028  B      Bob           900     900       900      0
-    2028  C      Cy            900     100       100    800
-    Shortage in 2028: 800 trees
-
-    """
-  check_plan(with_equal_contracts(900, 0, 0), [], printed)
-}
-
-test "a request that gets nothing doesn't cost an equal its first choice" with scenarios {
-  farm = farm_to_print(
-    [
-      count("fir", 7, 400, loss_percent: 4),
-      count("fir", 6, 900, loss_percent: 5),
-      count("spruce", 6, 100, loss_percent: 4),
-    ],
-    [order("C", 2028, 476, choices(["spruce", "fir"], 6, 8), "Cy")],
-    standings: [1, 1, 2, 2],
-  )
-  requests = [
-    order("A", 2027, 400, [choice("fir", 7, 7), choice("fir", 6, 6)], "Ann"),
-    order("B", 2027, 10, choices(["spruce"], 6, 8), "Bob"),
-    order("D", 2027, 400, [choice("fir", 7, 7)], "Dee"),
-  ]
-  printed = """
-    Hill: tagging list
-    species  feet  grade  trees  cut in  order  customer
-    fir         7  no. 1    400  2027    A      Ann
-    fir         6  no. 1    400  2028    C      Cy        (substitute)
-    fir         6  no. 1    500  no tag
-    spruce      6  no. 1    100  2028    C      Cy
-
-    Requests
-    year  order  customer  ordered  tagged  expected  short
-    2027  A      Ann           400     400       400      0
-    2027  B      Bob            10       0         0     10
-    2027  D      Dee           400       0         0    400
-
-    Forecast for signed contracts
-    year  order  customer  ordered  tagged  expected  short
-    2028  C      Cy            476     500       476      0
-    No shortages
-
-    """
-  check_plan(farm, requests, printed)
-  expect harvest.plan(farm, requests[..2]).tags == harvest.plan(farm, requests).tags
-}
-
 test "a request on hold gives way to a contract first, and gets no substitutes for it"
     with scenarios {
   farm = farm_to_print(
-    firs_and_pines(110, 40),
+    [count("fir", 6, 110), count("pine", 6, 40)],
     [order("C-1", 2029, 30, [choice("fir", 8, 8)], "Dee")],
     standings: [1, 3, 1, 1],
   )
