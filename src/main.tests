@@ -229,54 +229,6 @@ test "tags stay against a better standing, and when better trees are free" with 
   check_replan(farm, requests, [("R-1", 0, 30), ("R-1", 2, 50)], printed)
 }
 
-test "kept trees count toward shares and mixes" with scenarios {
-  counts = [count("fir", 6, 100), count("pine", 6, 200), count("spruce", 6, 120, field: "Vale")]
-  requests: List<Order> = [
-    order("R-1", 2027, 100, [choice("fir", 6, 6), choice("pine", 6, 6)], "Ann"),
-    order("R-2", 2027, 100, [choice("fir", 6, 6), choice("pine", 6, 6)], "Bob"),
-    order("R-3", 2027, 100, [choice("spruce", 6, 6)], "Cy"),
-    order("R-4", 2027, 100, [choice("spruce", 6, 6)], "Dee"),
-    order("R-5", 2027, 100, [choice("spruce", 6, 6)], "Ann"),
-  ]
-  printed = """
-    Hill: tagging list
-    species  feet  grade  trees  cut in  order  customer
-    fir         6  no. 1     50  2027    R-1    Ann
-    fir         6  no. 1     50  2027    R-2    Bob
-    pine        6  no. 1     50  2027    R-1    Ann       (substitute)
-    pine        6  no. 1     50  2027    R-2    Bob       (substitute)
-    pine        6  no. 1    100  no tag
-
-    Vale: tagging list
-    species  feet  grade  trees  cut in  order  customer
-    spruce      6  no. 1     70  2027    R-3    Cy
-    spruce      6  no. 1     25  2027    R-4    Dee
-    spruce      6  no. 1     25  2027    R-5    Ann
-
-    Requests
-    year  order  customer  ordered  tagged  expected  short
-    2027  R-1    Ann           100     100       100      0
-    2027  R-2    Bob           100     100       100      0
-    2027  R-3    Cy            100      70        70     30
-    2027  R-4    Dee           100      25        25     75
-    2027  R-5    Ann           100      25        25     75
-
-    Forecast: there are no signed contracts
-
-    Changes to tags
-    field  species  feet  grade  order  change  why
-    Hill   fir         6  no. 1  R-1       +30
-    Hill   fir         6  no. 1  R-2       +50
-    Hill   pine        6  no. 1  R-1       +50
-    Hill   pine        6  no. 1  R-2       +50
-    Vale   spruce      6  no. 1  R-4       +15
-    Vale   spruce      6  no. 1  R-5       +25
-
-    """
-  farm = farm_to_print(counts)
-  check_replan(farm, requests, [("R-1", 0, 20), ("R-3", 2, 70), ("R-4", 2, 10)], printed)
-}
-
 test "requests give way to a new contract, and then share what's left" with scenarios {
   farm = farm_to_print(
     [count("fir", 6, 120), count("fir", 6, 30, field: "Vale"), count("pine", 6, 15, field: "Vale")],

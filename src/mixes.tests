@@ -1,11 +1,166 @@
-// Checks that alike orders get the same mix of first choice and substitutes. It follows the owner's
-// words, without the library's own helpers.
+// Tests that alike orders get the same mix of first choice and substitutes. The random farms are
+// checked against rule 9 of NOTES.md, without the library's own helpers.
 import random
-import ./farm { Grade, Loss, Order }
+import server/scenarios
+import ./farm { Choice, Grade, Loss, Order }
 import ./harvest { Plan, plan }
-import ./measures { trees_in }
+import ./main { check_replan }
+import ./measures { tags_in, trees_in }
+import ./samples { choice, count, farm_to_print, farm_with, fir_or_pine, order, sheet_for }
 import ./seasons { Season, choice_met, model_tiers, season_of_few_lines, survivors }
 import ./tagged_seasons { TaggedSeason, with_tags }
+
+test "alike requests get the same mix, and an odd tree of the better choice goes to the first" {
+  odd = each(0, 1)
+  result = plan(farm_with([count("fir", 6, 100 + odd), count("pine", 6, 200)]), [
+    order("ann", 2027, 100, fir_or_pine(6)),
+    order("bob", 2027, 100, fir_or_pine(6)),
+    order("cy", 2027, 60, [choice("fir", 6, 6)]),
+  ])
+  expect tags_in(result)
+    == [("ann", 0, 20 + odd), ("ann", 1, 80 - odd), ("bob", 0, 20), ("bob", 1, 80), ("cy", 0, 60)]
+}
+
+test "alike contracts that a later one moves share the survivors in proportion to their sizes" {
+  farm = farm_with(
+    [count("fir", 6, 160, loss_percent: 10), count("pine", 6, 200, loss_percent: 10)],
+    [
+      order("ann", 2028, 90, fir_or_pine(7)),
+      order("bob", 2028, 45, fir_or_pine(7)),
+      order("cy", 2029, 81, [choice("fir", 8, 8)]),
+    ],
+  )
+  result = plan(farm, [order("dee", 2027, 150, [choice("pine", 6, 7)])])
+  expect result.expected == [90, 45, 81, 110]
+  expect tags_in(result) == [
+    ("ann", 0, 40),
+    ("ann", 1, 60),
+    ("bob", 0, 20),
+    ("bob", 1, 30),
+    ("cy", 0, 100),
+    ("dee", 1, 110),
+  ]
+}
+
+test "alike orders share each of their substitutes" {
+  accepts = fir_or_pine(6) + [choice("spruce", 6, 6)]
+  result = plan(farm_with([count("fir", 6, 100), count("pine", 6, 60), count("spruce", 6, 100)]), [
+    order("ann", 2027, 60, accepts),
+    order("bob", 2027, 60, accepts),
+    order("cy", 2027, 60, [choice("fir", 6, 6)]),
+    order("dee", 2027, 30, [choice("pine", 6, 6)]),
+  ])
+  expect tags_in(result) == [
+    ("ann", 0, 20),
+    ("ann", 1, 15),
+    ("ann", 2, 25),
+    ("bob", 0, 20),
+    ("bob", 1, 15),
+    ("bob", 2, 25),
+    ("cy", 0, 60),
+    ("dee", 1, 30),
+  ]
+}
+
+test "the same choices aren't shared evenly with a better standing" {
+  result = plan(farm_with([count("fir", 6, 140), count("pine", 6, 200)]), [
+    order("bob", 2027, 100, fir_or_pine(6)),
+    order("ann", 2027, 100, fir_or_pine(6), customer: "loyal"),
+    order("cy", 2027, 30, [choice("fir", 6, 6)]),
+  ])
+  expect tags_in(result) == [("bob", 0, 10), ("bob", 1, 90), ("ann", 0, 100), ("cy", 0, 30)]
+}
+
+// The firs that each of two requests gets, once a third has taken all but 40.
+fn firs_for(first: Order, second: Order) -> List<Int> {
+  cy = order("cy", 2027, 60, [choice("fir", 6, 6)])
+  result = plan(farm_with([count("fir", 6, 100), count("pine", 6, 400)]), [first, second, cy])
+  [0, 1].map(at => result.tags.sum(tag => if tag.order == at and tag.count == 0 {
+    tag.trees
+  } else {
+    0
+  }))
+}
+
+test "orders are alike whatever their sizes and the order of their grades" {
+  ann = order("ann", 2027, 100, fir_or_pine(6))
+  reordered = fir_or_pine(6).map(kind => Choice { ..kind, grades: [:no_1, :premium, :no_1] })
+  expect firs_for(ann, order("bob", 2027, 100, reordered)) == [20, 20]
+  expect firs_for(ann, order("bob", 2027, 300, reordered)) == [10, 30]
+  expect firs_for(ann, order("bob", 2027, 200, reordered)) == [14, 26]  // Ann's share is 13 1/3.
+}
+
+// The firs and pines are just enough for Ann and Bob if one of them has all the firs that Cy
+// leaves.
+test "the tree that an even mix costs in rounding comes from the last contract that has one" {
+  farm = farm_with(
+    [count("fir", 6, 200), count("pine", 6, 110, loss_percent: 1)],
+    [
+      order("ann", 2028, 99, fir_or_pine(7)),
+      order("bob", 2028, 100, fir_or_pine(7)),
+      order("cy", 2029, 100, [choice("fir", 8, 8)]),
+      order("dee", 2030, 20, [choice("pine", 9, 9)]),
+    ],
+  )
+  result = plan(farm, [])
+  expect result.expected == [99, 100, 100, 8]
+  expect tags_in(result)[..4] == [("ann", 0, 50), ("ann", 1, 50), ("bob", 0, 50), ("bob", 1, 51)]
+}
+
+test "kept substitutes count toward the mix of alike orders" {
+  farm = farm_with([count("fir", 6, 60), count("pine", 6, 200)])
+  requests = [order("ann", 2027, 100, fir_or_pine(6)), order("bob", 2027, 100, fir_or_pine(6))]
+  expect tags_in(plan(farm, requests, sheet_for(farm, [("ann", 1, 50)])))
+    == [("ann", 0, 30), ("ann", 1, 70), ("bob", 0, 30), ("bob", 1, 70)]
+}
+
+test "kept trees count toward shares and mixes" with scenarios {
+  counts = [count("fir", 6, 100), count("pine", 6, 200), count("spruce", 6, 120, field: "Vale")]
+  requests: List<Order> = [
+    order("R-1", 2027, 100, [choice("fir", 6, 6), choice("pine", 6, 6)], "Ann"),
+    order("R-2", 2027, 100, [choice("fir", 6, 6), choice("pine", 6, 6)], "Bob"),
+    order("R-3", 2027, 100, [choice("spruce", 6, 6)], "Cy"),
+    order("R-4", 2027, 100, [choice("spruce", 6, 6)], "Dee"),
+    order("R-5", 2027, 100, [choice("spruce", 6, 6)], "Ann"),
+  ]
+  printed = """
+    Hill: tagging list
+    species  feet  grade  trees  cut in  order  customer
+    fir         6  no. 1     50  2027    R-1    Ann
+    fir         6  no. 1     50  2027    R-2    Bob
+    pine        6  no. 1     50  2027    R-1    Ann       (substitute)
+    pine        6  no. 1     50  2027    R-2    Bob       (substitute)
+    pine        6  no. 1    100  no tag
+
+    Vale: tagging list
+    species  feet  grade  trees  cut in  order  customer
+    spruce      6  no. 1     70  2027    R-3    Cy
+    spruce      6  no. 1     25  2027    R-4    Dee
+    spruce      6  no. 1     25  2027    R-5    Ann
+
+    Requests
+    year  order  customer  ordered  tagged  expected  short
+    2027  R-1    Ann           100     100       100      0
+    2027  R-2    Bob           100     100       100      0
+    2027  R-3    Cy            100      70        70     30
+    2027  R-4    Dee           100      25        25     75
+    2027  R-5    Ann           100      25        25     75
+
+    Forecast: there are no signed contracts
+
+    Changes to tags
+    field  species  feet  grade  order  change  why
+    Hill   fir         6  no. 1  R-1       +30
+    Hill   fir         6  no. 1  R-2       +50
+    Hill   pine        6  no. 1  R-1       +50
+    Hill   pine        6  no. 1  R-2       +50
+    Vale   spruce      6  no. 1  R-4       +15
+    Vale   spruce      6  no. 1  R-5       +25
+
+    """
+  farm = farm_to_print(counts)
+  check_replan(farm, requests, [("R-1", 0, 20), ("R-3", 2, 70), ("R-4", 2, 10)], printed)
+}
 
 fn have_same_choices(a: Order, b: Order) -> Bool {
   if a.accepts.size != b.accepts.size { return false }
