@@ -1,7 +1,10 @@
+// Tests which requests give their tagged trees up to a contract, and how many.
+import server/scenarios
 import ./farm { Choice, Farm, Loss, Name, Order, Trees }
 import ./harvest
+import ./main { check_replan }
 import ./measures { trees_in }
-import ./samples { any_fir, choice, count, farm_with, order, sheet_for }
+import ./samples { any_fir, choice, count, farm_to_print, farm_with, order, sheet_for }
 
 // The trees that each order ends up with on each count. A tag is (order, count's position, trees).
 fn replanned(farm: Farm, requests: [Order], tags: [(Name, Size, Trees)]) -> List<List<Int>> {
@@ -130,6 +133,104 @@ test "a short contract takes a tagged tree that turns up while the requests recl
   )
   expect harvest.plan(farm, []).expected == [5, 0]
   expect replanned(farm, [sale("a", 2, short_firs())], [("a", 1, 1)]) == [[6, 0], [0, 1], [0, 0]]
+}
+
+test "requests give way to a new contract, and then share what's left" with scenarios {
+  farm = farm_to_print(
+    [count("fir", 6, 120), count("fir", 6, 30, field: "Vale"), count("pine", 6, 15, field: "Vale")],
+    [order("C-1", 2029, 90, [choice("fir", 8, 8)], "Dee")],
+    standings: [1, 1, 2, 3],
+  )
+  requests: List<Order> = [
+    order("R-1", 2027, 50, [choice("fir", 6, 6)], "Ann"),
+    order("R-2", 2027, 100, [choice("fir", 6, 6)], "Bob"),
+    order("R-3", 2027, 20, [choice("fir", 6, 6), choice("pine", 6, 6)], "Cy"),
+  ]
+  printed = """
+    Hill: tagging list
+    species  feet  grade  trees  cut in  order  customer
+    fir         6  no. 1     20  2027    R-1    Ann
+    fir         6  no. 1     40  2027    R-2    Bob
+    fir         6  no. 1     60  2029    C-1    Dee
+
+    Vale: tagging list
+    species  feet  grade  trees  cut in  order  customer
+    fir         6  no. 1     30  2029    C-1    Dee
+    pine        6  no. 1     15  2027    R-3    Cy        (substitute)
+
+    Requests
+    year  order  customer  ordered  tagged  expected  short
+    2027  R-1    Ann            50      20        20     30
+    2027  R-2    Bob           100      40        40     60
+    2027  R-3    Cy             20      15        15      5
+
+    Forecast for signed contracts
+    year  order  customer  ordered  tagged  expected  short
+    2029  C-1    Dee            90      90        90      0
+    No shortages
+
+    Changes to tags
+    field  species  feet  grade  order  change  why
+    Hill   fir         6  no. 1  R-1       -30  for a contract
+    Hill   fir         6  no. 1  R-2       -10  for a contract
+    Hill   fir         6  no. 1  R-3       -20  for a contract
+    Hill   fir         6  no. 1  C-1       +60
+    Vale   fir         6  no. 1  C-1       +30
+    Vale   pine        6  no. 1  R-3       +15
+
+    """
+  check_replan(farm, requests, [("R-1", 0, 50), ("R-2", 0, 50), ("R-3", 0, 20)], printed)
+}
+
+test "a contract takes its first choice from a request, but nothing from a contract"
+    with scenarios {
+  farm = farm_to_print(
+    [
+      count("fir", 6, 100, grade: :no_2),
+      count("spruce", 6, 50),
+      count("fir", 6, 60, field: "Vale"),
+      count("pine", 6, 100, field: "Vale"),
+    ],
+    [
+      order("C-1", 2029, 80, [choice("fir", 8, 8, [:no_1, :no_2]), choice("pine", 8, 8)], "Ann"),
+      order("C-2", 2030, 40, [choice("spruce", 9, 9)], "Cy"),
+      order("C-3", 2028, 30, [choice("spruce", 7, 7)], "Dee"),
+    ],
+  )
+  request = order("R-1", 2027, 100, [choice("fir", 6, 6, [:no_1, :no_2])], "Bob")
+  printed = """
+    Hill: tagging list
+    species  feet  grade  trees  cut in  order  customer
+    fir         6  no. 2     80  2027    R-1    Bob
+    fir         6  no. 2     20  2029    C-1    Ann
+    spruce      6  no. 1     10  2028    C-3    Dee
+    spruce      6  no. 1     40  2030    C-2    Cy
+
+    Vale: tagging list
+    species  feet  grade  trees  cut in  order  customer
+    fir         6  no. 1     60  2029    C-1    Ann
+    pine        6  no. 1    100  no tag
+
+    Requests
+    year  order  customer  ordered  tagged  expected  short
+    2027  R-1    Bob           100      80        80     20
+
+    Forecast for signed contracts
+    year  order  customer  ordered  tagged  expected  short
+    2028  C-3    Dee            30      10        10     20
+    2029  C-1    Ann            80      80        80      0
+    2030  C-2    Cy             40      40        40      0
+    Shortage in 2028: 20 trees
+
+    Changes to tags
+    field  species  feet  grade  order  change  why
+    Hill   fir         6  no. 2  R-1       -20  for a contract
+    Hill   fir         6  no. 2  C-1       +20
+    Hill   spruce      6  no. 1  C-3       +10
+    Vale   fir         6  no. 1  C-1       +60
+
+    """
+  check_replan(farm, [request], [("C-2", 1, 40), ("R-1", 0, 100)], printed)
 }
 
 // A short contract for next year, and requests that have tags on all the trees that it accepts.

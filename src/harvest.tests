@@ -1,8 +1,7 @@
 // Tests what's true of any plan. The random farms are checked against the spec's words, without the
 // library's own helpers.
 import random
-import ./measures { tags_in }
-import ./samples { any_fir, choice, count, farm_with, fir_or_pine, order, sheet_for }
+import ./samples { choice, count, farm_with, order }
 import ./seasons { Season, choice_met, random_season, season_of_few_lines, survivors }
 
 test "an empty farm, an empty count and an order for no trees" {
@@ -19,24 +18,6 @@ test "a mistake in the records is refused" {
     :species,
     "fur",
   )
-}
-
-test "a tag stays, even against a better standing or when better trees are free" {
-  farm = farm_with([count("fir", 6, 10), count("pine", 6, 10)])
-  requests = [
-    order("new", 2027, 10, fir_or_pine(6), customer: "newcomer"),
-    order("old", 2027, 10, [choice("pine", 6, 6)], customer: "loyal"),
-  ]
-  expect tags_in(plan(farm, requests, sheet_for(farm, [("new", 1, 7)])))
-    == [("new", 0, 3), ("new", 1, 7), ("old", 1, 3)]
-}
-
-test "a contract's tag stays, even if an earlier contract is short for it" {
-  farm = farm_with(
-    [count("fir", 6, 10)],
-    [order("near", 2028, 10, any_fir), order("far", 2029, 10, any_fir)],
-  )
-  expect plan(farm, [], sheet_for(farm, [("far", 0, 7)])).expected == [3, 7]
 }
 
 // An order's survivors from its first choice, in millionths.

@@ -1,7 +1,7 @@
 // Tests the command line and its files, by running the real main on a simulated machine. The tests
 // of each rule are under its own subject, and use the helpers here to see what the command prints.
 import server/scenarios { CommandResult, run_command, write_file }
-import ./farm { Count, Field, Name, Trees }
+import ./farm { Field, Name, Trees }
 import ./samples { choice, count, farm_to_print, order, sheet_for, with_hold }
 
 const demo_farm: [u8] = embed "../demo/farm.json"
@@ -106,311 +106,6 @@ test "a damaged farm is planned or refused, and never crashes the command" (posi
     write_file("damaged", damaged)
     result = run_command("damaged requests")
     expect result.exit_code == if result.stdout.is_empty() { 2 } else { 0 }
-  })
-}
-
-fn with_firs_and_pines(scene: fn()) {
-  farm = farm_to_print(
-    [count("fir", 6, 150, loss_percent: 10), count("pine", 6.5, 30, field: "Vale")],
-    [order("C-1", 2029, 81, [choice("fir", 8, 8)], "Ann")],
-  )
-  accepts = [choice("fir", 6, 6), choice("pine", 6, 7)]
-  with_season(farm, [order("R-1", 2027, 70, accepts, "Bob")], scene)
-}
-
-test "--print-tags prints only the tags, in the order of the tagging lists" with scenarios {
-  with_firs_and_pines(() => {
-    expect run_command("farm requests --print-tags" + each("", " --json")) == CommandResult {
-      stdout: """
-        \{
-          "year": 2027,
-          "tags": [
-            \{
-              "field": "Hill",
-              "species": "fir",
-              "height": 6.00,
-              "grade": "no_1",
-              "order": "R-1",
-              "trees": 50
-            },
-            \{
-              "field": "Hill",
-              "species": "fir",
-              "height": 6.00,
-              "grade": "no_1",
-              "order": "C-1",
-              "trees": 100
-            },
-            \{
-              "field": "Vale",
-              "species": "pine",
-              "height": 6.50,
-              "grade": "no_1",
-              "order": "R-1",
-              "trees": 20
-            }
-          ]
-        }
-
-        """,
-    }
-  })
-}
-
-test "planning again from a plan's own tags changes none" with scenarios {
-  with_firs_and_pines(() => {
-    write_file("tags", run_command("farm requests --print-tags").stdout)
-    expect run_command("farm requests --tagged tags") == CommandResult {
-      stdout: """
-        Hill: tagging list
-        species  feet  grade  trees  cut in  order  customer
-        fir         6  no. 1     50  2027    R-1    Bob
-        fir         6  no. 1    100  2029    C-1    Ann
-
-        Vale: tagging list
-        species  feet  grade  trees  cut in  order  customer
-        pine      6.5  no. 1     20  2027    R-1    Bob       (substitute)
-        pine      6.5  no. 1     10  no tag
-
-        Requests
-        year  order  customer  ordered  tagged  expected  short
-        2027  R-1    Bob            70      70        70      0
-
-        Forecast for signed contracts
-        year  order  customer  ordered  tagged  expected  short
-        2029  C-1    Ann            81     100        81      0
-        No shortages
-
-        No changes to tags
-
-        """,
-    }
-
-    expect run_command("farm requests --tagged tags --json").stdout
-      .ends_with(`"changes": []` + "\n}\n")
-    expect not run_command("farm requests --json").stdout.contains("changes")
-  })
-}
-
-test "tags stay against a better standing, and when better trees are free" with scenarios {
-  counts = [
-    count("fir", 6, 100),
-    count("fir", 6, 40, grade: :no_2),
-    count("pine", 6, 50, field: "Vale"),
-  ]
-  requests: List<Order> = [
-    order("R-1", 2027, 80, [choice("fir", 6, 6, [:no_1, :no_2]), choice("pine", 6, 6)], "Bob"),
-    order("R-2", 2027, 100, [choice("fir", 6, 6)], "Ann"),
-  ]
-  printed = """
-    Hill: tagging list
-    species  feet  grade  trees  cut in  order  customer
-    fir         6  no. 1     30  2027    R-1    Bob
-    fir         6  no. 1     70  2027    R-2    Ann
-    fir         6  no. 2     40  no tag
-
-    Vale: tagging list
-    species  feet  grade  trees  cut in  order  customer
-    pine        6  no. 1     50  2027    R-1    Bob       (substitute)
-
-    Requests
-    year  order  customer  ordered  tagged  expected  short
-    2027  R-1    Bob            80      80        80      0
-    2027  R-2    Ann           100      70        70     30
-
-    Forecast: there are no signed contracts
-
-    Changes to tags
-    field  species  feet  grade  order  change  why
-    Hill   fir         6  no. 1  R-2       +70
-
-    """
-  farm = farm_to_print(counts, standings: [1, 2, 1, 1])
-  check_replan(farm, requests, [("R-1", 0, 30), ("R-1", 2, 50)], printed)
-}
-
-test "requests give way to a new contract, and then share what's left" with scenarios {
-  farm = farm_to_print(
-    [count("fir", 6, 120), count("fir", 6, 30, field: "Vale"), count("pine", 6, 15, field: "Vale")],
-    [order("C-1", 2029, 90, [choice("fir", 8, 8)], "Dee")],
-    standings: [1, 1, 2, 3],
-  )
-  requests: List<Order> = [
-    order("R-1", 2027, 50, [choice("fir", 6, 6)], "Ann"),
-    order("R-2", 2027, 100, [choice("fir", 6, 6)], "Bob"),
-    order("R-3", 2027, 20, [choice("fir", 6, 6), choice("pine", 6, 6)], "Cy"),
-  ]
-  printed = """
-    Hill: tagging list
-    species  feet  grade  trees  cut in  order  customer
-    fir         6  no. 1     20  2027    R-1    Ann
-    fir         6  no. 1     40  2027    R-2    Bob
-    fir         6  no. 1     60  2029    C-1    Dee
-
-    Vale: tagging list
-    species  feet  grade  trees  cut in  order  customer
-    fir         6  no. 1     30  2029    C-1    Dee
-    pine        6  no. 1     15  2027    R-3    Cy        (substitute)
-
-    Requests
-    year  order  customer  ordered  tagged  expected  short
-    2027  R-1    Ann            50      20        20     30
-    2027  R-2    Bob           100      40        40     60
-    2027  R-3    Cy             20      15        15      5
-
-    Forecast for signed contracts
-    year  order  customer  ordered  tagged  expected  short
-    2029  C-1    Dee            90      90        90      0
-    No shortages
-
-    Changes to tags
-    field  species  feet  grade  order  change  why
-    Hill   fir         6  no. 1  R-1       -30  for a contract
-    Hill   fir         6  no. 1  R-2       -10  for a contract
-    Hill   fir         6  no. 1  R-3       -20  for a contract
-    Hill   fir         6  no. 1  C-1       +60
-    Vale   fir         6  no. 1  C-1       +30
-    Vale   pine        6  no. 1  R-3       +15
-
-    """
-  check_replan(farm, requests, [("R-1", 0, 50), ("R-2", 0, 50), ("R-3", 0, 20)], printed)
-}
-
-test "a contract takes its first choice from a request, but nothing from a contract"
-    with scenarios {
-  farm = farm_to_print(
-    [
-      count("fir", 6, 100, grade: :no_2),
-      count("spruce", 6, 50),
-      count("fir", 6, 60, field: "Vale"),
-      count("pine", 6, 100, field: "Vale"),
-    ],
-    [
-      order("C-1", 2029, 80, [choice("fir", 8, 8, [:no_1, :no_2]), choice("pine", 8, 8)], "Ann"),
-      order("C-2", 2030, 40, [choice("spruce", 9, 9)], "Cy"),
-      order("C-3", 2028, 30, [choice("spruce", 7, 7)], "Dee"),
-    ],
-  )
-  request = order("R-1", 2027, 100, [choice("fir", 6, 6, [:no_1, :no_2])], "Bob")
-  printed = """
-    Hill: tagging list
-    species  feet  grade  trees  cut in  order  customer
-    fir         6  no. 2     80  2027    R-1    Bob
-    fir         6  no. 2     20  2029    C-1    Ann
-    spruce      6  no. 1     10  2028    C-3    Dee
-    spruce      6  no. 1     40  2030    C-2    Cy
-
-    Vale: tagging list
-    species  feet  grade  trees  cut in  order  customer
-    fir         6  no. 1     60  2029    C-1    Ann
-    pine        6  no. 1    100  no tag
-
-    Requests
-    year  order  customer  ordered  tagged  expected  short
-    2027  R-1    Bob           100      80        80     20
-
-    Forecast for signed contracts
-    year  order  customer  ordered  tagged  expected  short
-    2028  C-3    Dee            30      10        10     20
-    2029  C-1    Ann            80      80        80      0
-    2030  C-2    Cy             40      40        40      0
-    Shortage in 2028: 20 trees
-
-    Changes to tags
-    field  species  feet  grade  order  change  why
-    Hill   fir         6  no. 2  R-1       -20  for a contract
-    Hill   fir         6  no. 2  C-1       +20
-    Hill   spruce      6  no. 1  C-3       +10
-    Vale   fir         6  no. 1  C-1       +60
-
-    """
-  check_replan(farm, [request], [("C-2", 1, 40), ("R-1", 0, 100)], printed)
-}
-
-fn with_stale_tags(scene: fn()) {
-  farm = farm_to_print(
-    [
-      count("fir", 6, 150, loss_percent: 10),
-      Count { ..count("spruce", 6, 40), growth: 0.5 },
-      count("pine", 6, 10, field: "Vale"),
-      count("spruce", 6, 25, field: "Vale"),
-      count("spruce", 6, 15, field: "Road"),
-    ],
-    [
-      order("C-1", 2029, 81, [choice("fir", 8, 8), choice("pine", 8, 8)], "Ann"),
-      order("C-2", 2029, 55, [choice("spruce", 8, 8)], "Cy"),
-    ],
-  )
-  tagged = sheet_for(farm, [
-    ("C-1", 2, 10),
-    ("R-9", 0, 30),
-    ("C-1", 0, 120),
-    ("C-2", 1, 40),
-    ("C-2", 4, 15),
-  ])
-  with_season(farm, [order("R-1", 2027, 60, [choice("fir", 6, 6)], "Bob")], () => {
-    write_file("tags", json.encode(tagged))
-    scene()
-  })
-}
-
-test "each removal shows its reason" with scenarios {
-  with_stale_tags(() => {
-    expect run_command("farm requests --tagged tags") == CommandResult {
-      stdout: """
-        Hill: tagging list
-        species  feet  grade  trees  cut in  order  customer
-        fir         6  no. 1     50  2027    R-1    Bob
-        fir         6  no. 1    100  2029    C-1    Ann
-        spruce      6  no. 1     40  no tag
-
-        Vale: tagging list
-        species  feet  grade  trees  cut in  order  customer
-        pine        6  no. 1     10  no tag
-        spruce      6  no. 1     25  2029    C-2    Cy
-
-        Road: 15 trees set aside for cut-your-own
-
-        Requests
-        year  order  customer  ordered  tagged  expected  short
-        2027  R-1    Bob            60      50        50     10
-
-        Forecast for signed contracts
-        year  order  customer  ordered  tagged  expected  short
-        2029  C-1    Ann            81     100        81      0
-        2029  C-2    Cy             55      25        25     30
-        Shortage in 2029: 30 trees
-
-        Changes to tags
-        field  species  feet  grade  order  change  why
-        Hill   fir         6  no. 1  R-9       -30  no order
-        Hill   fir         6  no. 1  C-1       -20  spare
-        Hill   fir         6  no. 1  R-1       +50
-        Hill   spruce      6  no. 1  C-2       -40  not accepted
-        Vale   pine        6  no. 1  C-1       -10  spare
-        Vale   spruce      6  no. 1  C-2       +25
-        Road   spruce      6  no. 1  C-2       -15  cut-your-own
-
-        """,
-    }
-  })
-}
-
-test "in JSON a reason has the same words, and an addition has null" with scenarios {
-  with_stale_tags(() => {
-    printed = json.parse(run_command("farm requests --tagged tags --json").stdout)
-    expect printed.at("changes").items().map(line => Text(line.at("why").json()))
-      == [`"no order"`, `"spare"`, "null", `"not accepted"`, `"spare"`, "null", `"cut-your-own"`]
-    expect json.encode(printed.at("changes").item(0).tree())
-      == `{"field":"Hill","species":"fir","height":6.00,"grade":"no_1","order":"R-9",`
-        + `"change":-30,"why":"no order"}`
-  })
-}
-
-test "both options together print the new plan's tags" with scenarios {
-  with_stale_tags(() => {
-    tagged = json.decode<Sheet>(run_command("farm requests --tagged tags --print-tags").stdout)
-    expect tagged.tags.map(tag => "{tag.order} {tag.trees}") == ["R-1 50", "C-1 100", "C-2 25"]
   })
 }
 

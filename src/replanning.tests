@@ -1,12 +1,153 @@
-// Checks the rules that must hold of plans that are made around old tags, on random farms.
+// Tests planning again around old tags. giving_way.tests has the tags that come off for a contract.
 import random
-import ./farm { Loss }
-import ./harvest { Plan }
+import server/scenarios { CommandResult, run_command, write_file }
+import ./farm { Loss, Order }
+import ./harvest { Plan, plan }
 import ./keeping { Reason }
-import ./measures { trees_in }
+import ./main { check_replan, with_season }
+import ./measures { tags_in, trees_in }
 import ./report { Report }
+import ./samples { any_fir, choice, count, farm_to_print, farm_with, fir_or_pine, order, sheet_for }
 import ./seasons { choice_met, survivors }
 import ./tagged_seasons { TaggedSeason, random_tagged_season, with_later_holds }
+
+fn with_firs_and_pines(scene: fn()) {
+  farm = farm_to_print(
+    [count("fir", 6, 150, loss_percent: 10), count("pine", 6.5, 30, field: "Vale")],
+    [order("C-1", 2029, 81, [choice("fir", 8, 8)], "Ann")],
+  )
+  accepts = [choice("fir", 6, 6), choice("pine", 6, 7)]
+  with_season(farm, [order("R-1", 2027, 70, accepts, "Bob")], scene)
+}
+
+test "--print-tags prints only the tags, in the order of the tagging lists" with scenarios {
+  with_firs_and_pines(() => {
+    expect run_command("farm requests --print-tags" + each("", " --json")) == CommandResult {
+      stdout: """
+        \{
+          "year": 2027,
+          "tags": [
+            \{
+              "field": "Hill",
+              "species": "fir",
+              "height": 6.00,
+              "grade": "no_1",
+              "order": "R-1",
+              "trees": 50
+            },
+            \{
+              "field": "Hill",
+              "species": "fir",
+              "height": 6.00,
+              "grade": "no_1",
+              "order": "C-1",
+              "trees": 100
+            },
+            \{
+              "field": "Vale",
+              "species": "pine",
+              "height": 6.50,
+              "grade": "no_1",
+              "order": "R-1",
+              "trees": 20
+            }
+          ]
+        }
+
+        """,
+    }
+  })
+}
+
+test "planning again from a plan's own tags changes none" with scenarios {
+  with_firs_and_pines(() => {
+    write_file("tags", run_command("farm requests --print-tags").stdout)
+    expect run_command("farm requests --tagged tags") == CommandResult {
+      stdout: """
+        Hill: tagging list
+        species  feet  grade  trees  cut in  order  customer
+        fir         6  no. 1     50  2027    R-1    Bob
+        fir         6  no. 1    100  2029    C-1    Ann
+
+        Vale: tagging list
+        species  feet  grade  trees  cut in  order  customer
+        pine      6.5  no. 1     20  2027    R-1    Bob       (substitute)
+        pine      6.5  no. 1     10  no tag
+
+        Requests
+        year  order  customer  ordered  tagged  expected  short
+        2027  R-1    Bob            70      70        70      0
+
+        Forecast for signed contracts
+        year  order  customer  ordered  tagged  expected  short
+        2029  C-1    Ann            81     100        81      0
+        No shortages
+
+        No changes to tags
+
+        """,
+    }
+
+    expect run_command("farm requests --tagged tags --json").stdout
+      .ends_with(`"changes": []` + "\n}\n")
+    expect not run_command("farm requests --json").stdout.contains("changes")
+  })
+}
+
+test "tags stay against a better standing, and when better trees are free" with scenarios {
+  counts = [
+    count("fir", 6, 100),
+    count("fir", 6, 40, grade: :no_2),
+    count("pine", 6, 50, field: "Vale"),
+  ]
+  requests: List<Order> = [
+    order("R-1", 2027, 80, [choice("fir", 6, 6, [:no_1, :no_2]), choice("pine", 6, 6)], "Bob"),
+    order("R-2", 2027, 100, [choice("fir", 6, 6)], "Ann"),
+  ]
+  printed = """
+    Hill: tagging list
+    species  feet  grade  trees  cut in  order  customer
+    fir         6  no. 1     30  2027    R-1    Bob
+    fir         6  no. 1     70  2027    R-2    Ann
+    fir         6  no. 2     40  no tag
+
+    Vale: tagging list
+    species  feet  grade  trees  cut in  order  customer
+    pine        6  no. 1     50  2027    R-1    Bob       (substitute)
+
+    Requests
+    year  order  customer  ordered  tagged  expected  short
+    2027  R-1    Bob            80      80        80      0
+    2027  R-2    Ann           100      70        70     30
+
+    Forecast: there are no signed contracts
+
+    Changes to tags
+    field  species  feet  grade  order  change  why
+    Hill   fir         6  no. 1  R-2       +70
+
+    """
+  farm = farm_to_print(counts, standings: [1, 2, 1, 1])
+  check_replan(farm, requests, [("R-1", 0, 30), ("R-1", 2, 50)], printed)
+}
+
+test "a tag stays, even against a better standing or when better trees are free" {
+  farm = farm_with([count("fir", 6, 10), count("pine", 6, 10)])
+  requests = [
+    order("new", 2027, 10, fir_or_pine(6), customer: "newcomer"),
+    order("old", 2027, 10, [choice("pine", 6, 6)], customer: "loyal"),
+  ]
+  expect tags_in(plan(farm, requests, sheet_for(farm, [("new", 1, 7)])))
+    == [("new", 0, 3), ("new", 1, 7), ("old", 1, 3)]
+}
+
+test "a contract's tag stays, even if an earlier contract is short for it" {
+  farm = farm_with(
+    [count("fir", 6, 10)],
+    [order("near", 2028, 10, any_fir), order("far", 2029, 10, any_fir)],
+  )
+  expect plan(farm, [], sheet_for(farm, [("far", 0, 7)])).expected == [3, 7]
+}
 
 const kinds_of_losses: List<List<Loss>> = [[0], [35], [2, 3, 5, 8, 12], [0, 5, 35, 60, 90, 100]]
 
