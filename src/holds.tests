@@ -1,13 +1,270 @@
-// Checks plans in which some customers are on hold.
+// Tests plans in which some customers are on hold.
 import random
-import ./farm { Farm, Loss, Order }
+import server/scenarios { run_command }
+import ./farm { Farm, Field, Loss, Order }
 import ./harvest { Plan, plan }
+import ./main { check_plan, check_replan, refusal, with_season }
 import ./measures { trees_in }
 import ./problems
 import ./report { Report }
-import ./samples { any_fir, choice, count, farm_with, order, sheet_for, with_hold }
+import ./samples { any_fir, choice, count, farm_to_print, farm_with, order, sheet_for, with_hold }
 import ./seasons { Season, random_season, season_of_few_lines, with_random_holds }
 import ./tagged_seasons { TaggedSeason, random_tagged_season, with_later_holds, with_tags }
+
+// Ann's standing is the best, then Bob's, and then Cy's.
+fn farm_of_100_firs() -> Farm {
+  farm_to_print([count("fir", 6, 100)], standings: [1, 2, 3, 1])
+}
+
+fn three_requests() -> List<Order> {
+  [
+    order("R-1", 2027, 80, [choice("fir", 6, 7)], "Ann"),
+    order("R-2", 2027, 60, [choice("fir", 6, 7)], "Bob"),
+    order("R-3", 2027, 60, [choice("fir", 6, 7)], "Cy"),
+  ]
+}
+
+test "a request on hold gets nothing, whatever its standing, and still has its line"
+    with scenarios {
+  printed = """
+    Hill: tagging list
+    species  feet  grade  trees  cut in  order  customer
+    fir         6  no. 1     60  2027    R-2    Bob
+    fir         6  no. 1     40  2027    R-3    Cy
+
+    Requests
+    year  order  customer  ordered  tagged  expected  short
+    2027  R-1    Ann            80       0         0     80  (on hold)
+    2027  R-2    Bob            60      60        60      0
+    2027  R-3    Cy             60      40        40     20
+
+    Forecast: there are no signed contracts
+
+    """
+  check_plan(with_hold(farm_of_100_firs(), ["Ann"]), three_requests(), printed)
+}
+
+test "a request on hold has no part in a mix, even if trees are left" with scenarios {
+  var farm = farm_to_print([count("fir", 6, 60), count("pine", 6, 200, field: "Creek")])
+  farm.fields.push(Field { name: "Creek" })
+  accepts = [choice("fir", 6, 7), choice("pine", 6, 7)]
+  requests: List<Order> = [
+    order("R-1", 2027, 100, accepts, "Ann"),
+    order("R-2", 2027, 100, accepts, "Bob"),
+    order("R-3", 2027, 50, accepts, "Cy"),
+  ]
+  printed = """
+    Hill: tagging list
+    species  feet  grade  trees  cut in  order  customer
+    fir         6  no. 1     40  2027    R-1    Ann
+    fir         6  no. 1     20  2027    R-3    Cy
+
+    Creek: tagging list
+    species  feet  grade  trees  cut in  order  customer
+    pine        6  no. 1     60  2027    R-1    Ann       (substitute)
+    pine        6  no. 1     30  2027    R-3    Cy        (substitute)
+    pine        6  no. 1    110  no tag
+
+    Requests
+    year  order  customer  ordered  tagged  expected  short
+    2027  R-1    Ann           100     100       100      0
+    2027  R-2    Bob           100       0         0    100  (on hold)
+    2027  R-3    Cy             50      50        50      0
+
+    Forecast: there are no signed contracts
+
+    """
+  check_plan(with_hold(farm, ["Bob"]), requests, printed)
+}
+
+test "a hold covers requests for any year, and no contract" with scenarios {
+  var farm = with_hold(
+    farm_to_print([count("fir", 6, 150, loss_percent: 10)], standings: [1, 2, 3, 1]),
+    ["Ann"],
+  )
+  farm.contracts = [order("C-1", 2029, 81, [choice("fir", 8, 8)], "Ann")]
+  requests: List<Order> = [
+    order("R-1", 2027, 70, [choice("fir", 6, 7)], "Ann"),
+    order("R-2", 2027, 30, [choice("fir", 6, 7)], "Bob"),
+    order("R-3", 2028, 9, [choice("fir", 6, 7)], "Ann"),
+  ]
+  printed = """
+    Hill: tagging list
+    species  feet  grade  trees  cut in  order  customer
+    fir         6  no. 1     30  2027    R-2    Bob
+    fir         6  no. 1    100  2029    C-1    Ann
+    fir         6  no. 1     20  no tag
+
+    Requests
+    year  order  customer  ordered  tagged  expected  short
+    2027  R-1    Ann            70       0         0     70  (on hold)
+    2027  R-2    Bob            30      30        30      0
+    2028  R-3    Ann             9       0         0      9  (on hold)
+
+    Forecast for signed contracts
+    year  order  customer  ordered  tagged  expected  short
+    2029  C-1    Ann            81     100        81      0
+    No shortages
+
+    """
+  check_plan(farm, requests, printed)
+}
+
+test "in JSON only a request on hold has on_hold, as its last member" with scenarios {
+  printed = """
+    \{
+      "year": 2027,
+      "tagging_lists": [
+        \{
+          "field": "Hill",
+          "cut_your_own": false,
+          "counts": [
+            \{
+              "species": "fir",
+              "height": 6.00,
+              "grade": "no_1",
+              "tags": [
+                \{
+                  "order": "R-2",
+                  "customer": "Bob",
+                  "cut_in": 2027,
+                  "trees": 60,
+                  "is_substitute": false
+                }
+              ],
+              "untagged": 40
+            }
+          ]
+        }
+      ],
+      "requests": [
+        \{
+          "order": "R-1",
+          "customer": "Ann",
+          "year": 2027,
+          "ordered": 80,
+          "tagged": 0,
+          "expected": 0,
+          "short": 80,
+          "on_hold": true
+        },
+        \{
+          "order": "R-2",
+          "customer": "Bob",
+          "year": 2027,
+          "ordered": 60,
+          "tagged": 60,
+          "expected": 60,
+          "short": 0
+        }
+      ],
+      "forecast": []
+    }
+
+    """
+  check_plan(with_hold(farm_of_100_firs(), ["Ann"]), copy three_requests()[..2], printed, " --json")
+}
+
+test "--print-tags has no tag for a request on hold" with scenarios {
+  printed = """
+    \{
+      "year": 2027,
+      "tags": [
+        \{
+          "field": "Hill",
+          "species": "fir",
+          "height": 6.00,
+          "grade": "no_1",
+          "order": "R-2",
+          "trees": 60
+        },
+        \{
+          "field": "Hill",
+          "species": "fir",
+          "height": 6.00,
+          "grade": "no_1",
+          "order": "R-3",
+          "trees": 40
+        }
+      ]
+    }
+
+    """
+  check_plan(with_hold(farm_of_100_firs(), ["Ann"]), three_requests(), printed, " --print-tags")
+}
+
+test "once a hold is lifted, the request is served around the others' tags" with scenarios {
+  requests = copy three_requests()[..2] + [order("R-4", 2027, 50, [choice("fir", 6, 7)], "Dee")]
+  printed = """
+    Hill: tagging list
+    species  feet  grade  trees  cut in  order  customer
+    fir         6  no. 1     40  2027    R-1    Ann
+    fir         6  no. 1     60  2027    R-2    Bob
+
+    Requests
+    year  order  customer  ordered  tagged  expected  short
+    2027  R-1    Ann            80      40        40     40
+    2027  R-2    Bob            60      60        60      0
+    2027  R-4    Dee            50       0         0     50  (on hold)
+
+    Forecast: there are no signed contracts
+
+    Changes to tags
+    field  species  feet  grade  order  change  why
+    Hill   fir         6  no. 1  R-1       +40
+
+    """
+  check_replan(with_hold(farm_of_100_firs(), ["Dee"]), requests, [("R-2", 0, 60)], printed)
+}
+
+test "a request on hold gives way to a contract first, and gets no substitutes for it"
+    with scenarios {
+  farm = farm_to_print(
+    [count("fir", 6, 110), count("pine", 6, 40)],
+    [order("C-1", 2029, 30, [choice("fir", 8, 8)], "Dee")],
+    standings: [1, 3, 1, 1],
+  )
+  requests: List<Order> = [
+    order("R-1", 2027, 80, [choice("fir", 6, 6), choice("pine", 6, 6)], "Ann"),
+    order("R-2", 2027, 50, [choice("fir", 6, 6)], "Bob"),
+  ]
+  printed = """
+    Hill: tagging list
+    species  feet  grade  trees  cut in  order  customer
+    fir         6  no. 1     30  2027    R-1    Ann
+    fir         6  no. 1     50  2027    R-2    Bob
+    fir         6  no. 1     30  2029    C-1    Dee
+    pine        6  no. 1     40  no tag
+
+    Requests
+    year  order  customer  ordered  tagged  expected  short
+    2027  R-1    Ann            80      30        30     50  (on hold)
+    2027  R-2    Bob            50      50        50      0
+
+    Forecast for signed contracts
+    year  order  customer  ordered  tagged  expected  short
+    2029  C-1    Dee            30      30        30      0
+    No shortages
+
+    Changes to tags
+    field  species  feet  grade  order  change  why
+    Hill   fir         6  no. 1  R-1       -20  for a contract
+    Hill   fir         6  no. 1  C-1       +30
+
+    """
+  check_replan(with_hold(farm, ["Ann"]), requests, [("R-1", 0, 50), ("R-2", 0, 50)], printed)
+}
+
+test "a mistake in a request on hold is refused" with scenarios {
+  with_season(
+    with_hold(farm_of_100_firs(), ["Ann"]),
+    [order("R-1", 2027, 80, [choice("larch", 6, 7)], "Ann")],
+    () => {
+      expect run_command("farm requests")
+        == refusal(`species "larch" isn't one that the farm lists`)
+    },
+  )
+}
 
 const kinds_of_losses: List<List<Loss>> = [[0], [35], [2, 3, 5, 8, 12], [0, 5, 35, 60, 90, 100]]
 
