@@ -2,7 +2,9 @@
 import random
 import ./farm { Count, Loss, Order }
 import ./harvest { Plan, plan }
-import ./seasons { Season, choice_met, model_tiers, random_season, season_of_few_lines, survivors }
+import ./seasons {
+  Season, choice_met, model_tiers, ordinary_losses, random_season, season_of_few_lines, survivors,
+}
 import ./simplex { Limit }
 
 // A count that an order accepts. The linear program's amounts are the survivors that come by each.
@@ -95,7 +97,7 @@ test "where losses differ, plans are close to the best" {
   orders = each(Orders.all)
   var rng = random.new(1), gaps = List<F64>(), worst_percent = 0.0
   for _ in 0..300 {
-    season = full_season(edit rng, [2, 3, 5, 8, 12], orders)
+    season = full_season(edit rng, ordinary_losses, orders)
     result = plan(season.farm, season.requests)
     trees = gap(season, result)
     gaps.push(trees)
@@ -173,7 +175,7 @@ test "without losses, nobody has a substitute that another plan would spare them
 test "where losses differ, few farms have many needless substitutes" {
   var rng = random.new(1), farms = 0
   for _ in 0..300 {
-    season = full_season(edit rng, [2, 3, 5, 8, 12], :contracts_with_substitutes)
+    season = full_season(edit rng, ordinary_losses, :contracts_with_substitutes)
     if not with_needless_substitutes(season, 10).is_empty() { farms += 1 }
   }
 

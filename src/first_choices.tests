@@ -7,7 +7,9 @@ import ./harvest { Plan, plan }
 import ./main { check_plan, check_replan }
 import ./measures { tags_in, trees_in }
 import ./samples { any_fir, any_of, choice, choices, count, farm_to_print, farm_with, order }
-import ./seasons { choice_met, model_tiers, random_season, season_of_few_lines, survivors }
+import ./seasons {
+  Season, choice_met, each_season, model_tiers, random_season, season_of_few_lines, survivors,
+}
 import ./tagged_seasons { TaggedSeason, with_later_holds, with_tags }
 
 fn three_who_take_firs() -> List<Order> {
@@ -256,22 +258,21 @@ test "an order that gets nothing costs an equal no first choice, even if no tree
     == [("later", 1, 400), ("later", 2, 100), ("ann", 0, 400)]
 }
 
-const kinds_of_losses: List<List<Loss>> = [[0], [10], [2, 3, 5, 8, 12], [0, 5, 35, 60, 90]]
-
 // Each farm is planned afresh, and then around old tags with some customers on hold.
-fn each_season(seed: u32, check: fn(TaggedSeason)) {
-  var rng = random.new(seed)
-  for losses in kinds_of_losses {
-    for season in [crowded_season(edit rng, losses), season_of_few_lines(edit rng, losses, 3)] {
-      check(TaggedSeason { season, tags: [] })
-      given = with_tags(edit rng, season)
-      check(with_later_holds(edit rng, given))
-    }
-  }
+fn check_crowded_farms(seed: u32, check: fn(TaggedSeason)) {
+  each_season(seed, seasons_with_equals, (edit rng, season) => {
+    check(TaggedSeason { season, tags: [] })
+    given = with_tags(edit rng, season)
+    check(with_later_holds(edit rng, given))
+  })
+}
+
+fn seasons_with_equals(edit rng: random.Rng, losses: [Loss]) -> List<Season> {
+  [crowded_season(edit rng, losses), season_of_few_lines(edit rng, losses, 3)]
 }
 
 // Most orders have equals, and they're large enough for a fault to stand out from rounding.
-fn crowded_season(edit rng: random.Rng, losses: [Loss]) -> seasons.Season {
+fn crowded_season(edit rng: random.Rng, losses: [Loss]) -> Season {
   var season = random_season(edit rng, losses, 3, size: 3)
   for edit count in season.farm.counts { count.trees = rng.below(1000) }
   for edit order in season.requests { order.trees = rng.below(1000) }
@@ -324,7 +325,7 @@ fn check_substitutes(given: TaggedSeason) {
 }
 
 test "no short order's first choice is held by an equal as a substitute" (seed: u32) {
-  each_season(seed, given => check_substitutes(given))
+  check_crowded_farms(seed, given => check_substitutes(given))
 }
 
 // No equal could hand a short order two of its first choice, and still have as large a fraction. A
@@ -345,10 +346,10 @@ fn check_fractions(given: TaggedSeason) {
 }
 
 test "no short order's first choice is held by an equal with a larger fraction" (seed: u32) {
-  each_season(seed, given => check_fractions(given))
+  check_crowded_farms(seed, given => check_fractions(given))
 }
 
 // On one of this seed's farms, an order was once far ahead of an equal whose first choice it held.
 test "an order that's ahead hands over a short equal's first choice" {
-  each_season(1952196581, given => check_fractions(given))
+  check_crowded_farms(1952196581, given => check_fractions(given))
 }

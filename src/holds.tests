@@ -8,8 +8,11 @@ import ./measures { trees_in }
 import ./problems
 import ./report { Report }
 import ./samples { any_fir, choice, count, farm_to_print, farm_with, order, sheet_for, with_hold }
-import ./seasons { Season, random_season, season_of_few_lines, with_random_holds }
-import ./tagged_seasons { TaggedSeason, random_tagged_season, with_later_holds, with_tags }
+import ./seasons {
+  Season, each_season, fatal_losses, ordinary_losses, random_season, season_of_few_lines,
+  varied_season, with_random_holds,
+}
+import ./tagged_seasons { TaggedSeason, with_later_holds, with_tags }
 
 // Ann's standing is the best, then Bob's, and then Cy's.
 fn farm_of_100_firs() -> Farm {
@@ -266,8 +269,6 @@ test "a mistake in a request on hold is refused" with scenarios {
   )
 }
 
-const kinds_of_losses: List<List<Loss>> = [[0], [35], [2, 3, 5, 8, 12], [0, 5, 35, 60, 90, 100]]
-
 test "a request on hold gets nothing in any year, even if trees are left, until the hold is lifted" {
   farm = farm_with([count("fir", 6, 100)], [order("signed", 2029, 20, any_fir, "loyal")])
   requests = [
@@ -313,49 +314,48 @@ fn check_is_as_if_unlisted(season: Season, result: Plan, without: Plan) {
   expect result.unassigned == without.unassigned
 }
 
-fn each_season(seed: u32, check: fn(edit random.Rng, Season)) {
-  var rng = random.new(seed)
-  for losses in kinds_of_losses {
-    for season in [
-      random_season(edit rng, losses, 3, size: 3),
-      season_of_few_lines(edit rng, losses, 3),
-    ] {
-      held = with_random_holds(edit rng, season)
-      check(edit rng, held)
-    }
-  }
+fn seasons_to_hold(edit rng: random.Rng, losses: [Loss]) -> List<Season> {
+  [random_season(edit rng, losses, 3, size: 3), season_of_few_lines(edit rng, losses, 3)]
 }
 
-fn check_unlisted(seed: u32) {
-  each_season(seed, (_, season) => {
-    rest = without_held(season)
-    check_is_as_if_unlisted(
-      season,
-      plan(season.farm, season.requests),
-      plan(rest.farm, rest.requests),
-    )
-  })
+fn check_unlisted(edit rng: random.Rng, unheld: Season) {
+  season = with_random_holds(edit rng, unheld)
+  rest = without_held(season)
+  check_is_as_if_unlisted(
+    season,
+    plan(season.farm, season.requests),
+    plan(rest.farm, rest.requests),
+  )
 }
 
 test "everyone else is served as if the requests on hold weren't listed" (seed: u32) {
-  check_unlisted(seed)
+  each_season(seed, seasons_to_hold, (edit rng, season) => check_unlisted(edit rng, season))
 }
 
 // On one of this seed's farms, evening out the contracts once more would have two of them swap a
-// tree.
+// tree. It's only drawn with these losses, in this order.
 test "if every request is on hold, the contracts have just the trees that they'd have with none" {
-  check_unlisted(8877)
+  kinds: List<List<Loss>> = [[0], [35], ordinary_losses, fatal_losses]
+  each_season(
+    8877,
+    seasons_to_hold,
+    (edit rng, season) => check_unlisted(edit rng, season),
+    kinds: kinds,
+  )
 }
 
-fn check_unlisted_around_tags(seed: u32) {
-  each_season(seed, (edit rng, season) => {
-    given = with_tags(edit rng, without_held(season))
-    check_is_as_if_unlisted(season, TaggedSeason { ..given, season }.plan(), given.plan())
-  })
+fn check_unlisted_around_tags(edit rng: random.Rng, unheld: Season) {
+  season = with_random_holds(edit rng, unheld)
+  given = with_tags(edit rng, without_held(season))
+  check_is_as_if_unlisted(season, TaggedSeason { ..given, season }.plan(), given.plan())
 }
 
 test "it's the same around the tags of other orders" (seed: u32) {
-  check_unlisted_around_tags(seed)
+  each_season(
+    seed,
+    seasons_to_hold,
+    (edit rng, season) => check_unlisted_around_tags(edit rng, season),
+  )
 }
 
 // The changes to the tags once "loyal" is on hold. A tag is (order, position of the count, trees).
@@ -419,7 +419,8 @@ fn trees_still_tagged(given: TaggedSeason) -> Map<Text, Int> {
 fn check_costs_nobody_a_tag(seed: u32) {
   var rng = random.new(seed)
   for loss in [0, 0, 10, 35] {
-    before = random_tagged_season(edit rng, [Loss(loss)])
+    season = varied_season(edit rng, [Loss(loss)])
+    before = with_tags(edit rng, season)
     given = with_later_holds(edit rng, before)
     totals = trees_still_tagged(given)
     for id, without in trees_still_tagged(TaggedSeason {

@@ -1,7 +1,7 @@
 import random
 import ./ledger { Ledger }
 import ./samples { choice, count, farm_with, order }
-import ./seasons { random_season }
+import ./seasons { extreme_losses, random_season }
 import ./upgrades { upgrade }
 
 // "later" and "last" hold all the 5-foot trees. "last" would take 6-foot ones too, of which there
@@ -39,7 +39,7 @@ test "an order that has trees to spare hands one over without replacing it" {
 
 // Trees are tagged at random, so that orders have too few, too many and the wrong ones.
 fn untidy_ledger(edit rng: random.Rng) -> Ledger {
-  season = random_season(edit rng, [0, 5, 35, 60, 90], 3, size: 2)
+  season = random_season(edit rng, extreme_losses, 3, size: 2)
   var ledger = Ledger.new(season.farm)
   for wanted in season.farm.contracts + season.requests { ledger.add_order(wanted) }
   for at in 0..ledger.tags.size { ledger.tag_free(at, rng.below(8)) }

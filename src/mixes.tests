@@ -7,7 +7,7 @@ import ./harvest { Plan, plan }
 import ./main { check_replan }
 import ./measures { tags_in, trees_in }
 import ./samples { choice, count, farm_to_print, farm_with, fir_or_pine, order, sheet_for }
-import ./seasons { Season, choice_met, model_tiers, season_of_few_lines, survivors }
+import ./seasons { Season, choice_met, each_season, model_tiers, season_of_few_lines, survivors }
 import ./tagged_seasons { TaggedSeason, with_tags }
 
 test "alike requests get the same mix, and an odd tree of the better choice goes to the first" {
@@ -230,13 +230,12 @@ fn check_mixes(season: Season) {
   }
 }
 
-const kinds_of_losses: List<List<Loss>> = [[0], [10], [2, 3, 5, 8, 12], [0, 5, 35, 60, 90]]
+fn season_of_alike_orders(edit rng: random.Rng, losses: [Loss]) -> List<Season> {
+  [season_of_few_lines(edit rng, losses, 4)]
+}
 
 test "alike orders are within rounding of their shares of each choice" (seed: u32) {
-  var rng = random.new(seed)
-  for losses in kinds_of_losses {
-    for _ in 0..5 { check_mixes(season_of_few_lines(edit rng, losses, 4)) }
-  }
+  each_season(seed, season_of_alike_orders, (_, season) => check_mixes(season), times: 5)
 }
 
 test "without losses, the first listed of two equal orders gets the better trees" (seed: u32) {
@@ -300,14 +299,13 @@ fn check_mixes_around(given: TaggedSeason) {
   }
 }
 
-fn check_tagged_seasons(seed: u32, farms: Size) {
-  var rng = random.new(seed)
-  for losses in kinds_of_losses {
-    for _ in 0..farms {
-      season = season_of_few_lines(edit rng, losses, 4)
-      check_mixes_around(with_tags(edit rng, season))
-    }
-  }
+fn check_tagged_seasons(seed: u32, times: Size) {
+  each_season(
+    seed,
+    season_of_alike_orders,
+    (edit rng, season) => check_mixes_around(with_tags(edit rng, season)),
+    times,
+  )
 }
 
 test "around old tags, alike orders are as even as their new trees can make them" (seed: u32) {

@@ -8,8 +8,8 @@ import ./main { check_replan, with_season }
 import ./measures { tags_in, trees_in }
 import ./report { Report }
 import ./samples { any_fir, choice, count, farm_to_print, farm_with, fir_or_pine, order, sheet_for }
-import ./seasons { choice_met, survivors }
-import ./tagged_seasons { TaggedSeason, random_tagged_season, with_later_holds }
+import ./seasons { Season, choice_met, each_season, survivors, varied_season }
+import ./tagged_seasons { TaggedSeason, with_later_holds, with_tags }
 
 fn with_firs_and_pines(scene: fn()) {
   farm = farm_to_print(
@@ -149,18 +149,17 @@ test "a contract's tag stays, even if an earlier contract is short for it" {
   expect plan(farm, [], sheet_for(farm, [("far", 0, 7)])).expected == [3, 7]
 }
 
-const kinds_of_losses: List<List<Loss>> = [[0], [35], [2, 3, 5, 8, 12], [0, 5, 35, 60, 90, 100]]
-
-fn each_season(seed: u32, check: fn(TaggedSeason)) {
-  var rng = random.new(seed)
-  for losses in kinds_of_losses {
-    for _ in 0..4 { check(random_tagged_season(edit rng, losses)) }
-  }
-
-  for losses in kinds_of_losses {
-    given = random_tagged_season(edit rng, losses)
+// Most farms are planned around old tags, and the rest also have some customers on hold.
+fn check_tagged_farms(seed: u32, check: fn(TaggedSeason)) {
+  each_season(seed, one_season, (edit rng, season) => check(with_tags(edit rng, season)), times: 4)
+  each_season(seed +% 1, one_season, (edit rng, season) => {
+    given = with_tags(edit rng, season)
     check(with_later_holds(edit rng, given))
-  }
+  })
+}
+
+fn one_season(edit rng: random.Rng, losses: [Loss]) -> List<Season> {
+  [varied_season(edit rng, losses)]
 }
 
 // The contract couldn't replace one of a count's trees from those that are untagged or newly sold.
@@ -207,7 +206,7 @@ fn check_tags_stay(given: TaggedSeason) {
 test "a tag that may stay comes off only if it's a request's, and a contract needs the trees" (
   seed: u32,
 ) {
-  each_season(seed, given => check_tags_stay(given))
+  check_tagged_farms(seed, given => check_tags_stay(given))
 }
 
 fn model_reason(given: TaggedSeason, result: Plan, id: Str, count: Size) -> Reason {
@@ -238,7 +237,7 @@ fn check_changes(given: TaggedSeason) {
 }
 
 test "the old tags plus the changes are the new plan, and each removal has its reason" (seed: u32) {
-  each_season(seed, given => check_changes(given))
+  check_tagged_farms(seed, given => check_changes(given))
 }
 
 fn check_is_settled(given: TaggedSeason, first: Plan) {
@@ -248,14 +247,14 @@ fn check_is_settled(given: TaggedSeason, first: Plan) {
 }
 
 test "planning again from a plan's own tags changes nothing" (seed: u32) {
-  each_season(seed, given => {
+  check_tagged_farms(seed, given => {
     check_is_settled(given, given.plan())
     check_is_settled(given, harvest.plan(given.season.farm, given.season.requests))
   })
 }
 
 test "a sheet with no tags gives the same plan as no sheet" (seed: u32) {
-  each_season(seed, given => {
+  check_tagged_farms(seed, given => {
     expect TaggedSeason { ..given, tags: [] }.plan().tags
       == harvest.plan(given.season.farm, given.season.requests).tags
   })
@@ -299,5 +298,5 @@ fn check_contracts(given: TaggedSeason) {
 }
 
 test "no request, tagged or not, costs a contract a tree or a choice" (seed: u32) {
-  each_season(seed, given => check_contracts(given))
+  check_tagged_farms(seed, given => check_contracts(given))
 }

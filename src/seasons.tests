@@ -1,10 +1,46 @@
 // Small random farms, and what their trees are worth to an order. The latter follows the spec's
 // words, without the library's own helpers.
+//
+// Some tests pin a seed for one farm that it draws. A change to what's drawn here or in
+// tagged_seasons.tests, or to the order of the draws, would lose those farms without failing a
+// test.
 import random
 import ./farm { Choice, Count, Farm, Grade, Height, Loss, Order }
 import ./samples { any_fir, farm_with, in_separate_rows }
 
 pub data Season { farm: Farm, requests: List<Order> }
+
+// Each list has the yearly losses, in percent, that a farm's counts are drawn from.
+pub const ordinary_losses: List<Loss> = [2, 3, 5, 8, 12]
+pub const extreme_losses: List<Loss> = [0, 5, 35, 60, 90]
+pub const fatal_losses: List<Loss> = [0, 5, 35, 60, 90, 100]
+
+// Add to the end of this, so that pinned seeds still draw their farms.
+pub const kinds_of_losses: List<List<Loss>> = [
+  [0],              // nothing is rounded
+  [10],             // survivors are rounded, but no tree is hardier than another
+  ordinary_losses,  // a move changes how many trees are needed
+  extreme_losses,   // it can change that many times over
+  [35],             // equal again, with much more rounding
+  fatal_losses,     // some trees can't survive at all
+]
+
+// Checks the seasons that `draw` makes, this many `times` for each kind of losses. The check may go
+// on to draw tags or holds for them.
+pub fn each_season(
+  seed: u32,
+  draw: fn(edit random.Rng, [Loss]) -> List<Season>,
+  check: fn(edit random.Rng, Season),
+  times: Size = 1,
+  kinds: [List<Loss>] = kinds_of_losses,
+) {
+  var rng = random.new(seed)
+  for losses in kinds {
+    for _ in 0..times {
+      for season in draw(edit rng, losses) { check(edit rng, season) }
+    }
+  }
+}
 
 // There are few kinds of tree, so that most orders compete. A larger `size` has more counts and
 // orders, which makes for longer chains of moves.
@@ -68,6 +104,15 @@ pub fn season_of_few_lines(
   }
 
   season
+}
+
+// A season of either of those kinds, and of any size.
+pub fn varied_season(edit rng: random.Rng, losses: [Loss]) -> Season {
+  if rng.below(3) == 0 {
+    season_of_few_lines(edit rng, losses, 3)
+  } else {
+    random_season(edit rng, losses, 3, size: 1 + rng.below(3))
+  }
 }
 
 // A season with a few pines and plenty of firs. Each request names the counts that it wants, and

@@ -10,8 +10,8 @@ import ./samples {
   any_fir, any_of, choice, choices, count, farm_to_print, farm_with, fir_or_pine, order,
 }
 import ./seasons {
-  Season, choice_met, model_tiers, random_season, season_of_few_lines, season_of_picky_requests,
-  survivors,
+  Season, choice_met, extreme_losses, model_tiers, ordinary_losses, random_season,
+  season_of_few_lines, season_of_picky_requests, survivors,
 }
 import ./tagged_seasons { TaggedSeason, with_tags }
 
@@ -376,11 +376,9 @@ fn check_contracts_make_room(given: TaggedSeason) {
   }
 }
 
-const uneven_losses: List<List<Loss>> = [[2, 3, 5, 8, 12], [0, 5, 35, 60, 90]]
-
 fn check_room_is_made(seed: u32) {
   var rng = random.new(seed)
-  for losses in uneven_losses {
+  for losses in [ordinary_losses, extreme_losses] {
     for _ in 0..25 {
       season = season_of_picky_requests(edit rng, losses)
       check_contracts_make_room(TaggedSeason { season, tags: [] })

@@ -1,12 +1,10 @@
 // Random farms whose trees are already tagged, and which of those tags may stay. The latter follows
-// the ticket's words, without the library's own helpers.
+// the reasons in README.md, without the library's own helpers.
 import random
-import ./farm { Farm, Loss, Name, Order, Trees }
+import ./farm { Farm, Name, Order, Trees }
 import ./harvest { Plan }
 import ./samples { sheet_for }
-import ./seasons {
-  Season, choice_met, random_season, season_of_few_lines, survivors, with_random_holds,
-}
+import ./seasons { Season, choice_met, survivors, with_random_holds }
 
 // Each tag is (order, position of the count, trees).
 pub data TaggedSeason { season: Season, tags: List<(Name, Size, Trees)> }
@@ -31,16 +29,6 @@ pub fn with_tags(edit rng: random.Rng, season: Season) -> TaggedSeason {
 
   rng.shuffle(edit tags)
   TaggedSeason { season, tags }
-}
-
-pub fn random_tagged_season(edit rng: random.Rng, losses: [Loss]) -> TaggedSeason {
-  season = if rng.below(3) == 0 {
-    season_of_few_lines(edit rng, losses, 3)
-  } else {
-    random_season(edit rng, losses, 3, size: 1 + rng.below(3))
-  }
-
-  with_tags(edit rng, season)
 }
 
 // The same season, if customers were put on hold after the trees were tagged.
