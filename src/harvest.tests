@@ -1,6 +1,7 @@
 // Tests what's true of any plan. The random farms are checked against the spec's words, without the
 // library's own helpers.
 import random
+import ./measures { survivors_among, survivors_within }
 import ./samples { choice, count, farm_with, order }
 import ./seasons { Season, choice_met, random_season, season_of_few_lines, survivors }
 
@@ -18,12 +19,6 @@ test "a mistake in the records is refused" {
     :species,
     "fur",
   )
-}
-
-// An order's survivors from its first choice, in millionths.
-fn first_choice_cover(result: Plan, at: Size) -> Int {
-  firsts = result.tags.filter(tag => tag.order == at and tag.choice == 0)
-  firsts.sum(tag => survivors(result.orders[at], result.farm.counts[tag.count], tag.trees))
 }
 
 fn check_rules(season: Season, result: Plan) {
@@ -46,8 +41,8 @@ fn check_rules(season: Season, result: Plan) {
       one_tree = survivors(order, counts[tag.count], 1)
       keeps_first_choices = at < reserved.orders.size
         and tag.choice == 0
-        and (first_choice_cover(result, at) - one_tree) / 1_000_000
-          < first_choice_cover(reserved, at) / 1_000_000 - 1
+        and (survivors_within(result, at, 1) - one_tree) / 1_000_000
+          < survivors_within(reserved, at, 1) / 1_000_000 - 1
       expect cover - one_tree < result.expected[at] * 1_000_000 or keeps_first_choices
     }
   }
@@ -55,28 +50,19 @@ fn check_rules(season: Season, result: Plan) {
   for at, without_sales in reserved.expected { expect result.expected[at] >= without_sales }
 }
 
-// The survivors that an order could get from untagged trees, in its choices before `choice`.
-fn left_standing(result: Plan, order: Order, choice: Size) -> Int {
-  var total = 0
-  for at, count in result.farm.counts {
-    if choice_met(order, count) is some(met) and met < choice {
-      total += survivors(order, count, result.unassigned[at])
-    }
-  }
-
-  total / 1_000_000
+// The survivors that an order could get from untagged trees, in its first `choices` choices.
+fn left_standing(result: Plan, order: Size, choices: Size) -> Int {
+  survivors_among(result, order, result.unassigned.map(trees => Int(trees)), choices) / 1_000_000
 }
 
 fn check_nothing_is_wasted(result: Plan) {
   for at, order in result.orders {
     if result.expected[at] < order.trees {
-      expect left_standing(result, order, order.accepts.size) == 0
+      expect left_standing(result, at, order.accepts.size) == 0
     }
   }
 
-  for tag in result.tags {
-    expect left_standing(result, result.orders[tag.order], tag.choice) == 0
-  }
+  for tag in result.tags { expect left_standing(result, tag.order, tag.choice) == 0 }
 }
 
 fn check_seasons(seed: u32) {

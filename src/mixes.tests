@@ -5,9 +5,9 @@ import server/scenarios
 import ./farm { Choice, Grade, Loss, Order }
 import ./harvest { Plan, plan }
 import ./main { check_replan }
-import ./measures { tags_in, trees_in }
+import ./measures { survivors_among, survivors_within, tags_in, trees_in }
 import ./samples { choice, count, farm_to_print, farm_with, fir_or_pine, order, sheet_for }
-import ./seasons { Season, choice_met, each_season, model_tiers, season_of_few_lines, survivors }
+import ./seasons { Season, each_season, model_tiers, season_of_few_lines }
 import ./tagged_seasons { TaggedSeason, with_tags }
 
 test "alike requests get the same mix, and an odd tree of the better choice goes to the first" {
@@ -189,20 +189,9 @@ fn alike_orders(season: Season) -> List<List<Int>> {
 // An order's survivors from one of its choices, in millionths. A last fraction that doesn't make a
 // whole tree isn't one that it can expect.
 fn survivors_of(result: Plan, at: Int, choice: Int) -> Int {
-  expected_before(result, at, choice + 1) - expected_before(result, at, choice)
-}
-
-fn expected_before(result: Plan, at: Int, choice: Int) -> Int {
-  order = result.orders[at]
-  counts = result.farm.counts
-  var total = 0
-  for tag in result.tags {
-    if tag.order == at and choice_met(order, counts[tag.count]) is some(met) and met < choice {
-      total += survivors(order, counts[tag.count], tag.trees)
-    }
-  }
-
-  min(total, result.expected[at] * 1_000_000)
+  most = result.expected[at] * 1_000_000
+  min(survivors_within(result, at, choice + 1), most)
+    - min(survivors_within(result, at, choice), most)
 }
 
 // The furthest that any of these orders is from its share of a choice, in trees.
@@ -259,17 +248,9 @@ test "without losses, the first listed of two equal orders gets the better trees
 // The survivors that an order has from one choice on trees that weren't tagged for it, in
 // millionths.
 fn movable_survivors(result: Plan, kept: [Int], at: Int, choice: Int) -> Int {
-  var total = 0
-  for position, count in result.farm.counts {
-    if choice_met(result.orders[at], count) != choice { continue }
-    total += survivors(
-      result.orders[at],
-      count,
-      max(0, trees_in(result)[at][position] - kept[position]),
-    )
-  }
-
-  total
+  trees = trees_in(result)[at]
+  movable = List.filled_by(kept.size, count => max(0, trees[count] - kept[count]))
+  survivors_among(result, at, movable, choice + 1) - survivors_among(result, at, movable, choice)
 }
 
 // No two alike orders could come closer to the same mix by trading more than a few new trees. One

@@ -5,7 +5,7 @@ import ./farm { Loss, Order }
 import ./harvest { Plan, plan }
 import ./keeping { Reason }
 import ./main { check_replan, with_season }
-import ./measures { tags_in, trees_in }
+import ./measures { survivors_among, survivors_within, tags_in, trees_in }
 import ./report { Report }
 import ./samples { any_fir, choice, count, farm_to_print, farm_with, fir_or_pine, order, sheet_for }
 import ./seasons { Season, choice_met, each_season, survivors, varied_season }
@@ -176,7 +176,7 @@ fn check_has_no_others(result: Plan, kept: [List<Int>], contract: Size, count: S
 
   order = result.orders[contract]
   choice = choice_met(order, result.farm.counts[count]) else panic("it accepts its trees")
-  expect cover_within(result, contract, others, choice + 1)
+  expect survivors_among(result, contract, others, choice + 1)
     < survivors(order, result.farm.counts[count], 1)
 }
 
@@ -260,18 +260,6 @@ test "a sheet with no tags gives the same plan as no sheet" (seed: u32) {
   })
 }
 
-// An order's survivors from these trees of each count, in its choices before `choices`.
-fn cover_within(result: Plan, order: Size, trees: [Int], choices: Size) -> Int {
-  var cover = 0
-  for at, count in result.farm.counts {
-    if choice_met(result.orders[order], count) is some(met) and met < choices {
-      cover += survivors(result.orders[order], count, trees[at])
-    }
-  }
-
-  cover
-}
-
 fn check_contracts(given: TaggedSeason) {
   result = given.plan()
   without = given.plan_without_requests()
@@ -281,8 +269,8 @@ fn check_contracts(given: TaggedSeason) {
   for at, contract in farm.contracts {
     expect result.expected[at] >= without.expected[at]
     for choices in 1..contract.accepts.size {
-      has = cover_within(result, at, trees[at], choices) / 1_000_000
-      had = cover_within(without, at, trees_in(without)[at], choices) / 1_000_000
+      has = survivors_within(result, at, choices) / 1_000_000
+      had = survivors_within(without, at, choices) / 1_000_000
       if has_equal_losses { expect has >= had } else if choices == 1 { expect has >= had - 1 }
     }
 
@@ -292,7 +280,7 @@ fn check_contracts(given: TaggedSeason) {
       farm.counts[count].trees - taken
     })
 
-    most = cover_within(result, at, within_reach, contract.accepts.size) / 1_000_000
+    most = survivors_among(result, at, within_reach, contract.accepts.size) / 1_000_000
     expect result.expected[at] == min(contract.trees, most)
   }
 }

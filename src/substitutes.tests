@@ -5,7 +5,7 @@ import server/scenarios
 import ./farm { Count, Loss, Order }
 import ./harvest { Plan, plan }
 import ./main { check_plan }
-import ./measures { tags_in }
+import ./measures { survivors_within, tags_in }
 import ./samples {
   any_fir, any_of, choice, choices, count, farm_to_print, farm_with, fir_or_pine, order,
 }
@@ -219,22 +219,15 @@ test "a contract steps aside to untagged trees, so that a request has its first 
   expect tags_in(result).last_items(2) == [("ann", 0, 100), ("ann", 2, 500)]
 }
 
-// An order's survivors from its first `choices` choices, in millionths.
-fn survivors_within(result: Plan, id: Str, choices: Size) -> Int {
-  var total = 0
-  for tag in result.tags {
-    order = result.orders[tag.order]
-    count = result.farm.counts[tag.count]
-    if order.id == id and choice_met(order, count) is some(met) and met < choices {
-      total += survivors(order, count, tag.trees)
-    }
-  }
-
-  total
+// Like `survivors_within`, for plans that don't list the same orders. One that isn't listed has
+// none.
+fn survivors_by_id(result: Plan, id: Str, choices: Size) -> Int {
+  at = result.orders.find_where(order => order.id == id) else return 0
+  survivors_within(result, at, choices)
 }
 
 fn trees_within(result: Plan, id: Str, choices: Size) -> Int {
-  survivors_within(result, id, choices) / 1_000_000
+  survivors_by_id(result, id, choices) / 1_000_000
 }
 
 // The plans without each tier of requests and those after it.
@@ -254,8 +247,8 @@ fn check_no_tree_moves(season: Season) {
   for before in plans_before_each_tier(season) {
     for order in before.orders {
       for choices in 1..=order.accepts.size {
-        expect survivors_within(after, order.id, choices)
-          >= survivors_within(before, order.id, choices)
+        expect survivors_by_id(after, order.id, choices)
+          >= survivors_by_id(before, order.id, choices)
       }
     }
   }
