@@ -3,10 +3,16 @@ import json
 import os
 import random
 import subprocess
+from collections import Counter
 
 YEAR = 2027
 MOST_TREES = 1_000_000_000
 GRADES = ["premium", "no_1", "no_2"]
+
+# Each list has the yearly losses, in percent, that a farm's counts are drawn from.
+ORDINARY_LOSSES = [2, 3, 5, 8, 12]
+EXTREME_LOSSES = [0, 5, 35, 60, 90]
+MIXED_LOSSES = [0, 3, 5, 12, 30, 90]
 
 
 def random_season(seed, counts, orders, species, most_in_count, most_in_order, losses):
@@ -44,6 +50,20 @@ def random_season(seed, counts, orders, species, most_in_count, most_in_order, l
     }
     separate_rows(farm)
     return farm, [order(f"R-{n}", YEAR) for n in range(orders // 2)]
+
+
+# About 1.5 million trees, and orders for more than that.
+def very_large_season():
+    return random_season(1, 3000, 1000, 5, 1000, 3500, ORDINARY_LOSSES)
+
+
+def large_season(seed):
+    return random_season(seed, 500, 200, 5, 1000, 3500, ORDINARY_LOSSES)
+
+
+# Huge counts with wildly uneven losses, where a planner could creep along a few trees at a time.
+def season_of_huge_counts(seed):
+    return random_season(seed, 20, 24, 2, MOST_TREES, MOST_TREES, MIXED_LOSSES)
 
 
 # Moves each count that looks like an earlier one to a new field of the same kind. The counts keep
@@ -105,3 +125,24 @@ def run(farm, requests, seconds, tags=None, output="--json"):
 def expected_trees(report):
     contracts = [contract for year in report["forecast"] for contract in year["contracts"]]
     return {outcome["order"]: outcome["expected"] for outcome in contracts + report["requests"]}
+
+
+# Plans around a plan's old tags, once more contracts have been signed. Checks what has to hold of any
+# such plan, and returns its report.
+def checked_replan(farm, requests, seconds, old):
+    report = run(farm, requests, seconds, old)
+
+    # Only requests lose tags, and on each count the contracts gain at least as many.
+    gained = Counter()
+    for change in report["changes"]:
+        is_signed = change["order"].startswith("C")
+        if change["change"] < 0:
+            assert not is_signed and change["why"] == "for a contract"
+        if is_signed or change["change"] < 0:
+            gained[count_of(change)] += change["change"]
+    assert all(trees >= 0 for trees in gained.values())
+
+    expected = expected_trees(report)
+    for name, without_sales in expected_trees(run(farm, [], seconds, old)).items():
+        assert expected[name] >= without_sales
+    return report

@@ -3,9 +3,10 @@
 # losses differ, for the requests' moves to upset the shares of contracts.
 import random
 
-from farms import accepts, billionths, count_of, random_season, run, with_few_lines
-
-ORDINARY, EXTREME = [2, 3, 5, 8, 12], [0, 5, 35, 60, 90]
+from farms import (
+    EXTREME_LOSSES, ORDINARY_LOSSES, accepts, billionths, count_of, random_season, run,
+    with_few_lines,
+)
 
 
 def season_of_equals(seed, losses):
@@ -67,10 +68,10 @@ def check(farm, requests):
 
 
 for seed in range(100):
-    check(*season_of_equals(seed, ORDINARY))
+    check(*season_of_equals(seed, ORDINARY_LOSSES))
 
 # On these, requests once moved a contract onto the first choice of a short equal.
 for seed in 263, 679, 2386:
-    check(*season_of_equals(seed, ORDINARY))
+    check(*season_of_equals(seed, ORDINARY_LOSSES))
 for seed in 214, 389, 851, 1177, 2324:
-    check(*season_of_equals(seed, EXTREME))
+    check(*season_of_equals(seed, EXTREME_LOSSES))

@@ -1,8 +1,8 @@
 #!/usr/bin/env python3
 # Puts a customer on hold on very large farms, before and after their trees are tagged.
-from collections import Counter
-
-from farms import MOST_TREES, expected_trees, random_season, run, with_few_lines
+from farms import (
+    checked_replan, large_season, run, season_of_huge_counts, very_large_season, with_few_lines,
+)
 
 HELD = "customer 1"  # who has the best standing
 
@@ -27,21 +27,12 @@ def check_fresh(farm, requests, seconds):
 def check_tagged(farm, requests, seconds):
     early = {**farm, "contracts": farm["contracts"][::2]}
     old = run(early, requests, seconds, output="--print-tags")
-    report = run(with_hold(farm), requests, seconds, old)
+    report = checked_replan(with_hold(farm), requests, seconds, old)
 
     held = {request["id"] for request in requests if request["customer"] == HELD}
-    gained = Counter()
     for change in report["changes"]:
         if change["order"] in held:
             assert change["why"] == "for a contract"
-        if change["order"].startswith("C") or change["change"] < 0:
-            count = change["field"], change["species"], change["height"], change["grade"]
-            gained[count] += change["change"]
-    assert all(trees >= 0 for trees in gained.values())
-
-    expected = expected_trees(report)
-    for name, without_sales in expected_trees(run(farm, [], seconds, old)).items():
-        assert expected[name] >= without_sales
 
 
 def check(farm, requests, seconds=120):
@@ -49,8 +40,8 @@ def check(farm, requests, seconds=120):
     check_tagged(farm, requests, seconds)
 
 
-check(*random_season(1, 3000, 1000, 5, 1000, 3500, [2, 3, 5, 8, 12]))
+check(*very_large_season())
 for seed in range(1, 6):
-    check(*with_few_lines(20, *random_season(seed, 500, 200, 5, 1000, 3500, [2, 3, 5, 8, 12])))
+    check(*with_few_lines(20, *large_season(seed)))
 for seed in range(50):
-    check(*random_season(seed, 20, 24, 2, MOST_TREES, MOST_TREES, [0, 3, 5, 12, 30, 90]), seconds=20)
+    check(*season_of_huge_counts(seed), seconds=20)

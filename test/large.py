@@ -6,8 +6,8 @@ from collections import Counter, defaultdict
 from fractions import Fraction
 
 from farms import (
-    MOST_TREES, YEAR, accepts, billionths, expected_trees, random_season, run, separate_rows,
-    with_few_lines,
+    MOST_TREES, YEAR, accepts, billionths, expected_trees, large_season, random_season, run,
+    season_of_huge_counts, separate_rows, very_large_season, with_few_lines,
 )
 
 
@@ -90,23 +90,20 @@ def check(farm, requests, seconds=120):
     return expected
 
 
-# About 1.5 million trees, and orders for more than that.
-farm, requests = random_season(1, 3000, 1000, 5, 1000, 3500, [2, 3, 5, 8, 12])
-assert sum(check(farm, requests).values()) > 900_000
+assert sum(check(*very_large_season()).values()) > 900_000
 
 # Enough moves for their rounding to add up. On seed 19, it once cost a contract 12 first choices.
 for seed in range(1, 21):
-    check(*random_season(seed, 500, 200, 5, 1000, 3500, [2, 3, 5, 8, 12]))
+    check(*large_season(seed))
 
 # Requests' moves upset the mixes of contracts here, which have few trees to spare for rounding.
-check(*with_few_lines(20, *random_season(1, 3000, 1000, 5, 1000, 3500, [2, 3, 5, 8, 12])))
+check(*with_few_lines(20, *very_large_season()))
 for seed in range(1, 41):
-    check(*with_few_lines(20, *random_season(seed, 500, 200, 5, 1000, 3500, [2, 3, 5, 8, 12])))
+    check(*with_few_lines(20, *large_season(seed)))
 
-# Huge counts with wildly uneven losses, where a planner could creep along a few trees at a time.
-# It once did on the last five, for half a minute or more.
+# The planner once crept along a few trees at a time on the last five, for half a minute or more.
 for seed in [*range(200), 579, 1802, 4244, 6981, 9004]:
-    check(*random_season(seed, 20, 24, 2, MOST_TREES, MOST_TREES, [0, 3, 5, 12, 30, 90]), seconds=20)
+    check(*season_of_huge_counts(seed), seconds=20)
 
 # Every number at its limit.
 farm, requests = random_season(1, 30, 2, 1, 1, 1, [0])
