@@ -6,7 +6,13 @@ import ./growth { certain }
 import ./ledger { Ledger, Tag }
 
 // Tags free trees for an order, the best liked first, until it has this much cover.
-pub fn tag(edit draft: Draft, allowance: Allowance, order: Size, cover: Int, last_choice: Size) {
+pub fn add_to_order(
+  edit draft: Draft,
+  allowance: Allowance,
+  order: Size,
+  cover: Int,
+  last_choice: Size,
+) {
   for option in 0..draft.options[order].size {
     at = draft.options[order][option]
     ours = draft.tag(at)
@@ -34,20 +40,15 @@ pub fn improve(
 ) -> Bool {
   before = draft.trees_tagged(order)
   target = min(draft.ledger.orders[order].trees, draft.ledger.expected(order) + most)
-  tag(edit draft, allowance, order, target * certain, any_choice)
+  add_to_order(edit draft, allowance, order, target * certain, any_choice)
   expected = draft.ledger.expected(order)
   draft.trim(order, expected)
 
   if draft.options[order].last_where(at => draft.tag(at).movable() > 0) is some(at)
       and draft.tag(at).choice > 0 {
     worst = draft.tag(at)
-    tag(
-      edit draft,
-      allowance,
-      order,
-      draft.ledger.cover[order] + min(worst.movable(), most) * worst.survival,
-      worst.choice - 1,
-    )
+    cover = draft.ledger.cover[order] + min(worst.movable(), most) * worst.survival
+    add_to_order(edit draft, allowance, order, cover, worst.choice - 1)
     draft.trim(order, expected)
   }
 

@@ -9,8 +9,8 @@ import ./loose_trees
 import ./priority { PassedOver, Rank, fraction }
 import ./rules
 
-// Moves can turn up trees for a contract that's short. If it needs kept ones too,
-// this returns how many have to come off each of the requests' tags.
+// Moves can turn up trees for a contract that's short. If it needs kept ones too, this returns how
+// many have to come off each of the requests' tags.
 pub fn trees_for(ledger: Ledger, ranks: [Rank], passed: PassedOver) -> Map<Size, Int> {
   var given_up = Map<Size, Int>()
   if not ledger.is_contract(passed.order) or not ledger.has_tagged_requests() { return given_up }
@@ -45,8 +45,8 @@ pub fn trees_for(ledger: Ledger, ranks: [Rank], passed: PassedOver) -> Map<Size,
   given_up
 }
 
-// Moves can also leave a contract without some trees that it took, or with others
-// that would do as well. This gives some of those back, or returns false if there are none.
+// Moves can also leave a contract without some trees that it took, or with others that would do as
+// well. This gives some of those back, or returns false if there are none.
 pub fn give_back(edit draft: Draft, allowance: Allowance, ranks: [Rank]) -> Bool {
   claim result or identical(draft.ledger, old draft.ledger)
   claim result
@@ -96,7 +96,7 @@ fn give_back_in_turn(edit draft: Draft, ranks: [Rank], tags: [Size]) {
       is some(at) {
     tag = draft.tag(at)
     trees = min(min(tag.owed(), loose[tag.count]), step(loose[tag.count], owed.size))
-    loose_trees.tag(edit draft, at, trees)
+    loose_trees.add_to_tag(edit draft, at, trees)
     ordered = draft.ledger.orders[tag.order].trees
     draft.trim(tag.order, min(draft.ledger.expected(tag.order), ordered))
     loose[tag.count] -= trees

@@ -22,7 +22,7 @@ pub fn by_count(ledger: Ledger) -> List<Int> {
 }
 
 // Adds up to this many trees to a tag: free ones, and then those that requests could give up.
-pub fn tag(edit draft: Draft, at: Size, most: Int) {
+pub fn add_to_tag(edit draft: Draft, at: Size, most: Int) {
   count = draft.tag(at).count
   requests =
     draft.holders[count].filter(theirs => not draft.ledger.is_contract(draft.tag(theirs).order))
@@ -59,10 +59,10 @@ pub fn step_aside(
 
     expected = draft.ledger.expected(held.order)
     cover = draft.ledger.cover[held.order] + trees * held.survival
-    free_trees.tag(edit draft, allowance, held.order, cover, held.choice)
+    free_trees.add_to_order(edit draft, allowance, held.order, cover, held.choice)
     for other in as_good {
       missing = max(0, cover - draft.ledger.cover[held.order])
-      tag(edit draft, other, missing.ceil_div(draft.tag(other).survival))
+      add_to_tag(edit draft, other, missing.ceil_div(draft.tag(other).survival))
     }
 
     draft.release(at, trees)

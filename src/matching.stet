@@ -23,7 +23,7 @@ pub data Target { order: Size, number: Int }
 // this returns it along with the rivals that its search met, and otherwise an empty list.
 pub fn Matcher.fill(edit self, edit draft: Draft, order: Size, target: Int) -> List<Size> {
   last_choice = @finder.terms.last_choice[order]
-  free_trees.tag(edit draft, @finder.terms, order, target * certain, last_choice)
+  free_trees.add_to_order(edit draft, @finder.terms, order, target * certain, last_choice)
   var rivals = List<Size>(), has_retried = false, chains_left = most_steps
   while draft.ledger.expected(order) < target and rivals.is_empty() {
     match @finder.find(draft, order, last_choice) {
@@ -100,7 +100,7 @@ pub fn take_from_later(
   for at, trees in given_up { draft.give_way(at, draft.tag(at).movable() + trees) }
 
   // It may have even the free trees that are saved for an equal, since the target counts on them.
-  free_trees.tag(edit draft, Allowance(draft.ledger), order, target * certain, any_choice)
+  free_trees.add_to_order(edit draft, Allowance(draft.ledger), order, target * certain, any_choice)
   for other in reverse later { take_from(edit draft, order, target * certain, other) }
   if draft.ledger.expected(order) < target { panic("the later orders had enough trees") }
 

@@ -72,6 +72,7 @@ fn fill_without_trades(edit draft: Draft, allowance: Allowance, orders: [Size]) 
   rivals.keys()
 }
 
+// One round, in which each order is filled to its level.
 fn fill_evenly(edit draft: Draft, allowance: Allowance, orders: [Size]) {
   // With as many levels as the largest order has trees, no order gains two trees in one level.
   top_level = orders.map(order => draft.ledger.orders[order].trees).max() else return

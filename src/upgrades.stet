@@ -27,7 +27,7 @@ pub fn upgrade(edit draft: Draft, allowance: Allowance, order: Size, choice: Siz
     finder.shift(edit draft, chain, trees)
   }
 
-  free_trees.tag(edit draft, allowance, order, expected * certain, worst)
+  free_trees.add_to_order(edit draft, allowance, order, expected * certain, worst)
   if draft.ledger.expected(order) < expected {
     panic("enough trees were left to make up its number")
   }
