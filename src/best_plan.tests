@@ -92,7 +92,7 @@ test "with equal losses, each year and standing gets all it could, but for a tre
   }
 }
 
-// README.md gives these figures. The farms are always the same ones, so the limits can be close.
+// The farms are always the same ones, so the limits can be close.
 test "where losses differ, plans are close to the best" {
   orders = each(Orders.all)
   var rng = random.new(1), gaps = List<F64>(), worst_percent = 0.0
@@ -171,7 +171,7 @@ test "without losses, nobody has a substitute that another plan would spare them
   expect with_needless_substitutes(season_of_few_lines(edit rng, [0], 3), 1) == []
 }
 
-// README.md gives this figure.
+// That's one farm in twelve.
 test "where losses differ, few farms have many needless substitutes" {
   var rng = random.new(1), farms = 0
   for _ in 0..300 {

@@ -1,4 +1,4 @@
-// Takes the requests' tags off a tree at a time, as README.md describes it, and compares the result
+// Takes the requests' tags off a tree at a time, as NOTES.md describes it, and compares the result
 // with the plan's. Losses are equal, so a contract needs as many trees wherever they stand.
 import random
 import ./farm { Loss }

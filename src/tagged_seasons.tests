@@ -1,5 +1,5 @@
 // Random farms whose trees are already tagged, and which of those tags may stay. The latter follows
-// the reasons in README.md, without the library's own helpers.
+// README.md and NOTES.md, without the library's own helpers.
 import random
 import ./farm { Farm, Name, Order, Trees }
 import ./harvest { Plan }
