@@ -58,7 +58,7 @@ pub fn plan(farm: Farm, requests: [Order], tagged: Sheet? = none) -> Plan {
     farm,
     orders: ledger.orders,
     expected: ledger.promised,
-    tags: rounds.tags_with_trees(ledger),
+    tags: rounds.tags_with_trees(ledger, old_tags),
     unassigned: ledger.free,
     old_tags: if tagged is none { none } else { old_tags },
   }

@@ -62,8 +62,14 @@ pub fn serve(edit ledger: Ledger, orders: [Order], old_tags: [OldTag], commitmen
   ledger.confirm()
 }
 
-// The ledger's tags, without the empty ones. Leaving those out breaks no rule.
-pub fn tags_with_trees(ledger: Ledger) -> List<Tag> {
+// The ledger's tags, without the empty ones. Leaving those out breaks no rule. Only the claims use
+// `old_tags`, which are those that the ledger's orders were served around.
+pub fn tags_with_trees(ledger: Ledger, old_tags: [OldTag]) -> List<Tag> {
+  proved require rules.are_losses_to_contracts(ledger.farm, ledger.tags, ledger.free)
+  proved require every at, order in ledger.orders {
+    rules.is_kept_of(ledger.kept[at], ledger.farm, order, old_tags)
+  }
+
   claim every first_open: Int, at: Int {
     rules.could_expect(ledger.farm, ledger.orders, result, ledger.free, first_open, at)
       == rules.could_expect(ledger.farm, ledger.orders, ledger.tags, ledger.free, first_open, at)
@@ -73,50 +79,26 @@ pub fn tags_with_trees(ledger: Ledger) -> List<Tag> {
     )
   }
 
-  claim every old_tags: List<OldTag> {
-    if was_given(ledger, old_tags) { has_kept(ledger, result, old_tags) }
-  } by {
-    old_tags_are_kept(ledger, old_tags)
+  claim rules.are_holds_kept(ledger.farm, ledger.orders, old_tags, result)
+  claim if old_tags.is_empty() {
+    every tag in result { not rules.is_on_hold(ledger.farm, ledger.orders, tag.order) }
   }
 
-  ledger.tags.filter(tag => tag.trees > 0)
-}
+  claim rules.have_tags_stayed(ledger.farm, ledger.orders, old_tags, result, ledger.free)
 
-// Whether each of the ledger's orders was added with what it may keep of these tags.
-pub spec fn was_given(ledger: Ledger, old_tags: [OldTag]) -> Bool {
-  every at, order in ledger.orders {
-    rules.is_kept_of(ledger.kept[at], ledger.farm, order, old_tags)
-  }
-}
-
-pub spec fn has_kept(ledger: Ledger, tags: [Tag], old_tags: [OldTag]) -> Bool {
-  rules.are_holds_kept(ledger.farm, ledger.orders, old_tags, tags)
-    and (if old_tags.is_empty() {
-      every tag in tags { not rules.is_on_hold(ledger.farm, ledger.orders, tag.order) }
-    })
-    and if rules.are_losses_to_contracts(ledger.farm, ledger.tags, ledger.free) {
-      rules.have_tags_stayed(ledger.farm, ledger.orders, old_tags, tags, ledger.free)
-    }
-}
-
-proof fn old_tags_are_kept(ledger: Ledger, old_tags: [OldTag]) {
-  spec held = ledger.tags.filter(tag => tag.trees > 0)
-  claim if was_given(ledger, old_tags) { has_kept(ledger, held, old_tags) }
-
-  if was_given(ledger, old_tags) {
-    prove every at, order in ledger.orders {
-      every count in 0..ledger.farm.counts.size {
-        rules.trees_on(held, at, count) == rules.trees_on(ledger.tags, at, count)
-          and rules.kept_on(ledger.tags, at, count) <= rules.old_trees_on(old_tags, order.id, count)
-      }
-    }
-
-    prove if rules.are_losses_to_contracts(ledger.farm, ledger.tags, ledger.free) {
-      every at in 0..ledger.orders.size {
-        every count in 0..ledger.farm.counts.size {
-          rules.is_loss_to_contracts(ledger.farm, ledger.tags, ledger.free, at, count)
-        }
-      }
+  tags = ledger.tags.filter(tag => tag.trees > 0)
+  prove every at, order in ledger.orders {
+    every count in 0..ledger.farm.counts.size {
+      rules.trees_on(tags, at, count) == rules.trees_on(ledger.tags, at, count)
+        and rules.kept_on(ledger.tags, at, count) <= rules.old_trees_on(old_tags, order.id, count)
     }
   }
+
+  prove every at in 0..ledger.orders.size {
+    every count in 0..ledger.farm.counts.size {
+      rules.is_loss_to_contracts(ledger.farm, ledger.tags, ledger.free, at, count)
+    }
+  }
+
+  tags
 }
